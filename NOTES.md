@@ -1,0 +1,22 @@
+# Notes
+
+## Open questions about the spec
+- **Must an ink cover every earlier ink, or only the one just before it?** Every earlier one. Each
+  ink lands on all the inks before it, and an order that's safe on this reading is safe on the other
+  too. Covering isn't passed along: if black covers red and red covers yellow, black must still be
+  said to cover yellow.
+- **Does a pixel that's fragile in three printings count once, or three times?** Three times, since
+  it has to survive each of them. An order's score is the sum of its stages' scores.
+- **What is too thin?** With a ridge of N, a raised pixel is fragile unless it's part of an N by N
+  square that's all raised and all on the block. So lone dots and sharp tips are fragile too, and a
+  ridge at 45 degrees has to be about 1.4 times as thick as an upright one.
+
+## Rules that must always hold
+1. Nothing that I carve away is needed by a later ink.
+2. Printing the stages in order gives my picture exactly, and leaves the paper bare where it's bare.
+3. Each ink is printed once, and never over an ink that it can't cover. I'm only told that there's
+   no such order when there is none.
+4. No order that obeys my covering rules has fewer fragile pixels than the one that I'm given.
+5. A pixel is called fragile exactly when it's on a ridge that's thinner than I said would hold.
+6. Each guide is the mirror image of its printing, so the print comes out the right way round.
+7. A folder of guides holds one whole plan, and never part of one or a mix of two.
