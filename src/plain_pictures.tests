@@ -1,0 +1,66 @@
+// Pictures for tests, and slow and obvious models that look at one pixel at a time.
+import random
+import ./ink_set { Ink }
+import ./picture { Picture, Shape }
+
+pub const paper: u8 = 255
+
+// Three words' worth, so that shapes cross from one word into the next.
+type Width = Int where 1 <= it <= 135
+type Height = Int where 1 <= it <= 14
+type InkCount = Int where 1 <= it <= 4
+
+// A few rectangles, painted at random.
+pub data Patches { width: Width, height: Height, ink_count: InkCount, seed: u32 }
+
+pub data Sketch { shape: Shape, ink_count: Int, pixels: List<u8> }
+
+pub fn Patches.sketch(self) -> Sketch {
+  random_sketch(Shape { width: @width, height: @height }, @ink_count, @seed)
+}
+
+// The later rectangles are smaller, so that there are ridges of every thickness.
+pub fn random_sketch(shape: Shape, ink_count: Int, seed: u32) -> Sketch {
+  var rng = random.new(seed), pixels = List.filled(shape.width * shape.height, u8(0))
+  for patch in 1..=12 {
+    color = rng.below(ink_count + 1)
+    width = 1 + rng.below(shape.width.ceil_div(patch))
+    height = 1 + rng.below(shape.height.ceil_div(patch))
+    left = rng.below(shape.width - width + 1)
+    top = rng.below(shape.height - height + 1)
+    for y in top..top + height {
+      start = y * shape.width + left
+      pixels[start..start + width].fill(if color == ink_count { paper } else { u8(color) })
+    }
+  }
+
+  Sketch { shape, ink_count, pixels }
+}
+
+// Reads rows in which a digit is an ink and a period is paper.
+pub fn drawn(rows: [Str]) -> Sketch {
+  pixels = rows.join("").bytes.map(symbol => if symbol == '.' { paper } else { symbol - '0' })
+  ink_count = pixels.filter(pixel => pixel != paper).map(ink => Int(ink) + 1).max() else 0
+  Sketch { shape: Shape { width: rows[0].size, height: rows.size }, ink_count, pixels }
+}
+
+pub fn Sketch.picture(self) -> Picture { Picture.pack(@shape, @pixels, @ink_count) }
+
+pub fn Sketch.inks(self) -> List<Ink> { List.filled_by(@ink_count, ink => Ink(ink)) }
+
+pub fn Sketch.has_any(self, inks: [Ink]) -> List<Bool> { @pixels.map(pixel => inks.has(pixel)) }
+
+// Returns a Bool for each pixel of a plane, and checks that its spare bits are 0.
+pub fn unpack(shape: Shape, plane: [u64]) -> List<Bool> {
+  if plane.size != shape.words() { panic("the plane has the wrong size") }
+
+  var pixels = List<Bool>()
+  for row in plane.chunks(shape.row_words()) {
+    for x in 0..64 * row.size {
+      is_set = (row[x / 64] >> (x % 64)) & 1 == 1
+      if x < shape.width { pixels.push(is_set) } else if is_set { panic("a spare bit is set") }
+    }
+  }
+
+  pixels
+}
