@@ -64,3 +64,18 @@ pub fn unpack(shape: Shape, plane: [u64]) -> List<Bool> {
 
   pixels
 }
+
+// Tries a square at every place on the block. A raised pixel that none of them covers is fragile.
+pub fn plain_fragile(shape: Shape, raised: [Bool], ridge: Int) -> List<Bool> {
+  var fragile = copy raised
+  for top in 0..=shape.height - ridge {
+    for left in 0..=shape.width - ridge {
+      starts = List.filled_by(ridge, row => (top + row) * shape.width + left)
+      if starts.all(start => not raised[start..start + ridge].has(false)) {
+        for start in starts { fragile[start..start + ridge].fill(false) }
+      }
+    }
+  }
+
+  fragile
+}
