@@ -79,3 +79,7 @@ pub fn plain_fragile(shape: Shape, raised: [Bool], ridge: Int) -> List<Bool> {
 
   fragile
 }
+
+pub fn Sketch.plain_score(self, inks: [Ink], ridge: Int) -> Int {
+  plain_fragile(@shape, @has_any(inks), ridge).count(is_fragile => is_fragile)
+}
