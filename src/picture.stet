@@ -17,6 +17,16 @@ pub fn Shape.row_words(self) -> Size { @width / 64 + 1 }
 
 pub fn Shape.words(self) -> Size { @row_words() * @height }
 
+// Returns a plane that has every pixel.
+pub fn Shape.whole(self) -> Plane {
+  var plane = List.filled(@words(), u64.max_value())
+  for row in 1..=@height {
+    plane[row * @row_words() - 1] = (u64(1) << (@width % 64)) - 1
+  }
+
+  plane
+}
+
 // `planes[ink]` has the pixels that should end up in that ink. The rest are bare paper.
 pub type Picture { pub readonly shape: Shape, pub readonly planes: List<Plane> }
 
@@ -33,6 +43,12 @@ pub fn Picture.pixels_of(self, inks: [Ink]) -> Plane {
   var union = List.filled(@shape.words(), u64(0))
   for ink in inks { add_plane(edit union, @planes[ink]) }
   union
+}
+
+pub fn difference(plane: [u64], removed: [u64]) -> Plane {
+  require plane.size == removed.size
+
+  List.filled_by(plane.size, at => plane[at] & ~removed[at])
 }
 
 pub simd fn count_pixels(words: [u64]) -> Int {

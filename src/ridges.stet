@@ -2,7 +2,7 @@
 //
 // A raised pixel is sturdy if it's part of a raised square whose side is the thinnest ridge that
 // holds, and otherwise it's fragile. In image processing, the sturdy pixels are called an opening.
-import ./picture { Plane, Shape, Side }
+import ./picture { Plane, Shape, Side, difference }
 
 // Keeps its two buffers from one block to the next, since the search scores thousands of them.
 pub type Gauge { row_bits: Int, ridge: Side, pub readonly sturdy: Plane = [], next: Plane = [] }
@@ -38,7 +38,7 @@ pub fn Gauge.measure(edit self, raised: [u64]) {
 pub fn fragile(shape: Shape, raised: [u64], ridge: Side) -> Plane {
   var gauge = Gauge.new(shape, ridge)
   gauge.measure(raised)
-  List.filled_by(raised.size, at => raised[at] & ~gauge.sturdy[at])
+  difference(raised, gauge.sturdy)
 }
 
 // Each step can double the run that a bit stands for, so a ridge of 12 takes steps of 1, 2, 4
