@@ -1,0 +1,33 @@
+// A PNG file is a signature and then a series of chunks.
+import crc
+import cursor
+
+const signature: [u8] = [0x89, 'P', 'N', 'G', '\r', '\n', 0x1a, '\n']
+
+pub table Problem | message: Str {
+  not_png         | "it isn't a PNG file"
+  not_indexed     | "it isn't an indexed picture. Convert it to indexed color, and export it again"
+  damaged         | "the PNG file is damaged or incomplete"
+}
+
+pub data Chunk { kind: [u8], body: [u8] }
+
+// Returns the chunks before the one that ends the file.
+pub fn split(file: [u8]) -> List<Chunk> fails Problem {
+  var input = cursor.new(file.strip_prefix(signature) else fail Problem.not_png)
+  var chunks = List<Chunk>()
+  loop {
+    chunk = read_chunk(edit input) catch _ { fail Problem.damaged }
+    if chunk.kind == "IEND".bytes { return chunks }
+    chunks.push(chunk)
+  }
+}
+
+fn read_chunk(edit input: cursor.Cursor) -> Chunk {
+  size = input.be32()
+  chunk = Chunk { kind: input.bytes(4), body: input.bytes(size) }
+  if input.be32() != chunk.checksum() { fail Problem.damaged }
+  chunk
+}
+
+fn Chunk.checksum(self) -> u32 { crc.crc32(crc.crc32(0, @kind), @body) }

@@ -1,0 +1,49 @@
+// The samples come from another encoder. Their lines use each filter in turn, and their pixels are
+// split between two chunks.
+const samples = embed "samples/"
+
+fn sample(name: Str) -> [u8] {
+  samples.first_where(file => file.0 == "{name}.png")?.1 else panic("there's no such sample")
+}
+
+fn pattern(shape: Shape, depth: Depth) -> List<u8> {
+  List.filled_by(shape.width * shape.height, at => {
+    (x, y) = (at % shape.width, at / shape.width)
+    u8((7 * x * x + 13 * y + 5 * x * y + x / 3) % (1 << depth))
+  })
+}
+
+test "each bit depth" {
+  depth = each(1, 2, 4, 8)
+  shape = Shape { width: 21, height: 11 }
+  palette = List.filled_by(1 << depth, at => Color { rgb: u32(at << 16) | 0x0203 })
+  expect decode(sample("depth-{depth}"))
+    == Indexed { shape, palette, pixels: pattern(shape, depth) }
+}
+
+test "an interlaced picture, and one so small that some of its passes are empty" {
+  expect decode(sample("interlaced")).pixels == pattern(Shape { width: 21, height: 11 }, 4)
+  expect decode(sample("interlaced-tiny")).pixels == pattern(Shape { width: 3, height: 2 }, 2)
+}
+
+test "transparency and resolution are kept, and other chunks are skipped" {
+  image = decode(sample("extras"))
+  expect image.palette.map(color => color.alpha) == [0, 128, 255, 255]
+  expect image.resolution == [0, 0, 0x2e, 0x23, 0, 0, 0x2e, 0x23, 1]
+}
+
+test "what isn't an intact indexed PNG is refused" {
+  expect decode("GIF89a") fails :not_png
+  expect decode(sample("full-color")) fails :not_indexed
+  expect decode(sample(each("short-palette", "unknown-filter", "huge-header"))) fails :damaged
+}
+
+test "a file that's cut short or has a byte changed is refused" {
+  intact = sample("extras")
+  for at in 8..intact.size {
+    var changed = copy intact
+    changed[at] ^= 1
+    expect decode(changed) fails :damaged
+    expect decode(intact[..at]) fails :damaged
+  }
+}
