@@ -10,6 +10,12 @@ pub table Problem | message: Str {
   damaged         | "the PNG file is damaged or incomplete"
 }
 
+// The bits in each pixel of an indexed picture.
+pub type Depth = Int where it is 1 | 2 | 4 | 8
+
+// The header's color type for a picture that has a palette.
+pub const indexed_color: u8 = 3
+
 pub data Chunk { kind: [u8], body: [u8] }
 
 // Returns the chunks before the one that ends the file.
@@ -21,6 +27,21 @@ pub fn split(file: [u8]) -> List<Chunk> fails Problem {
     if chunk.kind == "IEND".bytes { return chunks }
     chunks.push(chunk)
   }
+}
+
+// Returns a file that has these chunks, and then the one that ends it.
+pub fn join(chunks: [Chunk]) -> List<u8> {
+  var file = copy signature
+  for chunk in chunks { write_chunk(edit file, chunk) }
+  write_chunk(edit file, Chunk { kind: "IEND", body: [] })
+  file
+}
+
+fn write_chunk(edit file: List<u8>, chunk: Chunk) {
+  file.put_be32(u32(chunk.body.size))
+  file.extend(chunk.kind)
+  file.extend(chunk.body)
+  file.put_be32(chunk.checksum())
 }
 
 fn read_chunk(edit input: cursor.Cursor) -> Chunk {

@@ -1,6 +1,6 @@
 // Reads an indexed PNG, at any bit depth, whether or not it's interlaced.
 import ../picture { Shape, Side }
-import ./chunks { Chunk, Problem }
+import ./chunks { Chunk, Depth, Problem }
 import ./inflate
 
 pub data Color { rgb: u32, alpha: u8 = 255 }
@@ -13,8 +13,6 @@ pub data Indexed {
   pixels: List<u8>,
   resolution: List<u8>? = none,
 }
-
-type Depth = Int where it is 1 | 2 | 4 | 8
 
 data Header { shape: Shape, depth: Depth, is_interlaced: Bool }
 
@@ -55,7 +53,7 @@ fn body_of(all: [Chunk], kind: Str) -> [u8]? {
 
 fn read_header(body: [u8]) -> Header {
   [_, _, _, _, _, _, _, _, depth, color_type, 0, 0, interlace] = body else fail Problem.damaged
-  if color_type != 3 { fail Problem.not_indexed }
+  if color_type != chunks.indexed_color { fail Problem.not_indexed }
   if interlace > 1 { fail Problem.damaged }
   Header {
     shape: Shape {

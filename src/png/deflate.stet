@@ -1,0 +1,50 @@
+// Compresses bytes as a zlib stream. It only looks for runs of one byte, which is quick, and is
+// enough for a picture that's made of flat shapes.
+import cursor/low_bits { Writer }
+import ./zlib
+
+const codes = zlib.codes_for(zlib.fixed_code_sizes) else panic("the fixed codes are invalid")
+const min_match = 3
+const max_match = 258
+
+pub fn deflate(bytes: [u8]) -> List<u8> {
+  var bits = Writer.append_to([0x78, 0x01])
+  bits.put(0b011, 3)  // This is the last block, and it uses the fixed codes.
+
+  var at = 0
+  while at < bytes.size {
+    run = if at == 0 {
+      0
+    } else {
+      run_length(bytes[at..].first_items(max_match), bytes[at - 1])
+    }
+
+    if run >= min_match {
+      put_repeat(edit bits, run)
+      at += run
+    } else {
+      put_symbol(edit bits, bytes[at])
+      at += 1
+    }
+  }
+
+  put_symbol(edit bits, zlib.end_of_block)
+  var stream = bits.finish()
+  stream.put_be32(zlib.adler32(bytes))
+  stream
+}
+
+fn run_length(bytes: [u8], repeated: u8) -> Int {
+  bytes.find_where(byte => byte != repeated) else bytes.size
+}
+
+fn put_repeat(edit bits: Writer, length: Int) {
+  at = zlib.lengths.partition_point(range => range.base <= length) - 1
+  put_symbol(edit bits, zlib.first_length_symbol + at)
+  bits.put(length - zlib.lengths[at].base, zlib.lengths[at].extra_bits)
+  bits.put(0, 5)  // The distance is 1.
+}
+
+inline fn put_symbol(edit bits: Writer, symbol: Int) {
+  bits.put(codes[symbol], zlib.fixed_code_sizes[symbol])
+}
