@@ -5,8 +5,9 @@ import ./ink_set { Ink, InkSet }
 import ./picture { Picture }
 import ./png/decode { Color, Indexed }
 
-// It has just the inks that the picture uses, numbered in the order that they were listed.
-pub data Design { picture: Picture, names: List<Text>, rules: Rules }
+// It has just the inks that the picture uses, numbered in the order that they were listed. The
+// guides get its `resolution`, so that they print at the same size.
+pub data Design { picture: Picture, names: List<Text>, rules: Rules, resolution: List<u8>? = none }
 
 pub type Mismatch = unlisted(List<u32>) | half_transparent(u32) | no_ink
 
@@ -35,6 +36,7 @@ pub fn Design.of(take image: Indexed, list: InkList) -> Design fails Mismatch {
     picture: Picture.pack(image.shape, image.pixels, inks.size),
     names: inks.map(ink => ink.name),
     rules: Rules { covered_by: inks.map(bottom => inks_over(bottom, inks)) },
+    resolution: image.resolution,
   }
 }
 

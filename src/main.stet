@@ -1,9 +1,11 @@
-// linocut PICTURE INKS --ridge PIXELS
+// linocut PICTURE INKS --ridge PIXELS [--out FOLDER]
 import cli
+import error
 import io
 import system
 import ./covering { NoOrder }
 import ./design { Design, Mismatch }
+import ./folder
 import ./ink_list { color_text }
 import ./picture { Side }
 import ./plan { Plan }
@@ -14,10 +16,11 @@ data Options {
   picture: cli.File,  // an indexed PNG, as the print should look
   inks: cli.File,     // the list of inks, and which each can cover
   ridge: Side,        // the thinnest ridge that will hold
+  out: cli.File?,     // a new folder for the guides. Without it, the plan is only printed
 }
 
 Options is cli.Cli {
-  picture as "PICTURE", inks as "INKS", ridge as "-r --ridge PIXELS"
+  picture as "PICTURE", inks as "INKS", ridge as "-r --ridge PIXELS", out as "-o --out FOLDER"
 }
 
 table Cause    | exit_code: u8 {
@@ -44,7 +47,14 @@ fn run(options: Options) fails Failure {
     fail Failure { cause: :no_order, message: describe_circle(e, names) }
   }
 
-  io.with_stdout(add => add(plan.summary())) catch e {
+  summary = plan.summary()
+  if options.out is some(out) {
+    folder.save(out.path(), plan, summary) catch e {
+      fail Failure { cause: :write_failed, message: "{out.text()}: {describe_save_error(e)}" }
+    }
+  }
+
+  io.with_stdout(add => add(summary)) catch e {
     fail Failure { cause: :write_failed, message: "the output is incomplete: {e}" }
   }
 }
@@ -79,4 +89,12 @@ fn describe_circle(no_order: NoOrder, names: [Text]) -> Text {
   links =
     List.filled_by(circle.size, at => "{circle[at]} can't cover {circle[(at + 1) % circle.size]}")
   "no order obeys the covering rules: {links.join(", and ")}"
+}
+
+fn describe_save_error(e: error.Error) -> Text {
+  if e.code == "exists" {
+    return "it's already there. Name a new folder, so that two plans can't get mixed up"
+  }
+
+  "couldn't save the guides: {e}"
 }

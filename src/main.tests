@@ -1,6 +1,10 @@
 // These tests run the real main on a simulated machine.
-import server/scenarios { CommandResult, run_command, start_command, write_file }
+import server/scenarios {
+  CommandResult, check_all_or_nothing, check_concurrent, read_file, read_file_bytes, run_command,
+  start_command, write_file,
+}
 import ./plain_pictures { Sketch, drawn }
+import ./png/decode { Indexed, decode }
 import ./png/encode { encode }
 
 // Ink n has the color n, and paper has the color 255.
@@ -100,4 +104,49 @@ test "a reader that goes away ends the tool with 141" with scenarios {
     process.close_output()
     expect process.wait_for_exit(1m) == 141
   })
+}
+
+fn guide_at(path: Str) -> Indexed {
+  decode(read_file_bytes(path) else panic("{path} is missing"))
+}
+
+test "the folder has the plan, and a mirrored guide for each stage" with scenarios {
+  with_tool(() => {
+    result = run_command("in.png inks -r 2 --out guides")
+    expect result == run_command("in.png inks -r 2")
+    expect read_file("guides/plan.txt") is some(text)
+      and text.starts_with(result.stdout)
+      and text.contains("orange  carve this away now")
+    expect guide_at("guides/1-red.png").pixels == drawn(["122221", "122221", "122221"]).pixels
+    expect guide_at("guides/2-blue.png").pixels == drawn(["011220", "012220", "012220"]).pixels
+  })
+}
+
+test "a guide has its picture's size on paper" with scenarios {
+  resolution: [u8] = [0, 0, 0x2e, 0x23, 0, 0, 0x2e, 0x23, 1]
+  with_tool(() => {
+    write_file("in.png", encode(drawn(["0"]).shape, 8, [0], resolution, [0]))
+    expect run_command("in.png inks -r 1 -o guides").exit_code == 0
+    expect guide_at("guides/1-blue.png").resolution == resolution
+  })
+}
+
+test "an earlier plan is never replaced or added to" with scenarios {
+  with_tool(() => {
+    expect run_command("in.png inks -r 2 -o guides").exit_code == 0
+    first_plan = read_file("guides/plan.txt")
+    expect run_command("in.png inks -r 1 -o guides") == refusal(
+      3,
+      "guides: it's already there. Name a new folder, so that two plans can't get mixed up",
+    )
+    expect read_file("guides/plan.txt") == first_plan and read_file("guides/1-blue.png") is none
+  })
+}
+
+test "whatever fails, the folder is whole or isn't there" with scenarios {
+  with_tool(() => check_all_or_nothing("in.png inks -r 2 -o guides"))
+}
+
+test "two runs at once don't mix their plans" with scenarios {
+  with_tool(() => check_concurrent("in.png inks -r 2 -o guides", "in.png inks -r 1 -o guides"))
 }

@@ -1,0 +1,39 @@
+// Saves a plan as a folder of guides.
+import file_trees
+import parallel
+import system
+import unicode
+import ./guide { Mark }
+import ./plan { Plan }
+
+// Carving can't be undone, so a guide from an earlier plan must never sit beside this plan's. The
+// folder has to be new or empty, and it's filled whole or not at all.
+pub fn save(to: Path, plan: Plan, summary: Str) {
+  guides = parallel.filled_by(plan.inks.size, at => {
+    stage = plan.stage(at)
+    guide.draw(plan.design.picture.shape, stage, plan.fragile(stage), plan.design.resolution)
+  })
+
+  options = system.TreeOptions {
+    max_total_bytes: Size.largest(),
+    mode: 0o666,
+    allow_empty_target: true,
+  }
+
+  file_trees.save_tree_with(to, options, (edit tree) => {
+    tree.add_file("plan.txt", fill: add => add("{summary}\n{legend()}"))
+    for at, file in guides { tree.add_file(guide_name(plan, at), fill: add => add(file)) }
+  })
+}
+
+// The numbers are padded so that the files sort in the order of printing.
+fn guide_name(plan: Plan, at: Size) -> Text {
+  "{(at + 1).zero_pad("{plan.inks.size}".size)}-{plan.design.names[plan.inks[at]]}.png"
+}
+
+fn legend() -> Text {
+  rows: List<List<Text>> = Mark.all.map(mark => [mark.color, mark.meaning])
+  "The guides are already mirrored: each shows the block as you face it.\n"
+    + "Print the whole edition in one ink before you carve for the next.\n\n"
+    + unicode.format_table(rows, [])
+}
