@@ -18,7 +18,20 @@ expect_text() {
   grep -qF -- "$2" "$1" || { echo "expected '$2' in $1, but got: $(cat "$1")"; exit 1; }
 }
 
-echo 'ink black #000000' > inks
+example="$(dirname "$0")/../example"
+cp "$example/inks.txt" inks
+expect_exit 0 "$PROGRAM" "$example/maguey.png" inks --ridge 4 --out guides
+expect_text out '2  grana     151,102  174,574      698'
+expect_text guides/plan.txt 'total                         1,351'
+test -s guides/4-añil.png
+
+expect_exit 3 "$PROGRAM" "$example/maguey.png" inks --ridge 4 --out guides
+expect_text err "it's already there"
+
+sed 's/ covers all//' inks > strict
+expect_exit 1 "$PROGRAM" "$example/maguey.png" strict --ridge 4
+expect_text err "negro can't cover amarillo"
+
 expect_exit 2 "$PROGRAM" missing.png inks --ridge 2
 expect_text err 'missing.png: no such file or folder'
 
