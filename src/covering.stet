@@ -11,18 +11,51 @@ pub data Rules { covered_by: List<InkSet> }
 // it, and the last has to be printed before the first.
 pub data NoOrder { circle: List<Ink> }
 
+// The rule, as the artist would put it: `order` has each of `inks` once and nothing else, and each
+// of them can cover all that come before it.
+pub spec fn Rules.allows(self, inks: InkSet, order: [Ink]) -> Bool {
+  (every ink: Ink { order.has(ink) == inks.has(ink) }) and every later in 0..order.size {
+    every earlier in 0..later {
+      order[later] != order[earlier] and @covers(order[later], order[earlier])
+    }
+  }
+}
+
+pub spec fn Rules.covers(self, top: Ink, bottom: Ink) -> Bool {
+  bottom < @covered_by.size and @covered_by[bottom].has(top)
+}
+
+pub spec fn Rules.may_go_next(self, remaining: InkSet, ink: Ink) -> Bool {
+  remaining.has(ink) and every other: Ink {
+    if remaining.has(other) and other != ink { @covers(other, ink) }
+  }
+}
+
+// An order is legal exactly when its first ink may go next, and the rest of it is legal.
+pub proof fn one_ink_at_a_time(rules: Rules, inks: InkSet, order: [Ink]) {
+  require order.size > 0
+  claim rules.allows(inks, order)
+    == (rules.may_go_next(inks, order[0]) and rules.allows(inks.without(order[0]), order[1..]))
+}
+
 pub fn Rules.inks(self) -> InkSet { InkSet.first(@covered_by.size) }
 
 pub fn Rules.can_cover(self, top: Ink, bottom: Ink) -> Bool { @covered_by[bottom].has(top) }
 
 // Returns the inks that may be printed next, from lowest to highest.
 pub fn Rules.choices(self, remaining: InkSet) -> List<Ink> {
+  claim every ink: Ink { result.has(ink) == @may_go_next(remaining, ink) }
+
   remaining.list().filter(ink => @blocker(remaining, ink) is none)
 }
 
 // Returns every set of inks that can be left to print, from the largest down to the empty one.
 // Only these need a score, so strict rules make for a short search.
 pub fn Rules.reachable_sets(self) -> List<InkSet> {
+  claim if fails {
+    every order: [Ink] { not @allows(@inks(), order) }
+  }
+
   @check_for_circle()
 
   var sets: List<InkSet> = [@inks()], seen = Set.of(sets), at = 0
@@ -41,15 +74,53 @@ pub fn Rules.reachable_sets(self) -> List<InkSet> {
 
 // Returns one of the remaining inks that can't cover `ink`, and so has to be printed before it.
 fn Rules.blocker(self, remaining: InkSet, ink: Ink) -> Ink? {
+  claim if remaining.has(ink) { (result is none) == @may_go_next(remaining, ink) }
+
   remaining.without(ink).difference(@covered_by[ink]).lowest()
 }
 
 // Printing one ink never blocks another, so any run of choices finds an order if there is one.
 fn Rules.check_for_circle(self) {
+  claim if fails {
+    every order: [Ink] { not @allows(@inks(), order) }
+  }
+
   var remaining = @inks()
   while not remaining.is_empty() {
-    ink = @choices(remaining).first() else fail NoOrder { circle: @circle_in(remaining) }
+    invariant every left: Ink {
+      if remaining.has(left) { @inks().has(left) }
+    }
+
+    ink = @choices(remaining).first() else {
+      prove every order: [Ink] { not @allows(@inks(), order) } by {
+        some_ink_goes_first(self, @inks(), order, remaining)
+      }
+
+      fail NoOrder { circle: @circle_in(remaining) }
+    }
+
     remaining = remaining.without(ink)
+  }
+}
+
+// If there's a legal order, then among any of its inks, the earliest may go next.
+proof fn some_ink_goes_first(rules: Rules, inks: InkSet, order: [Ink], part: InkSet) {
+  require not part.is_empty(),
+    every ink: Ink {
+      if part.has(ink) { inks.has(ink) }
+    }
+
+  claim if rules.allows(inks, order) {
+    any ink: Ink { rules.may_go_next(part, ink) }
+  }
+
+  if rules.allows(inks, order) and order.size > 0 {
+    one_ink_at_a_time(rules, inks, order)
+    if part.has(order[0]) {
+      prove rules.may_go_next(part, order[0])
+    } else {
+      some_ink_goes_first(rules, inks.without(order[0]), order[1..], part)
+    }
   }
 }
 

@@ -8,31 +8,64 @@ pub type InkSet { words: [u64; 4] }
 pub fn InkSet.empty() -> InkSet { InkSet { words: [0; 4] } }
 
 pub fn InkSet.of(inks: [Ink]) -> InkSet {
+  claim every ink: Ink { result.has(ink) == inks.has(ink) }
+
   var set = InkSet.empty()
-  for ink in inks { set.words[ink >> 6] |= bit_of(ink) }
+  for at, added in inks {
+    invariant every ink: Ink { set.has(ink) == inks[..at].has(ink) }
+
+    set = set.including(added)
+  }
+
   set
 }
 
 // Returns the inks from 0 up to `count`.
-pub fn InkSet.first(count: Int) -> InkSet { InkSet.of(List.filled_by(count, ink => Ink(ink))) }
+pub fn InkSet.first(count: Int) -> InkSet {
+  claim every ink: Ink { result.has(ink) == (ink < count) }
+
+  InkSet.of(List.filled_by(count, ink => Ink(ink)))
+}
 
 pub fn InkSet.has(self, ink: Ink) -> Bool { @words[ink >> 6] & bit_of(ink) != 0 }
 
-pub fn InkSet.is_empty(self) -> Bool { @words[0] | @words[1] | @words[2] | @words[3] == 0 }
+pub fn InkSet.is_empty(self) -> Bool {
+  claim result == every ink: Ink { not @has(ink) }
+
+  @lowest() is none
+}
+
+fn InkSet.including(self, ink: Ink) -> InkSet {
+  claim every other: Ink { result.has(other) == (@has(other) or other == ink) }
+
+  var words = @words
+  words[ink >> 6] |= bit_of(ink)
+  InkSet { words }
+}
 
 pub fn InkSet.without(self, ink: Ink) -> InkSet {
+  claim every other: Ink { result.has(other) == (@has(other) and other != ink) }
+
   var words = @words
   words[ink >> 6] &= ~bit_of(ink)
   InkSet { words }
 }
 
 pub fn InkSet.difference(self, other: InkSet) -> InkSet {
+  claim every ink: Ink { result.has(ink) == (@has(ink) and not other.has(ink)) }
+
   var words = @words
   for at in 0..4 { words[at] &= ~other.words[at] }
   InkSet { words }
 }
 
 pub fn InkSet.lowest(self) -> Ink? {
+  claim if result is some(found) {
+    @has(found)
+  } else {
+    every ink: Ink { not @has(ink) }
+  }
+
   for at, word in @words {
     if word != 0 { return Ink(64 * at + word.trailing_zeros()) }
   }
@@ -42,13 +75,14 @@ pub fn InkSet.lowest(self) -> Ink? {
 
 // Returns the inks from lowest to highest.
 pub fn InkSet.list(self) -> List<Ink> {
-  var inks = List<Ink>()
-  for at, word in @words {
-    var rest = word
-    while rest != 0 {
-      inks.push(Ink(64 * at + rest.trailing_zeros()))
-      rest &= rest - 1  // This clears the lowest bit that's set.
-    }
+  claim every ink: Ink { result.has(ink) == @has(ink) }
+
+  var inks = List<Ink>(), rest = self
+  while rest.lowest() is some(next) {
+    invariant every ink: Ink { @has(ink) == (inks.has(ink) or rest.has(ink)) }
+
+    inks.push(next)
+    rest = rest.without(next)
   }
 
   inks

@@ -11,39 +11,117 @@ pub type Scores = Map<InkSet, Int>
 
 // The best way to print a set of inks starts with `first`, and its stages' scores come to `total`.
 data Finish { first: Ink, total: Int }
+type Finishes = Map<InkSet, Finish>
+
+// The sum of the scores of an order's stages, on a block that starts with `remaining`.
+pub spec fn total_score(scores: Scores, remaining: InkSet, order: [Ink]) -> Int {
+  if order.size == 0 { return 0 }
+  (scores.get(remaining) else 0) + total_score(scores, remaining.without(order[0]), order[1..])
+}
 
 // Returns the legal order with the lowest total score. In a tie, the lower ink goes first. `sets`
 // is the rules' reachable sets, and each needs a score.
 pub fn cheapest(rules: Rules, sets: [InkSet], scores: Scores) -> List<Ink> {
-  var best = Map<InkSet, Finish>()
-  for remaining in reverse sets {
-    if not remaining.is_empty() {
-      best[remaining] = best_finish(rules, scores, best, remaining)
+  claim rules.allows(rules.inks(), result)
+  claim every other: [Ink] {
+    if rules.allows(rules.inks(), other) {
+      total_score(scores, rules.inks(), result) <= total_score(scores, rules.inks(), other)
     }
   }
 
-  var order = List<Ink>(), remaining = rules.inks()
-  while not remaining.is_empty() {
-    ink = best[remaining].first
-    order.push(ink)
-    remaining = remaining.without(ink)
+  var best = Finishes()
+  for remaining in reverse sets {
+    invariant are_best(rules, scores, best)
+
+    if remaining.is_empty() or best.has(remaining) { continue }
+    best[remaining] = best_finish(rules, scores, best, remaining)
   }
 
-  order
+  prove every other: [Ink] {
+    if rules.allows(rules.inks(), other) and is_known(best, rules.inks()) {
+      known_total(best, rules.inks()) <= total_score(scores, rules.inks(), other)
+    }
+  } by {
+    none_is_cheaper(rules, scores, best, rules.inks(), other)
+  }
+
+  follow(rules, scores, best, rules.inks())
 }
 
 // `best` already has the sets that are one ink smaller.
-fn best_finish(
-  rules: Rules,
-  scores: Scores,
-  best: Map<InkSet, Finish>,
-  remaining: InkSet,
-) -> Finish {
+fn best_finish(rules: Rules, scores: Scores, best: Finishes, remaining: InkSet) -> Finish {
+  claim is_best(rules, scores, best, remaining, result)
+
   first = rules.choices(remaining).min_by(ink => total_of(best, remaining.without(ink)))
     else panic("a reachable set has no ink that can go next")
   Finish { first, total: scores[remaining] + total_of(best, remaining.without(first)) }
 }
 
-fn total_of(best: Map<InkSet, Finish>, remaining: InkSet) -> Int {
+fn total_of(best: Finishes, remaining: InkSet) -> Int {
+  claim is_known(best, remaining) and result == known_total(best, remaining)
+
   if remaining.is_empty() { 0 } else { best[remaining].total }
+}
+
+// Returns the order that the best finishes lead through.
+fn follow(rules: Rules, scores: Scores, best: Finishes, remaining: InkSet) -> List<Ink> {
+  proved require are_best(rules, scores, best)
+  claim rules.allows(remaining, result) and is_known(best, remaining)
+  claim total_score(scores, remaining, result) == known_total(best, remaining)
+
+  if remaining.is_empty() { return [] }
+  first = best[remaining].first
+  var order = follow(rules, scores, best, remaining.without(first))
+  order.insert(0, first)
+  proof covering.one_ink_at_a_time(rules, remaining, order)
+  order
+}
+
+spec fn is_known(best: Finishes, remaining: InkSet) -> Bool {
+  remaining.is_empty() or best.has(remaining)
+}
+
+spec fn known_total(best: Finishes, remaining: InkSet) -> Int {
+  if not remaining.is_empty() and best.get(remaining) is some(finish) { finish.total } else { 0 }
+}
+
+// The finish starts with a legal ink, and no other legal ink leads to a lower total.
+spec fn is_best(
+  rules: Rules,
+  scores: Scores,
+  best: Finishes,
+  remaining: InkSet,
+  finish: Finish,
+) -> Bool {
+  score = scores.get(remaining) else 0
+  rules.may_go_next(remaining, finish.first)
+    and finish.total == score + known_total(best, remaining.without(finish.first))
+    and every ink: Ink {
+      if rules.may_go_next(remaining, ink) {
+        is_known(best, remaining.without(ink))
+          and finish.total <= score + known_total(best, remaining.without(ink))
+      }
+    }
+}
+
+spec fn are_best(rules: Rules, scores: Scores, best: Finishes) -> Bool {
+  every remaining, finish in best { is_best(rules, scores, best, remaining, finish) }
+}
+
+proof fn none_is_cheaper(
+  rules: Rules,
+  scores: Scores,
+  best: Finishes,
+  remaining: InkSet,
+  order: [Ink],
+) {
+  require are_best(rules, scores, best)
+  claim if rules.allows(remaining, order) and is_known(best, remaining) {
+    known_total(best, remaining) <= total_score(scores, remaining, order)
+  }
+
+  if order.size > 0 {
+    covering.one_ink_at_a_time(rules, remaining, order)
+    none_is_cheaper(rules, scores, best, remaining.without(order[0]), order[1..])
+  }
 }
