@@ -5,7 +5,7 @@
 import ./ink_set { Ink, InkSet }
 
 // `covered_by[ink]` has the inks that can be printed over that ink.
-pub data Rules { covered_by: List<InkSet> }
+pub data Rules { covered_by: List<InkSet> } where covered_by.size <= 256
 
 // The inks can't be ordered. Each ink of `circle` can't cover the next, so has to be printed before
 // it, and the last has to be printed before the first.

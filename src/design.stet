@@ -8,6 +8,7 @@ import ./png/decode { Color, Indexed }
 // It has just the inks that the picture uses, numbered in the order that they were listed. The
 // guides get its `resolution`, so that they print at the same size.
 pub data Design { picture: Picture, names: List<Text>, rules: Rules, resolution: List<u8>? = none }
+  where names.size == picture.planes.size, rules.covered_by.size == picture.planes.size
 
 pub type Mismatch = unlisted(List<u32>) | half_transparent(u32) | no_ink
 

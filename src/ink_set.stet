@@ -22,6 +22,7 @@ pub fn InkSet.of(inks: [Ink]) -> InkSet {
 
 // Returns the inks from 0 up to `count`.
 pub fn InkSet.first(count: Int) -> InkSet {
+  require 0 <= count <= 256
   claim every ink: Ink { result.has(ink) == (ink < count) }
 
   InkSet.of(List.filled_by(count, ink => Ink(ink)))

@@ -12,6 +12,17 @@ import ./stages { Stage }
 pub data Plan { design: Design, ridge: Side, inks: List<Ink> }
 
 pub fn Plan.choose(take design: Design, ridge: Side) -> Plan {
+  claim if succeeds {
+    result.design.rules.allows(result.design.rules.inks(), result.inks)
+  }
+
+  // Every ink of the picture is printed, which `stages.printing_gives_the_picture` needs.
+  claim if succeeds {
+    every ink: Ink {
+      result.inks.has(ink) == (ink < result.design.picture.planes.size)
+    }
+  }
+
   sets = design.rules.reachable_sets()
   scores = scoring.score_sets(design.picture, sets, ridge)
   inks = order.cheapest(design.rules, sets, scores)
