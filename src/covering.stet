@@ -87,10 +87,6 @@ fn Rules.check_for_circle(self) {
 
   var remaining = @inks()
   while not remaining.is_empty() {
-    invariant every left: Ink {
-      if remaining.has(left) { @inks().has(left) }
-    }
-
     ink = @choices(remaining).first() else {
       prove every order: [Ink] { not @allows(@inks(), order) } by {
         some_ink_goes_first(self, @inks(), order, remaining)
@@ -114,13 +110,8 @@ proof fn some_ink_goes_first(rules: Rules, inks: InkSet, order: [Ink], part: Ink
     any ink: Ink { rules.may_go_next(part, ink) }
   }
 
-  if rules.allows(inks, order) and order.size > 0 {
-    one_ink_at_a_time(rules, inks, order)
-    if part.has(order[0]) {
-      prove rules.may_go_next(part, order[0])
-    } else {
-      some_ink_goes_first(rules, inks.without(order[0]), order[1..], part)
-    }
+  if rules.allows(inks, order) and order.size > 0 and not part.has(order[0]) {
+    some_ink_goes_first(rules, inks.without(order[0]), order[1..], part)
   }
 }
 

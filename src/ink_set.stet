@@ -11,11 +11,7 @@ pub fn InkSet.of(inks: [Ink]) -> InkSet {
   claim every ink: Ink { result.has(ink) == inks.has(ink) }
 
   var set = InkSet.empty()
-  for at, added in inks {
-    invariant every ink: Ink { set.has(ink) == inks[..at].has(ink) }
-
-    set = set.including(added)
-  }
+  for added in inks { set = set.including(added) }
 
   set
 }

@@ -69,13 +69,7 @@ pub fn Picture.pixels_of(self, inks: [Ink]) -> Plane {
   }
 
   var union = List.filled(@shape.words(), u64(0))
-  for at, added in inks {
-    invariant every bit: Int {
-      is_set(union, bit) == any ink in inks[..at] { @has(ink, bit) }
-    }
-
-    add_plane(edit union, @planes[added])
-  }
+  for added in inks { add_plane(edit union, @planes[added]) }
 
   union
 }
