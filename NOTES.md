@@ -20,3 +20,17 @@
 5. A pixel is called fragile exactly when it's on a ridge that's thinner than I said would hold.
 6. Each guide is the mirror image of its printing, so the print comes out the right way round.
 7. A folder of guides holds one whole plan, and never part of one or a mix of two.
+
+## Other rules
+- If orders tie, the ink that's listed first goes first, and so on at each stage.
+- An ink that the picture doesn't use isn't printed, and no other ink has to cover it.
+- Inks are matched with the picture by their exact color, and not by their place in its palette.
+  Several colors may be listed as paper, but no color may be listed twice.
+- A picture is refused if it uses a color that isn't listed, has a partly transparent pixel that
+  isn't paper, or is all paper.
+- Any ink can be printed on bare paper.
+- An ink's name may have letters of any language, digits, `-` and `_`, and can't be `all`. Names are
+  compared exactly, so `Rojo` isn't `rojo`.
+- Fragile pixels are only reported. The picture is never changed to avoid them, and a plan that has
+  some still exits with 0.
+- A folder that has anything in it is never replaced, and the folder above it has to exist.
