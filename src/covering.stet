@@ -40,8 +40,6 @@ pub proof fn one_ink_at_a_time(rules: Rules, inks: InkSet, order: [Ink]) {
 
 pub fn Rules.inks(self) -> InkSet { InkSet.first(@covered_by.size) }
 
-pub fn Rules.can_cover(self, top: Ink, bottom: Ink) -> Bool { @covered_by[bottom].has(top) }
-
 // Returns the inks that may be printed next, from lowest to highest.
 pub fn Rules.choices(self, remaining: InkSet) -> List<Ink> {
   claim every ink: Ink { result.has(ink) == @may_go_next(remaining, ink) }

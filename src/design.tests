@@ -18,7 +18,7 @@ test "inks are matched by color, and those that aren't used are left out" {
   design = design_of(opaque([1, 0, 2, 9, 0x777777, 1]), [0, 1, 2, 5])
   expect design.names == ["two", "one"]
   expect design.picture.planes == [[0b0100], [0b1001]]
-  expect design.rules.can_cover(0, 1) and not design.rules.can_cover(1, 0)
+  expect design.rules.covered_by == [InkSet.empty(), InkSet.of([0])]
 }
 
 test "a transparent pixel is paper, even if it has an ink's color" {
