@@ -41,9 +41,16 @@ test "a flipped bit is refused, unless it changes nothing" {
   }
 }
 
-test "so is a stream with any of its bytes overwritten" (changes: List<(u8, u8)>) {
+test "overwritten bytes are refused, unless the checksum can't tell" (changes: List<(u8, u8)>) {
   var stream = from_hex(own_codes)
   for (at, byte) in changes { stream[Int(at) % stream.size] = byte }
   bytes = inflate(stream, squares().size) catch _ { return }
-  expect bytes == squares().bytes
+  expect bytes.size == squares().size and zlib.adler32(bytes) == zlib.adler32(squares())
+}
+
+// zlib reads it the same way. In a PNG, it's the chunk's CRC that catches such damage.
+test "a change that has the same checksum is a valid stream" {
+  var stream = from_hex(own_codes)
+  stream[255 % stream.size] = 209
+  expect inflate(stream, squares().size) == squares().replace("324", "405").bytes
 }
