@@ -1,6 +1,7 @@
 // Compresses bytes as a zlib stream. It only looks for runs of one byte, which is quick, and is
 // enough for a picture that's made of flat shapes.
 import cursor/low_bits { Writer }
+import ./adler { Adler }
 import ./zlib
 
 const codes = zlib.codes_for(zlib.fixed_code_sizes) else panic("the fixed codes are invalid")
@@ -30,7 +31,7 @@ pub fn deflate(bytes: [u8]) -> List<u8> {
 
   put_symbol(edit bits, zlib.end_of_block)
   var stream = bits.finish()
-  stream.put_be32(zlib.adler32(bytes))
+  stream.put_be32(Adler.of(bytes).checksum())
   stream
 }
 

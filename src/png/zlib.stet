@@ -1,7 +1,11 @@
 // What the reader and the writer of zlib streams share (RFC 1950 and RFC 1951).
 
+pub data Corrupt {}
+
 pub const end_of_block = 256
 pub const first_length_symbol = 257
+pub const max_match = 258
+pub const max_distance = 32_768
 
 // A symbol stands for `base`, plus a number that follows it in `extra_bits` bits.
 pub data Range { base: Int, extra_bits: Int }
@@ -16,6 +20,9 @@ pub const distances: List<Range> = ranges(30, first: 1, per_width: 2)
 pub const fixed_code_sizes: List<u8> = List.filled_by(288, symbol => fixed_code_size(symbol))
 
 pub const max_code_size = 15
+
+// The order in which a block gives the sizes of the codes that its other code sizes are sent in.
+pub const size_symbols = [16, 17, 18, 0, 8, 7, 9, 6, 10, 5, 11, 4, 12, 3, 13, 2, 14, 1, 15]
 
 // Returns each symbol's Huffman code, with its first bit lowest, as it's sent. A size of 0 means
 // that the symbol isn't used. Returns none if the sizes ask for more codes than there are.
@@ -32,22 +39,6 @@ pub fn codes_for(sizes: [u8]) -> List<u16>? {
   }
 
   codes
-}
-
-pub fn adler32(bytes: [u8]) -> u32 {
-  modulus: u64 = 65_521
-  var low: u64 = 1, high: u64 = 0
-  for chunk in bytes.chunks(1 << 16) {
-    for byte in chunk {
-      low += byte
-      high += low
-    }
-
-    low %= modulus
-    high %= modulus
-  }
-
-  u32((high << 16) | low)
 }
 
 // Two groups of symbols have no extra bits, and each later group has one more than the last.
