@@ -1,6 +1,8 @@
 // Pictures for tests, and slow and obvious models that look at one pixel at a time.
 import random
 import ./ink_set { Ink }
+import ./mosaic { Mosaic }
+import ./tile
 import ./picture { Picture, Shape }
 
 pub const paper: u8 = 255
@@ -45,6 +47,35 @@ pub fn drawn(rows: [Str]) -> Sketch {
 }
 
 pub fn Sketch.picture(self) -> Picture { Picture.pack(@shape, @pixels, @ink_count) }
+
+pub fn Sketch.mosaic(self) -> Mosaic {
+  var packed = Mosaic.pack(@shape, @pixels)
+  paints =
+    List.filled_by(256, ink => if ink < @ink_count { tile.paint_of(Ink(ink)) } else { tile.paper })
+  packed.repaint(paints, @ink_count)
+  packed
+}
+
+// Returns a Bool for each pixel, given a plane for each band and column, and checks that the planes
+// have nothing that's off the block.
+pub fn untile(shape: Shape, plane_at: fn(Size, Size) -> tile.Plane) -> List<Bool> {
+  var pixels = List.filled(shape.width * shape.height, false)
+  columns = shape.width.ceil_div(64)
+  for band in 0..shape.height.ceil_div(64) {
+    for column in 0..columns {
+      for row, word in plane_at(band, column) {
+        for bit in 0..word.bit_width() {
+          if (word >> bit) & 1 == 0 { continue }
+          (x, y) = (shape.width - 64 * (columns - column) + bit, 64 * band + row)
+          if x < 0 or y >= shape.height { panic("a pixel is off the block") }
+          pixels[y * shape.width + x] = true
+        }
+      }
+    }
+  }
+
+  pixels
+}
 
 pub fn Sketch.inks(self) -> List<Ink> { List.filled_by(@ink_count, ink => Ink(ink)) }
 

@@ -1,0 +1,58 @@
+// A square of the picture, which has a bit plane for just the paints that are in it.
+import cpu/simd512
+import ./ink_set { Ink, InkSet }
+
+pub const tile_size = 64
+
+// A word for each row, from the top. Column x is bit x.
+pub type Plane = [u64; tile_size]
+
+pub const empty_plane: Plane = [0; tile_size]
+pub const full_plane: Plane = [u64.max_value(); tile_size]
+
+// What a pixel should end up as, which is paper or an ink.
+pub type Paint = u16 where it <= 256
+
+pub const paper: Paint = 0
+
+pub fn paint_of(ink: Ink) -> Paint { u16(ink) + 1 }
+
+pub fn is_among(paint: Paint, inks: InkSet) -> Bool { paint != paper and inks.has(Ink(paint - 1)) }
+
+// A pixel has the paint of the last plane that has it, or else `ground`. So most of a flat
+// picture's tiles need one plane or none.
+pub data Tile { ground: Paint, paints: [Paint], planes: [Plane] } where paints.size == planes.size
+
+// Returns the pixels that have any of these inks.
+pub simd fn Tile.pixels_of(self, inks: InkSet) -> Plane {
+  simd512.enable()
+  var pixels = [word_of(is_among(@ground, inks)); tile_size]
+  for at, plane in @planes {
+    word = word_of(is_among(@paints[at], inks))
+    for y in 0..tile_size { pixels[y] = (pixels[y] & ~plane[y]) | (word & plane[y]) }
+  }
+
+  pixels
+}
+
+fn word_of(is_set: Bool) -> u64 {
+  if is_set { u64.max_value() } else { 0 }
+}
+
+pub inline fn union(plane: Plane, added: Plane) -> Plane {
+  var pixels = plane
+  for y in 0..tile_size { pixels[y] |= added[y] }
+  pixels
+}
+
+pub inline fn difference(plane: Plane, removed: Plane) -> Plane {
+  var pixels = plane
+  for y in 0..tile_size { pixels[y] &= ~removed[y] }
+  pixels
+}
+
+pub inline fn count_pixels(plane: Plane) -> Int {
+  var count = 0
+  for y in 0..tile_size { count += plane[y].count_ones() }
+  count
+}
