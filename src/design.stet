@@ -2,13 +2,20 @@
 import ./covering { Rules }
 import ./ink_list { Entry, InkList }
 import ./ink_set { Ink, InkSet }
+import ./mosaic { Mosaic }
+import ./tile
 import ./picture { Picture }
 import ./png/decode { Color, Indexed }
 
 // It has just the inks that the picture uses, numbered in the order that they were listed. The
 // guides get its `resolution`, so that they print at the same size.
-pub data Design { picture: Picture, names: List<Text>, rules: Rules, resolution: List<u8>? = none }
-  where names.size == picture.planes.size, rules.covered_by.size == picture.planes.size
+pub data Design {
+  picture: Picture,
+  tiles: Mosaic,
+  names: List<Text>,
+  rules: Rules,
+  resolution: List<u8>? = none,
+} where names.size == picture.planes.size, rules.covered_by.size == picture.planes.size
 
 pub type Mismatch = unlisted(List<u32>) | half_transparent(u32) | no_ink
 
@@ -32,9 +39,15 @@ pub fn Design.of(take image: Indexed, list: InkList) -> Design fails Mismatch {
     }
   }
 
+  var tiles = Mosaic.pack(image.shape, image.pixels)
+  tiles.repaint(
+    ink_at[..].map(ink => if ink < inks.size { tile.paint_of(ink) } else { tile.paper }),
+    inks.size,
+  )
   for edit pixel in image.pixels { pixel = ink_at[pixel] }
   Design {
     picture: Picture.pack(image.shape, image.pixels, inks.size),
+    tiles,
     names: inks.map(ink => ink.name),
     rules: Rules { covered_by: inks.map(bottom => inks_over(bottom, inks)) },
     resolution: image.resolution,

@@ -26,6 +26,9 @@ pub fn InkSet.first(count: Int) -> InkSet {
 
 pub fn InkSet.has(self, ink: Ink) -> Bool { @words[ink >> 6] & bit_of(ink) != 0 }
 
+// Returns a bit for each of the first 64 inks.
+pub fn InkSet.low_bits(self) -> u64 { @words[0] }
+
 pub fn InkSet.is_empty(self) -> Bool {
   claim result == every ink: Ink { not @has(ink) }
 

@@ -5,7 +5,7 @@
 import masks
 import parallel
 import cpu/simd512
-import ./ink_set { Ink }
+import ./ink_set { Ink, InkSet }
 import ./picture { Shape }
 import ./tile { Paint, Plane, Tile, count_pixels, difference, paint_of, paper, tile_size }
 
@@ -129,6 +129,15 @@ pub fn Mosaic.pack(shape: Shape, pixels: [Ink]) -> Mosaic {
 }
 
 pub fn Mosaic.ink_count(self) -> Int { @areas.size }
+
+pub fn Mosaic.area_of(self, inks: InkSet) -> Int {
+  var total = 0
+  for ink, area in @areas {
+    total += if inks.has(Ink(ink)) { area } else { 0 }
+  }
+
+  total
+}
 
 // Changes each ink to `paints[ink]`, which is paper or one of `ink_count` new inks.
 pub fn Mosaic.repaint(edit self, paints: [Paint], ink_count: Int) {

@@ -1,4 +1,3 @@
-import ./ink_set { InkSet }
 import ./plain_pictures { Patches, drawn, random_sketch, untile }
 
 fn Mosaic.has_any(self, inks: [Ink]) -> List<Bool> {

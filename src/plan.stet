@@ -24,7 +24,7 @@ pub fn Plan.choose(take design: Design, ridge: Side) -> Plan {
   }
 
   sets = design.rules.reachable_sets()
-  scores = scoring.score_sets(design.picture, sets, ridge)
+  scores = scoring.score_sets(design.tiles, sets, ridge)
   inks = order.cheapest(design.rules, sets, scores)
   Plan { design, ridge, inks }
 }

@@ -16,6 +16,7 @@ test "the plan is the best of all legal orders, counted a pixel at a time" (
   rules = Sample { ..sample, ink_count: patches.ink_count }
   design = Design {
     picture: sketch.picture(),
+    tiles: sketch.mosaic(),
     names: sketch.inks().map(ink => "{ink}"),
     rules: rules.rules(),
   }

@@ -1,84 +1,189 @@
 // Counts the fragile pixels that each set of remaining inks would leave on the block.
 //
-// The picture is cut into bands of rows, which are small enough to stay in the cache while every
-// set is scored, and which the cores share out.
+// A tile's sturdy pixels only depend on the inks near it, and there are seldom more than three or
+// four of those. So each tile tries the few subsets of its own inks, and not all the sets.
+import hint
 import parallel
-import ./ink_set { InkSet }
+import cpu/simd512
+import ./gauge { Gauge }
+import ./ink_set { Ink, InkSet }
+import ./layers { Quad }
+import ./mosaic { Mosaic, column_count }
 import ./order { Scores }
-import ./picture { Picture, Plane, Side, count_pixels }
-import ./ridges { Gauge }
+import ./picture { Side }
+import ./squares { SquareSize }
+import ./tile { count_pixels, paper, tile_size }
+import ./wide_gauge { Sturdy }
 
-// Many more parts than cores, because a band with few inks is far quicker than a busy one.
-const parts = 64
+// More parts than cores, because some are far busier than others.
+const max_parts = 16
 
-// Whether a pixel is fragile depends on the rows within `ridge - 1` of it, so a band reads that
-// many more on each side than it counts. Both are given as offsets of words in a plane.
-data Band { read_start: Int, count_start: Int, count_end: Int, read_end: Int }
-
-pub fn score_sets(picture: Picture, sets: [InkSet], ridge: Side) -> Scores {
-  // The extra rows add no more than a third to the work.
-  score_in_bands(picture, sets, ridge, max(64, 6 * ridge))
-}
-
-fn score_in_bands(picture: Picture, sets: [InkSet], ridge: Side, band_rows: Int) -> Scores {
-  bands = bands_of(picture, ridge, band_rows)
-  totals = parallel.fold(
-    bands.size,
-    min(parts, bands.size),
-    List.filled(sets.size, 0),
-    (edit totals, at) => score_band(picture, bands[at], sets, ridge, edit totals),
-    (edit totals, take part) => {
-      for at, count in part { totals[at] += count }
-    },
-  )
+pub fn score_sets(picture: Mosaic, sets: [InkSet], ridge: Side) -> Scores {
+  sturdy = if SquareSize.of(ridge) is some(size) {
+    count_sturdy(picture, sets, size, min(max_parts, picture.bands.size.ceil_div(4)))
+  } else {
+    parallel.map(sets, set => Sturdy.of(picture, set, ridge).count())
+  }
 
   var scores = Scores()
-  for at, set in sets { scores[set] = totals[at] }
+  for at, set in sets { scores[set] = picture.area_of(set) - sturdy[at] }
   scores
 }
 
-fn bands_of(picture: Picture, ridge: Side, band_rows: Int) -> List<Band> {
-  height = picture.shape.height
-  row_words = picture.shape.row_words()
-  List.filled_by(height.ceil_div(band_rows), at => {
-    top = at * band_rows
-    bottom = min(top + band_rows, height)
-    Band {
-      read_start: max(top - (ridge - 1), 0) * row_words,
-      count_start: top * row_words,
-      count_end: bottom * row_words,
-      read_end: min(bottom + (ridge - 1), height) * row_words,
-    }
-  })
-}
+// Sturdy pixels are added up in two ways. `by_set` has a count for each of the sets. `gains` is
+// indexed by a bit for each ink, and has what those inks add by all being raised, beyond what their
+// smaller subsets add. So a set also gets the gain of each of its subsets.
+type Tally { by_set: List<Int>, gains: List<Int> }
 
-// Adds the band's count for each set to that set's total.
-fn score_band(picture: Picture, band: Band, sets: [InkSet], ridge: Side, edit totals: [Int]) {
-  planes: List<[u64]> = picture.planes.map(plane => plane[band.read_start..band.read_end])
-  absent = InkSet.of(InkSet.first(planes.size).list().filter(ink => count_pixels(planes[ink]) == 0))
-  start = band.count_start - band.read_start
-  end = band.count_end - band.read_start
-
-  var gauge = Gauge.new(picture.shape, ridge), counts = Map<InkSet, Int>()
-  var raised: Plane = List.filled(band.read_end - band.read_start, 0), raised_inks = InkSet.empty()
-  for at, set in sets {
-    // Sets that only differ by inks that the band lacks have the same count.
-    inks = set.difference(absent)
-    totals[at] += counts.get_or_insert_by(inks, () => {
-      // No two planes share a pixel, so flipping one adds its ink or removes it. The sets come in
-      // an order in which only a few inks change at a time.
-      for ink in inks.difference(raised_inks).list() { flip(edit raised, planes[ink]) }
-      for ink in raised_inks.difference(inks).list() { flip(edit raised, planes[ink]) }
-      raised_inks = inks
-
-      gauge.measure(raised)
-      count_pixels(raised[start..end]) - count_pixels(gauge.sturdy[start..end])
-    })
+fn Tally.new(ink_count: Int, set_count: Int) -> Tally {
+  // With many inks and strict rules, there are too many subsets to list.
+  has_gains = ink_count <= max(12, set_count.bit_width() + 1)
+  Tally {
+    by_set: List.filled(set_count, 0),
+    gains: List.filled(if has_gains { 1 << ink_count } else { 0 }, 0),
   }
 }
 
-simd fn flip(edit raised: [u64], plane: [u64]) {
-  require plane.size == raised.size
+fn count_sturdy(picture: Mosaic, sets: [InkSet], ridge: SquareSize, parts: Int) -> List<Int> {
+  band_count = picture.bands.size
+  var tally = parallel.fold(
+    parts,
+    parts,
+    Tally(picture.ink_count(), sets.size),
+    (edit sum, part) => {
+      sum.add_bands(
+        picture,
+        part * band_count / parts,
+        (part + 1) * band_count / parts,
+        sets,
+        ridge,
+      )
+    },
+    (edit sum, take part) => {
+      for at, count in part.by_set { sum.by_set[at] += count }
+      for at, gain in part.gains { sum.gains[at] += gain }
+    },
+  )
 
-  for at in 0..raised.size { raised[at] ^= plane[at] }
+  if tally.gains.is_empty() { return tally.by_set }
+  add_subsets(edit tally.gains, 1)
+  List.filled_by(sets.size, at => tally.by_set[at] + tally.gains[sets[at].low_bits()])
+}
+
+// The inks near a tile, and the squares that each blocks. `carved` starts with the squares that
+// paper blocks, if there's any, and `counts` is scratch space.
+type Near {
+  inks: List<Ink> = [],
+  quads: List<Quad> = [],
+  carved: List<Quad> = [],
+  counts: List<Int> = [],
+}
+
+simd fn Tally.add_bands(
+  edit self,
+  picture: Mosaic,
+  start: Size,
+  end: Size,
+  sets: [InkSet],
+  ridge: SquareSize,
+) {
+  simd512.enable()
+  var gauge = Gauge.above(picture, start, ridge), near = Near {}
+  for _ in start..end {
+    gauge.advance(picture)
+    for column in 0..column_count(picture.shape) {
+      near.move_to(gauge, column)
+      if @gains.is_empty() or 1 << near.inks.size > 4 * sets.size {
+        near.count_each_set(edit gauge, sets, edit @by_set)
+      } else {
+        near.count_each_subset(edit gauge, edit @gains)
+      }
+    }
+  }
+}
+
+inline fn Near.move_to(edit self, gauge: Gauge, column: Size) {
+  @inks.clear()
+  @quads.clear()
+  @carved.clear()
+  gauge.each_paint_near(column, (paint, quad) => {
+    if paint == paper { return @carved.push(quad) }
+    @inks.push(Ink(paint - 1))
+    @quads.push(quad)
+  })
+}
+
+inline fn Near.count_each_subset(edit self, edit gauge: Gauge, edit gains: [Int]) {
+  if @inks is [ink] and @carved.is_empty() {
+    gains[1 << ink] += tile_size * tile_size
+    return
+  }
+
+  // A subset has a bit for each of `inks`.
+  all = (1 << @inks.size) - 1
+  @counts.grow_to(all + 1, 0)
+  for subset in reverse 1..all + 1 {
+    // If nothing was sturdy with one more ink, then nothing is now.
+    is_hopeless = subset < all and @counts[subset | (subset + 1)] == 0
+    @counts[subset] = if is_hopeless {
+      0
+    } else {
+      @count(edit gauge, (at, _) => (subset >> at) & 1 == 1)
+    }
+  }
+
+  add_subsets(edit @counts[..all + 1], -1)
+  var own_bits = 0, bits = 0
+  for ink in @inks { own_bits |= 1 << ink }
+  for gain in @counts[1..all + 1] {
+    bits = (bits - own_bits) & own_bits  // This counts up, using only those bits.
+    gains[bits] += gain
+  }
+}
+
+fn Near.count_each_set(edit self, edit gauge: Gauge, sets: [InkSet], edit by_set: [Int]) {
+  own = InkSet.of(@inks)
+  var known = Map<InkSet, Int>()
+  for at, set in sets {
+    gone = own.difference(set)
+    by_set[at] += known.get_or_insert_by(gone, () => @count(edit gauge, (_, ink) => set.has(ink)))
+  }
+}
+
+// Counts the tile's sturdy pixels, given which of `inks` are raised.
+inline fn Near.count(edit self, edit gauge: Gauge, is_raised: fn(Size, Ink) -> Bool) -> Int {
+  papers = @carved.size
+  for at, quad in @quads {
+    if not is_raised(at, @inks[at]) { @carved.push(quad) }
+  }
+
+  count = if @carved.is_empty() {
+    tile_size * tile_size
+  } else {
+    count_without(edit gauge, @carved)
+  }
+
+  @carved.truncate(papers)
+  count
+}
+
+simd fn count_without(edit gauge: Gauge, carved: [Quad]) -> Int {
+  hint.no_inline()
+  simd512.enable()
+  count_pixels(gauge.sturdy(carved))
+}
+
+// With a `sign` of 1, adds to each number those at every subset of its index's bits. With -1, it
+// undoes that.
+inline fn add_subsets(edit numbers: [Int], sign: Int) {
+  var bit = 1
+  while bit < numbers.size {
+    var at = bit
+    while at < numbers.size {
+      numbers[at] += sign * numbers[at - bit]
+      at = (at + 1) | bit
+    }
+
+    bit *= 2
+  }
 }

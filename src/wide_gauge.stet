@@ -1,0 +1,110 @@
+// Finds the sturdy pixels of one set of inks, for a ridge of any width.
+//
+// A square of a + b - 1 is a square of b at each pixel of a square of a. So a ridge that's wider
+// than a tile takes several passes over the block, each with a square that isn't.
+import cpu/simd512
+import ./ink_set { InkSet }
+import ./layers { Layers, Reach, each_quad, rows_of }
+import ./mosaic { Mosaic, column_count }
+import ./picture { Side }
+import ./squares { Square, SquareSize }
+import ./tile { Plane, count_pixels, difference, full_plane, paper, tile_size }
+
+// In its bands, paper stands for every pixel that isn't sturdy.
+pub type Sturdy { bands: List<Layers> }
+
+pub fn Sturdy.of(picture: Mosaic, inks: InkSet, ridge: Side) -> Sturdy {
+  bare = Layers(column_count(picture.shape), 0)
+  var bands = List.filled(picture.bands.size, bare), spare = copy bare
+  if ridge > min(picture.shape.width, picture.shape.height) { return Sturdy { bands } }
+
+  carve(picture, inks, edit bands)
+  each_square(ridge, (edit square) => {
+    for at in 0..bands.size {
+      block_squares(
+        bands[at],
+        if at + 1 < bands.size { bands[at + 1] } else { bare },
+        edit square,
+        edit spare,
+      )
+      swap(edit bands[at], edit spare)
+    }
+  })
+
+  each_square(ridge, (edit square) => {
+    for at in reverse 0..bands.size {
+      cover_pixels(if at > 0 { bands[at - 1] } else { bare }, bands[at], edit square, edit spare)
+      swap(edit bands[at], edit spare)
+    }
+  })
+
+  Sturdy { bands }
+}
+
+pub inline fn Sturdy.plane(self, band: Size, column: Size) -> Plane {
+  difference(full_plane, @bands[band].plane(column, paper))
+}
+
+pub simd fn Sturdy.count(self) -> Int {
+  simd512.enable()
+  var count = 0
+  for band, tiles in @bands {
+    for column in 0..tiles.columns { count += count_pixels(@plane(band, column)) }
+  }
+
+  count
+}
+
+inline fn each_square(ridge: Side, visit: fn(edit Square)) {
+  for done in 1..ridge by tile_size - 1 {
+    var square = Square(min(ridge - done + 1, tile_size))
+    visit(edit square)
+  }
+}
+
+simd fn carve(picture: Mosaic, inks: InkSet, edit bands: [Layers]) {
+  simd512.enable()
+  for at, edit band in bands {
+    band.clear()
+    for column in 0..band.columns {
+      put_paper(
+        edit band,
+        column,
+        difference(full_plane, picture.bands[at].tile(column).pixels_of(inks)),
+      )
+    }
+  }
+}
+
+simd fn block_squares(band: Layers, below: Layers, edit square: Square, edit out: Layers) {
+  simd512.enable()
+  out.clear()
+  for column in 0..band.columns {
+    each_quad(band, below, column, (_, quad) => {
+      if quad.fills_top_left() { return out.fill(column, paper) }
+      put_paper(edit out, column, square.touching(eight => rows_of([quad], band, below, eight)))
+    })
+  }
+}
+
+simd fn cover_pixels(above: Layers, band: Layers, edit square: Square, edit out: Layers) {
+  simd512.enable()
+  out.clear()
+  for column in 0..band.columns {
+    each_quad(above, band, column - 1, (_, quad) => {
+      if quad.is_full() { return out.fill(column, paper) }
+      covered = square.covered(eight => rows_of([quad], above, band, eight))
+      put_paper(edit out, column, difference(full_plane, covered))
+    })
+  }
+}
+
+// Most tiles end up full or empty, and later passes skip those.
+inline fn put_paper(edit band: Layers, column: Size, plane: Plane) {
+  count = count_pixels(plane)
+  if count == tile_size * tile_size {
+    band.fill(column, paper)
+  } else if count > 0 {
+    band.put(column, paper, plane, layers.any_reach)
+  }
+}
