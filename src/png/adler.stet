@@ -1,7 +1,7 @@
 // Adler-32, the checksum of a zlib stream. Its parts can be summed apart, and then joined.
 import cpu/simd
 
-const modulus = 65_521
+pub const modulus = 65_521
 
 // `total` is the sum of the bytes. `weighted` counts the last byte once, the one before it twice,
 // and so on. All three fields are remainders.

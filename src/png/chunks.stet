@@ -2,7 +2,7 @@
 import crc
 import cursor
 
-const signature: [u8] = [0x89, 'P', 'N', 'G', '\r', '\n', 0x1a, '\n']
+pub const signature: [u8] = [0x89, 'P', 'N', 'G', '\r', '\n', 0x1a, '\n']
 
 pub table Problem | message: Str {
   not_png         | "it isn't a PNG file"
@@ -32,12 +32,12 @@ pub fn split(file: [u8]) -> List<Chunk> fails Problem {
 // Returns a file that has these chunks, and then the one that ends it.
 pub fn join(chunks: [Chunk]) -> List<u8> {
   var file = copy signature
-  for chunk in chunks { write_chunk(edit file, chunk) }
-  write_chunk(edit file, Chunk { kind: "IEND", body: [] })
+  for chunk in chunks { append(edit file, chunk) }
+  append(edit file, Chunk { kind: "IEND", body: [] })
   file
 }
 
-fn write_chunk(edit file: List<u8>, chunk: Chunk) {
+pub fn append(edit file: List<u8>, chunk: Chunk) {
   file.put_be32(u32(chunk.body.size))
   file.extend(chunk.kind)
   file.extend(chunk.body)

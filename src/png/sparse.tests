@@ -1,0 +1,57 @@
+import random
+import ./decode { decode }
+import ./encode { encode }
+import ./plain_inflate
+
+// Writes packed rows by their changes, starting a strip every `strip_rows`.
+fn from_changes(shape: Shape, rows: [u8], strip_rows: Int, resolution: [u8]?) -> List<u8> {
+  row_size = shape.width.ceil_div(4)
+  strips = List.filled_by(shape.height.ceil_div(strip_rows), strip => {
+    var writer = StripWriter(shape)
+    for y in strip * strip_rows..min((strip + 1) * strip_rows, shape.height) {
+      changes = List.filled_by(
+        row_size,
+        x => change_at(x, rows[y * row_size + x] -% (rows.get((y - 1) * row_size + x) else 0)),
+      )
+      writer.add_row(changes.filter(change => change & 255 != 0))
+    }
+
+    writer.finish()
+  })
+
+  var file: List<u8> = [1, 2, 3]
+  assemble(shape, [5, 6, 7, 8], resolution, strips, edit file)
+  file
+}
+
+test "it holds the same picture as the plain writer's file" (seed: u32, resolution: List<u8>?) {
+  var rng = random.new(seed)
+  shape = Shape { width: 1 + rng.below(1 << rng.below(15)), height: 1 + rng.below(5) }
+  rarity = 1 << rng.below(12)
+  rows = List.filled_by(shape.width.ceil_div(4) * shape.height, _ => if rng.below(rarity) == 0 {
+    u8(rng.below(256))
+  } else {
+    0
+  })
+
+  expect decode(from_changes(shape, rows, 1 + rng.below(5), resolution))
+    == decode(encode(shape, 2, [5, 6, 7, 8], resolution, rows))
+}
+
+test "every byte, after every run of zeros" {
+  var row = List<u8>()
+  for zeros in 0..max_zeros + 5 {
+    row.grow_by(zeros, 0)
+    row.push(u8(1 + zeros % 255))
+  }
+
+  file = from_changes(Shape { width: 4 * row.size, height: 1 }, row, 1, none)
+  stream = chunks.split(file)
+    .filter(chunk => chunk.kind == "IDAT".bytes)
+    .flat_map(chunk => copy chunk.body)
+  expect plain_inflate.inflate(stream, 1 + row.size) == concat([[up_filter], row])
+}
+
+test "any run and any byte fit in a word, after the bits that are left from the last" {
+  expect for_zeros.all(run => for_byte.all(byte => 7 + (run & 255) + (byte & 255) < 64))
+}
