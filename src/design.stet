@@ -3,51 +3,31 @@ import ./covering { Rules }
 import ./ink_list { Entry, InkList }
 import ./ink_set { Ink, InkSet }
 import ./mosaic { Mosaic }
-import ./tile
-import ./picture { Picture }
+import ./tile { paint_of, paper }
 import ./png/decode { Color, Indexed }
 
 // It has just the inks that the picture uses, numbered in the order that they were listed. The
 // guides get its `resolution`, so that they print at the same size.
-pub data Design {
-  picture: Picture,
-  tiles: Mosaic,
-  names: List<Text>,
-  rules: Rules,
-  resolution: List<u8>? = none,
-} where names.size == picture.planes.size, rules.covered_by.size == picture.planes.size
+pub data Design { picture: Mosaic, names: List<Text>, rules: Rules, resolution: List<u8>? = none }
+  where names.size == picture.ink_count(), rules.covered_by.size == picture.ink_count()
 
 pub type Mismatch = unlisted(List<u32>) | half_transparent(u32) | no_ink
 
-// Only a palette with paper in it has this number to spare, and only such a palette needs it.
-const paper: u8 = 255
-
 pub fn Design.of(take image: Indexed, list: InkList) -> Design fails Mismatch {
-  var is_used = [false; 256]
-  for index in image.pixels { is_used[index] = true }
-
-  var colors = List<Color>()
-  for index, color in image.palette {
-    if is_used[index] and not is_paper(color, list) { colors.push(color) }
+  var picture = Mosaic.pack(image.shape, image.pixels), colors = List<Color>()
+  for index, area in picture.areas {
+    if area > 0 and not is_paper(image.palette[index], list) { colors.push(image.palette[index]) }
   }
 
   inks = inks_for(colors, list)
-  var ink_at = [paper; 256]
-  for index, color in image.palette {
-    if not is_paper(color, list) and inks.find_where(ink => ink.rgb == color.rgb) is some(ink) {
-      ink_at[index] = Ink(ink)
-    }
-  }
+  paints = image.palette.map(color => {
+    if is_paper(color, list) { return paper }
+    inks.find_where(ink => ink.rgb == color.rgb).map(ink => paint_of(Ink(ink))) else paper
+  })
 
-  var tiles = Mosaic.pack(image.shape, image.pixels)
-  tiles.repaint(
-    ink_at[..].map(ink => if ink < inks.size { tile.paint_of(ink) } else { tile.paper }),
-    inks.size,
-  )
-  for edit pixel in image.pixels { pixel = ink_at[pixel] }
+  picture.repaint(paints, inks.size)
   Design {
-    picture: Picture.pack(image.shape, image.pixels, inks.size),
-    tiles,
+    picture,
     names: inks.map(ink => ink.name),
     rules: Rules { covered_by: inks.map(bottom => inks_over(bottom, inks)) },
     resolution: image.resolution,

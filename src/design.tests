@@ -12,19 +12,28 @@ fn design_of(palette: [Color], pixels: [u8], list: Str = inks) -> Design {
   Design.of(Indexed { shape, palette, pixels }, ink_list.parse(list))
 }
 
+// Returns each ink's row, with the leftmost pixel in its lowest bit.
+fn rows_of(design: Design) -> List<u64> {
+  only = design.picture.bands[0].tile(0)
+  List.filled_by(
+    design.names.size,
+    ink => only.pixels_of(InkSet.of([Ink(ink)]))[0] >> (64 - design.picture.shape.width),
+  )
+}
+
 fn opaque(colors: [u32]) -> List<Color> { colors.map(rgb => Color { rgb }) }
 
 test "inks are matched by color, and those that aren't used are left out" {
   design = design_of(opaque([1, 0, 2, 9, 0x777777, 1]), [0, 1, 2, 5])
   expect design.names == ["two", "one"]
-  expect design.picture.planes == [[0b0100], [0b1001]]
+  expect rows_of(design) == [0b0100, 0b1001]
   expect design.rules.covered_by == [InkSet.empty(), InkSet.of([0])]
 }
 
 test "a transparent pixel is paper, even if it has an ink's color" {
   design =
     design_of([Color { rgb: 1, alpha: 0 }, Color { rgb: 1 }, Color { rgb: 7, alpha: 0 }], [0, 1, 2])
-  expect design.picture.planes == [[0b010]]
+  expect rows_of(design) == [0b010]
 }
 
 test "all 256 colors can be inks, or the last can be paper" {
@@ -40,8 +49,7 @@ test "all 256 colors can be inks, or the last can be paper" {
     List.filled_by(256, at => u8(at)),
     lines.join("\n"),
   )
-  expect design.picture.planes.map(plane => picture.count_pixels(plane))
-    == List.filled(ink_count, 1)
+  expect design.picture.areas == List.filled(ink_count, 1)
 }
 
 test "a picture that these inks can't print is refused" {

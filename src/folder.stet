@@ -1,19 +1,15 @@
 // Saves a plan as a folder of guides.
 import file_trees
-import parallel
 import system
 import unicode
 import ./guide { Mark }
 import ./plan { Plan }
+import ./stages { Stages }
 
 // Carving can't be undone, so a guide from an earlier plan must never sit beside this plan's. The
 // folder has to be new or empty, and it's filled whole or not at all.
 pub fn save(to: Path, plan: Plan, summary: Str) {
-  guides = parallel.filled_by(plan.inks.size, at => {
-    stage = plan.stage(at)
-    guide.draw(plan.design.picture.shape, stage, plan.fragile(stage), plan.design.resolution)
-  })
-
+  guides = guide.draw_all(plan.design.picture, Stages.of(plan.inks), plan.ridge)
   options = system.TreeOptions {
     max_total_bytes: Size.largest(),
     mode: 0o666,
@@ -22,7 +18,11 @@ pub fn save(to: Path, plan: Plan, summary: Str) {
 
   file_trees.save_tree_with(to, options, (edit tree) => {
     tree.add_file("plan.txt", fill: add => add("{summary}\n{legend()}"))
-    for at, file in guides { tree.add_file(guide_name(plan, at), fill: add => add(file)) }
+    var file = List<u8>()
+    for at, drawn in guides {
+      drawn.write(plan.design.picture.shape, plan.design.resolution, edit file)
+      tree.add_file(guide_name(plan, at), fill: add => add(file))
+    }
   })
 }
 

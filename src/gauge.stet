@@ -6,7 +6,7 @@
 import cpu/simd512
 import ./layers { Layers, Quad, Reach, each_quad, rows_of }
 import ./mosaic { Band, Mosaic, column_count }
-import ./squares { Square, SquareSize }
+import ./squares { Covered, Square, SquareSize }
 import ./tile { Paint, Plane, difference, union }
 
 // It moves down a picture, a band at a time. `blocked` has the squares that each paint blocks in
@@ -60,7 +60,7 @@ pub inline fn Gauge.each_paint_near(self, column: Size, visit: fn(Paint, Quad)) 
 }
 
 // Returns a tile's sturdy pixels, once these of the paints near it have been carved away.
-pub inline fn Gauge.sturdy(edit self, carved: [Quad]) -> Plane {
+pub inline fn Gauge.sturdy(edit self, carved: [Quad]) -> Covered {
   @square.covered(eight => rows_of(carved, @blocked_above, @blocked, eight))
 }
 

@@ -1,14 +1,27 @@
-import ./plain_pictures { Sketch, drawn, plain_fragile, random_sketch }
+import ./plain_pictures { Sketch, drawn, plain_fragile, random_sketch, unpack }
 import ./png/decode { decode }
 import ./ridges
 
-fn marks_of(sketch: Sketch, at: Size) -> List<Mark> {
-  stage = stages.stage_at(sketch.picture(), sketch.inks(), at)
-  image = decode(draw(sketch.shape, stage, ridges.fragile(sketch.shape, stage.raised, 2), none))
+fn marks_of(sketch: Sketch, at: Size, ridge: Side = 2) -> List<Mark> {
+  var file = List<u8>()
+  draw_all(sketch.mosaic(), Stages.of(sketch.inks()), ridge)[at]
+    .write(sketch.shape, none, edit file)
+  image = decode(file)
   image.pixels.map(
     index => Mark.all.first_where(mark => mark.rgb == image.palette[index].rgb)
       else panic("it isn't a mark's color")
   )
+}
+
+fn plain_marks(sketch: Sketch, at: Size, fragile: [Bool]) -> List<Mark> {
+  width = sketch.shape.width
+  carved = if at == 0 { plain_pictures.paper } else { u8(at - 1) }
+  List.filled_by(sketch.pixels.size, pixel => {
+    mirrored = pixel / width * width + (width - 1 - pixel % width)
+    if fragile[mirrored] { return :fragile }
+    ink = sketch.pixels[mirrored]
+    if at <= ink < sketch.ink_count { :keep } else if ink == carved { :carve } else { :gone }
+  })
 }
 
 test "left and right are swapped, but not top and bottom" {
@@ -19,14 +32,19 @@ test "left and right are swapped, but not top and bottom" {
 test "at every width up to three words, each pixel has its mirror image's mark" {
   for width in 1..=192 {
     sketch = random_sketch(Shape { width, height: 3 }, 3, u32(width))
-    raised = sketch.has_any([1, 2])
-    fragile = plain_fragile(sketch.shape, raised, 2)
-    expected: List<Mark> = List.filled_by(3 * width, at => {
-      mirrored = at / width * width + (width - 1 - at % width)
-      if fragile[mirrored] { return :fragile }
-      if raised[mirrored] { :keep } else if sketch.pixels[mirrored] == 0 { :carve } else { :gone }
-    })
-
-    expect marks_of(sketch, 1) == expected
+    fragile = plain_fragile(sketch.shape, sketch.has_any([1, 2]), 2)
+    expect marks_of(sketch, 1) == plain_marks(sketch, 1, fragile)
   }
+}
+
+test "any stage and any ridge, on a picture of many tiles" (
+  width: u8,
+  height: u8,
+  ridge: u8,
+  seed: u32,
+) {
+  sketch = random_sketch(Shape { width: 1 + Int(width), height: 100 + Int(height) }, 5, seed)
+  (at, size) = (seed % 5, each(1 + ridge % 8, 1 + ridge % 64, 65 + ridge % 8))
+  fragile = ridges.fragile(sketch.shape, sketch.picture().pixels_of(sketch.inks()[at..]), size)
+  expect marks_of(sketch, at, size) == plain_marks(sketch, at, unpack(sketch.shape, fragile))
 }

@@ -91,7 +91,7 @@ pub fn Reach.of_touching(size: SquareSize) -> Reach {
 
 pub fn Reach.of_covered(size: SquareSize) -> Reach {
   var top_rows = empty_plane
-  top_rows.last_items(size - 1).fill(u64.max_value())
+  top_rows.last_items(size).fill(u64.max_value())
   Reach {
     top_rows,
     bottom_rows: full_plane,

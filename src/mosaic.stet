@@ -139,6 +139,19 @@ pub fn Mosaic.area_of(self, inks: InkSet) -> Int {
   total
 }
 
+// The bands from `start` up to `end`.
+pub data Part { start: Size, end: Size }
+
+// Returns parts for the cores to share out. Each costs a little to start, but some are far busier
+// than others, so there are several for each core.
+pub fn Mosaic.parts(self) -> List<Part> {
+  count = min(16, @bands.size.ceil_div(4))
+  List.filled_by(count, at => Part {
+    start: at * @bands.size / count,
+    end: (at + 1) * @bands.size / count,
+  })
+}
+
 // Changes each ink to `paints[ink]`, which is paper or one of `ink_count` new inks.
 pub fn Mosaic.repaint(edit self, paints: [Paint], ink_count: Int) {
   for edit band in @bands {

@@ -1,44 +1,36 @@
 // Plans a print, and describes the plan in words.
-import parallel
 import unicode
 import ./design { Design }
 import ./ink_set { Ink }
-import ./order
-import ./picture { Plane, Side, count_pixels }
-import ./ridges
+import ./order { Scores }
+import ./picture { Side }
 import ./scoring
-import ./stages { Stage }
+import ./stages { Stages }
 
-pub data Plan { design: Design, ridge: Side, inks: List<Ink> }
+pub data Plan { design: Design, ridge: Side, inks: List<Ink>, scores: Scores }
 
 pub fn Plan.choose(take design: Design, ridge: Side) -> Plan {
-  claim if succeeds {
+  tested claim if succeeds {
     result.design.rules.allows(result.design.rules.inks(), result.inks)
   }
 
   // Every ink of the picture is printed, which `stages.printing_gives_the_picture` needs.
-  claim if succeeds {
+  tested claim if succeeds {
     every ink: Ink {
-      result.inks.has(ink) == (ink < result.design.picture.planes.size)
+      result.inks.has(ink) == (ink < result.design.picture.ink_count())
     }
   }
 
   sets = design.rules.reachable_sets()
-  scores = scoring.score_sets(design.tiles, sets, ridge)
+  scores = scoring.score_sets(design.picture, sets, ridge)
   inks = order.cheapest(design.rules, sets, scores)
-  Plan { design, ridge, inks }
-}
-
-pub fn Plan.stage(self, at: Size) -> Stage { stages.stage_at(@design.picture, @inks, at) }
-
-pub fn Plan.fragile(self, stage: Stage) -> Plane {
-  ridges.fragile(@design.picture.shape, stage.raised, @ridge)
+  Plan { design, ridge, inks, scores }
 }
 
 data Counts { carved: Int, printed: Int, fragile: Int }
 
 pub fn Plan.summary(self) -> Text {
-  counts = parallel.filled_by(@inks.size, at => @counts(@stage(at)))
+  counts = @counts()
   var rows: List<List<Text>> = [["stage", "ink", "carve", "print", "fragile"]]
   for at, stage in counts {
     rows.push([
@@ -56,10 +48,10 @@ pub fn Plan.summary(self) -> Text {
   "{title}\n\n{unicode.format_table(rows, [:right, :left, :right, :right, :right])}"
 }
 
-fn Plan.counts(self, stage: Stage) -> Counts {
-  Counts {
-    carved: count_pixels(stage.carve),
-    printed: count_pixels(stage.raised),
-    fragile: count_pixels(@fragile(stage)),
-  }
+fn Plan.counts(self) -> List<Counts> {
+  var before = @design.picture.shape.width * @design.picture.shape.height
+  Stages.of(@inks).remaining.map(inks => {
+    printed = @design.picture.area_of(inks)
+    Counts { carved: replace(edit before, printed) - printed, printed, fragile: @scores[inks] }
+  })
 }

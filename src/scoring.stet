@@ -8,19 +8,16 @@ import cpu/simd512
 import ./gauge { Gauge }
 import ./ink_set { Ink, InkSet }
 import ./layers { Quad }
-import ./mosaic { Mosaic, column_count }
+import ./mosaic { Mosaic, Part, column_count }
 import ./order { Scores }
 import ./picture { Side }
 import ./squares { SquareSize }
 import ./tile { count_pixels, paper, tile_size }
 import ./wide_gauge { Sturdy }
 
-// More parts than cores, because some are far busier than others.
-const max_parts = 16
-
 pub fn score_sets(picture: Mosaic, sets: [InkSet], ridge: Side) -> Scores {
   sturdy = if SquareSize.of(ridge) is some(size) {
-    count_sturdy(picture, sets, size, min(max_parts, picture.bands.size.ceil_div(4)))
+    count_sturdy(picture, sets, size, picture.parts())
   } else {
     parallel.map(sets, set => Sturdy.of(picture, set, ridge).count())
   }
@@ -44,21 +41,12 @@ fn Tally.new(ink_count: Int, set_count: Int) -> Tally {
   }
 }
 
-fn count_sturdy(picture: Mosaic, sets: [InkSet], ridge: SquareSize, parts: Int) -> List<Int> {
-  band_count = picture.bands.size
+fn count_sturdy(picture: Mosaic, sets: [InkSet], ridge: SquareSize, parts: [Part]) -> List<Int> {
   var tally = parallel.fold(
-    parts,
-    parts,
+    parts.size,
+    parts.size,
     Tally(picture.ink_count(), sets.size),
-    (edit sum, part) => {
-      sum.add_bands(
-        picture,
-        part * band_count / parts,
-        (part + 1) * band_count / parts,
-        sets,
-        ridge,
-      )
-    },
+    (edit sum, at) => sum.add_part(picture, parts[at], sets, ridge),
     (edit sum, take part) => {
       for at, count in part.by_set { sum.by_set[at] += count }
       for at, gain in part.gains { sum.gains[at] += gain }
@@ -79,17 +67,10 @@ type Near {
   counts: List<Int> = [],
 }
 
-simd fn Tally.add_bands(
-  edit self,
-  picture: Mosaic,
-  start: Size,
-  end: Size,
-  sets: [InkSet],
-  ridge: SquareSize,
-) {
+simd fn Tally.add_part(edit self, picture: Mosaic, part: Part, sets: [InkSet], ridge: SquareSize) {
   simd512.enable()
-  var gauge = Gauge.above(picture, start, ridge), near = Near {}
-  for _ in start..end {
+  var gauge = Gauge.above(picture, part.start, ridge), near = Near {}
+  for _ in part.start..part.end {
     gauge.advance(picture)
     for column in 0..column_count(picture.shape) {
       near.move_to(gauge, column)
@@ -170,7 +151,7 @@ inline fn Near.count(edit self, edit gauge: Gauge, is_raised: fn(Size, Ink) -> B
 simd fn count_without(edit gauge: Gauge, carved: [Quad]) -> Int {
   hint.no_inline()
   simd512.enable()
-  count_pixels(gauge.sturdy(carved))
+  count_pixels(gauge.sturdy(carved).plane)
 }
 
 // With a `sign` of 1, adds to each number those at every subset of its index's bits. With -1, it

@@ -26,7 +26,7 @@ test "the scores are the model's" (patches: Patches, ridge: Ridge) {
 }
 
 test "a picture with more bands than parts" {
-  sketch = random_sketch(Shape { width: 6, height: 4 * 64 * max_parts + 100 }, 2, 3)
+  sketch = random_sketch(Shape { width: 6, height: 4 * 64 * 16 + 100 }, 2, 3)
   expect score_sets(sketch.mosaic(), every_set(sketch), 3) == plain_scores(sketch, 3)
 }
 
@@ -65,7 +65,11 @@ test "every ridge up to a little over a tile, and some that are larger than the 
 test "the counts are the same wherever the parts are cut" (seed: u32, ridge: SquareSize) {
   sketch = random_sketch(Shape { width: 100, height: 300 }, 3, seed)
   (packed, sets) = (sketch.mosaic(), every_set(sketch))
-  expect count_sturdy(packed, sets, ridge, each(2..6)) == count_sturdy(packed, sets, ridge, 1)
+  cut = each(1..5)
+  expect count_sturdy(packed, sets, ridge, [
+    Part { start: 0, end: cut },
+    Part { start: cut, end: 5 },
+  ]) == count_sturdy(packed, sets, ridge, [Part { start: 0, end: 5 }])
 }
 
 test "many inks, with rules that leave only a few sets" (seed: u32, ridge: Ridge) {

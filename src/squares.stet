@@ -27,7 +27,7 @@ pub fn Square.new(size: SquareSize) -> Square {
 // the left tiles and the right ones.
 pub inline fn Square.touching(edit self, pixels: fn(Eight) -> (Rows, Rows)) -> Plane {
   (size, shifts) = (@size, @shifts)
-  @join_rows(0, eight => {
+  @find_runs(0, size + tile_size - 1, eight => {
     (left, right) = pixels(eight)
     var rows = left
     each_shift(size, shifts, shift => {
@@ -41,13 +41,18 @@ pub inline fn Square.touching(edit self, pixels: fn(Eight) -> (Rows, Rows)) -> P
 
     rows
   })
+
+  @join_runs<64>(0)
 }
+
+pub data Covered { plane: Plane, row_above: u64 }
 
 // Returns the pixels of the bottom right tile that are in a square that isn't blocked. `blocked`
 // gives those squares for the left tiles and the right ones.
-pub inline fn Square.covered(edit self, blocked: fn(Eight) -> (Rows, Rows)) -> Plane {
+pub inline fn Square.covered(edit self, blocked: fn(Eight) -> (Rows, Rows)) -> Covered {
   (size, shifts) = (@size, @shifts)
-  @join_rows(tile_size + 1 - size, eight => {
+  top = tile_size - size
+  @find_runs(top, 2 * tile_size, eight => {
     (left, right) = blocked(eight)
     var rows = right
     for k in 0..8 { rows[k] = ~rows[k] }
@@ -63,6 +68,8 @@ pub inline fn Square.covered(edit self, blocked: fn(Eight) -> (Rows, Rows)) -> P
 
     rows
   })
+
+  Covered { plane: @join_runs<64>(top + 1), row_above: @join_runs<1>(top)[0] }
 }
 
 inline fn each_shift(size: SquareSize, shifts: [Shift; 6], visit: fn(Shift)) {
@@ -74,15 +81,19 @@ inline fn each_shift(size: SquareSize, shifts: [Shift; 6], visit: fn(Shift)) {
   if size > 32 { visit(shifts[5]) }
 }
 
-// Returns a plane whose row y is the union of `size` rows from `top + y` on. It joins short runs of
-// rows while they're in registers, and then makes up the size from those.
-inline fn Square.join_rows(edit self, top: Int, rows_at: fn(Eight) -> Rows) -> Plane {
-  require 0 <= top, top + @size <= tile_size + 1
+// Rows are joined in two steps: in short runs while they're in registers, and then from memory.
+inline fn Square.run_size(self) -> Int {
+  if @size >= 8 { 8 } else if @size >= 4 { 4 } else { 1 }
+}
+
+// Sets each of `runs` to the union of the run that ends at that row, using those from `top` to
+// `end`.
+inline fn Square.find_runs(edit self, top: Int, end: Int, rows_at: fn(Eight) -> Rows) {
+  require 0 <= top <= end <= 2 * tile_size
 
   size = @size
-  run = if size >= 8 { 8 } else if size >= 4 { 4 } else { 1 }
   var last_ones = [u64(0); 8], last_twos = [u64(0); 8], last_fours = [u64(0); 8]
-  for eight in top / 8..(top + size + tile_size + 6) / 8 {
+  for eight in top / 8..(end + 7) / 8 {
     var rows = rows_at(eight)
     if size >= 4 {
       add_rows_above<1>(edit rows, edit last_ones)
@@ -92,16 +103,21 @@ inline fn Square.join_rows(edit self, top: Int, rows_at: fn(Eight) -> Rows) -> P
     if size >= 8 { add_rows_above<4>(edit rows, edit last_fours) }
     for k in 0..8 { @runs[8 * eight + k] = rows[k] }
   }
+}
 
-  // A run is kept at its bottom row.
-  var plane = tile.empty_plane, bottom = top + run - 1
-  for y in 0..tile_size { plane[y] = @runs[top + size - 1 + y] }
-  while bottom < top + size - 1 {
-    for y in 0..tile_size { plane[y] |= @runs[bottom + y] }
-    bottom += run
+// Returns `n` rows, of which row y is the union of `size` rows from `top + y` on.
+inline fn Square.join_runs<n>(self, top: Int) -> [u64; n] {
+  require 0 <= top, top + @size + n <= 2 * tile_size + 1
+
+  last = top + @size - 1
+  var rows = [u64(0); n], bottom = top + @run_size() - 1
+  for y in 0..n { rows[y] = @runs[last + y] }
+  while bottom < last {
+    for y in 0..n { rows[y] |= @runs[bottom + y] }
+    bottom += @run_size()
   }
 
-  plane
+  rows
 }
 
 // Adds to each row the one that's `n` above it. `last` has the eight rows before these.

@@ -1,30 +1,38 @@
 import random
-import ./plain_pictures { Patches, drawn, paper, unpack }
+import ./plain_pictures { Patches, drawn, paper, untile }
+import ./mosaic { Mosaic, on_block }
+
+fn stage_at(picture: Mosaic, order: [Ink], at: Size, band: Size, column: Size) -> Stage {
+  Stages.of(order).at(at, picture.bands[band].tile(column), on_block(picture.shape, band, column))
+}
 
 test "the paper goes first, and then each ink once it's printed" {
-  picture = drawn([".011"]).picture()
-  expect stage_at(picture, [1, 0], 0) == Stage { ink: 1, carve: [0b0001], raised: [0b1110] }
-  expect stage_at(picture, [1, 0], 1) == Stage { ink: 0, carve: [0b1100], raised: [0b0010] }
+  picture = drawn([".011"]).mosaic()
+  (first, second) = (stage_at(picture, [1, 0], 0, 0, 0), stage_at(picture, [1, 0], 1, 0, 0))
+  expect first.carve[0] >> 60 == 0b0001 and first.raised[0] >> 60 == 0b1110
+  expect second.carve[0] >> 60 == 0b1100 and second.raised[0] >> 60 == 0b0010
 }
 
 test "carving and printing one block gives the picture, in any order" (patches: Patches) {
   sketch = patches.sketch()
+  picture = sketch.mosaic()
   var order = sketch.inks(), rng = random.new(patches.seed)
   rng.shuffle(edit order)
 
   var block = List.filled(sketch.pixels.size, true), sheet = List.filled(sketch.pixels.size, paper)
   for at in 0..order.size {
-    stage = stage_at(sketch.picture(), order, at)
-    for pixel, is_carved in unpack(sketch.shape, stage.carve) {
+    carve = untile(sketch.shape, (band, column) => stage_at(picture, order, at, band, column).carve)
+    for pixel, is_carved in carve {
       if is_carved {
         expect block[pixel] and not order[at..].has(sketch.pixels[pixel])
         block[pixel] = false
       }
 
-      if block[pixel] { sheet[pixel] = stage.ink }
+      if block[pixel] { sheet[pixel] = order[at] }
     }
 
-    expect unpack(sketch.shape, stage.raised) == block
+    expect untile(sketch.shape, (band, column) => stage_at(picture, order, at, band, column).raised)
+      == block
   }
 
   expect sheet == sketch.pixels

@@ -1,5 +1,4 @@
 // A square of the picture, which has a bit plane for just the paints that are in it.
-import cpu/simd512
 import ./ink_set { Ink, InkSet }
 
 pub const tile_size = 64
@@ -24,8 +23,7 @@ pub fn is_among(paint: Paint, inks: InkSet) -> Bool { paint != paper and inks.ha
 pub data Tile { ground: Paint, paints: [Paint], planes: [Plane] } where paints.size == planes.size
 
 // Returns the pixels that have any of these inks.
-pub simd fn Tile.pixels_of(self, inks: InkSet) -> Plane {
-  simd512.enable()
+pub inline fn Tile.pixels_of(self, inks: InkSet) -> Plane {
   var pixels = [word_of(is_among(@ground, inks)); tile_size]
   for at, plane in @planes {
     word = word_of(is_among(@paints[at], inks))

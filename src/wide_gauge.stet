@@ -7,7 +7,7 @@ import ./ink_set { InkSet }
 import ./layers { Layers, Reach, each_quad, rows_of }
 import ./mosaic { Mosaic, column_count }
 import ./picture { Side }
-import ./squares { Square, SquareSize }
+import ./squares { Covered, Square, SquareSize }
 import ./tile { Plane, count_pixels, difference, full_plane, paper, tile_size }
 
 // In its bands, paper stands for every pixel that isn't sturdy.
@@ -41,7 +41,12 @@ pub fn Sturdy.of(picture: Mosaic, inks: InkSet, ridge: Side) -> Sturdy {
   Sturdy { bands }
 }
 
-pub inline fn Sturdy.plane(self, band: Size, column: Size) -> Plane {
+pub fn Sturdy.in_tile(self, band: Size, column: Size) -> Covered {
+  row_above = if band == 0 { 0 } else { ~@bands[band - 1].plane(column, paper)[tile_size - 1] }
+  Covered { plane: @plane(band, column), row_above }
+}
+
+inline fn Sturdy.plane(self, band: Size, column: Size) -> Plane {
   difference(full_plane, @bands[band].plane(column, paper))
 }
 
@@ -94,7 +99,7 @@ simd fn cover_pixels(above: Layers, band: Layers, edit square: Square, edit out:
     each_quad(above, band, column - 1, (_, quad) => {
       if quad.is_full() { return out.fill(column, paper) }
       covered = square.covered(eight => rows_of([quad], above, band, eight))
-      put_paper(edit out, column, difference(full_plane, covered))
+      put_paper(edit out, column, difference(full_plane, covered.plane))
     })
   }
 }
