@@ -2,19 +2,19 @@
 import ./covering { Rules }
 import ./ink_list { Entry, InkList }
 import ./ink_set { Ink, InkSet }
-import ./mosaic { Mosaic }
+import ./picture { Picture }
 import ./tile { paint_of, paper }
 import ./png/decode { Color, Indexed }
 
 // It has just the inks that the picture uses, numbered in the order that they were listed. The
 // guides get its `resolution`, so that they print at the same size.
-pub data Design { picture: Mosaic, names: List<Text>, rules: Rules, resolution: List<u8>? = none }
+pub data Design { picture: Picture, names: List<Text>, rules: Rules, resolution: List<u8>? = none }
   where names.size == picture.ink_count(), rules.covered_by.size == picture.ink_count()
 
 pub type Mismatch = unlisted(List<u32>) | half_transparent(u32) | no_ink
 
 pub fn Design.of(take image: Indexed, list: InkList) -> Design fails Mismatch {
-  var picture = Mosaic.pack(image.shape, image.pixels), colors = List<Color>()
+  var picture = Picture.pack(image.shape, image.pixels), colors = List<Color>()
   for index, area in picture.areas {
     if area > 0 and not is_paper(image.palette[index], list) { colors.push(image.palette[index]) }
   }

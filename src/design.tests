@@ -1,4 +1,4 @@
-import ./picture { Shape }
+import ./shape { Shape }
 
 const inks = """
   paper #000000

@@ -5,7 +5,7 @@
 // it. Those squares are found once for each paint, and then shared by all the sets.
 import cpu/simd512
 import ./layers { Layers, Quad, Reach, each_quad, rows_of }
-import ./mosaic { Band, Mosaic, column_count }
+import ./picture { Band, Picture, column_count }
 import ./squares { Covered, Square, SquareSize }
 import ./tile { Paint, Plane, difference, union }
 
@@ -23,7 +23,7 @@ pub type Gauge {
 }
 
 // The first call of `advance` moves it to `band`.
-pub fn Gauge.above(picture: Mosaic, band: Size, ridge: SquareSize) -> Gauge {
+pub fn Gauge.above(picture: Picture, band: Size, ridge: SquareSize) -> Gauge {
   bare = Layers(column_count(picture.shape), picture.ink_count())
   var gauge = Gauge {
     square: Square(ridge),
@@ -41,7 +41,7 @@ pub fn Gauge.above(picture: Mosaic, band: Size, ridge: SquareSize) -> Gauge {
   gauge
 }
 
-pub fn Gauge.advance(edit self, picture: Mosaic) {
+pub fn Gauge.advance(edit self, picture: Picture) {
   swap(edit @pixels, edit @next_pixels)
   swap(edit @blocked_above, edit @blocked)
   @next_band += 1

@@ -7,8 +7,8 @@ import cpu/simd512
 import ./changes { Changes, Marks }
 import ./gauge { Gauge }
 import ./layers { Quad }
-import ./mosaic { Mosaic, Part, column_count, on_block, rows_in }
-import ./picture { Shape, Side }
+import ./picture { Picture, Part, column_count, on_block, rows_in }
+import ./shape { Shape, Side }
 import ./png/sparse { Strip, StripWriter }
 import ./squares { Covered, SquareSize }
 import ./stages { Stages }
@@ -32,7 +32,7 @@ pub fn Guide.write(self, shape: Shape, resolution: [u8]?, edit file: List<u8>) {
   sparse.assemble(shape, Mark.all.map(mark => mark.rgb), resolution, @strips, edit file)
 }
 
-pub fn draw_all(picture: Mosaic, stages: Stages, ridge: Side) -> List<Guide> {
+pub fn draw_all(picture: Picture, stages: Stages, ridge: Side) -> List<Guide> {
   parts = if SquareSize.of(ridge) is some(size) {
     parallel.map(picture.parts(), part => draw_part(picture, stages, size, part))
   } else {
@@ -48,7 +48,7 @@ pub fn draw_all(picture: Mosaic, stages: Stages, ridge: Side) -> List<Guide> {
   guides
 }
 
-simd fn draw_part(picture: Mosaic, stages: Stages, ridge: SquareSize, part: Part) -> List<Strip> {
+simd fn draw_part(picture: Picture, stages: Stages, ridge: SquareSize, part: Part) -> List<Strip> {
   simd512.enable()
   stage_count = stages.order.size
 
@@ -91,7 +91,7 @@ simd fn draw_part(picture: Mosaic, stages: Stages, ridge: SquareSize, part: Part
   })
 }
 
-fn draw_wide_part(picture: Mosaic, stages: Stages, sturdy: [Sturdy], part: Part) -> List<Strip> {
+fn draw_wide_part(picture: Picture, stages: Stages, sturdy: [Sturdy], part: Part) -> List<Strip> {
   draw_bands(picture, stages, part, (band, edit found) => {
     for column in reverse 0..column_count(picture.shape) {
       for at, pixels in sturdy {
@@ -111,7 +111,7 @@ fn draw_wide_part(picture: Mosaic, stages: Stages, sturdy: [Sturdy], part: Part)
 
 // Returns a strip for each stage.
 inline fn draw_bands(
-  picture: Mosaic,
+  picture: Picture,
   stages: Stages,
   part: Part,
   add_tiles: fn(Size, edit Changes),
@@ -134,7 +134,7 @@ const nothing_covered = Covered { plane: empty_plane, row_above: 0 }
 
 // Adds a tile to the guides from stage `at` up to `end`, which all show it in the same way.
 simd fn add_tile(
-  picture: Mosaic,
+  picture: Picture,
   stages: Stages,
   place: Place,
   at: Size,

@@ -1,10 +1,11 @@
-import ./plain_pictures { Sketch, drawn, plain_fragile, random_sketch, unpack }
+import ./plain_pictures { Sketch, drawn, plain_fragile, random_sketch }
+import ./plain_planes { plane_of, unpack }
 import ./png/decode { decode }
-import ./ridges
+import ./plain_ridges
 
 fn marks_of(sketch: Sketch, at: Size, ridge: Side = 2) -> List<Mark> {
   var file = List<u8>()
-  draw_all(sketch.mosaic(), Stages.of(sketch.inks()), ridge)[at]
+  draw_all(sketch.picture(), Stages.of(sketch.inks()), ridge)[at]
     .write(sketch.shape, none, edit file)
   image = decode(file)
   image.pixels.map(
@@ -45,6 +46,6 @@ test "any stage and any ridge, on a picture of many tiles" (
 ) {
   sketch = random_sketch(Shape { width: 1 + Int(width), height: 100 + Int(height) }, 5, seed)
   (at, size) = (seed % 5, each(1 + ridge % 8, 1 + ridge % 64, 65 + ridge % 8))
-  fragile = ridges.fragile(sketch.shape, sketch.picture().pixels_of(sketch.inks()[at..]), size)
+  fragile = plain_ridges.fragile(sketch.shape, plane_of(sketch, sketch.inks()[at..]), size)
   expect marks_of(sketch, at, size) == plain_marks(sketch, at, unpack(sketch.shape, fragile))
 }

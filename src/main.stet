@@ -7,7 +7,7 @@ import ./covering { NoOrder }
 import ./design { Design, Mismatch }
 import ./folder
 import ./ink_list { color_text }
-import ./picture { Side }
+import ./shape { Side }
 import ./plan { Plan }
 import ./png/decode
 

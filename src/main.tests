@@ -5,7 +5,7 @@ import server/scenarios {
 }
 import ./plain_pictures { Sketch, drawn }
 import ./png/decode { Indexed, decode }
-import ./png/encode { encode }
+import ./png/plain_encode { encode }
 
 // Ink n has the color n, and paper has the color 255.
 fn png_of(sketch: Sketch) -> List<u8> {

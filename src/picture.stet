@@ -1,145 +1,174 @@
-// A picture as bit planes, with one plane for each ink.
+// A picture as bands of tiles.
+//
+// The tiles line up with the picture's top and right edges, since that's where a mirrored guide
+// starts. Whatever they cover beyond its left and bottom edges is paper.
 import masks
 import parallel
-import ./ink_set { Ink }
+import cpu/simd512
+import ./ink_set { Ink, InkSet }
+import ./shape { Shape }
+import ./tile { Paint, Plane, Tile, count_pixels, difference, paint_of, paper, tile_size }
 
-// A PNG's width and height are in this range.
-pub type Side = Int where 1 <= it < 1 << 31
+pub fn column_count(shape: Shape) -> Size { shape.width.ceil_div(tile_size) }
 
-pub data Shape { width: Side, height: Side }
+pub fn band_count(shape: Shape) -> Size { shape.height.ceil_div(tile_size) }
 
-// A plane has a bit for each pixel, in rows from the top. Column x is bit x % 64 of its row's word
-// x / 64. Each row ends with at least one spare bit, which is always 0. So a whole plane can be
-// shifted as one long number, and no ridge runs on from one row into the next.
-pub type Plane = List<u64>
+pub fn rows_in(shape: Shape, band: Size) -> Int { min(tile_size, shape.height - tile_size * band) }
 
-pub fn Shape.row_words(self) -> Size { @width / 64 + 1 }
-
-pub fn Shape.words(self) -> Size { @row_words() * @height }
-
-// Returns a plane that has every pixel.
-pub fn Shape.whole(self) -> Plane {
-  claim result.size == @words()
-  claim every bit: Int { is_set(result, bit) == @has(bit) }
-
-  List.filled_by(@words(), at => @whole_word(at))
-}
-
-fn Shape.whole_word(self, at: Size) -> u64 {
-  claim every k in 0..64 { has_bit(result, k) == (@left_of(at) + k < @width) }
-
-  pixels_left = @width - 64 * (at % @row_words())
-  if pixels_left >= 64 { u64.max_value() } else { (u64(1) << pixels_left) - 1 }
-}
-
-// `planes[ink]` has the pixels that should end up in that ink. The rest are bare paper.
-pub type Picture { pub readonly shape: Shape, pub readonly planes: List<Plane> }
-  // Every inked pixel is on the block, and has just one ink.
-  claim every plane in @planes {
-    every bit: Int {
-      if is_set(plane, bit) { @shape.has(bit) }
-    }
+// Returns the pixels of a tile that are on the block.
+pub inline fn on_block(shape: Shape, band: Size, column: Size) -> Plane {
+  rows = rows_in(shape, band)
+  word = u64.max_value() <<% overhang(shape, column)
+  var plane = tile.empty_plane
+  for y in 0..tile_size {
+    plane[y] = if y < rows { word } else { 0 }
   }
-  claim every a in 0..@planes.size {
-    every b in 0..@planes.size {
-      every bit: Int {
-        if is_set(@planes[a], bit) and is_set(@planes[b], bit) { a == b }
+
+  plane
+}
+
+// How many of a tile's columns are left of the block.
+fn overhang(shape: Shape, column: Size) -> Int {
+  if column == 0 { -shape.width & 63 } else { 0 }
+}
+
+// The tile in a column has the paints and planes from `starts[column]` up to the next start.
+// `areas` has each ink's number of pixels, as they were packed.
+pub type Band {
+  grounds: List<Paint> = [],
+  starts: List<Size> = [0],
+  paints: List<Paint> = [],
+  planes: List<Plane> = [],
+  areas: List<Int> = [],
+}
+
+pub inline fn Band.tile(self, column: Size) -> Tile {
+  (start, end) = (@starts[column], @starts[column + 1])
+  Tile { ground: @grounds[column], paints: @paints[start..end], planes: @planes[start..end] }
+}
+
+// `pixels` has an ink for each pixel of this band, in rows that start `stride` apart.
+pub simd fn Band.pack(shape: Shape, band: Size, pixels: [Ink], stride: Size) -> Band {
+  simd512.enable()
+  var packed = Band {}
+  for column in 0..column_count(shape) {
+    skipped = overhang(shape, column)
+    corner = pixels[tile_size * column + skipped - overhang(shape, 0)..]
+    var left = on_block(shape, band, column), top = 0
+    var ground: Paint? = if count_pixels(left) < tile_size * tile_size { paper } else { none }
+    while top < tile_size {
+      ink = corner[top * stride + left[top].trailing_zeros() - skipped]
+      plane = plane_of(corner, stride, rows_in(shape, band), skipped, ink)
+      packed.areas.grow_to(Int(ink) + 1, 0)
+      packed.areas[ink] += count_pixels(plane)
+      if ground is none {
+        ground = paint_of(ink)
+      } else {
+        packed.paints.push(paint_of(ink))
+        packed.planes.push(plane)
       }
+
+      left = difference(left, plane)
+      top = masks.first_set_bit(masks.bitmask_x64(y => left[y] != 0))
     }
+
+    packed.grounds.push(ground else paper)
+    packed.starts.push(packed.planes.size)
   }
 
-// `pixels` has a byte for each pixel, in rows from the top. It's the pixel's ink, or any higher
-// number for paper.
-pub fn Picture.pack(shape: Shape, pixels: [u8], ink_count: Int) -> Picture {
-  require pixels.size == shape.width * shape.height, 0 <= ink_count <= 256
-  claim result.shape == shape and result.planes.size == ink_count
-  claim every ink in 0..ink_count {
-    every bit: Int {
-      is_set(result.planes[ink], bit) == shape.shows(pixels, bit, ink)
+  packed.planes.shrink_to_fit()
+  packed
+}
+
+// `corner` starts at the tile's first pixel that's on the block.
+inline fn plane_of(corner: [Ink], stride: Size, rows: Int, skipped: Int, ink: Ink) -> Plane {
+  require rows <= tile_size, 0 <= skipped < tile_size
+
+  var plane = tile.empty_plane, start = 0
+  for y in 0..rows {
+    plane[y] = if start + 64 <= corner.size {
+      masks.bitmask_x64(x => corner[start + x] == ink)
+    } else {
+      masks.bitmask_x64(x => corner.get(start + x) == ink)
     }
+
+    start += stride
   }
 
-  Picture { shape, planes: parallel.filled_by(ink_count, ink => plane_of(shape, pixels, Ink(ink))) }
+  for y in 0..tile_size { plane[y] = plane[y] <<% skipped }
+  plane
 }
 
-// Returns the pixels that have any of these inks.
-pub fn Picture.pixels_of(self, inks: [Ink]) -> Plane {
-  claim every bit: Int {
-    is_set(result, bit) == any ink in inks { @has(ink, bit) }
+// `areas[ink]` is the number of pixels that should end up in that ink.
+pub type Picture {
+  pub readonly shape: Shape,
+  pub readonly bands: List<Band>,
+  pub readonly areas: List<Int>,
+}
+
+// Its inks go as far as the last that's used.
+pub fn Picture.of(shape: Shape, take bands: List<Band>) -> Picture {
+  require bands.size == band_count(shape)
+
+  var areas = List<Int>()
+  for band in bands {
+    areas.grow_to(band.areas.size, 0)
+    for ink, area in band.areas { areas[ink] += area }
   }
 
-  var union = List.filled(@shape.words(), u64(0))
-  for added in inks { add_plane(edit union, @planes[added]) }
-
-  union
+  Picture { shape, bands, areas }
 }
 
-pub fn difference(plane: [u64], removed: [u64]) -> Plane {
-  require plane.size == removed.size
-  claim every bit: Int {
-    is_set(result, bit) == (is_set(plane, bit) and not is_set(removed, bit))
-  }
-
-  List.filled_by(plane.size, at => plane[at] & ~removed[at])
-}
-
-pub simd fn count_pixels(words: [u64]) -> Int {
-  var count = 0
-  for word in words { count += word.count_ones() }
-  count
-}
-
-simd fn add_plane(edit union: [u64], plane: [u64]) {
-  require plane.size == union.size
-  claim every bit: Int {
-    is_set(union, bit) == (is_set(old union, bit) or is_set(plane, bit))
-  }
-
-  for at in 0..union.size { union[at] |= plane[at] }
-}
-
-simd fn plane_of(shape: Shape, pixels: [u8], ink: Ink) -> Plane {
+// `pixels` has an ink for each pixel, in rows from the top.
+pub fn Picture.pack(shape: Shape, pixels: [Ink]) -> Picture {
   require pixels.size == shape.width * shape.height
-  claim result.size == shape.words()
-  claim every bit: Int { is_set(result, bit) == shape.shows(pixels, bit, ink) }
 
-  List.filled_by(shape.words(), at => word_of(shape, pixels, ink, at))
+  Picture.of(shape, parallel.filled_by(band_count(shape), band => {
+    Band.pack(shape, band, pixels[band * tile_size * shape.width..], shape.width)
+  }))
 }
 
-inline fn word_of(shape: Shape, pixels: [u8], ink: Ink, at: Int) -> u64 {
-  claim every k in 0..64 {
-    has_bit(result, k)
-      == (shape.left_of(at) + k < shape.width and pixels.get(shape.offset_of(at) + k) == ink)
+pub fn Picture.ink_count(self) -> Int { @areas.size }
+
+pub fn Picture.area_of(self, inks: InkSet) -> Int {
+  var total = 0
+  for ink, area in @areas {
+    total += if inks.has(Ink(ink)) { area } else { 0 }
   }
 
-  left = 64 * (at % shape.row_words())
-  start = at / shape.row_words() * shape.width + left
-  if left + 64 > shape.width {
-    return masks.bitmask_x64(x => left + x < shape.width and pixels[start + x] == ink)
+  total
+}
+
+// The bands from `start` up to `end`.
+pub data Part { start: Size, end: Size }
+
+// Returns parts for the cores to share out. Each costs a little to start, but some are far busier
+// than others, so there are several for each core.
+pub fn Picture.parts(self) -> List<Part> {
+  count = min(16, @bands.size.ceil_div(4))
+  List.filled_by(count, at => Part {
+    start: at * @bands.size / count,
+    end: (at + 1) * @bands.size / count,
+  })
+}
+
+// Changes each ink to `paints[ink]`, which is paper or one of `ink_count` new inks.
+pub fn Picture.repaint(edit self, paints: [Paint], ink_count: Int) {
+  for edit band in @bands {
+    repaint_all(edit band.grounds, paints)
+    repaint_all(edit band.paints, paints)
   }
 
-  group = pixels[start..start + 64]
-  masks.bitmask_x64(x => group[x] == ink)
+  var areas = List.filled(ink_count, 0)
+  for ink, area in @areas {
+    if paints[ink] != paper { areas[paints[ink] - 1] += area }
+  }
+
+  @areas = areas
 }
 
-// Claims name a pixel by its bit in a plane.
-pub spec fn is_set(plane: [u64], bit: Int) -> Bool {
-  0 <= bit < 64 * plane.size and has_bit(plane[bit / 64], bit % 64)
+fn repaint_all(edit old_paints: [Paint], paints: [Paint]) {
+  for edit paint in old_paints {
+    if paint != paper { paint = paints[paint - 1] }
+  }
 }
-
-pub spec fn Picture.has(self, ink: Ink, bit: Int) -> Bool {
-  ink < @planes.size and is_set(@planes[ink], bit)
-}
-
-// The bit is a pixel's, and not a spare one.
-pub spec fn Shape.has(self, bit: Int) -> Bool {
-  0 <= bit < 64 * @words() and @left_of(bit / 64) + bit % 64 < @width
-}
-
-spec fn Shape.shows(self, pixels: [u8], bit: Int, ink: Int) -> Bool {
-  @has(bit) and pixels.get(@offset_of(bit / 64) + bit % 64) is some(pixel) and pixel == ink
-}
-
-// The column of a word's first pixel, and that pixel's place in a list with a byte for each.
-spec fn Shape.left_of(self, word: Int) -> Int { 64 * (word % @row_words()) }
-spec fn Shape.offset_of(self, word: Int) -> Int { word / @row_words() * @width + @left_of(word) }

@@ -1,9 +1,9 @@
 // Pictures for tests, and slow and obvious models that look at one pixel at a time.
 import random
 import ./ink_set { Ink }
-import ./mosaic { Mosaic }
+import ./picture { Picture }
 import ./tile
-import ./picture { Picture, Shape }
+import ./shape { Shape }
 
 pub const paper: u8 = 255
 
@@ -46,10 +46,8 @@ pub fn drawn(rows: [Str]) -> Sketch {
   Sketch { shape: Shape { width: rows[0].size, height: rows.size }, ink_count, pixels }
 }
 
-pub fn Sketch.picture(self) -> Picture { Picture.pack(@shape, @pixels, @ink_count) }
-
-pub fn Sketch.mosaic(self) -> Mosaic {
-  var packed = Mosaic.pack(@shape, @pixels)
+pub fn Sketch.picture(self) -> Picture {
+  var packed = Picture.pack(@shape, @pixels)
   paints =
     List.filled_by(256, ink => if ink < @ink_count { tile.paint_of(Ink(ink)) } else { tile.paper })
   packed.repaint(paints, @ink_count)
@@ -80,21 +78,6 @@ pub fn untile(shape: Shape, plane_at: fn(Size, Size) -> tile.Plane) -> List<Bool
 pub fn Sketch.inks(self) -> List<Ink> { List.filled_by(@ink_count, ink => Ink(ink)) }
 
 pub fn Sketch.has_any(self, inks: [Ink]) -> List<Bool> { @pixels.map(pixel => inks.has(pixel)) }
-
-// Returns a Bool for each pixel of a plane, and checks that its spare bits are 0.
-pub fn unpack(shape: Shape, plane: [u64]) -> List<Bool> {
-  if plane.size != shape.words() { panic("the plane has the wrong size") }
-
-  var pixels = List<Bool>()
-  for row in plane.chunks(shape.row_words()) {
-    for x in 0..64 * row.size {
-      is_set = (row[x / 64] >> (x % 64)) & 1 == 1
-      if x < shape.width { pixels.push(is_set) } else if is_set { panic("a spare bit is set") }
-    }
-  }
-
-  pixels
-}
 
 // Tries a square at every place on the block. A raised pixel that none of them covers is fragile.
 pub fn plain_fragile(shape: Shape, raised: [Bool], ridge: Int) -> List<Bool> {

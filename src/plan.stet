@@ -3,7 +3,7 @@ import unicode
 import ./design { Design }
 import ./ink_set { Ink }
 import ./order { Scores }
-import ./picture { Side }
+import ./shape { Side }
 import ./scoring
 import ./stages { Stages }
 

@@ -15,7 +15,7 @@ test "the plan is the best of all legal orders, counted a pixel at a time" (
   sketch = Patches { ..patches, width: 1 + patches.width % 20 }.sketch()
   rules = Sample { ..sample, ink_count: patches.ink_count }
   design = Design {
-    picture: sketch.mosaic(),
+    picture: sketch.picture(),
     names: sketch.inks().map(ink => "{ink}"),
     rules: rules.rules(),
   }

@@ -8,14 +8,14 @@ import cpu/simd512
 import ./gauge { Gauge }
 import ./ink_set { Ink, InkSet }
 import ./layers { Quad }
-import ./mosaic { Mosaic, Part, column_count }
+import ./picture { Picture, Part, column_count }
 import ./order { Scores }
-import ./picture { Side }
+import ./shape { Side }
 import ./squares { SquareSize }
 import ./tile { count_pixels, paper, tile_size }
 import ./wide_gauge { Sturdy }
 
-pub fn score_sets(picture: Mosaic, sets: [InkSet], ridge: Side) -> Scores {
+pub fn score_sets(picture: Picture, sets: [InkSet], ridge: Side) -> Scores {
   sturdy = if SquareSize.of(ridge) is some(size) {
     count_sturdy(picture, sets, size, picture.parts())
   } else {
@@ -41,7 +41,7 @@ fn Tally.new(ink_count: Int, set_count: Int) -> Tally {
   }
 }
 
-fn count_sturdy(picture: Mosaic, sets: [InkSet], ridge: SquareSize, parts: [Part]) -> List<Int> {
+fn count_sturdy(picture: Picture, sets: [InkSet], ridge: SquareSize, parts: [Part]) -> List<Int> {
   var tally = parallel.fold(
     parts.size,
     parts.size,
@@ -67,7 +67,7 @@ type Near {
   counts: List<Int> = [],
 }
 
-simd fn Tally.add_part(edit self, picture: Mosaic, part: Part, sets: [InkSet], ridge: SquareSize) {
+simd fn Tally.add_part(edit self, picture: Picture, part: Part, sets: [InkSet], ridge: SquareSize) {
   simd512.enable()
   var gauge = Gauge.above(picture, part.start, ridge), near = Near {}
   for _ in part.start..part.end {

@@ -1,5 +1,6 @@
-import ./picture { Shape }
-import ./ridges
+import ./shape { Shape }
+import ./plain_planes { plane_of }
+import ./plain_ridges
 import ./plain_pictures { Patches, Sketch, drawn, random_sketch }
 
 type Ridge = Int where 1 <= it <= 5
@@ -17,27 +18,27 @@ fn plain_scores(sketch: Sketch, ridge: Int) -> Scores {
 
 test "a thin line is sturdy for as long as its neighbor remains" {
   sketch = drawn(["0010", "0010"])
-  expect score_sets(sketch.mosaic(), every_set(sketch), 2).values() == [0, 2, 2, 0]
+  expect score_sets(sketch.picture(), every_set(sketch), 2).values() == [0, 2, 2, 0]
 }
 
 test "the scores are the model's" (patches: Patches, ridge: Ridge) {
   sketch = patches.sketch()
-  expect score_sets(sketch.mosaic(), every_set(sketch), ridge) == plain_scores(sketch, ridge)
+  expect score_sets(sketch.picture(), every_set(sketch), ridge) == plain_scores(sketch, ridge)
 }
 
 test "a picture with more bands than parts" {
   sketch = random_sketch(Shape { width: 6, height: 4 * 64 * 16 + 100 }, 2, 3)
-  expect score_sets(sketch.mosaic(), every_set(sketch), 3) == plain_scores(sketch, 3)
+  expect score_sets(sketch.picture(), every_set(sketch), 3) == plain_scores(sketch, 3)
 }
 
 // Shifting whole planes is quick enough for pictures of many tiles.
 fn scores_from_planes(sketch: Sketch, sets: [InkSet], ridge: Side) -> Scores {
-  planes = sketch.picture()
   Map.of(
     sets,
     set => (
       set,
-      picture.count_pixels(ridges.fragile(sketch.shape, planes.pixels_of(set.list()), ridge)),
+      plain_ridges.fragile(sketch.shape, plane_of(sketch, set.list()), ridge)
+        .sum(word => word.count_ones()),
     ),
   )
 }
@@ -50,13 +51,13 @@ test "ridges up to two tiles wide, on a picture of many tiles" (
 ) {
   sketch = random_sketch(Shape { width: 100 + Int(width), height: 100 + Int(height) }, 3, seed)
   size = each(1 + ridge % 16, 1 + ridge % 64, 65 + ridge % 70)
-  expect score_sets(sketch.mosaic(), every_set(sketch), size)
+  expect score_sets(sketch.picture(), every_set(sketch), size)
     == scores_from_planes(sketch, every_set(sketch), size)
 }
 
 test "every ridge up to a little over a tile, and some that are larger than the block" {
   sketch = random_sketch(Shape { width: 290, height: 280 }, 2, 5)
-  (packed, sets) = (sketch.mosaic(), every_set(sketch))
+  (packed, sets) = (sketch.picture(), every_set(sketch))
   for ridge in List.filled_by(66, at => at + 1) + [127, 128, 129, 280, 281, (1 << 31) - 1] {
     expect score_sets(packed, sets, ridge) == scores_from_planes(sketch, sets, ridge)
   }
@@ -64,7 +65,7 @@ test "every ridge up to a little over a tile, and some that are larger than the 
 
 test "the counts are the same wherever the parts are cut" (seed: u32, ridge: SquareSize) {
   sketch = random_sketch(Shape { width: 100, height: 300 }, 3, seed)
-  (packed, sets) = (sketch.mosaic(), every_set(sketch))
+  (packed, sets) = (sketch.picture(), every_set(sketch))
   cut = each(1..5)
   expect count_sturdy(packed, sets, ridge, [
     Part { start: 0, end: cut },
@@ -75,11 +76,11 @@ test "the counts are the same wherever the parts are cut" (seed: u32, ridge: Squ
 test "many inks, with rules that leave only a few sets" (seed: u32, ridge: Ridge) {
   sketch = random_sketch(Shape { width: 130, height: 70 }, each(12, 13, 255), seed)
   sets = List.filled_by(4, at => InkSet.first(sketch.ink_count >> at))
-  expect score_sets(sketch.mosaic(), sets, ridge) == scores_from_planes(sketch, sets, ridge)
+  expect score_sets(sketch.picture(), sets, ridge) == scores_from_planes(sketch, sets, ridge)
 }
 
 test "an ink with two places in the palette supports itself" {
-  var packed = drawn(["012", "012"]).mosaic()
+  var packed = drawn(["012", "012"]).picture()
   packed.repaint([tile.paint_of(0), tile.paint_of(0), paper], 1)
   expect score_sets(packed, [InkSet.first(1)], 2).values() == [0]
 }

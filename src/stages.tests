@@ -1,13 +1,13 @@
 import random
 import ./plain_pictures { Patches, drawn, paper, untile }
-import ./mosaic { Mosaic, on_block }
+import ./picture { Picture, on_block }
 
-fn stage_at(picture: Mosaic, order: [Ink], at: Size, band: Size, column: Size) -> Stage {
+fn stage_at(picture: Picture, order: [Ink], at: Size, band: Size, column: Size) -> Stage {
   Stages.of(order).at(at, picture.bands[band].tile(column), on_block(picture.shape, band, column))
 }
 
 test "the paper goes first, and then each ink once it's printed" {
-  picture = drawn([".011"]).mosaic()
+  picture = drawn([".011"]).picture()
   (first, second) = (stage_at(picture, [1, 0], 0, 0, 0), stage_at(picture, [1, 0], 1, 0, 0))
   expect first.carve[0] >> 60 == 0b0001 and first.raised[0] >> 60 == 0b1110
   expect second.carve[0] >> 60 == 0b1100 and second.raised[0] >> 60 == 0b0010
@@ -15,7 +15,7 @@ test "the paper goes first, and then each ink once it's printed" {
 
 test "carving and printing one block gives the picture, in any order" (patches: Patches) {
   sketch = patches.sketch()
-  picture = sketch.mosaic()
+  picture = sketch.picture()
   var order = sketch.inks(), rng = random.new(patches.seed)
   rng.shuffle(edit order)
 

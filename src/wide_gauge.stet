@@ -5,15 +5,15 @@
 import cpu/simd512
 import ./ink_set { InkSet }
 import ./layers { Layers, Reach, each_quad, rows_of }
-import ./mosaic { Mosaic, column_count }
-import ./picture { Side }
+import ./picture { Picture, column_count }
+import ./shape { Side }
 import ./squares { Covered, Square, SquareSize }
 import ./tile { Plane, count_pixels, difference, full_plane, paper, tile_size }
 
 // In its bands, paper stands for every pixel that isn't sturdy.
 pub type Sturdy { bands: List<Layers> }
 
-pub fn Sturdy.of(picture: Mosaic, inks: InkSet, ridge: Side) -> Sturdy {
+pub fn Sturdy.of(picture: Picture, inks: InkSet, ridge: Side) -> Sturdy {
   bare = Layers(column_count(picture.shape), 0)
   var bands = List.filled(picture.bands.size, bare), spare = copy bare
   if ridge > min(picture.shape.width, picture.shape.height) { return Sturdy { bands } }
@@ -67,7 +67,7 @@ inline fn each_square(ridge: Side, visit: fn(edit Square)) {
   }
 }
 
-simd fn carve(picture: Mosaic, inks: InkSet, edit bands: [Layers]) {
+simd fn carve(picture: Picture, inks: InkSet, edit bands: [Layers]) {
   simd512.enable()
   for at, edit band in bands {
     band.clear()

@@ -1,5 +1,5 @@
 // Reads an indexed PNG, at any bit depth, whether or not it's interlaced.
-import ../picture { Shape, Side }
+import ../shape { Shape, Side }
 import ./chunks { Chunk, Depth, Problem }
 import ./inflate
 

@@ -2,7 +2,7 @@
 //
 // It's written in strips of rows, which don't refer to each other, so any core can write any strip.
 import cursor/low_bits
-import ../picture { Shape }
+import ../shape { Shape }
 import ./adler { Adler }
 import ./chunks { Chunk }
 import ./sparse_codes { Bits, block_start, for_byte, for_zeros, max_zeros }

@@ -1,6 +1,6 @@
 import random
 import ./decode { decode }
-import ./encode { encode }
+import ./plain_encode { encode }
 import ./plain_inflate
 
 // Writes packed rows by their changes, starting a strip every `strip_rows`.

@@ -1,6 +1,7 @@
 // Compresses bytes as a zlib stream. It only looks for runs of one byte, which is quick, and is
 // enough for a picture that's made of flat shapes.
 import cursor/low_bits { Writer }
+import ./inflate { inflate }
 import ./adler { Adler }
 import ./zlib
 
@@ -49,3 +50,17 @@ fn put_repeat(edit bits: Writer, length: Int) {
 inline fn put_symbol(edit bits: Writer, symbol: Int) {
   bits.put(codes[symbol], zlib.fixed_code_sizes[symbol])
 }
+
+test "runs of any bytes come back as they were" (runs: List<(u8, u8)>) {
+  bytes = runs.flat_map(((byte, length)) => List.filled(length, byte))
+  expect inflate(deflate(bytes), bytes.size) == bytes
+}
+
+test "a run of each length, up to two of the longest match" {
+  for length in 0..2 * max_match + 5 {
+    bytes = List.filled(length, u8(200))
+    expect inflate(deflate(bytes), length) == bytes
+  }
+}
+
+test "a long run takes little room" { expect deflate(List.filled(100_000, u8(0))).size < 700 }

@@ -1,38 +1,0 @@
-import ./plain_pictures { Patches, drawn, random_sketch, untile }
-
-fn Mosaic.has_any(self, inks: [Ink]) -> List<Bool> {
-  untile(@shape, (band, column) => @bands[band].tile(column).pixels_of(InkSet.of(inks)))
-}
-
-test "a plane has the picture's rightmost pixel in its highest bit" {
-  band = drawn(["00.1", ".110"]).mosaic().bands[0]
-  expect band.tile(0).pixels_of(InkSet.of([0]))[..3] == [0b0011 << 60, u64(0b1000) << 60, 0]
-}
-
-test "a tile of one ink needs no plane" {
-  expect Mosaic.pack(Shape { width: 128, height: 64 }, [7; 128 * 64]).bands[0].planes.is_empty()
-}
-
-test "each ink has its own pixels and no others" {
-  sketch =
-    random_sketch(Shape { width: each(1, 63, 64, 65, 128, 200), height: each(5, 64, 130) }, 3, 7)
-  for ink in sketch.inks() {
-    expect sketch.mosaic().has_any([ink]) == sketch.has_any([ink])
-  }
-}
-
-test "the pixels of several inks" (patches: Patches, chosen: u8) {
-  sketch = patches.sketch()
-  packed = sketch.mosaic()
-  inks = sketch.inks().filter(ink => (chosen >> ink) & 1 == 1)
-  expect packed.has_any(inks) == sketch.has_any(inks)
-  expect inks.sum(ink => packed.areas[ink]) == sketch.pixels.count(pixel => inks.has(pixel))
-}
-
-test "two inks can be repainted as one" {
-  sketch = random_sketch(Shape { width: 130, height: 70 }, 3, 7)
-  var packed = sketch.mosaic()
-  packed.repaint([paint_of(0), paper, paint_of(0)], 1)
-  expect packed.has_any([0]) == sketch.has_any([0, 2])
-  expect packed.areas == [sketch.pixels.count(pixel => pixel is 0 | 2)]
-}
