@@ -14,7 +14,7 @@ pub data Design { picture: Picture, names: List<Text>, rules: Rules, resolution:
 pub type Mismatch = unlisted(List<u32>) | half_transparent(u32) | no_ink
 
 pub fn Design.of(take image: Indexed, list: InkList) -> Design fails Mismatch {
-  var picture = Picture.pack(image.shape, image.pixels), colors = List<Color>()
+  var picture = take image.picture, colors = List<Color>()
   for index, area in picture.areas {
     if area > 0 and not is_paper(image.palette[index], list) { colors.push(image.palette[index]) }
   }

@@ -9,7 +9,7 @@ const inks = """
 
 fn design_of(palette: [Color], pixels: [u8], list: Str = inks) -> Design {
   shape = Shape { width: pixels.size, height: 1 }
-  Design.of(Indexed { shape, palette, pixels }, ink_list.parse(list))
+  Design.of(Indexed { picture: Picture.pack(shape, pixels), palette }, ink_list.parse(list))
 }
 
 // Returns each ink's row, with the leftmost pixel in its lowest bit.

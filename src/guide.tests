@@ -1,6 +1,6 @@
 import ./plain_pictures { Sketch, drawn, plain_fragile, random_sketch }
 import ./plain_planes { plane_of, unpack }
-import ./png/decode { decode }
+import ./png/plain_decode { decode }
 import ./plain_ridges
 
 fn marks_of(sketch: Sketch, at: Size, ridge: Side = 2) -> List<Mark> {

@@ -4,7 +4,7 @@ import server/scenarios {
   start_command, write_file,
 }
 import ./plain_pictures { Sketch, drawn }
-import ./png/decode { Indexed, decode }
+import ./png/plain_decode { Indexed, decode }
 import ./png/plain_encode { encode }
 
 // Ink n has the color n, and paper has the color 255.

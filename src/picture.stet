@@ -42,6 +42,9 @@ pub type Band {
   areas: List<Int> = [],
 }
 
+// Returns a band with no tiles.
+pub fn Band.new() -> Band { Band {} }
+
 pub inline fn Band.tile(self, column: Size) -> Tile {
   (start, end) = (@starts[column], @starts[column + 1])
   Tile { ground: @grounds[column], paints: @paints[start..end], planes: @planes[start..end] }

@@ -29,11 +29,21 @@ pub fn split(file: [u8]) -> List<Chunk> fails Problem {
   }
 }
 
-// Returns a file that has these chunks, and then the one that ends it.
-pub fn join(chunks: [Chunk]) -> List<u8> {
-  var file = copy signature
-  for chunk in chunks { append(edit file, chunk) }
-  append(edit file, Chunk { kind: "IEND", body: [] })
+// Returns the bodies of all the chunks of one kind, from a file that `split` accepts. They're moved
+// to the front of the file's own memory, since they're nearly all of it.
+pub fn join_bodies(take file: List<u8>, kind: Str) -> List<u8> {
+  var at = signature.size, end = 0
+  while file[at + 4..at + 8] != "IEND".bytes {
+    size = Int(file.load_be32(at))
+    if file[at + 4..at + 8] == kind.bytes {
+      file.copy_items(at + 8, end, size)
+      end += size
+    }
+
+    at += size + 12
+  }
+
+  file.truncate(end)
   file
 }
 

@@ -6,24 +6,25 @@ fn sample(name: Str) -> [u8] {
   samples.first_where(file => file.0 == "{name}.png")?.1 else panic("there's no such sample")
 }
 
-fn pattern(shape: Shape, depth: Depth) -> List<u8> {
-  List.filled_by(shape.width * shape.height, at => {
+fn pattern(shape: Shape, depth: Depth) -> Picture {
+  pixels = List.filled_by(shape.width * shape.height, at => {
     (x, y) = (at % shape.width, at / shape.width)
     u8((7 * x * x + 13 * y + 5 * x * y + x / 3) % (1 << depth))
   })
+
+  Picture.pack(shape, pixels)
 }
 
 test "each bit depth" {
   depth = each(1, 2, 4, 8)
   shape = Shape { width: 21, height: 11 }
   palette = List.filled_by(1 << depth, at => Color { rgb: u32(at << 16) | 0x0203 })
-  expect decode(sample("depth-{depth}"))
-    == Indexed { shape, palette, pixels: pattern(shape, depth) }
+  expect decode(sample("depth-{depth}")) == Indexed { picture: pattern(shape, depth), palette }
 }
 
 test "an interlaced picture, and one so small that some of its passes are empty" {
-  expect decode(sample("interlaced")).pixels == pattern(Shape { width: 21, height: 11 }, 4)
-  expect decode(sample("interlaced-tiny")).pixels == pattern(Shape { width: 3, height: 2 }, 2)
+  expect decode(sample("interlaced")).picture == pattern(Shape { width: 21, height: 11 }, 4)
+  expect decode(sample("interlaced-tiny")).picture == pattern(Shape { width: 3, height: 2 }, 2)
 }
 
 test "transparency and resolution are kept, and other chunks are skipped" {

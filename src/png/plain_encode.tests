@@ -1,6 +1,7 @@
 // A plain writer of indexed PNG files, at any depth.
 import ../plain_pictures { Patches }
-import ./decode { Color, Indexed, decode }
+import ./decode as fast { Color }
+import ./plain_decode { Indexed, decode }
 import ../shape { Shape }
 import ./chunks { Chunk, Depth }
 import ./plain_deflate { deflate }
@@ -32,7 +33,15 @@ pub fn encode(
   ]
   if resolution is some(body) { all.push(Chunk { kind: "pHYs", body }) }
   for body in stream.chunks(max_data_chunk) { all.push(Chunk { kind: "IDAT", body }) }
-  chunks.join(all)
+  join(all)
+}
+
+// Returns a file that has these chunks, and then the one that ends it.
+pub fn join(all: [Chunk]) -> List<u8> {
+  var file = copy chunks.signature
+  for chunk in all { chunks.append(edit file, chunk) }
+  chunks.append(edit file, Chunk { kind: "IEND", body: [] })
+  file
 }
 
 // Subtracts the row above from each row, which leaves long runs of zeros.

@@ -1,5 +1,5 @@
 import random
-import ./decode { decode }
+import ./plain_decode { decode }
 import ./plain_encode { encode }
 import ./plain_inflate
 
@@ -46,9 +46,7 @@ test "every byte, after every run of zeros" {
   }
 
   file = from_changes(Shape { width: 4 * row.size, height: 1 }, row, 1, none)
-  stream = chunks.split(file)
-    .filter(chunk => chunk.kind == "IDAT".bytes)
-    .flat_map(chunk => copy chunk.body)
+  stream = chunks.join_bodies(file, "IDAT")
   expect plain_inflate.inflate(stream, 1 + row.size) == concat([[up_filter], row])
 }
 
