@@ -4,7 +4,7 @@
 // holds, and otherwise it's fragile. A paint that's carved away blocks every square that contains
 // it. Those squares are found once for each paint, and then shared by all the sets.
 import cpu/simd512
-import ./layers { Layers, Quad, Reach, each_quad, rows_of }
+import ./layers { Layers, Quad, Reach, each_quad }
 import ./picture { Band, Picture, column_count }
 import ./squares { Covered, Square, SquareSize }
 import ./tile { Paint, Plane, difference, union }
@@ -59,9 +59,13 @@ pub inline fn Gauge.each_paint_near(self, column: Size, visit: fn(Paint, Quad)) 
   each_quad(@blocked_above, @blocked, column - 1, visit)
 }
 
+pub inline fn Gauge.is_in_tile(self, column: Size, paint: Paint) -> Bool {
+  @pixels.has(column, paint)
+}
+
 // Returns a tile's sturdy pixels, once these of the paints near it have been carved away.
 pub inline fn Gauge.sturdy(edit self, carved: [Quad]) -> Covered {
-  @square.covered(eight => rows_of(carved, @blocked_above, @blocked, eight))
+  layers.covered(carved, @blocked_above, @blocked, edit @square)
 }
 
 simd fn unpack(band: Band, reach: Reach, edit pixels: Layers) {

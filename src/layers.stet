@@ -2,8 +2,8 @@
 // find. Beyond each end of the band there's a tile that's all paper.
 import masks
 import cpu/simd512
-import ./squares { Eight, Rows, Square, SquareSize }
-import ./tile { Paint, Plane, empty_plane, full_plane, paper, tile_size }
+import ./squares { Covered, Eight, Rows, Square, SquareSize }
+import ./tile { Paint, Plane, empty_plane, full_plane, paper, tile_size, union }
 
 // A plane's place in the list, times 16, plus a bit for each of the four places in a Quad from
 // which the plane would make a difference.
@@ -50,8 +50,12 @@ pub inline fn Layers.fill(edit self, column: Int, paint: Paint) {
   @slots[@slot_at(column, paint)] = full_slot
 }
 
+pub inline fn Layers.has(self, column: Size, paint: Paint) -> Bool {
+  @slots[@slot_at(column, paint)] != empty_slot
+}
+
 pub inline fn Layers.plane(self, column: Size, paint: Paint) -> read Plane {
-  @planes[@slots[@slot_at(column, paint)] >> 4]
+  @plane_in(@slots[@slot_at(column, paint)])
 }
 
 pub inline fn Layers.put(edit self, column: Size, paint: Paint, plane: Plane, reach: Reach) {
@@ -138,27 +142,41 @@ pub fn Quad.is_full(self) -> Bool {
   [@top_left, @top_right, @bottom_left, @bottom_right] == [full_slot; 4]
 }
 
-// Returns the union of the quads' left tiles in these rows, and that of their right tiles.
-pub inline fn rows_of(quads: [Quad], top: Layers, bottom: Layers, eight: Eight) -> (Rows, Rows) {
-  var left = [u64(0); 8], right = [u64(0); 8]
-  if eight < 8 {
-    for quad in quads {
-      top.add_rows(quad.top_left, eight, edit left)
-      top.add_rows(quad.top_right, eight, edit right)
-    }
-  } else {
-    for quad in quads {
-      bottom.add_rows(quad.bottom_left, eight, edit left)
-      bottom.add_rows(quad.bottom_right, eight, edit right)
-    }
-  }
-
-  (left, right)
+// Returns the squares of the top left tile that contain any of the quad's pixels.
+pub inline fn touching(quad: Quad, top: Layers, bottom: Layers, edit square: Square) -> Plane {
+  (left_below, right_below) =
+    (bottom.plane_in(quad.bottom_left)[..], bottom.plane_in(quad.bottom_right)[..])
+  square.touching(top.plane_in(quad.top_left), top.plane_in(quad.top_right), eight => {
+    var left = [u64(0); 8], right = [u64(0); 8]
+    add_rows(left_below, eight, edit left)
+    add_rows(right_below, eight, edit right)
+    (left, right)
+  })
 }
 
-inline fn Layers.add_rows(self, slot: Slot, eight: Eight, edit rows: Rows) {
-  plane = @planes[slot >> 4][..]
-  for k in 0..8 { rows[k] |= plane[8 * (eight & 7) + k] }
+// Returns the pixels of the bottom right tile that are in a square that none of the quads block.
+pub inline fn covered(quads: [Quad], top: Layers, bottom: Layers, edit square: Square) -> Covered {
+  var left_plane = [u64(0); tile_size], right_plane = [u64(0); tile_size]
+  for quad in quads {
+    left_plane = union(left_plane, bottom.plane_in(quad.bottom_left))
+    right_plane = union(right_plane, bottom.plane_in(quad.bottom_right))
+  }
+
+  square.covered(left_plane, right_plane, eight => {
+    var left = [u64(0); 8], right = [u64(0); 8]
+    for quad in quads {
+      add_rows(top.plane_in(quad.top_left), eight, edit left)
+      add_rows(top.plane_in(quad.top_right), eight, edit right)
+    }
+
+    (left, right)
+  })
+}
+
+inline fn Layers.plane_in(self, slot: Slot) -> read Plane { @planes[slot >> 4] }
+
+inline fn add_rows(plane: [u64], eight: Eight, edit rows: Rows) {
+  for y in 0..8 { rows[y] |= plane[8 * eight + y] }
 }
 
 // Sets this band to the squares that contain each paint, given its pixels and the next band's.
@@ -174,7 +192,7 @@ pub simd fn Layers.set_to_touching(
   for column in 0..@columns {
     each_quad(pixels, below, column, (paint, quad) => {
       if quad.fills_top_left() { return @fill(column, paint) }
-      @put(column, paint, square.touching(eight => rows_of([quad], pixels, below, eight)), reach)
+      @put(column, paint, touching(quad, pixels, below, edit square), reach)
     })
   }
 }

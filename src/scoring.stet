@@ -58,10 +58,11 @@ fn count_sturdy(picture: Picture, sets: [InkSet], ridge: SquareSize, parts: [Par
   List.filled_by(sets.size, at => tally.by_set[at] + tally.gains[sets[at].low_bits()])
 }
 
-// The inks near a tile, and the squares that each blocks. `carved` starts with the squares that
-// paper blocks, if there's any, and `counts` is scratch space.
+// The inks near a tile, which of them are in it, and the squares that each blocks. `carved` starts
+// with the squares that paper blocks, if there's any, and `counts` is scratch space.
 type Near {
   inks: List<Ink> = [],
+  in_tile: List<Bool> = [],
   quads: List<Quad> = [],
   carved: List<Quad> = [],
   counts: List<Int> = [],
@@ -85,11 +86,13 @@ simd fn Tally.add_part(edit self, picture: Picture, part: Part, sets: [InkSet], 
 
 inline fn Near.move_to(edit self, gauge: Gauge, column: Size) {
   @inks.clear()
+  @in_tile.clear()
   @quads.clear()
   @carved.clear()
   gauge.each_paint_near(column, (paint, quad) => {
     if paint == paper { return @carved.push(quad) }
     @inks.push(Ink(paint - 1))
+    @in_tile.push(gauge.is_in_tile(column, paint))
     @quads.push(quad)
   })
 }
@@ -102,15 +105,22 @@ inline fn Near.count_each_subset(edit self, edit gauge: Gauge, edit gains: [Int]
 
   // A subset has a bit for each of `inks`.
   all = (1 << @inks.size) - 1
+  var inside = 0
+  for at, is_inside in @in_tile { inside |= Int(is_inside) << at }
+
   @counts.grow_to(all + 1, 0)
+  papers = @carved.size
   for subset in reverse 1..all + 1 {
     // If nothing was sturdy with one more ink, then nothing is now.
-    is_hopeless = subset < all and @counts[subset | (subset + 1)] == 0
-    @counts[subset] = if is_hopeless {
-      0
-    } else {
-      @count(edit gauge, (at, _) => (subset >> at) & 1 == 1)
+    var may_hold = subset & inside != 0, gone = all - subset
+    while gone != 0 {
+      @carved.push(@quads[gone.trailing_zeros()])
+      may_hold &= @counts[subset | (gone & -gone)] != 0
+      gone &= gone - 1
     }
+
+    @counts[subset] = if may_hold { count_without(edit gauge, @carved) } else { 0 }
+    @carved.truncate(papers)
   }
 
   add_subsets(edit @counts[..all + 1], -1)
@@ -124,34 +134,24 @@ inline fn Near.count_each_subset(edit self, edit gauge: Gauge, edit gains: [Int]
 
 fn Near.count_each_set(edit self, edit gauge: Gauge, sets: [InkSet], edit by_set: [Int]) {
   own = InkSet.of(@inks)
+  papers = @carved.size
   var known = Map<InkSet, Int>()
   for at, set in sets {
-    gone = own.difference(set)
-    by_set[at] += known.get_or_insert_by(gone, () => @count(edit gauge, (_, ink) => set.has(ink)))
-  }
-}
+    by_set[at] += known.get_or_insert_by(own.difference(set), () => {
+      @carved.truncate(papers)
+      for place, ink in @inks {
+        if not set.has(ink) { @carved.push(@quads[place]) }
+      }
 
-// Counts the tile's sturdy pixels, given which of `inks` are raised.
-inline fn Near.count(edit self, edit gauge: Gauge, is_raised: fn(Size, Ink) -> Bool) -> Int {
-  papers = @carved.size
-  for at, quad in @quads {
-    if not is_raised(at, @inks[at]) { @carved.push(quad) }
+      count_without(edit gauge, @carved)
+    })
   }
-
-  count = if @carved.is_empty() {
-    tile_size * tile_size
-  } else {
-    count_without(edit gauge, @carved)
-  }
-
-  @carved.truncate(papers)
-  count
 }
 
 simd fn count_without(edit gauge: Gauge, carved: [Quad]) -> Int {
   hint.no_inline()
   simd512.enable()
-  count_pixels(gauge.sturdy(carved).plane)
+  if carved.is_empty() { tile_size * tile_size } else { count_pixels(gauge.sturdy(carved).plane) }
 }
 
 // With a `sign` of 1, adds to each number those at every subset of its index's bits. With -1, it

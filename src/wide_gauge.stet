@@ -4,7 +4,7 @@
 // than a tile takes several passes over the block, each with a square that isn't.
 import cpu/simd512
 import ./ink_set { InkSet }
-import ./layers { Layers, Reach, each_quad, rows_of }
+import ./layers { Layers, Reach, each_quad }
 import ./picture { Picture, column_count }
 import ./shape { Side }
 import ./squares { Covered, Square, SquareSize }
@@ -87,7 +87,7 @@ simd fn block_squares(band: Layers, below: Layers, edit square: Square, edit out
   for column in 0..band.columns {
     each_quad(band, below, column, (_, quad) => {
       if quad.fills_top_left() { return out.fill(column, paper) }
-      put_paper(edit out, column, square.touching(eight => rows_of([quad], band, below, eight)))
+      put_paper(edit out, column, layers.touching(quad, band, below, edit square))
     })
   }
 }
@@ -98,7 +98,7 @@ simd fn cover_pixels(above: Layers, band: Layers, edit square: Square, edit out:
   for column in 0..band.columns {
     each_quad(above, band, column - 1, (_, quad) => {
       if quad.is_full() { return out.fill(column, paper) }
-      covered = square.covered(eight => rows_of([quad], above, band, eight))
+      covered = layers.covered([quad], above, band, edit square)
       put_paper(edit out, column, difference(full_plane, covered.plane))
     })
   }
