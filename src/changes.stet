@@ -4,6 +4,8 @@ import masks
 import cpu/filters
 import cpu/simd512
 import ./png/sparse { Change, StripWriter, change_at }
+import ./png/lines
+import ./shape { Shape }
 import ./tile { Plane, tile_size }
 
 // The high and low bits of a tile's marks, and of those in the row above it.
@@ -12,22 +14,36 @@ pub data Marks { high: Plane, low: Plane, high_above: u64, low_above: u64 }
 const row_bytes = tile_size / 4
 const tile_bytes = tile_size * row_bytes
 
-// One tile's changes are from `start` up to `end`, and it begins at this place in a guide's row.
-pub type Span { start: Size, end: Size, first_place: u32 }
+// The widest guide has half as many bytes in a line.
+type LineSize = Int where 0 <= it <= 1 << 30
 
-// The three lists of bytes have each change's row and place in its tile, and its difference.
-// Several guides often show a tile in the same way, and then `spans` has the same one for each.
+// One tile's changes are from `start` up to `end`, and it begins at `first_place` in a guide's
+// line.
+type Span { start: Size, end: Size, first_place: LineSize }
+
+// A guide's tiles that have changes, and how many those come to in each row.
+type Pending { spans: List<Span> = [], row_counts: [u32; tile_size] = [0; tile_size] }
+
+// The first `count` of `rows`, `places` and `differences` are the changes, each within its own
+// tile. Several guides often show a tile in the same way, and then they share its span. The last
+// two lists are scratch space.
 pub type Changes {
-  spans: List<List<Span>>,
+  line_size: LineSize,
+  guides: List<Pending>,
   count: Size = 0,
   rows: List<u8> = [],
   places: List<u8> = [],
   differences: List<u8> = [],
-  by_row: List<Change> = [],
-  bytes: [u8; 64 + tile_bytes] = [0; 64 + tile_bytes],
+  sorted: List<Change> = [],
+  compressed: List<u8> = [],
 }
 
-pub fn Changes.new(guide_count: Size) -> Changes { Changes { spans: List.filled(guide_count, []) } }
+pub fn Changes.new(shape: Shape, guide_count: Size) -> Changes {
+  Changes {
+    line_size: lines.line_size(shape.width, 2),
+    guides: List.filled(guide_count, Pending {}),
+  }
+}
 
 // Adds the next tile to each guide from `first` up to `end`. It has `tiles_before` to its left in a
 // guide, and those that haven't been added have no changes.
@@ -39,39 +55,54 @@ pub simd fn Changes.add(edit self, marks: Marks, tiles_before: Size, first: Size
     @differences.grow_by(8 * tile_bytes, 0)
   }
 
-  @bytes.store_be64(48, interleave(u32(marks.high_above >> 32), u32(marks.low_above >> 32)))
-  @bytes.store_be64(56, interleave(u32.wrap(marks.high_above), u32.wrap(marks.low_above)))
-  mirror(marks, edit @bytes)
-
   edit rows = @rows[@count..@count + tile_bytes + 64]
   edit places = @places[@count..@count + tile_bytes + 64]
   edit differences = @differences[@count..@count + tile_bytes + 64]
-  var row = [u8(0); 64], place = [u8(0); 64], found = 0
+  var row = [u8(0); 64], place = [u8(0); 64], all_changed = [u8(0); tile_bytes / 8], found = 0
   for k in 0..64 { (row[k], place[k]) = (u8(k / row_bytes), u8(k % row_bytes)) }
-  for at in 0..tile_bytes / 64 {
+
+  var earlier = [u8(0); 64]
+  earlier.store_be64(48, interleave(u32(marks.high_above >> 32), u32(marks.low_above >> 32)))
+  earlier.store_be64(56, interleave(u32.wrap(marks.high_above), u32.wrap(marks.low_above)))
+  each_four_rows(marks, (at, bytes) => {
     var difference = [u8(0); 64]
     for k in 0..64 {
-      difference[k] = @bytes[64 * at + 64 + k] -% @bytes[64 * at + 48 + k]
+      difference[k] = bytes[k]
+        -% if k < row_bytes { earlier[(k + 48) % 64] } else { bytes[(k + 48) % 64] }
     }
 
+    earlier = bytes
     changed = masks.bitmask_x64(k => difference[k] != 0)
+    all_changed.store_le64(8 * at, changed)
     _ = filters.append_selected_u8(row, changed, edit rows, found)
     _ = filters.append_selected_u8(place, changed, edit places, found)
     found = filters.append_selected_u8(difference, changed, edit differences, found)
     for k in 0..64 { row[k] = row[k] +% 4 }
-  }
+  })
 
   if found == 0 { return }
-  span = Span { start: @count, end: @count + found, first_place: u32(row_bytes * tiles_before) }
-  for edit guide in @spans[first..end] { guide.push(span) }
+
+  var row_counts = [u32(0); tile_size]
+  for y in 0..tile_size {
+    row_counts[y] = u32(u32(all_changed.load_le16(2 * y)).count_ones())
+  }
+
+  span = Span { start: @count, end: @count + found, first_place: 1 + row_bytes * tiles_before }
+  for edit guide in @guides[first..end] {
+    guide.spans.push(span)
+
+    // These can't wrap, since a row has no more changes than bytes.
+    for y in 0..tile_size { guide.row_counts[y] = guide.row_counts[y] +% row_counts[y] }
+  }
+
   @count += found
 }
 
 const spread_nibble: [u8; 16] = [0, 1, 4, 5, 16, 17, 20, 21, 64, 65, 68, 69, 80, 81, 84, 85]
 
-// A plane's leftmost pixel is its lowest bit, and a PNG's is its highest. So writing a row out from
-// its top bit down is what mirrors it.
-inline fn mirror(marks: Marks, edit bytes: [u8; 64 + tile_bytes]) {
+// Visits the tile's rows as a guide stores them. A plane's leftmost pixel is its lowest bit, and a
+// PNG's is its highest. So writing a row out from its top bit down is what mirrors it.
+inline fn each_four_rows(marks: Marks, visit: fn(Int, [u8; 64])) {
   for eight in 0..8 {
     var high = [u8(0); 64], low = [u8(0); 64], first = [u8(0); 64], second = [u8(0); 64]
     for k in 0..8 { high.store_be64(8 * k, marks.high[8 * eight + k]) }
@@ -85,12 +116,12 @@ inline fn mirror(marks: Marks, edit bytes: [u8; 64 + tile_bytes]) {
     }
 
     for half in 0..2 {
-      var row = [u8(0); 64]
+      var bytes = [u8(0); 64]
       for k in 0..64 {
-        row[k] = if k % 2 == 0 { first[32 * half + k / 2] } else { second[32 * half + k / 2] }
+        bytes[k] = if k % 2 == 0 { first[32 * half + k / 2] } else { second[32 * half + k / 2] }
       }
 
-      for k in 0..64 { bytes[64 + 128 * eight + 64 * half + k] = row[k] }
+      visit(2 * eight + half, bytes)
     }
   }
 }
@@ -98,25 +129,32 @@ inline fn mirror(marks: Marks, edit bytes: [u8; 64 + tile_bytes]) {
 fn interleave(high: u32, low: u32) -> u64 { (spread(high) <<% 1) | spread(low) }
 
 // Adds this many rows to each guide's writer, and starts a new band.
-pub simd fn Changes.write(edit self, row_count: Int, edit writers: [StripWriter]) {
-  for guide, edit writer in writers {
-    // An odd number of cache lines keeps the rows from evicting each other.
-    stride = row_bytes * @spans[guide].size + 8
-    @by_row.grow_to(tile_size * stride, 0)
-    var ends = [0; tile_size]
-    for y in 0..tile_size { ends[y] = y * stride }
+pub fn Changes.write(edit self, row_count: Int, edit writers: [StripWriter]) {
+  for at, edit writer in writers {
+    // Each line starts with its filter.
+    var ends = [0; tile_size], count = 0
+    for y in 0..tile_size {
+      ends[y] = count + 1
+      count += 1 + Int(@guides[at].row_counts[y])
+    }
 
-    edit by_row = @by_row[..]
-    for span in @spans[guide] {
-      (places, differences) = (@places[span.start..span.end], @differences[span.start..span.end])
-      for at, y in @rows[span.start..span.end] {
-        by_row[ends[y]] = change_at(Int(span.first_place) + places[at], differences[at])
+    @sorted.grow_to(count, 0)
+    for y in 0..tile_size {
+      @sorted[ends[y] - 1] = change_at(y * @line_size, sparse.up_filter)
+    }
+
+    for Span { start, end, first_place } in @guides[at].spans {
+      (places, differences) = (@places[start..end], @differences[start..end])
+      edit sorted = @sorted[..]
+      for k, y in @rows[start..end] {
+        sorted[ends[y]] = change_at(Int(y) * @line_size + first_place + places[k], differences[k])
         ends[y] += 1
       }
     }
 
-    for y in 0..row_count { writer.add_row(by_row[y * stride..ends[y]]) }
-    @spans[guide].clear()
+    writer.add(row_count * @line_size, @sorted[..ends[row_count - 1]], edit @compressed)
+    @guides[at].spans.clear()
+    @guides[at].row_counts = [0; tile_size]
   }
 
   @count = 0

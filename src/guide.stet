@@ -116,8 +116,8 @@ inline fn draw_bands(
   part: Part,
   add_tiles: fn(Size, edit Changes),
 ) -> List<Strip> {
-  var writers = List.filled(stages.order.size, StripWriter(picture.shape))
-  var found = Changes(stages.order.size)
+  var writers = List.filled(stages.order.size, StripWriter())
+  var found = Changes(picture.shape, stages.order.size)
   for band in part.start..part.end {
     add_tiles(band, edit found)
     found.write(rows_in(picture.shape, band), edit writers)

@@ -18,6 +18,9 @@ pub const indexed_color: u8 = 3
 
 pub data Chunk { kind: [u8], body: [u8] }
 
+// The bytes of a chunk's size, kind and checksum.
+pub const frame_size = 12
+
 // Returns the chunks before the one that ends the file.
 pub fn split(file: [u8]) -> List<Chunk> fails Problem {
   var input = cursor.new(file.strip_prefix(signature) else fail Problem.not_png)
@@ -40,7 +43,7 @@ pub fn join_bodies(take file: List<u8>, kind: Str) -> List<u8> {
       end += size
     }
 
-    at += size + 12
+    at += size + frame_size
   }
 
   file.truncate(end)

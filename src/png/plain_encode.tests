@@ -45,7 +45,7 @@ pub fn join(all: [Chunk]) -> List<u8> {
 }
 
 // Subtracts the row above from each row, which leaves long runs of zeros.
-fn filtered(rows: [u8], row_size: Int) -> List<u8> {
+pub fn filtered(rows: [u8], row_size: Int) -> List<u8> {
   var lines = List<u8>(), above = List.filled(row_size, u8(0))
   for row in rows.chunks(row_size) {
     lines.push(up_filter)

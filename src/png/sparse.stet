@@ -1,111 +1,119 @@
 // Writes a PNG of four colors from just the bytes in which each row differs from the one above.
 //
 // It's written in strips of rows, which don't refer to each other, so any core can write any strip.
-import cursor/low_bits
+import hint
+import cpu/simd512
 import ../shape { Shape }
 import ./adler { Adler }
 import ./chunks { Chunk }
-import ./sparse_codes { Bits, block_start, for_byte, for_zeros, max_zeros }
+import ./sparse_codes { Bits, block_start, for_byte, for_zeros, joined, max_zeros }
 
-// A byte's place in its row, times 256, plus the byte less the one above it.
-pub type Change = Int where 0 <= it < 1 << 40
+// A byte that isn't zero, plus 256 times its place in some lines. Each line is `up_filter`, and
+// then each byte of a row less the one above it.
+pub type Change = Int where 0 <= it < 1 << 44
 
-pub inline fn change_at(place: Int, difference: u8) -> Change { 256 * place + difference }
+pub inline fn change_at(place: Int, byte: u8) -> Change { 256 * place + byte }
+
+pub const up_filter: u8 = 2
 
 // Finished chunks of a file, and the sum of the bytes that are compressed in them.
-pub type Strip { bytes: List<u8>, sum: Adler }
+pub type Strip { pieces: List<List<u8>>, sum: Adler }
 
-// `out` is filled as far as `at`, and `count` more bits are waiting in `word`.
-pub type StripWriter { row_size: Size, out: List<u8>, at: Int, word: u64, count: Int, sum: Adler }
+pub type StripWriter { strip: Strip, waiting: Waiting }
 
-const up_filter: u8 = 2
+// The bits of an unfinished byte.
+data Waiting { word: u64, count: WaitingCount }
+
+type WaitingCount = Int where 0 <= it < 8
+
 const max_data_chunk = 1 << 20
 
-pub fn StripWriter.new(shape: Shape) -> StripWriter {
-  var writer = StripWriter {
-    row_size: shape.width.ceil_div(4),
-    out: block_start.out,
-    at: block_start.out.size,
-    word: block_start.buffer,
-    count: block_start.pending,
-    sum: Adler(),
+pub fn StripWriter.new() -> StripWriter {
+  whole_bytes = block_start.pending / 8
+  start = concat([block_start.out, block_start.buffer.le_bytes()[..whole_bytes]])
+  StripWriter {
+    strip: Strip { pieces: [data_chunks(start)], sum: Adler() },
+    waiting: Waiting {
+      word: block_start.buffer >> (8 * whole_bytes),
+      count: block_start.pending % 8,
+    },
   }
-
-  writer.put(0)
-  writer
 }
 
-// The changes are in order, from the left.
-pub inline fn StripWriter.add_row(edit self, changes: [Change]) {
-  needed = @at + 8 * (changes.size + @row_size / max_zeros + 3)
-  if needed > @out.size { @out.grow_to(needed + needed / 2, 0) }
+// Adds `size` bytes of lines, whose changes are in order.
+pub fn StripWriter.add(edit self, size: Int, changes: [Change], edit scratch: List<u8>) {
+  scratch.grow_to(8 * (changes.size + size / max_zeros + 2), 0)
+  var at = write_changes(changes, edit scratch, edit @waiting)
+  written = changes.last().map(change => (change >> 8) + 1) else 0
+  zeros = zero_bits(size - written, edit scratch, edit at, edit @waiting)
+  write(zeros, edit scratch, edit at, edit @waiting)
 
-  edit out = @out[..]
-  var at = @at, word = @word, count = @count, next = 0
-  write(for_byte[up_filter], edit out, edit at, edit word, edit count)
+  @strip.pieces.push(data_chunks(scratch[..at]))
+  @strip.sum = @strip.sum.then(sum_of(size, changes))
+}
 
-  // `moment` is the sum of each byte times its place.
-  var total = Int(up_filter), moment = -Int(up_filter)
-  for batch in changes.chunks(1 << 20) {
-    for change in batch {
-      (place, byte) = (change >> 8, change & 255)
-      add_zeros(place - next, edit out, edit at, edit word, edit count)
-      write(for_byte[byte], edit out, edit at, edit word, edit count)
-      next = place + 1
-      total += byte
-      moment += byte * place
-    }
-
-    moment %= adler.modulus
+// Returns how many bytes it filled.
+simd fn write_changes(changes: [Change], edit out: [u8], edit waiting: Waiting) -> Size {
+  var next = 0, at: Size = 0, bits = waiting
+  for change in changes {
+    zeros = zero_bits((change >> 8) - next, edit out, edit at, edit bits)
+    write(joined(zeros, for_byte[change & 255]), edit out, edit at, edit bits)
+    next = (change >> 8) + 1
   }
 
-  add_zeros(@row_size - next, edit out, edit at, edit word, edit count)
-  write(0, edit out, edit at, edit word, edit count)
-  (@at, @word, @count) = (at, word, count)
-  weighted = (total % adler.modulus * @row_size - moment).floor_mod(adler.modulus)
-  @sum = @sum.then(Adler(@row_size + 1, total, weighted))
+  waiting = bits
+  at
+}
+
+simd fn sum_of(size: Int, changes: [Change]) -> Adler {
+  simd512.enable()
+  var total = 0, weighted = 0
+  for batch in changes.chunks(1 << 16) {
+    // These can't wrap, since a change adds less than 1 << 44 to either.
+    var bytes = 0, moment = 0
+    for change in batch {
+      bytes = bytes +% (change & 255)
+      moment = moment +% (change & 255) * (change >> 8)
+    }
+
+    total += bytes
+    weighted += (bytes * size - moment) % adler.modulus
+  }
+
+  Adler(size, total, weighted)
+}
+
+// Returns the bits for a run of zeros, after writing any that wouldn't fit in them.
+inline fn zero_bits(count: Int, edit out: [u8], edit at: Size, edit waiting: Waiting) -> Bits {
+  if 0 <= count <= max_zeros { return for_zeros[count] }
+
+  hint.cold_path()
+  for _ in 0..count / max_zeros { write(for_zeros[max_zeros], edit out, edit at, edit waiting) }
+  for_zeros[count % max_zeros]
+}
+
+inline fn write(bits: Bits, edit out: [u8], edit at: Size, edit waiting: Waiting) {
+  word = waiting.word | (bits.value <<% waiting.count)
+  count = waiting.count + bits.size
+  out.store_le64(at, word)
+  at += count >> 3
+  waiting = Waiting { word: word >> (count & 56), count: count & 7 }
 }
 
 pub fn StripWriter.finish(take self) -> Strip {
   // An empty stored block brings it to the end of a byte, so that the next strip can follow.
-  @put(sparse_codes.block_end)
-  @put(3)
-  @out.truncate(@at + @count.ceil_div(8))
-  @out.extend([0, 0, 0xff, 0xff])
-
-  var bytes = List<u8>()
-  bytes.reserve_exact(@out.size + 12)
-  for body in @out.chunks(max_data_chunk) {
-    chunks.append(edit bytes, Chunk { kind: "IDAT", body })
-  }
-
-  Strip { bytes, sum: @sum }
-}
-
-fn StripWriter.put(edit self, bits: Bits) {
-  @out.grow_to(@at + 8, 0)
-  write(bits, edit @out, edit @at, edit @word, edit @count)
-}
-
-// It leaves the last of their bits in `word`, where there's still room for a byte's.
-inline fn add_zeros(zeros: Size, edit out: [u8], edit at: Int, edit word: u64, edit count: Int) {
-  var left = zeros
-  while left > max_zeros {
-    write(for_zeros[max_zeros], edit out, edit at, edit word, edit count)
-    left -= max_zeros
-  }
-
-  add_bits(for_zeros[left], edit word, edit count)
-}
-
-inline fn write(bits: Bits, edit out: [u8], edit at: Int, edit word: u64, edit count: Int) {
-  add_bits(bits, edit word, edit count)
-  low_bits.flush_bytes(edit out, edit at, edit word, edit count)
-}
-
-inline fn add_bits(bits: Bits, edit word: u64, edit count: Int) {
-  word |= (bits >> 8) <<% count
-  count += Int(bits & 255)
+  var ending = [u8(0); 8], at: Size = 0
+  write(
+    joined(sparse_codes.block_end, Bits { value: 0, size: 3 }),
+    edit ending,
+    edit at,
+    edit @waiting,
+  )
+  @strip.pieces.push(data_chunks(concat([
+    ending[..at + @waiting.count.ceil_div(8)],
+    [0, 0, 0xff, 0xff],
+  ])))
+  take @strip
 }
 
 // Replaces `file` with a PNG that has these strips, from the top.
@@ -127,16 +135,22 @@ pub fn assemble(
   chunks.append(edit file, Chunk { kind: "IHDR", body: header })
   chunks.append(edit file, Chunk { kind: "PLTE", body: colors })
   if resolution is some(body) { chunks.append(edit file, Chunk { kind: "pHYs", body }) }
-  chunks.append(edit file, Chunk { kind: "IDAT", body: [0x78, 0x01] })
+  file.extend(data_chunks([0x78, 0x01]))
 
   var sum = Adler()
   for strip in strips {
-    file.extend(strip.bytes)
+    for piece in strip.pieces { file.extend(piece) }
     sum = sum.then(strip.sum)
   }
 
-  var ending: List<u8> = [0b011, 0]  // An empty last block
-  ending.put_be32(sum.checksum())
-  chunks.append(edit file, Chunk { kind: "IDAT", body: ending })
+  // The last block is empty.
+  file.extend(data_chunks(concat([[0b011, 0], sum.checksum().be_bytes()])))
   chunks.append(edit file, Chunk { kind: "IEND", body: [] })
+}
+
+fn data_chunks(bytes: [u8]) -> List<u8> {
+  var out = List<u8>()
+  out.reserve_exact(bytes.size + chunks.frame_size * bytes.size.ceil_div(max_data_chunk))
+  for body in bytes.chunks(max_data_chunk) { chunks.append(edit out, Chunk { kind: "IDAT", body }) }
+  out
 }

@@ -6,14 +6,12 @@ import ./plain_inflate
 // Writes packed rows by their changes, starting a strip every `strip_rows`.
 fn from_changes(shape: Shape, rows: [u8], strip_rows: Int, resolution: [u8]?) -> List<u8> {
   row_size = shape.width.ceil_div(4)
-  strips = List.filled_by(shape.height.ceil_div(strip_rows), strip => {
-    var writer = StripWriter(shape)
-    for y in strip * strip_rows..min((strip + 1) * strip_rows, shape.height) {
-      changes = List.filled_by(
-        row_size,
-        x => change_at(x, rows[y * row_size + x] -% (rows.get((y - 1) * row_size + x) else 0)),
-      )
-      writer.add_row(changes.filter(change => change & 255 != 0))
+  lines = plain_encode.filtered(rows, row_size)
+  strips = lines.chunks(strip_rows * (row_size + 1)).map(strip => {
+    var writer = StripWriter(), scratch = List<u8>()
+    for pair in strip.chunks(2 * (row_size + 1)) {
+      changes = List.filled_by(pair.size, at => change_at(at, pair[at]))
+      writer.add(pair.size, changes.filter(change => change & 255 != 0), edit scratch)
     }
 
     writer.finish()
@@ -51,5 +49,5 @@ test "every byte, after every run of zeros" {
 }
 
 test "any run and any byte fit in a word, after the bits that are left from the last" {
-  expect for_zeros.all(run => for_byte.all(byte => 7 + (run & 255) + (byte & 255) < 64))
+  expect for_zeros.all(run => for_byte.all(byte => 7 + run.size + byte.size < 64))
 }

@@ -5,8 +5,13 @@
 import cursor/low_bits { Writer }
 import ./zlib { max_match }
 
-// Some bits to write, times 256, plus how many there are.
-pub type Bits = u64
+// The first `size` bits of `value`.
+pub data Bits { value: u64, size: BitCount }
+
+// A word has room for this many, after what's left of an unfinished byte.
+const max_write = 56
+
+type BitCount = u8 where it <= max_write
 
 // The longest run of zeros whose bits fit in one write with a byte's.
 pub const max_zeros = 1 + 4 * max_match
@@ -79,7 +84,7 @@ fn describe_codes() -> Writer {
 
 // A run is one zero, and then matches at a distance of 1, whose code is a 0 bit.
 fn zero_bits(count: Int) -> Bits {
-  var bits: Bits = 0, done = 0
+  var bits = bits_of(0, 0), done = 0
   while done < count {
     length = min(count - done, max_match)
     if done == 0 or length < zlib.lengths[0].base {
@@ -99,8 +104,8 @@ fn zero_bits(count: Int) -> Bits {
 
 fn symbol_bits(symbol: Int) -> Bits { bits_of(codes[symbol], sizes[symbol]) }
 
-fn bits_of(value: Int, size: Int) -> Bits { u64(256 * value + size) }
+fn bits_of(value: Int, size: Int) -> Bits { Bits { value: u64(value), size: u8(size) } }
 
-fn joined(first: Bits, second: Bits) -> Bits {
-  first + ((second & ~255) << (first & 255)) + (second & 255)
+pub inline fn joined(first: Bits, second: Bits) -> Bits {
+  Bits { value: first.value | (second.value <<% first.size), size: first.size + second.size }
 }
