@@ -1,3 +1,4 @@
+import ./plain_pictures { opened }
 import ./shape { Shape }
 
 const inks = """
@@ -14,10 +15,10 @@ fn design_of(palette: [Color], pixels: [u8], list: Str = inks) -> Design {
 
 // Returns each ink's row, with the leftmost pixel in its lowest bit.
 fn rows_of(design: Design) -> List<u64> {
-  only = design.picture.bands[0].tile(0)
+  tiles = opened(design.picture, 0)
   List.filled_by(
     design.names.size,
-    ink => only.pixels_of(InkSet.of([Ink(ink)]))[0] >> (64 - design.picture.shape.width),
+    ink => tiles.tile(0).pixels_of(InkSet.of([Ink(ink)]))[0] >> (64 - design.picture.shape.width),
   )
 }
 

@@ -5,7 +5,8 @@
 // it. Those squares are found once for each paint, and then shared by all the sets.
 import cpu/simd512
 import ./layers { Layers, Quad, Reach, each_quad }
-import ./picture { Band, Picture, column_count }
+import ./band { Band, column_count }
+import ./picture { Picture }
 import ./squares { Covered, Square, SquareSize }
 import ./tile { Paint, Plane, difference, union }
 
@@ -16,6 +17,7 @@ pub type Gauge {
   pixels_reach: Reach,
   blocked_reach: Reach,
   next_band: Size,
+  tiles: Band = Band(),
   pixels: Layers,
   next_pixels: Layers,
   blocked_above: Layers,
@@ -36,7 +38,7 @@ pub fn Gauge.above(picture: Picture, band: Size, ridge: SquareSize) -> Gauge {
     blocked: bare,
   }
 
-  unpack(picture.bands[gauge.next_band], gauge.pixels_reach, edit gauge.next_pixels)
+  gauge.read_next(picture)
   if band > 0 { gauge.advance(picture) }
   gauge
 }
@@ -45,13 +47,14 @@ pub fn Gauge.advance(edit self, picture: Picture) {
   swap(edit @pixels, edit @next_pixels)
   swap(edit @blocked_above, edit @blocked)
   @next_band += 1
-  if picture.bands.get(@next_band) is some(band) {
-    unpack(band, @pixels_reach, edit @next_pixels)
-  } else {
-    @next_pixels.fill_with_paper()
-  }
-
+  @read_next(picture)
   @blocked.set_to_touching(@pixels, @next_pixels, edit @square, @blocked_reach)
+}
+
+fn Gauge.read_next(edit self, picture: Picture) {
+  packed = picture.bands.get(@next_band) else return @next_pixels.fill_with_paper()
+  packed.open(edit @tiles)
+  unpack(@tiles, @pixels_reach, edit @next_pixels)
 }
 
 // Visits each paint that's within a ridge of a tile, with the squares that it blocks.

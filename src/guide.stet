@@ -7,7 +7,8 @@ import cpu/simd512
 import ./changes { Changes, Marks }
 import ./gauge { Gauge }
 import ./layers { Quad }
-import ./picture { Picture, Part, column_count, on_block, rows_in }
+import ./band { Band, column_count, on_block, rows_in }
+import ./picture { Part, Picture }
 import ./shape { Shape, Side }
 import ./png/sparse { Strip, StripWriter }
 import ./squares { Covered, SquareSize }
@@ -59,7 +60,7 @@ simd fn draw_part(picture: Picture, stages: Stages, ridge: SquareSize, part: Par
   // The paints near a tile, in the order that they're carved.
   var carvings = List<Size>(), quads = List<Quad>()
   var gauge = Gauge.above(picture, part.start, ridge)
-  draw_bands(picture, stages, part, (band, edit found) => {
+  draw_bands(picture, stages, part, (edit canvas) => {
     gauge.advance(picture)
     for column in reverse 0..column_count(picture.shape) {
       carvings.clear()
@@ -72,38 +73,27 @@ simd fn draw_part(picture: Picture, stages: Stages, ridge: SquareSize, part: Par
 
       // The row above counts as near. So no row differs from it if there's just one paint, or
       // before the first is carved, or after the last.
-      if carvings.size == 1 and band > 0 { continue }
-      place = Place { band, column }
+      if carvings.size == 1 and canvas.band > 0 { continue }
       for done, at in carvings {
         if at == stage_count { break }
         next = carvings.get(done + 1) else {
-          add_tile(picture, stages, place, at, at + 1, nothing_covered, edit found)
+          canvas.add_tile(column, at, at + 1, nothing_covered)
           break
         }
 
         sturdy = gauge.sturdy(quads[..done + 1])
-        add_tile(picture, stages, place, at, at + 1, sturdy, edit found)
-        if at + 1 < next {
-          add_tile(picture, stages, place, at + 1, next, sturdy, edit found)
-        }
+        canvas.add_tile(column, at, at + 1, sturdy)
+        if at + 1 < next { canvas.add_tile(column, at + 1, next, sturdy) }
       }
     }
   })
 }
 
 fn draw_wide_part(picture: Picture, stages: Stages, sturdy: [Sturdy], part: Part) -> List<Strip> {
-  draw_bands(picture, stages, part, (band, edit found) => {
+  draw_bands(picture, stages, part, (edit canvas) => {
     for column in reverse 0..column_count(picture.shape) {
       for at, pixels in sturdy {
-        add_tile(
-          picture,
-          stages,
-          Place { band, column },
-          at,
-          at + 1,
-          pixels.in_tile(band, column),
-          edit found,
-        )
+        canvas.add_tile(column, at, at + 1, pixels.in_tile(canvas.band, column))
       }
     }
   })
@@ -114,13 +104,22 @@ inline fn draw_bands(
   picture: Picture,
   stages: Stages,
   part: Part,
-  add_tiles: fn(Size, edit Changes),
+  add_tiles: fn(edit Canvas),
 ) -> List<Strip> {
   var writers = List.filled(stages.order.size, StripWriter())
-  var found = Changes(picture.shape, stages.order.size)
+  var canvas = Canvas {
+    shape: picture.shape,
+    stages,
+    found: Changes(picture.shape, stages.order.size),
+  }
+
+  if part.start > 0 { picture.bands[part.start - 1].open(edit canvas.tiles) }
   for band in part.start..part.end {
-    add_tiles(band, edit found)
-    found.write(rows_in(picture.shape, band), edit writers)
+    canvas.band = band
+    swap(edit canvas.tiles_above, edit canvas.tiles)
+    picture.bands[band].open(edit canvas.tiles)
+    add_tiles(edit canvas)
+    canvas.found.write(rows_in(picture.shape, band), edit writers)
   }
 
   var strips = List<Strip>()
@@ -128,36 +127,40 @@ inline fn draw_bands(
   strips
 }
 
-data Place { band: Size, column: Size }
+// One band of every guide.
+type Canvas {
+  shape: Shape,
+  stages: Stages,
+  found: Changes,
+  band: Size = 0,
+  tiles: Band = Band(),
+  tiles_above: Band = Band(),
+}
 
 const nothing_covered = Covered { plane: empty_plane, row_above: 0 }
 
 // Adds a tile to the guides from stage `at` up to `end`, which all show it in the same way.
-simd fn add_tile(
-  picture: Picture,
-  stages: Stages,
-  place: Place,
-  at: Size,
-  end: Size,
-  sturdy: Covered,
-  edit found: Changes,
-) {
+simd fn Canvas.add_tile(edit self, column: Size, at: Size, end: Size, sturdy: Covered) {
   simd512.enable()
-  Place { band, column } = place
-  own = stages.at(at, picture.bands[band].tile(column), on_block(picture.shape, band, column))
+  stage = @stages.at(at, @tiles.tile(column), on_block(@shape, @band, column))
   var marks = Marks {
-    high: own.raised,
-    low: union(own.carve, difference(own.raised, sturdy.plane)),
+    high: stage.raised,
+    low: union(stage.carve, difference(stage.raised, sturdy.plane)),
     high_above: 0,
     low_above: 0,
   }
 
-  if band > 0 {
-    above =
-      stages.at(at, picture.bands[band - 1].tile(column), on_block(picture.shape, band - 1, column))
-    marks.high_above = above.raised[tile_size - 1]
-    marks.low_above = above.carve[tile_size - 1] | (marks.high_above & ~sturdy.row_above)
+  if @band > 0 {
+    above = @tiles_above.tile(column)
+    before = if at == 0 {
+      on_block(@shape, @band, column)[0]
+    } else {
+      above.last_row_of(@stages.remaining[at - 1])
+    }
+
+    marks.high_above = above.last_row_of(@stages.remaining[at])
+    marks.low_above = before & ~sturdy.row_above  // Those are either carved or fragile.
   }
 
-  found.add(marks, column_count(picture.shape) - 1 - column, at, end)
+  @found.add(marks, column_count(@shape) - 1 - column, at, end)
 }

@@ -1,16 +1,19 @@
-import ./plain_pictures { Patches, drawn, random_sketch, untile }
+import ./tile { paint_of }
+import ./plain_pictures { Patches, drawn, opened, random_sketch, untile }
 
 fn Picture.has_any(self, inks: [Ink]) -> List<Bool> {
-  untile(@shape, (band, column) => @bands[band].tile(column).pixels_of(InkSet.of(inks)))
+  untile(@shape, (band, column) => opened(self, band).tile(column).pixels_of(InkSet.of(inks)))
 }
 
 test "a plane has the picture's rightmost pixel in its highest bit" {
-  band = drawn(["00.1", ".110"]).picture().bands[0]
-  expect band.tile(0).pixels_of(InkSet.of([0]))[..3] == [0b0011 << 60, u64(0b1000) << 60, 0]
+  tiles = opened(drawn(["00.1", ".110"]).picture(), 0)
+  expect tiles.tile(0).pixels_of(InkSet.of([0]))[..3] == [0b0011 << 60, u64(0b1000) << 60, 0]
 }
 
 test "a tile of one ink needs no plane" {
-  expect Picture.pack(Shape { width: 128, height: 64 }, [7; 128 * 64]).bands[0].planes.is_empty()
+  expect opened(Picture.pack(Shape { width: 128, height: 64 }, [7; 128 * 64]), 0)
+    .tile(each(0, 1)).planes
+    .is_empty()
 }
 
 test "each ink has its own pixels and no others" {

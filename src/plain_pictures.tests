@@ -1,6 +1,7 @@
 // Pictures for tests, and slow and obvious models that look at one pixel at a time.
 import random
 import ./ink_set { Ink }
+import ./band { Band }
 import ./picture { Picture }
 import ./tile
 import ./shape { Shape }
@@ -52,6 +53,12 @@ pub fn Sketch.picture(self) -> Picture {
     List.filled_by(256, ink => if ink < @ink_count { tile.paint_of(Ink(ink)) } else { tile.paper })
   packed.repaint(paints, @ink_count)
   packed
+}
+
+pub fn opened(picture: Picture, at: Size) -> Band {
+  var tiles = Band()
+  picture.bands[at].open(edit tiles)
+  tiles
 }
 
 // Returns a Bool for each pixel, given a plane for each band and column, and checks that the planes

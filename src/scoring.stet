@@ -8,7 +8,8 @@ import cpu/simd512
 import ./gauge { Gauge }
 import ./ink_set { Ink, InkSet }
 import ./layers { Quad }
-import ./picture { Picture, Part, column_count }
+import ./band { column_count }
+import ./picture { Part, Picture }
 import ./order { Scores }
 import ./shape { Side }
 import ./squares { SquareSize }

@@ -1,9 +1,10 @@
 import random
-import ./plain_pictures { Patches, drawn, paper, untile }
-import ./picture { Picture, on_block }
+import ./plain_pictures { Patches, drawn, opened, paper, untile }
+import ./band { on_block }
+import ./picture { Picture }
 
 fn stage_at(picture: Picture, order: [Ink], at: Size, band: Size, column: Size) -> Stage {
-  Stages.of(order).at(at, picture.bands[band].tile(column), on_block(picture.shape, band, column))
+  Stages.of(order).at(at, opened(picture, band).tile(column), on_block(picture.shape, band, column))
 }
 
 test "the paper goes first, and then each ink once it's printed" {

@@ -33,6 +33,16 @@ pub inline fn Tile.pixels_of(self, inks: InkSet) -> Plane {
   pixels
 }
 
+// Returns the same for just the bottom row.
+pub inline fn Tile.last_row_of(self, inks: InkSet) -> u64 {
+  var row = word_of(is_among(@ground, inks))
+  for at, plane in @planes {
+    row = (row & ~plane[63]) | (word_of(is_among(@paints[at], inks)) & plane[63])
+  }
+
+  row
+}
+
 fn word_of(is_set: Bool) -> u64 {
   if is_set { u64.max_value() } else { 0 }
 }

@@ -5,7 +5,8 @@
 import cpu/simd512
 import ./ink_set { InkSet }
 import ./layers { Layers, Reach, each_quad }
-import ./picture { Picture, column_count }
+import ./band { Band, column_count }
+import ./picture { Picture }
 import ./shape { Side }
 import ./squares { Covered, Square, SquareSize }
 import ./tile { Plane, count_pixels, difference, full_plane, paper, tile_size }
@@ -69,14 +70,12 @@ inline fn each_square(ridge: Side, visit: fn(edit Square)) {
 
 simd fn carve(picture: Picture, inks: InkSet, edit bands: [Layers]) {
   simd512.enable()
+  var tiles = Band()
   for at, edit band in bands {
+    picture.bands[at].open(edit tiles)
     band.clear()
     for column in 0..band.columns {
-      put_paper(
-        edit band,
-        column,
-        difference(full_plane, picture.bands[at].tile(column).pixels_of(inks)),
-      )
+      put_paper(edit band, column, difference(full_plane, tiles.tile(column).pixels_of(inks)))
     }
   }
 }

@@ -5,7 +5,8 @@
 // tiles. The first two have to take the batches in order, but any number can be packed at once.
 // Expanding twice is quicker than passing the pixels from one core's cache to another's.
 import parallel
-import ../picture { Band, Part, Picture, band_count, rows_in }
+import ../band { Band, PackedBand, band_count, rows_in }
+import ../picture { Part, Picture }
 import ../shape { Shape }
 import ../tile { tile_size }
 import ./adler { Adler }
@@ -29,13 +30,14 @@ pub fn read_picture(
   start = Agenda {
     batch_bands: batch_size.ceil_div(tile_size * layout.line_size),
     scanner: Scanner(stream, shape.height * layout.line_size),
-    scout: Expander { window: Window(), above: List.filled(layout.line_size - 1, 0) },
-    bands: List.filled(band_count(shape), Band()),
-    sums: List.filled(band_count(shape), Adler()),
+    scout: Scout {
+      expander: Expander { window: Window(), above: List.filled(layout.line_size - 1, 0) },
+    },
+    band_count: band_count(shape),
   }
 
   at_once = min(max_open_batches, band_count(shape).ceil_div(start.batch_bands))
-  Agenda { scanner, bands, sums, has_failed, .. } = parallel.work_through(
+  Agenda { scanner, packed, has_failed, .. } = parallel.work_through(
     start,
     at_once,
     (edit agenda) => agenda.next_job(),
@@ -44,8 +46,12 @@ pub fn read_picture(
   )
 
   if has_failed { fail Corrupt {} }
-  var whole = Adler()
-  for sum in sums { whole = whole.then(sum) }
+  var bands = List<PackedBand>(), whole = Adler()
+  for Packed { tiles, sum, .. } in take packed.sorted_by(done => done.band) {
+    bands.push(tiles)
+    whole = whole.then(sum)
+  }
+
   (scanner else panic("a job still has the scanner")).finish(whole)
   Picture.of(shape, bands)
 }
@@ -60,41 +66,57 @@ data Batch { first_band: Size, tokens: List<List<Token>> }
 // All that the next lines depend on.
 data Expander { window: Window, above: List<u8> }
 
-// Puts the next `size` bytes of lines in `buffer`, unfiltered, and returns where they start.
-fn Expander.expand(edit self, scanned: [Token], size: Int, edit buffer: List<u8>) -> Int {
+// Puts the next `size` bytes of lines in `buffer`, unfiltered, and returns where they start. `look`
+// sees them while they're still filtered.
+fn Expander.expand(
+  edit self,
+  scanned: [Token],
+  size: Int,
+  edit buffer: List<u8>,
+  look: fn([u8]),
+) -> Int {
   start = @window.expand(scanned, size, edit buffer)
+  look(buffer[start..start + size])
   unfilter(edit buffer[start..start + size], edit @above)
   start
 }
 
-type Job = scan(Scanner, Part) | scout(Expander, Batch) | pack(Expander, Batch)
+type Scout { expander: Expander, lines: List<u8> = [] }
+
+// Scratch space, which each packing job hands on to a later one.
+type Buffers { lines: List<u8> = [], pixels: List<u8> = [], tiles: Band = Band() }
+
+data Packed { band: Size, tiles: PackedBand, sum: Adler }
+
+type Job = scan(Scanner, Part) | scout(Scout, Batch) | pack(Expander, Batch, Buffers)
 
 type Outcome =
   | scanned(Scanner, Batch)
-  | scouted(Expander, Job)
-  | packed(first_band: Size, List<(Band, Adler)>)
+  | scouted(Scout, start: Expander, Batch)
+  | packed(List<Packed>, Buffers)
   | failed
 
 // `scanner` and `scout` are none while a job has them.
 type Agenda {
   batch_bands: Int,
   scanner: Scanner?,
-  scout: Expander?,
-  bands: List<Band>,
-  sums: List<Adler>,
+  scout: Scout?,
+  band_count: Size,
   next_band: Size = 0,
   open_batches: Int = 0,
   to_scout: Deque<Batch> = Deque(),
-  to_pack: Deque<Job> = Deque(),
+  to_pack: Deque<(Expander, Batch)> = Deque(),
+  packed: List<Packed> = [],
+  spare: List<Buffers> = [],
   has_failed: Bool = false,
 }
 
 fn Agenda.next_job(edit self) -> Job? {
   if @has_failed { return none }
 
-  may_scan = @next_band < @bands.size and @open_batches < max_open_batches
+  may_scan = @next_band < @band_count and @open_batches < max_open_batches
   if may_scan and @scanner.take() is some(scanner) {
-    part = Part { start: @next_band, end: min(@next_band + @batch_bands, @bands.size) }
+    part = Part { start: @next_band, end: min(@next_band + @batch_bands, @band_count) }
     @next_band = part.end
     @open_batches += 1
     return :scan(scanner, part)
@@ -104,7 +126,8 @@ fn Agenda.next_job(edit self) -> Job? {
     return :scout(scout, @to_scout.pop_front() else panic("there's no batch to scout"))
   }
 
-  @to_pack.pop_front()
+  (start, batch) = try @to_pack.pop_front()
+  :pack(start, batch, @spare.pop() else Buffers {})
 }
 
 fn Agenda.record(edit self, take outcome: Outcome) {
@@ -113,16 +136,13 @@ fn Agenda.record(edit self, take outcome: Outcome) {
       @scanner = scanner
       @to_scout.push_back(batch)
     }
-    :scouted(scout, job) => {
+    :scouted(scout, start, batch) => {
       @scout = scout
-      @to_pack.push_back(job)
+      @to_pack.push_back((start, batch))
     }
-    :packed(first_band, packed) => {
-      for at, (band, sum) in take packed {
-        @bands[first_band + at] = band
-        @sums[first_band + at] = sum
-      }
-
+    :packed(packed, buffers) => {
+      @packed.append(packed)
+      @spare.push(buffers)
       @open_batches -= 1
     }
     :failed => @has_failed = true
@@ -132,8 +152,8 @@ fn Agenda.record(edit self, take outcome: Outcome) {
 fn run(take job: Job, layout: Layout) -> Outcome {
   match take job {
     :scan(scanner, part) => scan(scanner, part, layout)
-    :scout(expander, batch) => scout_ahead(expander, batch, layout)
-    :pack(expander, batch) => pack(expander, batch, layout)
+    :scout(scout, batch) => scout_ahead(scout, batch, layout)
+    :pack(expander, batch, buffers) => pack(expander, batch, buffers, layout)
   }
 }
 
@@ -146,30 +166,37 @@ fn scan(take scanner: Scanner, part: Part, layout: Layout) -> Outcome {
   :scanned(scanner, batch)
 }
 
-fn scout_ahead(take start: Expander, take batch: Batch, layout: Layout) -> Outcome {
-  var expander = copy start, buffer = List<u8>()
+fn scout_ahead(take scout: Scout, take batch: Batch, layout: Layout) -> Outcome {
+  start = copy scout.expander
   for at, scanned in batch.tokens {
-    _ = expander.expand(scanned, layout.size_of(batch.first_band + at), edit buffer)
+    _ = scout.expander.expand(
+      scanned,
+      layout.size_of(batch.first_band + at),
+      edit scout.lines,
+      _ => {},
+    )
   }
 
-  :scouted(expander, :pack(start, batch))
+  :scouted(scout, start, batch)
 }
 
-fn pack(take expander: Expander, batch: Batch, layout: Layout) -> Outcome {
-  var packed = List<(Band, Adler)>(), buffer = List<u8>(), wide = List<u8>()
+fn pack(take expander: Expander, batch: Batch, take buffers: Buffers, layout: Layout) -> Outcome {
+  var packed = List<Packed>(), sum = Adler()
   for at, scanned in batch.tokens {
     band = batch.first_band + at
-    start = expander.window.expand(scanned, layout.size_of(band), edit buffer)
-    edit bytes = buffer[start..start + layout.size_of(band)]
-    sum = Adler.of(bytes)
-    unfilter(edit bytes, edit expander.above)
+    size = layout.size_of(band)
+    start =
+      expander.expand(scanned, size, edit buffers.lines, filtered => { sum = Adler.of(filtered) })
+    bytes = buffers.lines[start..start + size]
 
     // The filters' bytes are widened too, and then skipped.
     per_byte = 8 / layout.depth
-    if per_byte > 1 { widen(bytes, layout.depth, edit wide) }
-    pixels = if per_byte > 1 { wide[per_byte..] } else { bytes[1..] }
-    packed.push((Band.pack(layout.shape, band, pixels, per_byte * layout.line_size), sum))
+    if per_byte > 1 { widen(bytes, layout.depth, edit buffers.pixels) }
+    pixels = if per_byte > 1 { buffers.pixels[per_byte..] } else { buffers.lines[start + 1..] }
+    tiles =
+      PackedBand.of(layout.shape, band, pixels, per_byte * layout.line_size, edit buffers.tiles)
+    packed.push(Packed { band, tiles, sum })
   }
 
-  :packed(batch.first_band, packed)
+  :packed(packed, buffers)
 }

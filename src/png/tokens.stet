@@ -40,12 +40,14 @@ type Position = Int where 0 <= it <= 1 << 60
 
 type Input { stream: List<u8>, position: Position }
 
-// The last `ahead` bytes of the tokens so far haven't been asked for yet.
+// The last `ahead` bytes of the tokens so far haven't been asked for yet. `last_count` is how many
+// the last read gave, which is a good guess at the next.
 pub type Scanner {
   input: Input,
   block: Block = :ended,
   is_last_block: Bool = false,
   ahead: Int = 0,
+  last_count: Size = 0,
 }
 
 // Fails at once if the stream is too short to hold `size` bytes, so that a caller can then take
@@ -62,9 +64,10 @@ pub fn Scanner.new(take stream: List<u8>, size: Int) -> Scanner fails Corrupt {
 // Replaces `tokens` with those for the next `count` bytes. The last may run on past them.
 pub fn Scanner.read(edit self, count: Int, edit tokens: List<Token>) fails Corrupt {
   tokens.clear()
+  tokens.reserve(min(count, @last_count + @last_count / 4))
   var wanted = count - @ahead
   while wanted > 0 { @advance(edit tokens, edit wanted) }
-  @ahead = -wanted
+  (@ahead, @last_count) = (-wanted, tokens.size)
 }
 
 // Fails unless the stream ends here, and `sum` is the right one for all that was read.
