@@ -11,6 +11,12 @@ import ./tile { Plane, tile_size }
 // The high and low bits of a tile's marks, and of those in the row above it.
 pub data Marks { high: Plane, low: Plane, high_above: u64, low_above: u64 }
 
+inline fn Marks.has_changes(self) -> Bool {
+  var changed: u64 = 0
+  for y in 0..tile_size { changed |= (@high[y] ^ @high_above) | (@low[y] ^ @low_above) }
+  changed != 0
+}
+
 const row_bytes = tile_size / 4
 const tile_bytes = tile_size * row_bytes
 
@@ -49,6 +55,7 @@ pub fn Changes.new(shape: Shape, guide_count: Size) -> Changes {
 // guide, and those that haven't been added have no changes.
 pub simd fn Changes.add(edit self, marks: Marks, tiles_before: Size, first: Size, end: Size) {
   simd512.enable()
+  if not marks.has_changes() { return }
   if @rows.size < @count + tile_bytes + 64 {
     @rows.grow_by(8 * tile_bytes, 0)
     @places.grow_by(8 * tile_bytes, 0)
@@ -80,8 +87,6 @@ pub simd fn Changes.add(edit self, marks: Marks, tiles_before: Size, first: Size
     for k in 0..64 { row[k] = row[k] +% 4 }
   })
 
-  if found == 0 { return }
-
   var row_counts = [u32(0); tile_size]
   for y in 0..tile_size {
     row_counts[y] = u32(u32(all_changed.load_le16(2 * y)).count_ones())
@@ -92,7 +97,9 @@ pub simd fn Changes.add(edit self, marks: Marks, tiles_before: Size, first: Size
     guide.spans.push(span)
 
     // These can't wrap, since a row has no more changes than bytes.
-    for y in 0..tile_size { guide.row_counts[y] = guide.row_counts[y] +% row_counts[y] }
+    var totals = guide.row_counts
+    for y in 0..tile_size { totals[y] = totals[y] +% row_counts[y] }
+    guide.row_counts = totals
   }
 
   @count += found

@@ -18,10 +18,11 @@ pub fn save(to: Path, plan: Plan, summary: Str) {
 
   file_trees.save_tree_with(to, options, (edit tree) => {
     tree.add_file("plan.txt", fill: add => add("{summary}\n{legend()}"))
-    var file = List<u8>()
     for at, drawn in guides {
-      drawn.write(plan.design.picture.shape, plan.design.resolution, edit file)
-      tree.add_file(guide_name(plan, at), fill: add => add(file))
+      tree.add_file(
+        guide_name(plan, at),
+        fill: add => drawn.write(plan.design.picture.shape, plan.design.resolution, add),
+      )
     }
   })
 }

@@ -28,9 +28,9 @@ pub table Mark | rgb: u32 | color: Str | meaning: Str {
 // A guide's strips, from the top.
 pub type Guide { strips: List<Strip> }
 
-// Replaces `file` with the guide as a PNG.
-pub fn Guide.write(self, shape: Shape, resolution: [u8]?, edit file: List<u8>) {
-  sparse.assemble(shape, Mark.all.map(mark => mark.rgb), resolution, @strips, edit file)
+// Passes `add` the parts of its PNG file.
+pub fn Guide.write<E>(self, shape: Shape, resolution: [u8]?, add: fn([u8]) fails E) {
+  sparse.assemble(shape, Mark.all.map(mark => mark.rgb), resolution, @strips, add)
 }
 
 pub fn draw_all(picture: Picture, stages: Stages, ridge: Side) -> List<Guide> {

@@ -6,7 +6,7 @@ import ./plain_ridges
 fn marks_of(sketch: Sketch, at: Size, ridge: Side = 2) -> List<Mark> {
   var file = List<u8>()
   draw_all(sketch.picture(), Stages.of(sketch.inks()), ridge)[at]
-    .write(sketch.shape, none, edit file)
+    .write(sketch.shape, none, bytes => file.extend(bytes))
   image = decode(file)
   image.pixels.map(
     index => Mark.all.first_where(mark => mark.rgb == image.palette[index].rgb)

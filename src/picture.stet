@@ -52,7 +52,7 @@ pub data Part { start: Size, end: Size }
 // Returns parts for the cores to share out. Each costs a little to start, but some are far busier
 // than others, so there are several for each core.
 pub fn Picture.parts(self) -> List<Part> {
-  count = min(16, @bands.size.ceil_div(4))
+  count = min(24, @bands.size.ceil_div(4))
   List.filled_by(count, at => Part {
     start: at * @bands.size / count,
     end: (at + 1) * @bands.size / count,

@@ -27,7 +27,7 @@ test "the scores are the model's" (patches: Patches, ridge: Ridge) {
 }
 
 test "a picture with more bands than parts" {
-  sketch = random_sketch(Shape { width: 6, height: 4 * 64 * 16 + 100 }, 2, 3)
+  sketch = random_sketch(Shape { width: 6, height: 4 * 64 * 24 + 100 }, 2, 3)
   expect score_sets(sketch.picture(), every_set(sketch), 3) == plain_scores(sketch, 3)
 }
 

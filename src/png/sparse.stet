@@ -17,9 +17,9 @@ pub inline fn change_at(place: Int, byte: u8) -> Change { 256 * place + byte }
 pub const up_filter: u8 = 2
 
 // Finished chunks of a file, and the sum of the bytes that are compressed in them.
-pub type Strip { pieces: List<List<u8>>, sum: Adler }
+pub type Strip { bytes: List<u8>, sum: Adler }
 
-pub type StripWriter { strip: Strip, waiting: Waiting }
+pub type StripWriter { pieces: List<List<u8>>, sum: Adler, waiting: Waiting }
 
 // The bits of an unfinished byte.
 data Waiting { word: u64, count: WaitingCount }
@@ -32,7 +32,8 @@ pub fn StripWriter.new() -> StripWriter {
   whole_bytes = block_start.pending / 8
   start = concat([block_start.out, block_start.buffer.le_bytes()[..whole_bytes]])
   StripWriter {
-    strip: Strip { pieces: [data_chunks(start)], sum: Adler() },
+    pieces: [data_chunks(start)],
+    sum: Adler(),
     waiting: Waiting {
       word: block_start.buffer >> (8 * whole_bytes),
       count: block_start.pending % 8,
@@ -48,8 +49,8 @@ pub fn StripWriter.add(edit self, size: Int, changes: [Change], edit scratch: Li
   zeros = zero_bits(size - written, edit scratch, edit at, edit @waiting)
   write(zeros, edit scratch, edit at, edit @waiting)
 
-  @strip.pieces.push(data_chunks(scratch[..at]))
-  @strip.sum = @strip.sum.then(sum_of(size, changes))
+  @pieces.push(data_chunks(scratch[..at]))
+  @sum = @sum.then(sum_of(size, changes))
 }
 
 // Returns how many bytes it filled.
@@ -70,12 +71,14 @@ simd fn sum_of(size: Int, changes: [Change]) -> Adler {
   var total = 0, weighted = 0
   for batch in changes.chunks(1 << 16) {
     // These can't wrap, since a change adds less than 1 << 44 to either.
-    var bytes = 0, moment = 0
+    var whole = 0, places = 0, moment = 0
     for change in batch {
-      bytes = bytes +% (change & 255)
+      whole = whole +% change
+      places = places +% (change >> 8)
       moment = moment +% (change & 255) * (change >> 8)
     }
 
+    bytes = whole - 256 * places
     total += bytes
     weighted += (bytes * size - moment) % adler.modulus
   }
@@ -109,20 +112,20 @@ pub fn StripWriter.finish(take self) -> Strip {
     edit at,
     edit @waiting,
   )
-  @strip.pieces.push(data_chunks(concat([
-    ending[..at + @waiting.count.ceil_div(8)],
-    [0, 0, 0xff, 0xff],
-  ])))
-  take @strip
+  @pieces.push(data_chunks(concat([ending[..at + @waiting.count.ceil_div(8)], [0, 0, 0xff, 0xff]])))
+  var bytes = List<u8>()
+  bytes.reserve_exact(@pieces.sum(piece => piece.size))
+  for piece in @pieces { bytes.extend(piece) }
+  Strip { bytes, sum: @sum }
 }
 
-// Replaces `file` with a PNG that has these strips, from the top.
-pub fn assemble(
+// Passes `add` the parts of a PNG that has these strips, from the top.
+pub fn assemble<E>(
   shape: Shape,
   palette: [u32],
   resolution: [u8]?,
   strips: [Strip],
-  edit file: List<u8>,
+  add: fn([u8]) fails E,
 ) {
   var header = List<u8>(), colors = List<u8>()
   header.put_be32(u32(shape.width))
@@ -130,22 +133,23 @@ pub fn assemble(
   header.extend([2, chunks.indexed_color, 0, 0, 0])
   for rgb in palette { colors.extend(rgb.be_bytes()[1..]) }
 
-  file.clear()
-  file.extend(chunks.signature)
-  chunks.append(edit file, Chunk { kind: "IHDR", body: header })
-  chunks.append(edit file, Chunk { kind: "PLTE", body: colors })
-  if resolution is some(body) { chunks.append(edit file, Chunk { kind: "pHYs", body }) }
-  file.extend(data_chunks([0x78, 0x01]))
+  var start = copy chunks.signature
+  chunks.append(edit start, Chunk { kind: "IHDR", body: header })
+  chunks.append(edit start, Chunk { kind: "PLTE", body: colors })
+  if resolution is some(body) { chunks.append(edit start, Chunk { kind: "pHYs", body }) }
+  start.extend(data_chunks([0x78, 0x01]))
+  add(start)
 
   var sum = Adler()
   for strip in strips {
-    for piece in strip.pieces { file.extend(piece) }
+    add(strip.bytes)
     sum = sum.then(strip.sum)
   }
 
   // The last block is empty.
-  file.extend(data_chunks(concat([[0b011, 0], sum.checksum().be_bytes()])))
-  chunks.append(edit file, Chunk { kind: "IEND", body: [] })
+  var end = data_chunks(concat([[0b011, 0], sum.checksum().be_bytes()]))
+  chunks.append(edit end, Chunk { kind: "IEND", body: [] })
+  add(end)
 }
 
 fn data_chunks(bytes: [u8]) -> List<u8> {

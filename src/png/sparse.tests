@@ -17,8 +17,8 @@ fn from_changes(shape: Shape, rows: [u8], strip_rows: Int, resolution: [u8]?) ->
     writer.finish()
   })
 
-  var file: List<u8> = [1, 2, 3]
-  assemble(shape, [5, 6, 7, 8], resolution, strips, edit file)
+  var file: List<u8> = []
+  assemble(shape, [5, 6, 7, 8], resolution, strips, bytes => file.extend(bytes))
   file
 }
 
