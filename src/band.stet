@@ -85,6 +85,7 @@ pub simd fn PackedBand.of(
   index.grounds.reserve_exact(column_count(shape))
   index.starts.reserve_exact(column_count(shape))
   scratch.planes.clear()
+  scratch.planes.reserve(2 * column_count(shape))
   for column in 0..column_count(shape) {
     skipped = overhang(shape, column)
     corner = pixels[tile_size * column + skipped - overhang(shape, 0)..]

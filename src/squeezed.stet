@@ -13,9 +13,9 @@ pub type Squeezed { summaries: List<[Summary; 8]>, halves: List<u32> }
 
 pub simd fn Squeezed.of(planes: [Plane], edit scratch: List<u32>) -> Squeezed {
   simd512.enable()
-  scratch.grow_to(128 * planes.size + 16, 0)
   var summaries = List.filled(planes.size, [Summary { mixed: 0, full: 0 }; 8]), count = 0
   for at, plane in planes {
+    scratch.grow_to(count + 128, 0)
     for eight in 0..8 {
       var bytes = [u8(0); 64], halves = [u32(0); 16]
       for y in 0..8 { bytes.store_le64(8 * y, plane[8 * eight + y]) }
@@ -28,6 +28,7 @@ pub simd fn Squeezed.of(planes: [Plane], edit scratch: List<u32>) -> Squeezed {
   }
 
   // They're read back 16 at a time.
+  scratch.grow_to(count + 16, 0)
   scratch[count..count + 16].fill(0)
   Squeezed { summaries, halves: copy scratch[..count + 16] }
 }

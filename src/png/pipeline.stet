@@ -24,7 +24,7 @@ pub fn read_picture(
   take stream: List<u8>,
   shape: Shape,
   depth: Depth,
-  batch_size: Int = 1 << 21,
+  batch_size: Int = 1 << 20,
 ) -> Picture fails Corrupt {
   layout = Layout { shape, depth, line_size: line_size(shape.width, depth) }
   start = Agenda {
