@@ -10,12 +10,12 @@ import ./stages { Stages }
 pub data Plan { design: Design, ridge: Side, inks: List<Ink>, scores: Scores }
 
 pub fn Plan.choose(take design: Design, ridge: Side) -> Plan {
-  tested claim if succeeds {
+  claim if succeeds {
     result.design.rules.allows(result.design.rules.inks(), result.inks)
   }
 
   // Every ink of the picture is printed, which `stages.printing_gives_the_picture` needs.
-  tested claim if succeeds {
+  claim if succeeds {
     every ink: Ink {
       result.inks.has(ink) == (ink < result.design.picture.ink_count())
     }

@@ -1,11 +1,17 @@
 // What happens to a tile of the block before each printing. Nothing here is mirrored yet.
 import ./ink_set { Ink, InkSet }
-import ./tile { Plane, Tile, difference }
+import ./tile { Paint, Pixel, Plane, Tile, difference, is_set, paint_of, paper }
 
 // An order of printing. `remaining[at]` has the inks from that stage on.
 pub type Stages { pub readonly order: List<Ink>, pub readonly remaining: List<InkSet> }
+  claim @remaining.size == @order.size
+  claim every at in 0..@order.size {
+    every ink: Ink { @remaining[at].has(ink) == @order[at..].has(ink) }
+  }
 
 pub fn Stages.of(order: [Ink]) -> Stages {
+  claim result.order == order
+
   Stages { order, remaining: List.filled_by(order.size, at => InkSet.of(order[at..])) }
 }
 
@@ -16,8 +22,58 @@ pub data Stage { carve: Plane, raised: Plane }
 // keep them. The first stage starts from the `uncut` block, so it carves away the bare paper.
 pub inline fn Stages.at(self, at: Size, tile: Tile, uncut: Plane) -> Stage {
   require at < @order.size
+  claim every pixel: Pixel {
+    is_set(result.raised, pixel) == is_raised(@order, at, tile.paint_at(pixel))
+  }
+
+  // Nothing that's carved away is needed by this ink or a later one.
+  claim every pixel: Pixel {
+    if is_set(result.carve, pixel) {
+      every ink in @order[at..] { tile.paint_at(pixel) != paint_of(ink) }
+    }
+  }
+
+  // The carving takes the block from how the last stage left it to how this one needs it.
+  claim every pixel: Pixel {
+    was_raised = at == 0 or is_raised(@order, at - 1, tile.paint_at(pixel))
+    if is_set(uncut, pixel) {
+      is_set(result.raised, pixel) == (was_raised and not is_set(result.carve, pixel))
+    }
+  }
 
   before = if at == 0 { uncut } else { tile.pixels_of(@remaining[at - 1]) }
   raised = tile.pixels_of(@remaining[at])
   Stage { carve: difference(before, raised), raised }
+}
+
+// Whether the pixels that should end up as `paint` are raised at a stage.
+spec fn is_raised(order: [Ink], at: Int, paint: Paint) -> Bool {
+  0 <= at < order.size and any ink in order[at..] { paint == paint_of(ink) }
+}
+
+// What's on top at those pixels of the sheet, after this many printings.
+spec fn on_sheet(order: [Ink], printings: Int, paint: Paint) -> Paint {
+  if printings <= 0 { return paper }
+  if is_raised(order, printings - 1, paint) { return paint_of(order[printings - 1]) }
+  on_sheet(order, printings - 1, paint)
+}
+
+// After the last printing, each pixel shows its own ink, and the paper is still bare.
+pub proof fn printing_gives_the_picture(order: [Ink], paint: Paint) {
+  require paint == paper or any ink in order { paint == paint_of(ink) }
+  claim on_sheet(order, order.size, paint) == paint
+
+  printed_so_far(order, order.size, paint)
+}
+
+// Once no later stage will print on a pixel, it already shows its own paint.
+proof fn printed_so_far(order: [Ink], printings: Int, paint: Paint) {
+  require 0 <= printings <= order.size
+  require paint == paper or any ink in order { paint == paint_of(ink) }
+  require every later in printings..order.size { paint != paint_of(order[later]) }
+  claim on_sheet(order, printings, paint) == paint
+
+  if printings > 0 and paint != paint_of(order[printings - 1]) {
+    printed_so_far(order, printings - 1, paint)
+  }
 }

@@ -1,5 +1,5 @@
 import random
-import ./plain_pictures { Patches, drawn, opened, paper, untile }
+import ./plain_pictures { Patches, drawn, opened, untile }
 import ./band { on_block }
 import ./picture { Picture }
 
@@ -20,7 +20,8 @@ test "carving and printing one block gives the picture, in any order" (patches: 
   var order = sketch.inks(), rng = random.new(patches.seed)
   rng.shuffle(edit order)
 
-  var block = List.filled(sketch.pixels.size, true), sheet = List.filled(sketch.pixels.size, paper)
+  var block = List.filled(sketch.pixels.size, true)
+  var sheet = List.filled(sketch.pixels.size, plain_pictures.paper)
   for at in 0..order.size {
     carve = untile(sketch.shape, (band, column) => stage_at(picture, order, at, band, column).carve)
     for pixel, is_carved in carve {

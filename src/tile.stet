@@ -24,8 +24,14 @@ pub data Tile { ground: Paint, paints: [Paint], planes: [Plane] } where paints.s
 
 // Returns the pixels that have any of these inks.
 pub inline fn Tile.pixels_of(self, inks: InkSet) -> Plane {
+  claim every pixel: Pixel { is_set(result, pixel) == is_among(@paint_at(pixel), inks) }
+
   var pixels = [word_of(is_among(@ground, inks)); tile_size]
   for at, plane in @planes {
+    invariant every pixel: Pixel {
+      is_set(pixels, pixel) == is_among(@paint_after(at, pixel), inks)
+    }
+
     word = word_of(is_among(@paints[at], inks))
     for y in 0..tile_size { pixels[y] = (pixels[y] & ~plane[y]) | (word & plane[y]) }
   }
@@ -43,8 +49,8 @@ pub inline fn Tile.last_row_of(self, inks: InkSet) -> u64 {
   row
 }
 
-fn word_of(is_set: Bool) -> u64 {
-  if is_set { u64.max_value() } else { 0 }
+fn word_of(is_full: Bool) -> u64 {
+  if is_full { u64.max_value() } else { 0 }
 }
 
 pub inline fn union(plane: Plane, added: Plane) -> Plane {
@@ -54,6 +60,10 @@ pub inline fn union(plane: Plane, added: Plane) -> Plane {
 }
 
 pub inline fn difference(plane: Plane, removed: Plane) -> Plane {
+  claim every pixel: Pixel {
+    is_set(result, pixel) == (is_set(plane, pixel) and not is_set(removed, pixel))
+  }
+
   var pixels = plane
   for y in 0..tile_size { pixels[y] &= ~removed[y] }
   pixels
@@ -63,4 +73,23 @@ pub inline fn count_pixels(plane: Plane) -> Int {
   var count = 0
   for y in 0..tile_size { count += plane[y].count_ones() }
   count
+}
+
+// Claims name a pixel by its place in a tile.
+pub data Pixel { x: Offset, y: Offset }
+
+pub type Offset = Int where 0 <= it < tile_size
+
+pub spec fn is_set(plane: Plane, pixel: Pixel) -> Bool { has_bit(plane[pixel.y], pixel.x) }
+
+pub spec fn Tile.paint_at(self, pixel: Pixel) -> Paint { @paint_after(@planes.size, pixel) }
+
+// A pixel's paint, going by just the first `count` planes.
+spec fn Tile.paint_after(self, count: Int, pixel: Pixel) -> Paint {
+  if count <= 0 or count > @planes.size { return @ground }
+  if is_set(@planes[count - 1], pixel) {
+    @paints[count - 1]
+  } else {
+    @paint_after(count - 1, pixel)
+  }
 }
