@@ -72,7 +72,8 @@ fn repaint_all(edit old_paints: [Paint], paints: [Paint]) {
 // A PNG's rows are no further apart than this, even with a byte for each pixel.
 pub type Stride = Int where 0 <= it <= 1 << 32
 
-// `pixels` has an ink for each pixel of this band, in rows that start `stride` apart.
+// `pixels` has an ink for each pixel of this band, in rows that start `stride` apart. Each tile
+// takes the ink of its first pixel that's left, until none is, so its planes don't overlap.
 pub simd fn PackedBand.of(
   shape: Shape,
   band: Size,
@@ -125,6 +126,7 @@ inline fn plane_of(corner: [Ink], stride: Stride, rows: Int, skipped: Int, ink: 
   if (rows - 1) * stride + 64 <= corner.size {
     var start = 0
     for y in 0..rows {
+      // This shows that every row is in range, so the loop needs no guard.
       invariant start == y * stride
 
       plane[y] = masks.bitmask_x64(x => corner[start + x] == ink)

@@ -3,8 +3,8 @@
 import masks
 import cpu/filters
 import cpu/simd512
-import ./png/sparse { Change, StripWriter, change_at }
 import ./png/lines
+import ./png/sparse { Change, StripWriter, change_at }
 import ./shape { Shape }
 import ./tile { Plane, tile_size }
 
@@ -62,6 +62,7 @@ pub simd fn Changes.add(edit self, marks: Marks, tiles_before: Size, first: Size
     @differences.grow_by(8 * tile_bytes, 0)
   }
 
+  // A vector has four of the tile's rows.
   edit rows = @rows[@count..@count + tile_bytes + 64]
   edit places = @places[@count..@count + tile_bytes + 64]
   edit differences = @differences[@count..@count + tile_bytes + 64]

@@ -3,8 +3,8 @@ import ./covering { Rules }
 import ./ink_list { Entry, InkList }
 import ./ink_set { Ink, InkSet }
 import ./picture { Picture }
-import ./tile { paint_of, paper }
 import ./png/decode { Color, Indexed }
+import ./tile { paint_of, paper }
 
 // It has just the inks that the picture uses, numbered in the order that they were listed. The
 // guides get its `resolution`, so that they print at the same size.

@@ -4,8 +4,8 @@
 // holds, and otherwise it's fragile. A paint that's carved away blocks every square that contains
 // it. Those squares are found once for each paint, and then shared by all the sets.
 import cpu/simd512
-import ./layers { Layers, Quad, Reach, each_quad }
 import ./band { Band, column_count }
+import ./layers { Layers, Quad, Reach, each_quad }
 import ./picture { Picture }
 import ./squares { Covered, Square, SquareSize }
 import ./tile { Paint, Plane, difference, union }

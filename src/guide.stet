@@ -4,13 +4,13 @@
 // the guides are drawn together, and each look of a tile is worked out once.
 import parallel
 import cpu/simd512
+import ./band { Band, column_count, on_block, rows_in }
 import ./changes { Changes, Marks }
 import ./gauge { Gauge }
 import ./layers { Quad }
-import ./band { Band, column_count, on_block, rows_in }
 import ./picture { Part, Picture }
-import ./shape { Shape, Side }
 import ./png/sparse { Strip, StripWriter }
+import ./shape { Shape, Side }
 import ./squares { Covered, SquareSize }
 import ./stages { Stages }
 import ./tile { Plane, difference, empty_plane, paint_of, tile_size, union }
@@ -49,6 +49,7 @@ pub fn draw_all(picture: Picture, stages: Stages, ridge: Side) -> List<Guide> {
   guides
 }
 
+// A guide is mirrored, so its tiles are added from the right.
 simd fn draw_part(picture: Picture, stages: Stages, ridge: SquareSize, part: Part) -> List<Strip> {
   simd512.enable()
   stage_count = stages.order.size

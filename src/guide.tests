@@ -1,7 +1,7 @@
 import ./plain_pictures { Sketch, drawn, plain_fragile, random_sketch }
 import ./plain_planes { plane_of, unpack }
-import ./png/plain_decode { decode }
 import ./plain_ridges
+import ./png/plain_decode { decode }
 
 fn marks_of(sketch: Sketch, at: Size, ridge: Side = 2) -> List<Mark> {
   var file = List<u8>()

@@ -44,7 +44,7 @@ pub fn Layers.fill_with_paper(edit self) {
 pub fn Layers.clear(edit self) {
   @slots[@stride..(@columns + 1) * @stride].fill(empty_slot)
   @planes.truncate(2)
-  @planes.reserve(3 * @columns)
+  @planes.reserve(3 * @columns)  // That's usually enough.
 }
 
 pub inline fn Layers.fill(edit self, column: Int, paint: Paint) {
@@ -73,7 +73,8 @@ pub inline fn Layers.put(edit self, column: Size, paint: Paint, plane: Plane, re
 
 inline fn Layers.slot_at(self, column: Int, paint: Int) -> Int { (column + 1) * @stride + paint }
 
-// The parts of a Quad's tiles that an answer depends on.
+// The parts of a Quad's tiles that an answer depends on. Each paint that's left out halves the
+// subsets that a tile has to try.
 pub type Reach { top_rows: Plane, bottom_rows: Plane, left_columns: u64, right_columns: u64 }
 
 pub const any_reach = Reach {
@@ -94,6 +95,7 @@ pub fn Reach.of_touching(size: SquareSize) -> Reach {
   }
 }
 
+// It takes in one more row than the tile needs, for the row above it.
 pub fn Reach.of_covered(size: SquareSize) -> Reach {
   var top_rows = empty_plane
   top_rows.last_items(size).fill(u64.max_value())

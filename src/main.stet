@@ -7,9 +7,9 @@ import ./covering { NoOrder }
 import ./design { Design, Mismatch }
 import ./folder
 import ./ink_list { color_text }
-import ./shape { Side }
 import ./plan { Plan }
 import ./png/decode
+import ./shape { Side }
 
 // Plans a reduction linocut: the order of the inks, and what to carve away before each.
 data Options {

@@ -1,5 +1,5 @@
-import ./tile { paint_of }
 import ./plain_pictures { Patches, drawn, opened, random_sketch, untile }
+import ./tile { paint_of }
 
 fn Picture.has_any(self, inks: [Ink]) -> List<Bool> {
   untile(@shape, (band, column) => opened(self, band).tile(column).pixels_of(InkSet.of(inks)))

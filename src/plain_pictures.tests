@@ -1,10 +1,10 @@
 // Pictures for tests, and slow and obvious models that look at one pixel at a time.
 import random
-import ./ink_set { Ink }
 import ./band { Band }
+import ./ink_set { Ink }
 import ./picture { Picture }
-import ./tile
 import ./shape { Shape }
+import ./tile
 
 pub const paper: u8 = 255
 

@@ -1,6 +1,6 @@
 // A plain bit plane, which covers the whole picture.
-import ./plain_pictures { Sketch, drawn }
 import ./ink_set { Ink }
+import ./plain_pictures { Sketch, drawn }
 import ./shape { Shape }
 
 // A plane has a bit for each pixel, in rows from the top. Column x is bit x % 64 of its row's word

@@ -3,8 +3,8 @@ import unicode
 import ./design { Design }
 import ./ink_set { Ink }
 import ./order { Scores }
-import ./shape { Side }
 import ./scoring
+import ./shape { Side }
 import ./stages { Stages }
 
 pub data Plan { design: Design, ridge: Side, inks: List<Ink>, scores: Scores }

@@ -5,12 +5,12 @@
 import hint
 import parallel
 import cpu/simd512
+import ./band { column_count }
 import ./gauge { Gauge }
 import ./ink_set { Ink, InkSet }
 import ./layers { Quad }
-import ./band { column_count }
-import ./picture { Part, Picture }
 import ./order { Scores }
+import ./picture { Part, Picture }
 import ./shape { Side }
 import ./squares { SquareSize }
 import ./tile { count_pixels, paper, tile_size }

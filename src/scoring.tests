@@ -1,7 +1,7 @@
-import ./shape { Shape }
+import ./plain_pictures { Patches, Sketch, drawn, random_sketch }
 import ./plain_planes { plane_of }
 import ./plain_ridges
-import ./plain_pictures { Patches, Sketch, drawn, random_sketch }
+import ./shape { Shape }
 
 type Ridge = Int where 1 <= it <= 5
 

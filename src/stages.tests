@@ -1,7 +1,7 @@
 import random
-import ./plain_pictures { Patches, drawn, opened, untile }
 import ./band { on_block }
 import ./picture { Picture }
+import ./plain_pictures { Patches, drawn, opened, untile }
 
 fn stage_at(picture: Picture, order: [Ink], at: Size, band: Size, column: Size) -> Stage {
   Stages.of(order).at(at, opened(picture, band).tile(column), on_block(picture.shape, band, column))

@@ -3,9 +3,9 @@
 // A square of a + b - 1 is a square of b at each pixel of a square of a. So a ridge that's wider
 // than a tile takes several passes over the block, each with a square that isn't.
 import cpu/simd512
+import ./band { Band, column_count }
 import ./ink_set { InkSet }
 import ./layers { Layers, Reach, each_quad }
-import ./band { Band, column_count }
 import ./picture { Picture }
 import ./shape { Side }
 import ./squares { Covered, Square, SquareSize }

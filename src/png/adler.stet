@@ -38,6 +38,8 @@ const group_size = 64
 // A lane of `within` gains less than 1 << 16 from a group, so no sum wraps in a batch.
 const batch_size = group_size << 14
 
+// A byte is weighted by its place `within` its own 32, and by 32 for each later row of them, which
+// `earlier` counts.
 simd fn of_groups(bytes: [u8]) -> Adler {
   require bytes.size % group_size == 0, bytes.size <= batch_size
 

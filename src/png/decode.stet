@@ -1,9 +1,9 @@
 // Reads an indexed PNG, at any bit depth, whether or not it's interlaced.
+import ../picture { Picture }
 import ../shape { Shape, Side }
 import ./chunks { Chunk, Depth, Problem }
 import ./interlaced
 import ./pipeline
-import ../picture { Picture }
 
 pub data Color { rgb: u32, alpha: u8 = 255 }
 

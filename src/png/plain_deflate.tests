@@ -1,8 +1,8 @@
 // Compresses bytes as a zlib stream. It only looks for runs of one byte, which is quick, and is
 // enough for a picture that's made of flat shapes.
 import cursor/low_bits { Writer }
-import ./inflate { inflate }
 import ./adler { Adler }
+import ./inflate { inflate }
 import ./zlib
 
 const codes = zlib.codes_for(zlib.fixed_code_sizes) else panic("the fixed codes are invalid")

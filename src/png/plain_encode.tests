@@ -1,9 +1,9 @@
 // A plain writer of indexed PNG files, at any depth.
 import ../plain_pictures { Patches }
-import ./decode as fast { Color }
-import ./plain_decode { Indexed, decode }
 import ../shape { Shape }
 import ./chunks { Chunk, Depth }
+import ./decode as fast { Color }
+import ./plain_decode { Indexed, decode }
 import ./plain_deflate { deflate }
 
 const up_filter: u8 = 2

@@ -70,7 +70,8 @@ simd fn sum_of(size: Int, changes: [Change]) -> Adler {
   simd512.enable()
   var total = 0, weighted = 0
   for batch in changes.chunks(1 << 16) {
-    // These can't wrap, since a change adds less than 1 << 44 to either.
+    // These can't wrap, since a change adds less than 1 << 44 to each. The bytes' own sum is found
+    // from the first two, because the compiler's vector code for that is slow.
     var whole = 0, places = 0, moment = 0
     for change in batch {
       whole = whole +% change
