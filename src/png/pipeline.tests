@@ -1,31 +1,6 @@
-import random { Rng }
-import ./chunks { Chunk }
-import ./plain_decode
+import random
 import ./plain_deflate { deflate }
-import ./plain_encode
-
-// The lines have any filters, and any share of zeros, which are what a flat shape is stored as.
-fn any_lines(edit rng: Rng, shape: Shape, depth: Depth) -> List<u8> {
-  (size, rarity) = (line_size(shape.width, depth), 1 << rng.below(9))
-  List.filled_by(size * shape.height, at => {
-    if at % size == 0 { return u8(rng.below(5)) }
-    if rng.below(rarity) == 0 { u8(rng.below(256)) } else { 0 }
-  })
-}
-
-fn plain_picture(stream: [u8], shape: Shape, depth: Depth) -> Picture {
-  var header = List<u8>()
-  header.put_be32(u32(shape.width))
-  header.put_be32(u32(shape.height))
-  header.extend([u8(depth), chunks.indexed_color, 0, 0, 0])
-  file = plain_encode.join([
-    Chunk { kind: "IHDR", body: header },
-    Chunk { kind: "PLTE", body: [0; 3 * 256] },
-    Chunk { kind: "IDAT", body: stream },
-  ])
-
-  Picture.pack(shape, plain_decode.decode(file).pixels)
-}
+import ./plain_lines { any_lines, plain_picture }
 
 test "it reads what the plain reader does, in batches of any size" (seed: u32) {
   var rng = random.new(seed)
