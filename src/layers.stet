@@ -44,7 +44,6 @@ pub fn Layers.fill_with_paper(edit self) {
 pub fn Layers.clear(edit self) {
   @slots[@stride..(@columns + 1) * @stride].fill(empty_slot)
   @planes.truncate(2)
-  @planes.reserve(3 * @columns)  // That's usually enough.
 }
 
 pub inline fn Layers.fill(edit self, column: Int, paint: Paint) {

@@ -2,7 +2,6 @@
 //
 // A tile's sturdy pixels only depend on the inks near it, and there are seldom more than three or
 // four of those. So each tile tries the few subsets of its own inks, and not all the sets.
-import hint
 import parallel
 import cpu/simd512
 import ./band { column_count }
@@ -17,6 +16,9 @@ import ./tile { count_pixels, paper, tile_size }
 import ./wide_gauge { Sturdy }
 
 pub fn score_sets(picture: Picture, sets: [InkSet], ridge: Side) -> Scores {
+  // Every raised pixel is a square of its own.
+  if ridge == 1 { return Map.of(sets, set => (set, 0)) }
+
   sturdy = if SquareSize.of(ridge) is some(size) {
     count_sturdy(picture, sets, size, picture.parts())
   } else {
@@ -150,7 +152,6 @@ fn Near.count_each_set(edit self, edit gauge: Gauge, sets: [InkSet], edit by_set
 }
 
 simd fn count_without(edit gauge: Gauge, carved: [Quad]) -> Int {
-  hint.no_inline()
   simd512.enable()
   if carved.is_empty() { tile_size * tile_size } else { count_pixels(gauge.sturdy(carved).plane) }
 }

@@ -1,7 +1,6 @@
 // Writes a PNG of four colors from just the bytes in which each row differs from the one above.
 //
 // It's written in strips of rows, which don't refer to each other, so any core can write any strip.
-import hint
 import cpu/simd512
 import ../shape { Shape }
 import ./adler { Adler }
@@ -91,7 +90,6 @@ simd fn sum_of(size: Int, changes: [Change]) -> Adler {
 inline fn zero_bits(count: Int, edit out: [u8], edit at: Size, edit waiting: Waiting) -> Bits {
   if 0 <= count <= max_zeros { return for_zeros[count] }
 
-  hint.cold_path()
   for _ in 0..count / max_zeros { write(for_zeros[max_zeros], edit out, edit at, edit waiting) }
   for_zeros[count % max_zeros]
 }
