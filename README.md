@@ -50,10 +50,23 @@ the picture's resolution, so it prints at the same size.
 It exits with 1 if no order obeys the rules, and names the inks that conflict. It exits with 2 for
 bad input, and with 3 if it can't write its output.
 
-On four cores, ten inks that can go in any order take under a second and 190 MB on a block of 4,800
-by 7,200 pixels, and about 4 seconds on one four times as large. Each further ink of that kind
-doubles the time, so 15 take about 15 seconds on the smaller block. An ink whose place is fixed by
-the rules adds very little.
+## Speed
+
+These are for a poster in ten inks that can go in any order, with its guides saved, on four cores
+with AVX-512. Without AVX-512 it takes about half as long again.
+
+| Pixels | Ridge | Time | Memory |
+|-|-|-|-|
+| 9,600 by 14,400 | 24 | 65 ms | 26 MB |
+| 4,800 by 7,200 | 6 to 18 | 32 ms | 15 MB |
+| 4,800 by 7,200 | 65 | 0.9 s | 42 MB |
+
+The picture is kept in tiles of 64 by 64 pixels, and each tile only scores the few inks that are
+near it. So the time mostly depends on how many edges there are, and 15 free inks take only about
+twice as long as ten. A ridge of over 64 is scored another way, in which each further free ink
+doubles the time. A picture of fewer than 64 rows costs about as much as one of 64.
+
+bench/poster.py draws those posters, and bench/compare.py times builds on them.
 
 ## What's proved
 
@@ -63,16 +76,17 @@ These hold for every input on which the code returns an answer.
   there's no such order when there is none.
 - No such order has a lower total score. That a stage's score is its number of fragile pixels is
   only tested.
-- Each ink's bit plane has just that ink's pixels, and no stage carves away a pixel of its own ink
-  or of a later one.
-- Carving the stages in turn from an uncut block, and printing each, gives exactly the picture, with
-  the paper bare where it should be. Drawing those stages as mirrored guides is only tested.
+- No stage carves away a pixel that its tile gives to that stage's ink or to a later one.
+- Carving the stages in turn from an uncut tile, and printing each, gives every pixel the ink that
+  the tile has there, or leaves it bare if that's paper. Packing the picture into those tiles, and
+  drawing the stages as mirrored guides, are only tested.
 
 ## What's only tested
 
 - Finding and counting fragile pixels, against a version that tries a square at every place, and the
   whole plan, against trying every order.
-- Reading the PNG and the list of inks, and matching their colors.
+- Reading the PNG, against a plain reader, and packing its pixels into tiles.
+- Reading the list of inks, and matching their colors.
 - The guides. test/ten_inks.py carves and prints a full-size poster from them, with its own PNG
   reader, and compares the result with the picture.
 - That the folder appears whole or not at all, even with a power cut, a failing disk or a second run
