@@ -2,8 +2,8 @@
 // find. Beyond each end of the band there's a tile that's all paper.
 import masks
 import cpu/simd512
-import ./squares { Covered, Eight, Rows, Square, SquareSize }
-import ./tile { Paint, Plane, empty_plane, full_plane, paper, tile_size, union }
+import ./squares { Covered, Square, SquareSize }
+import ./tile { Eight, Paint, Plane, Rows, empty_plane, full_plane, paper, tile_size, union }
 
 // A plane's place in the list, times 16, plus a bit for each of the four places in a Quad from
 // which the plane would make a difference.

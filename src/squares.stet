@@ -2,13 +2,9 @@
 //
 // A square is named by its top left pixel. It's no larger than a tile, so either job only needs two
 // tiles side by side, and some rows of the two above or below them.
-import ./tile { Plane, tile_size }
+import ./tile { Eight, Plane, Rows, tile_size }
 
 pub type SquareSize = Int where 1 <= it <= tile_size
-
-// A tile's rows are handled in eights, which are numbered from the top.
-pub type Rows = [u64; 8]
-pub type Eight = Int where 0 <= it < 8
 
 // Rows are joined in two steps: in runs of `run_size` while they're in registers, and then from
 // `runs`, which has the run that ends at each row of two tiles, one above the other.

@@ -9,6 +9,10 @@ pub type Plane = [u64; tile_size]
 pub const empty_plane: Plane = [0; tile_size]
 pub const full_plane: Plane = [u64.max_value(); tile_size]
 
+// A tile's rows are handled in eights, which are numbered from the top.
+pub type Rows = [u64; 8]
+pub type Eight = Int where 0 <= it < 8
+
 // What a pixel should end up as, which is paper or an ink.
 pub type Paint = u16 where it <= 256
 
