@@ -4,6 +4,7 @@
 // starts. Whatever they cover beyond its left and bottom edges is paper.
 import masks
 import cpu/simd512
+import ./ink_areas
 import ./ink_set { Ink }
 import ./shape { Shape }
 import ./squeezed { Squeezed }
@@ -95,8 +96,7 @@ pub simd fn PackedBand.of(
     loop {
       plane = plane_of(corner, stride, rows_in(shape, band), skipped, ink)
       area = count_pixels(plane)
-      areas.grow_to(Int(ink) + 1, 0)
-      areas[ink] += area
+      ink_areas.add(edit areas, ink, area)
       if ground is none {
         ground = paint_of(ink)
       } else {

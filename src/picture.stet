@@ -1,5 +1,6 @@
 // A picture as bands of tiles.
 import parallel
+import ./ink_areas
 import ./band { Band, PackedBand, band_count }
 import ./ink_set { Ink, InkSet }
 import ./shape { Shape }
@@ -17,11 +18,7 @@ pub fn Picture.of(shape: Shape, take bands: List<PackedBand>) -> Picture {
   require bands.size == band_count(shape)
 
   var areas = List<Int>()
-  for band in bands {
-    areas.grow_to(band.areas.size, 0)
-    for ink, area in band.areas { areas[ink] += area }
-  }
-
+  for band in bands { ink_areas.add_all(edit areas, band.areas) }
   Picture { shape, bands, areas }
 }
 
@@ -37,14 +34,7 @@ pub fn Picture.pack(shape: Shape, pixels: [Ink]) -> Picture {
 
 pub fn Picture.ink_count(self) -> Int { @areas.size }
 
-pub fn Picture.area_of(self, inks: InkSet) -> Int {
-  var total = 0
-  for ink, area in @areas {
-    total += if inks.has(Ink(ink)) { area } else { 0 }
-  }
-
-  total
-}
+pub fn Picture.area_of(self, inks: InkSet) -> Int { ink_areas.sum(@areas, inks) }
 
 // The bands from `start` up to `end`.
 pub data Part { start: Size, end: Size }
@@ -61,12 +51,8 @@ pub fn Picture.parts(self) -> List<Part> {
 
 // Changes each ink to `paints[ink]`, which is paper or one of `ink_count` new inks.
 pub fn Picture.repaint(edit self, paints: [Paint], ink_count: Int) {
+  proved require every paint in paints { paint <= ink_count }
+
   for edit band in @bands { band.repaint(paints) }
-
-  var areas = List.filled(ink_count, 0)
-  for ink, area in @areas {
-    if paints[ink] != paper { areas[paints[ink] - 1] += area }
-  }
-
-  @areas = areas
+  @areas = ink_areas.repainted(@areas, paints, ink_count)
 }

@@ -1,4 +1,6 @@
 // A square of the picture, which has a bit plane for just the paints that are in it.
+part proofs/tile
+
 import ./ink_set { Ink, InkSet }
 
 pub const tile_size = 64
@@ -74,8 +76,16 @@ pub inline fn difference(plane: Plane, removed: Plane) -> Plane {
 }
 
 pub inline fn count_pixels(plane: Plane) -> Int {
+  claim result == all_pixels().count(pixel => is_set(plane, pixel))
+
   var count = 0
-  for y in 0..tile_size { count += plane[y].count_ones() }
+  for y in 0..tile_size {
+    invariant count == all_pixels()[..tile_size * y].count(pixel => is_set(plane, pixel))
+
+    proof count_along_row(plane, y, tile_size)
+    count += plane[y].count_ones()
+  }
+
   count
 }
 
@@ -84,9 +94,22 @@ pub data Pixel { x: Offset, y: Offset }
 
 pub type Offset = Int where 0 <= it < tile_size
 
+// Each pixel of a tile, in rows from the top.
+pub spec fn all_pixels() -> List<Pixel> {
+  opaque
+
+  claim result.size == tile_size * tile_size
+
+  range_list(0, tile_size * tile_size).map(at => Pixel { x: at % tile_size, y: at / tile_size })
+}
+
 pub spec fn is_set(plane: Plane, pixel: Pixel) -> Bool { has_bit(plane[pixel.y], pixel.x) }
 
 pub spec fn Tile.paint_at(self, pixel: Pixel) -> Paint { @paint_after(@planes.size, pixel) }
+
+pub spec fn Tile.area_of(self, inks: InkSet) -> Int {
+  all_pixels().count(pixel => is_among(@paint_at(pixel), inks))
+}
 
 // A pixel's paint, going by just the first `count` planes.
 spec fn Tile.paint_after(self, count: Int, pixel: Pixel) -> Paint {
