@@ -4,6 +4,13 @@ part proofs/ink_areas
 import ./ink_set { Ink, InkSet }
 import ./tile { Paint, is_among, paper }
 
+pub fn zeros(ink_count: Size) -> List<Int> {
+  claim result.size == ink_count
+  claim every inks: InkSet { total(result, inks) == 0 } by { all_zero(result, inks, 256) }
+
+  List.filled(ink_count, 0)
+}
+
 pub inline fn add(edit areas: List<Int>, ink: Ink, area: Int) {
   claim areas.size == max((old areas).size, ink + 1)
   claim every inks: InkSet {
@@ -47,11 +54,12 @@ pub fn sum(areas: [Int], inks: InkSet) -> Int {
   so_far
 }
 
-// Returns the areas of `ink_count` new inks, once each ink has become `paints[ink]`.
-pub fn repainted(areas: [Int], paints: [Paint], ink_count: Int) -> List<Int> {
+// Returns the areas once each ink has become `paints[ink]`, which is paper or one of `ink_count`
+// inks.
+pub fn repainted(areas: [Int], paints: [Paint], ink_count: Size) -> List<Int> {
   require areas.size <= 256
   proved require every paint in paints { paint <= ink_count }
-  claim result.size == ink_count
+  claim result.size <= ink_count
   claim every inks: InkSet {
     every earlier: InkSet {
       if become(earlier, paints, inks) { total(result, inks) == total(areas, earlier) }
@@ -60,10 +68,9 @@ pub fn repainted(areas: [Int], paints: [Paint], ink_count: Int) -> List<Int> {
     nothing_past_the_end(areas, earlier, 256)
   }
 
-  var new_areas = List.filled(ink_count, 0)
-  prove every inks: InkSet { total(new_areas, inks) == 0 } by { all_zero(new_areas, inks, 256) }
+  var new_areas = List<Int>()
   for ink, area in areas {
-    invariant ink <= 256 and new_areas.size == ink_count
+    invariant ink <= 256 and new_areas.size <= ink_count
     invariant every inks: InkSet {
       every earlier: InkSet {
         if become(earlier, paints, inks) {
@@ -83,6 +90,18 @@ pub spec fn become(earlier: InkSet, paints: [Paint], inks: InkSet) -> Bool {
   every ink: Ink {
     earlier.has(ink) == (ink < paints.size and is_among(paints[ink], inks))
   }
+}
+
+pub spec fn inks_that_become(paints: [Paint], inks: InkSet) -> InkSet {
+  opaque
+
+  claim become(result, paints, inks)
+
+  InkSet.of(
+    range_list(0, 256)
+      .map(ink => Ink(ink))
+      .filter(ink => ink < paints.size and is_among(paints[ink], inks))
+  )
 }
 
 pub spec fn total(areas: [Int], inks: InkSet) -> Int { total_below(areas, inks, 256) }

@@ -50,9 +50,10 @@ pub fn Picture.parts(self) -> List<Part> {
 }
 
 // Changes each ink to `paints[ink]`, which is paper or one of `ink_count` new inks.
-pub fn Picture.repaint(edit self, paints: [Paint], ink_count: Int) {
+pub fn Picture.repaint(edit self, paints: [Paint], ink_count: Size) {
   proved require every paint in paints { paint <= ink_count }
 
-  for edit band in @bands { band.repaint(paints) }
+  for edit band in @bands { band.repaint(paints, ink_count) }
   @areas = ink_areas.repainted(@areas, paints, ink_count)
+  @areas.grow_to(ink_count, 0)
 }

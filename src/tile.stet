@@ -107,12 +107,22 @@ pub spec fn is_set(plane: Plane, pixel: Pixel) -> Bool { has_bit(plane[pixel.y],
 
 pub spec fn Tile.paint_at(self, pixel: Pixel) -> Paint { @paint_after(@planes.size, pixel) }
 
+// Whether each of its paints is paper or one of the first `ink_count` inks.
+pub spec fn Tile.has_only(self, ink_count: Int) -> Bool {
+  @ground <= ink_count and every paint in @paints { paint <= ink_count }
+}
+
+// What a paint becomes when each ink is changed to `paints[ink]`.
+pub spec fn repainted(paint: Paint, paints: [Paint]) -> Paint {
+  paints.get(Int(paint) - 1) else paper
+}
+
 pub spec fn Tile.area_of(self, inks: InkSet) -> Int {
   all_pixels().count(pixel => is_among(@paint_at(pixel), inks))
 }
 
 // A pixel's paint, going by just the first `count` planes.
-spec fn Tile.paint_after(self, count: Int, pixel: Pixel) -> Paint {
+pub spec fn Tile.paint_after(self, count: Int, pixel: Pixel) -> Paint {
   if count <= 0 or count > @planes.size { return @ground }
   if is_set(@planes[count - 1], pixel) {
     @paints[count - 1]
