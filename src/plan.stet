@@ -7,23 +7,31 @@ import ./scoring
 import ./shape { Side }
 import ./stages { Stages }
 
-pub data Plan { design: Design, ridge: Side, inks: List<Ink>, scores: Scores }
+pub type Plan {
+  pub readonly design: Design,
+  pub readonly ridge: Side,
+  pub readonly inks: List<Ink>,
+  scores: Scores,
+}
+  claim @design.rules.allows(@design.rules.inks(), @inks)
+  claim every ink: Ink { @inks.has(ink) == (ink < @design.picture.ink_count()) }
+  claim stages.prints(@inks, @design.picture)
 
 pub fn Plan.choose(take design: Design, ridge: Side) -> Plan {
   claim if succeeds {
-    result.design.rules.allows(result.design.rules.inks(), result.inks)
+    identical(result.design, old design) and result.ridge == ridge
   }
 
-  // Every ink of the picture is printed, which `stages.printing_gives_the_picture` needs.
-  claim if succeeds {
-    every ink: Ink {
-      result.inks.has(ink) == (ink < result.design.picture.ink_count())
+  claim if fails {
+    every inks: [Ink] {
+      not (old design).rules.allows((old design).rules.inks(), inks)
     }
   }
 
   sets = design.rules.reachable_sets()
   scores = scoring.score_sets(design.picture, sets, ridge)
   inks = order.cheapest(design.rules, sets, scores)
+  proof stages.printing_gives_the_picture(inks, design.picture)
   Plan { design, ridge, inks, scores }
 }
 

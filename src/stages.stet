@@ -1,5 +1,6 @@
 // What happens to a tile of the block before each printing. Nothing here is mirrored yet.
 import ./ink_set { Ink, InkSet }
+import ./picture { Picture }
 import ./tile { Paint, Pixel, Plane, Tile, difference, is_set, paint_of, paper }
 
 // An order of printing. `remaining[at]` has the inks from that stage on.
@@ -47,7 +48,7 @@ pub inline fn Stages.at(self, at: Size, tile: Tile, uncut: Plane) -> Stage {
 }
 
 // Whether the pixels that should end up as `paint` are raised at a stage.
-spec fn is_raised(order: [Ink], at: Int, paint: Paint) -> Bool {
+pub spec fn is_raised(order: [Ink], at: Int, paint: Paint) -> Bool {
   0 <= at < order.size and any ink in order[at..] { paint == paint_of(ink) }
 }
 
@@ -59,11 +60,31 @@ spec fn on_sheet(order: [Ink], printings: Int, paint: Paint) -> Paint {
 }
 
 // After the last printing, each pixel shows its own ink, and the paper is still bare.
-pub proof fn printing_gives_the_picture(order: [Ink], paint: Paint) {
-  require paint == paper or any ink in order { paint == paint_of(ink) }
-  claim on_sheet(order, order.size, paint) == paint
+pub spec fn prints(order: [Ink], picture: Picture) -> Bool {
+  every x: Int {
+    every y: Int {
+      on_sheet(order, order.size, picture.paint_at(x, y)) == picture.paint_at(x, y)
+    }
+  }
+}
 
-  printed_so_far(order, order.size, paint)
+pub proof fn printing_gives_the_picture(order: [Ink], wanted: Picture) {
+  require every ink: Ink {
+    if ink < wanted.ink_count() { order.has(ink) }
+  }
+
+  claim prints(order, wanted)
+
+  prove every x: Int {
+    every y: Int {
+      on_sheet(order, order.size, wanted.paint_at(x, y)) == wanted.paint_at(x, y)
+    }
+  } by {
+    paint = wanted.paint_at(x, y)
+    picture.inks_are_on_the_block(wanted, x, y)
+    prove paint == paper or order.has(Ink(paint - 1))
+    printed_so_far(order, order.size, paint)
+  }
 }
 
 // Once no later stage will print on a pixel, it already shows its own paint.
