@@ -2,9 +2,9 @@
 import ./covering { Rules }
 import ./ink_list { Entry, InkList }
 import ./ink_set { Ink, InkSet }
-import ./picture { Picture }
+import ./picture as pictures { Picture }
 import ./png/decode { Color, Indexed }
-import ./tile { paint_of, paper }
+import ./tile { Paint, paint_of, paper }
 
 // It has just the inks that the picture uses, numbered in the order that they were listed. The
 // guides get its `resolution`, so that they print at the same size.
@@ -14,30 +14,120 @@ pub data Design { picture: Picture, names: List<Text>, rules: Rules, resolution:
 pub type Mismatch = unlisted(List<u32>) | half_transparent(u32) | no_ink
 
 pub fn Design.of(take image: Indexed, list: InkList) -> Design fails Mismatch {
-  var picture = take image.picture, colors = List<Color>()
-  for index, area in picture.areas {
-    if area > 0 and not is_paper(image.palette[index], list) { colors.push(image.palette[index]) }
+  claim if succeeds {
+    any inks: List<Entry> { result.follows(old image, list, inks) }
   }
 
-  inks = inks_for(colors, list)
-  paints = image.palette.map(color => {
-    if is_paper(color, list) { return paper }
-    inks.find_where(ink => ink.rgb == color.rgb).map(ink => paint_of(Ink(ink))) else paper
-  })
-
+  spec original = image
+  inks = inks_for(used_colors(image, list), list)
+  paints = image.palette.map(color => paint_for(color, inks, list))
+  var picture = take image.picture
   picture.repaint(paints, inks.size)
-  Design {
+  prove every x: Int {
+    every y: Int {
+      has_its_color(
+        picture.paint_at(x, y),
+        original.picture.paint_at(x, y),
+        original.palette,
+        inks,
+        list,
+      )
+    }
+  } by {
+    pictures.a_used_ink_has_an_area(original.picture, x, y)
+  }
+
+  design = Design {
     picture,
     names: inks.map(ink => ink.name),
     rules: Rules { covered_by: inks.map(bottom => inks_over(bottom, inks)) },
     resolution: image.resolution,
   }
+
+  prove design.follows(original, list, inks)
+  design
+}
+
+// Whether its inks are these of the listed ones, with their names and their covering rules, and
+// each pixel has the ink of its color.
+spec fn Design.follows(self, image: Indexed, list: InkList, inks: [Entry]) -> Bool {
+  @picture.shape == image.picture.shape
+    and inks.size == @names.size
+    and (every at, ink in inks { list.inks.has(ink) and @names[at] == ink.name })
+    and (every top in 0..inks.size {
+      every bottom in 0..inks.size {
+        @rules.covers(Ink(top), Ink(bottom)) == inks[top].can_cover(inks[bottom])
+      }
+    })
+    and every x: Int {
+      every y: Int {
+        has_its_color(
+          @picture.paint_at(x, y),
+          image.picture.paint_at(x, y),
+          image.palette,
+          inks,
+          list,
+        )
+      }
+    }
+}
+
+// `drawn` is what the pixel has in the image, whose inks are the palette's colors.
+spec fn has_its_color(
+  paint: Paint,
+  drawn: Paint,
+  palette: [Color],
+  inks: [Entry],
+  list: InkList,
+) -> Bool {
+  if drawn == paper { return paint == paper }
+  color = palette.get(drawn - 1) else return false
+  if color.alpha == 0 or list.paper.has(color.rgb) { return paint == paper }
+  color.alpha == 255 and inks.get(Int(paint) - 1) is some(ink) and ink.rgb == color.rgb
+}
+
+// Returns the colors that some pixel has, apart from paper.
+fn used_colors(image: Indexed, list: InkList) -> List<Color> {
+  claim every index, area in image.picture.areas {
+    if area > 0 {
+      image.palette.get(index) is some(color) and (is_paper(color, list) or result.has(color))
+    }
+  }
+
+  var colors = List<Color>()
+  for index, area in image.picture.areas {
+    if area > 0 and not is_paper(image.palette[index], list) { colors.push(image.palette[index]) }
+  }
+
+  colors
+}
+
+fn paint_for(color: Color, inks: [Entry], list: InkList) -> Paint {
+  claim result <= inks.size
+  claim if is_paper(color, list) {
+    result == paper
+  } else if inks.any(ink => ink.rgb == color.rgb) {
+    result != paper and inks[result - 1].rgb == color.rgb
+  }
+
+  if is_paper(color, list) { return paper }
+  inks.find_where(ink => ink.rgb == color.rgb).map(ink => paint_of(Ink(ink))) else paper
 }
 
 fn is_paper(color: Color, list: InkList) -> Bool { color.alpha == 0 or list.paper.has(color.rgb) }
 
 // Returns the listed inks that print these colors.
 fn inks_for(colors: [Color], list: InkList) -> List<Entry> {
+  claim if succeeds {
+    every ink in result { list.inks.has(ink) }
+  }
+
+  claim if succeeds {
+    every color in colors {
+      color.alpha == 255 and result.any(ink => ink.rgb == color.rgb)
+    }
+  }
+
   if colors.first_where(color => color.alpha != 255) is some(color) {
     fail Mismatch.half_transparent(color.rgb)
   }

@@ -31,3 +31,14 @@ proof fn all_zero(areas: [Int], inks: InkSet, end: Int) {
 
   if end > 0 { all_zero(areas, inks, end - 1) }
 }
+
+pub proof fn total_of_one(areas: [Int], inks: InkSet, ink: Ink) {
+  require ink < areas.size, every other: Ink { inks.has(other) == (other == ink) }
+  claim total(areas, inks) == areas[ink]
+
+  prove every end in 0..257 {
+    total_below(areas, inks, end) == if ink < end { areas[ink] } else { 0 }
+  } by {
+    unfold total_below(areas, inks, end)
+  }
+}

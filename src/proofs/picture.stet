@@ -43,3 +43,18 @@ pub proof fn each_band_has_its_tiles(picture: Picture, number: Size) {
     unfold picture.paint_at(tile_size * column + pixel.x, tile_size * number + pixel.y)
   }
 }
+
+pub proof fn a_used_ink_has_an_area(picture: Picture, x: Int, y: Int) {
+  spec paint = picture.paint_at(x, y)
+  claim paint == paper or (paint <= picture.ink_count() and picture.areas[paint - 1] > 0)
+
+  inks_are_on_the_block(picture, x, y)
+  if paint == paper { return }
+  inks = InkSet.of([Ink(paint - 1)])
+  ink_areas.total_of_one(picture.areas, inks, Ink(paint - 1))
+  unfold picture.paint_at(x, y)
+  tile.is_listed(Pixel { x: x % tile_size, y: y % tile_size })
+  prove picture.bands[y / tile_size].tiles()[x / tile_size].area_of(inks) > 0
+  prove picture.bands[y / tile_size].area_of(inks) > 0
+  prove every packed in picture.bands { packed.area_of(inks) >= 0 }
+}
