@@ -146,33 +146,35 @@ pub fn Quad.is_full(self) -> Bool {
 
 // Returns the squares of the top left tile that contain any of the quad's pixels.
 pub inline fn touching(quad: Quad, top: Layers, bottom: Layers, edit square: Square) -> Plane {
-  (left_below, right_below) =
-    (bottom.plane_in(quad.bottom_left)[..], bottom.plane_in(quad.bottom_right)[..])
-  square.touching(top.plane_in(quad.top_left), top.plane_in(quad.top_right), eight => {
-    var left = [u64(0); 8], right = [u64(0); 8]
-    add_rows(left_below, eight, edit left)
-    add_rows(right_below, eight, edit right)
-    (left, right)
-  })
+  square.touching(
+    top.plane_in(quad.top_left),
+    top.plane_in(quad.top_right),
+    bottom.plane_in(quad.bottom_left),
+    bottom.plane_in(quad.bottom_right),
+  )
 }
 
 // Returns the pixels of the bottom right tile that are in a square that none of the quads block.
 pub inline fn covered(quads: [Quad], top: Layers, bottom: Layers, edit square: Square) -> Covered {
-  var left_plane = [u64(0); tile_size], right_plane = [u64(0); tile_size]
-  for quad in quads {
-    left_plane = union(left_plane, bottom.plane_in(quad.bottom_left))
-    right_plane = union(right_plane, bottom.plane_in(quad.bottom_right))
-  }
-
-  square.covered(left_plane, right_plane, eight => {
+  var top_left = [u64(0); tile_size], top_right = [u64(0); tile_size]
+  for eight in (tile_size - square.size) / 8..8 {
     var left = [u64(0); 8], right = [u64(0); 8]
     for quad in quads {
       add_rows(top.plane_in(quad.top_left), eight, edit left)
       add_rows(top.plane_in(quad.top_right), eight, edit right)
     }
 
-    (left, right)
-  })
+    for y in 0..8 { top_left[8 * eight + y] = left[y] }
+    for y in 0..8 { top_right[8 * eight + y] = right[y] }
+  }
+
+  var bottom_left = [u64(0); tile_size], bottom_right = [u64(0); tile_size]
+  for quad in quads {
+    bottom_left = union(bottom_left, bottom.plane_in(quad.bottom_left))
+    bottom_right = union(bottom_right, bottom.plane_in(quad.bottom_right))
+  }
+
+  square.covered(top_left, top_right, bottom_left, bottom_right)
 }
 
 inline fn Layers.plane_in(self, slot: Slot) -> read Plane { @planes[slot >> 4] }
