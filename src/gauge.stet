@@ -5,7 +5,7 @@
 // it. Those squares are found once for each paint, and then shared by all the sets.
 import cpu/simd512
 import ./band { Band, column_count }
-import ./layers { Layers, Quad, Reach, each_quad }
+import ./layers { Layers, Quad, Reach, find_quads }
 import ./picture { Picture }
 import ./squares { Covered, Square, SquareSize }
 import ./tile { Paint, Plane, difference, union }
@@ -14,8 +14,6 @@ import ./tile { Paint, Plane, difference, union }
 // the current band, and `next_pixels` has the band below.
 pub type Gauge {
   square: Square,
-  pixels_reach: Reach,
-  blocked_reach: Reach,
   next_band: Size,
   tiles: Band = Band(),
   pixels: Layers,
@@ -26,16 +24,15 @@ pub type Gauge {
 
 // The first call of `advance` moves it to `band`.
 pub fn Gauge.above(picture: Picture, band: Size, ridge: SquareSize) -> Gauge {
-  bare = Layers(column_count(picture.shape), picture.ink_count())
+  pixels = Layers(column_count(picture.shape), picture.ink_count(), Reach.of_touching(ridge))
+  blocked = Layers(column_count(picture.shape), picture.ink_count(), Reach.of_covered(ridge))
   var gauge = Gauge {
     square: Square(ridge),
-    pixels_reach: Reach.of_touching(ridge),
-    blocked_reach: Reach.of_covered(ridge),
     next_band: max(band - 1, 0),
-    pixels: bare,
-    next_pixels: bare,
-    blocked_above: bare,
-    blocked: bare,
+    pixels,
+    next_pixels: pixels,
+    blocked_above: blocked,
+    blocked,
   }
 
   gauge.read_next(picture)
@@ -48,18 +45,18 @@ pub fn Gauge.advance(edit self, picture: Picture) {
   swap(edit @blocked_above, edit @blocked)
   @next_band += 1
   @read_next(picture)
-  @blocked.set_to_touching(@pixels, @next_pixels, edit @square, @blocked_reach)
+  @blocked.set_to_touching(@pixels, @next_pixels, edit @square)
 }
 
 fn Gauge.read_next(edit self, picture: Picture) {
   packed = picture.bands.get(@next_band) else return @next_pixels.fill_with_paper()
   packed.open(edit @tiles)
-  unpack(@tiles, @pixels_reach, edit @next_pixels)
+  unpack(@tiles, edit @next_pixels)
 }
 
-// Visits each paint that's within a ridge of a tile, with the squares that it blocks.
-pub inline fn Gauge.each_paint_near(self, column: Size, visit: fn(Paint, Quad)) {
-  each_quad(@blocked_above, @blocked, column - 1, visit)
+// Lists each paint that's within a ridge of a tile, with the squares that it blocks.
+pub inline fn Gauge.find_near(self, column: Size, edit quads: List<Quad>) {
+  find_quads(@blocked_above, @blocked, column - 1, edit quads)
 }
 
 pub inline fn Gauge.is_in_tile(self, column: Size, paint: Paint) -> Bool {
@@ -71,7 +68,7 @@ pub inline fn Gauge.sturdy(edit self, carved: [Quad]) -> Covered {
   layers.covered(carved, @blocked_above, @blocked, edit @square)
 }
 
-simd fn unpack(band: Band, reach: Reach, edit pixels: Layers) {
+simd fn unpack(band: Band, edit pixels: Layers) {
   simd512.enable()
   pixels.clear()
   for column in 0..pixels.columns {
@@ -83,15 +80,15 @@ simd fn unpack(band: Band, reach: Reach, edit pixels: Layers) {
 
     var uncovered = tile.full_plane
     for at, plane in packed.planes {
-      add_pixels(edit pixels, column, packed.paints[at], plane, reach)
+      add_pixels(edit pixels, column, packed.paints[at], plane)
       uncovered = difference(uncovered, plane)
     }
 
-    add_pixels(edit pixels, column, packed.ground, uncovered, reach)
+    add_pixels(edit pixels, column, packed.ground, uncovered)
   }
 }
 
 // A paint has two planes in a tile if it has two places in the picture's palette.
-inline fn add_pixels(edit pixels: Layers, column: Size, paint: Paint, plane: Plane, reach: Reach) {
-  pixels.put(column, paint, union(pixels.plane(column, paint), plane), reach)
+inline fn add_pixels(edit pixels: Layers, column: Size, paint: Paint, plane: Plane) {
+  pixels.put(column, paint, union(pixels.plane(column, paint), plane))
 }

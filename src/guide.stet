@@ -59,18 +59,19 @@ simd fn draw_part(picture: Picture, stages: Stages, ridge: SquareSize, part: Par
   for at, ink in stages.order { carved_at[paint_of(ink)] = at + 1 }
 
   // The paints near a tile, in the order that they're carved.
-  var carvings = List<Size>(), quads = List<Quad>()
+  var carvings = List<Size>(), quads = List<Quad>(), near = List<Quad>()
   var gauge = Gauge.above(picture, part.start, ridge)
   draw_bands(picture, stages, part, (edit canvas) => {
     gauge.advance(picture)
     for column in reverse 0..column_count(picture.shape) {
       carvings.clear()
       quads.clear()
-      gauge.each_paint_near(column, (paint, quad) => {
-        earlier = carvings.count(at => at < carved_at[paint])
-        carvings.insert(earlier, carved_at[paint])
+      gauge.find_near(column, edit near)
+      for quad in near {
+        earlier = carvings.count(at => at < carved_at[quad.paint])
+        carvings.insert(earlier, carved_at[quad.paint])
         quads.insert(earlier, quad)
-      })
+      }
 
       // The row above counts as near. So no row differs from it if there's just one paint, or
       // before the first is carved, or after the last.

@@ -90,14 +90,13 @@ simd fn Tally.add_part(edit self, picture: Picture, part: Part, sets: [InkSet], 
 inline fn Near.move_to(edit self, gauge: Gauge, column: Size) {
   @inks.clear()
   @in_tile.clear()
-  @quads.clear()
   @carved.clear()
-  gauge.each_paint_near(column, (paint, quad) => {
-    if paint == paper { return @carved.push(quad) }
-    @inks.push(Ink(paint - 1))
-    @in_tile.push(gauge.is_in_tile(column, paint))
-    @quads.push(quad)
-  })
+  gauge.find_near(column, edit @quads)
+  if @quads[0].paint == paper { @carved.push(@quads.remove(0)) }
+  for quad in @quads {
+    @inks.push(Ink(quad.paint - 1))
+    @in_tile.push(gauge.is_in_tile(column, quad.paint))
+  }
 }
 
 inline fn Near.count_each_subset(edit self, edit gauge: Gauge, edit gains: [Int]) {

@@ -60,6 +60,8 @@ fn word_of(is_full: Bool) -> u64 {
 }
 
 pub inline fn union(plane: Plane, added: Plane) -> Plane {
+  claim every y in 0..tile_size { result[y] == plane[y] | added[y] }
+
   var pixels = plane
   for y in 0..tile_size { pixels[y] |= added[y] }
   pixels

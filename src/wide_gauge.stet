@@ -5,7 +5,7 @@
 import cpu/simd512
 import ./band { Band, column_count }
 import ./ink_set { InkSet }
-import ./layers { Layers, Reach, each_quad }
+import ./layers { Layers, Quad, Reach, find_quads }
 import ./picture { Picture }
 import ./shape { Side }
 import ./squares { Covered, Square, SquareSize }
@@ -15,18 +15,17 @@ import ./tile { Plane, count_pixels, difference, full_plane, paper, tile_size }
 pub type Sturdy { bands: List<Layers> }
 
 pub fn Sturdy.of(picture: Picture, inks: InkSet, ridge: Side) -> Sturdy {
-  bare = Layers(column_count(picture.shape), 0)
+  bare = Layers(column_count(picture.shape), 0, Reach.whole())
   var bands = List.filled(picture.bands.size, bare), spare = copy bare
   if ridge > min(picture.shape.width, picture.shape.height) { return Sturdy { bands } }
 
   carve(picture, inks, edit bands)
   each_square(ridge, (edit square) => {
     for at in 0..bands.size {
-      block_squares(
+      spare.set_to_touching(
         bands[at],
         if at + 1 < bands.size { bands[at + 1] } else { bare },
         edit square,
-        edit spare,
       )
       swap(edit bands[at], edit spare)
     }
@@ -80,26 +79,19 @@ simd fn carve(picture: Picture, inks: InkSet, edit bands: [Layers]) {
   }
 }
 
-simd fn block_squares(band: Layers, below: Layers, edit square: Square, edit out: Layers) {
-  simd512.enable()
-  out.clear()
-  for column in 0..band.columns {
-    each_quad(band, below, column, (_, quad) => {
-      if quad.fills_top_left() { return out.fill(column, paper) }
-      put_paper(edit out, column, layers.touching(quad, band, below, edit square))
-    })
-  }
-}
-
 simd fn cover_pixels(above: Layers, band: Layers, edit square: Square, edit out: Layers) {
   simd512.enable()
   out.clear()
+  var quads = List<Quad>()
   for column in 0..band.columns {
-    each_quad(above, band, column - 1, (_, quad) => {
-      if quad.is_full() { return out.fill(column, paper) }
+    find_quads(above, band, column - 1, edit quads)
+    quad = quads.first() else continue
+    if quad.is_full() {
+      out.fill(column, paper)
+    } else {
       covered = layers.covered([quad], above, band, edit square)
       put_paper(edit out, column, difference(full_plane, covered.plane))
-    })
+    }
   }
 }
 
@@ -109,6 +101,6 @@ inline fn put_paper(edit band: Layers, column: Size, plane: Plane) {
   if count == tile_size * tile_size {
     band.fill(column, paper)
   } else if count > 0 {
-    band.put(column, paper, plane, layers.any_reach)
+    band.put(column, paper, plane)
   }
 }
