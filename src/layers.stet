@@ -425,16 +425,15 @@ pub spec fn any_has(quads: [Quad], top: Layers, bottom: Layers, x: Int, y: Int) 
 }
 
 // Returns the pixels of the bottom right tile that are in a square that none of the quads block.
-pub inline fn covered(quads: [Quad], top: Layers, bottom: Layers, edit square: Square) -> Covered {
-  claim square.size == old square.size
+pub inline fn covered(quads: [Quad], top: Layers, bottom: Layers, size: SquareSize) -> Covered {
   claim every y in -1..tile_size {
     every x in 0..tile_size {
-      result.has(x, y) == all_spare(quads, top, bottom, square.size, tile_size + x, tile_size + y)
+      result.has(x, y) == all_spare(quads, top, bottom, size, tile_size + x, tile_size + y)
     }
   }
 
   var top_left = [u64(0); tile_size], top_right = [u64(0); tile_size]
-  first = (tile_size - square.size) / 8
+  first = (tile_size - size) / 8
   for eight in first..8 {
     invariant every y in 8 * first..8 * eight {
       (top_left[y], top_right[y]) == joined_row(quads, quads.size, top, bottom, y)
@@ -469,8 +468,9 @@ pub inline fn covered(quads: [Quad], top: Layers, bottom: Layers, edit square: S
     top,
     bottom,
     Four { top_left, top_right, bottom_left, bottom_right },
-    square.size,
+    size,
   )
+  var square = Square(size)
   square.covered(top_left, top_right, bottom_left, bottom_right)
 }
 
@@ -497,10 +497,9 @@ pub spec fn is_touching(
 }
 
 // Sets this band to the squares that contain each paint, given its pixels and the next band's.
-pub simd fn Layers.set_to_touching(edit self, pixels: Layers, below: Layers, edit square: Square) {
-  spec size = old square.size
+pub simd fn Layers.set_to_touching(edit self, pixels: Layers, below: Layers, size: SquareSize) {
   proved require pixels.is_like(below), pixels.stride == @stride, pixels.reach.is_for_touching(size)
-  claim @is_like(old self) and square.size == size
+  claim @is_like(old self)
   claim every column in 0..@columns {
     every paint: Paint {
       is_touching(@plane_at(column, paint), pixels, below, column, paint, size)
@@ -509,7 +508,7 @@ pub simd fn Layers.set_to_touching(edit self, pixels: Layers, below: Layers, edi
 
   simd512.enable()
   @clear()
-  var quads = List<Quad>()
+  var quads = List<Quad>(), square = Square(size)
   for column in 0..@columns {
     invariant @is_like(old self) and square.size == size
     invariant every at in 0..@columns {

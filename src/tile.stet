@@ -61,6 +61,9 @@ fn word_of(is_full: Bool) -> u64 {
 
 pub inline fn union(plane: Plane, added: Plane) -> Plane {
   claim every y in 0..tile_size { result[y] == plane[y] | added[y] }
+  claim every pixel: Pixel {
+    is_set(result, pixel) == (is_set(plane, pixel) or is_set(added, pixel))
+  }
 
   var pixels = plane
   for y in 0..tile_size { pixels[y] |= added[y] }

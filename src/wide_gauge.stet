@@ -20,20 +20,16 @@ pub fn Sturdy.of(picture: Picture, inks: InkSet, ridge: Side) -> Sturdy {
   if ridge > min(picture.shape.width, picture.shape.height) { return Sturdy { bands } }
 
   carve(picture, inks, edit bands)
-  each_square(ridge, (edit square) => {
+  each_square(ridge, (size) => {
     for at in 0..bands.size {
-      spare.set_to_touching(
-        bands[at],
-        if at + 1 < bands.size { bands[at + 1] } else { bare },
-        edit square,
-      )
+      spare.set_to_touching(bands[at], if at + 1 < bands.size { bands[at + 1] } else { bare }, size)
       swap(edit bands[at], edit spare)
     }
   })
 
-  each_square(ridge, (edit square) => {
+  each_square(ridge, (size) => {
     for at in reverse 0..bands.size {
-      cover_pixels(if at > 0 { bands[at - 1] } else { bare }, bands[at], edit square, edit spare)
+      cover_pixels(if at > 0 { bands[at - 1] } else { bare }, bands[at], size, edit spare)
       swap(edit bands[at], edit spare)
     }
   })
@@ -60,11 +56,8 @@ pub simd fn Sturdy.count(self) -> Int {
   count
 }
 
-inline fn each_square(ridge: Side, visit: fn(edit Square)) {
-  for done in 1..ridge by tile_size - 1 {
-    var square = Square(min(ridge - done + 1, tile_size))
-    visit(edit square)
-  }
+inline fn each_square(ridge: Side, visit: fn(SquareSize)) {
+  for done in 1..ridge by tile_size - 1 { visit(min(ridge - done + 1, tile_size)) }
 }
 
 simd fn carve(picture: Picture, inks: InkSet, edit bands: [Layers]) {
@@ -79,7 +72,7 @@ simd fn carve(picture: Picture, inks: InkSet, edit bands: [Layers]) {
   }
 }
 
-simd fn cover_pixels(above: Layers, band: Layers, edit square: Square, edit out: Layers) {
+simd fn cover_pixels(above: Layers, band: Layers, size: SquareSize, edit out: Layers) {
   simd512.enable()
   out.clear()
   var quads = List<Quad>()
@@ -89,7 +82,7 @@ simd fn cover_pixels(above: Layers, band: Layers, edit square: Square, edit out:
     if quad.is_full() {
       out.fill(column, paper)
     } else {
-      covered = layers.covered([quad], above, band, edit square)
+      covered = layers.covered([quad], above, band, size)
       put_paper(edit out, column, difference(full_plane, covered.plane))
     }
   }

@@ -237,3 +237,99 @@ proof fn joined_rows_spare_alike(
     unfold any_has(quads, top, bottom, x, y)
   }
 }
+
+pub proof fn four_tiles_show(
+  top: Layers,
+  bottom: Layers,
+  band: Int,
+  column: Int,
+  paint: Paint,
+  has: fn(Int, Int) -> Bool,
+) {
+  spec four = quad_at(top, bottom, column, paint).four(top, bottom)
+  spec (left, upper) = (tile_size * column, tile_size * band)
+
+  require top.shows(paint, band, has), bottom.shows(paint, band + 1, has)
+  require top.columns == bottom.columns, -1 <= column < top.columns
+
+  claim every y in 0..2 * tile_size {
+    every x in 0..2 * tile_size { four.has(x, y) == has(left + x, upper + y) }
+  } by {
+    unfold four.has(x, y)
+    pixel = Pixel { x: x % tile_size, y: y % tile_size }
+    plane = if y < tile_size {
+      top.plane_at(column + x / tile_size, paint)
+    } else {
+      bottom.plane_at(column + x / tile_size, paint)
+    }
+
+    prove is_set(plane, pixel) == has(left + x, upper + y)
+    cases x < tile_size, y < tile_size
+  }
+}
+
+pub proof fn touching_shows(
+  plane: Plane,
+  top: Layers,
+  bottom: Layers,
+  band: Int,
+  column: Size,
+  paint: Paint,
+  size: SquareSize,
+  pixel: Pixel,
+  has: fn(Int, Int) -> Bool,
+) {
+  spec (left, upper) = (tile_size * column + pixel.x, tile_size * band + pixel.y)
+
+  require top.shows(paint, band, has), bottom.shows(paint, band + 1, has)
+  require top.columns == bottom.columns, column < top.columns
+  require is_touching(plane, top, bottom, column, paint, size)
+
+  claim is_set(plane, pixel) == any y in upper..upper + size {
+    any x in left..left + size { has(x, y) }
+  }
+
+  four = quad_at(top, bottom, column, paint).four(top, bottom)
+  unfold is_touching(plane, top, bottom, column, paint, size)
+  four_tiles_show(top, bottom, band, column, paint, has)
+  unfold four.touches(size, pixel.x, pixel.y)
+  prove every y in upper..upper + size {
+    every x in left..left + size {
+      has(x, y) == four.has(x - tile_size * column, y - tile_size * band)
+    }
+  }
+}
+
+pub proof fn sparing_shows(
+  quads: [Quad],
+  top: Layers,
+  bottom: Layers,
+  band: Int,
+  column: Int,
+  size: SquareSize,
+  x: Int,
+  y: Int,
+  is_clear: fn(Int, Int) -> Bool,
+) {
+  spec (left, upper) = (tile_size * column - tile_size, tile_size * band - tile_size)
+  spec (right, lower) = (tile_size * column + x, tile_size * band + y)
+
+  require 0 <= x < tile_size, -1 <= y < tile_size
+  require every row in tile_size - size..2 * tile_size {
+    every at in tile_size + 1 - size..2 * tile_size {
+      any_has(quads, top, bottom, at, row) != is_clear(left + at, upper + row)
+    }
+  }
+
+  claim all_spare(quads, top, bottom, size, tile_size + x, tile_size + y)
+    == any row in lower + 1 - size..lower + 1 {
+      any at in right + 1 - size..right + 1 { is_clear(at, row) }
+    }
+
+  unfold all_spare(quads, top, bottom, size, tile_size + x, tile_size + y)
+  prove every row in lower + 1 - size..lower + 1 {
+    every at in right + 1 - size..right + 1 {
+      is_clear(at, row) != any_has(quads, top, bottom, at - left, row - upper)
+    }
+  }
+}

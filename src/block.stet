@@ -1,0 +1,42 @@
+// What it means for a pixel to be fragile. The claims about scores and guides are in these terms.
+import ./ink_set { InkSet }
+import ./picture { Picture }
+import ./squares { Covered }
+import ./tile { is_among, tile_size }
+
+// The block while `inks` are left to print. Nothing beyond its edges is raised.
+pub spec data Block { picture: Picture, inks: InkSet }
+
+pub spec fn Block.is_raised(self, x: Int, y: Int) -> Bool {
+  is_among(@picture.paint_at(x, y), @inks)
+}
+
+// Whether the square with this top left pixel is all raised.
+pub spec fn Block.has_square(self, size: Int, left: Int, top: Int) -> Bool {
+  opaque
+  every y in top..top + size {
+    every x in left..left + size { @is_raised(x, y) }
+  }
+}
+
+// Whether a pixel is part of a raised square whose side is the thinnest ridge that holds.
+pub spec fn Block.is_sturdy(self, ridge: Int, x: Int, y: Int) -> Bool {
+  opaque
+  any top in y + 1 - ridge..y + 1 {
+    any left in x + 1 - ridge..x + 1 { @has_square(ridge, left, top) }
+  }
+}
+
+pub spec fn Block.is_fragile(self, ridge: Int, x: Int, y: Int) -> Bool {
+  @is_raised(x, y) and not @is_sturdy(ridge, x, y)
+}
+
+// Whether `covered` has just the sturdy pixels of a tile, and of the row above it.
+pub spec fn Block.has_sturdy(self, ridge: Int, band: Int, column: Int, covered: Covered) -> Bool {
+  opaque
+  every y in -1..tile_size {
+    every x in 0..tile_size {
+      covered.has(x, y) == @is_sturdy(ridge, tile_size * column + x, tile_size * band + y)
+    }
+  }
+}
