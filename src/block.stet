@@ -1,8 +1,9 @@
 // What it means for a pixel to be fragile. The claims about scores and guides are in these terms.
+import ./band { column_count }
 import ./ink_set { InkSet }
-import ./picture { Picture }
+import ./picture as pictures { Picture }
 import ./squares { Covered }
-import ./tile { is_among, tile_size }
+import ./tile { Pixel, Plane, all_pixels, is_among, is_set, tile_size }
 
 // The block while `inks` are left to print. Nothing beyond its edges is raised.
 pub spec data Block { picture: Picture, inks: InkSet }
@@ -39,4 +40,51 @@ pub spec fn Block.has_sturdy(self, ridge: Int, band: Int, column: Int, covered: 
       covered.has(x, y) == @is_sturdy(ridge, tile_size * column + x, tile_size * band + y)
     }
   }
+}
+
+pub spec fn Block.sturdy_in_tile(self, ridge: Int, band: Int, column: Int) -> Int {
+  opaque
+  all_pixels()
+    .count(pixel => @is_sturdy(ridge, tile_size * column + pixel.x, tile_size * band + pixel.y))
+}
+
+// This counts them in a band's tiles, up to the column `end`.
+pub spec fn Block.sturdy_in_tiles(self, ridge: Int, band: Int, end: Int) -> Int {
+  if end <= 0 {
+    0
+  } else {
+    @sturdy_in_tiles(ridge, band, end - 1) + @sturdy_in_tile(ridge, band, end - 1)
+  }
+}
+
+pub spec fn Block.sturdy_in_bands(self, ridge: Int, start: Int, end: Int) -> Int {
+  decreases end - start
+
+  if end <= start { return 0 }
+  @sturdy_in_bands(ridge, start, end - 1)
+    + @sturdy_in_tiles(ridge, end - 1, column_count(@picture.shape))
+}
+
+pub proof fn counting_a_sturdy_plane(
+  block: Block,
+  ridge: Int,
+  band: Int,
+  column: Int,
+  plane: Plane,
+) {
+  require every pixel: Pixel {
+    is_set(plane, pixel)
+      == block.is_sturdy(ridge, tile_size * column + pixel.x, tile_size * band + pixel.y)
+  }
+
+  claim all_pixels().count(pixel => is_set(plane, pixel))
+    == block.sturdy_in_tile(ridge, band, column)
+
+  unfold block.sturdy_in_tile(ridge, band, column)
+}
+
+pub proof fn sturdy_pixels_are_raised(block: Block, ridge: Int, x: Int, y: Int) {
+  claim if block.is_sturdy(ridge, x, y) { block.is_raised(x, y) }
+
+  unfold block.is_sturdy(ridge, x, y)
 }

@@ -298,6 +298,18 @@ pub spec fn quad_at(top: Layers, bottom: Layers, left_column: Int, paint: Paint)
   }
 }
 
+pub inline fn Quad.of_paper(top: Layers, bottom: Layers, left_column: Int) -> Quad {
+  claim result == quad_at(top, bottom, left_column, paper)
+
+  Quad {
+    paint: paper,
+    top_left: top.slots[top.slot_at(left_column, paper)],
+    top_right: top.slots[top.slot_at(left_column + 1, paper)],
+    bottom_left: bottom.slots[bottom.slot_at(left_column, paper)],
+    bottom_right: bottom.slots[bottom.slot_at(left_column + 1, paper)],
+  }
+}
+
 pub spec fn Quad.four(self, top: Layers, bottom: Layers) -> Four {
   Four {
     top_left: top.plane_for(@top_left),
@@ -307,7 +319,7 @@ pub spec fn Quad.four(self, top: Layers, bottom: Layers) -> Four {
   }
 }
 
-pub spec fn Quad.matters(self) -> Bool {
+pub fn Quad.matters(self) -> Bool {
   flags_of(@top_left, @top_right, @bottom_left, @bottom_right) != 0
 }
 

@@ -333,3 +333,43 @@ pub proof fn sparing_shows(
     }
   }
 }
+
+pub proof fn a_full_quad_spares_nothing(
+  quad: Quad,
+  top: Layers,
+  bottom: Layers,
+  size: SquareSize,
+  pixel: Pixel,
+) {
+  require quad.is_full()
+  claim not all_spare([quad], top, bottom, size, tile_size + pixel.x, tile_size + pixel.y)
+
+  prove every y in 0..2 * tile_size {
+    every x in 0..2 * tile_size { any_has([quad], top, bottom, x, y) }
+  } by {
+    unfold any_has([quad], top, bottom, x, y)
+    unfold quad.four(top, bottom).has(x, y)
+  }
+
+  unfold all_spare([quad], top, bottom, size, tile_size + pixel.x, tile_size + pixel.y)
+}
+
+pub proof fn a_quad_that_doesnt_matter_spares_all(
+  top: Layers,
+  bottom: Layers,
+  column: Int,
+  size: SquareSize,
+  pixel: Pixel,
+) {
+  spec quad = quad_at(top, bottom, column, paper)
+  spec (x, y) = (tile_size + pixel.x, tile_size + pixel.y)
+
+  require top.is_like(bottom), top.reach.is_for_covered(size), not quad.matters()
+
+  claim all_spare([quad], top, bottom, size, x, y)
+
+  unfold top.reach.is_for_covered(size)
+  nothing_else_is_in_reach(top, bottom, column, paper, x, y)
+  unfold any_has([quad], top, bottom, x, y)
+  unfold all_spare([quad], top, bottom, size, x, y)
+}

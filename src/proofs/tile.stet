@@ -65,3 +65,28 @@ pub proof fn counts_none_or_all(plane: Plane) {
     is_listed(pixel)
   }
 }
+
+pub proof fn is_empty_or_full_by_its_count(plane: Plane) {
+  spec count = all_pixels().count(pixel => is_set(plane, pixel))
+  claim if count == 0 { plane == empty_plane } by { same_pixels_are_equal(plane, empty_plane) }
+  claim if count == tile_size * tile_size { plane == full_plane } by {
+    same_pixels_are_equal(plane, full_plane)
+  }
+
+  counts_none_or_all(plane)
+}
+
+proof fn same_pixels_are_equal(a: Plane, b: Plane) {
+  require every pixel: Pixel { is_set(a, pixel) == is_set(b, pixel) }
+  claim a == b
+
+  prove every y in 0..tile_size { a[y] == b[y] } by {
+    prove every x in 0..tile_size { is_set(a, Pixel { x, y }) == is_set(b, Pixel { x, y }) }
+    same_bits_are_equal(a[y], b[y])
+  }
+}
+
+proof fn same_bits_are_equal(a: u64, b: u64) {
+  require every k in 0..64 { has_bit(a, k) == has_bit(b, k) }
+  claim a == b by bits
+}
