@@ -12,6 +12,7 @@ import ./order { Scores }
 import ./picture { Part, Picture }
 import ./shape { Side }
 import ./squares { SquareSize }
+import ./subsets
 import ./tile { count_pixels, paper, tile_size }
 import ./wide_gauge { Sturdy }
 
@@ -57,7 +58,7 @@ fn count_sturdy(picture: Picture, sets: [InkSet], ridge: SquareSize, parts: [Par
   )
 
   if tally.gains.is_empty() { return tally.by_set }
-  add_subsets(edit tally.gains, 1)
+  subsets.add_up(edit tally.gains)
   List.filled_by(sets.size, at => tally.by_set[at] + tally.gains[sets[at].low_bits()])
 }
 
@@ -69,6 +70,7 @@ type Near {
   quads: List<Quad> = [],
   carved: List<Quad> = [],
   counts: List<Int> = [],
+  places: List<u64> = [],
 }
 
 simd fn Tally.add_part(edit self, picture: Picture, part: Part, sets: [InkSet], ridge: SquareSize) {
@@ -125,13 +127,8 @@ inline fn Near.count_each_subset(edit self, edit gauge: Gauge, edit gains: [Int]
     @carved.truncate(papers)
   }
 
-  add_subsets(edit @counts[..all + 1], -1)
-  var own_bits = 0, bits = 0
-  for ink in @inks { own_bits |= 1 << ink }
-  for gain in @counts[1..all + 1] {
-    bits = (bits - own_bits) & own_bits  // This counts up, using only those bits.
-    gains[bits] += gain
-  }
+  subsets.take_apart(edit @counts[..all + 1])
+  subsets.add_spread(edit gains, @counts[..all + 1], @inks, edit @places)
 }
 
 fn Near.count_each_set(edit self, edit gauge: Gauge, sets: [InkSet], edit by_set: [Int]) {
@@ -153,19 +150,4 @@ fn Near.count_each_set(edit self, edit gauge: Gauge, sets: [InkSet], edit by_set
 simd fn count_without(edit gauge: Gauge, carved: [Quad]) -> Int {
   simd512.enable()
   if carved.is_empty() { tile_size * tile_size } else { count_pixels(gauge.sturdy(carved).plane) }
-}
-
-// With a `sign` of 1, adds to each number those at every subset of its index's bits. With -1, it
-// undoes that.
-inline fn add_subsets(edit numbers: [Int], sign: Int) {
-  var bit = 1
-  while bit < numbers.size {
-    var at = bit
-    while at < numbers.size {
-      numbers[at] += sign * numbers[at - bit]
-      at = (at + 1) | bit
-    }
-
-    bit *= 2
-  }
 }
