@@ -1,4 +1,6 @@
 // What it means for a pixel to be fragile. The claims about scores and guides are in these terms.
+part proofs/block
+
 import ./band { column_count }
 import ./ink_set { InkSet }
 import ./picture as pictures { Picture }
@@ -32,6 +34,22 @@ pub spec fn Block.is_fragile(self, ridge: Int, x: Int, y: Int) -> Bool {
   @is_raised(x, y) and not @is_sturdy(ridge, x, y)
 }
 
+// The number of fragile pixels on the whole block, which its tiles cover once.
+pub spec fn Block.fragile_count(self, ridge: Int) -> Int {
+  opaque
+  range_list(0, @picture.bands.size).sum(band => @fragile_in_band(ridge, band))
+}
+
+spec fn Block.fragile_in_band(self, ridge: Int, band: Int) -> Int {
+  range_list(0, column_count(@picture.shape)).sum(column => @fragile_in_tile(ridge, band, column))
+}
+
+spec fn Block.fragile_in_tile(self, ridge: Int, band: Int, column: Int) -> Int {
+  opaque
+  all_pixels()
+    .count(pixel => @is_fragile(ridge, tile_size * column + pixel.x, tile_size * band + pixel.y))
+}
+
 // Whether `covered` has just the sturdy pixels of a tile, and of the row above it.
 pub spec fn Block.has_sturdy(self, ridge: Int, band: Int, column: Int, covered: Covered) -> Bool {
   opaque
@@ -63,28 +81,4 @@ pub spec fn Block.sturdy_in_bands(self, ridge: Int, start: Int, end: Int) -> Int
   if end <= start { return 0 }
   @sturdy_in_bands(ridge, start, end - 1)
     + @sturdy_in_tiles(ridge, end - 1, column_count(@picture.shape))
-}
-
-pub proof fn counting_a_sturdy_plane(
-  block: Block,
-  ridge: Int,
-  band: Int,
-  column: Int,
-  plane: Plane,
-) {
-  require every pixel: Pixel {
-    is_set(plane, pixel)
-      == block.is_sturdy(ridge, tile_size * column + pixel.x, tile_size * band + pixel.y)
-  }
-
-  claim all_pixels().count(pixel => is_set(plane, pixel))
-    == block.sturdy_in_tile(ridge, band, column)
-
-  unfold block.sturdy_in_tile(ridge, band, column)
-}
-
-pub proof fn sturdy_pixels_are_raised(block: Block, ridge: Int, x: Int, y: Int) {
-  claim if block.is_sturdy(ridge, x, y) { block.is_raised(x, y) }
-
-  unfold block.is_sturdy(ridge, x, y)
 }

@@ -27,7 +27,11 @@ pub fn InkSet.first(count: Int) -> InkSet {
 pub fn InkSet.has(self, ink: Ink) -> Bool { @words[ink >> 6] & bit_of(ink) != 0 }
 
 // Returns a bit for each of the first 64 inks.
-pub fn InkSet.low_bits(self) -> u64 { @words[0] }
+pub fn InkSet.low_bits(self) -> u64 {
+  claim every ink: Ink { has_bit(result, ink) == (ink < 64 and @has(ink)) }
+
+  @words[0]
+}
 
 pub fn InkSet.is_empty(self) -> Bool {
   claim result == every ink: Ink { not @has(ink) }
@@ -35,7 +39,7 @@ pub fn InkSet.is_empty(self) -> Bool {
   @lowest() is none
 }
 
-fn InkSet.including(self, ink: Ink) -> InkSet {
+pub fn InkSet.including(self, ink: Ink) -> InkSet {
   claim every other: Ink { result.has(other) == (@has(other) or other == ink) }
 
   var words = @words

@@ -142,9 +142,21 @@ pub fn Picture.area_of(self, inks: InkSet) -> Int {
 // The bands from `start` up to `end`.
 pub data Part { start: Size, end: Size }
 
+// Whether the parts have each of this many bands once, in order.
+pub spec fn are_parts_of(parts: [Part], bands: Int) -> Bool {
+  parts.size > 0
+    and parts[0].start == 0
+    and parts[parts.size - 1].end == bands
+    and every at, part in parts {
+      part.start <= part.end and (at == 0 or parts[at - 1].end == part.start)
+    }
+}
+
 // Returns parts for the cores to share out. Each costs a little to start, but some are far busier
 // than others, so there are several for each core.
 pub fn Picture.parts(self) -> List<Part> {
+  claim are_parts_of(result, @bands.size)
+
   count = min(24, @bands.size.ceil_div(4))
   List.filled_by(count, at => Part {
     start: at * @bands.size / count,

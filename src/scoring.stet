@@ -8,12 +8,12 @@ import ./band { column_count }
 import ./gauge { Gauge }
 import ./ink_set { Ink, InkSet }
 import ./layers { Quad }
+import ./near { Near }
 import ./order { Scores }
 import ./picture { Part, Picture }
 import ./shape { Side }
 import ./squares { SquareSize }
 import ./subsets
-import ./tile { count_pixels, paper, tile_size }
 import ./wide_gauge { Sturdy }
 
 pub fn score_sets(picture: Picture, sets: [InkSet], ridge: Side) -> Scores {
@@ -62,92 +62,55 @@ fn count_sturdy(picture: Picture, sets: [InkSet], ridge: SquareSize, parts: [Par
   List.filled_by(sets.size, at => tally.by_set[at] + tally.gains[sets[at].low_bits()])
 }
 
-// The inks near a tile, which of them are in it, and the squares that each blocks. `carved` starts
-// with the squares that paper blocks, if there's any, and `counts` is scratch space.
-type Near {
-  inks: List<Ink> = [],
-  in_tile: List<Bool> = [],
-  quads: List<Quad> = [],
-  carved: List<Quad> = [],
-  counts: List<Int> = [],
-  places: List<u64> = [],
-}
+type Scratch { carved: List<Quad> = [], counts: List<Int> = [], places: List<u64> = [] }
 
 simd fn Tally.add_part(edit self, picture: Picture, part: Part, sets: [InkSet], ridge: SquareSize) {
   simd512.enable()
-  var gauge = Gauge.above(picture, part.start, ridge), near = Near {}
+  var gauge = Gauge.above(picture, part.start, ridge), near = Near(), scratch = Scratch {}
   for _ in part.start..part.end {
     gauge.advance(picture)
     for column in 0..column_count(picture.shape) {
       near.move_to(gauge, column)
       if @gains.is_empty() or 1 << near.inks.size > 4 * sets.size {
-        near.count_each_set(edit gauge, sets, edit @by_set)
+        count_each_set(near, gauge, column, sets, edit @by_set, edit scratch.carved)
       } else {
-        near.count_each_subset(edit gauge, edit @gains)
+        add_gains(near, gauge, column, edit @gains, edit scratch)
       }
     }
   }
 }
 
-inline fn Near.move_to(edit self, gauge: Gauge, column: Size) {
-  @inks.clear()
-  @in_tile.clear()
-  @carved.clear()
-  gauge.find_near(column, edit @quads)
-  if @quads[0].paint == paper { @carved.push(@quads.remove(0)) }
-  for quad in @quads {
-    @inks.push(Ink(quad.paint - 1))
-    @in_tile.push(gauge.is_in_tile(column, quad.paint))
-  }
+inline fn add_gains(
+  near: Near,
+  gauge: Gauge,
+  column: Size,
+  edit gains: [Int],
+  edit scratch: Scratch,
+) {
+  proved require near.is_at(gauge, column)
+
+  near.count_each_subset(gauge, column, edit scratch.counts, edit scratch.carved)
+  subsets.take_apart(edit scratch.counts)
+  subsets.add_spread(edit gains, scratch.counts, near.inks, edit scratch.places)
 }
 
-inline fn Near.count_each_subset(edit self, edit gauge: Gauge, edit gains: [Int]) {
-  if @inks is [ink] and @carved.is_empty() {
-    gains[1 << ink] += tile_size * tile_size
-    return
-  }
+fn count_each_set(
+  near: Near,
+  gauge: Gauge,
+  column: Size,
+  sets: [InkSet],
+  edit by_set: [Int],
+  edit carved: List<Quad>,
+) {
+  proved require near.is_at(gauge, column)
 
-  // A subset has a bit for each of `inks`.
-  all = (1 << @inks.size) - 1
-  var inside = 0
-  for at, is_inside in @in_tile { inside |= Int(is_inside) << at }
-
-  @counts.grow_to(all + 1, 0)
-  papers = @carved.size
-  for subset in reverse 1..all + 1 {
-    // If nothing was sturdy with one more ink, then nothing is now.
-    var may_hold = subset & inside != 0, gone = all - subset
-    while gone != 0 {
-      @carved.push(@quads[gone.trailing_zeros()])
-      may_hold &= @counts[subset | (gone & -gone)] != 0
-      gone &= gone - 1
-    }
-
-    @counts[subset] = if may_hold { count_without(edit gauge, @carved) } else { 0 }
-    @carved.truncate(papers)
-  }
-
-  subsets.take_apart(edit @counts[..all + 1])
-  subsets.add_spread(edit gains, @counts[..all + 1], @inks, edit @places)
-}
-
-fn Near.count_each_set(edit self, edit gauge: Gauge, sets: [InkSet], edit by_set: [Int]) {
-  own = InkSet.of(@inks)
-  papers = @carved.size
+  own = InkSet.of(near.inks)
   var known = Map<InkSet, Int>()
   for at, set in sets {
-    by_set[at] += known.get_or_insert_by(own.difference(set), () => {
-      @carved.truncate(papers)
-      for place, ink in @inks {
-        if not set.has(ink) { @carved.push(@quads[place]) }
-      }
-
-      count_without(edit gauge, @carved)
-    })
+    gone = own.difference(set)
+    by_set[at] += known.get_or_insert_by(
+      gone,
+      () => near.count(gauge, column, (_, ink) => not gone.has(ink), edit carved),
+    )
   }
-}
-
-simd fn count_without(edit gauge: Gauge, carved: [Quad]) -> Int {
-  simd512.enable()
-  if carved.is_empty() { tile_size * tile_size } else { count_pixels(gauge.sturdy(carved).plane) }
 }

@@ -1,7 +1,8 @@
-import ./plain_pictures { Patches, Sketch, drawn, random_sketch }
+import ./plain_pictures { Patches, Sketch, drawn, paper, random_sketch }
 import ./plain_planes { plane_of }
 import ./plain_ridges
 import ./shape { Shape }
+import ./tile
 
 type Ridge = Int where 1 <= it <= 5
 

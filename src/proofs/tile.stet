@@ -90,3 +90,23 @@ proof fn same_bits_are_equal(a: u64, b: u64) {
   require every k in 0..64 { has_bit(a, k) == has_bit(b, k) }
   claim a == b by bits
 }
+
+pub proof fn counts_compare(
+  pixels: [Pixel],
+  is_in: fn(Pixel) -> Bool,
+  is_in_more: fn(Pixel) -> Bool,
+) {
+  require every pixel: Pixel {
+    if is_in(pixel) { is_in_more(pixel) }
+  }
+
+  decreases pixels.size
+  claim 0 <= pixels.count(is_in) <= pixels.count(is_in_more)
+
+  if pixels.size > 0 { counts_compare(pixels[..pixels.size - 1], is_in, is_in_more) }
+}
+
+pub proof fn all_count_alike(is_in: fn(Pixel) -> Bool, answer: Bool) {
+  require every pixel: Pixel { is_in(pixel) == answer }
+  claim all_pixels().count(is_in) == if answer { tile_size * tile_size } else { 0 }
+}
