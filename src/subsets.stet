@@ -93,6 +93,7 @@ pub spec fn picks(part: u64, members: [u8], whole: u64) -> Bool {
 // `added` has a number for each subset of `members`, which are some of those that `numbers` is
 // indexed by. `places` is scratch space.
 pub inline fn add_spread(edit numbers: [Int], added: [Int], members: [u8], edit places: List<u64>) {
+  claim every member in members { member < 64 }
   claim every whole: u64 {
     every part: u64 {
       if picks(part, members, whole) {
@@ -131,7 +132,7 @@ pub inline fn add_spread(edit numbers: [Int], added: [Int], members: [u8], edit 
 }
 
 inline fn list_places(members: [u8], edit places: List<u64>) {
-  claim are_places(places, members)
+  claim are_places(places, members) and every member in members { member < 64 }
 
   places.clear()
   places.push(0)

@@ -119,3 +119,15 @@ proof fn one_more_ink_was_no_help(near: Near, gauge: Gauge, column: Size, subset
 
   unfold near.is_count(0, gauge, column, u64(subset))
 }
+
+pub spec fn subset_of(inks: [Ink], set: InkSet) -> u64 {
+  opaque
+
+  require inks.size < 56
+  decreases inks.size
+  claim result < 1 << inks.size and picks(result, inks, set)
+
+  if inks.is_empty() { return 0 }
+  last = inks.size - 1
+  subset_of(inks[..last], set) | if set.has(inks[last]) { u64(1) <<% last } else { 0 }
+}
