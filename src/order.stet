@@ -19,10 +19,15 @@ pub spec fn total_score(scores: Scores, remaining: InkSet, order: [Ink]) -> Int 
   (scores.get(remaining) else 0) + total_score(scores, remaining.without(order[0]), order[1..])
 }
 
+pub spec fn are_scored(scores: Scores, remaining: InkSet, order: [Ink]) -> Bool {
+  order.size == 0
+    or (scores.has(remaining) and are_scored(scores, remaining.without(order[0]), order[1..]))
+}
+
 // Returns the legal order with the lowest total score. In a tie, the lower ink goes first. `sets`
 // is the rules' reachable sets, and each needs a score.
 pub fn cheapest(rules: Rules, sets: [InkSet], scores: Scores) -> List<Ink> {
-  claim rules.allows(rules.inks(), result)
+  claim rules.allows(rules.inks(), result) and are_scored(scores, rules.inks(), result)
   claim every other: [Ink] {
     if rules.allows(rules.inks(), other) {
       total_score(scores, rules.inks(), result) <= total_score(scores, rules.inks(), other)
@@ -68,6 +73,7 @@ fn follow(rules: Rules, scores: Scores, best: Finishes, remaining: InkSet) -> Li
   proved require are_best(rules, scores, best)
   claim rules.allows(remaining, result) and is_known(best, remaining)
   claim total_score(scores, remaining, result) == known_total(best, remaining)
+  claim are_scored(scores, remaining, result)
 
   if remaining.is_empty() { return [] }
   first = best[remaining].first
@@ -94,7 +100,8 @@ spec fn is_best(
   finish: Finish,
 ) -> Bool {
   score = scores.get(remaining) else 0
-  rules.may_go_next(remaining, finish.first)
+  scores.has(remaining)
+    and rules.may_go_next(remaining, finish.first)
     and finish.total == score + known_total(best, remaining.without(finish.first))
     and every ink: Ink {
       if rules.may_go_next(remaining, ink) {

@@ -1,8 +1,12 @@
 // Plans a print, and describes the plan in words.
+part proofs/plan
+
 import unicode
+import ./block { Block }
 import ./design { Design }
-import ./ink_set { Ink }
+import ./ink_set { Ink, InkSet }
 import ./order { Scores }
+import ./picture { Picture }
 import ./scoring
 import ./shape { Side }
 import ./stages { Stages }
@@ -16,6 +20,26 @@ pub type Plan {
   claim @design.rules.allows(@design.rules.inks(), @inks)
   claim every ink: Ink { @inks.has(ink) == (ink < @design.picture.ink_count()) }
   claim stages.prints(@inks, @design.picture)
+  claim scoring.are_true(@scores, @design.picture, @ridge)
+  claim is_least_fragile(@inks, @design, @ridge)
+
+// No order that obeys the covering rules has fewer fragile pixels.
+spec fn is_least_fragile(inks: [Ink], design: Design, ridge: Side) -> Bool {
+  all = design.rules.inks()
+  every other: [Ink] {
+    if design.rules.allows(all, other) {
+      total_fragile(design.picture, ridge, all, inks)
+        <= total_fragile(design.picture, ridge, all, other)
+    }
+  }
+}
+
+// The fragile pixels of each of an order's stages, on a block that starts with `remaining`.
+spec fn total_fragile(picture: Picture, ridge: Side, remaining: InkSet, inks: [Ink]) -> Int {
+  if inks.size == 0 { return 0 }
+  Block { picture, inks: remaining }.fragile_count(ridge)
+    + total_fragile(picture, ridge, remaining.without(inks[0]), inks[1..])
+}
 
 pub fn Plan.choose(take design: Design, ridge: Side) -> Plan {
   claim if succeeds {
@@ -32,6 +56,7 @@ pub fn Plan.choose(take design: Design, ridge: Side) -> Plan {
   scores = scoring.score_sets(design.picture, sets, ridge)
   inks = order.cheapest(design.rules, sets, scores)
   proof stages.printing_gives_the_picture(inks, design.picture)
+  proof the_cheapest_is_least_fragile(design, ridge, scores, inks)
   Plan { design, ridge, inks, scores }
 }
 
@@ -57,6 +82,10 @@ pub fn Plan.summary(self) -> Text {
 }
 
 fn Plan.counts(self) -> List<Counts> {
+  claim every at, inks in Stages.of(@inks).remaining {
+    result.get(at)?.fragile == Block { picture: @design.picture, inks }.fragile_count(@ridge)
+  }
+
   var before = @design.picture.shape.width * @design.picture.shape.height
   Stages.of(@inks).remaining.map(inks => {
     printed = @design.picture.area_of(inks)

@@ -204,3 +204,19 @@ pub proof fn bands_add_up(block: Block, ridge: Int, middle: Int, end: Int) {
 
   if end > middle { bands_add_up(block, ridge, middle, end - 1) }
 }
+
+pub proof fn no_count_is_negative(block: Block, ridge: Int) {
+  claim block.fragile_count(ridge) >= 0
+
+  prove every band in 0..block.picture.bands.size {
+    every column in 0..column_count(block.picture.shape) {
+      block.fragile_in_tile(ridge, band, column) >= 0
+    }
+  } by {
+    unfold block.fragile_in_tile(ridge, band, column)
+  }
+
+  prove every band in 0..block.picture.bands.size { block.fragile_in_band(ridge, band) >= 0 }
+
+  unfold block.fragile_count(ridge)
+}
