@@ -3,22 +3,11 @@
 import masks
 import cpu/filters
 import cpu/simd512
+import ./marks { Marks, differences_of, row_bytes, tile_bytes }
 import ./png/lines
 import ./png/sparse { Change, StripWriter, change_at }
 import ./shape { Shape }
-import ./tile { Plane, tile_size }
-
-// The high and low bits of a tile's marks, and of those in the row above it.
-pub data Marks { high: Plane, low: Plane, high_above: u64, low_above: u64 }
-
-inline fn Marks.has_changes(self) -> Bool {
-  var changed: u64 = 0
-  for y in 0..tile_size { changed |= (@high[y] ^ @high_above) | (@low[y] ^ @low_above) }
-  changed != 0
-}
-
-const row_bytes = tile_size / 4
-const tile_bytes = tile_size * row_bytes
+import ./tile { tile_size }
 
 // The widest guide has half as many bytes in a line.
 type LineSize = Int where 0 <= it <= 1 << 30
@@ -69,24 +58,20 @@ pub simd fn Changes.add(edit self, marks: Marks, tiles_before: Size, first: Size
   var row = [u8(0); 64], place = [u8(0); 64], all_changed = [u8(0); tile_bytes / 8], found = 0
   for k in 0..64 { (row[k], place[k]) = (u8(k / row_bytes), u8(k % row_bytes)) }
 
-  var earlier = [u8(0); 64]
-  earlier.store_be64(48, interleave(u32(marks.high_above >> 32), u32(marks.low_above >> 32)))
-  earlier.store_be64(56, interleave(u32.wrap(marks.high_above), u32.wrap(marks.low_above)))
-  each_four_rows(marks, (at, bytes) => {
-    var difference = [u8(0); 64]
-    for k in 0..64 {
-      difference[k] = bytes[k]
-        -% if k < row_bytes { earlier[(k + 48) % 64] } else { bytes[(k + 48) % 64] }
+  var earlier = marks.rows_above()
+  for eight in 0..8 {
+    for half, bytes in marks.eight_rows(eight) {
+      at = 2 * eight + half
+      difference = differences_of(bytes, earlier)
+      earlier = bytes
+      changed = masks.bitmask_x64(k => difference[k] != 0)
+      all_changed.store_le64(8 * at, changed)
+      _ = filters.append_selected_u8(row, changed, edit rows, found)
+      _ = filters.append_selected_u8(place, changed, edit places, found)
+      found = filters.append_selected_u8(difference, changed, edit differences, found)
+      for k in 0..64 { row[k] = row[k] +% 4 }
     }
-
-    earlier = bytes
-    changed = masks.bitmask_x64(k => difference[k] != 0)
-    all_changed.store_le64(8 * at, changed)
-    _ = filters.append_selected_u8(row, changed, edit rows, found)
-    _ = filters.append_selected_u8(place, changed, edit places, found)
-    found = filters.append_selected_u8(difference, changed, edit differences, found)
-    for k in 0..64 { row[k] = row[k] +% 4 }
-  })
+  }
 
   var row_counts = [u32(0); tile_size]
   for y in 0..tile_size {
@@ -105,36 +90,6 @@ pub simd fn Changes.add(edit self, marks: Marks, tiles_before: Size, first: Size
 
   @count += found
 }
-
-const spread_nibble: [u8; 16] = [0, 1, 4, 5, 16, 17, 20, 21, 64, 65, 68, 69, 80, 81, 84, 85]
-
-// Visits the tile's rows as a guide stores them. A plane's leftmost pixel is its lowest bit, and a
-// PNG's is its highest. So writing a row out from its top bit down is what mirrors it.
-inline fn each_four_rows(marks: Marks, visit: fn(Int, [u8; 64])) {
-  for eight in 0..8 {
-    var high = [u8(0); 64], low = [u8(0); 64], first = [u8(0); 64], second = [u8(0); 64]
-    for k in 0..8 { high.store_be64(8 * k, marks.high[8 * eight + k]) }
-    for k in 0..8 { low.store_be64(8 * k, marks.low[8 * eight + k]) }
-    for k in 0..64 {
-      first[k] = (spread_nibble[high[k] >> 4] <<% 1) | spread_nibble[low[k] >> 4]
-    }
-
-    for k in 0..64 {
-      second[k] = (spread_nibble[high[k] & 15] <<% 1) | spread_nibble[low[k] & 15]
-    }
-
-    for half in 0..2 {
-      var bytes = [u8(0); 64]
-      for k in 0..64 {
-        bytes[k] = if k % 2 == 0 { first[32 * half + k / 2] } else { second[32 * half + k / 2] }
-      }
-
-      visit(2 * eight + half, bytes)
-    }
-  }
-}
-
-fn interleave(high: u32, low: u32) -> u64 { (spread(high) <<% 1) | spread(low) }
 
 // Adds this many rows to each guide's writer, and starts a new band.
 pub fn Changes.write(edit self, row_count: Int, edit writers: [StripWriter]) {
@@ -166,18 +121,4 @@ pub fn Changes.write(edit self, row_count: Int, edit writers: [StripWriter]) {
   }
 
   @count = 0
-}
-
-// Moves each bit k to bit 2k.
-fn spread(bits: u32) -> u64 {
-  claim every k in 0..32 {
-    has_bit(result, 2 * k) == has_bit(bits, k) and not has_bit(result, 2 * k + 1)
-  } by bits
-
-  var word = u64(bits)
-  word = (word | (word <<% 16)) & 0x0000_ffff_0000_ffff
-  word = (word | (word <<% 8)) & 0x00ff_00ff_00ff_00ff
-  word = (word | (word <<% 4)) & 0x0f0f_0f0f_0f0f_0f0f
-  word = (word | (word <<% 2)) & 0x3333_3333_3333_3333
-  (word | (word <<% 1)) & 0x5555_5555_5555_5555
 }

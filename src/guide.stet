@@ -5,9 +5,10 @@
 import parallel
 import cpu/simd512
 import ./band { Band, column_count, on_block, rows_in }
-import ./changes { Changes, Marks }
+import ./changes { Changes }
 import ./gauge { Gauge }
 import ./layers { Quad }
+import ./marks { Marks }
 import ./picture { Part, Picture }
 import ./png/sparse { Strip, StripWriter }
 import ./shape { Shape, Side }
