@@ -5,7 +5,7 @@ part proofs/squeezed
 import masks
 import cpu/filters
 import cpu/simd512
-import ./tile { Eight, Plane, empty_plane }
+import ./tile { Eight, Plane, bits_below, empty_plane }
 
 // For each eight rows, a bit for each half of a row. `mixed` has the halves that are kept, and
 // `full` has those of the others that are all ones.

@@ -13,6 +13,17 @@ pub type Change = Int where 0 <= it < 1 << 44
 
 pub inline fn change_at(place: Int, byte: u8) -> Change { 256 * place + byte }
 
+// The changes that stand for the bytes up to `end`.
+pub spec fn changes_in(bytes: [u8], end: Int) -> List<Int> {
+  opaque
+
+  claim if end <= 0 { result.is_empty() }
+
+  if end <= 0 { return [] }
+  (earlier, byte) = (changes_in(bytes, end - 1), bytes.get(end - 1) else 0)
+  if byte == 0 { earlier } else { earlier + [256 * (end - 1) + byte] }
+}
+
 pub const up_filter: u8 = 2
 
 // Finished chunks of a file, and the sum of the bytes that are compressed in them.

@@ -7,8 +7,6 @@ spec fn half(plane: Plane, eight: Eight, k: masks.Lane16) -> u32 {
   if k % 2 == 0 { u32.wrap(row) } else { u32.wrap(row >> 32) }
 }
 
-spec fn bits_below(word: u64, end: Int) -> Int { range_list(0, end).count(k => has_bit(word, k)) }
-
 spec fn Summary.half(self, kept: [u32], k: Int) -> u32? {
   if has_bit(@mixed, k) { return kept.get(bits_below(@mixed, k)) }
   if has_bit(@full, k) { u32.max_value() } else { 0 }

@@ -1,6 +1,10 @@
 // Facts about a tile's planes.
 part of tile
 
+pub spec fn bits_below(word: u64, end: Int) -> Int {
+  range_list(0, end).count(k => has_bit(word, k))
+}
+
 proof fn count_along_row(plane: Plane, y: Offset, end: Int) {
   require 0 <= end <= tile_size
   claim all_pixels()[..tile_size * y + end].count(pixel => is_set(plane, pixel))
