@@ -2,7 +2,8 @@
 import file_trees
 import system
 import unicode
-import ./guide { Mark }
+import ./drawing { Mark }
+import ./guide
 import ./plan { Plan }
 import ./stages { Stages }
 

@@ -6,6 +6,7 @@ import parallel
 import cpu/simd512
 import ./band { Band, column_count, on_block, rows_in }
 import ./changes { Changes }
+import ./drawing { Drawing, Mark, line_size }
 import ./gauge { Gauge }
 import ./layers { Quad }
 import ./marks { Marks }
@@ -16,15 +17,6 @@ import ./squares { Covered, SquareSize }
 import ./stages { Stages }
 import ./tile { Plane, difference, empty_plane, paint_of, tile_size, union }
 import ./wide_gauge { Sturdy }
-
-// A mark's position is its index in the palette. Its high bit says that the pixel stays raised, and
-// its low bit that it needs attention. The colors differ in lightness too, for a gray copy.
-pub table Mark | rgb: u32 | color: Str | meaning: Str {
-  gone         | 0xffffff | "white"    | "already carved away"
-  carve        | 0xffa542 | "orange"   | "carve this away now"
-  keep         | 0x26262b | "black"    | "leave raised"
-  fragile      | 0x1f7cff | "blue"     | "leave raised, and take care: it's thinner than will hold"
-}
 
 // A guide's strips, from the top.
 pub type Guide { strips: List<Strip> }
@@ -39,7 +31,7 @@ pub fn draw_all(picture: Picture, stages: Stages, ridge: Side) -> List<Guide> {
     parallel.map(picture.parts(), part => draw_part(picture, stages, size, part))
   } else {
     sturdy = parallel.map(stages.remaining, inks => Sturdy.of(picture, inks, ridge))
-    parallel.map(picture.parts(), part => draw_wide_part(picture, stages, sturdy, part))
+    parallel.map(picture.parts(), part => draw_wide_part(picture, stages, ridge, sturdy, part))
   }
 
   var guides = List.filled(stages.order.size, Guide { strips: [] })
@@ -62,7 +54,7 @@ simd fn draw_part(picture: Picture, stages: Stages, ridge: SquareSize, part: Par
   // The paints near a tile, in the order that they're carved.
   var carvings = List<Size>(), quads = List<Quad>(), near = List<Quad>()
   var gauge = Gauge.above(picture, part.start, ridge)
-  draw_bands(picture, stages, part, (edit canvas) => {
+  draw_bands(picture, stages, proof_only(ridge), part, (edit canvas) => {
     gauge.advance(picture)
     for column in reverse 0..column_count(picture.shape) {
       carvings.clear()
@@ -92,8 +84,14 @@ simd fn draw_part(picture: Picture, stages: Stages, ridge: SquareSize, part: Par
   })
 }
 
-fn draw_wide_part(picture: Picture, stages: Stages, sturdy: [Sturdy], part: Part) -> List<Strip> {
-  draw_bands(picture, stages, part, (edit canvas) => {
+fn draw_wide_part(
+  picture: Picture,
+  stages: Stages,
+  ridge: Side,
+  sturdy: [Sturdy],
+  part: Part,
+) -> List<Strip> {
+  draw_bands(picture, stages, proof_only(ridge), part, (edit canvas) => {
     for column in reverse 0..column_count(picture.shape) {
       for at, pixels in sturdy {
         canvas.add_tile(column, at, at + 1, pixels.in_tile(canvas.band, column))
@@ -106,23 +104,31 @@ fn draw_wide_part(picture: Picture, stages: Stages, sturdy: [Sturdy], part: Part
 inline fn draw_bands(
   picture: Picture,
   stages: Stages,
+  ridge: ProofOnly<Side>,
   part: Part,
   add_tiles: fn(edit Canvas),
 ) -> List<Strip> {
   var writers = List.filled(stages.order.size, StripWriter())
-  var canvas = Canvas {
-    shape: picture.shape,
-    stages,
-    found: Changes(picture.shape, stages.order.size),
-  }
+  var canvas = Canvas { shape: picture.shape, stages, found: Changes(line_size(picture.shape)) }
 
   if part.start > 0 { picture.bands[part.start - 1].open(edit canvas.tiles) }
   for band in part.start..part.end {
     canvas.band = band
     swap(edit canvas.tiles_above, edit canvas.tiles)
     picture.bands[band].open(edit canvas.tiles)
+    canvas.found.start_band(
+      stages.order.size,
+      proof_only(
+        range_list(0, stages.order.size)
+          .map(at => Drawing { picture, stages, ridge, at: Size(at) }.band(band))
+      ),
+    )
     add_tiles(edit canvas)
-    canvas.found.write(rows_in(picture.shape, band), edit writers)
+    canvas.found.write(
+      rows_in(picture.shape, band),
+      proof_only(column_count(picture.shape)),
+      edit writers,
+    )
   }
 
   var strips = List<Strip>()
@@ -165,5 +171,5 @@ simd fn Canvas.add_tile(edit self, column: Size, at: Size, end: Size, sturdy: Co
     marks.low_above = before & ~sturdy.row_above  // Those are either carved or fragile.
   }
 
-  @found.add(marks, column_count(@shape) - 1 - column, at, end)
+  @found.add(marks, u32(column_count(@shape) - 1 - column), at, end)
 }

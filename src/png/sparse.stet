@@ -26,10 +26,15 @@ pub spec fn changes_in(bytes: [u8], end: Int) -> List<Int> {
 
 pub const up_filter: u8 = 2
 
-// Finished chunks of a file, and the sum of the bytes that are compressed in them.
-pub type Strip { bytes: List<u8>, sum: Adler }
+// Finished chunks of a file, the `lines` that they were made from, and the sum of those.
+pub type Strip { bytes: List<u8>, sum: Adler, pub readonly lines: ProofOnly<List<u8>> }
 
-pub type StripWriter { pieces: List<List<u8>>, sum: Adler, waiting: Waiting }
+pub type StripWriter {
+  pieces: List<List<u8>>,
+  sum: Adler,
+  waiting: Waiting,
+  pub readonly lines: ProofOnly<List<u8>> = proof_only([]),
+}
 
 // The bits of an unfinished byte.
 data Waiting { word: u64, count: WaitingCount }
@@ -39,6 +44,8 @@ type WaitingCount = Int where 0 <= it < 8
 const max_data_chunk = 1 << 20
 
 pub fn StripWriter.new() -> StripWriter {
+  claim result.lines.is_empty()
+
   whole_bytes = block_start.pending / 8
   start = concat([block_start.out, block_start.buffer.le_bytes()[..whole_bytes]])
   StripWriter {
@@ -51,8 +58,18 @@ pub fn StripWriter.new() -> StripWriter {
   }
 }
 
-// Adds `size` bytes of lines, whose changes are in order.
-pub fn StripWriter.add(edit self, size: Int, changes: [Change], edit scratch: List<u8>) {
+// Adds the first `size` bytes of `lines`. That their changes are compressed rightly is only tested.
+pub fn StripWriter.add(
+  edit self,
+  size: Int,
+  changes: [Change],
+  lines: ProofOnly<List<u8>>,
+  edit scratch: List<u8>,
+) {
+  proved require 0 <= size <= lines.size, changes == changes_in(lines, size)
+  claim @lines == old @lines + lines[..size]
+
+  @lines = proof_only(@lines + lines[..size])
   scratch.grow_to(8 * (changes.size + size / max_zeros + 2), 0)
   var at = write_changes(changes, edit scratch, edit @waiting)
   written = changes.last().map(change => (change >> 8) + 1) else 0
@@ -114,6 +131,8 @@ inline fn write(bits: Bits, edit out: [u8], edit at: Size, edit waiting: Waiting
 }
 
 pub fn StripWriter.finish(take self) -> Strip {
+  claim result.lines == old @lines
+
   // An empty stored block brings it to the end of a byte, so that the next strip can follow.
   var ending = [u8(0); 8], at: Size = 0
   write(
@@ -126,7 +145,7 @@ pub fn StripWriter.finish(take self) -> Strip {
   var bytes = List<u8>()
   bytes.reserve_exact(@pieces.sum(piece => piece.size))
   for piece in @pieces { bytes.extend(piece) }
-  Strip { bytes, sum: @sum }
+  Strip { bytes, sum: @sum, lines: @lines }
 }
 
 // Passes `add` the parts of a PNG that has these strips, from the top.

@@ -3,20 +3,26 @@ import ./plain_decode { decode }
 import ./plain_encode { encode }
 import ./plain_inflate
 
+fn strip_of(lines: [u8], row_size: Int) -> Strip {
+  var writer = StripWriter(), scratch = List<u8>()
+  for pair in lines.chunks(2 * (row_size + 1)) {
+    changes = List.filled_by(pair.size, at => change_at(at, pair[at]))
+    writer.add(
+      pair.size,
+      changes.filter(change => change & 255 != 0),
+      proof_only(pair),
+      edit scratch,
+    )
+  }
+
+  writer.finish()
+}
+
 // Writes packed rows by their changes, starting a strip every `strip_rows`.
 fn from_changes(shape: Shape, rows: [u8], strip_rows: Int, resolution: [u8]?) -> List<u8> {
   row_size = shape.width.ceil_div(4)
   lines = plain_encode.filtered(rows, row_size)
-  strips = lines.chunks(strip_rows * (row_size + 1)).map(strip => {
-    var writer = StripWriter(), scratch = List<u8>()
-    for pair in strip.chunks(2 * (row_size + 1)) {
-      changes = List.filled_by(pair.size, at => change_at(at, pair[at]))
-      writer.add(pair.size, changes.filter(change => change & 255 != 0), edit scratch)
-    }
-
-    writer.finish()
-  })
-
+  strips = lines.chunks(strip_rows * (row_size + 1)).map(strip => strip_of(strip, row_size))
   var file: List<u8> = []
   assemble(shape, [5, 6, 7, 8], resolution, strips, bytes => file.extend(bytes))
   file
