@@ -1,13 +1,16 @@
 // What a stage's guide should show, a pixel at a time. The claims about guides are in these terms.
-import ./band { margin }
-import ./block { Block }
+part proofs/drawing
+
+import ./band { column_count, margin }
+import ./block as blocks { Block }
 import ./changes { LineSize, Lines }
-import ./marks { byte_of }
-import ./picture { Picture }
+import ./found { differences_in }
+import ./marks as marking { Marks, byte_of, row_bytes, tile_bytes }
+import ./picture as pictures { Picture }
 import ./png/sparse { up_filter }
 import ./shape { Shape, Side }
-import ./stages { Stages }
-import ./tile { tile_size }
+import ./stages as staging { Stages }
+import ./tile { paint_of, tile_size }
 
 // A mark's position is its index in the palette. Its high bit says that the pixel stays raised, and
 // its low bit that it needs attention. The colors differ in lightness too, for a gray copy.
@@ -36,6 +39,31 @@ pub spec fn Drawing.mark(self, x: Int, y: Int) -> Mark {
   opaque
   if @block().is_fragile(@ridge, x, y) { return :fragile }
   if @block().is_raised(x, y) { :keep } else if @was_raised(x, y) { :carve } else { :gone }
+}
+
+// What the artist gets by following the marks.
+pub proof fn the_marks_show_the_stage(drawing: Drawing, x: Int, y: Int) {
+  spec (order, at) = (drawing.stages.order, drawing.at)
+  spec (mark, paint) = (drawing.mark(x, y), drawing.picture.paint_at(x, y))
+
+  // Nothing that's to be carved, or is shown as gone, is needed by this ink or a later one.
+  claim if mark is :carve | :gone {
+    every ink in order[at..] { paint != paint_of(ink) }
+  }
+
+  // What's to be left is just what `stages.prints` has this stage print.
+  claim (mark is :keep | :fragile) == staging.is_raised(order, at, paint)
+
+  // What's shown as gone is just what the last stage didn't print.
+  claim (mark is :gone)
+    != if at == 0 {
+      drawing.picture.is_on_block(x, y)
+    } else {
+      staging.is_raised(order, at - 1, paint)
+    }
+
+  unfold drawing.mark(x, y)
+  pictures.inks_are_on_the_block(drawing.picture, x, y)
 }
 
 // What the guide has, x pixels from its left edge. It's the mirror image of the print.

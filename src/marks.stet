@@ -13,6 +13,10 @@ pub const tile_bytes = tile_size * row_bytes
 pub type FourRows = [u8; 64]
 
 // The row above the tile is row -1.
+pub spec fn Marks.at(self, x: Int, y: Int) -> Int {
+  mark_at(@high.get(y) else @high_above, @low.get(y) else @low_above, x)
+}
+
 pub spec fn Marks.byte(self, y: Int, place: Int) -> u8 {
   mirrored_byte(@high.get(y) else @high_above, @low.get(y) else @low_above, place)
 }
