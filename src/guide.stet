@@ -2,24 +2,30 @@
 //
 // A tile only looks different when a paint near it is carved, and at the stage after that. So all
 // the guides are drawn together, and each look of a tile is worked out once.
+part proofs/guide
+
 import parallel
 import cpu/simd512
-import ./band { Band, column_count, on_block, rows_in }
-import ./changes { Changes }
-import ./drawing { Drawing, Mark, line_size }
-import ./gauge { Gauge }
+import ./band as bands { column_count, rows_in }
+import ./block as blocks { Block }
+import ./canvas as canvases { Canvas }
+import ./changes as changing { Changes }
+import ./drawing as drawings { Drawing, Mark, line_size }
+import ./gauge as gauges { Gauge }
 import ./layers { Quad }
-import ./marks { Marks }
-import ./picture { Part, Picture }
+import ./picture as pictures { Part, Picture }
 import ./png/sparse { Strip, StripWriter }
 import ./shape { Shape, Side }
 import ./squares { Covered, SquareSize }
-import ./stages { Stages }
-import ./tile { Plane, difference, empty_plane, paint_of, tile_size, union }
+import ./stages as staging { Carvings, Stages }
+import ./tile { Offset, empty_plane, tile_size }
 import ./wide_gauge { Sturdy }
 
 // A guide's strips, from the top.
 pub type Guide { strips: List<Strip> }
+
+// What its PNG's lines are, before they're compressed.
+pub spec fn Guide.lines(self) -> List<u8> { @strips.flat_map(strip => strip.lines) }
 
 // Passes `add` the parts of its PNG file.
 pub fn Guide.write<E>(self, shape: Shape, resolution: [u8]?, add: fn([u8]) fails E) {
@@ -27,149 +33,303 @@ pub fn Guide.write<E>(self, shape: Shape, resolution: [u8]?, add: fn([u8]) fails
 }
 
 pub fn draw_all(picture: Picture, stages: Stages, ridge: Side) -> List<Guide> {
-  parts = if SquareSize.of(ridge) is some(size) {
-    parallel.map(picture.parts(), part => draw_part(picture, stages, size, part))
-  } else {
-    sturdy = parallel.map(stages.remaining, inks => Sturdy.of(picture, inks, ridge))
-    parallel.map(picture.parts(), part => draw_wide_part(picture, stages, ridge, sturdy, part))
+  // Each guide shows its own stage, mirrored, from the top row to the bottom.
+  claim result.size == stages.order.size and every at, guide in result {
+    guide.lines() == Drawing { picture, stages, ridge, at }.lines(0, picture.shape.height)
   }
 
+  parts = picture.parts()
+  drawn = draw_parts(picture, stages, ridge, parts)
   var guides = List.filled(stages.order.size, Guide { strips: [] })
-  for strips in take parts {
-    for at, strip in take strips { guides[at].strips.push(strip) }
+  for done, strips in take drawn {
+    spec end = if done == 0 { 0 } else { parts[done - 1].end }
+
+    invariant every at, guide in guides {
+      guide.lines() == lines_of(Drawing { picture, stages, ridge, at }, 0, end)
+    }
+
+    spec part = parts[done]
+    prove are_drawn(strips, picture, stages, ridge, part)
+    add_strips(edit guides, strips)
+    prove every at, guide in guides {
+      guide.lines() == lines_of(Drawing { picture, stages, ridge, at }, 0, part.end)
+    } by {
+      bands_join(Drawing { picture, stages, ridge, at }, 0, part.start, part.end)
+    }
   }
 
   guides
 }
 
-// A guide is mirrored, so its tiles are added from the right.
-simd fn draw_part(picture: Picture, stages: Stages, ridge: SquareSize, part: Part) -> List<Strip> {
-  simd512.enable()
-  stage_count = stages.order.size
+fn add_strips(edit guides: [Guide], take strips: List<Strip>) {
+  require strips.size == guides.size
+  claim every at, guide in guides {
+    guide.lines() == (old guides)[at].lines() + (old strips)[at].lines
+  }
 
-  // Paper is carved at the first stage, and each ink at the one after its own.
-  var carved_at = [Size(0); 257]
-  for at, ink in stages.order { carved_at[paint_of(ink)] = at + 1 }
-
-  // The paints near a tile, in the order that they're carved.
-  var carvings = List<Size>(), quads = List<Quad>(), near = List<Quad>()
-  var gauge = Gauge.above(picture, part.start, ridge)
-  draw_bands(picture, stages, proof_only(ridge), part, (edit canvas) => {
-    gauge.advance(picture)
-    for column in reverse 0..column_count(picture.shape) {
-      carvings.clear()
-      quads.clear()
-      gauge.find_near(column, edit near)
-      for quad in near {
-        earlier = carvings.count(at => at < carved_at[quad.paint])
-        carvings.insert(earlier, carved_at[quad.paint])
-        quads.insert(earlier, quad)
-      }
-
-      // The row above counts as near. So no row differs from it if there's just one paint, or
-      // before the first is carved, or after the last.
-      if carvings.size == 1 and canvas.band > 0 { continue }
-      for done, at in carvings {
-        if at == stage_count { break }
-        next = carvings.get(done + 1) else {
-          canvas.add_tile(column, at, at + 1, nothing_covered)
-          break
-        }
-
-        sturdy = gauge.sturdy(quads[..done + 1])
-        canvas.add_tile(column, at, at + 1, sturdy)
-        if at + 1 < next { canvas.add_tile(column, at + 1, next, sturdy) }
-      }
+  for next, strip in take strips {
+    invariant every at, guide in guides {
+      guide.lines()
+        == (old guides)[at].lines() + if at < next { (old strips)[at].lines } else { [] }
     }
-  })
+
+    guides[next].strips.push(strip)
+  }
 }
 
-fn draw_wide_part(
+// The lines of the bands from `start` up to `end`.
+spec fn lines_of(drawing: Drawing, start: Int, end: Int) -> List<u8> {
+  height = drawing.picture.shape.height
+  drawing.lines(min(tile_size * start, height), min(tile_size * end, height))
+}
+
+spec fn are_drawn(
+  strips: [Strip],
   picture: Picture,
   stages: Stages,
   ridge: Side,
-  sturdy: [Sturdy],
   part: Part,
-) -> List<Strip> {
-  draw_bands(picture, stages, proof_only(ridge), part, (edit canvas) => {
-    for column in reverse 0..column_count(picture.shape) {
-      for at, pixels in sturdy {
-        canvas.add_tile(column, at, at + 1, pixels.in_tile(canvas.band, column))
-      }
-    }
-  })
+) -> Bool {
+  strips.size == stages.order.size and every at, strip in strips {
+    strip.lines == lines_of(Drawing { picture, stages, ridge, at }, part.start, part.end)
+  }
 }
 
-// Returns a strip for each stage.
-inline fn draw_bands(
-  picture: Picture,
-  stages: Stages,
-  ridge: ProofOnly<Side>,
-  part: Part,
-  add_tiles: fn(edit Canvas),
-) -> List<Strip> {
-  var writers = List.filled(stages.order.size, StripWriter())
-  var canvas = Canvas { shape: picture.shape, stages, found: Changes(line_size(picture.shape)) }
+fn draw_parts(picture: Picture, stages: Stages, ridge: Side, parts: [Part]) -> List<List<Strip>> {
+  claim result.size == parts.size
+    and every at, part in parts { are_drawn(result[at], picture, stages, ridge, part) }
 
-  if part.start > 0 { picture.bands[part.start - 1].open(edit canvas.tiles) }
-  for band in part.start..part.end {
-    canvas.band = band
-    swap(edit canvas.tiles_above, edit canvas.tiles)
-    picture.bands[band].open(edit canvas.tiles)
-    canvas.found.start_band(
-      stages.order.size,
-      proof_only(
-        range_list(0, stages.order.size)
-          .map(at => Drawing { picture, stages, ridge, at: Size(at) }.band(band))
-      ),
-    )
-    add_tiles(edit canvas)
-    canvas.found.write(
-      rows_in(picture.shape, band),
-      proof_only(column_count(picture.shape)),
-      edit writers,
-    )
+  if SquareSize.of(ridge) is some(size) {
+    return parallel.map(parts, part => draw_part(picture, stages, size, part))
   }
 
-  var strips = List<Strip>()
-  for writer in take writers { strips.push(writer.finish()) }
-  strips
+  sturdy = parallel.map(stages.remaining, inks => Sturdy.of(picture, inks, ridge))
+  wide = Wide { picture, stages, ridge, sturdy }
+  parallel.map(parts, part => wide.draw_part(part))
 }
 
-// One band of every guide.
-type Canvas {
-  shape: Shape,
-  stages: Stages,
-  found: Changes,
-  band: Size = 0,
-  tiles: Band = Band(),
-  tiles_above: Band = Band(),
+simd fn draw_part(picture: Picture, stages: Stages, ridge: SquareSize, part: Part) -> List<Strip> {
+  claim are_drawn(result, picture, stages, ridge, part)
+
+  simd512.enable()
+  carvings = stages.carvings()
+  var canvas = Canvas.above(picture, part.start, stages, ridge), writers = Writers(canvas)
+  var gauge = Gauge.above(picture, part.start, ridge), near = List<Quad>(), carved = List<Quad>()
+  for band in part.start..part.end {
+    invariant canvas.is_for(picture, stages, ridge)
+      and canvas.band == band - 1
+      and are_in_step(gauge, canvas)
+    invariant writers.have_written(canvas, part.start, band)
+
+    canvas.advance(picture)
+    gauge.advance(picture)
+    writers.start_band(canvas)
+    for column in reverse 0..column_count(picture.shape) {
+      invariant canvas.has_drawn(writers.changes, column - 1, 0)
+
+      gauge.find_near(column, edit near)
+      draw_tile(canvas, gauge, column, near, carvings, edit carved, edit writers.changes)
+    }
+
+    writers.end_band(canvas, proof_only(part.start))
+  }
+
+  writers.finish()
+}
+
+// The row above counts as near. So no row differs from it if a whole tile has just one paint near
+// it, or before the first is carved, or after the last. `carved` is scratch space.
+inline fn draw_tile(
+  canvas: Canvas,
+  gauge: Gauge,
+  column: Size,
+  near: [Quad],
+  carvings: Carvings,
+  edit carved: List<Quad>,
+  edit changes: Changes,
+) {
+  spec scene = Scene { canvas, gauge, column, near, carvings }
+  proved require scene.is_set(), canvas.has_drawn(changes, column, 0)
+  claim canvas.has_drawn(changes, column, canvas.guide_count())
+
+  if near.size == 1 and canvas.band > 0 and rows_in(canvas.shape, canvas.band) == tile_size {
+    proof one_paint_is_flat(scene, changes)
+    return
+  }
+
+  var at = next_carving(near, carvings, 0) else panic("no paint is near a tile")
+  proof uncarved_tiles_are_flat(scene, changes, at)
+  while at < canvas.guide_count() {
+    invariant at <= canvas.guide_count() and canvas.has_drawn(changes, column, at)
+
+    next = next_carving(near, carvings, at + 1) else {
+      proof nothing_is_left_to_be_sturdy(scene, at)
+      canvas.add_tile(column, at, at + 1, nothing_covered, edit changes)
+      proof bare_tiles_are_flat(scene, changes, Size(at + 1))
+      return
+    }
+
+    list_carved(near, carvings, at, edit carved)
+    sturdy = gauge.sturdy(carved)
+    proof stages_share_their_carving(scene, carved, at, at, next)
+    canvas.add_tile(column, at, at + 1, sturdy, edit changes)
+    if at + 1 < next {
+      prove every other in at + 1..next {
+        canvas.drawing(other).block().has_sturdy(canvas.ridge, canvas.band, column, sturdy)
+      } by {
+        stages_share_their_carving(scene, carved, at, Size(other), next)
+      }
+
+      prove every other in at + 2..next {
+        canvas.look_alike(column, Size(at + 1), Size(other))
+      } by {
+        stages_share_their_look(scene, sturdy, Size(at + 1), Size(other), next)
+      }
+
+      canvas.add_tile(column, at + 1, next, sturdy, edit changes)
+    }
+
+    at = next
+  }
 }
 
 const nothing_covered = Covered { plane: empty_plane, row_above: 0 }
 
-// Adds a tile to the guides from stage `at` up to `end`, which all show it in the same way.
-simd fn Canvas.add_tile(edit self, column: Size, at: Size, end: Size, sturdy: Covered) {
-  simd512.enable()
-  stage = @stages.at(at, @tiles.tile(column), on_block(@shape, @band, column))
-  var marks = Marks {
-    high: stage.raised,
-    low: union(stage.carve, difference(stage.raised, sturdy.plane)),
-    high_above: 0,
-    low_above: 0,
+// Returns the first stage from `start` on at which one of these paints is carved.
+inline fn next_carving(near: [Quad], carvings: Carvings, start: Size) -> Size? {
+  claim every quad in near {
+    carvings[quad.paint] < start or (result is some(at) and at <= carvings[quad.paint])
   }
 
-  if @band > 0 {
-    above = @tiles_above.tile(column)
-    before = if at == 0 {
-      on_block(@shape, @band, column)[0]
-    } else {
-      above.last_row_of(@stages.remaining[at - 1])
+  claim if result is some(at) {
+    start <= at and any quad in near { carvings[quad.paint] == at }
+  }
+
+  var first: Size? = none
+  for done, quad in near {
+    invariant every other in near[..done] {
+      carvings[other.paint] < start or (first is some(at) and at <= carvings[other.paint])
     }
 
-    marks.high_above = above.last_row_of(@stages.remaining[at])
-    marks.low_above = before & ~sturdy.row_above  // Those are either carved or fragile.
+    invariant if first is some(at) {
+      start <= at and any other in near { carvings[other.paint] == at }
+    }
+
+    carving = carvings[quad.paint]
+    if carving >= start { first = min(first else carving, carving) }
   }
 
-  @found.add(marks, u32(column_count(@shape) - 1 - column), at, end)
+  first
+}
+
+spec fn are_carved(carved: [Quad], near: [Quad], carvings: Carvings, at: Size) -> Bool {
+  (every quad in carved { near.has(quad) and carvings[quad.paint] <= at })
+    and every quad in near { carvings[quad.paint] > at or carved.has(quad) }
+}
+
+inline fn list_carved(near: [Quad], carvings: Carvings, at: Size, edit carved: List<Quad>) {
+  claim are_carved(carved, near, carvings, at)
+
+  carved.clear()
+  for done, quad in near {
+    invariant are_carved(carved, near[..done], carvings, at)
+
+    if carvings[quad.paint] <= at { carved.push(quad) }
+  }
+}
+
+// For a ridge that's wider than a tile, each stage's sturdy pixels are all found first.
+type Wide { picture: read Picture, stages: Stages, ridge: Side, sturdy: List<Sturdy> }
+  claim @sturdy.size == @stages.order.size and every at, pixels in @sturdy {
+    pixels.ridge == @ridge
+      and identical(pixels.block, Block { picture: @picture, inks: @stages.remaining[at] })
+  }
+
+fn Wide.draw_part(self, part: Part) -> List<Strip> {
+  claim are_drawn(result, @picture, @stages, @ridge, part)
+
+  Wide { picture, stages, ridge, sturdy } = self
+  var canvas = Canvas.above(picture, part.start, stages, ridge), writers = Writers(canvas)
+  for band in part.start..part.end {
+    invariant canvas.is_for(picture, stages, ridge) and canvas.band == band - 1
+    invariant writers.have_written(canvas, part.start, band)
+
+    canvas.advance(picture)
+    writers.start_band(canvas)
+    for column in reverse 0..column_count(picture.shape) {
+      invariant canvas.has_drawn(writers.changes, column - 1, 0)
+
+      for at, pixels in sturdy {
+        invariant canvas.has_drawn(writers.changes, column, at)
+
+        canvas.add_tile(column, at, at + 1, pixels.in_tile(band, column), edit writers.changes)
+      }
+    }
+
+    writers.end_band(canvas, proof_only(part.start))
+  }
+
+  writers.finish()
+}
+
+// A strip of each guide, and the changes of the band that's being drawn.
+type Writers { strips: List<StripWriter>, changes: Changes }
+
+spec fn Writers.have_written(self, canvas: Canvas, start: Int, end: Int) -> Bool {
+  @changes.line_size == line_size(canvas.shape)
+    and @strips.size == canvas.guide_count()
+    and every at, strip in @strips { strip.lines == lines_of(canvas.drawing(at), start, end) }
+}
+
+fn Writers.new(canvas: Canvas) -> Writers {
+  claim every band: Size { result.have_written(canvas, band, band) }
+
+  Writers {
+    strips: List.filled(canvas.guide_count(), StripWriter()),
+    changes: Changes(line_size(canvas.shape)),
+  }
+}
+
+fn Writers.start_band(edit self, canvas: Canvas) {
+  proved require @changes.line_size == line_size(canvas.shape)
+  claim canvas.has_drawn(@changes, column_count(canvas.shape) - 1, 0)
+
+  count = canvas.guide_count()
+  @changes.start_band(
+    count,
+    proof_only(range_list(0, count).map(at => canvas.drawing(at).band(canvas.band))),
+  )
+}
+
+fn Writers.end_band(edit self, canvas: Canvas, start: ProofOnly<Size>) {
+  proved require canvas.has_advanced(), canvas.has_drawn(@changes, -1, 0)
+  proved require start <= canvas.band, @have_written(canvas, start, canvas.band)
+  claim @have_written(canvas, start, canvas.band + 1)
+
+  rows = rows_in(canvas.shape, canvas.band)
+  prove every at, lines in @changes.wanted {
+    lines.are_whole()
+      and lines_of(canvas.drawing(at), start, canvas.band) + lines.first(rows)
+        == lines_of(canvas.drawing(at), start, canvas.band + 1)
+  } by {
+    drawings.a_band_has_its_lines(canvas.drawing(at), canvas.band, rows)
+    bands_join(canvas.drawing(at), start, canvas.band, canvas.band + 1)
+  }
+
+  @changes.write(rows, proof_only(column_count(canvas.shape)), edit @strips)
+}
+
+fn Writers.finish(take self) -> List<Strip> {
+  claim result.size == (old @strips).size
+    and every at, strip in result { strip.lines == (old @strips)[at].lines }
+
+  var finished = List<Strip>()
+  for done, writer in take @strips {
+    invariant finished.size == done
+      and every at, strip in finished { strip.lines == (old @strips)[at].lines }
+
+    finished.push(writer.finish())
+  }
+
+  finished
 }

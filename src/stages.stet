@@ -1,7 +1,7 @@
 // What happens to a tile of the block before each printing. Nothing here is mirrored yet.
 import ./ink_set { Ink, InkSet }
 import ./picture { Picture }
-import ./tile { Paint, Pixel, Plane, Tile, difference, is_set, paint_of, paper }
+import ./tile { Paint, Pixel, Plane, Tile, difference, is_among, is_set, paint_of, paper }
 
 // An order of printing. `remaining[at]` has the inks from that stage on.
 pub type Stages { pub readonly order: List<Ink>, pub readonly remaining: List<InkSet> }
@@ -14,6 +14,34 @@ pub fn Stages.of(order: [Ink]) -> Stages {
   claim result.order == order
 
   Stages { order, remaining: List.filled_by(order.size, at => InkSet.of(order[at..])) }
+}
+
+// For each paint, the stage at which it's carved away.
+pub type Carvings = [Size; 257]
+
+pub spec fn Stages.has_carvings(self, carvings: Carvings) -> Bool {
+  carvings[paper] == 0 and every paint: Paint {
+    carvings[paint] <= @order.size
+      and every at, inks in @remaining { is_among(paint, inks) == (at < carvings[paint]) }
+  }
+}
+
+// Paper is carved at the first stage, and each ink at the one after its own.
+pub fn Stages.carvings(self) -> Carvings {
+  claim @has_carvings(result)
+
+  var carvings = [Size(0); 257]
+  for done, next in @order {
+    invariant carvings[paper] == 0 and every at in 0..done { at < carvings[paint_of(@order[at])] }
+    invariant every paint: Paint {
+      carvings[paint] == 0
+        or (carvings[paint] <= done and paint == paint_of(@order[carvings[paint] - 1]))
+    }
+
+    carvings[paint_of(next)] = done + 1
+  }
+
+  carvings
 }
 
 // The artist cuts away `carve`, which leaves `raised`, and prints that.
@@ -40,6 +68,17 @@ pub inline fn Stages.at(self, at: Size, tile: Tile, uncut: Plane) -> Stage {
     if is_set(uncut, pixel) {
       is_set(result.raised, pixel) == (was_raised and not is_set(result.carve, pixel))
     }
+  }
+
+  // Nothing is carved twice, or off the block.
+  claim every pixel: Pixel {
+    was_raised = if at == 0 {
+      is_set(uncut, pixel)
+    } else {
+      is_raised(@order, at - 1, tile.paint_at(pixel))
+    }
+
+    is_set(result.carve, pixel) == (was_raised and not is_set(result.raised, pixel))
   }
 
   before = if at == 0 { uncut } else { tile.pixels_of(@remaining[at - 1]) }

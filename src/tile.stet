@@ -47,8 +47,16 @@ pub inline fn Tile.pixels_of(self, inks: InkSet) -> Plane {
 
 // Returns the same for just the bottom row.
 pub inline fn Tile.last_row_of(self, inks: InkSet) -> u64 {
+  claim every x: Offset {
+    has_bit(result, x) == is_among(@paint_at(Pixel { x, y: 63 }), inks)
+  }
+
   var row = word_of(is_among(@ground, inks))
   for at, plane in @planes {
+    invariant every x: Offset {
+      has_bit(row, x) == is_among(@paint_after(at, Pixel { x, y: 63 }), inks)
+    }
+
     row = (row & ~plane[63]) | (word_of(is_among(@paints[at], inks)) & plane[63])
   }
 
