@@ -43,8 +43,9 @@ pub fn Gauge.above(picture: Picture, band: Size, ridge: SquareSize) -> Gauge {
   claim identical(result.picture, picture) and result.ridge == ridge and result.band == band - 1
 
   (columns, ink_count) = (column_count(picture.shape), picture.ink_count())
-  var pixels = Layers(columns, ink_count, Reach.of_touching(ridge)), next_pixels = copy pixels
-  var blocked = Layers(columns, ink_count, Reach.of_covered(ridge)), tiles = Band()
+  var pixels = Layers(columns, ink_count, Frozen.of(Reach.of_touching(ridge)))
+  var next_pixels = copy pixels
+  var blocked = Layers(columns, ink_count, Frozen.of(Reach.of_covered(ridge))), tiles = Band()
   read_band(picture, band - 1, edit tiles, edit pixels)
   read_band(picture, band, edit tiles, edit next_pixels)
   if band > 0 {

@@ -26,7 +26,7 @@ const full_slot: Slot = 16 + 15
 pub type Layers {
   pub readonly columns: Size,
   pub readonly stride: Size,
-  pub readonly reach: Reach,
+  pub readonly reach: Frozen<Reach>,
   slots: List<Slot>,
   planes: List<Plane>,
 }
@@ -85,7 +85,7 @@ pub spec fn Layers.has_changed(
 }
 
 // Returns a band that's all paper.
-pub fn Layers.new(columns: Size, ink_count: Size, reach: Reach) -> Layers {
+pub fn Layers.new(columns: Size, ink_count: Size, reach: Frozen<Reach>) -> Layers {
   claim result.columns == columns and result.stride > ink_count and identical(result.reach, reach)
   claim result.stride == (ink_count + 1).round_up(16) and result.is_bare()
 
@@ -486,6 +486,23 @@ pub inline fn covered(quads: [Quad], top: Layers, bottom: Layers, size: SquareSi
   square.covered(top_left, top_right, bottom_left, bottom_right)
 }
 
+// Does the same for one quad, whose planes needn't be joined.
+pub inline fn Quad.covered(self, top: Layers, bottom: Layers, edit square: Square) -> Covered {
+  claim every y in -1..tile_size {
+    every x in 0..tile_size {
+      result.has(x, y) == all_spare([self], top, bottom, square.size, tile_size + x, tile_size + y)
+    }
+  }
+
+  proof joined_rows_spare_alike([self], top, bottom, @four(top, bottom), square.size)
+  square.covered(
+    top.plane_in(@top_left),
+    top.plane_in(@top_right),
+    bottom.plane_in(@bottom_left),
+    bottom.plane_in(@bottom_right),
+  )
+}
+
 inline fn Layers.plane_in(self, slot: Slot) -> read Plane { @planes[slot >> 4] }
 
 inline fn add_rows(plane: [u64], eight: Eight, edit rows: Rows) {
@@ -587,14 +604,12 @@ inline fn Layers.put_touching(
     return @fill(column, quad.paint)
   }
 
-  @put(
-    column,
-    quad.paint,
-    square.touching(
-      top.plane_in(quad.top_left),
-      top.plane_in(quad.top_right),
-      bottom.plane_in(quad.bottom_left),
-      bottom.plane_in(quad.bottom_right),
-    ),
+  // A wide ridge takes several passes, and the later ones skip the tiles that have filled up.
+  plane = square.touching(
+    top.plane_in(quad.top_left),
+    top.plane_in(quad.top_right),
+    bottom.plane_in(quad.bottom_left),
+    bottom.plane_in(quad.bottom_right),
   )
+  if tile.is_full(plane) { @fill(column, quad.paint) } else { @put(column, quad.paint, plane) }
 }

@@ -88,6 +88,19 @@ pub inline fn difference(plane: Plane, removed: Plane) -> Plane {
   pixels
 }
 
+pub inline fn is_full(plane: Plane) -> Bool {
+  claim result == (plane == full_plane)
+
+  var shared = u64.max_value()
+  for y in 0..tile_size {
+    invariant (shared == u64.max_value()) == every done in 0..y { plane[done] == u64.max_value() }
+
+    shared &= plane[y]
+  }
+
+  shared == u64.max_value()
+}
+
 pub inline fn count_pixels(plane: Plane) -> Int {
   claim result == all_pixels().count(pixel => is_set(plane, pixel))
 

@@ -29,7 +29,7 @@ pub fn Sturdy.of(picture: Picture, inks: InkSet, ridge: Side) -> Sturdy {
   spec block = Block { picture, inks }
   claim identical(result.block, block) and result.ridge == ridge
 
-  bare = Layers(column_count(picture.shape), 0, Reach.whole())
+  bare = Layers(column_count(picture.shape), 0, Frozen.of(Reach.whole()))
   var bands = List.filled(picture.bands.size, bare)
   if ridge > min(picture.shape.width, picture.shape.height) {
     prove every at in 0..bands.size {
@@ -42,24 +42,32 @@ pub fn Sturdy.of(picture: Picture, inks: InkSet, ridge: Side) -> Sturdy {
   }
 
   carve(picture, inks, edit bands)
-  var size = 1, spread = 1
+  var size = 1, spread = 1, spare = copy bare
   while size < ridge {
+    invariant spare.is_like(bare)
     invariant 1 <= size <= ridge
       and are_like(bands, bare)
       and Pass { block, size, spread: 1 }.is_in_all(bands)
 
     step = min(ridge - size + 1, tile_size)
-    grow_squares(edit bands, bare, step, proof_only(Pass { block, size, spread: 1 }))
+    grow_squares(edit bands, edit spare, bare, step, proof_only(Pass { block, size, spread: 1 }))
     size += step - 1
   }
 
   while spread < ridge {
+    invariant spare.is_like(bare)
     invariant 1 <= spread <= ridge
       and are_like(bands, bare)
       and Pass { block, size: ridge, spread }.is_in_all(bands)
 
     step = min(ridge - spread + 1, tile_size)
-    spread_corners(edit bands, bare, step, proof_only(Pass { block, size: ridge, spread }))
+    spread_corners(
+      edit bands,
+      edit spare,
+      bare,
+      step,
+      proof_only(Pass { block, size: ridge, spread }),
+    )
     spread += step - 1
   }
 
@@ -191,14 +199,19 @@ inline fn carve_band(tiles: Band, inks: InkSet, edit band: Layers) {
 }
 
 // Keeps the top left pixels of just the squares that are `step - 1` larger.
-fn grow_squares(edit bands: [Layers], bare: Layers, step: SquareSize, pass: ProofOnly<Pass>) {
+fn grow_squares(
+  edit bands: [Layers],
+  edit spare: Layers,
+  bare: Layers,
+  step: SquareSize,
+  pass: ProofOnly<Pass>,
+) {
   spec next = Pass { block: pass.block, size: pass.size + step - 1, spread: 1 }
   proved require pass.size >= 1, pass.spread == 1, pass.is_in_all(bands), are_like(bands, bare)
-  proved require bare.is_bare(), bare.reach.is_for_touching(step)
-  claim next.is_in_all(bands) and are_like(bands, bare)
+  proved require spare.is_like(bare), bare.is_bare(), bare.reach.is_for_touching(step)
+  claim next.is_in_all(bands) and spare.is_like(bare) and are_like(bands, bare)
 
   proof other_bands_are_bare(pass, bare, bands.size)
-  var spare = copy bare
   for at in 0..bands.size {
     invariant spare.is_like(bare) and are_like(bands, bare)
     invariant every other, band in bands {
@@ -213,17 +226,22 @@ fn grow_squares(edit bands: [Layers], bare: Layers, step: SquareSize, pass: Proo
 }
 
 // Spreads each of those pixels `step - 1` further over its square.
-fn spread_corners(edit bands: [Layers], bare: Layers, step: SquareSize, pass: ProofOnly<Pass>) {
+fn spread_corners(
+  edit bands: [Layers],
+  edit spare: Layers,
+  bare: Layers,
+  step: SquareSize,
+  pass: ProofOnly<Pass>,
+) {
   spec next = Pass { block: pass.block, size: pass.size, spread: pass.spread + step - 1 }
   proved require pass.spread >= 1,
     next.spread <= pass.size,
     pass.is_in_all(bands),
     are_like(bands, bare)
-  proved require bare.is_bare(), bare.reach.is_for_covered(step)
-  claim next.is_in_all(bands) and are_like(bands, bare)
+  proved require spare.is_like(bare), bare.is_bare(), bare.reach.is_for_covered(step)
+  claim next.is_in_all(bands) and spare.is_like(bare) and are_like(bands, bare)
 
   proof other_bands_are_bare(pass, bare, -1)
-  var spare = copy bare
   for at in reverse 0..bands.size {
     invariant spare.is_like(bare) and are_like(bands, bare)
     invariant every other, band in bands {
@@ -246,8 +264,9 @@ simd fn cover_pixels(above: Layers, band: Layers, size: SquareSize, edit out: La
 
   simd512.enable()
   out.clear()
+  var square = Square(size)
   for column in 0..out.columns {
-    invariant out.is_like(old out)
+    invariant out.is_like(old out) and square.size == size
     invariant every at in 0..out.columns {
       if at < column {
         is_uncovered(out.plane_at(at, paper), above, band, at, size)
@@ -261,7 +280,7 @@ simd fn cover_pixels(above: Layers, band: Layers, size: SquareSize, edit out: La
     if quad.is_full() {
       out.fill(column, paper)
     } else if quad.matters() {
-      covered = layers.covered([quad], above, band, size)
+      covered = quad.covered(above, band, edit square)
       uncovered = difference(full_plane, covered.plane)
       prove every pixel: Pixel { is_set(uncovered, pixel) != covered.has(pixel.x, pixel.y) }
       prove is_uncovered(uncovered, above, band, column, size) by {
