@@ -10,6 +10,11 @@ import ./stages { Stages }
 // Carving can't be undone, so a guide from an earlier plan must never sit beside this plan's. The
 // folder has to be new or empty, and it's filled whole or not at all.
 pub fn save(to: Path, plan: Plan, summary: Str) {
+  // The guides are drawn for this plan's picture, order and ridge.
+  claim before guide.draw_all(picture, stages, ridge) {
+    identical(picture, plan.design.picture) and stages.order == plan.inks and ridge == plan.ridge
+  }
+
   guides = guide.draw_all(plan.design.picture, Stages.of(plan.inks), plan.ridge)
   options = system.TreeOptions {
     max_total_bytes: Size.largest(),

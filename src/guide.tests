@@ -49,3 +49,14 @@ test "any stage and any ridge, on a picture of many tiles" (
   fragile = plain_ridges.fragile(sketch.shape, plane_of(sketch, sketch.inks()[at..]), size)
   expect marks_of(sketch, at, size) == plain_marks(sketch, at, unpack(sketch.shape, fragile))
 }
+
+test "the edges of the block, where whole tiles are bare or have one ink" {
+  shape = Shape { width: each(192, 200), height: each(192, 200) }
+  var pixels = List.filled(shape.width * shape.height, each(plain_pictures.paper, 0, 1))
+  pixels[..2].copy_from([0, 1])
+  sketch = Sketch { shape, ink_count: 2, pixels }
+  for at in 0..2 {
+    fragile = plain_ridges.fragile(shape, plane_of(sketch, sketch.inks()[at..]), 2)
+    expect marks_of(sketch, at) == plain_marks(sketch, at, unpack(shape, fragile))
+  }
+}

@@ -1,6 +1,7 @@
 // linocut PICTURE INKS --ridge PIXELS [--out FOLDER]
 import cli
 import error
+import file_trees
 import io
 import system
 import ./covering { NoOrder }
@@ -30,6 +31,13 @@ table Cause    | exit_code: u8 {
 }
 
 data Failure { cause: Cause, message: Text }
+
+// Nothing is written except into a new folder that appears whole or not at all.
+claim never uses files except [
+  files.read,
+  file_trees.save_tree_with,
+  file_trees.TreeWriter.add_file,
+]
 
 fn main() -> u8 {
   options = cli.read<Options>("linocut") catch e { return cli.report(e) }

@@ -1,11 +1,13 @@
 // These tests run the real main on a simulated machine.
+import random
 import server/scenarios {
   CommandResult, check_all_or_nothing, check_concurrent, read_file, read_file_bytes, run_command,
   start_command, write_file,
 }
-import ./plain_pictures { Sketch, drawn }
+import ./plain_pictures { Sketch, drawn, plain_fragile, random_sketch }
 import ./png/plain_decode { Indexed, decode }
 import ./png/plain_encode { encode }
+import ./shape { Shape }
 
 // Ink n has the color n, and paper has the color 255.
 fn png_of(sketch: Sketch) -> List<u8> {
@@ -119,6 +121,80 @@ test "the folder has the plan, and a mirrored guide for each stage" with scenari
       and text.contains("orange  carve this away now")
     expect guide_at("guides/1-red.png").pixels == drawn(["122221", "122221", "122221"]).pixels
     expect guide_at("guides/2-blue.png").pixels == drawn(["011220", "012220", "012220"]).pixels
+  })
+}
+
+// The README's colors.
+const white = 0xffffff
+const orange = 0xffa542
+const black = 0x26262b
+const blue = 0x1f7cff
+
+test "the legend says what each color means" with scenarios {
+  with_tool(() => {
+    summary = run_command("in.png inks -r 2 -o guides").stdout
+    expect read_file("guides/plan.txt") == """
+      {summary}
+      The guides are already mirrored: each shows the block as you face it.
+      Print the whole edition in one ink before you carve for the next.
+
+      white   already carved away
+      orange  carve this away now
+      black   leave raised
+      blue    leave raised, and take care: it's thinner than will hold
+
+      """
+  })
+}
+
+// Returns a guide's colors, flipped as they would be by printing.
+fn colors_on_paper(path: Str, shape: Shape) -> List<u32> {
+  image = guide_at(path)
+  if image.shape != shape { panic("{path} has the wrong size") }
+  image.pixels.chunks(shape.width)
+    .list()
+    .flat_map(row => row.reversed())
+    .map(index => image.palette[index].rgb)
+}
+
+// This covers what the proofs leave out: both kinds of PNG file, their names and the printed table.
+test "following the folder, as an artist would, gives the picture" (
+  width: u8,
+  height: u8,
+  seed: u32,
+) with scenarios {
+  shape = Shape { width: 1 + width % 140, height: 1 + height % 140 }
+  var sketch = random_sketch(shape, 4, seed), rng = random.new(seed)
+  sketch.pixels[rng.below(sketch.pixels.size)] = 0  // One that's all paper would be refused.
+  var lines = sketch.inks().map(ink => "ink {ink} #00000{ink} covers all")
+  rng.shuffle(edit lines)
+  ridge = 1 + rng.below(6)
+
+  with_tool(() => {
+    write_file("in.png", png_of(sketch))
+    write_file("inks", "paper #0000ff\n{lines.join("\n")}")
+    table = run_command("in.png inks -r {ridge} -o guides").stdout.replace(",", "")
+    rows = table.lines()
+    var raised = List.filled(sketch.pixels.size, true), total = 0
+    var sheet = List.filled(sketch.pixels.size, plain_pictures.paper)
+    for at, row in rows[3..rows.size - 1] {
+      [stage, ink, carved, printed, fragile] = row.words()
+          .map(word => word.to_int() else panic("it isn't a number"))
+        else panic("a stage has five columns")
+      colors = colors_on_paper("guides/{stage}-{ink}.png", shape)
+      expect stage == at + 1 and colors.map(color => color != white) == raised
+      raised = colors.map(color => color == black or color == blue)
+      expect colors.map(color => color == blue) == plain_fragile(shape, raised, ridge)
+      expect carved == colors.count(color => color == orange)
+      expect printed == raised.count(is_raised => is_raised)
+      expect fragile == colors.count(color => color == blue)
+      total += fragile
+      for pixel, is_raised in raised {
+        if is_raised { sheet[pixel] = u8(ink) }
+      }
+    }
+
+    expect sheet == sketch.pixels and table.words().last() == "{total}"
   })
 }
 
