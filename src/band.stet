@@ -80,9 +80,7 @@ pub fn Band.new() -> Band { Band {} }
 pub spec fn Band.tiles(self) -> List<Tile> { @index.tiles(@planes) }
 
 pub inline fn Band.tile(self, column: Size) -> Tile {
-  claim column < @tiles().size and result == @tiles()[column] by {
-    tile_is_listed(@index, @planes, column)
-  }
+  claim column < @tiles().size and result == @tiles()[column]
 
   (start, end) = (@index.starts[column], @index.starts[column + 1])
   Tile {
@@ -284,16 +282,11 @@ inline fn Source.pack(
   var ground: Paint? = if area_left < tile_size * tile_size { paper } else { none }
   spec var taken = List<Paint>()
   proof tile.counts_none_or_all(uncut)
-  prove every inks: InkSet { @area_outside(left, inks) == 0 } by {
-    unfold @area_outside(left, inks)
-  }
+  prove every inks: InkSet { @area_outside(left, inks) == 0 }
 
   loop {
     spec so_far = tile_from(start, ground else paper, paints, planes)
 
-    invariant paints.size == planes.size
-      and (old paints).is_prefix_of(paints)
-      and (old planes).is_prefix_of(planes)
     invariant areas.size >= (old areas).size and so_far.has_only(areas.size)
     invariant area_left == all_pixels().count(pixel => is_set(left, pixel))
     invariant not taken.has(paint_of(ink))
@@ -351,15 +344,12 @@ inline fn Source.first_ink(self, left: Plane) -> Ink {
   top = masks.first_set_bit(masks.bitmask_x64(y => left[y] != 0))
   x = left[top].trailing_zeros()
   prove left[top] != 0 and is_set(left, Pixel { x, y: top })
-  proof unfold @paint_at(Pixel { x, y: top })
   @corner[top * @stride + x - @skipped]
 }
 
 inline fn Source.plane_of(self, ink: Ink) -> Plane {
   require 1 <= @rows <= tile_size, 0 <= @skipped < tile_size
-  claim every pixel: Pixel { is_set(result, pixel) == (@paint_at(pixel) == paint_of(ink)) } by {
-    unfold @paint_at(pixel)
-  }
+  claim every pixel: Pixel { is_set(result, pixel) == (@paint_at(pixel) == paint_of(ink)) }
 
   Source { corner, stride, rows, skipped } = self
   var plane = tile.empty_plane
@@ -382,7 +372,6 @@ inline fn Source.plane_of(self, ink: Ink) -> Plane {
   }
 
   spec unshifted = plane
-  prove @is_read_into(plane, rows, ink)
   for y in 0..tile_size { plane[y] = plane[y] <<% skipped }
   prove every pixel: Pixel {
     is_set(plane, pixel) == has_bit(unshifted[pixel.y], pixel.x - skipped)

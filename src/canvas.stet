@@ -171,8 +171,6 @@ inline fn Canvas.row_above(self, column: Size, at: Size, sturdy: Covered) -> (u6
   raised = above.last_row_of(@stages.remaining[at])
   prove every x: Offset {
     has_bit(before, x) == @drawing(at).was_raised(tile_size * column + x, tile_size * @band - 1)
-  } by {
-    the_uncut_row_above(self, column, Pixel { x, y: 63 })
   }
 
   prove every x: Offset {

@@ -76,12 +76,6 @@ pub fn Changes.start_band(edit self, guide_count: Size, wanted: ProofOnly<List<L
     guide.spans.clear()
     guide.row_counts = [0; tile_size]
   }
-
-  prove every at, guide in @guides {
-    guide.follows(wanted[at], @found) and wanted[at].are_flat(guide.end(), 0)
-  } by {
-    nothing_is_pending(guide, wanted[at], @found)
-  }
 }
 
 // Adds the next tile to each guide from `first` up to `end`. It has `tiles_before` to its left in a
@@ -106,9 +100,7 @@ pub simd fn Changes.add(edit self, marks: Marks, tiles_before: u32, first: Size,
 
   start = @found.count
   row_counts = @found.add(marks)
-  prove every at, guide in @guides { guide.follows(@wanted[at], @found) } by {
-    later_tiles_do_no_harm(guide, @wanted[at], old @found, @found)
-  }
+  prove every at, guide in @guides { guide.follows(@wanted[at], @found) }
 
   span = Span { start, end: @found.count, tiles_before, bytes: proof_only(bytes) }
   for next in first..end {
@@ -202,9 +194,9 @@ inline fn Pending.sort(
     lines.end_by(@end())
   claim lines.are_sorted(sorted, result, line_size)
 
-  proof unfold @follows(lines, listed)
   var ends = start_lines(@row_counts, line_size, lines, edit sorted)
   for at, span in @spans {
+    // Each line is complete as far as the last span went.
     invariant lines.are_sorted(sorted, ends, first_place(@end_of(at)))
 
     proof a_span_has_its_places(span, @end_of(at), lines, listed, ends)
@@ -276,10 +268,8 @@ inline fn add_to_rows(
   }
 
   for at, row in rows {
-    invariant lines.are_right(sorted, ends)
     invariant every y in 0..tile_size { ends[y] == (old ends)[y] + entries_in_row(rows, y, at) }
 
-    proof unfold lines.has_entry(entries, at, first, old ends)
     sorted[ends[row]] = change_at(Int(row) * line_size + first + places[at], differences[at])
     ends[row] += 1
   }

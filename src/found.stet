@@ -70,7 +70,7 @@ pub spec fn differences_in(marks: Marks) -> List<u8> {
 pub inline fn Found.add(edit self, marks: Marks) -> [u32; tile_size] {
   spec bytes = differences_in(marks)
   claim @extends(old self) and are_row_counts(result, bytes)
-  claim @has_tile(old @count, @count, bytes) by { unfold @has_tile(old @count, @count, bytes) }
+  claim @has_tile(old @count, @count, bytes)
 
   if @rows.size < @count + tile_bytes + 64 {
     @rows.grow_by(8 * tile_bytes, 0)
@@ -88,8 +88,6 @@ pub inline fn Found.add(edit self, marks: Marks) -> [u32; tile_size] {
     edit changed,
   )
   @count += added
-  prove @entries(start, @count)
-    == first_entries(@rows[start..end], @places[start..end], @differences[start..end], added)
 
   var row_counts = [u32(0); tile_size]
   for y in 0..tile_size {
@@ -126,29 +124,20 @@ inline fn list_changes(
 
   var row = [u8(0); 64], place = [u8(0); 64], earlier = marks.rows_above(), count: Size = 0
   for k in 0..64 { (row[k], place[k]) = (u8(k / row_bytes), u8(k % row_bytes)) }
-  proof unfold first_entries(rows, places, differences, 0).are_from(bytes, 0)
   for eight in 0..8 {
     invariant marks.ends_with(earlier, 8 * eight - 1) and are_masks(all_changed, bytes, 8 * eight)
     invariant every k in 0..64 { row[k] == 8 * eight + k / row_bytes }
-    invariant count <= min(rows.size, min(places.size, differences.size))
-      and first_entries(rows, places, differences, count).are_from(bytes, 128 * eight)
 
     both = marks.eight_rows(eight)
     for half in 0..2 {
       spec top = 8 * eight + 4 * half
 
       invariant marks.ends_with(earlier, top - 1) and are_masks(all_changed, bytes, top)
-      invariant every k in 0..64 { row[k] == top + k / row_bytes }
-      invariant count <= min(rows.size, min(places.size, differences.size))
-        and first_entries(rows, places, differences, count).are_from(bytes, row_bytes * top)
 
       difference = differences_of(both[half], earlier)
       proof four_rows_differ(marks, both[half], earlier, difference, top)
       earlier = both[half]
       changed = masks.bitmask_x64(k => difference[k] != 0)
-      prove is_mask(changed, bytes, row_bytes * top, 64) by {
-        unfold is_mask(changed, bytes, row_bytes * top, 64)
-      }
 
       keep_mask(edit all_changed, 2 * eight + half, changed, proof_only(bytes))
 
@@ -181,18 +170,11 @@ inline fn keep_mask(
   claim are_masks(all_changed, bytes, 4 * at + 4)
 
   all_changed.store_le64(8 * at, changed)
-  prove every y in 0..4 * at {
-    all_changed.load_le16(2 * y) == (old all_changed).load_le16(2 * y)
-  }
 
   prove every y in 4 * at..4 * at + 4 {
     is_mask(all_changed.load_le16(2 * y), bytes, row_bytes * y, row_bytes)
   } by {
-    prove all_changed.load_le16(2 * y) == u16.wrap(changed >> (16 * (y - 4 * at))) by {
-      cases y - 4 * at
-    }
-
-    a_quarter_of_a_mask(changed, bytes, 64 * at, y - 4 * at)
+    prove all_changed.load_le16(2 * y) == u16.wrap(changed >> (16 * (y - 4 * at)))
   }
 }
 

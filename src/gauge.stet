@@ -69,7 +69,7 @@ pub fn Gauge.above(picture: Picture, band: Size, ridge: SquareSize) -> Gauge {
 
 pub fn Gauge.advance(edit self, picture: Picture) {
   proved require identical(@picture, picture)
-  claim @band == old @band + 1 and @has_advanced() by { unfold @has_advanced() }
+  claim @band == old @band + 1 and @has_advanced()
 
   swap(edit @pixels, edit @next_pixels)
   swap(edit @blocked_above, edit @blocked)
@@ -116,14 +116,7 @@ pub inline fn Gauge.find_near(self, column: Size, edit quads: List<Quad>) {
   }
 
   find_quads(@blocked_above, @blocked, column - 1, edit quads)
-  prove every quad in quads { @has_quad(column, quad) } by { unfold @has_quad(column, quad) }
-  prove every paint: Paint {
-    if @is_near(column, paint) {
-      any quad in quads { quad.paint == paint }
-    }
-  } by {
-    unfold @is_near(column, paint)
-  }
+  prove every quad in quads { @has_quad(column, quad) }
 }
 
 // It may be true of a paint that has no pixels there.
@@ -131,9 +124,6 @@ pub inline fn Gauge.is_in_tile(self, column: Size, paint: Paint) -> Bool {
   proved require @has_tile(column)
   claim every pixel: Pixel {
     result or @picture.paint_at(tile_size * column + pixel.x, tile_size * @band + pixel.y) != paint
-  } by {
-    unfold has_pixels(@pixels, @picture, @band)
-    prove result or not is_set(@pixels.plane_at(column, paint), pixel)
   }
 
   @pixels.has(column, paint)
@@ -175,7 +165,6 @@ fn read_band(picture: Picture, band: Int, edit tiles: Band, edit pixels: Layers)
     proof unpacked_tiles_have_the_pixels(pixels, tiles.tiles(), picture, band)
   } else {
     pixels.fill_with_paper()
-    proof other_bands_are_paper(pixels, picture, band)
   }
 }
 
@@ -191,7 +180,6 @@ simd fn unpack(band: Band, edit pixels: Layers) {
   simd512.enable()
   pixels.clear()
   for column in 0..pixels.columns {
-    invariant pixels.is_like(old pixels)
     invariant every at, packed in tiles {
       every paint: Paint {
         if at < column {
@@ -210,15 +198,12 @@ inline fn unpack_tile(packed: Tile, column: Size, edit pixels: Layers) {
   proved require column < pixels.columns, packed.has_only(pixels.stride - 1)
   proved require every paint: Paint { pixels.plane_at(column, paint) == empty_plane }
   claim differ_only_in(column, pixels, old pixels)
-  claim every paint: Paint { is_plane_of(pixels.plane_at(column, paint), packed, paint) } by {
-    unfold is_plane_of(pixels.plane_at(column, paint), packed, paint)
-  }
+  claim every paint: Paint { is_plane_of(pixels.plane_at(column, paint), packed, paint) }
 
   if packed.planes.is_empty() { return pixels.fill(column, packed.ground) }
 
   var uncovered = tile.full_plane
   for at, plane in reverse packed.planes {
-    invariant differ_only_in(column, pixels, old pixels)
     invariant every pixel: Pixel {
       if is_set(uncovered, pixel) { packed.paint_at(pixel) == packed.paint_after(at, pixel) }
     }

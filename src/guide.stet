@@ -49,7 +49,6 @@ pub fn draw_all(picture: Picture, stages: Stages, ridge: Side) -> List<Guide> {
     }
 
     spec part = parts[done]
-    prove are_drawn(strips, picture, stages, ridge, part)
     add_strips(edit guides, strips)
     prove every at, guide in guides {
       guide.lines() == lines_of(Drawing { picture, stages, ridge, at }, 0, part.end)
@@ -67,14 +66,7 @@ fn add_strips(edit guides: [Guide], take strips: List<Strip>) {
     guide.lines() == (old guides)[at].lines() + (old strips)[at].lines
   }
 
-  for next, strip in take strips {
-    invariant every at, guide in guides {
-      guide.lines()
-        == (old guides)[at].lines() + if at < next { (old strips)[at].lines } else { [] }
-    }
-
-    guides[next].strips.push(strip)
-  }
+  for next, strip in take strips { guides[next].strips.push(strip) }
 }
 
 // The lines of the bands from `start` up to `end`.
@@ -125,8 +117,6 @@ simd fn draw_part(picture: Picture, stages: Stages, ridge: SquareSize, part: Par
     gauge.advance(picture)
     writers.start_band(canvas)
     for column in reverse 0..column_count(picture.shape) {
-      invariant canvas.has_drawn(writers.changes, column - 1, 0)
-
       gauge.find_near(column, edit near)
       draw_tile(canvas, gauge, column, near, carvings, edit carved, edit writers.changes)
     }
@@ -160,6 +150,7 @@ inline fn draw_tile(
   var at = next_carving(near, carvings, 0) else panic("no paint is near a tile")
   proof uncarved_tiles_are_flat(scene, changes, at)
   while at < canvas.guide_count() {
+    // The guides before this stage already have the tile.
     invariant at <= canvas.guide_count() and canvas.has_drawn(changes, column, at)
 
     next = next_carving(near, carvings, at + 1) else {
@@ -206,15 +197,7 @@ inline fn next_carving(near: [Quad], carvings: Carvings, start: Size) -> Size? {
   }
 
   var first: Size? = none
-  for done, quad in near {
-    invariant every other in near[..done] {
-      carvings[other.paint] < start or (first is some(at) and at <= carvings[other.paint])
-    }
-
-    invariant if first is some(at) {
-      start <= at and any other in near { carvings[other.paint] == at }
-    }
-
+  for quad in near {
     carving = carvings[quad.paint]
     if carving >= start { first = min(first else carving, carving) }
   }
@@ -231,9 +214,7 @@ inline fn list_carved(near: [Quad], carvings: Carvings, at: Size, edit carved: L
   claim are_carved(carved, near, carvings, at)
 
   carved.clear()
-  for done, quad in near {
-    invariant are_carved(carved, near[..done], carvings, at)
-
+  for quad in near {
     if carvings[quad.paint] <= at { carved.push(quad) }
   }
 }
@@ -260,8 +241,6 @@ fn Wide.draw_part(self, part: Part) -> List<Strip> {
       invariant canvas.has_drawn(writers.changes, column - 1, 0)
 
       for at, pixels in sturdy {
-        invariant canvas.has_drawn(writers.changes, column, at)
-
         canvas.add_tile(column, at, at + 1, pixels.in_tile(band, column), edit writers.changes)
       }
     }

@@ -6,7 +6,7 @@ import ./tile { Paint, is_among, paper }
 
 pub fn zeros(ink_count: Size) -> List<Int> {
   claim result.size == ink_count
-  claim every inks: InkSet { total(result, inks) == 0 } by { all_zero(result, inks, 256) }
+  claim every inks: InkSet { total(result, inks) == 0 }
 
   List.filled(ink_count, 0)
 }
@@ -15,8 +15,6 @@ pub inline fn add(edit areas: List<Int>, ink: Ink, area: Int) {
   claim areas.size == max((old areas).size, ink + 1)
   claim every inks: InkSet {
     total(areas, inks) == total(old areas, inks) + if inks.has(ink) { area } else { 0 }
-  } by {
-    one_area_changes(old areas, areas, inks, ink, 256)
   }
 
   areas.grow_to(Int(ink) + 1, 0)
@@ -42,7 +40,7 @@ pub fn add_all(edit areas: List<Int>, added: [Int]) {
 }
 
 pub fn sum(areas: [Int], inks: InkSet) -> Int {
-  claim result == total(areas, inks) by { nothing_past_the_end(areas, inks, 256) }
+  claim result == total(areas, inks)
 
   var so_far = 0
   for ink, area in areas {
@@ -64,13 +62,10 @@ pub fn repainted(areas: [Int], paints: [Paint], ink_count: Size) -> List<Int> {
     every earlier: InkSet {
       if become(earlier, paints, inks) { total(result, inks) == total(areas, earlier) }
     }
-  } by {
-    nothing_past_the_end(areas, earlier, 256)
   }
 
   var new_areas = List<Int>()
   for ink, area in areas {
-    invariant ink <= 256 and new_areas.size <= ink_count
     invariant every inks: InkSet {
       every earlier: InkSet {
         if become(earlier, paints, inks) {

@@ -93,19 +93,16 @@ pub fn Layers.new(columns: Size, ink_count: Size, reach: Frozen<Reach>) -> Layer
   var slots = List.filled((columns + 2) * stride, empty_slot)
   slots[0] = full_slot
   slots[(columns + 1) * stride] = full_slot
-  proof shared_planes_are_flagged(reach)
-  prove (columns + 1) * stride >= stride
   var layers = Layers { columns, stride, reach, slots, planes: [empty_plane, full_plane] }
   layers.fill_with_paper()
   layers
 }
 
 pub fn Layers.fill_with_paper(edit self) {
-  claim @is_like(old self) and @is_bare() by { the_ends_are_bare(self) }
+  claim @is_like(old self) and @is_bare()
 
   @clear()
   for column in 0..@columns {
-    invariant @is_like(old self)
     invariant every at in 0..@columns {
       every paint: Paint {
         @plane_at(at, paint) == if at < column { bare_plane(paint) } else { empty_plane }
@@ -121,20 +118,16 @@ pub fn Layers.clear(edit self) {
   claim @is_like(old self)
   claim every column in 0..@columns {
     every paint: Paint { @plane_at(column, paint) == empty_plane }
-  } by {
-    is_between_the_ends(@columns, @stride, column)
   }
 
   @slots[@stride..(@columns + 1) * @stride].fill(empty_slot)
   @planes.truncate(2)
-  proof shared_planes_are_flagged(@reach)
 }
 
 pub inline fn Layers.fill(edit self, column: Size, paint: Paint) {
   proved require column < @columns, paint < @stride
   claim @has_changed(old self, column, paint, full_plane)
 
-  proof shared_planes_are_flagged(@reach)
   @set_slot(column, paint, full_slot)
 }
 
@@ -143,16 +136,7 @@ inline fn Layers.set_slot(edit self, column: Size, paint: Paint, slot: Slot) {
   proved require slot >> 4 < @planes.size and is_flagged(slot, @planes[slot >> 4], @reach)
   claim @has_changed(old self, column, paint, (old @planes)[slot >> 4])
 
-  proof is_between_the_ends(@columns, @stride, column)
   @slots[@slot_at(column, paint)] = slot
-  prove every at in -1..@columns + 1 {
-    every other: Paint {
-      @slot(at, other)
-        == if at == column and other == paint { slot } else { (old self).slot(at, other) }
-    }
-  } by {
-    tiles_are_apart(@stride, at, column)
-  }
 }
 
 // It may be true of a paint that has no pixels there.
@@ -219,7 +203,7 @@ pub fn Reach.whole() -> Reach {
 }
 
 pub fn Reach.of_touching(size: SquareSize) -> Reach {
-  claim result.is_for_touching(size) by { unfold result.is_for_touching(size) }
+  claim result.is_for_touching(size)
 
   var bottom_rows = empty_plane
   bottom_rows[..size - 1].fill(u64.max_value())
@@ -233,7 +217,7 @@ pub fn Reach.of_touching(size: SquareSize) -> Reach {
 
 // It takes in one more row than the tile needs, for the row above it.
 pub fn Reach.of_covered(size: SquareSize) -> Reach {
-  claim result.is_for_covered(size) by { unfold result.is_for_covered(size) }
+  claim result.is_for_covered(size)
 
   var top_rows = empty_plane
   top_rows.last_items(size).fill(u64.max_value())
@@ -247,9 +231,7 @@ pub fn Reach.of_covered(size: SquareSize) -> Reach {
 
 // Returns the slot for a plane that's at this place in the list.
 inline fn Reach.slot_for(self, plane: Plane, place: Size) -> Slot {
-  claim result >> 4 == place and is_flagged(result, plane, self) by {
-    unfold is_flagged(result, plane, self)
-  }
+  claim result >> 4 == place and is_flagged(result, plane, self)
 
   (in_top, in_bottom) = (columns_in(plane, @top_rows), columns_in(plane, @bottom_rows))
   proof {
@@ -270,11 +252,7 @@ inline fn columns_in(plane: Plane, rows: Plane) -> u64 {
   claim every y in 0..tile_size { plane[y] & rows[y] & ~result == 0 }
 
   var columns: u64 = 0
-  for y in 0..tile_size {
-    invariant every done in 0..y { plane[done] & rows[done] & ~columns == 0 }
-
-    columns |= plane[y] & rows[y]
-  }
+  for y in 0..tile_size { columns |= plane[y] & rows[y] }
 
   columns
 }
@@ -370,18 +348,6 @@ pub inline fn find_quads(top: Layers, bottom: Layers, left_column: Int, edit qua
         k => flags_of(top_left[k], top_right[k], bottom_left[k], bottom_right[k]) != 0
       )
     )
-    prove every paint: Paint {
-      k = paint - first
-      if 0 <= k < 16 {
-        quad_at(top, bottom, left_column, paint) == Quad {
-          paint,
-          top_left: top_left[k],
-          top_right: top_right[k],
-          bottom_left: bottom_left[k],
-          bottom_right: bottom_right[k],
-        }
-      }
-    }
 
     spec var from = first
     while present != 0 {
@@ -447,10 +413,6 @@ pub inline fn covered(quads: [Quad], top: Layers, bottom: Layers, size: SquareSi
   var top_left = [u64(0); tile_size], top_right = [u64(0); tile_size]
   first = (tile_size - size) / 8
   for eight in first..8 {
-    invariant every y in 8 * first..8 * eight {
-      (top_left[y], top_right[y]) == joined_row(quads, quads.size, top, bottom, y)
-    }
-
     var left = [u64(0); 8], right = [u64(0); 8]
     for at, quad in quads {
       invariant every y in 0..8 {
@@ -539,7 +501,6 @@ pub simd fn Layers.set_to_touching(edit self, pixels: Layers, below: Layers, siz
   @clear()
   var quads = List<Quad>(), square = Square(size)
   for column in 0..@columns {
-    invariant @is_like(old self) and square.size == size
     invariant every at in 0..@columns {
       every paint: Paint {
         if at < column {
@@ -553,7 +514,6 @@ pub simd fn Layers.set_to_touching(edit self, pixels: Layers, below: Layers, siz
     find_quads(pixels, below, column, edit quads)
     spec before = self
     for done, quad in quads {
-      invariant @is_like(old self) and square.size == size
       invariant every at in 0..@columns {
         every paint: Paint {
           if at == column and (any k in 0..done { quads[k].paint == paint }) {
@@ -588,16 +548,7 @@ inline fn Layers.put_touching(
     quad == quad_at(top, bottom, column, quad.paint)
   claim @has_changed(old self, column, quad.paint, @plane_at(column, quad.paint))
     and square.size == old square.size
-  claim is_touching(
-    @plane_at(column, quad.paint),
-    top,
-    bottom,
-    column,
-    quad.paint,
-    square.size,
-  ) by {
-    unfold is_touching(@plane_at(column, quad.paint), top, bottom, column, quad.paint, square.size)
-  }
+  claim is_touching(@plane_at(column, quad.paint), top, bottom, column, quad.paint, square.size)
 
   if quad.top_left == full_slot {
     proof a_full_tile_touches(quad.four(top, bottom), square.size)

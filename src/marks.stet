@@ -60,10 +60,6 @@ pub inline fn Marks.has_changes(self) -> Bool {
     changed |= (@high[y] ^ @high_above) | (@low[y] ^ @low_above)
   }
 
-  prove every at in 0..tile_bytes { changed != 0 or @difference(at) == 0 } by {
-    unfold @difference(at)
-  }
-
   changed != 0
 }
 
@@ -127,8 +123,6 @@ inline fn bytes_of(plane: Plane, eight: Eight) -> [u8; 64] {
 
   var bytes = [u8(0); 64]
   for y in 0..8 {
-    invariant every k in 0..8 * y { bytes[k] == byte_from_top(plane[8 * eight + k / 8], k % 8) }
-
     proof bytes_go_from_the_top(plane[8 * eight + y])
     bytes.store_be64(8 * y, plane[8 * eight + y])
   }

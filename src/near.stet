@@ -52,11 +52,7 @@ pub inline fn Near.move_to(edit self, gauge: Gauge, column: Size) {
   claim @is_at(gauge, column)
 
   gauge.find_near(column, edit @quads)
-  spec found = @quads
   @paper_quad = if @quads[0].paint == paper { @quads.remove(0) } else { none }
-  prove every at, quad in found {
-    quad.paint == paper or @quads.get(at + @quads.size - found.size) == quad
-  }
 
   @inks.clear()
   for at, quad in @quads {
@@ -85,6 +81,7 @@ pub inline fn Near.count_each_subset(
   counts.clear()
   counts.grow_to(1 << @inks.size, 0)
   for subset in reverse 0..counts.size {
+    // The larger subsets are counted first, so that `hopeless_ink` can look at them.
     invariant every done in subset..counts.size {
       @is_count(counts[done], gauge, column, u64(done))
     }
@@ -116,11 +113,6 @@ inline fn Near.inside(self, gauge: Gauge, column: Size) -> u64 {
 
   var inside: u64 = 0
   for at, ink in @inks {
-    invariant every done in 0..at {
-      has_bit(inside, done) or is_absent(gauge, column, @inks[done])
-    }
-
-    proof unfold is_absent(gauge, column, ink)
     if gauge.is_in_tile(column, paint_of(ink)) { inside |= u64(1) << at }
   }
 
@@ -156,9 +148,7 @@ inline fn Near.count_subset(
   edit carved: List<Quad>,
 ) -> Int {
   proved require @is_at(gauge, column)
-  claim @is_count(result, gauge, column, subset) by {
-    unfold @is_count(result, gauge, column, subset)
-  }
+  claim @is_count(result, gauge, column, subset)
 
   @count(gauge, column, (at, _) => has_member(subset, at), edit carved)
 }
@@ -187,7 +177,6 @@ pub inline fn Near.count(
     }
 
     invariant every done in 0..at { is_raised(done, @inks[done]) or carved.has(@quads[done]) }
-    invariant if @paper_quad is some(quad) { carved.has(quad) }
 
     if not is_raised(at, ink) { carved.push(@quads[at]) }
   }

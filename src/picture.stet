@@ -44,7 +44,6 @@ pub proof fn inks_are_on_the_block(picture: Picture, x: Int, y: Int) {
   claim picture.paint_at(x, y) <= picture.ink_count()
   claim picture.paint_at(x, y) == paper or picture.is_on_block(x, y)
 
-  unfold picture.paint_at(x, y)
   if 0 <= x < tile_size * column_count(picture.shape) and 0 <= y < tile_size * picture.bands.size {
     packed = picture.bands[y / tile_size].tiles()[x / tile_size]
     tile.has_no_other_paint(packed, picture.ink_count(), Pixel {
@@ -72,14 +71,7 @@ fn areas_of(bands: [PackedBand], ink_count: Size) -> List<Int> {
   }
 
   var areas = ink_areas.zeros(ink_count)
-  for at, next in bands {
-    invariant areas.size == ink_count
-    invariant every inks: InkSet {
-      ink_areas.total(areas, inks) == bands[..at].sum(band => band.area_of(inks))
-    }
-
-    ink_areas.add_all(edit areas, next.areas)
-  }
+  for next in bands { ink_areas.add_all(edit areas, next.areas) }
 
   areas
 }
@@ -100,7 +92,7 @@ pub fn Picture.pack(shape: Shape, pixels: [Ink]) -> Picture {
 }
 
 fn pack_band(shape: Shape, number: Size, pixels: [Ink]) -> PackedBand {
-  claim is_packed_from(result, pixels) by { unfold is_packed_from(result, pixels) }
+  claim is_packed_from(result, pixels)
 
   var scratch = Band()
   PackedBand.of(
@@ -116,7 +108,6 @@ pub fn Picture.open(self, number: Size, edit band: Band) {
   claim number < @bands.size and @has_tiles(number, band.tiles())
 
   @bands[number].open(edit band)
-  proof each_band_has_its_tiles(self, number)
 }
 
 // Whether these are the tiles of one of its bands.
@@ -172,9 +163,6 @@ pub fn Picture.repaint(edit self, paints: [Paint], ink_count: Size) {
     every y: Int {
       @paint_at(x, y) == repainted((old self).paint_at(x, y), paints)
     }
-  } by {
-    unfold @paint_at(x, y)
-    unfold (old self).paint_at(x, y)
   }
 
   for at, edit band in @bands {

@@ -76,8 +76,6 @@ fn Tally.new(ink_count: Int, set_count: Size) -> Tally {
   claim result.by_set.size == set_count
   claim every at: Int {
     every set: InkSet { result.count(at, set) == 0 }
-  } by {
-    subsets.sums_add(result.gains, result.gains, result.gains, set.low_bits())
   }
 
   // With many inks and strict rules, there are too many subsets to list.
@@ -132,17 +130,7 @@ fn count_sturdy(picture: Picture, sets: [InkSet], ridge: SquareSize, parts: [Par
       whole.count(at, set) == sturdy_in(picture, set, ridge, 0, end)
     }
 
-    spec part = parts[done]
-    prove every at, set in sets {
-      tally.count(at, set) == sturdy_in(picture, set, ridge, part.start, part.end)
-    }
-
     whole.add(tally)
-    prove every at, inks in sets {
-      whole.count(at, inks) == sturdy_in(picture, inks, ridge, 0, part.end)
-    } by {
-      blocks.bands_add_up(Block { picture, inks }, ridge, part.start, part.end)
-    }
   }
 
   whole.counts(sets)
@@ -214,7 +202,6 @@ inline fn Tally.add_tile(
     prove subsets.picks(subset, near.inks, set.low_bits())
     prove near.is_count(counts[subset], gauge, column, subset)
       and sum_within(scratch.counts, subset) == counts[subset]
-    unfold near.is_count(counts[subset], gauge, column, subset)
   }
 }
 

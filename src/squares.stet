@@ -70,11 +70,6 @@ pub inline fn Square.touching(
   proof nothing_is_joined_yet(self, earlier, 0)
   @add_tile(0, spread_left<64>(top_left, top_right, @size), edit earlier)
   for eight in 0..(@size + 6) / 8 {
-    invariant earlier.all.size == tile_size + 8 * eight
-      and earlier.first == 0
-      and @has_joined(earlier)
-    invariant is_spread_left(earlier.all, four, @size)
-
     rows = spread_left<8>(rows_of(bottom_left, eight), rows_of(bottom_right, eight), @size)
     @add_rows(tile_size + 8 * eight, rows, edit earlier)
   }
@@ -119,15 +114,11 @@ pub inline fn Square.covered(
 
   proof nothing_is_joined_yet(self, earlier, top / 8 * 8)
   for eight in top / 8..8 {
-    invariant earlier.all.size == 8 * eight and earlier.first <= top and @has_joined(earlier)
-    invariant is_spread_right(earlier.all, four, @size)
-
     rows = spread_right<8>(rows_of(top_left, eight), rows_of(top_right, eight), @size)
     @add_rows(8 * eight, rows, edit earlier)
   }
 
   @add_tile(tile_size, own, edit earlier)
-  prove is_spread_right(earlier.all, four, @size)
   covered = Covered {
     plane: @join_runs<64>(top + 1, proof_only(earlier)),
     row_above: @join_runs<1>(top, proof_only(earlier))[0],
@@ -157,9 +148,6 @@ inline fn spread_left<n>(left: [u64; n], right: [u64; n], size: SquareSize) -> [
   claim every y in 0..n { spreads_left(result[y], left[y], right[y], size) }
 
   var rows = left, run = 1
-  prove every y in 0..n { has_runs(rows[y], left[y], 0, 1) } by {
-    unfold has_runs(rows[y], left[y], 0, 1)
-  }
 
   while run < size {
     invariant run >= 1 and every y in 0..n { has_runs(rows[y], left[y], 0, min(run, size)) }
@@ -193,9 +181,6 @@ inline fn spread_right<n>(left: [u64; n], right: [u64; n], size: SquareSize) -> 
 
   var rows = right, run = 1
   for y in 0..n { rows[y] = ~rows[y] }
-  prove every y in 0..n { has_runs(rows[y], ~right[y], 0, 1) } by {
-    unfold has_runs(rows[y], ~right[y], 0, 1)
-  }
 
   while run < size {
     invariant run >= 1 and every y in 0..n { has_runs(rows[y], ~right[y], 1 - min(run, size), 1) }
@@ -252,7 +237,7 @@ inline fn Square.add_tile(edit self, top: Int, plane: Plane, edit earlier: Earli
 inline fn Square.add_rows(edit self, top: Int, rows: Rows, edit earlier: Earlier) {
   proved require earlier.all.size == top and @has_joined(earlier)
   claim earlier.all == old earlier.all + rows and earlier.first == old earlier.first
-  claim @has_joined(earlier) by { unfold @has_joined(earlier) }
+  claim @has_joined(earlier)
 
   spec all = earlier.all + rows
   proof more_rows_keep_the_runs(self, earlier, rows)

@@ -35,13 +35,13 @@ pub simd fn Squeezed.of(planes: [Plane], edit scratch: List<u32>) -> Squeezed {
   spec var starts: List<Size> = [0]
   for at, plane in planes {
     invariant starts.size == 8 * at + 1 and starts[8 * at] == count and count <= scratch.size
+
+    // Every plane so far can be restored.
     invariant are_kept(planes, summaries, scratch[..count], starts)
 
     scratch.grow_to(count + 128, 0)
     for eight in 0..8 {
-      invariant starts.size == 8 * at + eight + 1
       invariant starts[8 * at + eight] == count and count <= scratch.size
-      invariant are_kept(planes, summaries, scratch[..count], starts)
 
       spec (earlier, kept) = (summaries, scratch[..count])
       halves = halves_of(plane, eight)
@@ -49,9 +49,7 @@ pub simd fn Squeezed.of(planes: [Plane], edit scratch: List<u32>) -> Squeezed {
       mixed = masks.bitmask_x16(k => halves[k] != 0) & ~full
       count = append_mixed(halves, mixed, edit scratch, count)
       summaries[at][eight] = Summary { mixed, full }
-      prove is_kept(plane, eight, summaries[at][eight], scratch[kept.size..count]) by {
-        unfold is_kept(plane, eight, summaries[at][eight], scratch[kept.size..count])
-      }
+      prove is_kept(plane, eight, summaries[at][eight], scratch[kept.size..count])
 
       proof one_more_is_kept(planes, earlier, summaries, kept, scratch[..count], starts, at, eight)
       spec starts = starts + [Size(count)]
@@ -59,10 +57,8 @@ pub simd fn Squeezed.of(planes: [Plane], edit scratch: List<u32>) -> Squeezed {
   }
 
   // They're read back 16 at a time.
-  spec kept = scratch[..count]
   scratch.grow_to(count + 16, 0)
   scratch[count..count + 16].fill(0)
-  proof more_halves_do_no_harm(planes, summaries, kept, scratch[..count + 16], starts)
   Squeezed {
     summaries,
     halves: copy scratch[..count + 16],
@@ -81,7 +77,6 @@ pub simd fn Squeezed.restore(self, edit planes: List<Plane>) {
   var count = 0
   for at, edit plane in planes {
     invariant count == @starts[8 * at]
-    invariant every done in 0..at { planes[done] == @planes[done] }
 
     for eight in 0..8 {
       invariant count == @starts[8 * at + eight]
@@ -90,7 +85,6 @@ pub simd fn Squeezed.restore(self, edit planes: List<Plane>) {
       summary = @summaries[at][eight]
       proof each_is_kept(@planes, @summaries, @halves, @starts, at, eight)
       put_halves(edit plane, eight, expand(summary, @halves[count..count + 16]))
-      prove every k in 0..16 { half(plane, eight, k) == half(@planes[at], eight, k) }
       proof halves_make_rows(plane, @planes[at], eight)
       count += summary.mixed.count_ones()
     }

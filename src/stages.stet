@@ -120,7 +120,6 @@ pub proof fn printing_gives_the_picture(order: [Ink], wanted: Picture) {
     }
   } by {
     paint = wanted.paint_at(x, y)
-    picture.inks_are_on_the_block(wanted, x, y)
     prove paint == paper or order.has(Ink(paint - 1))
     printed_so_far(order, order.size, paint)
   }

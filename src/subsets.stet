@@ -48,9 +48,7 @@ pub inline fn take_apart(edit numbers: [Int]) {
   claim every at, number in old numbers { number == sum_within(numbers, u64(at)) }
 
   var bit = 1
-  proof sums_start_as_the_numbers(numbers)
   while bit < numbers.size {
-    invariant bit > 0 and is_one_bit(u64(bit))
     invariant every at, number in old numbers { number == sum_below(numbers, u64(at), u64(bit)) }
 
     spec before = numbers
@@ -73,7 +71,6 @@ inline fn add_neighbors(edit numbers: [Int], bit: Size, sign: Int) {
 
   var next = bit
   while next < numbers.size {
-    invariant next >= 0 and u64(next) & u64(bit) != 0
     invariant every at, number in numbers {
       number
         == if at < next { with_neighbor(old numbers, at, bit, sign) } else { (old numbers)[at] }

@@ -92,11 +92,7 @@ pub inline fn is_full(plane: Plane) -> Bool {
   claim result == (plane == full_plane)
 
   var shared = u64.max_value()
-  for y in 0..tile_size {
-    invariant (shared == u64.max_value()) == every done in 0..y { plane[done] == u64.max_value() }
-
-    shared &= plane[y]
-  }
+  for y in 0..tile_size { shared &= plane[y] }
 
   shared == u64.max_value()
 }

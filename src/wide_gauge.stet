@@ -44,7 +44,6 @@ pub fn Sturdy.of(picture: Picture, inks: InkSet, ridge: Side) -> Sturdy {
   carve(picture, inks, edit bands)
   var size = 1, spread = 1, spare = copy bare
   while size < ridge {
-    invariant spare.is_like(bare)
     invariant 1 <= size <= ridge
       and are_like(bands, bare)
       and Pass { block, size, spread: 1 }.is_in_all(bands)
@@ -124,8 +123,6 @@ inline fn Sturdy.plane(self, band: Size, column: Size) -> Plane {
       is_set(result, pixel)
         == @block.is_sturdy(@ridge, tile_size * column + pixel.x, tile_size * band + pixel.y)
     }
-  } by {
-    the_last_pass_has_the_sturdy_pixels(@block, @ridge, @bands[band], band, column, pixel)
   }
 
   difference(full_plane, @bands[band].plane(column, paper))
@@ -137,8 +134,6 @@ pub simd fn Sturdy.count(self) -> Int {
   simd512.enable()
   var count = 0
   for band, tiles in @bands {
-    invariant count == @block.sturdy_in_bands(@ridge, 0, band)
-
     spec above = count
     for column in 0..tiles.columns {
       invariant count == above + @block.sturdy_in_tiles(@ridge, band, column)
@@ -161,10 +156,6 @@ simd fn carve(picture: Picture, inks: InkSet, edit bands: [Layers]) {
   simd512.enable()
   var tiles = Band()
   for at, edit band in bands {
-    invariant every done in 0..at {
-      pass.is_in(bands[done], done) and bands[done].is_like((old bands)[done])
-    }
-
     picture.open(at, edit tiles)
     carve_band(tiles, inks, edit band)
     proof carving_is_the_first_pass(pass.block, tiles.tiles(), band, at)
@@ -180,7 +171,6 @@ inline fn carve_band(tiles: Band, inks: InkSet, edit band: Layers) {
 
   band.clear()
   for column in 0..band.columns {
-    invariant band.is_like(old band)
     invariant every at, packed in tiles.tiles() {
       if at < column {
         is_carved(band.plane_at(at, paper), packed, inks)
@@ -190,9 +180,6 @@ inline fn carve_band(tiles: Band, inks: InkSet, edit band: Layers) {
     }
 
     carved = difference(full_plane, tiles.tile(column).pixels_of(inks))
-    prove is_carved(carved, tiles.tiles()[column], inks) by {
-      unfold is_carved(carved, tiles.tiles()[column], inks)
-    }
 
     put_paper(edit band, column, carved)
   }
@@ -214,6 +201,8 @@ fn grow_squares(
   proof other_bands_are_bare(pass, bare, bands.size)
   for at in 0..bands.size {
     invariant spare.is_like(bare) and are_like(bands, bare)
+
+    // It goes down, so the band below is still as the last pass left it.
     invariant every other, band in bands {
       if other < at { next.is_in(band, other) } else { pass.is_in(band, other) }
     }
@@ -243,7 +232,7 @@ fn spread_corners(
 
   proof other_bands_are_bare(pass, bare, -1)
   for at in reverse 0..bands.size {
-    invariant spare.is_like(bare) and are_like(bands, bare)
+    // It goes up, so the band above is still as the last pass left it.
     invariant every other, band in bands {
       if other >= at { next.is_in(band, other) } else { pass.is_in(band, other) }
     }
@@ -266,7 +255,6 @@ simd fn cover_pixels(above: Layers, band: Layers, size: SquareSize, edit out: La
   out.clear()
   var square = Square(size)
   for column in 0..out.columns {
-    invariant out.is_like(old out) and square.size == size
     invariant every at in 0..out.columns {
       if at < column {
         is_uncovered(out.plane_at(at, paper), above, band, at, size)

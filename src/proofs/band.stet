@@ -27,14 +27,6 @@ spec fn Index.is_whole(self, planes: [Plane]) -> Bool {
     and every start in @starts { start <= planes.size }
 }
 
-proof fn tile_is_listed(index: Index, planes: [Plane], column: Int) {
-  claim if 0 <= column < index.grounds.size {
-    index.tiles(planes)[column] == index.tile(planes, column)
-  }
-
-  unfold index.tiles(planes)
-}
-
 proof fn one_more_tile(index: Index, planes: [Plane], longer: Index, more: [Plane], ground: Paint) {
   require index.is_whole(planes), longer.is_whole(more), longer.grounds == index.grounds + [ground]
   require index.starts.is_prefix_of(longer.starts),
@@ -42,14 +34,6 @@ proof fn one_more_tile(index: Index, planes: [Plane], longer: Index, more: [Plan
     planes.is_prefix_of(more)
   claim longer.tiles(more)
     == index.tiles(planes) + [tile_from(planes.size, ground, longer.paints, more)]
-
-  tile_is_listed(longer, more, index.grounds.size)
-  prove every column in 0..index.grounds.size {
-    longer.tiles(more)[column] == index.tiles(planes)[column]
-  } by {
-    tile_is_listed(longer, more, column)
-    tile_is_listed(index, planes, column)
-  }
 }
 
 proof fn one_ink_is_taken(source: Source, left: Plane, plane: Plane, rest: Plane, ink: Ink) {
@@ -107,8 +91,6 @@ proof fn repainting_each_tile(
       packed.paint_at(pixel) == repainted(index.tiles(planes)[column].paint_at(pixel), paints)
     }
   } by {
-    tile_is_listed(index, planes, column)
-    tile_is_listed(changed, planes, column)
     tile.repainting_each_pixel(index.tile(planes, column), changed.tile(planes, column), paints)
   }
 }
@@ -122,11 +104,5 @@ proof fn repainting_moves_areas(tiles: [Tile], changed: [Tile], paints: [Paint],
 
   prove every column in 0..tiles.size {
     changed[column].area_of(inks) == tiles[column].area_of(earlier)
-  } by {
-    count_same(
-      all_pixels(),
-      pixel => is_among(changed[column].paint_at(pixel), inks),
-      pixel => is_among(tiles[column].paint_at(pixel), earlier),
-    )
   }
 }

@@ -15,14 +15,10 @@ pub proof fn counting_a_sturdy_plane(
 
   claim all_pixels().count(pixel => is_set(plane, pixel))
     == block.sturdy_in_tile(ridge, band, column)
-
-  unfold block.sturdy_in_tile(ridge, band, column)
 }
 
 pub proof fn sturdy_pixels_are_raised(block: Block, ridge: Int, x: Int, y: Int) {
   claim if block.is_sturdy(ridge, x, y) { block.is_raised(x, y) }
-
-  unfold block.is_sturdy(ridge, x, y)
 }
 
 pub proof fn counting_what_is_covered(
@@ -35,14 +31,6 @@ pub proof fn counting_what_is_covered(
   require block.has_sturdy(ridge, band, column, covered)
   claim all_pixels().count(pixel => is_set(covered.plane, pixel))
     == block.sturdy_in_tile(ridge, band, column)
-
-  unfold block.has_sturdy(ridge, band, column, covered)
-  prove every pixel: Pixel {
-    is_set(covered.plane, pixel)
-      == block.is_sturdy(ridge, tile_size * column + pixel.x, tile_size * band + pixel.y)
-  } by {
-    prove is_set(covered.plane, pixel) == covered.has(pixel.x, pixel.y)
-  }
 
   counting_a_sturdy_plane(block, ridge, band, column, covered.plane)
 }
@@ -66,46 +54,13 @@ pub proof fn more_inks_are_sturdier(
   prove every pixel: Pixel {
     (x, y) = (tile_size * column + pixel.x, tile_size * band + pixel.y)
     if block.is_sturdy(ridge, x, y) { fuller.is_sturdy(ridge, x, y) }
-  } by {
-    stays_sturdy(
-      picture,
-      inks,
-      more,
-      ridge,
-      tile_size * column + pixel.x,
-      tile_size * band + pixel.y,
-    )
   }
 
-  unfold block.sturdy_in_tile(ridge, band, column)
   tile.counts_compare(
     all_pixels(),
     pixel => block.is_sturdy(ridge, tile_size * column + pixel.x, tile_size * band + pixel.y),
     pixel => fuller.is_sturdy(ridge, tile_size * column + pixel.x, tile_size * band + pixel.y),
   )
-  unfold fuller.sturdy_in_tile(ridge, band, column)
-}
-
-proof fn stays_sturdy(picture: Picture, inks: InkSet, more: InkSet, ridge: Int, x: Int, y: Int) {
-  spec (block, fuller) = (Block { picture, inks }, Block { picture, inks: more })
-
-  require every ink: ink_set.Ink {
-    if inks.has(ink) { more.has(ink) }
-  }
-
-  claim if block.is_sturdy(ridge, x, y) { fuller.is_sturdy(ridge, x, y) }
-
-  prove every top in y + 1 - ridge..y + 1 {
-    every left in x + 1 - ridge..x + 1 {
-      if block.has_square(ridge, left, top) { fuller.has_square(ridge, left, top) }
-    }
-  } by {
-    unfold block.has_square(ridge, left, top)
-    unfold fuller.has_square(ridge, left, top)
-  }
-
-  unfold block.is_sturdy(ridge, x, y)
-  unfold fuller.is_sturdy(ridge, x, y)
 }
 
 proof fn the_rest_of_a_tile_is_fragile(
@@ -123,8 +78,6 @@ proof fn the_rest_of_a_tile_is_fragile(
     if block.is_sturdy(ridge, tile_size * column + pixel.x, tile_size * band + pixel.y) {
       is_among(packed.paint_at(pixel), block.inks)
     }
-  } by {
-    sturdy_pixels_are_raised(block, ridge, tile_size * column + pixel.x, tile_size * band + pixel.y)
   }
 
   unfold block.fragile_in_tile(ridge, band, column)
@@ -160,17 +113,8 @@ pub proof fn the_rest_is_fragile(block: Block, ridge: Int) {
     block.fragile_in_band(ridge, band)
       == packed.area_of(block.inks) - block.sturdy_in_tiles(ridge, band, columns)
   } by {
-    pictures.each_band_has_its_tiles(block.picture, band)
     the_rest_of_a_band_is_fragile(block, ridge, band, packed.tiles(), columns)
   }
-
-  prove every end in 0..bands.size + 1 {
-    range_list(0, end).sum(band => block.fragile_in_band(ridge, band))
-      == bands[..end].sum(packed => packed.area_of(block.inks))
-        - block.sturdy_in_bands(ridge, 0, end)
-  }
-
-  unfold block.fragile_count(ridge)
 }
 
 pub proof fn a_ridge_of_one_always_holds(block: Block) {
@@ -208,15 +152,5 @@ pub proof fn bands_add_up(block: Block, ridge: Int, middle: Int, end: Int) {
 pub proof fn no_count_is_negative(block: Block, ridge: Int) {
   claim block.fragile_count(ridge) >= 0
 
-  prove every band in 0..block.picture.bands.size {
-    every column in 0..column_count(block.picture.shape) {
-      block.fragile_in_tile(ridge, band, column) >= 0
-    }
-  } by {
-    unfold block.fragile_in_tile(ridge, band, column)
-  }
-
   prove every band in 0..block.picture.bands.size { block.fragile_in_band(ridge, band) >= 0 }
-
-  unfold block.fragile_count(ridge)
 }

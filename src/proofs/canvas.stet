@@ -35,16 +35,7 @@ proof fn a_stage_gives_the_marks(
 
   drawing = canvas.drawing(at)
   unfold drawing.block().has_sturdy(canvas.ridge, canvas.band, column, sturdy)
-  prove sturdy.has(pixel.x, pixel.y) == drawing.block().is_sturdy(canvas.ridge, x, y)
   drawings.the_marks_show_the_stage(drawing, x, y)
-  unfold drawing.mark(x, y)
-  unfold canvas.has_mark(column, at, marks, pixel)
-}
-
-proof fn the_uncut_row_above(canvas: Canvas, column: Size, pixel: Pixel) {
-  require canvas.has_tile(column), canvas.band > 0, pixel.y == 63
-  claim is_set(on_block(canvas.shape, Size(canvas.band - 1), column), pixel)
-    == canvas.picture.is_on_block(tile_size * column + pixel.x, tile_size * canvas.band - 1)
 }
 
 proof fn the_mark_above(
@@ -70,12 +61,9 @@ proof fn the_mark_above(
 
   claim marking.mark_at(high, low, x) == Int(drawing.mark(left, top))
 
-  unfold drawing.block().has_sturdy(canvas.ridge, canvas.band, column, sturdy)
-  prove sturdy.has(x, -1) == drawing.block().is_sturdy(canvas.ridge, left, top)
   blocks.sturdy_pixels_are_raised(drawing.block(), canvas.ridge, left, top)
   pictures.inks_are_on_the_block(canvas.picture, left, top)
   prove if drawing.block().is_raised(left, top) { drawing.was_raised(left, top) }
-  unfold drawing.mark(left, top)
 }
 
 proof fn all_the_marks_are_right(canvas: Canvas, column: Size, at: Size, marks: Marks) {
@@ -96,8 +84,6 @@ proof fn all_the_marks_are_right(canvas: Canvas, column: Size, at: Size, marks: 
   } by {
     unfold canvas.has_mark(column, at, marks, Pixel { x, y })
   }
-
-  unfold canvas.drawing(at).has_marks(canvas.band, column, marks)
 }
 
 proof fn guides_share_their_marks(
@@ -110,10 +96,6 @@ proof fn guides_share_their_marks(
   require max(at, other) < canvas.guide_count(), at == other or canvas.look_alike(column, at, other)
   require canvas.drawing(at).has_marks(canvas.band, column, marks)
   claim canvas.drawing(other).has_marks(canvas.band, column, marks)
-
-  unfold canvas.look_alike(column, at, other)
-  unfold canvas.drawing(at).has_marks(canvas.band, column, marks)
-  unfold canvas.drawing(other).has_marks(canvas.band, column, marks)
 }
 
 pub proof fn flat_tiles_are_skipped(

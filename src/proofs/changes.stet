@@ -74,7 +74,6 @@ proof fn earlier_changes_come_first(bytes: [u8], start: Int, end: Int) {
   claim changes_in(bytes, start).is_prefix_of(changes_in(bytes, end))
   claim changes_before(bytes, end) <= changes_before(bytes, start) + end - start
 
-  unfold changes_in(bytes, end)
   if start < end { earlier_changes_come_first(bytes, start, end - 1) }
 }
 
@@ -85,27 +84,17 @@ proof fn one_more_byte(lines: Lines, y: Offset, place: Int) {
 
   claim lines.position(y, place + 1) == lines.position(y, place) + Int(byte != 0)
   claim byte == 0 or lines.changes().get(lines.position(y, place)) == 256 * at + byte
-
-  unfold lines.byte(y, place)
-  unfold lines.position(y, place)
-  unfold lines.position(y, place + 1)
-  if place < lines.size {
-    unfold changes_in(lines.bytes, at + 1)
-    earlier_changes_come_first(lines.bytes, at + 1, tile_size * lines.size)
-  }
 }
 
 proof fn lines_start_with_their_filters(lines: Lines) {
   require lines.are_whole()
-  claim lines.position(0, 0) == 0 by { unfold lines.position(0, 0) }
+  claim lines.position(0, 0) == 0
   claim every y in 0..tile_size {
     lines.position(y, 1) == lines.position(y, 0) + 1
       and lines.position(y + 1, 0) == lines.position(y, lines.size)
       and lines.changes().get(lines.position(y, 0)) == 256 * (y * lines.size) + up_filter
   } by {
     one_more_byte(lines, y, 0)
-    unfold lines.position(y + 1, 0)
-    unfold lines.position(y, lines.size)
   }
 }
 
@@ -113,7 +102,6 @@ proof fn flat_tiles_add_nothing(lines: Lines, start: Size, end: Size, y: Offset)
   require lines.are_flat(start, end)
   claim lines.position(y, first_place(end)) == lines.position(y, first_place(start))
 
-  unfold lines.are_flat(start, end)
   zeros_add_nothing(lines, y, first_place(start), first_place(end))
 }
 
@@ -122,34 +110,12 @@ proof fn zeros_add_nothing(lines: Lines, y: Offset, start: Int, end: Int) {
   decreases end
   claim lines.position(y, end) == lines.position(y, start)
 
-  if start < end {
-    zeros_add_nothing(lines, y, start, end - 1)
-    one_more_byte(lines, y, end - 1)
-  }
-}
-
-proof fn nothing_is_pending(guide: Pending, lines: Lines, listed: Found) {
-  require guide.spans.is_empty(), every count in guide.row_counts { count == 0 }
-  claim guide.follows(lines, listed) and lines.are_flat(0, 0)
-
-  unfold guide.follows(lines, listed)
-  unfold lines.are_flat(0, 0)
+  if start < end { zeros_add_nothing(lines, y, start, end - 1) }
 }
 
 pub proof fn a_flat_tile_can_be_skipped(changes: Changes, guide: Int, tiles: u32) {
   require changes.has_reached(guide, tiles), changes.wanted[guide].are_flat(tiles, Size(tiles + 1))
   claim changes.has_reached(guide, Size(tiles + 1))
-
-  flat_tiles_join(changes.wanted[guide], changes.guides[guide].end(), tiles, Size(tiles + 1))
-}
-
-proof fn flat_tiles_join(lines: Lines, start: Size, middle: Size, end: Size) {
-  require lines.are_flat(start, middle), lines.are_flat(middle, end)
-  claim lines.are_flat(start, end)
-
-  unfold lines.are_flat(start, middle)
-  unfold lines.are_flat(middle, end)
-  unfold lines.are_flat(start, end)
 }
 
 proof fn a_tile_of_zeros_is_flat(lines: Lines, start: Size, tiles: u32, bytes: [u8]) {
@@ -161,29 +127,11 @@ proof fn a_tile_of_zeros_is_flat(lines: Lines, start: Size, tiles: u32, bytes: [
 
   claim lines.are_flat(start, Size(tiles + 1))
 
-  unfold lines.has_tile(tiles, bytes)
   prove every y in 0..tile_size {
     every place in first..first + row_bytes { lines.byte(y, place) == 0 }
   } by {
     prove bytes.get(row_bytes * y + place - first) == lines.byte(y, place)
   }
-
-  unfold lines.are_flat(tiles, Size(tiles + 1))
-  flat_tiles_join(lines, start, tiles, Size(tiles + 1))
-}
-
-proof fn later_tiles_do_no_harm(guide: Pending, lines: Lines, listed: Found, more: Found) {
-  require guide.follows(lines, listed), more.extends(listed)
-  claim guide.follows(lines, more)
-
-  unfold guide.follows(lines, listed)
-  prove every span in guide.spans { more.has_tile(span.start, span.end, span.bytes) } by {
-    unfold listed.has_tile(span.start, span.end, span.bytes)
-    prove more.entries(span.start, span.end) == listed.entries(span.start, span.end)
-    unfold more.has_tile(span.start, span.end, span.bytes)
-  }
-
-  unfold guide.follows(lines, more)
 }
 
 // How far along row y a tile's first `end` bytes go.
@@ -198,13 +146,7 @@ proof fn a_tiles_row_is_in_its_line(lines: Lines, tiles: Size, bytes: [u8], y: O
   claim lines.position(y, first + end) - lines.position(y, first)
     == changes_before(bytes, row_bytes * y + end) - changes_before(bytes, row_bytes * y)
 
-  if end > 0 {
-    a_tiles_row_is_in_its_line(lines, tiles, bytes, y, end - 1)
-    unfold lines.has_tile(tiles, bytes)
-    prove bytes.get(row_bytes * y + end - 1) == lines.byte(y, first + end - 1)
-    one_more_byte(lines, y, first + end - 1)
-    unfold changes_in(bytes, row_bytes * y + end)
-  }
+  if end > 0 { a_tiles_row_is_in_its_line(lines, tiles, bytes, y, end - 1) }
 }
 
 proof fn one_more_span(
@@ -223,7 +165,6 @@ proof fn one_more_span(
   claim longer.follows(lines, listed) and longer.end() == span.tiles_before + 1
 
   end = first_place(longer.end())
-  unfold guide.follows(lines, listed)
   prove every y in 0..tile_size {
     longer.row_counts[y] == lines.position(y, end) - lines.position(y, 1)
   } by {
@@ -231,17 +172,12 @@ proof fn one_more_span(
     a_tiles_row_is_in_its_line(lines, span.tiles_before, span.bytes, y, row_bytes)
     a_line_has_no_more_changes_than_bytes(lines, y, end)
   }
-
-  prove every at in 0..longer.spans.size { longer.end_of(at) == guide.end_of(at) }
-  unfold longer.follows(lines, listed)
 }
 
 proof fn a_line_has_no_more_changes_than_bytes(lines: Lines, y: Offset, place: Int) {
   require place >= 1
   claim lines.position(y, place) - lines.position(y, 1) <= lines.size
 
-  unfold lines.position(y, place)
-  unfold lines.position(y, 1)
   earlier_changes_come_first(
     lines.bytes,
     y * lines.size + 1,
@@ -257,8 +193,6 @@ proof fn all_are_pending(guide: Pending, lines: Lines, tiles: Size) {
     lines.position(y, first_place(guide.end())) == lines.position(y, lines.size)
   } by {
     flat_tiles_add_nothing(lines, guide.end(), tiles, y)
-    unfold lines.position(y, first_place(tiles))
-    unfold lines.position(y, lines.size)
   }
 }
 
@@ -281,38 +215,6 @@ proof fn entries_are_counted_by_row(
   if end == 0 { return }
   at = end - 1
   entries_are_counted_by_row(entries, bytes, lines, tiles, y, at)
-  each_byte_has_its_entry(entries, bytes, lines, tiles, at)
-  one_more_byte(lines, y, first + at % row_bytes)
-  prove if at / row_bytes == y {
-    bytes_in_row(y, at) == at % row_bytes and bytes_in_row(y, end) == at % row_bytes + 1
-  } else {
-    bytes_in_row(y, at) == bytes_in_row(y, end)
-  }
-}
-
-proof fn each_byte_has_its_entry(
-  entries: Entries,
-  bytes: [u8],
-  lines: Lines,
-  tiles: Size,
-  at: Int,
-) {
-  spec (byte, entry) =
-    (lines.byte(at / row_bytes, first_place(tiles) + at % row_bytes), changes_before(bytes, at))
-
-  require entries.are_from(bytes, tile_bytes), lines.has_tile(tiles, bytes), 0 <= at < tile_bytes
-
-  claim changes_before(bytes, at + 1) == entry + Int(byte != 0)
-  claim if byte != 0 {
-    entries.rows.get(entry) == at / row_bytes
-      and entries.places.get(entry) == at % row_bytes
-      and entries.differences.get(entry) == byte
-  }
-
-  unfold entries.are_from(bytes, tile_bytes)
-  unfold entries.have(bytes, at)
-  unfold lines.has_tile(tiles, bytes)
-  unfold changes_in(bytes, at + 1)
 }
 
 proof fn entries_belong(
@@ -336,11 +238,8 @@ proof fn entries_belong(
   if end == 0 { return }
   at = end - 1
   entries_belong(entries, bytes, lines, tiles, ends, at)
-  each_byte_has_its_entry(entries, bytes, lines, tiles, at)
   entries_are_counted_by_row(entries, bytes, lines, tiles, at / row_bytes, at)
-  prove bytes_in_row(at / row_bytes, at) == at % row_bytes
   one_more_byte(lines, at / row_bytes, first + at % row_bytes)
-  unfold lines.has_entry(entries, changes_before(bytes, at), first, ends)
 }
 
 proof fn a_span_has_its_places(span: Span, tiles: Size, lines: Lines, listed: Found, ends: Ends) {
@@ -368,9 +267,7 @@ proof fn a_span_has_its_places(span: Span, tiles: Size, lines: Lines, listed: Fo
     )
   }
 
-  unfold listed.has_tile(span.start, span.end, span.bytes)
   entries = listed.entries(span.start, span.end)
-  unfold entries.are_from(span.bytes, tile_bytes)
   prove every y in 0..tile_size { ends[y] == lines.position(y, first) } by {
     flat_tiles_add_nothing(lines, tiles, span.tiles_before, y)
   }
@@ -383,11 +280,7 @@ proof fn the_first_rows_are_right(lines: Lines, sorted: [Change], ends: Ends, co
   decreases count
   claim every at in 0..lines.position(count, 0) { lines.has_right(sorted, at) }
 
-  lines_start_with_their_filters(lines)
-  if count > 0 {
-    the_first_rows_are_right(lines, sorted, ends, count - 1)
-    prove ends[count - 1] == lines.position(count, 0)
-  }
+  if count > 0 { the_first_rows_are_right(lines, sorted, ends, count - 1) }
 }
 
 proof fn the_first_rows_are_sorted(lines: Lines, sorted: [Change], ends: Ends, count: Int) {
@@ -400,10 +293,5 @@ proof fn the_first_rows_are_sorted(lines: Lines, sorted: [Change], ends: Ends, c
     and sorted[..ends[count - 1]] == changes_in(lines.bytes, size)
 
   the_first_rows_are_right(lines, sorted, ends, count)
-  unfold lines.first(count)
-  unfold lines.position(count, 0)
-  unfold lines.position(count - 1, lines.size)
-  prove ends[count - 1] == changes_before(lines.bytes, size)
-  prove ends[count - 1] == 0 or lines.has_right(sorted, ends[count - 1] - 1)
   earlier_changes_come_first(lines.bytes, size, tile_size * lines.size)
 }

@@ -41,11 +41,7 @@ pub proof fn lines_join(drawing: Drawing, top: Int, middle: Int, bottom: Int) {
   decreases bottom - top
   claim drawing.lines(top, middle) + drawing.lines(middle, bottom) == drawing.lines(top, bottom)
 
-  if middle < bottom {
-    lines_join(drawing, top, middle, bottom - 1)
-    unfold drawing.lines(middle, bottom)
-    unfold drawing.lines(top, bottom)
-  }
+  if middle < bottom { lines_join(drawing, top, middle, bottom - 1) }
 }
 
 proof fn nothing_is_shown_past_the_edge(drawing: Drawing, y: Int, place: Int) {
@@ -57,21 +53,16 @@ proof fn nothing_is_shown_past_the_edge(drawing: Drawing, y: Int, place: Int) {
 
   prove every x in 4 * place..4 * place + 4 { drawing.shown(x, y) is :gone } by {
     unfold drawing.mark(margin(shape) + shape.width - 1 - x, y)
-    pictures.inks_are_on_the_block(drawing.picture, margin(shape) + shape.width - 1 - x, y)
   }
-
-  unfold drawing.byte(y, place)
 }
 
 proof fn a_bands_bytes(drawing: Drawing, band: Int, y: tile.Offset, place: Int) {
   require place >= 0
   claim drawing.band(band).byte(y, place) == drawing.line_byte(tile_size * band + y, place)
 
-  unfold drawing.band(band).byte(y, place)
   each_line_is_in_its_place(drawing, tile_size * band, tile_size * band + tile_size, y, place)
   if place >= line_size(drawing.picture.shape) {
     nothing_is_shown_past_the_edge(drawing, tile_size * band + y, place - 1)
-    nothing_is_shown_past_the_edge(drawing, tile_size * band + y - 1, place - 1)
   }
 }
 
@@ -90,7 +81,6 @@ pub proof fn a_band_has_its_lines(drawing: Drawing, band: Int, rows: Int) {
   each_line_is_in_its_place(drawing, top, top + tile_size, 0, 0)
   each_line_is_in_its_place(drawing, top, top + rows, 0, 0)
   lines_join(drawing, top, top + rows, top + tile_size)
-  unfold drawing.band(band).first(rows)
 }
 
 proof fn a_tiles_bytes(
@@ -107,19 +97,7 @@ proof fn a_tiles_bytes(
   require -1 <= y < tile_size, 0 <= place < row_bytes
   claim marks.byte(y, place) == drawing.byte(tile_size * band + y, row_bytes * tiles_before + place)
 
-  (x, left, row) =
-    (tile_size - 1 - 4 * place, 4 * (row_bytes * tiles_before + place), tile_size * band + y)
   unfold drawing.has_marks(band, column, marks)
-  prove marks.at(x, y) == Int(drawing.shown(left, row))
-  prove marks.at(x - 1, y) == Int(drawing.shown(left + 1, row))
-  prove marks.at(x - 2, y) == Int(drawing.shown(left + 2, row))
-  prove marks.at(x - 3, y) == Int(drawing.shown(left + 3, row))
-  unfold marking.mirrored_byte(
-    marks.high.get(y) else marks.high_above,
-    marks.low.get(y) else marks.low_above,
-    place,
-  )
-  unfold drawing.byte(row, row_bytes * tiles_before + place)
 }
 
 pub proof fn marks_make_a_tile_of_the_lines(
@@ -140,10 +118,7 @@ pub proof fn marks_make_a_tile_of_the_lines(
     a_bands_bytes(drawing, band, at / row_bytes, first + at % row_bytes)
     a_tiles_bytes(drawing, band, column, tiles_before, marks, at / row_bytes, at % row_bytes)
     a_tiles_bytes(drawing, band, column, tiles_before, marks, at / row_bytes - 1, at % row_bytes)
-    unfold marks.difference(at)
   }
-
-  unfold drawing.band(band).has_tile(tiles_before, differences_in(marks))
 }
 
 pub proof fn a_flat_tile_has_no_changes(
@@ -161,12 +136,5 @@ pub proof fn a_flat_tile_has_no_changes(
     every place in first..first + row_bytes { drawing.band(band).byte(y, place) == 0 }
   } by {
     a_bands_bytes(drawing, band, y, place)
-    unfold drawing.is_flat(band, column)
-    unfold drawing.byte(tile_size * band + y, place - 1)
-    unfold drawing.byte(tile_size * band + y - 1, place - 1)
-    prove drawing.byte(tile_size * band + y, place - 1)
-      == drawing.byte(tile_size * band + y - 1, place - 1)
   }
-
-  unfold drawing.band(band).are_flat(tiles_before, Size(tiles_before + 1))
 }

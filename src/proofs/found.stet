@@ -25,28 +25,12 @@ spec fn are_masks(all_changed: [u8; tile_bytes / 8], bytes: [u8], rows: Int) -> 
   }
 }
 
-proof fn a_quarter_of_a_mask(mask: u64, bytes: [u8], start: Int, quarter: Int) {
-  spec part = u16.wrap(mask >> (16 * quarter))
-
-  require 0 <= quarter < 4, is_mask(mask, bytes, start, 64)
-
-  claim is_mask(part, bytes, start + 16 * quarter, 16)
-
-  prove every k in 0..16 { has_bit(part, k) == has_bit(mask, 16 * quarter + k) }
-  unfold is_mask(mask, bytes, start, 64)
-  unfold is_mask(part, bytes, start + 16 * quarter, 16)
-}
-
 proof fn a_mask_counts_changes(mask: u64, bytes: [u8], start: Size, size: Int, end: Int) {
   require is_mask(mask, bytes, start, size), 0 <= end <= size
   decreases end
   claim changes_before(bytes, start + end) == changes_before(bytes, start) + bits_below(mask, end)
 
-  if end > 0 {
-    a_mask_counts_changes(mask, bytes, start, size, end - 1)
-    unfold is_mask(mask, bytes, start, size)
-    unfold changes_in(bytes, start + end)
-  }
+  if end > 0 { a_mask_counts_changes(mask, bytes, start, size, end - 1) }
 }
 
 proof fn a_rows_mask_counts_it(bytes: [u8], mask: u16, y: tile.Offset) {
@@ -68,10 +52,7 @@ proof fn four_rows_differ(
     difference[k] == rows[k] -% if k < row_bytes { earlier[k + 48] } else { rows[k - row_bytes] }
   }
 
-  claim every k in 0..64 { difference[k] == differences_in(marks)[row_bytes * top + k] } by {
-    unfold marks.difference(row_bytes * top + k)
-    cases k < row_bytes
-  }
+  claim every k in 0..64 { difference[k] == differences_in(marks)[row_bytes * top + k] }
 }
 
 proof fn four_more_rows(
@@ -99,31 +80,13 @@ proof fn four_more_rows(
 
   claim after.are_from(bytes, start + 64)
 
-  unfold before.are_from(bytes, start)
-  unfold has_appended(after.rows, before.rows, next.rows, mask)
-  unfold has_appended(after.places, before.places, next.places, mask)
-  unfold has_appended(after.differences, before.differences, next.differences, mask)
   a_mask_counts_changes(mask, bytes, start, 64, 64)
   counting_all_the_bits(mask)
-  prove every at in 0..start { after.have(bytes, at) } by {
-    unfold before.have(bytes, at)
-    unfold after.have(bytes, at)
-  }
 
   prove every at in start..start + 64 { after.have(bytes, at) } by {
     a_mask_counts_changes(mask, bytes, start, 64, at - start)
-    unfold is_mask(mask, bytes, start, 64)
     prove has_bit(mask, at - start) == ((bytes.get(at) else 0) != 0)
-    k = at - start
-    entry = before.rows.size + bits_below(mask, k)
-    prove top + k / row_bytes == at / row_bytes and k % row_bytes == at % row_bytes
-    prove if has_bit(mask, k) { after.rows.get(entry) == next.rows[k] }
-    prove if has_bit(mask, k) { after.places.get(entry) == next.places[k] }
-    prove if has_bit(mask, k) { after.differences.get(entry) == next.differences[k] }
-    unfold after.have(bytes, at)
   }
-
-  unfold after.are_from(bytes, start + 64)
 }
 
 proof fn counting_all_the_bits(mask: u64) { claim mask.count_ones() == bits_below(mask, 64) }
@@ -151,5 +114,4 @@ proof fn appending_in_place(list: [u8], before: [u8], count: Size, values: FourR
   claim has_appended(list[..end], before[..count], values, mask)
 
   what_is_selected(values, mask, 64)
-  unfold has_appended(list[..end], before[..count], values, mask)
 }

@@ -65,45 +65,13 @@ proof fn unpacked_tiles_have_the_pixels(
   } by {
     if 0 <= column < pixels.columns {
       unfold is_plane_of(pixels.plane_at(column, paint), tiles[column], paint)
-    } else {
-      unfold picture.paint_at(tile_size * column + pixel.x, tile_size * band + pixel.y)
     }
   }
-
-  unfold has_pixels(pixels, picture, band)
-}
-
-proof fn other_bands_are_paper(pixels: Layers, picture: Picture, band: Int) {
-  require pixels.is_bare(), not 0 <= band < picture.bands.size
-  claim has_pixels(pixels, picture, band)
-
-  prove every column in -1..pixels.columns + 1 {
-    every pixel: Pixel {
-      picture.paint_at(tile_size * column + pixel.x, tile_size * band + pixel.y) == paper
-    }
-  } by {
-    unfold picture.paint_at(tile_size * column + pixel.x, tile_size * band + pixel.y)
-  }
-
-  unfold has_pixels(pixels, picture, band)
 }
 
 proof fn paper_blocks_above_the_top(blocked: Layers, picture: Picture, size: SquareSize) {
   require blocked.is_bare()
   claim has_blocked(blocked, picture, -1, size)
-
-  prove every paint: Paint {
-    every column in -1..blocked.columns + 1 {
-      every pixel: Pixel {
-        blocks(picture, paint, size, tile_size * column + pixel.x, pixel.y - tile_size)
-          == (paint == paper)
-      }
-    }
-  } by {
-    unfold blocks(picture, paint, size, tile_size * column + pixel.x, pixel.y - tile_size)
-  }
-
-  unfold has_blocked(blocked, picture, -1, size)
 }
 
 proof fn touching_is_blocking(
@@ -135,8 +103,6 @@ proof fn touching_is_blocking(
   } by {
     unfold blocks(picture, paint, size, tile_size * column + pixel.x, tile_size * band + pixel.y)
     if 0 <= column < blocked.columns {
-      unfold has_pixels(pixels, picture, band)
-      unfold has_pixels(below, picture, band + 1)
       layers.touching_shows(
         blocked.plane_at(column, paint),
         pixels,
@@ -150,8 +116,6 @@ proof fn touching_is_blocking(
       )
     }
   }
-
-  unfold has_blocked(blocked, picture, band, size)
 }
 
 proof fn only_carved_paints_block(block: Block, size: SquareSize, left: Int, top: Int) {
@@ -159,27 +123,9 @@ proof fn only_carved_paints_block(block: Block, size: SquareSize, left: Int, top
     if blocks(block.picture, paint, size, left, top) { is_among(paint, block.inks) }
   }
 
-  unfold block.has_square(size, left, top)
   if top < 0 or not 0 <= left < tile_size * column_count(block.picture.shape) {
-    unfold blocks(block.picture, paper, size, left, top)
     unfold block.picture.paint_at(left, top)
     return
-  }
-
-  prove every y in top..top + size {
-    every x in left..left + size {
-      blocks(block.picture, block.picture.paint_at(x, y), size, left, top)
-    }
-  } by {
-    unfold blocks(block.picture, block.picture.paint_at(x, y), size, left, top)
-  }
-
-  prove every paint: Paint {
-    if block.has_square(size, left, top) and blocks(block.picture, paint, size, left, top) {
-      is_among(paint, block.inks)
-    }
-  } by {
-    unfold blocks(block.picture, paint, size, left, top)
   }
 }
 
@@ -207,9 +153,6 @@ proof fn a_quad_has_what_its_paint_blocks(
   claim quad_at(top, bottom, column - 1, paint).four(top, bottom).has(x, y) == is_blocked
   claim if is_blocked { gauge.is_near(column, paint) }
 
-  unfold gauge.has_advanced()
-  unfold has_blocked(top, gauge.picture, gauge.band - 1, gauge.ridge)
-  unfold has_blocked(bottom, gauge.picture, gauge.band, gauge.ridge)
   layers.four_tiles_show(
     top,
     bottom,
@@ -218,9 +161,7 @@ proof fn a_quad_has_what_its_paint_blocks(
     paint,
     (left, upper) => blocks(gauge.picture, paint, gauge.ridge, left, upper),
   )
-  unfold top.reach.is_for_covered(gauge.ridge)
   layers.nothing_else_is_in_reach(top, bottom, column - 1, paint, x, y)
-  unfold gauge.is_near(column, paint)
 }
 
 pub proof fn a_tiles_own_paints_are_near(gauge: Gauge, column: Size, x: Offset, y: Int) {
@@ -231,8 +172,6 @@ pub proof fn a_tiles_own_paints_are_near(gauge: Gauge, column: Size, x: Offset, 
   claim gauge.is_near(column, gauge.picture.paint_at(left, top))
 
   paint = gauge.picture.paint_at(left, top)
-  pictures.inks_are_on_the_block(gauge.picture, left, top)
-  unfold blocks(gauge.picture, paint, gauge.ridge, left, top)
   a_quad_has_what_its_paint_blocks(gauge, column, paint, tile_size + x, tile_size + y)
 }
 
@@ -257,7 +196,6 @@ proof fn carved_quads_block(
     quad.four(gauge.blocked_above, gauge.blocked).has(x, y)
       == blocks(gauge.picture, quad.paint, gauge.ridge, left, top)
   } by {
-    unfold gauge.has_quad(column, quad)
     a_quad_has_what_its_paint_blocks(gauge, column, quad.paint, x, y)
   }
 
@@ -267,7 +205,6 @@ proof fn carved_quads_block(
     a_quad_has_what_its_paint_blocks(gauge, column, paint, x, y)
   }
 
-  unfold any_has(carved, gauge.blocked_above, gauge.blocked, x, y)
   only_carved_paints_block(block, gauge.ridge, left, top)
 }
 
@@ -295,19 +232,6 @@ proof fn a_spared_pixel_is_sturdy(
   } by {
     carved_quads_block(gauge, column, carved, inks, at, row)
   }
-
-  layers.sparing_shows(
-    carved,
-    top,
-    bottom,
-    gauge.band,
-    column,
-    size,
-    x,
-    y,
-    (left, upper) => block.has_square(size, left, upper),
-  )
-  unfold block.is_sturdy(size, tile_size * column + x, tile_size * gauge.band + y)
 }
 
 proof fn sparing_is_sturdy(
@@ -342,8 +266,6 @@ proof fn sparing_is_sturdy(
   } by {
     a_spared_pixel_is_sturdy(gauge, column, carved, inks, x, y)
   }
-
-  unfold block.has_sturdy(gauge.ridge, gauge.band, column, covered)
 }
 
 pub proof fn uncarved_tiles_are_sturdy(
@@ -362,12 +284,4 @@ pub proof fn uncarved_tiles_are_sturdy(
 
   a_spared_pixel_is_sturdy(gauge, column, [], inks, x, y)
   unfold any_has([], gauge.blocked_above, gauge.blocked, tile_size + x, tile_size + y)
-  unfold all_spare(
-    [],
-    gauge.blocked_above,
-    gauge.blocked,
-    gauge.ridge,
-    tile_size + x,
-    tile_size + y,
-  )
 }

@@ -72,11 +72,7 @@ proof fn one_paint_is_flat(scene: Scene, changes: Changes) {
     } by {
       a_lone_paints_mark(scene, Size(at), x, y)
       a_lone_paints_mark(scene, Size(at), x, y - 1)
-      unfold drawing.mark(x, y)
-      unfold drawing.mark(x, y - 1)
     }
-
-    unfold drawing.is_flat(canvas.band, column)
   }
 
   canvases.flat_tiles_are_skipped(canvas, changes, column, 0, canvas.guide_count())
@@ -91,10 +87,7 @@ proof fn a_lone_paints_mark(scene: Scene, at: Size, x: Int, y: Int) {
   claim not canvas.drawing(at).block().is_fragile(canvas.ridge, x, y)
 
   each_paint_is_listed(scene, x, y)
-  if at < scene.carvings[scene.near[0].paint] {
-    uncarved_pixels_are_kept(scene, at, x, y)
-    unfold canvas.drawing(at).mark(x, y)
-  }
+  if at < scene.carvings[scene.near[0].paint] { uncarved_pixels_are_kept(scene, at, x, y) }
 }
 
 proof fn uncarved_pixels_are_kept(scene: Scene, at: Size, x: Int, y: Int) {
@@ -112,8 +105,6 @@ proof fn uncarved_pixels_are_kept(scene: Scene, at: Size, x: Int, y: Int) {
     x - tile_size * column,
     y - tile_size * canvas.band,
   )
-  blocks.sturdy_pixels_are_raised(block, canvas.ridge, x, y)
-  unfold canvas.drawing(at).mark(x, y)
 }
 
 proof fn uncarved_tiles_are_flat(scene: Scene, changes: Changes, end: Size) {
@@ -133,8 +124,6 @@ proof fn uncarved_tiles_are_flat(scene: Scene, changes: Changes, end: Size) {
     } by {
       uncarved_pixels_are_kept(scene, Size(at), x, y)
     }
-
-    unfold canvas.drawing(at).is_flat(canvas.band, column)
   }
 
   canvases.flat_tiles_are_skipped(canvas, changes, column, 0, end)
@@ -158,10 +147,7 @@ proof fn bare_tiles_are_flat(scene: Scene, changes: Changes, start: Size) {
       every x in left..left + tile_size { canvas.drawing(at).mark(x, y) is :gone }
     } by {
       each_paint_is_listed(scene, x, y)
-      unfold canvas.drawing(at).mark(x, y)
     }
-
-    unfold canvas.drawing(at).is_flat(canvas.band, column)
   }
 
   canvases.flat_tiles_are_skipped(canvas, changes, column, start, canvas.guide_count())
@@ -183,8 +169,6 @@ proof fn nothing_is_left_to_be_sturdy(scene: Scene, at: Size) {
     each_paint_is_listed(scene, left + x, top + y)
     blocks.sturdy_pixels_are_raised(block, canvas.ridge, left + x, top + y)
   }
-
-  unfold block.has_sturdy(canvas.ridge, canvas.band, column, nothing_covered)
 }
 
 proof fn stages_share_their_carving(
@@ -212,8 +196,6 @@ proof fn stages_share_their_look(scene: Scene, sturdy: Covered, at: Size, other:
 
   (one, another) = (canvas.drawing(at), canvas.drawing(other))
   (left, top) = (tile_size * column, tile_size * canvas.band)
-  unfold one.block().has_sturdy(canvas.ridge, canvas.band, column, sturdy)
-  unfold another.block().has_sturdy(canvas.ridge, canvas.band, column, sturdy)
   prove every y in -1..tile_size {
     every x in 0..tile_size {
       one.mark(left + x, top + y) == another.mark(left + x, top + y)
@@ -221,10 +203,5 @@ proof fn stages_share_their_look(scene: Scene, sturdy: Covered, at: Size, other:
   } by {
     each_paint_is_listed(scene, left + x, top + y)
     prove sturdy.has(x, y) == one.block().is_sturdy(canvas.ridge, left + x, top + y)
-    prove sturdy.has(x, y) == another.block().is_sturdy(canvas.ridge, left + x, top + y)
-    unfold one.mark(left + x, top + y)
-    unfold another.mark(left + x, top + y)
   }
-
-  unfold canvas.look_alike(column, at, other)
 }

@@ -27,27 +27,11 @@ spec fn is_flagged(slot: Slot, plane: Plane, reach: Reach) -> Bool {
 
 proof fn shared_planes_are_flagged(reach: Reach) {
   claim is_flagged(empty_slot, empty_plane, reach) and is_flagged(full_slot, full_plane, reach)
-
-  unfold is_flagged(empty_slot, empty_plane, reach)
-  unfold is_flagged(full_slot, full_plane, reach)
 }
 
 proof fn no_column_is_shared(plane: Plane, rows: Plane, found: u64, columns: u64) {
   require every y in 0..tile_size { plane[y] & rows[y] & ~found == 0 }
   claim found & columns != 0 or misses(plane, rows, columns)
-
-  unfold misses(plane, rows, columns)
-}
-
-proof fn is_between_the_ends(columns: Size, stride: Size, column: Size) {
-  require column < columns
-  claim stride <= (column + 1) * stride and (column + 1) * stride + stride <= (columns + 1) * stride
-}
-
-proof fn tiles_are_apart(stride: Size, a: Int, b: Int) {
-  claim a == b
-    or (a + 1) * stride + stride <= (b + 1) * stride
-    or (b + 1) * stride + stride <= (a + 1) * stride
 }
 
 pub proof fn the_ends_are_bare(layers: Layers) {
@@ -55,8 +39,6 @@ pub proof fn the_ends_are_bare(layers: Layers) {
     layers.plane_at(-1, paint) == bare_plane(paint)
       and layers.plane_at(layers.columns, paint) == bare_plane(paint)
   }
-
-  prove (layers.columns + 1) * layers.stride >= layers.stride
 }
 
 proof fn one_more_is_found(
@@ -73,10 +55,6 @@ proof fn one_more_is_found(
   }
 
   claim are_found(quads + [quad_at(top, bottom, column, next)], top, bottom, column, next + 1)
-
-  longer = quads + [quad_at(top, bottom, column, next)]
-  prove longer[quads.size].paint == next
-  prove every at, quad in quads { longer[at] == quad }
 }
 
 pub proof fn nothing_else_is_in_reach(
@@ -96,10 +74,6 @@ pub proof fn nothing_else_is_in_reach(
   (four, reach) = (quad.four(top, bottom), top.reach)
   if quad.matters() or not reach.has(x, y) { return }
   shared_planes_are_flagged(reach)
-  prove is_flagged(quad.top_left, four.top_left, reach)
-    and is_flagged(quad.top_right, four.top_right, reach)
-  prove is_flagged(quad.bottom_left, four.bottom_left, reach)
-    and is_flagged(quad.bottom_right, four.bottom_right, reach)
   clear_flags_mean_no_pixel(quad, four, reach, x, y)
 }
 
@@ -111,12 +85,6 @@ proof fn clear_flags_mean_no_pixel(quad: Quad, four: Four, reach: Reach, x: Int,
   require not quad.matters(), reach.has(x, y)
   claim not four.has(x, y)
 
-  unfold is_flagged(quad.top_left, four.top_left, reach)
-  unfold is_flagged(quad.top_right, four.top_right, reach)
-  unfold is_flagged(quad.bottom_left, four.bottom_left, reach)
-  unfold is_flagged(quad.bottom_right, four.bottom_right, reach)
-  unfold four.has(x, y)
-  misses_each_pixel(four.top_left, reach.top_rows, reach.left_columns, x, y)
   misses_each_pixel(four.top_right, reach.top_rows, reach.right_columns, x - tile_size, y)
   misses_each_pixel(four.bottom_left, reach.bottom_rows, reach.left_columns, x, y - tile_size)
   misses_each_pixel(
@@ -131,8 +99,6 @@ proof fn clear_flags_mean_no_pixel(quad: Quad, four: Four, reach: Reach, x: Int,
 proof fn misses_each_pixel(plane: Plane, rows: Plane, columns: u64, x: Int, y: Int) {
   require misses(plane, rows, columns)
   claim not (0 <= y < tile_size and has_bit(rows[y] & columns, x) and has_bit(plane[y], x))
-
-  unfold misses(plane, rows, columns)
 }
 
 proof fn nothing_else_touches(
@@ -148,25 +114,17 @@ proof fn nothing_else_touches(
 
   if quad_at(top, bottom, column, paint).matters() { return }
   four = quad_at(top, bottom, column, paint).four(top, bottom)
-  unfold top.reach.is_for_touching(size)
   prove every x in 0..tile_size + size - 1 {
     every y in 0..tile_size + size - 1 { not four.has(x, y) }
   } by {
     nothing_else_is_in_reach(top, bottom, column, paint, x, y)
   }
-
-  prove every pixel: Pixel { not four.touches(size, pixel.x, pixel.y) } by {
-    unfold four.touches(size, pixel.x, pixel.y)
-  }
-
-  unfold is_touching(empty_plane, top, bottom, column, paint, size)
 }
 
 proof fn a_full_tile_touches(four: Four, size: SquareSize) {
   require four.top_left == full_plane
   claim every pixel: Pixel { four.touches(size, pixel.x, pixel.y) } by {
     unfold four.has(pixel.x, pixel.y)
-    unfold four.touches(size, pixel.x, pixel.y)
   }
 }
 
@@ -223,18 +181,12 @@ proof fn joined_rows_spare_alike(
       four.spares(size, tile_size + x, tile_size + y)
         == all_spare(quads, top, bottom, size, tile_size + x, tile_size + y)
     }
-  } by {
-    unfold four.spares(size, tile_size + x, tile_size + y)
-    unfold all_spare(quads, top, bottom, size, tile_size + x, tile_size + y)
   }
 
   prove every y in tile_size - size..2 * tile_size {
     every x in 0..2 * tile_size { four.has(x, y) == any_has(quads, top, bottom, x, y) }
   } by {
-    prove (four.left_row(y), four.right_row(y)) == joined_row(quads, quads.size, top, bottom, y)
     bits_of_a_joined_row(quads, quads.size, top, bottom, x, y)
-    unfold four.has(x, y)
-    unfold any_has(quads, top, bottom, x, y)
   }
 }
 
@@ -293,11 +245,6 @@ pub proof fn touching_shows(
   unfold is_touching(plane, top, bottom, column, paint, size)
   four_tiles_show(top, bottom, band, column, paint, has)
   unfold four.touches(size, pixel.x, pixel.y)
-  prove every y in upper..upper + size {
-    every x in left..left + size {
-      has(x, y) == four.has(x - tile_size * column, y - tile_size * band)
-    }
-  }
 }
 
 pub proof fn sparing_shows(
@@ -325,13 +272,6 @@ pub proof fn sparing_shows(
     == any row in lower + 1 - size..lower + 1 {
       any at in right + 1 - size..right + 1 { is_clear(at, row) }
     }
-
-  unfold all_spare(quads, top, bottom, size, tile_size + x, tile_size + y)
-  prove every row in lower + 1 - size..lower + 1 {
-    every at in right + 1 - size..right + 1 {
-      is_clear(at, row) != any_has(quads, top, bottom, at - left, row - upper)
-    }
-  }
 }
 
 pub proof fn a_full_quad_spares_nothing(
@@ -343,15 +283,6 @@ pub proof fn a_full_quad_spares_nothing(
 ) {
   require quad.is_full()
   claim not all_spare([quad], top, bottom, size, tile_size + pixel.x, tile_size + pixel.y)
-
-  prove every y in 0..2 * tile_size {
-    every x in 0..2 * tile_size { any_has([quad], top, bottom, x, y) }
-  } by {
-    unfold any_has([quad], top, bottom, x, y)
-    unfold quad.four(top, bottom).has(x, y)
-  }
-
-  unfold all_spare([quad], top, bottom, size, tile_size + pixel.x, tile_size + pixel.y)
 }
 
 pub proof fn a_quad_that_doesnt_matter_spares_all(
@@ -368,8 +299,6 @@ pub proof fn a_quad_that_doesnt_matter_spares_all(
 
   claim all_spare([quad], top, bottom, size, x, y)
 
-  unfold top.reach.is_for_covered(size)
   nothing_else_is_in_reach(top, bottom, column, paper, x, y)
   unfold any_has([quad], top, bottom, x, y)
-  unfold all_spare([quad], top, bottom, size, x, y)
 }

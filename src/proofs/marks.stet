@@ -6,20 +6,13 @@ spec fn byte_from_top(word: u64, at: Eight) -> u8 { u8.wrap(word >> (56 - 8 * at
 proof fn bytes_go_from_the_top(word: u64) {
   claim every at in 0..8 {
     big_endian_bytes(Int(word), 8)[at] == byte_from_top(word, at)
-  } by {
-    cases at
   }
-
-  unfold big_endian_bytes(Int(word), 8) 9
 }
 
 proof fn nibbles_are_mirrored(high: u64, low: u64, at: Eight) {
   spec (a, b) = (byte_from_top(high, at), byte_from_top(low, at))
-  claim join_nibbles(a >> 4, b >> 4) == mirrored_byte(high, low, 2 * at) by { cases at }
-  claim join_nibbles(a & 15, b & 15) == mirrored_byte(high, low, 2 * at + 1) by { cases at }
-
-  unfold mirrored_byte(high, low, 2 * at)
-  unfold mirrored_byte(high, low, 2 * at + 1)
+  claim join_nibbles(a >> 4, b >> 4) == mirrored_byte(high, low, 2 * at)
+  claim join_nibbles(a & 15, b & 15) == mirrored_byte(high, low, 2 * at + 1)
 }
 
 proof fn halves_are_mirrored(high: u64, low: u64, at: Eight) {
@@ -30,8 +23,6 @@ proof fn halves_are_mirrored(high: u64, low: u64, at: Eight) {
 
   bytes_go_from_the_top(upper)
   bytes_go_from_the_top(lower)
-  unfold mirrored_byte(high, low, at)
-  unfold mirrored_byte(high, low, at + 8)
-  prove byte_from_top(upper, at) == mirrored_byte(high, low, at) by { cases at }
-  prove byte_from_top(lower, at) == mirrored_byte(high, low, at + 8) by { cases at }
+  prove byte_from_top(upper, at) == mirrored_byte(high, low, at)
+  prove byte_from_top(lower, at) == mirrored_byte(high, low, at + 8)
 }

@@ -28,8 +28,6 @@ proof fn the_others_are_carved(
 
   prove every paint: tile.Paint {
     if paint != paper and gauge.is_near(column, paint) { near.inks.has(Ink(paint - 1)) }
-  } by {
-    prove gauge.is_near(column, paint_of(Ink(paint - 1)))
   }
 }
 
@@ -52,7 +50,6 @@ proof fn all_is_sturdy(gauge: Gauge, column: Size, inks: InkSet) {
     ),
     true,
   )
-  unfold block.sturdy_in_tile(gauge.ridge, gauge.band, column)
 }
 
 proof fn nothing_inside_is_raised(
@@ -66,7 +63,6 @@ proof fn nothing_inside_is_raised(
   require every at, ink in near.inks { has_bit(inside, at) or is_absent(gauge, column, ink) }
   claim near.is_count(0, gauge, column, subset)
 
-  prove every at in 0..64 { not (has_bit(subset, at) and has_bit(inside, at)) }
   prove every inks: InkSet {
     if picks(subset, near.inks, inks) { sturdy_count(gauge, column, inks) == 0 }
   } by {
@@ -82,8 +78,6 @@ proof fn nothing_inside_is_raised(
       paint = gauge.picture.paint_at(x, y)
       blocks.sturdy_pixels_are_raised(block, gauge.ridge, x, y)
       gauges.a_tiles_own_paints_are_near(gauge, column, pixel.x, pixel.y)
-      prove paint == paper
-        or (gauge.is_near(column, paint_of(Ink(paint - 1))) and near.inks.has(Ink(paint - 1)))
       if paint != paper { unfold is_absent(gauge, column, Ink(paint - 1)) }
     }
 
@@ -95,10 +89,7 @@ proof fn nothing_inside_is_raised(
       ),
       false,
     )
-    unfold block.sturdy_in_tile(gauge.ridge, gauge.band, column)
   }
-
-  unfold near.is_count(0, gauge, column, subset)
 }
 
 proof fn one_more_ink_was_no_help(near: Near, gauge: Gauge, column: Size, subset: Size, at: Size) {
@@ -116,8 +107,6 @@ proof fn one_more_ink_was_no_help(near: Near, gauge: Gauge, column: Size, subset
     prove picks(larger, near.inks, more)
     blocks.more_inks_are_sturdier(gauge.picture, inks, more, gauge.ridge, gauge.band, column)
   }
-
-  unfold near.is_count(0, gauge, column, u64(subset))
 }
 
 pub spec fn subset_of(inks: [Ink], set: InkSet) -> u64 {

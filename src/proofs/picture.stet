@@ -20,28 +20,12 @@ proof fn packing_keeps_each_pixel(picture: Picture, pixels: [Ink], x: Int, y: In
 
   claim picture.paint_at(margin(shape) + x, y) == paint_of(pixels[y * shape.width + x])
 
-  (number, column) = (y / tile_size, (margin(shape) + x) / tile_size)
-  pixel = Pixel { x: (margin(shape) + x) % tile_size, y: y % tile_size }
-  start = number * tile_size * shape.width
   unfold picture.paint_at(margin(shape) + x, y)
-  unfold is_packed_from(picture.bands[number], pixels)
-  prove start + pixel.y * shape.width == y * shape.width
-  prove y * shape.width + x < pixels.size
-  unfold band.paint_in(shape, number, pixels[start..], shape.width, column, pixel)
 }
 
 pub proof fn each_band_has_its_tiles(picture: Picture, number: Size) {
   require number < picture.bands.size
   claim picture.has_tiles(number, picture.bands[number].tiles())
-
-  prove every column, packed in picture.bands[number].tiles() {
-    every pixel: Pixel {
-      packed.paint_at(pixel)
-        == picture.paint_at(tile_size * column + pixel.x, tile_size * number + pixel.y)
-    }
-  } by {
-    unfold picture.paint_at(tile_size * column + pixel.x, tile_size * number + pixel.y)
-  }
 }
 
 pub proof fn a_used_ink_has_an_area(picture: Picture, x: Int, y: Int) {

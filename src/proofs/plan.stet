@@ -34,9 +34,4 @@ proof fn the_cheapest_is_least_fragile(design: Design, ridge: Side, scores: Scor
   claim is_least_fragile(inks, design, ridge)
 
   scores_add_up(design.picture, ridge, scores, all, inks)
-  prove every other: [Ink] {
-    order.total_score(scores, all, other) <= total_fragile(design.picture, ridge, all, other)
-  } by {
-    scores_add_up(design.picture, ridge, scores, all, other)
-  }
 }

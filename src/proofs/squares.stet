@@ -28,31 +28,11 @@ spec fn spreads_right(row: u64, left: u64, right: u64, size: Int) -> Bool {
 proof fn runs_grow_up(runs: u64, word: u64, run: Int, shift: Offset) {
   require has_runs(runs, word, 0, run), shift <= run
   claim has_runs(runs | (runs >> shift), word, 0, run + shift)
-
-  unfold has_runs(runs, word, 0, run)
-  prove every x in 0..64 {
-    has_bit(runs | (runs >> shift), x) == has_any(word, x, x + run + shift)
-  } by {
-    prove has_bit(runs | (runs >> shift), x) == (has_bit(runs, x) or has_bit(runs, x + shift))
-    prove has_bit(runs, x + shift) == has_any(word, x + shift, x + shift + run)
-  }
-
-  unfold has_runs(runs | (runs >> shift), word, 0, run + shift)
 }
 
 proof fn runs_grow_down(runs: u64, word: u64, run: Int, shift: Offset) {
   require has_runs(runs, word, 1 - run, 1), shift <= run
   claim has_runs(runs | (runs <<% shift), word, 1 - run - shift, 1)
-
-  unfold has_runs(runs, word, 1 - run, 1)
-  prove every x in 0..64 {
-    has_bit(runs | (runs <<% shift), x) == has_any(word, x + 1 - run - shift, x + 1)
-  } by {
-    prove has_bit(runs | (runs <<% shift), x) == (has_bit(runs, x) or has_bit(runs, x - shift))
-    prove has_bit(runs, x - shift) == has_any(word, x + 1 - run - shift, x + 1 - shift)
-  }
-
-  unfold has_runs(runs | (runs <<% shift), word, 1 - run - shift, 1)
 }
 
 proof fn right_joins_in(runs: u64, left: u64, right: u64, size: SquareSize) {
@@ -63,15 +43,11 @@ proof fn right_joins_in(runs: u64, left: u64, right: u64, size: SquareSize) {
 
   claim spreads_left(row, left, right, size)
 
-  unfold has_runs(runs, left, 0, size)
   prove every x in 0..64 {
     has_bit(row, x) == (has_bit(runs, x) or has_any(right, 0, x + size - 64))
   } by {
-    prove has_bit(row, x) == (has_bit(runs, x) or has_bit(onward, x + size - 65))
     from_the_first_bit_on(right, x + size - 65)
   }
-
-  unfold spreads_left(row, left, right, size)
 }
 
 proof fn from_the_first_bit_on(word: u64, k: Int) {
@@ -81,8 +57,6 @@ proof fn from_the_first_bit_on(word: u64, k: Int) {
   prove every j in 0..64 {
     has_bit(word | (0 -% word), j) == (word.trailing_zeros() <= j)
   } by bits
-
-  prove word == 0 or has_bit(word, word.trailing_zeros())
 }
 
 proof fn left_joins_in(runs: u64, left: u64, right: u64, size: SquareSize) {
@@ -93,19 +67,7 @@ proof fn left_joins_in(runs: u64, left: u64, right: u64, size: SquareSize) {
 
   claim zeros < 64 and spreads_right(runs | (farthest >> zeros), left, right, size)
 
-  unfold has_runs(runs, ~right, 1 - size, 1)
   prove zeros < 64 and (zeros == 63 or has_bit(~left, 63 - zeros)) by bits
-  prove every k in 0..64 {
-    if has_bit(~left, k) { k <= 63 - zeros }
-  } by bits
-
-  prove every x in 0..64 {
-    has_bit(farthest >> zeros, x) == has_any(~left, x + 65 - size, 64)
-  } by {
-    prove has_bit(farthest >> zeros, x) == (x + zeros < size - 1)
-  }
-
-  unfold spreads_right(runs | (farthest >> zeros), left, right, size)
 }
 
 // The union of the `size` rows that end with row `last`.
@@ -141,7 +103,6 @@ proof fn bits_of_a_run(rows: [u64], last: Int, size: Int, x: Int) {
   claim has_bit(run_of(rows, last, size), x)
     == any y in max(last + 1 - size, 0)..min(last + 1, rows.size) { has_bit(rows[y], x) }
 
-  unfold run_of(rows, last, size)
   if size > 0 { bits_of_a_run(rows, last - 1, size - 1, x) }
 }
 
@@ -151,8 +112,6 @@ proof fn runs_join(rows: [u64], last: Int, lower: Int, upper: Int) {
   claim run_of(rows, last, lower) | run_of(rows, last - lower, upper)
     == run_of(rows, last, lower + upper)
 
-  unfold run_of(rows, last, lower)
-  unfold run_of(rows, last, lower + upper)
   if lower > 0 {
     runs_join(rows, last - 1, lower - 1, upper)
     unions_regroup(
@@ -176,25 +135,6 @@ proof fn runs_overlap(rows: [u64], top: Int, middle: Int, last: Int, size: Int) 
   runs_join(rows, last, size, last - size + 1 - top)
 }
 
-proof fn later_rows_dont_count(rows: [u64], more: [u64], last: Int, size: Int) {
-  require last < rows.size
-  decreases size
-  claim run_of(rows + more, last, size) == run_of(rows, last, size)
-
-  unfold run_of(rows, last, size)
-  unfold run_of(rows + more, last, size)
-  if size > 0 { later_rows_dont_count(rows, more, last - 1, size - 1) }
-}
-
-proof fn zeros_have_no_runs(rows: [u64], last: Int, size: Int) {
-  require every row in rows { row == 0 }
-  decreases size
-  claim run_of(rows, last, size) == 0
-
-  unfold run_of(rows, last, size)
-  if size > 0 { zeros_have_no_runs(rows, last - 1, size - 1) }
-}
-
 proof fn nothing_is_joined_yet(square: Square, earlier: Earlier, first: Int) {
   require earlier.first == first, earlier.all.size == first, every row in earlier.all { row == 0 }
   require every rows in earlier.rows {
@@ -202,14 +142,6 @@ proof fn nothing_is_joined_yet(square: Square, earlier: Earlier, first: Int) {
   }
 
   claim square.has_joined(earlier)
-
-  prove every y in 0..8 {
-    every size in 1..5 { run_of(earlier.all, first - 8 + y, size) == 0 }
-  } by {
-    zeros_have_no_runs(earlier.all, first - 8 + y, size)
-  }
-
-  unfold square.has_joined(earlier)
 }
 
 proof fn more_rows_keep_the_runs(square: Square, earlier: Earlier, rows: Rows) {
@@ -220,17 +152,6 @@ proof fn more_rows_keep_the_runs(square: Square, earlier: Earlier, rows: Rows) {
   claim earlier.has_runs_of(all, square.run_size) and are_runs(rows, all, all.size, 1)
   claim every y in earlier.first..earlier.all.size {
     square.runs.get(y) == run_of(all, y, square.run_size)
-  }
-
-  unfold square.has_joined(earlier)
-  prove every y in -8..earlier.all.size {
-    every size in 1..9 { run_of(all, y, size) == run_of(earlier.all, y, size) }
-  } by {
-    later_rows_dont_count(earlier.all, rows, y, size)
-  }
-
-  prove every y in 0..8 { rows[y] == run_of(all, all.size - 8 + y, 1) } by {
-    unfold run_of(all, all.size - 8 + y, 1)
   }
 }
 
@@ -254,15 +175,12 @@ proof fn touching_by_rows(rows: [u64], four: Four, size: SquareSize, x: Offset, 
   } by {
     touching_in_a_row(rows[row], four, size, x, row)
   }
-
-  unfold four.touches(size, x, y)
 }
 
 proof fn touching_in_a_row(word: u64, four: Four, size: SquareSize, x: Offset, y: Int) {
   require spreads_left(word, four.left_row(y), four.right_row(y), size)
   claim has_bit(word, x) == any column in x..x + size { four.has(column, y) }
 
-  unfold spreads_left(word, four.left_row(y), four.right_row(y), size)
   halves_of_a_row(four, y)
 }
 
@@ -277,31 +195,17 @@ proof fn sparing_by_rows(rows: [u64], four: Four, size: SquareSize, x: Offset, y
   } by {
     sparing_in_a_row(rows[top], four, size, x, top)
   }
-
-  unfold four.spares(size, tile_size + x, tile_size + y)
 }
 
 proof fn sparing_in_a_row(word: u64, four: Four, size: SquareSize, x: Offset, y: Int) {
   require spreads_right(word, four.left_row(y), four.right_row(y), size)
   claim has_bit(word, x) == any left in x + 65 - size..x + 65 { not four.has(left, y) }
-
-  unfold spreads_right(word, four.left_row(y), four.right_row(y), size)
-  halves_of_a_row(four, y)
-  prove every k in 0..64 { has_bit(~four.left_row(y), k) != four.has(k, y) }
-  prove every k in 0..64 { has_bit(~four.right_row(y), k) != four.has(k + 64, y) }
-  prove every k in 64..128 { has_bit(~four.right_row(y), k - 64) != four.has(k, y) }
 }
 
 proof fn halves_of_a_row(four: Four, y: Int) {
-  claim every x in 0..64 { four.has(x, y) == has_bit(four.left_row(y), x) } by {
-    unfold four.has(x, y)
-  }
+  claim every x in 0..64 { four.has(x, y) == has_bit(four.left_row(y), x) }
 
-  claim every x in 0..64 { four.has(x + 64, y) == has_bit(four.right_row(y), x) } by {
-    unfold four.has(x + 64, y)
-  }
+  claim every x in 0..64 { four.has(x + 64, y) == has_bit(four.right_row(y), x) }
 
-  claim every x in 64..128 { four.has(x, y) == has_bit(four.right_row(y), x - 64) } by {
-    unfold four.has(x, y)
-  }
+  claim every x in 64..128 { four.has(x, y) == has_bit(four.right_row(y), x - 64) }
 }

@@ -66,26 +66,6 @@ proof fn each_is_kept(
   }
 
   prove is_kept_at(planes, summaries, halves, starts, n)
-  unfold is_kept_at(planes, summaries, halves, starts, n)
-  unfold is_kept(planes[at], eight, summaries[at][eight], halves[starts[n]..starts[n + 1]])
-}
-
-proof fn more_halves_do_no_harm(
-  planes: [Plane],
-  summaries: [[Summary; 8]],
-  halves: [u32],
-  more: [u32],
-  starts: [Size],
-) {
-  require are_kept(planes, summaries, halves, starts), halves.is_prefix_of(more)
-  claim are_kept(planes, summaries, more, starts)
-
-  prove every n in 0..starts.size - 1 { is_kept_at(planes, summaries, more, starts, n) } by {
-    prove is_kept_at(planes, summaries, halves, starts, n)
-    unfold is_kept_at(planes, summaries, halves, starts, n)
-    prove halves[starts[n]..starts[n + 1]] == more[starts[n]..starts[n + 1]]
-    unfold is_kept_at(planes, summaries, more, starts, n)
-  }
 }
 
 proof fn one_more_is_kept(
@@ -104,20 +84,9 @@ proof fn one_more_is_kept(
   require starts[starts.size - 1] == halves.size
   require is_kept(planes[at], eight, summaries[at][eight], more[halves.size..])
   claim are_kept(planes, summaries, more, starts + [Size(more.size)])
-
-  more_halves_do_no_harm(planes, earlier, halves, more, starts)
-  longer = starts + [Size(more.size)]
-  prove every n in 0..starts.size { is_kept_at(planes, summaries, more, longer, n) } by {
-    unfold is_kept_at(planes, earlier, more, starts, n)
-    unfold is_kept_at(planes, summaries, more, longer, n)
-    cases n == starts.size - 1
-  }
 }
 
 proof fn halves_make_rows(a: Plane, b: Plane, eight: Eight) {
   require every k in 0..16 { half(a, eight, k) == half(b, eight, k) }
-  claim every y in 8 * eight..8 * eight + 8 { a[y] == b[y] } by {
-    k = 2 * (y - 8 * eight)
-    prove half(a, eight, k) == half(b, eight, k) and half(a, eight, k + 1) == half(b, eight, k + 1)
-  }
+  claim every y in 8 * eight..8 * eight + 8 { a[y] == b[y] }
 }

@@ -49,7 +49,6 @@ proof fn only_the_whole(numbers: [Int], whole: u64) {
   decreases numbers.size
   claim sum_below(numbers, whole, 1) == if whole < numbers.size { numbers[whole] } else { 0 }
 
-  unfold sum_below(numbers, whole, 1)
   if numbers.size > 0 { only_the_whole(numbers[..numbers.size - 1], whole) }
 }
 
@@ -65,8 +64,6 @@ proof fn every_subset_is_close(numbers: [Int], whole: u64, bit: u64) {
   decreases numbers.size
   claim sum_below(numbers, whole, bit) == sum_within(numbers, whole)
 
-  unfold sum_below(numbers, whole, bit)
-  unfold sum_within(numbers, whole)
   if numbers.size > 0 {
     every_subset_is_close(numbers[..numbers.size - 1], whole, bit)
     prove is_close(u64(numbers.size - 1), whole, bit) == is_subset(u64(numbers.size - 1), whole)
@@ -99,9 +96,6 @@ proof fn one_more_member(numbers: [Int], whole: u64, bit: u64) {
     == sum_below(numbers, whole, bit)
       + if whole & bit != 0 { sum_below(numbers, whole -% bit, bit) } else { 0 }
 
-  unfold sum_below(numbers, whole, u64(2 * bit))
-  unfold sum_below(numbers, whole, bit)
-  unfold sum_below(numbers, whole -% bit, bit)
   if numbers.size > 0 {
     one_more_member(numbers[..numbers.size - 1], whole, bit)
     close_with_or_without(u64(numbers.size - 1), whole, bit)
@@ -133,10 +127,8 @@ proof fn neighbors_are_taken_away(before: [Int], after: [Int], at: Size, low: u6
       - if u64(at) & u64(bit) != 0 { sum_below(before, u64(at) -% u64(bit), low) } else { 0 }
 
   (whole, neighbor) = (u64(at), u64(at) -% u64(bit))
-  prove whole & u64(bit) == 0 or bit <= at
   if low == 1 {
     only_the_whole(after, whole)
-    only_the_whole(before, whole)
     only_the_whole(before, neighbor)
     return
   }
@@ -150,7 +142,6 @@ proof fn neighbors_are_taken_away(before: [Int], after: [Int], at: Size, low: u6
   neighbors_are_taken_away(before, after, at, half, bit)
   if whole & half != 0 {
     neighbors_are_taken_away(before, after, Size(at - half), half, bit)
-    prove whole -% half == at - half and (whole -% half) -% u64(bit) == neighbor -% half
   }
 }
 
@@ -162,7 +153,6 @@ proof fn one_member_is_taken_apart(before: [Int], after: [Int], at: Size, bit: S
   one_more_member(after, u64(at), u64(bit))
   neighbors_are_taken_away(before, after, at, u64(bit), bit)
   if u64(at) & u64(bit) != 0 {
-    the_next_with_a_bit(at, bit)
     neighbors_are_taken_away(before, after, Size(at - bit), u64(bit), bit)
   }
 }
@@ -175,8 +165,6 @@ proof fn one_number_changes(before: [Int], after: [Int], at: u64, whole: u64) {
     == sum_within(before, whole)
       + if at < after.size and is_subset(at, whole) { after[at] - before[at] } else { 0 }
 
-  unfold sum_within(after, whole)
-  unfold sum_within(before, whole)
   if after.size > 0 {
     one_number_changes(before[..after.size - 1], after[..after.size - 1], at, whole)
   }
@@ -208,9 +196,6 @@ pub proof fn sums_add(a: [Int], b: [Int], both: [Int], whole: u64) {
   decreases both.size
   claim sum_within(both, whole) == sum_within(a, whole) + sum_within(b, whole)
 
-  unfold sum_within(a, whole)
-  unfold sum_within(b, whole)
-  unfold sum_within(both, whole)
   last = both.size - 1
   if last >= 0 { sums_add(a[..last], b[..last], both[..last], whole) }
 }

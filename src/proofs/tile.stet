@@ -17,11 +17,7 @@ proof fn count_along_row(plane: Plane, y: Offset, end: Int) {
   }
 }
 
-pub proof fn is_listed(pixel: Pixel) {
-  claim all_pixels()[tile_size * pixel.y + pixel.x] == pixel
-
-  unfold all_pixels()
-}
+pub proof fn is_listed(pixel: Pixel) { claim all_pixels()[tile_size * pixel.y + pixel.x] == pixel }
 
 pub proof fn one_more_plane(tile: Tile, longer: Tile) {
   spec last = tile.planes.size
@@ -34,10 +30,6 @@ pub proof fn one_more_plane(tile: Tile, longer: Tile) {
   claim every pixel: Pixel {
     longer.paint_at(pixel)
       == if is_set(longer.planes[last], pixel) { longer.paints[last] } else { tile.paint_at(pixel) }
-  } by {
-    prove every count in 0..last + 1 {
-      longer.paint_after(count, pixel) == tile.paint_after(count, pixel)
-    }
   }
 }
 
@@ -56,8 +48,6 @@ pub proof fn repainting_each_pixel(tile: Tile, changed: Tile, paints: [Paint]) {
 pub proof fn has_no_other_paint(tile: Tile, ink_count: Int, pixel: Pixel) {
   require tile.has_only(ink_count)
   claim tile.paint_at(pixel) <= ink_count
-
-  prove every count in 0..tile.planes.size + 1 { tile.paint_after(count, pixel) <= ink_count }
 }
 
 pub proof fn counts_none_or_all(plane: Plane) {

@@ -46,8 +46,6 @@ spec fn is_uncovered(plane: Plane, above: Layers, band: Layers, column: Int, siz
 proof fn corners_stand_for_squares(pass: Pass, x: Int, y: Int) {
   require pass.spread == 1
   claim pass.has(x, y) == pass.block.has_square(pass.size, x, y)
-
-  unfold pass.has(x, y)
 }
 
 proof fn squares_are_on_the_block(block: Block, size: Int, left: Int, top: Int) {
@@ -57,7 +55,6 @@ proof fn squares_are_on_the_block(block: Block, size: Int, left: Int, top: Int) 
       and block.picture.is_on_block(left + size - 1, top + size - 1)
   }
 
-  unfold block.has_square(size, left, top)
   pictures.inks_are_on_the_block(block.picture, left, top)
   pictures.inks_are_on_the_block(block.picture, left + size - 1, top + size - 1)
 }
@@ -71,7 +68,6 @@ proof fn passes_are_on_the_block(pass: Pass, x: Int, y: Int) {
     picture.is_on_block(x, y) and size <= min(picture.shape.width, picture.shape.height)
   }
 
-  unfold pass.has(x, y)
   prove every top in y + 1 - pass.spread..y + 1 {
     every left in x + 1 - pass.spread..x + 1 {
       if pass.block.has_square(size, left, top) {
@@ -94,8 +90,6 @@ proof fn other_bands_are_bare(pass: Pass, bare: Layers, at: Int) {
   } by {
     passes_are_on_the_block(pass, tile_size * column + pixel.x, tile_size * at + pixel.y)
   }
-
-  unfold pass.is_in(bare, at)
 }
 
 proof fn no_square_fits(block: Block, ridge: Side, bare: Layers, at: Int) {
@@ -112,8 +106,6 @@ proof fn no_square_fits(block: Block, ridge: Side, bare: Layers, at: Int) {
   } by {
     passes_are_on_the_block(pass, tile_size * column + pixel.x, tile_size * at + pixel.y)
   }
-
-  unfold pass.is_in(bare, at)
 }
 
 proof fn carving_is_the_first_pass(block: Block, tiles: [tile.Tile], band: Layers, at: Int) {
@@ -136,13 +128,10 @@ proof fn carving_is_the_first_pass(block: Block, tiles: [tile.Tile], band: Layer
     (x, y) = (tile_size * column + pixel.x, tile_size * at + pixel.y)
     passes_are_on_the_block(pass, x, y)
     corners_stand_for_squares(pass, x, y)
-    unfold block.has_square(1, x, y)
     if 0 <= column < tiles.size {
       unfold is_carved(band.plane_at(column, paper), tiles[column], block.inks)
     }
   }
-
-  unfold pass.is_in(band, at)
 }
 
 // A square of a + b - 1 is a square of a at each pixel of a square of b.
@@ -154,24 +143,6 @@ proof fn small_squares_make_a_large_one(block: Block, size: Int, step: Int, left
   require size >= 1, step >= 1
 
   claim block.has_square(size + step - 1, left, top) == has_each
-
-  unfold block.has_square(size + step - 1, left, top)
-  if has_each {
-    prove every y in top..top + size + step - 1 {
-      every x in left..left + size + step - 1 { block.is_raised(x, y) }
-    } by {
-      prove block.has_square(size, min(x, left + step - 1), min(y, top + step - 1))
-      unfold block.has_square(size, min(x, left + step - 1), min(y, top + step - 1))
-    }
-  }
-
-  if block.has_square(size + step - 1, left, top) {
-    prove every y in top..top + step {
-      every x in left..left + step { block.has_square(size, x, y) }
-    } by {
-      unfold block.has_square(size, x, y)
-    }
-  }
 }
 
 proof fn touching_grows_the_squares(
@@ -194,7 +165,6 @@ proof fn touching_grows_the_squares(
 
   claim next.is_in(out, at)
 
-  layers.the_ends_are_bare(out)
   prove every column in -1..out.columns + 1 {
     every pixel: Pixel {
       is_set(out.plane_at(column, paper), pixel)
@@ -204,8 +174,6 @@ proof fn touching_grows_the_squares(
     (left, top) = (tile_size * column + pixel.x, tile_size * at + pixel.y)
     passes_are_on_the_block(next, left, top)
     if 0 <= column < out.columns {
-      unfold pass.is_in(band, at)
-      unfold pass.is_in(below, at + 1)
       layers.touching_shows(
         out.plane_at(column, paper),
         band,
@@ -221,13 +189,9 @@ proof fn touching_grows_the_squares(
       small_squares_make_a_large_one(pass.block, pass.size, step, left, top)
       prove every y in top..top + step {
         every x in left..left + step { pass.has(x, y) == pass.block.has_square(pass.size, x, y) }
-      } by {
-        corners_stand_for_squares(pass, x, y)
       }
     }
   }
-
-  unfold next.is_in(out, at)
 }
 
 proof fn spreads_add_up(pass: Pass, step: Int, right: Int, bottom: Int) {
@@ -282,7 +246,6 @@ proof fn covering_spreads_the_corners(
 
   claim next.is_in(out, at)
 
-  layers.the_ends_are_bare(out)
   prove every column in -1..out.columns + 1 {
     every pixel: Pixel {
       is_set(out.plane_at(column, paper), pixel)
@@ -296,8 +259,6 @@ proof fn covering_spreads_the_corners(
       a_spared_pixel_is_reached(pass, above, band, at, column, step, pixel)
     }
   }
-
-  unfold next.is_in(out, at)
 }
 
 proof fn a_spared_pixel_is_reached(
@@ -321,29 +282,14 @@ proof fn a_spared_pixel_is_reached(
   claim all_spare([quad], above, band, step, tile_size + pixel.x, tile_size + pixel.y)
     == next.has(tile_size * column + pixel.x, tile_size * at + pixel.y)
 
-  unfold pass.is_in(above, at - 1)
-  unfold pass.is_in(band, at)
   layers.four_tiles_show(above, band, at - 1, column - 1, paper, (x, y) => not pass.has(x, y))
   prove every y in 0..2 * tile_size {
     every x in 0..2 * tile_size {
       any_has([quad], above, band, x, y)
         != pass.has(tile_size * (column - 1) + x, tile_size * (at - 1) + y)
     }
-  } by {
-    unfold any_has([quad], above, band, x, y)
   }
 
-  layers.sparing_shows(
-    [quad],
-    above,
-    band,
-    at,
-    column,
-    step,
-    pixel.x,
-    pixel.y,
-    (x, y) => pass.has(x, y),
-  )
   spreads_add_up(pass, step, tile_size * column + pixel.x, tile_size * at + pixel.y)
 }
 
@@ -358,8 +304,6 @@ proof fn plain_tiles_stay_as_they_are(above: Layers, band: Layers, column: Size,
     } by {
       layers.a_full_quad_spares_nothing(quad, above, band, size, pixel)
     }
-
-    unfold is_uncovered(full_plane, above, band, column, size)
   }
 
   claim if not quad.matters() { is_uncovered(empty_plane, above, band, column, size) } by {
@@ -368,29 +312,7 @@ proof fn plain_tiles_stay_as_they_are(above: Layers, band: Layers, column: Size,
     } by {
       layers.a_quad_that_doesnt_matter_spares_all(above, band, column - 1, size, pixel)
     }
-
-    unfold is_uncovered(empty_plane, above, band, column, size)
   }
-}
-
-proof fn the_last_pass_has_the_sturdy_pixels(
-  block: Block,
-  ridge: Int,
-  band: Layers,
-  at: Int,
-  column: Size,
-  pixel: Pixel,
-) {
-  spec pass = Pass { block, size: ridge, spread: ridge }
-  spec (x, y) = (tile_size * column + pixel.x, tile_size * at + pixel.y)
-
-  require pass.is_in(band, at), column < band.columns
-
-  claim is_set(band.plane_at(column, paper), pixel) != block.is_sturdy(ridge, x, y)
-
-  unfold pass.is_in(band, at)
-  unfold pass.has(x, y)
-  unfold block.is_sturdy(ridge, x, y)
 }
 
 proof fn both_parts_are_sturdy(block: Block, ridge: Int, band: Int, column: Int, covered: Covered) {
@@ -411,8 +333,6 @@ proof fn both_parts_are_sturdy(block: Block, ridge: Int, band: Int, column: Int,
       is_set(covered.plane, Pixel { x, y }) == block.is_sturdy(ridge, left + x, top + y)
     }
   }
-
-  unfold block.has_sturdy(ridge, band, column, covered)
 }
 
 proof fn the_last_row_is_above(
