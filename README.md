@@ -70,24 +70,48 @@ bench/poster.py draws those posters, and bench/compare.py times builds on them.
 
 ## What's proved
 
-These hold for every input on which the code returns an answer.
+These hold for every input on which the code returns an answer, at any ridge. They run from the
+picture's pixels, once they're read from its PNG, to each guide's lines, before they're compressed.
+The numbers are those of the rules in NOTES.md.
 
-- The order has each ink once, and each can cover all those before it. The command only says that
-  there's no such order when there is none.
-- No such order has a lower total score. That a stage's score is its number of fragile pixels is
-  only tested.
-- No stage carves away a pixel that its tile gives to that stage's ink or to a later one.
-- Carving the stages in turn from an uncut tile, and printing each, gives every pixel the ink that
-  the tile has there, or leaves it bare if that's paper. Packing the picture into those tiles, and
-  drawing the stages as mirrored guides, are only tested.
+- **The picture.** Packing a band of pixels into tiles gives each color just its own pixels, and
+  leaves only paper beyond the block. The tiles come back from storage as they were. Each pixel then
+  gets a listed ink of exactly its color, or is bare if its color is paper. (band.stet, picture.stet,
+  design.stet)
+- **Carving (1).** A guide never shows a pixel as carved, now or earlier, if its own ink or a later
+  one needs it. The first guide starts from the whole block, and each of the others from just what
+  the one before it left raised. (drawing.stet)
+- **Printing (2).** Printing what each guide leaves raised, in the plan's order, gives every pixel
+  the picture's ink, and leaves the paper bare. (plan.stet, stages.stet)
+- **The order (3, 4).** It has each of the picture's inks once, and each can cover all those before
+  it. No other such order has fewer fragile pixels, added up over its stages. Planning only fails
+  when there's no such order. (plan.stet)
+- **Fragile pixels (5).** A pixel is counted for the table, and marked in a guide, exactly when it's
+  raised and isn't part of a raised square of the ridge's size. (block.stet, plan.stet)
+- **Mirroring (6).** Each guide's lines have every pixel's mark for its own stage, with left and
+  right swapped. That includes the tiles that are skipped, or drawn once for several guides.
+  (drawing.stet, guide.stet)
+- **Saving (part of 7).** Files are only written through the library call that fills a new folder
+  whole or not at all, and the guides are drawn for the plan that's being saved. (main.stet,
+  folder.stet)
+
+block.stet and drawing.stet say what a fragile pixel and a guide are, so read those first. The lemmas
+are in src/proofs/. The proofs take the claims of Stet's own libraries as given, and don't show that
+the command ends, or that it never panics.
+
+## What's checked as it runs
+
+- That the PNG reader hands over each band of the picture once, and in order.
 
 ## What's only tested
 
-- Finding and counting fragile pixels, against a version that tries a square at every place, and the
-  whole plan, against trying every order.
-- Reading the PNG, against a plain reader, and packing its pixels into tiles.
-- Reading the list of inks, and matching their colors.
-- The guides. test/ten_inks.py carves and prints a full-size poster from them, with its own PNG
-  reader, and compares the result with the picture.
+- Reading the PNG, against a plain reader, as far as the rows that it passes on to be packed.
+- Reading the list of inks, and what its `covers` means. Leaving out the inks that aren't used, and
+  that no good picture is refused.
+- Which order wins a tie, against trying every order, and the inks that are named if there's none.
+- Compressing a guide's lines, and its PNG's size, colors and resolution.
+- The files' names, the table's text, and its `carve` and `print` columns. A test follows the folder
+  as an artist would, and compares the print with the picture. test/ten_inks.py does that for a
+  full-size poster, with its own PNG reader.
 - That the folder appears whole or not at all, even with a power cut, a failing disk or a second run
   at the same time.
