@@ -28,6 +28,10 @@ test "a name can be in any spelling, but can't be a path" {
   expect mistake_in("ink all #000000") == "1: an ink can't be named \"all\""
 }
 
+test "blue can be named in Hindi, Thai or Tamil" {
+  expect mistake_in("ink {each("नीला", "น้ำเงิน", "நீலம்")} #000000") == "none"
+}
+
 test "each mistake is reported with its line" {
   expect mistake_in("\nink a #000000 covers b\nink c #000001") == "2: no ink is named \"b\""
   expect mistake_in("ink a #000000\nink a #000001") == "2: \"a\" is listed twice"
