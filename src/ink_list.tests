@@ -32,6 +32,15 @@ test "blue can be named in Hindi, Thai or Tamil" {
   expect mistake_in("ink {each("नीला", "น้ำเงิน", "நீலம்")} #000000") == "none"
 }
 
+test "a name may have just the letters, marks and digits of every script, and - and _" {
+  for code in 0..=0x10ffff {
+    c = Char.of(u32(code)) else continue
+    kind = unicode.category(c).label
+    is_wanted = kind.starts_with("L") or kind.starts_with("M") or kind == "Nd" or c is '-' | '_'
+    expect (mistake_in("ink a{c}z #000000") == "none") == is_wanted
+  }
+}
+
 test "each mistake is reported with its line" {
   expect mistake_in("\nink a #000000 covers b\nink c #000001") == "2: no ink is named \"b\""
   expect mistake_in("ink a #000000\nink a #000001") == "2: \"a\" is listed twice"
