@@ -29,8 +29,8 @@
 - A picture is refused if it uses a color that isn't listed, has a partly transparent pixel that
   isn't paper, or is all paper.
 - Any ink can be printed on bare paper.
-- An ink's name may have letters of any language, digits, `-` and `_`, and can't be `all`. Names are
-  compared exactly, so `Rojo` isn't `rojo`.
+- An ink's name may have the letters, marks and digits of any script, `-` and `_`, and can't be
+  `all`. Names are compared exactly, so `Rojo` isn't `rojo`.
 - Fragile pixels are only reported. The picture is never changed to avoid them, and a plan that has
   some still exits with 0.
 - A folder that has anything in it is never replaced, and the folder above it has to exist.

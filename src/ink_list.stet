@@ -97,7 +97,8 @@ fn parse_color(word: Str) -> u32? {
   u32(try digits.parse_digits(16))
 }
 
-// A guide's file is named after its ink. The last range has the accents that follow their letters.
+// A guide's file is named after its ink. Marks are accents, and the vowels of many scripts.
 fn suits_file_name(c: Char) -> Bool {
-  unicode.is_letter(c) or c is '0'..='9' | '-' | '_' | '\u{300}'..='\u{36f}'
+  is_mark = unicode.category(c) is :nonspacing_mark | :spacing_mark | :enclosing_mark
+  unicode.is_letter(c) or is_mark or unicode.is_digit(c) or c is '-' | '_'
 }
