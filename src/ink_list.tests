@@ -41,6 +41,13 @@ test "a name may have just the letters, marks and digits of every script, and - 
   }
 }
 
+test "a name is the same whether its accent is joined to its letter or follows it" {
+  (name, same) = each(("a\u{f1}il", "an\u{303}il"), ("an\u{303}il", "a\u{f1}il"))
+  inks = parse("ink {name} #000000\nink grana #000001 covers {same}").inks
+  expect inks[1].can_cover(inks[0])
+  expect mistake_in("ink {name} #000000\nink {same} #000001") == "2: \"añil\" is listed twice"
+}
+
 test "each mistake is reported with its line" {
   expect mistake_in("\nink a #000000 covers b\nink c #000001") == "2: no ink is named \"b\""
   expect mistake_in("ink a #000000\nink a #000001") == "2: \"a\" is listed twice"
