@@ -30,7 +30,8 @@
   isn't paper, or is all paper.
 - Any ink can be printed on bare paper.
 - An ink's name may have the letters, marks and digits of any script, `-` and `_`, and can't be
-  `all`. Names are compared exactly, so `Rojo` isn't `rojo`.
+  `all`. Case and accents count, so `Rojo` isn't `rojo`. But `ñ` is the same whether it's stored as
+  one character or two, and the plan and the guides' names have it as one.
 - Fragile pixels are only reported. The picture is never changed to avoid them, and a plan that has
   some still exits with 0.
 - A folder that has anything in it is never replaced, and the folder above it has to exist.

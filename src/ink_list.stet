@@ -23,8 +23,9 @@ pub fn Entry.can_cover(self, other: Entry) -> Bool {
 pub fn parse(text: Str) -> InkList fails Mistake {
   var list = InkList {}
 
-  // Some editors start a file with a byte-order mark.
-  for at, line in text.trim_prefix("\u{feff}").lines() {
+  // Some editors start a file with a byte-order mark, and some store ñ as an n and a tilde.
+  composed = unicode.nfc(text.trim_prefix("\u{feff}"))
+  for at, line in composed.lines() {
     if not line.is_blank() and not line.trim().starts_with("#") {
       list.add_line(line.words().list(), at + 1)
     }
