@@ -1,3 +1,5 @@
+import ./plain_encode { join }
+
 // The samples come from another encoder. Their lines use each filter in turn, and their pixels are
 // split between two chunks.
 const samples = embed "samples/"
@@ -47,4 +49,9 @@ test "a file that's cut short or has a byte changed is refused" {
     expect decode(changed) fails :damaged
     expect decode(intact[..at]) fails :damaged
   }
+}
+
+test "transparency that comes after the pixels is refused, and doesn't turn an ink into paper" {
+  late = chunks.split(sample("depth-2")) + [Chunk { kind: "tRNS", body: "\0" }]
+  expect decode(join(late)) fails :damaged
 }
