@@ -55,3 +55,46 @@ test "transparency that comes after the pixels is refused, and doesn't turn an i
   late = chunks.split(sample("depth-2")) + [Chunk { kind: "tRNS", body: "\0" }]
   expect decode(join(late)) fails :damaged
 }
+
+// What the PNG standard asks of the chunks that say how a picture of four colors looks.
+fn has_one_meaning(all: [Chunk]) -> Bool {
+  for at, chunk in all {
+    (kind, earlier) = (chunk.kind.utf8_lossy(), all[..at].map(other => other.kind.utf8_lossy()))
+    is_first = not earlier.has(kind)
+    is_allowed = match kind {
+      "IHDR" => is_first
+      "PLTE" => is_first and earlier.has("IHDR")
+      "tRNS" =>
+        is_first and earlier.has("PLTE") and not earlier.has("IDAT") and chunk.body.size <= 4
+      "pHYs" => is_first and chunk.body.size == 9
+      "IDAT" => earlier.has("PLTE")
+      else => kind[0] is 'a'..='z'
+    }
+
+    if not is_allowed { return false }
+  }
+
+  true
+}
+
+test "with any two chunks added anywhere, a file is read just if it still has one meaning" {
+  intact = chunks.split(sample("depth-2"))
+  extras = intact[..2] + [
+    Chunk { kind: "tRNS", body: "1234" },
+    Chunk { kind: "tRNS", body: "12345" },
+    Chunk { kind: "pHYs", body: "12341234\0" },
+    Chunk { kind: "pHYs", body: "12341234" },
+    Chunk { kind: "IDAT", body: "" },
+    Chunk { kind: "nEWS", body: "" },
+    Chunk { kind: "NEWS", body: "" },
+  ]
+
+  var all = copy intact
+  all.insert(each(0..=4), extras[each(0..9)])
+  all.insert(each(0..=5), extras[each(0..9)])
+  if has_one_meaning(all) {
+    expect decode(join(all)).picture == pattern(Shape { width: 21, height: 11 }, 2)
+  } else {
+    expect decode(join(all)) fails :damaged
+  }
+}
