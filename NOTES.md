@@ -28,6 +28,9 @@
   Several colors may be listed as paper, but no color may be listed twice.
 - A picture is refused if it uses a color that isn't listed, has a partly transparent pixel that
   isn't paper, or is all paper.
+- A PNG is refused as damaged if viewers could disagree about it: its header, palette or transparency
+  is repeated, out of place or the wrong size, its resolution is repeated or the wrong size, or it has
+  a critical chunk of an unknown kind.
 - Any ink can be printed on bare paper.
 - An ink's name may have the letters, marks and digits of any script, `-` and `_`, and can't be
   `all`. Case and accents count, so `Rojo` isn't `rojo`. But `ñ` is the same whether it's stored as

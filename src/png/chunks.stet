@@ -18,6 +18,9 @@ pub const indexed_color: u8 = 3
 
 pub data Chunk { kind: [u8], body: [u8] }
 
+// A reader may only skip a chunk whose kind starts with a small letter.
+pub fn Chunk.is_critical(self) -> Bool { @kind[0] & 0x20 == 0 }
+
 // The bytes of a chunk's size, kind and checksum.
 pub const frame_size = 12
 

@@ -17,9 +17,10 @@ data Header { shape: Shape, depth: Depth, is_interlaced: Bool }
 pub fn decode(take file: List<u8>) -> Indexed fails Problem {
   all = chunks.split(file)
   header = read_header(body_of(all, "IHDR") else fail Problem.damaged)
+  if not are_in_order(all) { fail Problem.damaged }
   palette =
     read_palette(body_of(all, "PLTE") else fail Problem.damaged, body_of(all, "tRNS") else [])
-  resolution: List<u8>? = body_of(all, "pHYs")
+  resolution = read_resolution(all)
 
   stream = chunks.join_bodies(file, "IDAT")
   picture = (if header.is_interlaced {
@@ -32,6 +33,17 @@ pub fn decode(take file: List<u8>) -> Indexed fails Problem {
 
   if picture.ink_count() > palette.size { fail Problem.damaged }
   Indexed { picture, palette, resolution }
+}
+
+// Viewers disagree about a file that has these chunks twice or out of place, or has a critical one
+// of another kind. So there's no telling which picture the artist saw.
+fn are_in_order(all: [Chunk]) -> Bool {
+  kinds = all
+    .filter(chunk => chunk.is_critical() or chunk.kind == "tRNS".bytes)
+    .map(chunk => chunk.kind.utf8_lossy())
+  start = kinds.find_where(kind => kind == "IDAT") else return false
+  kinds[..start] is ["IHDR", "PLTE"] | ["IHDR", "PLTE", "tRNS"]
+    and kinds[start..].all(kind => kind == "IDAT")
 }
 
 fn body_of(all: [Chunk], kind: Str) -> [u8]? {
@@ -55,8 +67,18 @@ fn read_header(body: [u8]) -> Header {
 // Colors that have no alpha are opaque.
 fn read_palette(colors: [u8], alphas: [u8]) -> List<Color> {
   if colors.size % 3 != 0 or colors.size > 3 * 256 { fail Problem.damaged }
+  if alphas.size > colors.size / 3 { fail Problem.damaged }
   List.filled_by(colors.size / 3, at => Color {
     rgb: (u32(colors.load_be16(3 * at)) << 8) | u32(colors[3 * at + 2]),
     alpha: alphas.get(at) else 255,
   })
+}
+
+// It's copied into each guide, so it has to be whole: two numbers of four bytes, and their unit.
+fn read_resolution(all: [Chunk]) -> List<u8>? {
+  match all.filter(chunk => chunk.kind == "pHYs".bytes) {
+    [] => none
+    [only] if only.body.size == 9 => only.body
+    else => fail Problem.damaged
+  }
 }
