@@ -39,6 +39,11 @@ claim never uses files except [
   file_trees.TreeWriter.add_file,
 ]
 
+// It never replaces an earlier plan, and a power cut can't leave part of it.
+claim before file_trees.save_tree_with(_, options, _) {
+  options.durable and not options.replace_target
+}
+
 fn main() -> u8 {
   options = cli.read<Options>("linocut") catch e { return cli.report(e) }
   run(options) catch failure {
@@ -49,6 +54,15 @@ fn main() -> u8 {
 }
 
 fn run(options: Options) fails Failure {
+  // The plan is for the artist's own files and ridge, and it's saved with its own table.
+  claim before Plan.choose(planned, ridge) {
+    read_design(options) returned planned and ridge == options.ridge
+  }
+
+  claim before folder.save(_, saved, text) {
+    Plan.choose returned saved and Plan.summary(saved) returned text
+  }
+
   design = read_design(options)
   names = design.names
   plan = Plan.choose(design, options.ridge) catch e {
