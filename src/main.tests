@@ -4,6 +4,7 @@ import server/scenarios {
   CommandResult, check_all_or_nothing, check_concurrent, read_file, read_file_bytes, run_command,
   start_command, write_file,
 }
+import ./plain_orders { Sample }
 import ./plain_pictures { Sketch, drawn, plain_fragile, random_sketch }
 import ./png/plain_decode { Indexed, decode }
 import ./png/plain_encode { encode }
@@ -195,6 +196,39 @@ test "following the folder, as an artist would, gives the picture" (
     }
 
     expect sheet == sketch.pixels and table.words().last() == "{total}"
+  })
+}
+
+// The claims share `can_cover` with the code, and say nothing of unused inks or ties.
+test "the table has the first of the best orders that the written rules allow" (
+  sample: Sample,
+  seed: u32,
+) with scenarios {
+  rules = Sample { ..sample, ink_count: 4 }
+  var sketch = random_sketch(Shape { width: 12, height: 12 }, 4, seed)
+  sketch.pixels[..4].copy_from(sketch.inks())
+
+  // Ink 4 is listed too, though the picture doesn't use it.
+  listed = List.filled_by(5, ink => u8(ink))
+  lines = listed.map(top => {
+    under = listed.filter(bottom => rules.allows(top, bottom)).map(bottom => "{bottom}")
+    covers = if under.is_empty() { "" } else { "covers {under.join(" ")}" }
+    "ink {top} #00000{top} {covers}"
+  })
+
+  best = rules.legal_orders()
+    .min_by(inks => List.filled_by(4, at => sketch.plain_score(inks[at..], 3)).sum())
+  with_tool(() => {
+    write_file("in.png", png_of(sketch))
+    write_file("inks", "paper #0000ff\n{lines.join("\n")}")
+    result = run_command("in.png inks -r 3")
+    if best is some(inks) {
+      expect result.stdout.lines()[3..].map(row => "{row.words().list()[1]}")[..4]
+        == inks.map(ink => "{ink}")
+      expect result.exit_code == 0 and result.stdout.lines().size == 8
+    } else {
+      expect result.exit_code == 1 and result.stdout == ""
+    }
   })
 }
 
