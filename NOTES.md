@@ -10,6 +10,18 @@
 - **What is too thin?** With a ridge of N, a raised pixel is fragile unless it's part of an N by N
   square that's all raised and all on the block. So lone dots and sharp tips are fragile too, and a
   ridge at 45 degrees has to be about 1.4 times as thick as an upright one.
+- **Should a search that's far too large be refused?** It isn't, since the spec gives no limit. With
+  32 inks that can go in any order, it runs until memory gives out, and says nothing. The alternative
+  is to stop at some number of sets of inks, and ask for stricter rules.
+- **Should a PNG's Exif orientation be obeyed?** It isn't: the pixels are planned as they're stored.
+  So if the artist's viewer turns or flips the picture by that tag, the print won't match what they
+  saw. The alternatives are to obey the tag, or to refuse such a picture.
+- **May an ink's name have an apostrophe?** Not `'` or `’`, so the Mixtec `kua'a` has to be written
+  with the letter `ꞌ`. The invisible joiners of Persian and Sinhala are refused too. The alternative
+  is to allow them, in the guides' file names as well.
+- **Should `--out` fill an empty folder where it stands?** It doesn't, since rule 7 needs a whole
+  folder to take its place. So `--out .` and a link to a folder are refused, and a shared folder
+  loses its group and whatever permissions the umask takes away.
 
 ## Rules that must always hold
 1. Nothing that I carve away is needed by a later ink.
@@ -28,9 +40,9 @@
   Several colors may be listed as paper, but no color may be listed twice.
 - A picture is refused if it uses a color that isn't listed, has a partly transparent pixel that
   isn't paper, or is all paper.
-- A PNG is refused as damaged if viewers could disagree about it: its header, palette or transparency
-  is repeated, out of place or the wrong size, its resolution is repeated or the wrong size, or it has
-  a critical chunk of an unknown kind.
+- A PNG is refused as damaged if viewers could disagree about it: its header, palette or
+  transparency is repeated, out of place or the wrong size, its resolution is repeated or the wrong
+  size, or it has a critical chunk of an unknown kind.
 - Any ink can be printed on bare paper.
 - An ink's name may have the letters, marks and digits of any script, `-` and `_`, and can't be
   `all`. Case and accents count, so `Rojo` isn't `rojo`. But `ñ` is the same whether it's stored as
@@ -38,3 +50,5 @@
 - Fragile pixels are only reported. The picture is never changed to avoid them, and a plan that has
   some still exits with 0.
 - A folder that has anything in it is never replaced, and the folder above it has to exist.
+- A run that's killed as it saves may leave a hidden .partial-tree-of-FOLDER, which the next save to
+  that folder removes.

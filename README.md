@@ -63,8 +63,11 @@ with AVX-512. Without AVX-512 it takes about half as long again.
 
 The picture is kept in tiles of 64 by 64 pixels, and each tile only scores the few inks that are
 near it. So the time mostly depends on how many edges there are, and 15 free inks take only about
-twice as long as ten. A ridge of over 64 is scored another way, in which each further free ink
-doubles the time. A picture of fewer than 64 rows costs about as much as one of 64.
+twice as long as ten. Beyond that, each free ink doubles the time and the memory, however small the
+picture is: 20 take 2 s and 150 MB, and 22 take 11 s and 600 MB.
+
+A ridge of over 64 is scored another way, in which every free ink doubles the time. A picture of
+fewer than 64 rows costs about as much as one of 64.
 
 bench/poster.py draws those posters, and bench/compare.py times builds on them.
 
@@ -92,8 +95,9 @@ The numbers are those of the rules in NOTES.md.
   right swapped. That includes the tiles that are skipped, or drawn once for several guides.
   (drawing.stet, guide.stet)
 - **Saving (part of 7).** Files are only written through the library call that fills a new folder
-  whole or not at all, and the guides are drawn for the plan that's being saved. (main.stet,
-  folder.stet)
+  whole or not at all. It's always told to sync the folder, and never to replace a full one. The
+  guides and the table are made from the plan that was chosen, for the ridge that was asked for.
+  (main.stet, folder.stet)
 
 block.stet and drawing.stet say what a fragile pixel and a guide are, so read those first. The lemmas
 are in src/proofs/. The proofs take the claims of Stet's own libraries as given, and don't show that
@@ -102,16 +106,18 @@ the command ends, or that it never panics.
 ## What's checked as it runs
 
 - That the PNG reader hands over each band of the picture once, and in order.
+- That every set of inks that a legal order passes through was listed and scored.
 
 ## What's only tested
 
-- Reading the PNG, against a plain reader, as far as the rows that it passes on to be packed.
+- Reading the PNG, against a plain reader, as far as the rows that it passes on to be packed, and
+  which files are refused as damaged.
 - Reading the list of inks, and what its `covers` means. Leaving out the inks that aren't used, and
   that no good picture is refused.
 - Which order wins a tie, against trying every order, and the inks that are named if there's none.
 - Compressing a guide's lines, and its PNG's size, colors and resolution.
-- The files' names, the table's text, and its `carve` and `print` columns. A test follows the folder
-  as an artist would, and compares the print with the picture. test/ten_inks.py does that for a
-  full-size poster, with its own PNG reader.
+- That each guide is written, under its own stage's name, and the table's text, with its `carve` and
+  `print` columns. A test follows the folder as an artist would, and compares the print with the
+  picture. test/ten_inks.py does that for a full-size poster, with its own PNG reader.
 - That the folder appears whole or not at all, even with a power cut, a failing disk or a second run
   at the same time.
