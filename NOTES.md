@@ -1,15 +1,6 @@
 # Notes
 
 ## Open questions about the spec
-- **Must an ink cover every earlier ink, or only the one just before it?** Every earlier one. Each
-  ink lands on all the inks before it, and an order that's safe on this reading is safe on the other
-  too. Covering isn't passed along: if black covers red and red covers yellow, black must still be
-  said to cover yellow.
-- **Does a pixel that's fragile in three printings count once, or three times?** Three times, since
-  it has to survive each of them. An order's score is the sum of its stages' scores.
-- **What is too thin?** With a ridge of N, a raised pixel is fragile unless it's part of an N by N
-  square that's all raised and all on the block. So lone dots and sharp tips are fragile too, and a
-  ridge at 45 degrees has to be about 1.4 times as thick as an upright one.
 - **Should a search that's far too large be refused?** It isn't, since the spec gives no limit. With
   32 inks that can go in any order, it runs until memory gives out, and says nothing. The alternative
   is to stop at some number of sets of inks, and ask for stricter rules.
@@ -34,6 +25,12 @@
 7. A folder of guides holds one whole plan, and never part of one or a mix of two.
 
 ## Other rules
+- An ink has to cover every earlier ink, and not just the one before it. Covering isn't passed
+  along: if black covers red and red covers yellow, black must still be said to cover yellow.
+- A fragile pixel counts once for each printing, so an order's score is the sum of its stages'.
+- Thinness is judged by the square. With a ridge of N, a raised pixel is fragile unless it's part of
+  an N by N square that's all raised and all on the block. So lone dots and sharp tips are fragile
+  too, and a ridge at 45 degrees has to be about 1.4 times as thick as an upright one.
 - If orders tie, the ink that's listed first goes first, and so on at each stage.
 - An ink that the picture doesn't use isn't printed, and no other ink has to cover it.
 - Inks are matched with the picture by their exact color, and not by their place in its palette.
