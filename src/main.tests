@@ -6,8 +6,9 @@ import server/scenarios {
 }
 import ./plain_orders { Sample }
 import ./plain_pictures { Sketch, drawn, plain_fragile, random_sketch }
+import ./png/chunks { Chunk }
 import ./png/plain_decode { Indexed, decode }
-import ./png/plain_encode { encode }
+import ./png/plain_encode { encode, join }
 import ./shape { Shape }
 
 // Ink n has the color n, and paper has the color 255.
@@ -259,4 +260,58 @@ test "whatever fails, the folder is whole or isn't there" with scenarios {
 
 test "two runs at once don't mix their plans" with scenarios {
   with_tool(() => check_concurrent("in.png inks -r 2 -o guides", "in.png inks -r 1 -o guides"))
+}
+
+// Exif data that has just an orientation, in each byte order.
+fn big_endian_exif(orientation: u8) -> List<u8> {
+  concat(["MM\0*", [0, 0, 0, 8, 0, 1, 0x01, 0x12, 0, 3, 0, 0, 0, 1, 0, orientation], [0; 6]])
+}
+
+fn little_endian_exif(orientation: u8) -> List<u8> {
+  concat(["II*\0", [8, 0, 0, 0, 1, 0, 0x12, 0x01, 3, 0, 1, 0, 0, 0, orientation, 0], [0; 6]])
+}
+
+const red_and_black: [Str] = ["001", "0.."]
+const red_then_black = "paper #0000ff\nink rojo #000000\nink negro #000001 covers all"
+
+// Its pixels are its third chunk.
+fn tagged_png(at: Size, exif: [u8]) -> List<u8> {
+  file = png_of(drawn(red_and_black))
+  var all = chunks.split(file)
+  all.insert(at, Chunk { kind: "eXIf", body: exif })
+  join(all)
+}
+
+test "a picture that a viewer would flip or turn is refused" with scenarios {
+  with_tool(() => {
+    write_file("inks", red_then_black)
+    for file in [tagged_png(2, big_endian_exif(2)), tagged_png(3, little_endian_exif(6))] {
+      write_file("in.png", file)
+      expect run_command("in.png inks -r 1 --out g") == refusal(
+        2,
+        "in.png: its Exif orientation flips or turns it. Save it the right way up, without the tag",
+      )
+      expect read_file("g/plan.txt") is none
+    }
+  })
+}
+
+test "a picture whose orientation is 1, out of range or cut off is planned as it's stored"
+    with scenarios {
+  exif = each(
+    big_endian_exif(1),
+    big_endian_exif(0),
+    little_endian_exif(9),
+    copy big_endian_exif(2)[..5],
+  )
+  with_tool(() => {
+    write_file("inks", red_then_black)
+    write_file("in.png", png_of(drawn(red_and_black)))
+    write_file("tagged.png", tagged_png(2, exif))
+    expect run_command("tagged.png inks -r 1 --out g")
+      == run_command("in.png inks -r 1 --out plain")
+    for name in ["plan.txt", "1-rojo.png", "2-negro.png"] {
+      expect read_file_bytes("g/{name}") is some(saved) and read_file_bytes("plain/{name}") == saved
+    }
+  })
 }
