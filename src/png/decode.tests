@@ -1,4 +1,5 @@
 import ./plain_encode { join }
+import ./plain_exif { Exif }
 
 // The samples come from another encoder. Their lines use each filter in turn, and their pixels are
 // split between two chunks.
@@ -97,4 +98,26 @@ test "with any two chunks added anywhere, a file is read just if it still has on
   } else {
     expect decode(join(all)) fails :damaged
   }
+}
+
+fn is_refused(all: [Chunk]) -> Bool {
+  _ = decode(join(all)) catch _ { return true }
+  false
+}
+
+test "a picture is refused just if its own orientation can be read, and is 2 to 8" (exif: Exif) {
+  written = exif.write()
+  for size in 0..=written.bytes.size {
+    var all = chunks.split(sample("interlaced-tiny"))
+    all.insert(1, Chunk { kind: "eXIf", body: written.bytes[..size] })
+    expect is_refused(all) == (written.turns_from is some(needed) and needed <= size)
+  }
+}
+
+test "every Exif chunk counts, wherever it is" (first: Exif, second: Exif, at: u8, then: u8) {
+  (one, other) = (first.write(), second.write())
+  var all = chunks.split(sample("interlaced-tiny"))
+  all.insert(at % (all.size + 1), Chunk { kind: "eXIf", body: one.bytes })
+  all.insert(then % (all.size + 1), Chunk { kind: "eXIf", body: other.bytes })
+  expect is_refused(all) == (one.turns_from is not none or other.turns_from is not none)
 }
