@@ -4,9 +4,6 @@
 - **Should a search that's far too large be refused?** It isn't, since the spec gives no limit. With
   32 inks that can go in any order, it runs until memory gives out, and says nothing. The alternative
   is to stop at some number of sets of inks, and ask for stricter rules.
-- **Should a PNG's Exif orientation be obeyed?** It isn't: the pixels are planned as they're stored.
-  So if the artist's viewer turns or flips the picture by that tag, the print won't match what they
-  saw. The alternatives are to obey the tag, or to refuse such a picture.
 - **May an ink's name have an apostrophe?** Not `'` or `’`, so the Mixtec `kua'a` has to be written
   with the letter `ꞌ`. The invisible joiners of Persian and Sinhala are refused too. The alternative
   is to allow them, in the guides' file names as well.
@@ -23,6 +20,7 @@
 5. A pixel is called fragile exactly when it's on a ridge that's thinner than I said would hold.
 6. Each guide is the mirror image of its printing, so the print comes out the right way round.
 7. A folder of guides holds one whole plan, and never part of one or a mix of two.
+8. I never get guides for a picture whose Exif orientation flips or turns it.
 
 ## Other rules
 - An ink has to cover every earlier ink, and not just the one before it. Covering isn't passed
@@ -40,6 +38,10 @@
 - A PNG is refused as damaged if viewers could disagree about it: its header, palette or
   transparency is repeated, out of place or the wrong size, its resolution is repeated or the wrong
   size, or it has a critical chunk of an unknown kind.
+- A picture is planned as it's stored if its orientation is 1, absent, out of range or unreadable,
+  or if only its thumbnail has one. An orientation counts as readable if it's an integer of up to
+  four bytes that can be reached, even if the rest of the Exif data is cut off, or it still has a
+  JPEG's `Exif` label. An Exif chunk with a wrong checksum makes the file damaged, as any chunk does.
 - Any ink can be printed on bare paper.
 - An ink's name may have the letters, marks and digits of any script, `-` and `_`, and can't be
   `all`. Case and accents count, so `Rojo` isn't `rojo`. But `ñ` is the same whether it's stored as

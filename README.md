@@ -21,6 +21,9 @@ Build it with `stet build`, which writes tmp/main. Then:
            total                         1,351
 
 **The picture** is an indexed PNG, drawn as the print should look. Transparent pixels are bare paper.
+It's refused if its Exif orientation is 2 to 8, since your viewer may flip or turn it: save it the
+right way up, without the tag. Only the Exif chunk (eXIf) is looked at, and not an orientation in XMP
+or another text chunk.
 
 **The list of inks** names each of the picture's colors, and says what each ink can cover. An ink
 lands on every ink that was printed before it, so it has to cover them all.
@@ -112,6 +115,8 @@ the command ends, or that it never panics.
 
 - Reading the PNG, against a plain reader, as far as the rows that it passes on to be packed, and
   which files are refused as damaged.
+- That a picture is refused just if its Exif orientation flips or turns it (8), on generated Exif
+  data that's cut off at every byte.
 - Reading the list of inks, and what its `covers` means. Leaving out the inks that aren't used, and
   that no good picture is refused.
 - Which order wins a tie, against trying every order, and the inks that are named if there's none.

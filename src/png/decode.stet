@@ -2,6 +2,7 @@
 import ../picture { Picture }
 import ../shape { Shape, Side }
 import ./chunks { Chunk, Depth, Problem }
+import ./exif
 import ./interlaced
 import ./pipeline
 
@@ -21,6 +22,9 @@ pub fn decode(take file: List<u8>) -> Indexed fails Problem {
   palette =
     read_palette(body_of(all, "PLTE") else fail Problem.damaged, body_of(all, "tRNS") else [])
   resolution = read_resolution(all)
+  if all.any(chunk => chunk.kind == "eXIf".bytes and exif.flips_or_turns(chunk.body)) {
+    fail Problem.turned
+  }
 
   stream = chunks.join_bodies(file, "IDAT")
   picture = (if header.is_interlaced {

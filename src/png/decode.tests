@@ -101,7 +101,7 @@ test "with any two chunks added anywhere, a file is read just if it still has on
 }
 
 fn is_refused(all: [Chunk]) -> Bool {
-  _ = decode(join(all)) catch _ { return true }
+  _ = decode(join(all)) catch :turned { return true }
   false
 }
 
@@ -120,4 +120,17 @@ test "every Exif chunk counts, wherever it is" (first: Exif, second: Exif, at: u
   all.insert(at % (all.size + 1), Chunk { kind: "eXIf", body: one.bytes })
   all.insert(then % (all.size + 1), Chunk { kind: "eXIf", body: other.bytes })
   expect is_refused(all) == (one.turns_from is not none or other.turns_from is not none)
+}
+
+test "with any byte of its Exif changed, a picture is refused as turned or read as usual" (
+  exif: Exif,
+  byte: u8,
+) {
+  intact = exif.write().bytes
+  for at in 0..intact.size {
+    var changed = copy intact, all = chunks.split(sample("interlaced-tiny"))
+    changed[at] = byte
+    all.insert(1, Chunk { kind: "eXIf", body: changed })
+    expect is_refused(all) or decode(join(all)) == decode(sample("interlaced-tiny"))
+  }
 }
