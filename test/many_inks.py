@@ -1,0 +1,68 @@
+#!/usr/bin/env python3
+"""Gives the built program rows of many inks, on each side of its limit of 1,048,576 sets."""
+import os
+import struct
+import subprocess
+import tempfile
+import zlib
+from pathlib import Path
+
+
+def chunk(kind, body):
+    return struct.pack(">I", len(body)) + kind + body + struct.pack(">I", zlib.crc32(kind + body))
+
+
+def run(covers, used=None, seconds=10):
+    """Runs it on a pixel of each ink that's used. `covers[n]` lists the inks that ink n covers."""
+    used = used or len(covers)
+    folder = Path(tempfile.mkdtemp(dir="."))
+    (folder / "row.png").write_bytes(
+        b"\x89PNG\r\n\x1a\n"
+        + chunk(b"IHDR", struct.pack(">IIBBBBB", used, 1, 8, 3, 0, 0, 0))
+        + chunk(b"PLTE", b"".join(bytes([0, 0, ink]) for ink in range(used)))
+        + chunk(b"IDAT", zlib.compress(bytes([0, *range(used)])))
+        + chunk(b"IEND", b""))
+    (folder / "inks.txt").write_text("".join(
+        f"ink {ink} #{ink:06x} {'covers' if under else ''} {' '.join(map(str, under))}\n"
+        for ink, under in enumerate(covers)))
+    command = [os.path.abspath(os.environ["PROGRAM"]), "row.png", "inks.txt", "--ridge=1", "--out=g"]
+    result = subprocess.run(command, cwd=folder, capture_output=True, text=True, timeout=seconds)
+    if result.returncode != 0:
+        assert result.stdout == "" and sorted(os.listdir(folder)) == ["inks.txt", "row.png"]
+    return result
+
+
+def expect_listed_order(covers, used=None):
+    result = run(covers, used, seconds=60)
+    assert result.returncode == 0, result.stderr
+    order = [int(line.split()[1]) for line in result.stdout.splitlines()[3:-1]]
+    assert order == list(range(used or len(covers))), order
+
+
+def expect_too_many(covers, used=None):
+    result = run(covers, used)
+    assert result.returncode == 2, f"{len(covers)} inks gave exit code {result.returncode}"
+    for words in ["too many", f" {used or len(covers)} inks", "fewer inks", "stricter covering rules"]:
+        assert words in result.stderr, result.stderr
+
+
+def free(count):
+    return [["all"]] * count
+
+
+def families(*sizes):
+    """Each ink covers its own family and the earlier ones."""
+    return [range(sum(sizes[:at + 1])) for at, size in enumerate(sizes) for _ in range(size)]
+
+
+expect_listed_order(free(20))
+expect_listed_order(free(32), used=20)
+expect_listed_order(families(10, 10, 10))
+
+expect_too_many(families(20) + free(1))  # This is one set over the limit.
+expect_too_many(free(32))
+expect_too_many(free(32), used=21)
+expect_too_many(free(256))
+
+assert run(free(30) + [[], []]).returncode == 1
+assert run(free(254) + [[], []]).returncode == 1
