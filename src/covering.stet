@@ -31,6 +31,26 @@ pub spec fn Rules.may_go_next(self, remaining: InkSet, ink: Ink) -> Bool {
   }
 }
 
+// Whether `set` is left to print at some stage of a legal order, from before its first ink to after
+// its last.
+pub spec fn Rules.can_leave(self, inks: InkSet, set: InkSet) -> Bool {
+  any order: [Ink] { @allows(inks, order) and passes_through(inks, order, set) }
+}
+
+spec fn passes_through(remaining: InkSet, order: [Ink], set: InkSet) -> Bool {
+  remaining == set
+    or (order.size > 0 and passes_through(remaining.without(order[0]), order[1..], set))
+}
+
+// Whether more than `limit` different sets of inks can be left to print.
+pub spec fn Rules.has_more_sets_than(self, limit: Int) -> Bool {
+  any sets: [InkSet] {
+    sets.size > limit
+      and sets.all_distinct(set => set)
+      and every set in sets { @can_leave(@inks(), set) }
+  }
+}
+
 // An order is legal exactly when its first ink may go next, and the rest of it is legal.
 pub proof fn one_ink_at_a_time(rules: Rules, inks: InkSet, order: [Ink]) {
   require order.size > 0

@@ -52,6 +52,8 @@ pub fn Plan.choose(take design: Design, ridge: Side) -> Plan {
     }
   }
 
+  claim if succeeds { not (old design).rules.has_more_sets_than(1_048_576) }
+
   sets = design.rules.reachable_sets()
   scores = scoring.score_sets(design.picture, sets, ridge)
   inks = order.cheapest(design.rules, sets, scores)
