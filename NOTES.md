@@ -1,9 +1,6 @@
 # Notes
 
 ## Open questions about the spec
-- **Should a search that's far too large be refused?** It isn't, since the spec gives no limit. With
-  32 inks that can go in any order, it runs until memory gives out, and says nothing. The alternative
-  is to stop at some number of sets of inks, and ask for stricter rules.
 - **May an ink's name have an apostrophe?** Not `'` or `’`, so the Mixtec `kua'a` has to be written
   with the letter `ꞌ`. The invisible joiners of Persian and Sinhala are refused too. The alternative
   is to allow them, in the guides' file names as well.
@@ -21,6 +18,8 @@
 6. Each guide is the mirror image of its printing, so the print comes out the right way round.
 7. A folder of guides holds one whole plan, and never part of one or a mix of two.
 8. I never get guides for a picture whose Exif orientation flips or turns it.
+9. A search is refused as too large exactly when legal orders can leave more than 1,048,576 sets of
+   inks to print, and I'm never given a worse order instead.
 
 ## Other rules
 - An ink has to cover every earlier ink, and not just the one before it. Covering isn't passed

@@ -50,8 +50,14 @@ the picture's resolution, so it prints at the same size.
 | Black | Leave raised |
 | Blue | Leave raised, and take care: it's fragile |
 
-It exits with 1 if no order obeys the rules, and names the inks that conflict. It exits with 2 for
-bad input, and with 3 if it can't write its output.
+It exits with 1 if no order obeys the rules, however many inks there are, and names the inks that
+conflict. It exits with 2 for bad input or a search that's too large, and with 3 if it can't write
+its output.
+
+**The search's limit** is 1,048,576 sets of inks, which is what 20 inks in any order give. It counts
+each different set that can be left to print along a legal order, with the full set and the empty
+one, and only the inks that the picture uses. So stricter rules allow more inks: three families of
+ten, in which each ink covers its own family and the earlier ones, have just 3,070 sets.
 
 ## Speed
 
@@ -67,7 +73,8 @@ with AVX-512. Without AVX-512 it takes about half as long again.
 The picture is kept in tiles of 64 by 64 pixels, and each tile only scores the few inks that are
 near it. So the time mostly depends on how many edges there are, and 15 free inks take only about
 twice as long as ten. Beyond that, each free ink doubles the time and the memory, however small the
-picture is: 20 take 2 s and 150 MB, and 22 take 11 s and 600 MB.
+picture is: 20 take up to 2 s and 150 MB. A search that's over the limit is refused in about 3 s at
+worst, with 256 inks.
 
 A ridge of over 64 is scored another way, in which every free ink doubles the time. A picture of
 fewer than 64 rows costs about as much as one of 64.
@@ -90,8 +97,10 @@ The numbers are those of the rules in NOTES.md.
 - **Printing (2).** Printing what each guide leaves raised, in the plan's order, gives every pixel
   the picture's ink, and leaves the paper bare. (plan.stet, stages.stet)
 - **The order (3, 4).** It has each of the picture's inks once, and each can cover all those before
-  it. No other such order has fewer fragile pixels, added up over its stages. Planning only fails
-  when there's no such order. (plan.stet)
+  it. No other such order has fewer fragile pixels, added up over its stages. You're only told that
+  there's no such order when there is none. (plan.stet)
+- **The limit (9).** A search is refused as too large exactly when legal orders pass through more
+  than 1,048,576 sets. (covering.stet, plan.stet)
 - **Fragile pixels (5).** A pixel is counted for the table, and marked in a guide, exactly when it's
   raised and isn't part of a raised square of the ridge's size. (block.stet, plan.stet)
 - **Mirroring (6).** Each guide's lines have every pixel's mark for its own stage, with left and
@@ -120,6 +129,7 @@ the command ends, or that it never panics.
 - Reading the list of inks, and what its `covers` means. Leaving out the inks that aren't used, and
   that no good picture is refused.
 - Which order wins a tie, against trying every order, and the inks that are named if there's none.
+- That a search which is too large is refused within seconds (test/many_inks.py).
 - Compressing a guide's lines, and its PNG's size, colors and resolution.
 - That each guide is written, under its own stage's name, and the table's text, with its `carve` and
   `print` columns. A test follows the folder as an artist would, and compares the print with the

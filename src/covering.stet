@@ -2,6 +2,8 @@
 //
 // The block only ever loses surface, so each ink lands on top of every ink that was printed before
 // it, and has to be able to cover them all.
+part proofs/covering
+
 import ./ink_set { Ink, InkSet }
 
 // `covered_by[ink]` has the inks that can be printed over that ink.
@@ -10,6 +12,13 @@ pub data Rules { covered_by: List<InkSet> } where covered_by.size <= 256
 // The inks can't be ordered. Each ink of `circle` can't cover the next, so has to be printed before
 // it, and the last has to be printed before the first.
 pub data NoOrder { circle: List<Ink> }
+
+// The search's time and memory grow with the sets of inks that can be left to print. This is as
+// many as 20 inks in any order give.
+const max_sets = 1_048_576
+
+// The inks can be ordered, but in too many ways to search.
+pub data TooManySets {}
 
 // The rule, as the artist would put it: `order` has each of `inks` once and nothing else, and each
 // of them can cover all that come before it.
@@ -68,25 +77,45 @@ pub fn Rules.choices(self, remaining: InkSet) -> List<Ink> {
 }
 
 // Returns every set of inks that can be left to print, from the largest down to the empty one.
-// Only these need a score, so strict rules make for a short search.
-pub fn Rules.reachable_sets(self) -> List<InkSet> {
-  claim if fails {
+// Only these need a score, so strict rules make for a short search. Rules that allow no order
+// are reported as that, however many inks they have.
+pub fn Rules.reachable_sets(self, limit: Size = max_sets) -> List<InkSet> {
+  claim if fails NoOrder(_) {
     every order: [Ink] { not @allows(@inks(), order) }
   }
+
+  claim (fails TooManySets(_)) == @has_more_sets_than(limit)
 
   @check_for_circle()
 
   var sets: List<InkSet> = [@inks()], seen = Set.of(sets), at = 0
   while at < sets.size {
+    invariant at <= sets.size and sets.has(@inks()) and sets.all_distinct(set => set)
+    invariant every set: InkSet { seen.has(set) == sets.has(set) }
+    invariant every set in sets { @can_leave(@inks(), set) }
+    invariant every set in sets[..at] { leads_into(self, set, sets) }
+    invariant at < sets.size or sets.size <= limit
+
+    if sets.size > limit { fail TooManySets {} }
     remaining = sets[at]
-    for ink in @choices(remaining) {
+    spec before = sets
+    choices = @choices(remaining)
+    for done, ink in choices {
+      invariant sets.size >= before.size and sets[..before.size] == before
+      invariant sets.all_distinct(set => set)
+      invariant every set: InkSet { seen.has(set) == sets.has(set) }
+      invariant every set in sets { @can_leave(@inks(), set) }
+      invariant every earlier in choices[..done] { sets.has(remaining.without(earlier)) }
+
       rest = remaining.without(ink)
+      proof a_choice_can_be_finished(self, @inks(), remaining, ink)
       if seen.add(rest) { sets.push(rest) }
     }
 
     at += 1
   }
 
+  proof no_set_is_missed(self, sets, limit)
   sets
 }
 
@@ -103,8 +132,12 @@ fn Rules.check_for_circle(self) {
     every order: [Ink] { not @allows(@inks(), order) }
   }
 
+  claim if succeeds { has_order(self, @inks()) }
+
   var remaining = @inks()
   while not remaining.is_empty() {
+    invariant if has_order(self, remaining) { has_order(self, @inks()) }
+
     ink = @choices(remaining).first() else {
       prove every order: [Ink] { not @allows(@inks(), order) } by {
         some_ink_goes_first(self, @inks(), order, remaining)
@@ -113,8 +146,11 @@ fn Rules.check_for_circle(self) {
       fail NoOrder { circle: @circle_in(remaining) }
     }
 
+    proof an_order_can_start_with(self, remaining, ink)
     remaining = remaining.without(ink)
   }
+
+  prove @allows(remaining, [])
 }
 
 // If there's a legal order, then among any of its inks, the earliest may go next.

@@ -4,7 +4,7 @@ import error
 import file_trees
 import io
 import system
-import ./covering { NoOrder }
+import ./covering { NoOrder, TooManySets }
 import ./design { Design, Mismatch }
 import ./folder
 import ./ink_list { color_text }
@@ -66,7 +66,10 @@ fn run(options: Options) fails Failure {
   design = read_design(options)
   names = design.names
   plan = Plan.choose(design, options.ridge) catch e {
-    fail Failure { cause: :no_order, message: describe_circle(e, names) }
+    fail match e {
+      NoOrder(no_order) => Failure { cause: :no_order, message: describe_circle(no_order, names) }
+      TooManySets(_) => bad_input(describe_large_search(names.size))
+    }
   }
 
   summary = plan.summary()
@@ -111,6 +114,11 @@ fn describe_circle(no_order: NoOrder, names: [Text]) -> Text {
   links =
     List.filled_by(circle.size, at => "{circle[at]} can't cover {circle[(at + 1) % circle.size]}")
   "no order obeys the covering rules: {links.join(", and ")}"
+}
+
+fn describe_large_search(ink_count: Int) -> Text {
+  "the picture's {ink_count} inks can go in too many orders to search. "
+    + "Use fewer inks, or stricter covering rules"
 }
 
 fn describe_save_error(e: error.Error) -> Text {

@@ -10,7 +10,7 @@ fn plain_total(order: [Ink], scores: Scores) -> Int {
 // Scores below 1 make every order tie, and scores below 3 make many of them tie.
 test "it picks the first of the cheapest legal orders" (sample: Sample, seed: u32) {
   rules = sample.rules()
-  sets = rules.reachable_sets() catch _ {
+  sets = rules.reachable_sets() catch covering.NoOrder(_) {
     expect sample.legal_orders().is_empty()
     return
   }

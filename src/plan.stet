@@ -3,6 +3,7 @@ part proofs/plan
 
 import unicode
 import ./block { Block }
+import ./covering { NoOrder, TooManySets }
 import ./design { Design }
 import ./ink_set { Ink, InkSet }
 import ./order { Scores }
@@ -46,13 +47,13 @@ pub fn Plan.choose(take design: Design, ridge: Side) -> Plan {
     identical(result.design, old design) and result.ridge == ridge
   }
 
-  claim if fails {
+  claim if fails NoOrder(_) {
     every inks: [Ink] {
       not (old design).rules.allows((old design).rules.inks(), inks)
     }
   }
 
-  claim if succeeds { not (old design).rules.has_more_sets_than(1_048_576) }
+  claim (fails TooManySets(_)) == (old design).rules.has_more_sets_than(1_048_576)
 
   sets = design.rules.reachable_sets()
   scores = scoring.score_sets(design.picture, sets, ridge)

@@ -21,7 +21,7 @@ test "the plan is the best of all legal orders, counted a pixel at a time" (
   }
 
   best = rules.legal_orders().min_by(inks => plain_total(sketch, inks, ridge)) else {
-    expect Plan.choose(design, ridge) fails _
+    expect Plan.choose(design, ridge) fails NoOrder { .. }
     return
   }
 

@@ -12,7 +12,7 @@ def chunk(kind, body):
     return struct.pack(">I", len(body)) + kind + body + struct.pack(">I", zlib.crc32(kind + body))
 
 
-def run(covers, used=None, seconds=10):
+def run(covers, used=None, seconds=60):
     """Runs it on a pixel of each ink that's used. `covers[n]` lists the inks that ink n covers."""
     used = used or len(covers)
     folder = Path(tempfile.mkdtemp(dir="."))
@@ -33,14 +33,14 @@ def run(covers, used=None, seconds=10):
 
 
 def expect_listed_order(covers, used=None):
-    result = run(covers, used, seconds=60)
+    result = run(covers, used)
     assert result.returncode == 0, result.stderr
     order = [int(line.split()[1]) for line in result.stdout.splitlines()[3:-1]]
     assert order == list(range(used or len(covers))), order
 
 
-def expect_too_many(covers, used=None):
-    result = run(covers, used)
+def expect_too_many(covers, used=None, seconds=10):
+    result = run(covers, used, seconds)
     assert result.returncode == 2, f"{len(covers)} inks gave exit code {result.returncode}"
     for words in ["too many", f" {used or len(covers)} inks", "fewer inks", "stricter covering rules"]:
         assert words in result.stderr, result.stderr
@@ -63,6 +63,9 @@ expect_too_many(families(20) + free(1))  # This is one set over the limit.
 expect_too_many(free(32))
 expect_too_many(free(32), used=21)
 expect_too_many(free(256))
+
+# This is the slowest to refuse: it's only just over the limit, and its sets have nearly every ink.
+expect_too_many(families(20, *[1] * 236), seconds=30)
 
 assert run(free(30) + [[], []]).returncode == 1
 assert run(free(254) + [[], []]).returncode == 1
