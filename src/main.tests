@@ -315,3 +315,39 @@ test "a picture whose orientation is 1, out of range or cut off is planned as it
     }
   })
 }
+
+test "an ink can be named kua'a, and is written with a curly apostrophe" with scenarios {
+  with_tool(() => {
+    write_file("in.png", png_of(drawn(red_and_black)))
+    write_file("inks", "paper #0000ff\nink kua'a #000000\nink negro #000001 covers kua’a")
+    expect run_command("in.png inks -r 1 --out g").stdout == """
+      A block of 3 by 2 pixels, on which a ridge of 1 holds.
+
+      stage  ink    carve  print  fragile
+          1  kua’a      2      4        0
+          2  negro      3      1        0
+             total                      0
+
+      """
+    expect guide_at("g/1-kua’a.png").pixels == drawn(["222", "112"]).pixels
+  })
+}
+
+test "the list is read before the picture, and its messages have curly apostrophes" with scenarios {
+  bad_name = "inks:1: an ink's name may only have letters, digits, apostrophes, - and _"
+  cases: List<(Str, Str)> = [
+    ("ink kua'a #ff0000\nink negro #000000 covers kua'a\n", "p.png: it isn't a PNG file"),
+    ("ink kua’a #ff0000\nink negro #000000 covers kua'a\n", "p.png: it isn't a PNG file"),
+    ("ink kua'a #ff0000\nink kua’a #000000\n", "inks:2: \"kua’a\" is listed twice"),
+    ("ink kuaa #ff0000\nink negro #000000 covers kua'a\n", "inks:2: no ink is named \"kua’a\""),
+    ("ink kua/a #ff0000\n", bad_name),
+    ("ink kua\u{200c}a #ff0000\n", bad_name),
+  ]
+  with_tool(() => {
+    write_file("p.png", "not a picture\n")
+    for (inks, message) in cases {
+      write_file("inks", inks)
+      expect run_command("p.png inks --ridge 1") == refusal(2, message)
+    }
+  })
+}
