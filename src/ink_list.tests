@@ -24,7 +24,7 @@ test "covering isn't passed along" {
 test "a name can be in any spelling, but can't be a path" {
   expect mistake_in("ink an\u{303}il #000000") == "none"
   expect mistake_in("ink {each("../a", "a/b", "a,", "a\u{1b}")} #000000")
-    == "1: an ink's name may only have letters, digits, - and _"
+    == "1: an ink's name may only have letters, digits, apostrophes, - and _"
   expect mistake_in("ink all #000000") == "1: an ink can't be named \"all\""
 }
 
@@ -32,11 +32,12 @@ test "blue can be named in Hindi, Thai or Tamil" {
   expect mistake_in("ink {each("नीला", "น้ำเงิน", "நீலம்")} #000000") == "none"
 }
 
-test "a name may have just the letters, marks and digits of every script, and - and _" {
+test "a name may have just the letters, marks and digits of every script, apostrophes, - and _" {
   for code in 0..=0x10ffff {
     c = Char.of(u32(code)) else continue
     kind = unicode.category(c).label
-    is_wanted = kind.starts_with("L") or kind.starts_with("M") or kind == "Nd" or c is '-' | '_'
+    is_sign = c is '-' | '_' | '\'' | '’'
+    is_wanted = kind.starts_with("L") or kind.starts_with("M") or kind == "Nd" or is_sign
     expect (mistake_in("ink a{c}z #000000") == "none") == is_wanted
   }
 }
@@ -46,6 +47,20 @@ test "a name is the same whether its accent is joined to its letter or follows i
   inks = parse("ink {name} #000000\nink grana #000001 covers {same}").inks
   expect inks[1].can_cover(inks[0])
   expect mistake_in("ink {name} #000000\nink {same} #000001") == "2: \"añil\" is listed twice"
+}
+
+test "a name is the same whichever apostrophes it has, and is written with curly ones" {
+  (name, same) = (spelling(each(0..8)), spelling(each(0..8)))
+  inks = parse("ink {name} #000000\nink grana #000001 covers {same}").inks
+  expect inks[0].name == "’ya’a’" and inks[1].can_cover(inks[0])
+  expect mistake_in("ink {name} #000000\nink {same} #000001") == "2: \"’ya’a’\" is listed twice"
+  expect mistake_in("ink yaa #000000 covers {same}") == "1: no ink is named \"’ya’a’\""
+}
+
+// Each of three bits chooses one of the name's apostrophes.
+fn spelling(bits: Int) -> Text {
+  marks = List.filled_by(3, at => if (bits >> at) & 1 == 1 { '’' } else { '\'' })
+  "{marks[0]}ya{marks[1]}a{marks[2]}"
 }
 
 test "each mistake is reported with its line" {
