@@ -1,9 +1,6 @@
 # Notes
 
 ## Open questions about the spec
-- **May an ink's name have an apostrophe?** Not `'` or `’`, so the Mixtec `kua'a` has to be written
-  with the letter `ꞌ`. The invisible joiners of Persian and Sinhala are refused too. The alternative
-  is to allow them, in the guides' file names as well.
 - **Should `--out` fill an empty folder where it stands?** It doesn't, since rule 7 needs a whole
   folder to take its place. So `--out .` and a link to a folder are refused, and a shared folder
   loses its group and whatever permissions the umask takes away.
@@ -42,9 +39,12 @@
   four bytes that can be reached, even if the rest of the Exif data is cut off, or it still has a
   JPEG's `Exif` label. An Exif chunk with a wrong checksum makes the file damaged, as any chunk does.
 - Any ink can be printed on bare paper.
-- An ink's name may have the letters, marks and digits of any script, `-` and `_`, and can't be
-  `all`. Case and accents count, so `Rojo` isn't `rojo`. But `ñ` is the same whether it's stored as
-  one character or two, and the plan and the guides' names have it as one.
+- An ink's name may have the letters, marks and digits of any script, apostrophes, `-` and `_`, and
+  can't be `all`. Other punctuation is refused, and so are the invisible joiners of Persian and
+  Sinhala. Case and accents count, so `Rojo` isn't `rojo`. But `ñ` is the same whether it's stored
+  as one character or two, and the plan and the guides' names have it as one.
+- `'` and `’` are the same character in a name. The table, the messages and the guides' names have
+  it as `’`.
 - Fragile pixels are only reported. The picture is never changed to avoid them, and a plan that has
   some still exits with 0.
 - A folder that has anything in it is never replaced, and the folder above it has to exist.

@@ -49,9 +49,9 @@ fn InkList.add_line(edit self, words: [Str], line_number: Int) {
   match words {
     ["paper", color] => @paper.push(@new_color(color, line_number))
     ["ink", name, color] | ["ink", name, color, "covers", _, ..] => @inks.push(Entry {
-      name: @new_name(name, line_number),
+      name: @new_name(curled(name), line_number),
       rgb: @new_color(color, line_number),
-      covers: if words.size > 3 { words[4..].map(word => "{word}") } else { [] },
+      covers: if words.size > 3 { words[4..].map(word => curled(word)) } else { [] },
       line_number,
     })
     else => fail Mistake {
@@ -67,7 +67,10 @@ fn InkList.new_name(self, name: Str, line_number: Int) -> Text {
   }
 
   if not name.char_list().all(c => suits_file_name(c)) {
-    fail Mistake { line_number, message: "an ink's name may only have letters, digits, - and _" }
+    fail Mistake {
+      line_number,
+      message: "an ink's name may only have letters, digits, apostrophes, - and _",
+    }
   }
 
   if @has_name(name) {
@@ -98,8 +101,11 @@ fn parse_color(word: Str) -> u32? {
   u32(try digits.parse_digits(16))
 }
 
+// Editors swap one apostrophe for the other, so a name only keeps the curly one.
+fn curled(name: Str) -> Text { name.replace("'", "’") }
+
 // A guide's file is named after its ink. Marks are accents, and the vowels of many scripts.
 fn suits_file_name(c: Char) -> Bool {
   is_mark = unicode.category(c) is :nonspacing_mark | :spacing_mark | :enclosing_mark
-  unicode.is_letter(c) or is_mark or unicode.is_digit(c) or c is '-' | '_'
+  unicode.is_letter(c) or is_mark or unicode.is_digit(c) or c is '’' | '-' | '_'
 }
