@@ -28,6 +28,11 @@ test -s guides/4-añil.png
 expect_exit 3 "$PROGRAM" "$example/maguey.png" inks --ridge 4 --out guides
 expect_text err "it's already there"
 
+mkdir empty
+expect_exit 3 sh -c 'cd empty && "$@"' sh "$PROGRAM" "$example/maguey.png" ../inks --ridge 4 --out .
+expect_text err 'Name a new folder'
+test -z "$(ls -A empty)"
+
 sed 's/ covers all//' inks > strict
 expect_exit 1 "$PROGRAM" "$example/maguey.png" strict --ridge 4
 expect_text err "negro can't cover amarillo"
