@@ -1,9 +1,7 @@
 # Notes
 
 ## Open questions about the spec
-- **Should `--out` fill an empty folder where it stands?** It doesn't, since rule 7 needs a whole
-  folder to take its place. So `--out .` and a link to a folder are refused, and a shared folder
-  loses its group and whatever permissions the umask takes away.
+None.
 
 ## Rules that must always hold
 1. Nothing that I carve away is needed by a later ink.
@@ -48,5 +46,7 @@
 - Fragile pixels are only reported. The picture is never changed to avoid them, and a plan that has
   some still exits with 0.
 - A folder that has anything in it is never replaced, and the folder above it has to exist.
+- An `--out` whose last name is `.` or `..`, with or without a slash after it, is refused as already
+  there if it names a folder, even an empty one. So is a link to a folder.
 - A run that's killed as it saves may leave a hidden .partial-tree-of-FOLDER, which the next save to
   that folder removes.

@@ -41,7 +41,8 @@ of a raised square of that size.
 
 **`--out`** names a new or empty folder, which gets plan.txt and a guide for each stage, such as
 2-grana.png. Without it, the plan is only printed. A guide shows the block as you face it, and has
-the picture's resolution, so it prints at the same size.
+the picture's resolution, so it prints at the same size. An empty folder is replaced by a new one, so
+its sharing has to be set again.
 
 | In a guide | Means |
 |-|-|

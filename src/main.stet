@@ -1,6 +1,5 @@
 // linocut PICTURE INKS --ridge PIXELS [--out FOLDER]
 import cli
-import error
 import file_trees
 import io
 import system
@@ -31,6 +30,8 @@ table Cause    | exit_code: u8 {
 }
 
 data Failure { cause: Cause, message: Text }
+
+const already_there = "it's already there. Name a new folder, so that two plans can't get mixed up"
 
 // Nothing is written except into a new folder that appears whole or not at all.
 claim never uses files except [
@@ -73,11 +74,7 @@ fn run(options: Options) fails Failure {
   }
 
   summary = plan.summary()
-  if options.out is some(out) {
-    folder.save(out.path(), plan, summary) catch e {
-      fail Failure { cause: :write_failed, message: "{out.text()}: {describe_save_error(e)}" }
-    }
-  }
+  if options.out is some(out) { save_guides(out, plan, summary) }
 
   io.with_stdout(add => add(summary)) catch e {
     fail Failure { cause: :write_failed, message: "the output is incomplete: {e}" }
@@ -95,6 +92,31 @@ fn read_design(options: Options) -> Design fails Failure {
   Design.of(image, list) catch e {
     fail bad_input("{options.picture.text()}: {describe_mismatch(e)}")
   }
+}
+
+fn save_guides(out: cli.File, plan: Plan, summary: Str) fails Failure {
+  is_there = is_dotted_folder(out) catch e { fail unsaved(out, "couldn't save the guides: {e}") }
+  if is_there { fail unsaved(out, already_there) }
+  folder.save(out.path(), plan, summary) catch e {
+    fail unsaved(
+      out,
+      if e.code == "exists" { already_there } else { "couldn't save the guides: {e}" },
+    )
+  }
+}
+
+// Whether its last name is . or .., and it's a folder. A new one can't take its place.
+fn is_dotted_folder(out: cli.File) -> Bool {
+  last_name = out.text().split('/').filter(name => not name.is_empty()).last() else return false
+  if last_name is not "." | ".." { return false }
+
+  // A folder that we may not look at is still there. The limits deny link/.., for one.
+  stat = io.stat(out.path()) catch io.Error { reason: :denied, .. } { return true }
+  stat?.kind == :folder
+}
+
+fn unsaved(out: cli.File, reason: Str) -> Failure {
+  Failure { cause: :write_failed, message: "{out.text()}: {reason}" }
 }
 
 fn bad_input(message: Str) -> Failure { Failure { cause: :bad_input, message } }
@@ -119,12 +141,4 @@ fn describe_circle(no_order: NoOrder, names: [Text]) -> Text {
 fn describe_large_search(ink_count: Int) -> Text {
   "the picture's {ink_count} inks can go in too many orders to search. "
     + "Use fewer inks, or stricter covering rules"
-}
-
-fn describe_save_error(e: error.Error) -> Text {
-  if e.code == "exists" {
-    return "it's already there. Name a new folder, so that two plans can't get mixed up"
-  }
-
-  "couldn't save the guides: {e}"
 }
