@@ -15,6 +15,7 @@ None.
 8. I never get guides for a picture whose Exif orientation flips or turns it.
 9. A search is refused as too large exactly when legal orders can leave more than 1,048,576 sets of
    inks to print, and I'm never given a worse order instead.
+10. A refusal of my input prints no plan and writes nothing.
 
 ## Other rules
 - An ink has to cover every earlier ink, and not just the one before it. Covering isn't passed

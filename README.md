@@ -111,6 +111,8 @@ The numbers are those of the rules in NOTES.md.
   whole or not at all. It's always told to sync the folder, and never to replace a full one. The
   guides and the table are made from the plan that was chosen, for the ridge that was asked for.
   (main.stet, folder.stet)
+- **Refusals (10).** When a picture, a list of inks or a search is refused, no folder has been
+  saved and no table printed. (main.stet)
 
 block.stet and drawing.stet say what a fragile pixel and a guide are, so read those first. The lemmas
 are in src/proofs/. The proofs take the claims of Stet's own libraries as given, and don't show that
@@ -136,4 +138,4 @@ the command ends, or that it never panics.
   `print` columns. A test follows the folder as an artist would, and compares the print with the
   picture. test/ten_inks.py does that for a full-size poster, with its own PNG reader.
 - That the folder appears whole or not at all, even with a power cut, a failing disk or a second run
-  at the same time.
+  at the same time. Which spellings of `--out` are refused (test/output_folders.py).

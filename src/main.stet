@@ -64,6 +64,15 @@ fn run(options: Options) fails Failure {
     Plan.choose returned saved and Plan.summary(saved) returned text
   }
 
+  // A refusal prints no plan and writes nothing.
+  claim if fails Failure { cause: :bad_input | :no_order, .. } {
+    file_trees.save_tree_with never called and io.with_stdout never called
+  }
+
+  // The artist is told the reason that the search gave.
+  claim (fails Failure { cause: :no_order, .. }) == (Plan.choose failed NoOrder(_))
+  claim if Plan.choose failed TooManySets(_) { fails Failure { cause: :bad_input, .. } }
+
   design = read_design(options)
   names = design.names
   plan = Plan.choose(design, options.ridge) catch e {
