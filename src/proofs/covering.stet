@@ -18,7 +18,6 @@ proof fn goes_in_front(rules: Rules, inks: InkSet, ink: Ink, rest: [Ink]) {
   claim rest.size <= 256  // So the longer order is still short enough to be a list.
 
   pigeonhole_in_range(rest, other => Int(other), 0, 256)
-  one_ink_at_a_time(rules, inks, [ink] + rest)
 }
 
 proof fn an_order_can_start_with(rules: Rules, inks: InkSet, ink: Ink) {
@@ -71,7 +70,7 @@ proof fn an_order_can_turn_off(rules: Rules, inks: InkSet, order: [Ink], set: In
   } else {
     one_ink_at_a_time(rules, inks, order)
     an_order_can_turn_off(rules, inks.without(order[0]), order[1..], set, ink)
-    left_after(rules, inks, order[0], set.without(ink))
+    left_after(rules, inks, order[0], set.without(ink))  // This puts the first ink back in front.
   }
 }
 
@@ -85,7 +84,6 @@ proof fn left_after(rules: Rules, inks: InkSet, first: Ink, set: InkSet) {
     }
   } by {
     goes_in_front(rules, inks, first, rest)
-    prove passes_through(inks, [first] + rest, set)
   }
 }
 
