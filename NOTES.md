@@ -1,7 +1,10 @@
 # Notes
 
 ## Open questions about the spec
-None.
+- **Should the few invisible characters that Unicode counts as marks or letters be refused in a
+  name?** They aren't, though joiners and other formatting characters are. They include the Hangul
+  filler, and the variation selectors that Mongolian and some Japanese names need. So two inks can
+  have names that look the same.
 
 ## Rules that must always hold
 1. Nothing that I carve away is needed by a later ink.

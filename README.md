@@ -36,6 +36,8 @@ lands on every ink that was printed before it, so it has to cover them all.
     ink añil     #27417d covers amarillo grana verde
     ink negro    #1c1a1c covers all
 
+A name may have letters, digits, apostrophes, `-` and `_`. `kua'a` and `kua’a` are the same ink.
+
 **`--ridge`** is in pixels: at 300 dpi, 1 mm is about 12. A raised pixel is fragile unless it's part
 of a raised square of that size.
 
@@ -74,7 +76,7 @@ with AVX-512. Without AVX-512 it takes about half as long again.
 The picture is kept in tiles of 64 by 64 pixels, and each tile only scores the few inks that are
 near it. So the time mostly depends on how many edges there are, and 15 free inks take only about
 twice as long as ten. Beyond that, each free ink doubles the time and the memory, however small the
-picture is: 20 take up to 2 s and 150 MB. A search that's over the limit is refused in about 3 s at
+picture is: 20 take up to 2 s and 150 MB. A search that's over the limit is refused in 3 or 4 s at
 worst, with 256 inks.
 
 A ridge of over 64 is scored another way, in which every free ink doubles the time. A picture of
@@ -138,4 +140,5 @@ the command ends, or that it never panics.
   `print` columns. A test follows the folder as an artist would, and compares the print with the
   picture. test/ten_inks.py does that for a full-size poster, with its own PNG reader.
 - That the folder appears whole or not at all, even with a power cut, a failing disk or a second run
-  at the same time. Which spellings of `--out` are refused (test/output_folders.py).
+  at the same time.
+- Which spellings of `--out` are refused (test/output_folders.py).
