@@ -1,10 +1,9 @@
 # Notes
 
 ## Open questions about the spec
-- **Should the few invisible characters that Unicode counts as marks or letters be refused in a
-  name?** They aren't, though joiners and other formatting characters are. They include the Hangul
-  filler, and the variation selectors that Mongolian and some Japanese names need. So two inks can
-  have names that look the same.
+- **Should bare paper count towards a repair's 256 colors even if the picture has none?** It
+  doesn't, so a picture of 256 inks can be repaired. But then no picture gets that refusal: 256 inks
+  leave no room for paper in its palette, so its first stage is the whole block, and is never trimmed.
 
 ## Rules that must always hold
 1. Nothing that I carve away is needed by a later ink.
@@ -19,6 +18,13 @@
 9. A search is refused as too large exactly when legal orders can leave more than 1,048,576 sets of
    inks to print, and I'm never given a worse order instead.
 10. A refusal of my input prints no plan and writes nothing.
+11. A repaired plan has no fragile pixel at any stage, and printing its guides gives repaired.png
+    exactly. The rules above hold for the repaired picture.
+12. Trimming changes only pixels that were fragile, and thickening never gives a pixel an earlier ink
+    or bares it, both judged by my original picture's order.
+13. Planning repaired.png with the same inks and ridge gives the same table and guides, and repairing
+    it again changes nothing.
+14. My own picture's file is never altered.
 
 ## Other rules
 - An ink has to cover every earlier ink, and not just the one before it. Covering isn't passed
@@ -45,10 +51,22 @@
   can't be `all`. Other punctuation is refused, and so are the invisible joiners of Persian and
   Sinhala. Case and accents count, so `Rojo` isn't `rojo`. But `ñ` is the same whether it's stored
   as one character or two, and the plan and the guides' names have it as one.
+- Invisible characters that Unicode counts as marks or letters, such as variation selectors and the
+  Hangul filler, are allowed in a name. So two inks can have names that look the same.
 - `'` and `’` are the same character in a name. The table, the messages and the guides' names have
   it as `’`.
-- Fragile pixels are only reported. The picture is never changed to avoid them, and a plan that has
-  some still exits with 0.
+- Without `--repair`, fragile pixels are only reported, and a plan that has some still exits with 0.
+- A repair takes the stages of my picture's own order from last to first, each on the picture as
+  repaired so far.
+- In thickening, a fragile pixel picks the square with the most raised pixels, among those that
+  contain it and are wholly on the block. Ties go to the topmost and then the leftmost, as the print
+  looks. All of a stage's squares are picked before any is raised.
+- A pixel counts as changed once, if it ends up with another ink than I drew, or gains or loses ink.
+  Bare paper that only takes another paper color in repaired.png doesn't count.
+- My picture's own refusals come before a repair's, so rules that allow no order exit with 1 even if
+  the block is too small. Then come "too small", "nothing to print" and "256 colors", in that order.
+- A repair that loses an ink can free the inks that had to go before it and after it. If that puts
+  the repaired picture's search over the limit, it's refused like any other.
 - A folder that has anything in it is never replaced, and the folder above it has to exist.
 - An `--out` whose last name is `.` or `..`, with or without a slash after it, is refused as already
   there if it names a folder, even an empty one. So is a link to a folder.
