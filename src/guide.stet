@@ -14,6 +14,7 @@ import ./drawing as drawings { Drawing, Mark, line_size }
 import ./gauge as gauges { Gauge }
 import ./layers { Quad }
 import ./picture as pictures { Part, Picture }
+import ./png/decode { Color }
 import ./png/sparse { Strip, StripWriter }
 import ./shape { Shape, Side }
 import ./squares { Covered, SquareSize }
@@ -29,7 +30,7 @@ pub spec fn Guide.lines(self) -> List<u8> { @strips.flat_map(strip => strip.line
 
 // Passes `add` the parts of its PNG file.
 pub fn Guide.write<E>(self, shape: Shape, resolution: [u8]?, add: fn([u8]) fails E) {
-  sparse.assemble(shape, Mark.all.map(mark => mark.rgb), resolution, @strips, add)
+  sparse.assemble(shape, 2, Mark.all.map(mark => Color { rgb: mark.rgb }), resolution, @strips, add)
 }
 
 pub fn draw_all(picture: Picture, stages: Stages, ridge: Side) -> List<Guide> {

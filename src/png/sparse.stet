@@ -1,10 +1,11 @@
-// Writes a PNG of four colors from just the bytes in which each row differs from the one above.
+// Writes an indexed PNG from just the bytes in which each row differs from the one above.
 //
 // It's written in strips of rows, which don't refer to each other, so any core can write any strip.
 import cpu/simd512
 import ../shape { Shape }
 import ./adler { Adler }
-import ./chunks { Chunk }
+import ./chunks { Chunk, Depth }
+import ./decode { Color }
 import ./sparse_codes { Bits, block_start, for_byte, for_zeros, joined, max_zeros }
 
 // A byte that isn't zero, plus 256 times its place in some lines. Each line is `up_filter`, and
@@ -151,7 +152,8 @@ pub fn StripWriter.finish(take self) -> Strip {
 // Passes `add` the parts of a PNG that has these strips, from the top.
 pub fn assemble<E>(
   shape: Shape,
-  palette: [u32],
+  depth: Depth,
+  palette: [Color],
   resolution: [u8]?,
   strips: [Strip],
   add: fn([u8]) fails E,
@@ -159,12 +161,16 @@ pub fn assemble<E>(
   var header = List<u8>(), colors = List<u8>()
   header.put_be32(u32(shape.width))
   header.put_be32(u32(shape.height))
-  header.extend([2, chunks.indexed_color, 0, 0, 0])
-  for rgb in palette { colors.extend(rgb.be_bytes()[1..]) }
+  header.extend([u8(depth), chunks.indexed_color, 0, 0, 0])
+  for color in palette { colors.extend(color.rgb.be_bytes()[1..]) }
 
   var start = copy chunks.signature
   chunks.append(edit start, Chunk { kind: "IHDR", body: header })
   chunks.append(edit start, Chunk { kind: "PLTE", body: colors })
+  if palette.any(color => color.alpha != 255) {
+    chunks.append(edit start, Chunk { kind: "tRNS", body: palette.map(color => color.alpha) })
+  }
+
   if resolution is some(body) { chunks.append(edit start, Chunk { kind: "pHYs", body }) }
   start.extend(data_chunks([0x78, 0x01]))
   add(start)

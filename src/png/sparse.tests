@@ -24,7 +24,8 @@ fn from_changes(shape: Shape, rows: [u8], strip_rows: Int, resolution: [u8]?) ->
   lines = plain_encode.filtered(rows, row_size)
   strips = lines.chunks(strip_rows * (row_size + 1)).map(strip => strip_of(strip, row_size))
   var file: List<u8> = []
-  assemble(shape, [5, 6, 7, 8], resolution, strips, bytes => file.extend(bytes))
+  palette = [u32(5), 6, 7, 8].map(rgb => Color { rgb })
+  assemble(shape, 2, palette, resolution, strips, bytes => file.extend(bytes))
   file
 }
 
