@@ -8,8 +8,16 @@ import ./tile { Paint, paint_of, paper }
 
 // It has just the inks that the picture uses, numbered in the order that they were listed. The
 // guides get its `resolution`, so that they print at the same size.
-pub data Design { picture: Picture, names: List<Text>, rules: Rules, resolution: List<u8>? = none }
-  where names.size == picture.ink_count(), rules.covered_by.size == picture.ink_count()
+pub data Design {
+  picture: Picture,
+  names: List<Text>,
+  colors: List<u32>,
+  rules: Rules,
+  resolution: List<u8>? = none,
+}
+  where names.size == picture.ink_count(),
+    colors.size == picture.ink_count(),
+    rules.covered_by.size == picture.ink_count()
 
 pub type Mismatch = unlisted(List<u32>) | half_transparent(u32) | no_ink
 
@@ -40,6 +48,7 @@ pub fn Design.of(take image: Indexed, list: InkList) -> Design fails Mismatch {
   design = Design {
     picture,
     names: inks.map(ink => ink.name),
+    colors: inks.map(ink => ink.rgb),
     rules: Rules { covered_by: inks.map(bottom => inks_over(bottom, inks)) },
     resolution: image.resolution,
   }
@@ -48,12 +57,14 @@ pub fn Design.of(take image: Indexed, list: InkList) -> Design fails Mismatch {
   design
 }
 
-// Whether its inks are these of the listed ones, with their names and their covering rules, and
+// Whether its inks are these of the listed ones, with their names, colors and covering rules, and
 // each pixel has the ink of its color.
 spec fn Design.follows(self, image: Indexed, list: InkList, inks: [Entry]) -> Bool {
   @picture.shape == image.picture.shape
     and inks.size == @names.size
-    and (every at, ink in inks { list.inks.has(ink) and @names[at] == ink.name })
+    and (every at, ink in inks {
+      list.inks.has(ink) and @names[at] == ink.name and @colors[at] == ink.rgb
+    })
     and (every top in 0..inks.size {
       every bottom in 0..inks.size {
         @rules.covers(Ink(top), Ink(bottom)) == inks[top].can_cover(inks[bottom])

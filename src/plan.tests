@@ -17,6 +17,7 @@ test "the plan is the best of all legal orders, counted a pixel at a time" (
   design = Design {
     picture: sketch.picture(),
     names: sketch.inks().map(ink => "{ink}"),
+    colors: sketch.inks().map(ink => u32(ink)),
     rules: rules.rules(),
   }
 
