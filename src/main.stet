@@ -1,4 +1,4 @@
-// linocut PICTURE INKS --ridge PIXELS [--out FOLDER]
+// linocut PICTURE INKS --ridge PIXELS [--repair thicken|trim] [--out FOLDER]
 import cli
 import file_trees
 import io
@@ -6,9 +6,10 @@ import system
 import ./covering { NoOrder, TooManySets }
 import ./design { Design, Mismatch }
 import ./folder
-import ./ink_list { color_text }
+import ./ink_list { InkList, color_text }
 import ./plan { Plan }
 import ./png/decode
+import ./repair as repairs { Method, Repair }
 import ./shape { Side }
 
 // Plans a reduction linocut: the order of the inks, and what to carve away before each.
@@ -16,11 +17,16 @@ data Options {
   picture: cli.File,  // an indexed PNG, as the print should look
   inks: cli.File,     // the list of inks, and which each can cover
   ridge: Side,        // the thinnest ridge that will hold
+  repair: Method?,    // redraw the ridges that won't hold, and plan that picture
   out: cli.File?,     // a new folder for the guides. Without it, the plan is only printed
 }
 
 Options is cli.Cli {
-  picture as "PICTURE", inks as "INKS", ridge as "-r --ridge PIXELS", out as "-o --out FOLDER"
+  picture as "PICTURE",
+  inks as "INKS",
+  ridge as "-r --ridge PIXELS",
+  repair as "--repair",
+  out as "-o --out FOLDER"
 }
 
 table Cause    | exit_code: u8 {
@@ -55,9 +61,11 @@ fn main() -> u8 {
 }
 
 fn run(options: Options) fails Failure {
-  // The plan is for the artist's own files and ridge, and it's saved with its own table.
+  // The plan is for the artist's own files, or their repair, and it's saved with its own table.
   claim before Plan.choose(planned, ridge) {
-    read_design(options) returned planned and ridge == options.ridge
+    ridge == options.ridge
+      and (read_design(options, _) returned planned
+        or (last Repair.of returned made and identical(made.design, planned)))
   }
 
   claim before folder.save(_, saved, text) {
@@ -73,34 +81,52 @@ fn run(options: Options) fails Failure {
   claim (fails Failure { cause: :no_order, .. }) == (Plan.choose failed NoOrder(_))
   claim if Plan.choose failed TooManySets(_) { fails Failure { cause: :bad_input, .. } }
 
-  design = read_design(options)
-  names = design.names
-  plan = Plan.choose(design, options.ridge) catch e {
-    fail match e {
-      NoOrder(no_order) => Failure { cause: :no_order, message: describe_circle(no_order, names) }
-      TooManySets(_) => bad_input(describe_large_search(names.size))
-    }
+  list = read_inks(options)
+  var plan = choose_plan(read_design(options, list), options.ridge, "picture")
+  repair = repair_if_asked(options, plan, list)
+  if repair is some(made) {
+    plan = choose_plan(made.design, options.ridge, "repaired picture")
+    if not plan.is_sturdy() { panic("a repaired plan has fragile pixels") }
   }
 
   summary = plan.summary()
   if options.out is some(out) { save_guides(out, plan, summary) }
 
-  io.with_stdout(add => add(summary)) catch e {
+  report = summary + (repair?.summary() else "")
+  io.with_stdout(add => add(report)) catch e {
     fail Failure { cause: :write_failed, message: "the output is incomplete: {e}" }
   }
 }
 
-fn read_design(options: Options) -> Design fails Failure {
+fn read_inks(options: Options) -> InkList fails Failure {
   text = io.read_text(options.inks.path()) catch e { fail bad_input(e.unquoted()) }
-  list = ink_list.parse(text) catch e {
+  ink_list.parse(text) catch e {
     fail bad_input("{options.inks.text()}:{e.line_number}: {e.message}")
   }
+}
 
+fn read_design(options: Options, list: InkList) -> Design fails Failure {
   file = io.read(options.picture.path()) catch e { fail bad_input(e.unquoted()) }
   image = decode.decode(file) catch e { fail bad_input("{options.picture.text()}: {e.message}") }
   Design.of(image, list) catch e {
     fail bad_input("{options.picture.text()}: {describe_mismatch(e)}")
   }
+}
+
+// `subject` is what a refusal calls the design.
+fn choose_plan(take design: Design, ridge: Side, subject: Str) -> Plan fails Failure {
+  names = design.names
+  Plan.choose(design, ridge) catch e {
+    fail match e {
+      NoOrder(no_order) => Failure { cause: :no_order, message: describe_circle(no_order, names) }
+      TooManySets(_) => bad_input(describe_large_search(subject, names.size))
+    }
+  }
+}
+
+fn repair_if_asked(options: Options, plan: Plan, list: InkList) -> Repair? fails Failure {
+  method = try options.repair
+  Repair.of(plan, list, method) catch e { fail bad_input("{options.picture.text()}: {e.message}") }
 }
 
 fn save_guides(out: cli.File, plan: Plan, summary: Str) fails Failure {
@@ -147,7 +173,7 @@ fn describe_circle(no_order: NoOrder, names: [Text]) -> Text {
   "no order obeys the covering rules: {links.join(", and ")}"
 }
 
-fn describe_large_search(ink_count: Int) -> Text {
-  "the picture's {ink_count} inks can go in too many orders to search. "
+fn describe_large_search(subject: Str, ink_count: Int) -> Text {
+  "the {subject}'s {ink_count} inks can go in too many orders to search. "
     + "Use fewer inks, or stricter covering rules"
 }

@@ -351,3 +351,81 @@ test "the list is read before the picture, and its messages have curly apostroph
     }
   })
 }
+
+// In these rows, 0 is rojo and 1 is negro.
+fn with_picture(rows: [Str], scene: fn()) {
+  with_tool(() => {
+    write_file("in.png", png_of(drawn(rows)))
+    write_file("inks", red_then_black)
+    scene()
+  })
+}
+
+const thin_line: [Str] = ["..11..", "..11..", "..11.."]
+
+test "a repair prints the repaired picture's table, and then what changed" with scenarios {
+  expected = """
+    A block of 6 by 3 pixels, on which a ridge of 3 holds.
+
+    stage  ink    carve  print  fragile
+        1  negro      9      9        0
+           total                      0
+
+    Thickening changed 3 of 18 pixels.
+
+    """
+  with_picture(thin_line, () => {
+    expect run_command("in.png inks -r 3 --repair thicken") == CommandResult { stdout: expected }
+  })
+}
+
+test "the repaired picture may get another order" with scenarios {
+  with_picture(["..1.00.", "..1.00."], () => {
+    write_file("inks", red_then_black.replace("#000000", "#000000 covers all"))
+    expect run_command("in.png inks -r 2").stdout.contains("1  negro")
+    expect run_command("in.png inks -r 2 --repair thicken").stdout.lines()[3..5]
+      == ["    1  rojo       6      8        0", "    2  negro      4      4        0"]
+  })
+}
+
+test "a repair that's refused prints no plan and writes nothing" with scenarios {
+  command = "in.png inks{each("", " --out g")}"
+  with_picture(thin_line, () => {
+    expect run_command("{command} -r 3 --repair trim")
+      == refusal(2, "in.png: trimming leaves no ink, so there's nothing to print")
+    expect run_command("{command} -r 4 --repair {each("thicken", "trim")}")
+      == refusal(2, "in.png: it's too small to repair, since the ridge exceeds its width or height")
+    expect read_file("g/plan.txt") is none
+  })
+}
+
+test "the picture's own refusals come before a repair's" with scenarios {
+  with_picture(red_and_black, () => {
+    write_file("inks", red_then_black.replace(" covers all", ""))
+    expect run_command("in.png inks -r 9 --repair trim").exit_code == 1
+
+    write_file("p.png", "not a picture\n")
+    write_file("inks", "ink rojo #ff0000\nink negro #000000 covers all\n")
+    for options in ["--repair thicken", "--repair trim --out g"] {
+      expect run_command("p.png inks --ridge 2 {options}")
+        == refusal(2, "p.png: it isn't a PNG file")
+    }
+
+    write_file("inks", "ink rojo #ff0000\nink negro #000000 covers verde\n")
+    expect run_command("p.png inks --ridge 2 --repair thicken")
+      == refusal(2, "inks:2: no ink is named \"verde\"")
+  })
+}
+
+test "a repair needs a ridge, and one of the two methods" with scenarios {
+  with_tool(() => {
+    for (options, words) in [
+      ("-r 2 --repair smooth", "thicken trim"),
+      ("--repair trim", "--ridge"),
+    ] {
+      result = run_command("in.png inks {options}")
+      expect result.exit_code == 2 and result.stdout == ""
+      expect words.words().all(word => result.stderr.contains(word))
+    }
+  })
+}

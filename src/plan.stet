@@ -63,6 +63,8 @@ pub fn Plan.choose(take design: Design, ridge: Side) -> Plan {
   Plan { design, ridge, inks, scores }
 }
 
+pub fn Plan.is_sturdy(self) -> Bool { @counts().all(stage => stage.fragile == 0) }
+
 data Counts { carved: Int, printed: Int, fragile: Int }
 
 pub fn Plan.summary(self) -> Text {

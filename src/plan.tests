@@ -29,4 +29,5 @@ test "the plan is the best of all legal orders, counted a pixel at a time" (
   plan = Plan.choose(design, ridge)
   expect plan.inks == best
   expect plan.summary().words().last() == plain_total(sketch, best, ridge).with_commas()
+  expect plan.is_sturdy() == (plain_total(sketch, best, ridge) == 0)
 }
