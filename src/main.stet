@@ -68,7 +68,7 @@ fn run(options: Options) fails Failure {
         or (last Repair.of returned made and identical(made.design, planned)))
   }
 
-  claim before folder.save(_, saved, text) {
+  claim before folder.save(_, saved, text, _) {
     Plan.choose returned saved and Plan.summary(saved) returned text
   }
 
@@ -90,7 +90,7 @@ fn run(options: Options) fails Failure {
   }
 
   summary = plan.summary()
-  if options.out is some(out) { save_guides(out, plan, summary) }
+  if options.out is some(out) { save_guides(out, plan, summary, repair) }
 
   report = summary + (repair?.summary() else "")
   io.with_stdout(add => add(report)) catch e {
@@ -129,10 +129,10 @@ fn repair_if_asked(options: Options, plan: Plan, list: InkList) -> Repair? fails
   Repair.of(plan, list, method) catch e { fail bad_input("{options.picture.text()}: {e.message}") }
 }
 
-fn save_guides(out: cli.File, plan: Plan, summary: Str) fails Failure {
+fn save_guides(out: cli.File, plan: Plan, summary: Str, repair: Repair?) fails Failure {
   is_there = is_dotted_folder(out) catch e { fail unsaved(out, "couldn't save the guides: {e}") }
   if is_there { fail unsaved(out, already_there) }
-  folder.save(out.path(), plan, summary) catch e {
+  folder.save(out.path(), plan, summary, repair) catch e {
     fail unsaved(
       out,
       if e.code == "exists" { already_there } else { "couldn't save the guides: {e}" },

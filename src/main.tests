@@ -6,6 +6,7 @@ import server/scenarios {
 }
 import ./plain_orders { Sample }
 import ./plain_pictures { Sketch, drawn, plain_fragile, random_sketch }
+import ./plain_repairs { plain_thicken, plain_trim, speckled }
 import ./png/chunks { Chunk }
 import ./png/plain_decode { Indexed, decode }
 import ./png/plain_encode { encode, join }
@@ -428,4 +429,125 @@ test "a repair needs a ridge, and one of the two methods" with scenarios {
       expect words.words().all(word => result.stderr.contains(word))
     }
   })
+}
+
+const magenta = 0xff00ff
+const gray = 0xcccccc
+
+// Returns each pixel's color as it's stored, or none if it's transparent.
+fn colors_at(path: Str) -> List<u32?> {
+  image = guide_at(path)
+  image.pixels.map(index => if image.palette[index].alpha == 0 {
+    none
+  } else {
+    image.palette[index].rgb
+  })
+}
+
+test "a repair's folder shows the print and the changes, and explains them" with scenarios {
+  with_picture(["1100.", "11011"], () => {
+    summary = run_command("in.png inks -r 2 --repair trim -o g").stdout
+    expect colors_at("g/repaired.png") == [1, 1, 0, 0, 255, 1, 1, 0, 0, 255]
+    expect colors_at("g/changes.png")
+      == [gray, gray, gray, gray, white, gray, gray, gray, magenta, magenta]
+    expect summary.ends_with("\n\nTrimming changed 2 of 10 pixels.\n")
+    expect read_file("g/plan.txt") is some(text)
+      and text.starts_with("{summary}\nThe guides are already mirrored")
+      and text.ends_with("""
+        thinner than will hold
+
+        repaired.png and changes.png are not mirrored, so don't carve from them.
+        repaired.png is the print that the guides give, and changes.png compares it with your picture.
+
+        magenta  changed by the repair
+        gray     inked as you drew it
+        white    bare paper, as you drew it
+
+        """)
+  })
+}
+
+test "a lost ink has no guide" with scenarios {
+  with_picture([".01.", ".01."], () => {
+    expect run_command("in.png inks -r 2 --repair thicken -o g").exit_code == 0
+    expect read_file("g/plan.txt") is some(text) and text.contains("\nNo longer printed: rojo.\n\n")
+    expect ["1-negro", "1-rojo", "2-negro"].filter(
+      name => read_file_bytes("g/{name}.png") is not none
+    ) == ["1-negro"]
+  })
+}
+
+test "with no change, both pictures are still saved at the same size, and unlisted paper is clear"
+    with scenarios {
+  resolution: [u8] = [0, 0, 0x2e, 0x23, 0, 0, 0x2e, 0x23, 1]
+  file = encode(Shape { width: 2, height: 1 }, 8, [7, white], resolution, [0, 1])
+  var all = chunks.split(file)
+  all.insert(2, Chunk { kind: "tRNS", body: [0] })
+  with_tool(() => {
+    write_file("in.png", join(all))
+    write_file("inks", "ink blanco #ffffff")
+    expect run_command("in.png inks -r 1 --repair {each("thicken", "trim")} -o g").exit_code == 0
+    expect colors_at("g/repaired.png") == [none, white]
+      and colors_at("g/changes.png") == [white, gray]
+    for name in ["repaired", "changes"] { expect guide_at("g/{name}.png").resolution == resolution }
+  })
+}
+
+// Returns the inks of a table whose names are numbers.
+fn order_in(table: Str) -> List<u8> {
+  table.lines().filter_map(row => if row.words().list() is [_, ink, _, _, _] {
+    ink.to_int().map(number => u8(number))
+  } else {
+    none
+  })
+}
+
+test "a repair follows the rules, and its picture gives the same plan and needs no more repair" (
+  width: u8,
+  height: u8,
+  seed: u32,
+  method: Method,
+) with scenarios {
+  ridge = 1 + Int(seed % 4)
+  var sketch = speckled(Shape { width: ridge + width % 70, height: ridge + height % 12 }, seed).0
+
+  // This square holds, so that some ink is left.
+  for y in 0..ridge { sketch.pixels.chunk(y, sketch.shape.width)[..ridge].fill(0) }
+  lines = sketch.inks().map(ink => "ink {ink} #00000{ink} covers all")
+  with_tool(() => {
+    write_file("in.png", png_of(sketch))
+    write_file("inks", "paper #0000ff\n{lines.join("\n")}")
+    order = order_in(run_command("in.png inks -r {ridge}").stdout)
+    expected = match method {
+      :thicken => plain_thicken(sketch, order, ridge).pixels
+      :trim => plain_trim(sketch, order, ridge).pixels
+    }
+
+    report = run_command("in.png inks -r {ridge} --repair {method.name} -o g").stdout
+    (print, changes) = (colors_at("g/repaired.png"), colors_at("g/changes.png"))
+    for at, pixel in expected {
+      unchanged: u32 = if pixel == plain_pictures.paper { white } else { gray }
+      expect print[at] == u32(pixel)
+      expect changes[at] == if pixel == sketch.pixels[at] { unchanged } else { magenta }
+    }
+
+    table = run_command("g/repaired.png inks -r {ridge} -o again").stdout
+    count = changes.count(color => color == magenta).with_commas()
+    expect report.starts_with("{table}\n{method.title} changed {count} of ")
+    expect table.words().last() == "0" and read_file_bytes("again/repaired.png") is none
+    for at, ink in order_in(table) {
+      expect guide_at("g/{at + 1}-{ink}.png") == guide_at("again/{at + 1}-{ink}.png")
+    }
+
+    for second in Method.all {
+      expect run_command("g/repaired.png inks -r {ridge} --repair {second.name}").stdout
+        == "{table}\n{second.title} changed 0 of {expected.size.with_commas()} pixels.\n"
+    }
+
+    expect read_file_bytes("in.png") == png_of(sketch)
+  })
+}
+
+test "whatever fails, a repair's folder is whole or isn't there" with scenarios {
+  with_picture(thin_line, () => check_all_or_nothing("in.png inks -r 3 --repair thicken -o g"))
 }

@@ -21,12 +21,19 @@ pub table Refusal | message: Str {
   too_many_colors | "the repaired picture needs over 256 colors, counting bare paper as one"
 }
 
+// How the picture of the changes shows a pixel. A shade's position is its index in the palette.
+pub table Shade | rgb: u32 | color: Str | meaning: Str {
+  changed       | 0xff00ff | "magenta"  | "changed by the repair"
+  inked         | 0xcccccc | "gray"     | "inked as you drew it"
+  bare          | 0xffffff | "white"    | "bare paper, as you drew it"
+}
+
 // `design` is what `print` would be read as, if it were the artist's own picture.
 pub type Repair {
   method: Method,
   pub readonly print: Raster,
+  pub readonly changes: Raster,
   pub readonly design: Design,
-  changed_count: Int,
   lost_inks: List<Text>,
 }
 
@@ -46,7 +53,7 @@ pub fn Repair.of(plan: Plan, list: InkList, method: Method) -> Repair fails Refu
   design = design_of(print, plan.design.resolution, list)
   Repair {
     method,
-    changed_count: count_changes(drawn, repaired),
+    changes: compare(drawn, repaired),
     lost_inks: plan.design.names.filter(name => not design.names.has(name)),
     print,
     design,
@@ -55,9 +62,8 @@ pub fn Repair.of(plan: Plan, list: InkList, method: Method) -> Repair fails Refu
 
 // The lines that follow the plan's table, from the blank one on.
 pub fn Repair.summary(self) -> Text {
-  area = @print.pixels.size
-  var text =
-    "\n{@method.title} changed {@changed_count.with_commas()} of {area.with_commas()} pixels.\n"
+  count = @changes.pixels.count(index => index == Int(Shade.changed)).with_commas()
+  var text = "\n{@method.title} changed {count} of {@changes.pixels.size.with_commas()} pixels.\n"
   if not @lost_inks.is_empty() { text.add("No longer printed: {@lost_inks.join(", ")}.\n") }
   text
 }
@@ -93,8 +99,17 @@ fn design_of(print: Raster, resolution: [u8]?, list: InkList) -> Design {
   }
 }
 
-fn count_changes(drawn: Relief, repaired: Relief) -> Int {
-  var count = 0
-  for at, height in drawn.heights { count += Int(repaired.heights[at] != height) }
-  count
+fn compare(drawn: Relief, repaired: Relief) -> Raster {
+  Raster {
+    shape: drawn.shape,
+    palette: Shade.all.map(shade => Color { rgb: shade.rgb }),
+    pixels: List.filled_by(
+      drawn.heights.size,
+      at => u8(Int(shade_for(drawn.heights[at], repaired.heights[at]))),
+    ),
+  }
+}
+
+fn shade_for(drawn: Height, repaired: Height) -> Shade {
+  if repaired != drawn { :changed } else if drawn == 0 { :bare } else { :inked }
 }
