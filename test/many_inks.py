@@ -14,18 +14,21 @@ def chunk(kind, body):
 
 def run(covers, used=None, seconds=60):
     """Runs it on a pixel of each ink that's used. `covers[n]` lists the inks that ink n covers."""
-    used = used or len(covers)
+    return run_on([range(used or len(covers))], covers, ["--ridge=1"], seconds)
+
+
+def run_on(rows, covers, options, seconds=60):
     folder = Path(tempfile.mkdtemp(dir="."))
     (folder / "row.png").write_bytes(
         b"\x89PNG\r\n\x1a\n"
-        + chunk(b"IHDR", struct.pack(">IIBBBBB", used, 1, 8, 3, 0, 0, 0))
-        + chunk(b"PLTE", b"".join(bytes([0, 0, ink]) for ink in range(used)))
-        + chunk(b"IDAT", zlib.compress(bytes([0, *range(used)])))
+        + chunk(b"IHDR", struct.pack(">IIBBBBB", len(rows[0]), len(rows), 8, 3, 0, 0, 0))
+        + chunk(b"PLTE", b"".join(bytes([0, 0, ink]) for ink in range(max(map(max, rows)) + 1)))
+        + chunk(b"IDAT", zlib.compress(b"".join(bytes([0, *row]) for row in rows)))
         + chunk(b"IEND", b""))
     (folder / "inks.txt").write_text("".join(
         f"ink {ink} #{ink:06x} {'covers' if under else ''} {' '.join(map(str, under))}\n"
         for ink, under in enumerate(covers)))
-    command = [os.path.abspath(os.environ["PROGRAM"]), "row.png", "inks.txt", "--ridge=1", "--out=g"]
+    command = [os.path.abspath(os.environ["PROGRAM"]), "row.png", "inks.txt", *options, "--out=g"]
     result = subprocess.run(command, cwd=folder, capture_output=True, text=True, timeout=seconds)
     if result.returncode != 0:
         assert result.stdout == "" and sorted(os.listdir(folder)) == ["inks.txt", "row.png"]
@@ -69,3 +72,15 @@ expect_too_many(families(20, *[1] * 236), seconds=30)
 
 assert run(free(30) + [[], []]).returncode == 1
 assert run(free(254) + [[], []]).returncode == 1
+
+# A full palette can be repaired, since it has no bare paper.
+for method in ["thicken", "trim"]:
+    result = run_on([[*range(256), 255]] * 2, families(*[1] * 256), ["-r2", f"--repair={method}"])
+    assert result.stdout.endswith(" changed 0 of 514 pixels.\n"), result.stderr
+
+# Only ink 11 keeps the 11 before it from mixing with the 11 after it, and thickening 22 covers it.
+others = [ink for ink in range(23) if ink != 11]
+rows, covers = [[*sorted(others[:-1] * 2), 11, 22]] * 2, [others] * 11 + [range(11)] + free(11)
+assert run_on(rows, covers, ["-r2"]).returncode == 0
+result = run_on(rows, covers, ["-r2", "--repair=thicken"])
+assert result.returncode == 2 and "the repaired picture's 22 inks" in result.stderr, result.stderr

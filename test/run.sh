@@ -28,6 +28,16 @@ test -s guides/4-añil.png
 expect_exit 3 "$PROGRAM" "$example/maguey.png" inks --ridge 4 --out guides
 expect_text err "it's already there"
 
+expect_exit 0 "$PROGRAM" "$example/maguey.png" inks --ridge 4 --repair thicken
+test "$(tail -n 1 out)" = 'Thickening changed 748 of 388,800 pixels.'
+expect_exit 0 "$PROGRAM" "$example/maguey.png" inks --ridge 4 --repair trim
+test "$(tail -n 1 out)" = 'Trimming changed 854 of 388,800 pixels.'
+
+# The widest ridge that fits.
+expect_exit 0 "$PROGRAM" "$example/maguey.png" inks --ridge 540 --repair thicken
+expect_exit 2 "$PROGRAM" "$example/maguey.png" inks --ridge 541 --repair thicken
+expect_text err 'too small'
+
 mkdir empty
 expect_exit 3 sh -c 'cd empty && "$@"' sh "$PROGRAM" "$example/maguey.png" ../inks --ridge 4 --out .
 expect_text err 'Name a new folder'

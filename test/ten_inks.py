@@ -3,6 +3,7 @@
 
 The block is 16 by 24 inches at 300 dpi. It's the slowest case for its size, since any ink can cover
 any other, and every band of rows has all ten. The guides are read with Python's own zlib.
+It has over four million fragile pixels, and the same is done for each repair of it.
 """
 import os
 import random
@@ -49,21 +50,22 @@ def write_inputs(picture):
         file.writelines(f"ink ink{ink} #{ink:06x} covers all\n" for ink in range(INKS))
 
 
-def read_guide(path):
-    """Returns a mark for each pixel, flipped as it would be by printing."""
+def read_png(path, depth):
+    """Returns its palette and its packed rows."""
     with open(path, "rb") as file:
         data = file.read()
-    assert struct.unpack(">IIBB", data[16:26]) == (WIDTH, HEIGHT, 2, 3)
-    stream, at = b"", 8
+    assert struct.unpack(">IIBB", data[16:26]) == (WIDTH, HEIGHT, depth, 3)
+    palette, stream, at = b"", b"", 8
     while at < len(data):
         end = at + 8 + int.from_bytes(data[at:at + 4], "big")
         kind, body = data[at + 4:at + 8], data[at + 8:end]
         assert data[at:end + 4] == chunk(kind, body)
+        palette += body if kind == b"PLTE" else b""
         stream += body if kind == b"IDAT" else b""
         at = end + 4
 
     # Each line is added to the one above, a byte at a time, with no carry between bytes.
-    size = WIDTH // 4
+    size = WIDTH * depth // 8
     tops = int.from_bytes(b"\x80" * size, "big")
     packed, row = bytearray(), 0
     for line in rows_of(zlib.decompress(stream), size + 1):
@@ -71,6 +73,18 @@ def read_guide(path):
         change = int.from_bytes(line[1:], "big")
         row = ((row & ~tops) + (change & ~tops)) ^ ((row ^ change) & tops)
         packed += row.to_bytes(size, "big")
+    return [int.from_bytes(rgb, "big") for rgb in rows_of(palette, 3)], packed
+
+
+def read_colors(path, colors):
+    """Returns the place in `colors` of each pixel's color."""
+    palette, pixels = read_png(path, 8)
+    return pixels.translate(bytes(map(colors.index, palette)).ljust(256, b"\xff"))
+
+
+def read_guide(path):
+    """Returns a mark for each pixel, flipped as it would be by printing."""
+    _, packed = read_png(path, 2)
     marks = bytearray(WIDTH * HEIGHT)
     for place in range(4):
         marks[place::4] = packed.translate(bytes(n >> (6 - 2 * place) & 3 for n in range(256)))
@@ -94,25 +108,51 @@ def fragile_in(block):
     return block & ~sturdy
 
 
+def plan(folder, *options):
+    """Returns what the program printed, and how many seconds it took."""
+    start = time.monotonic()
+    command = [os.environ["PROGRAM"], "poster.png", "inks.txt", f"--ridge={RIDGE}", f"--out={folder}"]
+    summary = subprocess.check_output([*command, *options], text=True, timeout=60)
+    seconds = time.monotonic() - start
+    print(f"{summary}\nPlanned in {seconds:.1f} s")
+    return summary, seconds
+
+
+def carve_and_print(folder, table, picture):
+    stages = [line.replace(",", "").split() for line in table.splitlines()[3:-1]]
+    assert len(stages) == INKS
+    whole = where(picture, *range(INKS + 1))
+    block, sheet = whole, {}
+    for number, name, *counts in stages:
+        marks = read_guide(f"{folder}/{int(number):02}-{name}.png")
+        carve, fragile = where(marks, CARVE), where(marks, FRAGILE)
+        assert where(marks, GONE) == whole ^ block
+        block &= ~carve
+        assert fragile == fragile_in(block)
+        assert [int(count) for count in counts] == [bin(n).count("1") for n in (carve, block, fragile)]
+        sheet = {ink: pixels & ~block for ink, pixels in sheet.items()}
+        sheet[int(name[3:])] = block
+
+    assert sheet == {ink: where(picture, ink) for ink in range(INKS)}
+
+
 picture = make_picture()
 write_inputs(picture)
-start = time.monotonic()
-command = [os.environ["PROGRAM"], "poster.png", "inks.txt", f"--ridge={RIDGE}", "--out=guides"]
-summary = subprocess.run(command, check=True, stdout=subprocess.PIPE, text=True, timeout=60).stdout
-print(f"{summary}\nPlanned in {time.monotonic() - start:.1f} s")
+summary, plain_seconds = plan("guides")
+assert len(os.listdir("guides")) == INKS + 1
+carve_and_print("guides", summary, picture)
 
-stages = [line.replace(",", "").split() for line in summary.splitlines()[3:-1]]
-assert len(stages) == INKS and len(os.listdir("guides")) == INKS + 1
-whole = where(picture, *range(INKS + 1))
-block, sheet = whole, {}
-for number, name, *counts in stages:
-    marks = read_guide(f"guides/{int(number):02}-{name}.png")
-    carve, fragile = where(marks, CARVE), where(marks, FRAGILE)
-    assert where(marks, GONE) == whole ^ block
-    block &= ~carve
-    assert fragile == fragile_in(block)
-    assert [int(count) for count in counts] == [bin(n).count("1") for n in (carve, block, fragile)]
-    sheet = {ink: pixels & ~block for ink, pixels in sheet.items()}
-    sheet[int(name[3:])] = block
+# A repair has ten seconds, unless the build isn't optimized, and even a plain plan takes seconds.
+time_limit = 10 * max(1, plain_seconds)
+for method in ["thicken", "trim"]:
+    summary, seconds = plan(method, f"--repair={method}")
+    table, report = summary.rsplit("\n\n", 1)
+    assert seconds < time_limit and table.split()[-1] == "0" and len(os.listdir(method)) == INKS + 3
+    repaired = read_colors(f"{method}/repaired.png", range(INKS + 1))
+    carve_and_print(method, table, repaired)
 
-assert sheet == {ink: where(picture, ink) for ink in range(INKS)}
+    differences = int.from_bytes(picture, "big") ^ int.from_bytes(repaired, "big")
+    changed = where(differences.to_bytes(len(picture), "big"), *range(1, 256))
+    shades = read_colors(f"{method}/changes.png", [0xff00ff, 0xcccccc, 0xffffff])
+    assert where(shades, 0) == changed and where(shades, 2) == where(picture, PAPER) & ~changed
+    assert report.endswith(f" changed {shades.count(0):,} of 34,560,000 pixels.\n")
