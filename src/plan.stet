@@ -63,7 +63,13 @@ pub fn Plan.choose(take design: Design, ridge: Side) -> Plan {
   Plan { design, ridge, inks, scores }
 }
 
-pub fn Plan.is_sturdy(self) -> Bool { @counts().all(stage => stage.fragile == 0) }
+pub fn Plan.is_sturdy(self) -> Bool {
+  claim result == every inks in Stages.of(@inks).remaining {
+    Block { picture: @design.picture, inks }.fragile_count(@ridge) == 0
+  }
+
+  @counts().all(stage => stage.fragile == 0)
+}
 
 data Counts { carved: Int, printed: Int, fragile: Int }
 

@@ -16,19 +16,35 @@ pub fn thicken(
 ) -> Relief {
   require ridge <= min(relief.shape.width, relief.shape.height)
 
+  // No pixel is lowered, or raised past the last stage.
+  claim result.shape == (old relief).shape
+  claim are_lifted((old relief).heights, result.heights, stage_count)
+
   width = relief.shape.width
   rows = max(strip_size.ceil_div(width), 12 * ridge)
   var next = copy relief.heights
   for at in reverse 0..stage_count {
+    invariant next.size == relief.heights.size and relief.shape == (old relief).shape
+    invariant are_lifted((old relief).heights, relief.heights, stage_count)
+
     stage = Stage { width, ridge, height: Height(at + 1) }
-    next.parallel_chunks(
-      rows * width,
-      (start, edit strip) => stage.thicken_strip(relief.heights, start, edit strip),
-    )
+    next.parallel_chunks(rows * width, (start, edit strip) => {
+      invariant every done in 0..min(start, next.size) {
+        relief.heights[done] <= next[done] <= max(relief.heights[done], stage.height)
+      }
+
+      stage.thicken_strip(relief.heights, start, edit strip)
+    })
+
     swap(edit relief.heights, edit next)
   }
 
   relief
+}
+
+spec fn are_lifted(before: [Height], after: [Height], limit: Int) -> Bool {
+  after.size == before.size
+    and every at, height in before { height <= after[at] <= max(Int(height), limit) }
 }
 
 // A pixel is raised at this stage if it has at least this height.
@@ -36,6 +52,10 @@ data Stage { width: Side, ridge: Side, height: Height }
 
 // Sets `strip` to what the heights from `start` on become.
 simd fn Stage.thicken_strip(self, heights: [Height], start: Size, edit strip: [Height]) {
+  claim every at, height in strip {
+    heights.get(start + at) is some(was) and was <= height <= max(was, @height)
+  }
+
   // A pixel may be raised by one that's nearly a ridge away, whose choice depends on as many more.
   reach = 2 * (@ridge - 1) * @width
   above = min(reach, start)
