@@ -26,6 +26,16 @@ pub fn Design.of(take image: Indexed, list: InkList) -> Design fails Mismatch {
     any inks: List<Entry> { result.follows(old image, list, inks) }
   }
 
+  claim if succeeds {
+    result.picture.shape == (old image).picture.shape and every x: Int {
+      every y: Int {
+        if (old image).palette.get(Int((old image).picture.paint_at(x, y)) - 1) is some(color) {
+          result.has_color(x, y, color, list)
+        }
+      }
+    }
+  }
+
   spec original = image
   inks = inks_for(used_colors(image, list), list)
   paints = image.palette.map(color => paint_for(color, inks, list))
@@ -55,6 +65,13 @@ pub fn Design.of(take image: Indexed, list: InkList) -> Design fails Mismatch {
 
   prove design.follows(original, list, inks)
   design
+}
+
+// Whether a pixel gets the ink of this color, or is bare if the color is paper.
+pub spec fn Design.has_color(self, x: Int, y: Int, color: Color, list: InkList) -> Bool {
+  paint = @picture.paint_at(x, y)
+  if color.alpha == 0 or list.paper.has(color.rgb) { return paint == paper }
+  @colors.get(Int(paint) - 1) == color.rgb
 }
 
 // Whether its inks are these of the listed ones, with their names, colors and covering rules, and

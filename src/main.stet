@@ -72,6 +72,20 @@ fn run(options: Options) fails Failure {
     Plan.choose returned saved and Plan.summary(saved) returned text
   }
 
+  // A repair is the one that was asked for, and its pictures are saved with its own plan.
+  claim before Repair.of(drawn, _, method) {
+    Plan.choose returned drawn and options.repair == method
+  }
+
+  claim before folder.save(_, saved, _, shown) {
+    if shown is some(made) { identical(saved.design, made.design) } else { options.repair is none }
+  }
+
+  // A repaired plan is checked for fragile pixels before anyone sees it.
+  claim before Plan.summary(described) {
+    options.repair is none or Plan.is_sturdy(described) returned true
+  }
+
   // A refusal prints no plan and writes nothing.
   claim if fails Failure { cause: :bad_input | :no_order, .. } {
     file_trees.save_tree_with never called and io.with_stdout never called

@@ -8,6 +8,10 @@ import ./sparse { Change, Strip, StripWriter, change_at, changes_in, up_filter }
 pub data Raster { shape: Shape, palette: List<Color>, pixels: List<u8> }
   where pixels.size == shape.width * shape.height, palette.size <= 256
 
+pub spec fn Raster.color_at(self, x: Int, y: Int) -> Color? {
+  @palette.get(try @pixels.get(y * @shape.width + x))
+}
+
 // Passes `add` the parts of its PNG file. Each core compresses about `strip_size` pixels at a time.
 pub fn Raster.write<E>(self, resolution: [u8]?, add: fn([u8]) fails E, strip_size: Int = 1 << 20) {
   rows = strip_size.ceil_div(@shape.width)
