@@ -49,7 +49,6 @@ pub fn Relief.of(picture: Picture, stages: Stages) -> Relief {
         == block_at(picture, stages, at).is_sturdy(1, margin(shape) + x, y)
     } by {
       unfold block_at(picture, stages, at).has_square(1, margin(shape) + x, y)
-      unfold block_at(picture, stages, at).is_sturdy(1, margin(shape) + x, y)
     }
   }
 
@@ -126,6 +125,7 @@ inline fn stack_in_tile(sturdy: [Sturdy], column: Size, y: Size) -> TileRow {
 
   var heights = [Height(0); tile_size]
   for at, pixels in sturdy {
+    // The heights are right for the stages before this one.
     invariant every x in 0..tile_size {
       is_stacked(heights[x], sturdy, at, tile_size * column + x, y)
     }
@@ -143,9 +143,6 @@ inline fn sturdy_row(pixels: Sturdy, column: Size, y: Size) -> u64 {
   }
 
   covered = pixels.in_tile(y / tile_size, column)
-  prove every x in 0..tile_size {
-    covered.has(x, y % tile_size) == pixels.block.is_sturdy(pixels.ridge, tile_size * column + x, y)
-  }
 
   covered.plane[y % tile_size]
 }

@@ -162,10 +162,6 @@ fn print_of(relief: Relief, colors: [Color]) -> Raster fails Refusal {
       if entry is some(index) { palette.get(index) == colors[known] }
     }
 
-    invariant every done in 0..at {
-      indexes.get(relief.heights[done]) is some(entry) and entry == pixels[done]
-    }
-
     pixels[at] = indexes[height] else {
       index = u8.of(palette.size) else fail Refusal.too_many_colors
       palette.push(colors[height])

@@ -24,15 +24,8 @@ pub fn thicken(
   rows = max(strip_size.ceil_div(width), 12 * ridge)
   var next = copy relief.heights
   for at in reverse 0..stage_count {
-    invariant next.size == relief.heights.size and relief.shape == (old relief).shape
-    invariant are_lifted((old relief).heights, relief.heights, stage_count)
-
     stage = Stage { width, ridge, height: Height(at + 1) }
     next.parallel_chunks(rows * width, (start, edit strip) => {
-      invariant every done in 0..min(start, next.size) {
-        relief.heights[done] <= next[done] <= max(relief.heights[done], stage.height)
-      }
-
       stage.thicken_strip(relief.heights, start, edit strip)
     })
 

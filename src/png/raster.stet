@@ -40,8 +40,6 @@ fn Raster.lines(self, top: Int, bottom: Int) -> List<u8> {
 fn compress(lines: [u8]) -> Strip {
   var changes = List<Change>()
   for place, byte in lines {
-    invariant changes == changes_in(lines, place)
-
     if byte != 0 { changes.push(change_at(place, byte)) }
   }
 

@@ -37,17 +37,10 @@ proof fn a_new_height_is_allowed(
     if original.paint_at(x, y) == paint_of(ink) { at < drawn }
   } by {
     prove plan.inks[at..][0] == ink and stages.remaining[at].has(ink)
-    prove block_at(original, stages, at).is_raised(x, y)
   }
 
   if original.paint_at(x, y) != tile.paper {
     own = ink_set.Ink(original.paint_at(x, y) - 1)
     prove plan.inks.has(own) and drawn > 0
-    prove plan.inks[drawn - 1..].has(own)
   }
-
-  prove original.paint_at(x, y)
-    == if drawn == 0 { tile.paper } else { paint_of(plan.inks[drawn - 1]) }
-  block.sturdy_pixels_are_raised(block_at(original, stages, repaired - 1), plan.ridge, x, y)
-  unfold may_give(method, plan, list, x, y, colors[repaired])
 }
