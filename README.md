@@ -62,6 +62,39 @@ each different set that can be left to print along a legal order, with the full 
 one, and only the inks that the picture uses. So stricter rules allow more inks: three families of
 ten, in which each ink covers its own family and the earlier ones, have just 3,070 sets.
 
+## Repairing
+
+Even the best order can leave fragile pixels. `--repair` redraws them, and plans the repaired picture
+instead. Your own file is never altered.
+
+    $ tmp/main example/maguey.png example/inks.txt --ridge 4 --repair thicken --out tmp/repair
+    A block of 720 by 540 pixels, on which a ridge of 4 holds.
+
+    stage  ink         carve    print  fragile
+        1  amarillo   63,080  325,720        0
+        2  grana     150,473  175,247        0
+        3  verde      39,526  135,721        0
+        4  añil       41,288   94,433        0
+        5  negro      45,972   48,461        0
+           total                             0
+
+    Thickening changed 748 of 388,800 pixels.
+
+- `thicken` keeps your lines. Around each fragile pixel, it raises the square that already has the
+  most raised pixels. **Thickening can close narrow gaps.**
+- `trim` clears specks and whiskers. Each fragile pixel takes the ink of the stage before, or becomes
+  bare paper. **Trimming can remove whole lines.**
+
+The order may change, and any ink that has no pixels left is named as no longer printed. So before
+you cut, look at the two pictures that `--out` adds to the folder. They aren't mirrored.
+
+- **repaired.png** is the print. Bare paper has the first listed paper color, or is transparent if
+  none is listed.
+- **changes.png** has changed pixels in magenta, other ink in gray and other bare paper in white.
+
+It exits with 2 if the ridge exceeds the block's width or height, if trimming leaves no ink, or if the
+repaired picture needs over 256 colors or too large a search.
+
 ## Speed
 
 These are for a poster in ten inks that can go in any order, with its guides saved, on four cores
@@ -82,7 +115,17 @@ worst, with 256 inks.
 A ridge of over 64 is scored another way, in which every free ink doubles the time. A picture of
 fewer than 64 rows costs about as much as one of 64.
 
-bench/poster.py draws those posters, and bench/compare.py times builds on them.
+A repair plans twice, and keeps about seven bytes for each pixel, or twice that to thicken for a very
+wide ridge.
+
+| Pixels | Ridge | Thicken | Trim | Memory |
+|-|-|-|-|-|
+| 4,800 by 7,200, with 4 million fragile | 12 | 0.8 s | 0.4 s | 250 MB |
+| 9,600 by 14,400 | 24 | 4 s | 0.6 s | 940 MB |
+| 4,800 by 7,200 | 4,800 | 6 s | refused in 2 s | 480 MB |
+
+bench/poster.py draws those posters, and bench/compare.py times builds on them. The one with 4 million
+fragile pixels is test/ten_inks.py's.
 
 ## What's proved
 
@@ -115,6 +158,11 @@ The numbers are those of the rules in NOTES.md.
   (main.stet, folder.stet)
 - **Refusals (10).** When a picture, a list of inks or a search is refused, no folder has been
   saved and no table printed. (main.stet)
+- **Repairs (12, part of 11).** Trimming only changes pixels that were fragile at some stage of your
+  picture's order, and thickening leaves each inked pixel with its own ink or a later one. The plan
+  that's saved with a repair is for the repaired picture's colors, so all of the above holds for it.
+  A repair is refused as too small exactly when the ridge exceeds the width or height. (relief.stet,
+  thicken.stet, repair.stet, main.stet)
 
 block.stet and drawing.stet say what a fragile pixel and a guide are, so read those first. The lemmas
 are in src/proofs/. The proofs take the claims of Stet's own libraries as given, and don't show that
@@ -124,6 +172,7 @@ the command ends, or that it never panics.
 
 - That the PNG reader hands over each band of the picture once, and in order.
 - That every set of inks that a legal order passes through was listed and scored.
+- That a repaired plan has no fragile pixel (11), before it's printed or saved.
 
 ## What's only tested
 
@@ -139,6 +188,11 @@ the command ends, or that it never panics.
 - That each guide is written, under its own stage's name, and the table's text, with its `carve` and
   `print` columns. A test follows the folder as an artist would, and compares the print with the
   picture. test/ten_inks.py does that for a full-size poster, with its own PNG reader.
+- Which squares thickening picks, and which ink each repaired pixel gets, against repairing a pixel at
+  a time. The count of changes, the inks that are lost, changes.png and the color of bare paper.
+- Writing repaired.png, and that planning it gives the same table and guides, and repairing it changes
+  nothing (13). test/ten_inks.py prints each repair of its poster from the guides, and times it.
+- The refusals of a repair that leaves no ink or too many colors, and that your file is unchanged (14).
 - That the folder appears whole or not at all, even with a power cut, a failing disk or a second run
   at the same time.
 - Which spellings of `--out` are refused (test/output_folders.py).
