@@ -59,6 +59,7 @@ fn legend() -> Text {
 fn repair_legend() -> Text {
   rows: List<List<Text>> = Shade.all.map(shade => [shade.color, shade.meaning])
   "repaired.png and changes.png are not mirrored, so don't carve from them.\n"
-    + "repaired.png is the print that the guides give, and changes.png compares it with your picture.\n\n"
+    + "repaired.png is the print that the guides give, "
+    + "and changes.png compares it with your picture.\n\n"
     + unicode.format_table(rows, [])
 }
