@@ -1,9 +1,9 @@
 # Notes
 
 ## Open questions about the spec
-- **Should bare paper count towards a repair's 256 colors even if the picture has none?** It
-  doesn't, so a picture of 256 inks can be repaired. But then no picture gets that refusal: 256 inks
-  leave no room for paper in its palette, so its first stage is the whole block, and is never trimmed.
+- **Should `--replace` remove the very picture that I'm planning,** as in
+  `linocut g/repaired.png inks.txt --ridge 4 --out g --replace`? It doesn't, because of rule 14. That
+  run exits with 3, and tells me to copy the picture out of the folder first.
 
 ## Rules that must always hold
 1. Nothing that I carve away is needed by a later ink.
@@ -25,6 +25,10 @@
 13. Planning repaired.png with the same inks and ridge gives the same table and guides, and repairing
     it again changes nothing.
 14. My own picture's file is never altered.
+15. After a replacement, the folder has exactly the files, byte for byte, that a new folder would
+    have got.
+16. A folder that has anything in it is only replaced if I gave `--replace` and it holds an earlier
+    plan.
 
 ## Other rules
 - An ink has to cover every earlier ink, and not just the one before it. Covering isn't passed
@@ -67,8 +71,18 @@
   the block is too small. Then come "too small", "nothing to print" and "256 colors", in that order.
 - A repair that loses an ink can free the inks that had to go before it and after it. If that puts
   the repaired picture's search over the limit, it's refused like any other.
-- A folder that has anything in it is never replaced, and the folder above it has to exist.
+- Bare paper only counts towards a repair's 256 colors if some is bare, so a picture of 256 inks can
+  be repaired.
+- The folder above `--out` has to exist.
+- `--replace` without `--out` exits with 2 before any file is read. Bad input and "no order" come
+  before any complaint about the folder.
+- If a folder isn't an earlier plan, the message names plan.txt if that's missing or wrong, and
+  otherwise the first entry that doesn't belong. Names go in order of their characters' codes, so
+  `.hidden` is before `10.png`, which is before `2.png`, `Z` and `a`.
+- A plan.txt's table runs from its headings to its total, so notes that I add around it don't name
+  guides. A guide's name has to be just as it was saved: in a plan of ten stages, 01-rojo.png
+  belongs, and 1-rojo.png and 01-Rojo.png don't.
 - An `--out` whose last name is `.` or `..`, with or without a slash after it, is refused as already
-  there if it names a folder, even an empty one. So is a link to a folder.
+  there if it names a folder, even an empty one. So is a link to a folder. `--replace` changes neither.
 - A run that's killed as it saves may leave a hidden .partial-tree-of-FOLDER, which the next save to
   that folder removes.
