@@ -2,6 +2,7 @@
 import file_trees
 import system
 import unicode
+import ./contents { changes_name, guide_name, plan_name, repaired_name }
 import ./drawing { Mark }
 import ./guide
 import ./plan { Plan }
@@ -24,24 +25,19 @@ pub fn save(to: Path, plan: Plan, summary: Str, repair: Repair?) {
   }
 
   file_trees.save_tree_with(to, options, (edit tree) => {
-    tree.add_file("plan.txt", fill: add => add(plan_text(summary, repair)))
+    tree.add_file(plan_name, fill: add => add(plan_text(summary, repair)))
     for at, drawn in guides {
       tree.add_file(
-        guide_name(plan, at),
+        guide_name(at + 1, plan.inks.size, plan.design.names[plan.inks[at]]),
         fill: add => drawn.write(plan.design.picture.shape, plan.design.resolution, add),
       )
     }
 
     if repair is some(made) {
-      tree.add_file("repaired.png", fill: add => made.print.write(plan.design.resolution, add))
-      tree.add_file("changes.png", fill: add => made.changes.write(plan.design.resolution, add))
+      tree.add_file(repaired_name, fill: add => made.print.write(plan.design.resolution, add))
+      tree.add_file(changes_name, fill: add => made.changes.write(plan.design.resolution, add))
     }
   })
-}
-
-// The numbers are padded so that the files sort in the order of printing.
-fn guide_name(plan: Plan, at: Size) -> Text {
-  "{(at + 1).zero_pad("{plan.inks.size}".size)}-{plan.design.names[plan.inks[at]]}.png"
 }
 
 fn plan_text(summary: Str, repair: Repair?) -> Text {

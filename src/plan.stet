@@ -71,11 +71,15 @@ pub fn Plan.is_sturdy(self) -> Bool {
   @counts().all(stage => stage.fragile == 0)
 }
 
+// A saved plan is known by these, so folders that are already saved depend on their spelling.
+pub const opening = "A block of"
+pub const headings: List<Text> = ["stage", "ink", "carve", "print", "fragile"]
+
 data Counts { carved: Int, printed: Int, fragile: Int }
 
 pub fn Plan.summary(self) -> Text {
   counts = @counts()
-  var rows: List<List<Text>> = [["stage", "ink", "carve", "print", "fragile"]]
+  var rows: List<List<Text>> = [headings]
   for at, stage in counts {
     rows.push([
       "{at + 1}",
@@ -88,7 +92,7 @@ pub fn Plan.summary(self) -> Text {
 
   rows.push(["", "total", "", "", counts.sum(stage => stage.fragile).with_commas()])
   shape = @design.picture.shape
-  title = "A block of {shape.width} by {shape.height} pixels, on which a ridge of {@ridge} holds."
+  title = "{opening} {shape.width} by {shape.height} pixels, on which a ridge of {@ridge} holds."
   "{title}\n\n{unicode.format_table(rows, [:right, :left, :right, :right, :right])}"
 }
 

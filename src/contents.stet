@@ -1,0 +1,58 @@
+// What a plan's folder has in it, and whether a folder that's already there has only that.
+import ./plan { headings, opening }
+
+pub const plan_name = "plan.txt"
+pub const repaired_name = "repaired.png"
+pub const changes_name = "changes.png"
+
+// The numbers are padded so that the files sort in the order of printing.
+pub fn guide_name(stage: Int, last_stage: Int, ink: Str) -> Text {
+  "{stage.zero_pad("{last_stage}".size)}-{ink}.png"
+}
+
+// A link isn't a file, wherever it leads.
+pub data Entry { name: Text, is_file: Bool }
+
+// `plan_text` is none unless plan.txt is there, and is a file.
+pub data Contents { entries: List<Entry>, plan_text: Text? }
+
+// Why a folder isn't an earlier plan.
+pub type Flaw = no_plan | wrong_plan | stray(name: Text)
+
+// Returns none if it's an earlier plan.
+pub fn Contents.flaw(self) -> Flaw? {
+  text = @plan_text else return :no_plan
+  if not text.starts_with(opening) { return :wrong_plan }
+
+  var names = guides_in(text)
+  for name in [plan_name, repaired_name, changes_name] { names.push(name) }
+  strays = @entries.filter(entry => not (entry.is_file and names.has(entry.name)))
+  first = try strays.min_by(entry => entry.name)
+  :stray(first.name)
+}
+
+data Row { stage: Int, ink: Text }
+
+// Only the table counts, since the artist may have written notes around it.
+fn guides_in(plan_text: Str) -> List<Text> {
+  var rows = List<Row>(), is_in_table = false
+  for line in plan_text.split('\n') {
+    words = line.words().list()
+    if not is_in_table {
+      is_in_table = words.join(" ") == headings.join(" ")
+    } else if words.first() == "total" {
+      break
+    } else if parse_row(words) is some(row) {
+      rows.push(row)
+    }
+  }
+
+  last = rows.max_by(row => row.stage) else return []
+  rows.map(row => guide_name(row.stage, last.stage, row.ink))
+}
+
+fn parse_row(words: [Str]) -> Row? {
+  [stage, ink, _, _, _, ..] = words else return none
+  if words[2..5].any(count => count.replace(",", "").parse_digits(10) is none) { return none }
+  Row { stage: try stage.parse_digits(10), ink }
+}

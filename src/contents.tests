@@ -1,0 +1,86 @@
+const two_stages = """
+  A block of 90 by 20 pixels, on which a ridge of 2 holds.
+
+  stage  ink    carve  print  fragile
+      1  añil       0  1,800        0
+      2  kua’a  1,799      1        1
+         total                      1
+
+  """
+
+// A name that ends in a slash is a folder's.
+fn flaw_of(names: Str, plan_text: Str = two_stages) -> Flaw? {
+  entries = "plan.txt {names}".words()
+    .map(name => Entry { name: name.trim_suffix("/"), is_file: not name.ends_with("/") })
+  Contents { entries, plan_text }.flaw()
+}
+
+test "an earlier plan may lack any of its pictures" {
+  names = ["1-añil.png", "2-kua’a.png", "repaired.png", "changes.png"]
+  expect flaw_of(names.filter(_ => each(false, true)).join(" ")) is none
+}
+
+test "a plan.txt that's missing or wrong comes before any other flaw" {
+  expect Contents { entries: [Entry { name: "a", is_file: true }], plan_text: none }.flaw()
+    == :no_plan
+  expect flaw_of("a", each("", "Buy ink", "A block o", "a block of", " {two_stages}"))
+    == :wrong_plan
+}
+
+test "a guide needs its own stage's number and ink, spelled as they were saved" {
+  name = each(
+    "2-añil.png",
+    "3-añil.png",
+    "01-añil.png",
+    "1-Añil.png",
+    "1-añil.PNG",
+    "1-añil",
+    "1-añil.png.bak",
+    "1-an\u{303}il.png",
+    "2-kua'a.png",
+    "1-proof.png",
+    "stage-ink.png",
+    "total-1.png",
+  )
+  expect flaw_of("1-añil.png {name}") == :stray(name)
+}
+
+test "a folder doesn't belong, whatever its name" {
+  name = each("scans", "1-añil.png", "repaired.png")
+  expect flaw_of("{name}/") == :stray(name)
+}
+
+test "the first stray in order of name is given, and hidden ones count" {
+  expect flaw_of("notes.txt 1-proof.png") == :stray("1-proof.png")
+  expect flaw_of("a Z/ 2.png 10.png .hidden") == :stray(".hidden")
+  expect flaw_of("a Z/ 2.png 10.png") == :stray("10.png")
+  expect flaw_of("a Z/") == :stray("Z")
+}
+
+test "a plan.txt with no table has no guides" {
+  expect flaw_of("repaired.png", "A block of") is none
+  expect flaw_of("1-rojo.png", "A block of\n1 rojo 0 4 0") == :stray("1-rojo.png")
+}
+
+test "notes in a plan.txt neither add guides nor hide them" {
+  text = each(
+    two_stages.replace("\n", "\r\n"),
+    two_stages.replace("\n\n", "\n3 proof 1 2 3\n\n"),
+    two_stages.replace("0\n", "0  done\n\n10 proofs pulled on Monday\n"),
+    "{two_stages}3 proof 1 2 3\n",
+    two_stages + two_stages.replace("añil", "rojo"),
+  )
+  expect guides_in(text) == ["1-añil.png", "2-kua’a.png"]
+}
+
+test "an ink may have a name that the table also uses" {
+  ink = each("total", "stage", "ink", "7")
+  expect guides_in(two_stages.replace("añil", ink)) == ["1-{ink}.png", "2-kua’a.png"]
+}
+
+test "the guides of a long table have padded numbers" {
+  (count, first) = each((9, "1-a.png"), (10, "01-a.png"), (99, "01-a.png"), (100, "001-a.png"))
+  rows = List.filled_by(count, at => "{at + 1} a 0 0 0\n").join("")
+  names = guides_in("stage ink carve print fragile\n{rows}total 0\n")
+  expect names.size == count and names[0] == first and names.last() == "{count}-a.png"
+}
