@@ -1,8 +1,9 @@
 // Saves a plan as a folder of guides.
 import file_trees
+import io
 import system
 import unicode
-import ./contents { changes_name, guide_name, plan_name, repaired_name }
+import ./contents { Contents, Entry, changes_name, guide_name, plan_name, repaired_name }
 import ./drawing { Mark }
 import ./guide
 import ./plan { Plan }
@@ -10,34 +11,79 @@ import ./repair as repairs { Repair, Shade }
 import ./stages { Stages }
 
 // Carving can't be undone, so a guide from an earlier plan must never sit beside this plan's. The
-// folder has to be new or empty, and it's filled whole or not at all.
-pub fn save(to: Path, plan: Plan, summary: Str, repair: Repair?) {
+// folder is filled, or replaced, whole or not at all.
+pub fn save(to: Path, plan: Plan, summary: Str, repair: Repair?, may_replace: Bool) {
   // The guides are drawn for this plan's picture, order and ridge.
   claim before guide.draw_all(picture, stages, ridge) {
     identical(picture, plan.design.picture) and stages.order == plan.inks and ridge == plan.ridge
   }
 
   guides = guide.draw_all(plan.design.picture, Stages.of(plan.inks), plan.ridge)
+  text = plan_text(summary, repair)
   options = system.TreeOptions {
     max_total_bytes: Size.largest(),
     mode: 0o666,
     allow_empty_target: true,
   }
 
+  // This is tried first even if it may replace. It can't remove anything, and it puts back a folder
+  // that a killed replacement had moved aside.
   file_trees.save_tree_with(to, options, (edit tree) => {
-    tree.add_file(plan_name, fill: add => add(plan_text(summary, repair)))
-    for at, drawn in guides {
-      tree.add_file(
-        guide_name(at + 1, plan.inks.size, plan.design.names[plan.inks[at]]),
-        fill: add => drawn.write(plan.design.picture.shape, plan.design.resolution, add),
-      )
-    }
+    add_files(edit tree, plan, text, guides, repair)
+  }) catch e {
+    if not (may_replace and e.code == "exists") { fail e }
+    found = read_contents(to) else fail e
+    if found.flaw() is some(flaw) { fail flaw }
 
-    if repair is some(made) {
-      tree.add_file(repaired_name, fill: add => made.print.write(plan.design.resolution, add))
-      tree.add_file(changes_name, fill: add => made.changes.write(plan.design.resolution, add))
-    }
-  })
+    replacing = system.TreeOptions { ..options, replace_target: true }
+    file_trees.save_tree_with(to, replacing, (edit tree) => {
+      add_files(edit tree, plan, text, guides, repair)
+    })
+  }
+}
+
+fn add_files(
+  edit tree: file_trees.TreeWriter,
+  plan: Plan,
+  text: Str,
+  guides: [guide.Guide],
+  repair: Repair?,
+) {
+  tree.add_file(plan_name, fill: add => add(text))
+  for at, drawn in guides {
+    tree.add_file(
+      guide_name(at + 1, plan.inks.size, plan.design.names[plan.inks[at]]),
+      fill: add => drawn.write(plan.design.picture.shape, plan.design.resolution, add),
+    )
+  }
+
+  if repair is some(made) {
+    tree.add_file(repaired_name, fill: add => made.print.write(plan.design.resolution, add))
+    tree.add_file(changes_name, fill: add => made.changes.write(plan.design.resolution, add))
+  }
+}
+
+// Returns none unless it's a folder that has something in it. A link to one doesn't count.
+fn read_contents(path: Path) -> Contents? {
+  // Unlike a stat, a walk refuses a link even if its path ends in a slash.
+  file_trees.walk(path, _ => :stop) catch io.Error { reason: :not_folder | :missing, .. } {
+    return none
+  }
+
+  // If another run replaces it meanwhile, what's read is a folder that's being removed.
+  folder = io.Folder.open_to_read(path)
+  inode = folder.stat()?.inode
+  found = contents_of(folder) catch io.Error { reason: :missing, .. } { fail io.error(path, :busy) }
+  if io.stat(path)?.inode != inode { fail io.error(path, :busy) }
+
+  if found.entries.is_empty() { none } else { found }
+}
+
+fn contents_of(folder: io.Folder) -> Contents {
+  entries =
+    folder.list().map(entry => Entry { name: entry.name, is_file: entry.stat.kind == :file })
+  has_plan = entries.has(Entry { name: plan_name, is_file: true })
+  Contents { entries, plan_text: if has_plan { folder.read(plan_name).utf8_lossy() } else { none } }
 }
 
 fn plan_text(summary: Str, repair: Repair?) -> Text {

@@ -1,13 +1,15 @@
-// linocut PICTURE INKS --ridge PIXELS [--repair thicken|trim] [--out FOLDER]
+// linocut PICTURE INKS --ridge PIXELS [--repair thicken|trim] [--out FOLDER [--replace]]
 import cli
+import error
 import file_trees
 import io
 import system
+import ./contents { Flaw }
 import ./covering { NoOrder, TooManySets }
 import ./design { Design, Mismatch }
 import ./folder
 import ./ink_list { InkList, color_text }
-import ./plan { Plan }
+import ./plan { Plan, opening }
 import ./png/decode
 import ./repair as repairs { Method, Repair }
 import ./shape { Side }
@@ -19,7 +21,8 @@ data Options {
   ridge: Side,        // the thinnest ridge that will hold
   repair: Method?,    // redraw the ridges that won't hold, and plan that picture
   out: cli.File?,     // a new folder for the guides. Without it, the plan is only printed
-}
+  replace: Bool,      // let --out name the folder of an earlier plan, whose files are removed
+} where not replace or out is not none, "--replace needs --out"
 
 Options is cli.Cli {
   picture as "PICTURE",
@@ -46,9 +49,14 @@ claim never uses files except [
   file_trees.TreeWriter.add_file,
 ]
 
-// It never replaces an earlier plan, and a power cut can't leave part of it.
-claim before file_trees.save_tree_with(_, options, _) {
-  options.durable and not options.replace_target
+// A power cut can't leave part of a plan.
+claim before file_trees.save_tree_with(_, options, _) { options.durable }
+
+// A folder that has anything in it is only replaced if the command line says so.
+claim before file_trees.save_tree_with(_, saving, _) {
+  if saving.replace_target {
+    any cli.read<Options>(_, _, _, _, _) returned options { options.replace }
+  }
 }
 
 fn main() -> u8 {
@@ -68,7 +76,7 @@ fn run(options: Options) fails Failure {
         or (last Repair.of returned made and identical(made.design, planned)))
   }
 
-  claim before folder.save(_, saved, text, _) {
+  claim before folder.save(_, saved, text, _, _) {
     Plan.choose returned saved and Plan.summary(saved) returned text
   }
 
@@ -77,7 +85,7 @@ fn run(options: Options) fails Failure {
     Plan.choose returned drawn and options.repair == method
   }
 
-  claim before folder.save(_, saved, _, shown) {
+  claim before folder.save(_, saved, _, shown, _) {
     if shown is some(made) { identical(saved.design, made.design) } else { options.repair is none }
   }
 
@@ -104,7 +112,7 @@ fn run(options: Options) fails Failure {
   }
 
   summary = plan.summary()
-  if options.out is some(out) { save_guides(out, plan, summary, repair) }
+  if options.out is some(out) { save_guides(options, out, plan, summary, repair) }
 
   report = summary + (repair?.summary() else "")
   io.with_stdout(add => add(report)) catch e {
@@ -143,14 +151,17 @@ fn repair_if_asked(options: Options, plan: Plan, list: InkList) -> Repair? fails
   Repair.of(plan, list, method) catch e { fail bad_input("{options.picture.text()}: {e.message}") }
 }
 
-fn save_guides(out: cli.File, plan: Plan, summary: Str, repair: Repair?) fails Failure {
+fn save_guides(options: Options, out: cli.File, plan: Plan, summary: Str, repair: Repair?)
+    fails Failure {
   is_there = is_dotted_folder(out) catch e { fail unsaved(out, "couldn't save the guides: {e}") }
   if is_there { fail unsaved(out, already_there) }
-  folder.save(out.path(), plan, summary, repair) catch e {
-    fail unsaved(
-      out,
-      if e.code == "exists" { already_there } else { "couldn't save the guides: {e}" },
-    )
+  folder.save(out.path(), plan, summary, repair, options.replace) catch e {
+    fail unsaved(out, match e {
+      Flaw(flaw) => "it isn't an earlier plan, since {describe_flaw(flaw)}"
+      error.Error { code: "exists", .. } => already_there
+      error.Error(failure) => "couldn't save the guides: {failure}"
+      io.Error(failure) => "couldn't check what's in it: {failure.unquoted()}"
+    })
   }
 }
 
@@ -177,6 +188,14 @@ fn describe_mismatch(mismatch: Mismatch) -> Text {
     :half_transparent(rgb) =>
       "{color_text(rgb)} is partly transparent, so it's neither ink nor paper"
     :no_ink => "it's all paper, so there's nothing to print"
+  }
+}
+
+fn describe_flaw(flaw: Flaw) -> Text {
+  match flaw {
+    :no_plan => "it has no ordinary file named plan.txt"
+    :wrong_plan => "its plan.txt doesn't begin with \"{opening}\""
+    :stray(name) => "{name} doesn't belong in it"
   }
 }
 

@@ -1,9 +1,10 @@
 // These tests run the real main on a simulated machine.
 import random
 import server/scenarios {
-  CommandResult, check_all_or_nothing, check_concurrent, read_file, read_file_bytes, run_command,
-  start_command, write_file,
+  CommandResult, check_all_or_nothing, check_concurrent, main_host, read_file, read_file_bytes,
+  remove_file, run_command, start_command, write_file,
 }
+import sim
 import ./plain_orders { Sample }
 import ./plain_pictures { Sketch, drawn, plain_fragile, random_sketch }
 import ./plain_repairs { plain_thicken, plain_trim, speckled }
@@ -243,7 +244,7 @@ test "a guide has its picture's size on paper" with scenarios {
   })
 }
 
-test "an earlier plan is never replaced or added to" with scenarios {
+test "without --replace, an earlier plan is never replaced or added to" with scenarios {
   with_tool(() => {
     expect run_command("in.png inks -r 2 -o guides").exit_code == 0
     first_plan = read_file("guides/plan.txt")
@@ -550,4 +551,148 @@ test "a repair follows the rules, and its picture gives the same plan and needs 
 
 test "whatever fails, a repair's folder is whole or isn't there" with scenarios {
   with_picture(thin_line, () => check_all_or_nothing("in.png inks -r 3 --repair thicken -o g"))
+}
+
+// Returns every file below a folder, by its name there.
+fn files_in(path: Str) -> Map<Text, List<u8>> {
+  var found = Map<Text, List<u8>>()
+  for name, bytes in main_host().edit_disk(disk => disk.files) {
+    if name.strip_prefix("{path}/") is some(below) { found[below] = bytes }
+  }
+
+  found
+}
+
+// g starts with plan.txt, 1-red.png, 2-blue.png, repaired.png and changes.png.
+fn with_earlier_plan(scene: fn()) {
+  with_tool(() => {
+    _ = run_command("in.png inks -r 2 --repair trim -o g")
+    if files_in("g").size != 5 { panic("the earlier plan wasn't saved") }
+    scene()
+  })
+}
+
+// This gives plan.txt, 1-blue.png and 2-red.png.
+const plan_again = "in.png inks -r 1 -o g --replace"
+
+test "any plan can replace any other, and leaves just what a new folder gets" with scenarios {
+  tries = ["-r 1", "-r 2", "-r 2 --repair trim", "-r 3 --repair thicken"]
+  (earlier, later) = (each(tries), each(tries))
+  with_tool(() => {
+    expect run_command("in.png inks {earlier} -o g").exit_code == 0
+    result = run_command("in.png inks {later} -o g --replace")
+    expect result.exit_code == 0 and result == run_command("in.png inks {later} -o new")
+    expect files_in("g") == files_in("new") and files_in("g").has("plan.txt")
+  })
+}
+
+test "an earlier plan's pictures may be missing or marked, and its plan.txt added to"
+    with scenarios {
+  with_earlier_plan(() => {
+    remove_file("g/2-blue.png")
+    write_file("g/1-red.png", "my marks")
+    write_file("g/plan.txt", concat([files_in("g")["plan.txt"], "Buy a", [0xf1], "il"]))
+    expect run_command(plan_again) == run_command("in.png inks -r 1 -o new")
+    expect files_in("g") == files_in("new")
+  })
+}
+
+test "--replace makes no difference to a folder that's missing or empty" with scenarios {
+  with_tool(() => {
+    if each(false, true) {
+      main_host().edit_disk(disk => { disk.folders["g"] = true })
+    }
+
+    expect run_command(plan_again) == run_command("in.png inks -r 1 -o new")
+    expect files_in("g") == files_in("new")
+  })
+}
+
+test "a folder that isn't an earlier plan is left as it was" with scenarios {
+  cases: List<(Str, Str?, Str)> = [
+    ("notes.txt", "Buy ink", "notes.txt doesn't belong in it"),
+    (".hidden", "", ".hidden doesn't belong in it"),
+    ("1-blue.png", "", "1-blue.png doesn't belong in it"),  // Only the new plan has this guide.
+    ("scans/1-red.png", "", "scans doesn't belong in it"),
+    ("plan.txt", "Buy ink", "its plan.txt doesn't begin with \"A block of\""),
+    ("plan.txt", none, "it has no ordinary file named plan.txt"),
+  ]
+  (name, text, reason) = cases[each(0..cases.size)]
+  with_earlier_plan(() => {
+    if text is some(written) { write_file("g/{name}", written) } else { remove_file("g/{name}") }
+    before = files_in("g")
+    expect run_command(plan_again) == refusal(3, "g: it isn't an earlier plan, since {reason}")
+    expect files_in("g") == before
+  })
+}
+
+test "--replace needs --out, before any file is read" with scenarios {
+  with_tool(() => {
+    write_file("p.png", "not a picture\n")
+    for command in ["p.png inks --ridge 2", "missing.png missing.txt --ridge 2 --repair trim"] {
+      expect run_command("{command} --replace") == refusal(2, "--replace needs --out (see --help)")
+    }
+  })
+}
+
+test "bad input and no order come before the folder, and leave it as it was" with scenarios {
+  out = each("g", "other", "missing")
+  with_earlier_plan(() => {
+    write_file("other/plan.txt", files_in("g")["plan.txt"])
+    write_file("other/notes.txt", "Buy ink\n")
+    write_file("p.png", "not a picture\n")
+    write_file("wrong", "ink negro #000000 covers verde\n")
+    write_file("strict", red_then_black.replace(" covers all", ""))
+    before = files_in(out)
+    options = "--ridge 2{each("", " --repair thicken")} --out {out} --replace"
+    expect run_command("p.png inks {options}") == refusal(2, "p.png: it isn't a PNG file")
+    expect run_command("p.png wrong {options}") == refusal(2, "wrong:1: no ink is named \"verde\"")
+    expect run_command("in.png strict {options}").exit_code == 1
+    expect files_in(out) == before
+  })
+}
+
+test "whatever fails, the folder has the whole of the earlier plan or of the new one"
+    with scenarios {
+  with_earlier_plan(() => check_all_or_nothing(plan_again))
+}
+
+// A memory stick or a network drive takes two renames, and has no such folder between them.
+test "where folders can't be swapped, a plan that a kill left aside is put back" with scenarios {
+  with_earlier_plan(() => {
+    main_host().edit_disk(disk => { disk.supports_swaps = false })
+    earlier = files_in("g")
+    expected = run_command("in.png inks -r 1 -o new")
+    var operation = 0
+    while not files_in("g").is_empty() {
+      expect run_command("in.png inks -r 2 --repair trim -o g --replace").exit_code == 0
+      operation += 1
+      (_, pause) = sim.pause_at_file_operation(
+        operation,
+        1m,
+        () => run_command(plan_again),
+        _ => {
+          if files_in("g").is_empty() { scenarios.kill() }
+        },
+      )
+      expect pause is not none
+    }
+
+    if each(false, true) {
+      expect run_command("in.png inks -r 1 -o g").exit_code == 3 and files_in("g") == earlier
+    }
+
+    expect run_command(plan_again) == expected and files_in("g") == files_in("new")
+  })
+}
+
+test "two replacements at once don't mix their plans" with scenarios {
+  out = each("g", "new")
+  with_earlier_plan(
+    () => check_concurrent(
+      "in.png inks -r 1 -o {out} --replace",
+      "in.png inks -r 2 -o {out} --replace",
+      busy: ["busy"],
+    )
+  )
 }
