@@ -10,9 +10,14 @@ import ./plan { Plan }
 import ./repair as repairs { Repair, Shade }
 import ./stages { Stages }
 
+// Permission to replace an earlier plan, so long as that doesn't remove the artist's own picture.
+pub data Consent { picture: Path }
+
+pub data HoldsPicture {}
+
 // Carving can't be undone, so a guide from an earlier plan must never sit beside this plan's. The
 // folder is filled, or replaced, whole or not at all.
-pub fn save(to: Path, plan: Plan, summary: Str, repair: Repair?, may_replace: Bool) {
+pub fn save(to: Path, plan: Plan, summary: Str, repair: Repair?, consent: Consent?) {
   // The guides are drawn for this plan's picture, order and ridge.
   claim before guide.draw_all(picture, stages, ridge) {
     identical(picture, plan.design.picture) and stages.order == plan.inks and ridge == plan.ridge
@@ -31,9 +36,8 @@ pub fn save(to: Path, plan: Plan, summary: Str, repair: Repair?, may_replace: Bo
   file_trees.save_tree_with(to, options, (edit tree) => {
     add_files(edit tree, plan, text, guides, repair)
   }) catch e {
-    if not (may_replace and e.code == "exists") { fail e }
-    found = read_contents(to) else fail e
-    if found.flaw() is some(flaw) { fail flaw }
+    given = consent else fail e
+    if e.code != "exists" or not may_replace(to, given) { fail e }
 
     replacing = system.TreeOptions { ..options, replace_target: true }
     file_trees.save_tree_with(to, replacing, (edit tree) => {
@@ -61,6 +65,14 @@ fn add_files(
     tree.add_file(repaired_name, fill: add => made.print.write(plan.design.resolution, add))
     tree.add_file(changes_name, fill: add => made.changes.write(plan.design.resolution, add))
   }
+}
+
+// Returns false if there's no full folder to replace, and fails if there's one that has to be kept.
+fn may_replace(path: Path, consent: Consent) -> Bool {
+  found = read_contents(path) else return false
+  if found.flaw() is some(flaw) { fail flaw }
+  if io.is_within(consent.picture, path) { fail HoldsPicture {} }
+  true
 }
 
 // Returns none unless it's a folder that has something in it. A link to one doesn't count.

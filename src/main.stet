@@ -7,7 +7,7 @@ import system
 import ./contents { Flaw }
 import ./covering { NoOrder, TooManySets }
 import ./design { Design, Mismatch }
-import ./folder
+import ./folder { Consent, HoldsPicture }
 import ./ink_list { InkList, color_text }
 import ./plan { Plan, opening }
 import ./png/decode
@@ -155,9 +155,12 @@ fn save_guides(options: Options, out: cli.File, plan: Plan, summary: Str, repair
     fails Failure {
   is_there = is_dotted_folder(out) catch e { fail unsaved(out, "couldn't save the guides: {e}") }
   if is_there { fail unsaved(out, already_there) }
-  folder.save(out.path(), plan, summary, repair, options.replace) catch e {
+
+  consent = if options.replace { Consent { picture: options.picture.path() } } else { none }
+  folder.save(out.path(), plan, summary, repair, consent) catch e {
     fail unsaved(out, match e {
       Flaw(flaw) => "it isn't an earlier plan, since {describe_flaw(flaw)}"
+      HoldsPicture(_) => "replacing it would remove your picture. Copy that out of the folder first"
       error.Error { code: "exists", .. } => already_there
       error.Error(failure) => "couldn't save the guides: {failure}"
       io.Error(failure) => "couldn't check what's in it: {failure.unquoted()}"

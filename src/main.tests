@@ -696,3 +696,16 @@ test "two replacements at once don't mix their plans" with scenarios {
     )
   )
 }
+
+test "a folder isn't replaced while it holds the picture that's being planned" with scenarios {
+  with_earlier_plan(() => {
+    before = files_in("g")
+    picture = each("g/repaired.png", "./g/../g/repaired.png", "/here/g/repaired.png")
+    expect run_command("{picture} inks -r 1 -o g --replace")
+      == refusal(3, "g: replacing it would remove your picture. Copy that out of the folder first")
+    expect files_in("g") == before
+
+    write_file("g.png", before["repaired.png"])
+    expect run_command("g.png inks -r 1 -o g --replace").exit_code == 0
+  })
+}
