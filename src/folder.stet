@@ -42,6 +42,9 @@ pub fn save(to: Path, plan: Plan, summary: Str, repair: Repair?, consent: Consen
     replacing = system.TreeOptions { ..options, replace_target: true }
     file_trees.save_tree_with(to, replacing, (edit tree) => {
       add_files(edit tree, plan, text, guides, repair)
+
+      // Writing takes a while, and whatever was added to the old folder meanwhile would be lost.
+      _ = may_replace(to, given)
     })
   }
 }

@@ -709,3 +709,30 @@ test "a folder isn't replaced while it holds the picture that's being planned" w
     expect run_command("g.png inks -r 1 -o g --replace").exit_code == 0
   })
 }
+
+test "a file that's added while the new guides are being written is kept" with scenarios {
+  with_earlier_plan(() => {
+    before = files_in("g")
+    var operation = 0, has_last_guide = false
+    while not has_last_guide {
+      operation += 1
+      (result, unfinished) = sim.pause_at_file_operation(
+        operation,
+        1m,
+        () => run_command(plan_again),
+        _ => {
+          write_file("g/notes.txt", "Buy ink")
+          files_in(".partial-tree-of-g")
+        },
+      )
+      expect result
+        == refusal(3, "g: it isn't an earlier plan, since notes.txt doesn't belong in it")
+      expect read_file("g/notes.txt") == "Buy ink"
+
+      remove_file("g/notes.txt")
+      expect files_in("g") == before and files_in(".partial-tree-of-g").is_empty()
+      has_last_guide =
+        unfinished is some(files) and files.any((name, _) => name.ends_with("2-red.png"))
+    }
+  })
+}
