@@ -17,7 +17,7 @@ def run(covers, used=None, seconds=60):
     return run_on([range(used or len(covers))], covers, ["--ridge=1"], seconds)
 
 
-def run_on(rows, covers, options, seconds=60):
+def run_on(rows, covers, options, seconds=60, again=False):
     folder = Path(tempfile.mkdtemp(dir="."))
     (folder / "row.png").write_bytes(
         b"\x89PNG\r\n\x1a\n"
@@ -32,6 +32,9 @@ def run_on(rows, covers, options, seconds=60):
     result = subprocess.run(command, cwd=folder, capture_output=True, text=True, timeout=seconds)
     if result.returncode != 0:
         assert result.stdout == "" and sorted(os.listdir(folder)) == ["inks.txt", "row.png"]
+    elif again:
+        command.append("--replace")
+        assert subprocess.check_output(command, cwd=folder, text=True, timeout=seconds) == result.stdout
     return result
 
 
@@ -84,3 +87,7 @@ rows, covers = [[*sorted(others[:-1] * 2), 11, 22]] * 2, [others] * 11 + [range(
 assert run_on(rows, covers, ["-r2"]).returncode == 0
 result = run_on(rows, covers, ["-r2", "--repair=thicken"])
 assert result.returncode == 2 and "the repaired picture's 22 inks" in result.stderr, result.stderr
+
+# Guides with padded numbers are known as an earlier plan's.
+for count in [9, 10, 99, 100, 256]:
+    assert run_on([range(count)], families(*[1] * count), ["-r1"], again=True).returncode == 0

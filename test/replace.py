@@ -1,0 +1,105 @@
+#!/usr/bin/env python3
+"""Plans the maguey again into the folder of an earlier plan, on a real disk."""
+import os
+import shutil
+import subprocess
+from pathlib import Path
+
+EXAMPLE = Path(__file__).resolve().parent.parent / "example"
+G = Path("g")
+
+
+def run(options, picture=EXAMPLE / "maguey.png", inks=EXAMPLE / "inks.txt"):
+    command = [os.environ["PROGRAM"], picture, inks, *options.split()]
+    return subprocess.run(command, capture_output=True, text=True, timeout=60)
+
+
+def set_up():
+    shutil.rmtree(G, ignore_errors=True)
+    assert run("--ridge 6 --repair trim --out g").returncode == 0
+
+
+def contents(folder):
+    return {path.name: path.is_file() and path.read_bytes() for path in Path(folder).iterdir()}
+
+
+def expect_replaced(**inputs):
+    result = run("--ridge 4 --out g --replace", **inputs)
+    assert (result.returncode, result.stdout, result.stderr) == (0, TABLE, ""), result
+    assert contents(G) == contents("new") and not list(Path().glob(".partial*"))
+
+
+def expect_refused(code, words, options="--ridge 4 --out g --replace", **inputs):
+    before = contents(G), contents(".")
+    result = run(options, **inputs)
+    assert (result.returncode, result.stdout) == (code, ""), result
+    assert all(word in result.stderr for word in words), result
+    assert (contents(G), contents(".")) == before
+
+
+def expect_named(name):
+    expect_refused(3, ["isn't an earlier plan", name])
+
+
+TABLE = run("--ridge 4 --out new").stdout
+assert TABLE.split()[-2:] == ["total", "1,351"]
+assert sorted(contents("new")) == [
+    "1-amarillo.png", "2-grana.png", "3-verde.png", "4-añil.png", "5-negro.png", "plan.txt"]
+
+set_up()
+assert {"3-añil.png", "4-verde.png", "repaired.png", "changes.png"} < set(contents(G))
+expect_replaced()
+expect_replaced()
+
+set_up()
+(G / "2-grana.png").unlink()
+expect_replaced()
+
+set_up()
+(G / "notes.txt").write_text("Buy ink")
+(G / "1-proof.png").touch()
+expect_named("1-proof.png")
+
+set_up()
+(G / "scans").mkdir()
+expect_named("scans")
+
+set_up()
+(G / "plan.txt").write_text("Buy ink")
+expect_named("plan.txt")
+(G / "plan.txt").unlink()
+expect_named("plan.txt")
+
+set_up()
+Path("strict").write_bytes((EXAMPLE / "inks.txt").read_bytes().replace(b" covers all", b""))
+expect_refused(1, ["no order"], inks="strict")
+expect_refused(3, ["it's already there"], "--ridge 4 --out g")
+
+# Only an ordinary file belongs, whatever its name.
+for name in ["plan.txt", "2-grana.png"]:
+    for make in [os.mkdir, os.mkfifo, lambda path: path.symlink_to(f"../new/{name}")]:
+        set_up()
+        (G / name).unlink()
+        make(G / name)
+        expect_named(name)
+
+set_up()
+(G / os.fsdecode(b"caf\xe9")).touch()
+expect_named("caf")
+
+# The picture is kept however it's reached. A hard link outlives the folder.
+set_up()
+os.symlink("g/repaired.png", "soft.png")
+os.symlink("g", "latest")
+os.link("g/repaired.png", "hard.png")
+for picture in ["g/repaired.png", "soft.png", "latest/repaired.png"]:
+    expect_refused(3, ["would remove your picture"], picture=picture)
+before = Path("hard.png").read_bytes()
+assert run("--ridge 4 --out g --replace", picture="hard.png").returncode == 0
+assert Path("hard.png").read_bytes() == before
+
+# A picture that comes through a pipe is in no folder.
+set_up()
+command = [os.environ["PROGRAM"], "/dev/stdin", EXAMPLE / "inks.txt", "-r4", "-og", "--replace"]
+subprocess.check_output(command, input=(EXAMPLE / "maguey.png").read_bytes(), timeout=60)
+assert contents(G) == contents("new")
