@@ -19,8 +19,34 @@ pub data Contents { entries: List<Entry>, plan_text: Text? }
 // Why a folder isn't an earlier plan.
 pub type Flaw = no_plan | wrong_plan | stray(name: Text)
 
-// Returns none if it's an earlier plan.
+pub spec fn Contents.is_earlier_plan(self) -> Bool {
+  @plan_text is some(text)
+    and text.starts_with("A block of")
+    and every entry in @entries { belongs(entry, text) }
+}
+
+spec fn belongs(entry: Entry, plan_text: Str) -> Bool {
+  entry.is_file
+    and (entry.name is "plan.txt" | "repaired.png" | "changes.png"
+      or guides_in(plan_text).has(entry.name))
+}
+
 pub fn Contents.flaw(self) -> Flaw? {
+  claim (result is none) == @is_earlier_plan()
+  claim (result == :no_plan) == (@plan_text is none)
+  claim (result == :wrong_plan) == (@plan_text is some(text) and not text.starts_with("A block of"))
+  claim if result is some(:stray(name)) and @plan_text is some(text) {
+    (any entry in @entries { entry.name == name and not belongs(entry, text) })
+      and every entry in @entries { belongs(entry, text) or name <= entry.name }
+  }
+
+  // Whatever a plan.txt says, it can't cost the artist a folder, or any other file but a picture.
+  claim if result is none {
+    every entry in @entries {
+      entry.is_file and (entry.name == "plan.txt" or entry.name.ends_with(".png"))
+    }
+  }
+
   text = @plan_text else return :no_plan
   if not text.starts_with(opening) { return :wrong_plan }
 
@@ -35,6 +61,8 @@ data Row { stage: Int, ink: Text }
 
 // Only the table counts, since the artist may have written notes around it.
 fn guides_in(plan_text: Str) -> List<Text> {
+  claim every name in result { name.ends_with(".png") }
+
   var rows = List<Row>(), is_in_table = false
   for line in plan_text.split('\n') {
     words = line.words().list()

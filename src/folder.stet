@@ -23,6 +23,14 @@ pub fn save(to: Path, plan: Plan, summary: Str, repair: Repair?, consent: Consen
     identical(picture, plan.design.picture) and stages.order == plan.inks and ridge == plan.ridge
   }
 
+  // A replacement's files are made from the same things as a new folder's.
+  claim before add_files(_, saved, written, drawn, shown) {
+    identical(saved, plan)
+      and identical(shown, repair)
+      and guide.draw_all returned drawn
+      and plan_text returned written
+  }
+
   guides = guide.draw_all(plan.design.picture, Stages.of(plan.inks), plan.ridge)
   text = plan_text(summary, repair)
   options = system.TreeOptions {
@@ -72,6 +80,10 @@ fn add_files(
 
 // Returns false if there's no full folder to replace, and fails if there's one that has to be kept.
 fn may_replace(path: Path, consent: Consent) -> Bool {
+  claim if succeeds and result {
+    last read_contents(path) returned some(seen) and seen.is_earlier_plan()
+  }
+
   found = read_contents(path) else return false
   if found.flaw() is some(flaw) { fail flaw }
   if io.is_within(consent.picture, path) { fail HoldsPicture {} }

@@ -52,10 +52,14 @@ claim never uses files except [
 // A power cut can't leave part of a plan.
 claim before file_trees.save_tree_with(_, options, _) { options.durable }
 
-// A folder that has anything in it is only replaced if the command line says so.
-claim before file_trees.save_tree_with(_, saving, _) {
+// A folder that has anything in it is only replaced if the command line says so, it was found to
+// hold an earlier plan, and the artist's picture isn't in it.
+claim before file_trees.save_tree_with(to, saving, _) {
   if saving.replace_target {
-    any cli.read<Options>(_, _, _, _, _) returned options { options.replace }
+    last folder.may_replace(to, _) returned true
+      and any cli.read<Options>(_, _, _, _, _) returned options {
+        options.replace and io.is_within(options.picture.path(), to) returned false
+      }
   }
 }
 
