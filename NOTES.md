@@ -85,4 +85,7 @@
 - An `--out` whose last name is `.` or `..`, with or without a slash after it, is refused as already
   there if it names a folder, even an empty one. So is a link to a folder. `--replace` changes neither.
 - A run that's killed as it saves may leave a hidden .partial-tree-of-FOLDER, which the next save to
-  that folder removes.
+  that folder removes. On a disk that can't swap two folders, such as a memory stick, a replacement
+  that's killed or fails may leave the earlier plan in there, and the next save puts it back.
+- A run exits with 3 if another is saving to the same folder, or if `--out` is the folder that I'm
+  working in, as with `--out ../g --replace` from inside g.

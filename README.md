@@ -95,6 +95,22 @@ you cut, look at the two pictures that `--out` adds to the folder. They aren't m
 It exits with 2 if the ridge exceeds the block's width or height, if trimming leaves no ink, or if the
 repaired picture needs over 256 colors or too large a search.
 
+## Planning again
+
+`--replace` lets `--out` name the folder of an earlier plan. The old files go, and the folder ends up
+with just what a new one would have got. As with an empty folder, its sharing has to be set again.
+
+    $ tmp/main example/maguey.png example/inks.txt --ridge 6 --out tmp/guides --replace
+
+A folder holds an earlier plan if its plan.txt begins with `A block of`, and everything in it is an
+ordinary file: plan.txt, repaired.png, changes.png, or the guide of a stage in that plan.txt's table.
+Some of the pictures may be missing. **They're known by name alone, so marks that you added to a guide
+are lost.** So are notes in plan.txt, and anything that you save there just as the folder is swapped.
+
+Any other folder that has something in it, even a hidden file, is left as it was. The command exits
+with 3, and names what's wrong. It also exits with 3 if the picture that you're planning is in the
+folder, so to plan repaired.png into its own folder, copy it out first.
+
 ## Speed
 
 These are for a poster in ten inks that can go in any order, with its guides saved, on four cores
@@ -153,9 +169,14 @@ The numbers are those of the rules in NOTES.md.
   right swapped. That includes the tiles that are skipped, or drawn once for several guides.
   (drawing.stet, guide.stet)
 - **Saving (part of 7).** Files are only written through the library call that fills a new folder
-  whole or not at all. It's always told to sync the folder, and never to replace a full one. The
-  guides and the table are made from the plan that was chosen, for the ridge that was asked for.
-  (main.stet, folder.stet)
+  whole or not at all. It's always told to sync the folder. The guides and the table are made from
+  the plan that was chosen, for the ridge that was asked for. (main.stet, folder.stet)
+- **Replacing (parts of 14 and 16).** That call is only told to replace a full folder if you gave
+  `--replace`, the folder was an earlier plan when it was read, and your picture wasn't in it. It
+  counts as one exactly when its entries and plan.txt are as described above, and otherwise the flaw
+  that's picked is plan.txt or else the first stray name. Whatever plan.txt says, nothing else passes
+  but ordinary .png files. Reading the folder, and finding the table's guides, are only tested.
+  (main.stet, folder.stet, contents.stet)
 - **Refusals (10).** When a picture, a list of inks or a search is refused, no folder has been
   saved and no table printed. (main.stet)
 - **Repairs (12, part of 11).** Trimming only changes pixels that were fragile at some stage of your
@@ -193,6 +214,9 @@ the command ends, or that it never panics.
 - Writing repaired.png, and that planning it gives the same table and guides, and repairing it changes
   nothing (13). test/ten_inks.py prints each repair of its poster from the guides, and times it.
 - The refusals of a repair that leaves no ink or too many colors, and that your file is unchanged (14).
-- That the folder appears whole or not at all, even with a power cut, a failing disk or a second run
-  at the same time.
+- That the folder appears, or is replaced, whole or not at all, even with a power cut, a failing disk
+  or a second run at the same time.
+- That an earlier plan does get replaced, by a new folder's files, byte for byte (15). Telling links,
+  pipes and folders from ordinary files (test/replace.py), which guides a plan.txt's table names, and
+  that a file which is added while the guides are being written is kept.
 - Which spellings of `--out` are refused (test/output_folders.py).
