@@ -87,5 +87,7 @@
 - A run that's killed as it saves may leave a hidden .partial-tree-of-FOLDER, which the next save to
   that folder removes. On a disk that can't swap two folders, such as a memory stick, a replacement
   that's killed or fails may leave the earlier plan in there, and the next save puts it back.
-- A run exits with 3 if another is saving to the same folder, or if `--out` is the folder that I'm
-  working in, as with `--out ../g --replace` from inside g.
+- A run exits with 3 if another is saving to the same folder.
+- An earlier plan can't be replaced from inside its own folder, as with `--out ../g`, or if the folder
+  is another user's, or gives another group rights of its own. That exits with 3 and "access is
+  denied", and the folder is left as it was.

@@ -9,9 +9,9 @@ EXAMPLE = Path(__file__).resolve().parent.parent / "example"
 G = Path("g")
 
 
-def run(options, picture=EXAMPLE / "maguey.png", inks=EXAMPLE / "inks.txt"):
+def run(options, picture=EXAMPLE / "maguey.png", inks=EXAMPLE / "inks.txt", cwd=None):
     command = [os.environ["PROGRAM"], picture, inks, *options.split()]
-    return subprocess.run(command, capture_output=True, text=True, timeout=60)
+    return subprocess.run(command, cwd=cwd, capture_output=True, text=True, timeout=60)
 
 
 def set_up():
@@ -74,6 +74,8 @@ set_up()
 Path("strict").write_bytes((EXAMPLE / "inks.txt").read_bytes().replace(b" covers all", b""))
 expect_refused(1, ["no order"], inks="strict")
 expect_refused(3, ["it's already there"], "--ridge 4 --out g")
+expect_refused(3, ["it's already there"], "--ridge 4 --out . --replace", cwd=G)
+expect_refused(3, ["access is denied"], "--ridge 4 --out ../g --replace", cwd=G)
 
 # Only an ordinary file belongs, whatever its name.
 for name in ["plan.txt", "2-grana.png"]:
