@@ -150,10 +150,8 @@ These hold for every input on which the code returns an answer, at any ridge. Th
 picture's pixels, once they're read from its PNG, to each guide's lines, before they're compressed.
 The numbers are those of the rules in NOTES.md.
 
-- **The picture.** Packing a band of pixels into tiles gives each color just its own pixels, and
-  leaves only paper beyond the block. The tiles come back from storage as they were. Each pixel then
-  gets a listed ink of exactly its color, or is bare if its color is paper. (band.stet, picture.stet,
-  design.stet)
+- **The picture.** Each pixel gets a listed ink of exactly its color, or is bare if its color is
+  paper. Nothing beyond the block's edges gets ink. (band.stet, picture.stet, design.stet)
 - **Carving (1).** A guide never shows a pixel as carved, now or earlier, if its own ink or a later
   one needs it. The first guide starts from the whole block, and each of the others from just what
   the one before it left raised. (drawing.stet)
@@ -166,25 +164,27 @@ The numbers are those of the rules in NOTES.md.
   than 1,048,576 sets. (covering.stet, plan.stet)
 - **Fragile pixels (5).** A pixel is counted for the table, and marked in a guide, exactly when it's
   raised and isn't part of a raised square of the ridge's size. (block.stet, plan.stet)
-- **Mirroring (6).** Each guide's lines have every pixel's mark for its own stage, with left and
-  right swapped. That includes the tiles that are skipped, or drawn once for several guides.
-  (drawing.stet, guide.stet)
-- **Saving (part of 7).** Files are only written through the library call that fills a new folder
-  whole or not at all. It's always told to sync the folder. The guides and the table are made from
-  the plan that was chosen, for the ridge that was asked for. (main.stet, folder.stet)
-- **Replacing (parts of 14 and 16).** That call is only told to replace a full folder if you gave
-  `--replace`, the folder was an earlier plan when it was read, and your picture wasn't in it. It
-  counts as one exactly when its entries and plan.txt are as described above, and otherwise the flaw
-  that's picked is plan.txt or else the first stray name. Whatever plan.txt says, nothing else passes
-  but ordinary .png files. Reading the folder, and finding the table's guides, are only tested.
-  (main.stet, folder.stet, contents.stet)
+- **Mirroring (6).** Each guide shows every pixel as it is at that stage, with left and right
+  swapped. (drawing.stet, guide.stet)
+- **Saving (part of 7).** Files are only written through one call to Stet's library, which is asked
+  to save the folder whole or not at all, even in a power cut. The saved guides and table are made
+  from the plan that was chosen, for the ridge that you asked for. (main.stet, folder.stet)
+- **Replacing (parts of 14 and 16).** That call is only asked to replace a folder that has something
+  in it if you gave `--replace`, the folder held an earlier plan when it was read, and your picture's
+  path doesn't lead into it. **A picture that you pipe from the folder isn't protected.** (main.stet,
+  folder.stet)
+- **Knowing an earlier plan.** A folder is judged by the rule under "Planning again". Whatever its
+  plan.txt says, it only passes if everything else in it is an ordinary .png file. Reading the folder,
+  and which guides its table names, are only tested. (contents.stet)
 - **Refusals (10).** When a picture, a list of inks or a search is refused, no folder has been
   saved and no table printed. (main.stet)
-- **Repairs (12, part of 11).** Trimming only changes pixels that were fragile at some stage of your
-  picture's order, and thickening leaves each inked pixel with its own ink or a later one. The plan
-  that's saved with a repair is for the repaired picture's colors, so all of the above holds for it.
-  A repair is refused as too small exactly when the ridge exceeds the width or height. (relief.stet,
-  thicken.stet, repair.stet, main.stet)
+- **Repairs (12).** Trimming only changes pixels that were fragile at some stage of your picture's
+  order. Thickening leaves each inked pixel with its own ink or a later one, but that it stays near
+  the fragile pixels is only tested. A repair is refused as too small exactly when the ridge exceeds
+  the width or height. (relief.stet, thicken.stet, repair.stet)
+- **A repair's plan (part of 11).** The plan that's saved with a repair prints the repaired picture's
+  colors. It has to obey your covering rules too, but it isn't proved that the repair hands them on
+  unchanged. (repair.stet, main.stet)
 
 block.stet and drawing.stet say what a fragile pixel and a guide are, so read those first. The lemmas
 are in src/proofs/. The proofs take the claims of Stet's own libraries as given, and don't show that
