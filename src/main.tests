@@ -318,6 +318,47 @@ test "a picture whose orientation is 1, out of range or cut off is planned as it
   })
 }
 
+const no_unit: u8 = 0
+const metre: u8 = 1
+
+// It's 48 by 36, with a level line that's 12 pixels thick.
+fn level_line_png(across: u32, down: u32, unit: u8) -> List<u8> {
+  resolution = concat([across.be_bytes(), down.be_bytes(), [unit]])
+  pixels: List<u8> = List.filled_by(48 * 36, at => if 12 <= at / 48 < 24 { 0 } else { 1 })
+  encode(Shape { width: 48, height: 36 }, 8, [0, 255], resolution, pixels)
+}
+
+test "a picture whose pixels are over 1% from square is refused" with scenarios {
+  file = each(
+    level_line_png(11_811, 23_622, metre),
+    level_line_png(23_622, 11_811, metre),
+    level_line_png(1, 2, no_unit),
+    level_line_png(10_000, 10_101, metre),
+  )
+  with_tool(() => {
+    write_file("in.png", file)
+    expect run_command("in.png inks --ridge 12 --out new{each("", " --repair trim")}") == refusal(
+      2,
+      "in.png: its pixels aren't square. Resample it to the same resolution across and down",
+    )
+    expect main_host().edit_disk(disk => not disk.folders.has("new")) and files_in("new").is_empty()
+  })
+}
+
+test "a picture is planned if its pixels are within 1% of square, or its resolution has a 0"
+    with scenarios {
+  file = each(
+    level_line_png(10_000, 10_100, metre),
+    level_line_png(11_812, 11_811, metre),
+    level_line_png(0, 11_811, metre),
+  )
+  with_tool(() => {
+    write_file("in.png", file)
+    result = run_command("in.png inks --ridge 12 --out new")
+    expect result.exit_code == 0 and result.stdout.contains("1  blue   1,152    576        0\n")
+  })
+}
+
 test "an ink can be named kua'a, and is written with a curly apostrophe" with scenarios {
   with_tool(() => {
     write_file("in.png", png_of(drawn(red_and_black)))
