@@ -9,6 +9,7 @@ pub table Problem | message: Str {
   not_indexed     | "it isn't an indexed picture. Convert it to indexed color, and export it again"
   damaged         | "the PNG file is damaged or incomplete"
   turned          | "its Exif orientation flips or turns it. Save it the right way up, without the tag"
+  not_square      | "its pixels aren't square. Resample it to the same resolution across and down"
 }
 
 // The bits in each pixel of an indexed picture.

@@ -14,8 +14,22 @@ pub data Indexed { picture: Picture, palette: List<Color>, resolution: List<u8>?
 
 data Header { shape: Shape, depth: Depth, is_interlaced: Bool }
 
+// Whether one number of a resolution is over 1% above the other. One that has a 0 says nothing.
+spec fn is_oblong(resolution: [u8]) -> Bool {
+  across = resolution.be32(0) else return false
+  down = resolution.be32(4) else return false
+  across > 0 and down > 0 and (100 * across > 101 * down or 100 * down > 101 * across)
+}
+
 // Every index in the result is in its palette.
 pub fn decode(take file: List<u8>) -> Indexed fails Problem {
+  // A ridge is given in pixels, so it has to be as thick down the block as across it.
+  claim if succeeds or fails :not_square {
+    any chunks.split(_) returned all {
+      succeeds == every chunk in all { chunk.kind != "pHYs".bytes or not is_oblong(chunk.body) }
+    }
+  }
+
   all = chunks.split(file)
   header = read_header(body_of(all, "IHDR") else fail Problem.damaged)
   if not are_in_order(all) { fail Problem.damaged }

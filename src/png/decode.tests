@@ -134,3 +134,34 @@ test "with any byte of its Exif changed, a picture is refused as turned or read 
     expect is_refused(all) or decode(join(all)) == decode(sample("interlaced-tiny"))
   }
 }
+
+fn with_resolution(across: u32, down: u32, unit: u8) -> List<u8> {
+  body = concat([across.be_bytes(), down.be_bytes(), [unit]])
+  join(chunks.split(sample("interlaced-tiny")) + [Chunk { kind: "pHYs", body }])
+}
+
+test "either number of a resolution may be up to 1% above the other, in any unit" (
+  number: u32,
+  unit: u8,
+) {
+  furthest = Int(number) + number / 100
+  for other in [0, Int(number), furthest, furthest + 1, 0xffff_ffff].filter_map(n => u32.of(n)) {
+    for file in [with_resolution(number, other, unit), with_resolution(other, number, unit)] {
+      if number > 0 and other > furthest {
+        expect decode(file) fails :not_square
+      } else {
+        expect decode(file).picture == pattern(Shape { width: 3, height: 2 }, 2)
+      }
+    }
+  }
+}
+
+test "the pixels' shape is checked after the orientation, and before they're read" {
+  file = with_resolution(1, 2, 0)
+  turned = concat(["MM\0*", [0, 0, 0, 8, 0, 1, 0x01, 0x12, 0, 3, 0, 0, 0, 1, 0, 6]])
+  var all = chunks.split(file)
+  expect decode(join(all + [Chunk { kind: "eXIf", body: turned }])) fails :turned
+
+  all.insert(2, Chunk { kind: "IDAT", body: "damage" })
+  expect decode(join(all)) fails :not_square
+}
