@@ -29,6 +29,7 @@
     have got.
 16. A folder that has anything in it is only replaced if I gave `--replace` and it holds an earlier
     plan.
+17. I never get guides for a picture whose pixels are over 1% from square.
 
 ## Other rules
 - An ink has to cover every earlier ink, and not just the one before it. Covering isn't passed

@@ -25,6 +25,10 @@ It's refused if its Exif orientation is 2 to 8, since your viewer may flip or tu
 right way up, without the tag. Only the Exif chunk (eXIf) is looked at, and not an orientation in XMP
 or another text chunk.
 
+Next, it's refused if its pixels aren't square, since a ridge would then be thinner one way than the
+other. That's when one number of its resolution (pHYs) is over 1% above the other, whatever the unit.
+If it has no resolution, or either number is 0, its pixels are taken to be square.
+
 **The list of inks** names each of the picture's colors, and says what each ink can cover. An ink
 lands on every ink that was printed before it, so it has to cover them all.
 
@@ -152,6 +156,8 @@ The numbers are those of the rules in NOTES.md.
 
 - **The picture.** Each pixel gets a listed ink of exactly its color, or is bare if its color is
   paper. Nothing beyond the block's edges gets ink. (band.stet, picture.stet, design.stet)
+- **Square pixels (17).** A picture is never read if its resolution is over 1% from square, and no
+  other is refused for that. Splitting the file into its chunks is only tested. (png/decode.stet)
 - **Carving (1).** A guide never shows a pixel as carved, now or earlier, if its own ink or a later
   one needs it. The first guide starts from the whole block, and each of the others from just what
   the one before it left raised. (drawing.stet)

@@ -40,6 +40,8 @@ pub fn decode(take file: List<u8>) -> Indexed fails Problem {
     fail Problem.turned
   }
 
+  if resolution is some(body) and not has_square_pixels(body) { fail Problem.not_square }
+
   stream = chunks.join_bodies(file, "IDAT")
   picture = (if header.is_interlaced {
     interlaced.read_picture(stream, header.shape, header.depth)
@@ -99,4 +101,11 @@ fn read_resolution(all: [Chunk]) -> List<u8>? {
     [only] if only.body.size == 9 => only.body
     else => fail Problem.damaged
   }
+}
+
+// Programs round the two numbers, so they may be 1% apart.
+fn has_square_pixels(resolution: [u8]) -> Bool {
+  (across, down) = (Int(resolution.load_be32(0)), Int(resolution.load_be32(4)))
+  lower = min(across, down)
+  lower == 0 or 100 * (across - down).abs() <= lower
 }
