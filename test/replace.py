@@ -9,9 +9,9 @@ EXAMPLE = Path(__file__).resolve().parent.parent / "example"
 G = Path("g")
 
 
-def run(options, picture=EXAMPLE / "maguey.png", inks=EXAMPLE / "inks.txt", cwd=None):
+def run(options, picture=EXAMPLE / "maguey.png", inks=EXAMPLE / "inks.txt", **process):
     command = [os.environ["PROGRAM"], picture, inks, *options.split()]
-    return subprocess.run(command, cwd=cwd, capture_output=True, text=True, timeout=60)
+    return subprocess.run(command, capture_output=True, text=True, timeout=60, **process)
 
 
 def set_up():
@@ -39,6 +39,15 @@ def expect_refused(code, words, options="--ridge 4 --out g --replace", **inputs)
 
 def expect_named(name):
     expect_refused(3, ["isn't an earlier plan", name])
+
+
+def piped_maguey():
+    return subprocess.Popen(["cat", EXAMPLE / "maguey.png"], stdout=subprocess.PIPE).stdout
+
+
+def inherited(file, folder="/dev/fd"):
+    """Names an open file as the picture, as a shell does for <(...)."""
+    return {"picture": f"{folder}/{file.fileno()}", "pass_fds": [file.fileno()]}
 
 
 TABLE = run("--ridge 4 --out new").stdout
@@ -105,3 +114,21 @@ set_up()
 command = [os.environ["PROGRAM"], "/dev/stdin", EXAMPLE / "inks.txt", "-r4", "-og", "--replace"]
 subprocess.check_output(command, input=(EXAMPLE / "maguey.png").read_bytes(), timeout=60)
 assert contents(G) == contents("new")
+
+set_up()
+with piped_maguey() as pipe:
+    expect_replaced(**inherited(pipe))
+
+set_up()
+expect_replaced(picture="/dev/fd/0", stdin=piped_maguey())
+
+set_up()
+(G / "notes.txt").write_text("Buy ink")
+expect_refused(3, ["notes.txt"], picture="/dev/fd/0", stdin=piped_maguey())
+with piped_maguey() as pipe:
+    expect_refused(3, ["notes.txt"], **inherited(pipe))
+
+set_up()
+expect_refused(2, ["PNG"], picture="/dev/fd/0", input="not a picture\n")
+with open(G / "repaired.png") as file:
+    expect_refused(3, ["would remove your picture"], **inherited(file))
