@@ -45,9 +45,9 @@ def piped_maguey():
     return subprocess.Popen(["cat", EXAMPLE / "maguey.png"], stdout=subprocess.PIPE).stdout
 
 
-def inherited(file, folder="/dev/fd"):
+def inherited(file):
     """Names an open file as the picture, as a shell does for <(...)."""
-    return {"picture": f"{folder}/{file.fileno()}", "pass_fds": [file.fileno()]}
+    return {"picture": f"/dev/fd/{file.fileno()}", "pass_fds": [file.fileno()]}
 
 
 TABLE = run("--ridge 4 --out new").stdout
@@ -132,3 +132,35 @@ set_up()
 expect_refused(2, ["PNG"], picture="/dev/fd/0", input="not a picture\n")
 with open(G / "repaired.png") as file:
     expect_refused(3, ["would remove your picture"], **inherited(file))
+
+
+def copied_maguey(path):
+    return open(shutil.copy(EXAMPLE / "maguey.png", path))
+
+
+def removed(file):
+    os.remove(file.name)
+    return file
+
+
+# Only where a picture is decides whether it stops a replacement, and not its kind or its name.
+for is_in_folder, open_picture in [
+    (False, piped_maguey),
+    (False, lambda: copied_maguey("copy.png")),
+    (False, lambda: removed(copied_maguey("copy.png"))),
+    (False, lambda: removed(copied_maguey("g/repaired.png"))),
+    (True, lambda: copied_maguey("g/repaired.png")),
+]:
+    for name in ["/dev/stdin", "/dev/fd/0", "/dev/fd/{}", "/proc/self/fd/{}"]:
+        set_up()
+        with open_picture() as file:
+            inputs = {"picture": name.format(file.fileno()), "stdin": file, "pass_fds": [file.fileno()]}
+            if is_in_folder:
+                expect_refused(3, ["would remove your picture"], **inputs)
+            else:
+                expect_replaced(**inputs)
+
+set_up()
+os.mkfifo("named")
+with subprocess.Popen(["timeout", "60", "cp", EXAMPLE / "maguey.png", "named"]):
+    expect_replaced(picture="named")
