@@ -113,8 +113,9 @@ are lost.** So are notes in plan.txt, and anything that you save there just as t
 
 Any other folder that has something in it, even a hidden file, is left as it was. The command exits
 with 3, and names what's wrong. It also exits with 3 if the picture that you're planning is in the
-folder, so to plan repaired.png into its own folder, copy it out first. Run it from outside the
-folder, since it can't replace the one that you're working in.
+folder, so to plan repaired.png into its own folder, copy it out first. A picture may come through
+any pipe, such as `<(…)`. Run it from outside the folder, since it can't replace the one that you're
+working in.
 
 ## Speed
 

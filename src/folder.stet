@@ -86,8 +86,14 @@ fn may_replace(path: Path, consent: Consent) -> Bool {
 
   found = read_contents(path) else return false
   if found.flaw() is some(flaw) { fail flaw }
-  if io.is_within(consent.picture, path) { fail HoldsPicture {} }
+  if holds(path, consent.picture) { fail HoldsPicture {} }
   true
+}
+
+fn holds(folder: Path, file: Path) -> Bool {
+  // A name such as /dev/fd/63 can lead to a pipe or a removed file, which is in no folder.
+  _ = io.real_path(file) catch io.Error { reason: :missing, .. } { return false }
+  io.is_within(file, folder)
 }
 
 // Returns none unless it's a folder that has something in it. A link to one doesn't count.

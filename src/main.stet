@@ -58,7 +58,9 @@ claim before file_trees.save_tree_with(to, saving, _) {
   if saving.replace_target {
     last folder.may_replace(to, _) returned true
       and any cli.read<Options>(_, _, _, _, _) returned options {
-        options.replace and io.is_within(options.picture.path(), to) returned false
+        options.replace
+          and (io.is_within(options.picture.path(), to) returned false
+            or io.real_path(options.picture.path()) failed io.Error { reason: :missing, .. })
       }
   }
 }
