@@ -33,7 +33,7 @@ def expect_refused(code, words, options="--ridge 4 --out g --replace", **inputs)
     before = contents(G), contents(".")
     result = run(options, **inputs)
     assert (result.returncode, result.stdout) == (code, ""), result
-    assert all(word in result.stderr for word in words), result
+    assert all(word in result.stderr for word in words) and result.stderr.count("\n") == 1, result
     assert (contents(G), contents(".")) == before
 
 
@@ -84,7 +84,14 @@ Path("strict").write_bytes((EXAMPLE / "inks.txt").read_bytes().replace(b" covers
 expect_refused(1, ["no order"], inks="strict")
 expect_refused(3, ["it's already there"], "--ridge 4 --out g")
 expect_refused(3, ["it's already there"], "--ridge 4 --out . --replace", cwd=G)
-expect_refused(3, ["access is denied"], "--ridge 4 --out ../g --replace", cwd=G)
+
+set_up()
+expect_refused(3, ["it's already there"], "--ridge 4 --out ../g", cwd=G)
+expect_refused(3, ["run it from outside"], "--ridge 4 --out ../g --replace", cwd=G)
+shutil.rmtree(G)
+G.mkdir()
+expect_refused(3, ["run it from outside"], "--ridge 4 --out ../g", cwd=G)
+expect_refused(3, ["run it from outside"], "--ridge 4 --out ../g --replace", cwd=G)
 
 # Only an ordinary file belongs, whatever its name.
 for name in ["plan.txt", "2-grana.png"]:
