@@ -31,6 +31,10 @@ pub fn save(to: Path, plan: Plan, summary: Str, repair: Repair?, consent: Consen
       and plan_text returned written
   }
 
+  // Nothing is saved in place of the folder that the artist is working in, even if that's empty.
+  claim not file_trees.save_tree_with returned _
+    or io.is_same_file(to, working_folder()) returned false
+
   guides = guide.draw_all(plan.design.picture, Stages.of(plan.inks), plan.ridge)
   text = plan_text(summary, repair)
   options = system.TreeOptions {
@@ -56,6 +60,8 @@ pub fn save(to: Path, plan: Plan, summary: Str, repair: Repair?, consent: Consen
     })
   }
 }
+
+fn working_folder() -> Path { "." }
 
 fn add_files(
   edit tree: file_trees.TreeWriter,

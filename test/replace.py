@@ -93,6 +93,31 @@ G.mkdir()
 expect_refused(3, ["run it from outside"], "--ridge 4 --out ../g", cwd=G)
 expect_refused(3, ["run it from outside"], "--ridge 4 --out ../g --replace", cwd=G)
 
+# The working folder is kept however it's reached, and however --out spells it.
+os.symlink(".", "here")
+for is_empty in [True, False]:
+    if not is_empty:
+        set_up()
+    inode = G.stat().st_ino
+    for cwd in [G, "here/g"]:
+        for out in ["../g/", "./../new/../g", "../here/g", G.resolve(), Path("here/g").absolute()]:
+            expect_refused(3, ["run it from outside"], f"-r4 --out {out} --replace", cwd=cwd)
+            words = "run it from outside" if is_empty else "it's already there"
+            expect_refused(3, [words], f"-r4 --repair trim --out {out}", cwd=cwd)
+    for out in [".", "../g/."]:
+        expect_refused(3, ["it's already there"], f"-r4 --out {out} --replace", cwd=G)
+    assert G.stat().st_ino == inode
+
+# Every other refusal comes first.
+INSIDE = {"options": "-r4 --out ../g --replace", "cwd": G}
+expect_refused(1, ["no order"], inks="../strict", **INSIDE)
+expect_refused(2, ["PNG"], picture="plan.txt", **INSIDE)
+expect_refused(2, ["PNG"], "-r2 --out . --replace", picture="plan.txt", cwd=G)
+expect_refused(3, ["would remove your picture"], picture="repaired.png", **INSIDE)
+(G / "scans").mkdir()
+expect_refused(3, ["scans doesn't belong"], **INSIDE)
+expect_refused(3, ["scans doesn't belong"], "-r4 --out ../../g --replace", cwd=G / "scans")
+
 # Only an ordinary file belongs, whatever its name.
 for name in ["plan.txt", "2-grana.png"]:
     for make in [os.mkdir, os.mkfifo, lambda path: path.symlink_to(f"../new/{name}")]:
