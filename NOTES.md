@@ -30,6 +30,7 @@
 16. A folder that has anything in it is only replaced if I gave `--replace` and it holds an earlier
     plan.
 17. I never get guides for a picture whose pixels are over 1% from square.
+18. The folder that I'm working in is never replaced.
 
 ## Other rules
 - An ink has to cover every earlier ink, and not just the one before it. Covering isn't passed
@@ -89,6 +90,7 @@
   that folder removes. On a disk that can't swap two folders, such as a memory stick, a replacement
   that's killed or fails may leave the earlier plan in there, and the next save puts it back.
 - A run exits with 3 if another is saving to the same folder.
-- An earlier plan can't be replaced from inside its own folder, as with `--out ../g`, or if the folder
-  is another user's, or gives another group rights of its own. That exits with 3 and "access is
-  denied", and the folder is left as it was.
+- Another user's plan is refused with "it belongs to another user", and their empty folder as already
+  there. A plan whose folder gives another group rights of its own is refused with "access is denied".
+  Each exits with 3, and the folder is left as it was.
+- Every other refusal comes before "run it from outside".

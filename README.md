@@ -114,8 +114,10 @@ are lost.** So are notes in plan.txt, and anything that you save there just as t
 Any other folder that has something in it, even a hidden file, is left as it was. The command exits
 with 3, and names what's wrong. It also exits with 3 if the picture that you're planning is in the
 folder, so to plan repaired.png into its own folder, copy it out first. A picture may come through
-any pipe, such as `<(…)`. Run it from outside the folder, since it can't replace the one that you're
-working in.
+any pipe, such as `<(…)`.
+
+The folder that you're working in is never replaced, even if it's empty. The command exits with 3, and
+tells you to run it from outside.
 
 ## Speed
 
@@ -180,6 +182,8 @@ The numbers are those of the rules in NOTES.md.
   in it if you gave `--replace`, the folder held an earlier plan when it was read, and your picture's
   path doesn't lead into it. **A picture that you pipe from the folder isn't protected.** (main.stet,
   folder.stet)
+- **The working folder (18).** A save only goes through if the system has said that its folder isn't
+  the one that you're working in. (folder.stet)
 - **Knowing an earlier plan.** A folder is judged by the rule under "Planning again". Whatever its
   plan.txt says, it only passes if everything else in it is an ordinary .png file. Reading the folder,
   and which guides its table names, are only tested. (contents.stet)

@@ -1,4 +1,5 @@
 // Saves a plan as a folder of guides.
+import error
 import file_trees
 import io
 import system
@@ -14,6 +15,7 @@ import ./stages { Stages }
 pub data Consent { picture: Path }
 
 pub data HoldsPicture {}
+pub data IsWorkingFolder {}
 
 // Carving can't be undone, so a guide from an earlier plan must never sit beside this plan's. The
 // folder is filled, or replaced, whole or not at all.
@@ -47,7 +49,8 @@ pub fn save(to: Path, plan: Plan, summary: Str, repair: Repair?, consent: Consen
   // that a killed replacement had moved aside.
   file_trees.save_tree_with(to, options, (edit tree) => {
     add_files(edit tree, plan, text, guides, repair)
-  }) catch e {
+    keep_working_folder(to)
+  }) catch error.Error(e) {
     given = consent else fail e
     if e.code != "exists" or not may_replace(to, given) { fail e }
 
@@ -57,8 +60,15 @@ pub fn save(to: Path, plan: Plan, summary: Str, repair: Repair?, consent: Consen
 
       // Writing takes a while, and whatever was added to the old folder meanwhile would be lost.
       _ = may_replace(to, given)
+      keep_working_folder(to)
     })
   }
+}
+
+// The artist's shell would be left in the old folder, where it can't see the guides. This is the
+// last step before a swap, so that the library's own refusals come first.
+fn keep_working_folder(path: Path) {
+  if io.is_same_file(path, working_folder()) { fail IsWorkingFolder {} }
 }
 
 fn working_folder() -> Path { "." }

@@ -7,7 +7,7 @@ import system
 import ./contents { Flaw }
 import ./covering { NoOrder, TooManySets }
 import ./design { Design, Mismatch }
-import ./folder { Consent, HoldsPicture }
+import ./folder { Consent, HoldsPicture, IsWorkingFolder }
 import ./ink_list { InkList, color_text }
 import ./plan { Plan, opening }
 import ./png/decode
@@ -167,6 +167,7 @@ fn save_guides(options: Options, out: cli.File, plan: Plan, summary: Str, repair
     fail unsaved(out, match e {
       Flaw(flaw) => "it isn't an earlier plan, since {describe_flaw(flaw)}"
       HoldsPicture(_) => "replacing it would remove your picture. Copy that out of the folder first"
+      IsWorkingFolder(_) => "you're working in this folder, so run it from outside"
       error.Error { code: "exists", .. } => already_there
       error.Error(failure) => "couldn't save the guides: {failure}"
       io.Error(failure) => "couldn't check what's in it: {failure.unquoted()}"
