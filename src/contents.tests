@@ -36,13 +36,18 @@ test "a guide needs its own stage's number and ink, spelled as they were saved" 
     "1-añil.PNG",
     "1-añil",
     "1-añil.png.bak",
-    "1-an\u{303}il.png",
+    "1-anil.png",
     "2-kua'a.png",
     "1-proof.png",
     "stage-ink.png",
     "total-1.png",
   )
   expect flaw_of("1-añil.png {name}") == :stray(name)
+}
+
+test "an accent may be stored as two characters, and plan.txt may have a byte-order mark" {
+  text = each("", "\u{feff}") + two_stages.replace("ñ", each("ñ", "n\u{303}"))
+  expect flaw_of(each("1-añil.png", "1-an\u{303}il.png"), text) is none
 }
 
 test "a folder doesn't belong, whatever its name" {

@@ -693,6 +693,28 @@ test "bad input and no order come before the folder, and leave it as it was" wit
   })
 }
 
+test "bad input comes before a plan that's stored another way" with scenarios {
+  saved = """
+    A block of 2 by 2 pixels, on which a ridge of 2 holds.
+
+    stage  ink    carve  print  fragile
+        1  añil       0      4        0
+           total                      0
+
+    """
+  command = "p.png inks --ridge 2 --out g --replace"
+  with_tool(() => {
+    write_file("p.png", "not a picture\n")
+    write_file("g/plan.txt", each("", "\u{feff}") + saved)
+    write_file(each("g/1-añil.png", "g/1-an\u{303}il.png"), "an old guide\n")
+    write_file("inks", "ink añil #27417d\nink negro #000000 covers all\n")
+    expect run_command(command) == refusal(2, "p.png: it isn't a PNG file")
+
+    write_file("inks", "ink añil #27417d\nink an\u{303}il #000000\n")
+    expect run_command(command) == refusal(2, "inks:2: \"añil\" is listed twice")
+  })
+}
+
 test "whatever fails, the folder has the whole of the earlier plan or of the new one"
     with scenarios {
   with_earlier_plan(() => check_all_or_nothing(plan_again))

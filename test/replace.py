@@ -1,5 +1,6 @@
 #!/usr/bin/env python3
 """Plans the maguey again into the folder of an earlier plan, on a real disk."""
+import itertools
 import os
 import shutil
 import subprocess
@@ -63,6 +64,18 @@ expect_replaced()
 set_up()
 (G / "2-grana.png").unlink()
 expect_replaced()
+
+for name, start, ink in itertools.product(["añil", "an\u0303il"], ["", "\ufeff"], ["añil", "an\u0303il"]):
+    set_up()
+    (G / "3-añil.png").rename(G / f"3-{name}.png")
+    text = (G / "plan.txt").read_text()
+    (G / "plan.txt").write_text(start + text.replace("añil", ink))
+    expect_replaced()
+
+for name in ["3-anil.png", "3-Añil.png"]:
+    set_up()
+    (G / "3-añil.png").rename(G / name)
+    expect_named(name)
 
 set_up()
 (G / "notes.txt").write_text("Buy ink")
