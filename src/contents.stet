@@ -1,4 +1,5 @@
 // What a plan's folder has in it, and whether a folder that's already there has only that.
+import unicode
 import ./plan { headings, opening }
 
 pub const plan_name = "plan.txt"
@@ -55,6 +56,20 @@ pub fn Contents.flaw(self) -> Flaw? {
   strays = @entries.filter(entry => not (entry.is_file and names.has(entry.name)))
   first = try strays.min_by(entry => entry.name)
   :stray(first.name)
+}
+
+// Folders that only differ in how their accents are stored are judged alike.
+pub proof fn storage_never_decides(one: Contents, other: Contents) {
+  require one.plan_text is some(text)
+    and other.plan_text is some(copied)
+    and unicode.nfc(text) == unicode.nfc(copied)
+  require one.entries.size == other.entries.size
+  require every at, entry in one.entries {
+    entry.is_file == other.entries[at].is_file
+      and unicode.nfc(entry.name) == unicode.nfc(other.entries[at].name)
+  }
+
+  claim one.is_earlier_plan() == other.is_earlier_plan()
 }
 
 data Row { stage: Int, ink: Text }

@@ -50,6 +50,33 @@ test "an accent may be stored as two characters, and plan.txt may have a byte-or
   expect flaw_of(each("1-añil.png", "1-an\u{303}il.png"), text) is none
 }
 
+// Each row has the ways to store one letter.
+const letters: [Str] = [
+  "e",
+  "é e\u{301} e\u{341}",
+  "É E\u{301}",
+  "è e\u{300}",
+  "ệ ẹ\u{302} ê\u{323} e\u{323}\u{302} e\u{302}\u{323}",
+  "Å \u{212b} A\u{30a}",
+  "ɨ\u{331}\u{301} ɨ\u{301}\u{331}",
+  "가 \u{1100}\u{1161}",
+  "\u{ff45}",
+]
+
+test "a guide belongs just if it has the table's letters, however each of them stores those" {
+  (listed, named) = (each(letters), each(letters))
+  for ink in listed.words() {
+    for name in named.words() {
+      expect (flaw_of("1-{name}.png", two_stages.replace("añil", ink)) is none) == (listed == named)
+    }
+  }
+}
+
+test "a second byte-order mark spoils a plan.txt's opening, and so does an accent" {
+  text = each("\u{feff}\u{feff}A block of", "A \u{feff}block of", "A block oḟ", "A block of\u{307}")
+  expect flaw_of("", text) == :wrong_plan
+}
+
 test "a folder doesn't belong, whatever its name" {
   name = each("scans", "1-añil.png", "repaired.png")
   expect flaw_of("{name}/") == :stray(name)
