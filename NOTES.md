@@ -31,6 +31,7 @@
     plan.
 17. I never get guides for a picture whose pixels are over 1% from square.
 18. The folder that I'm working in is never replaced.
+19. How an accent is stored never decides whether a folder is replaced.
 
 ## Other rules
 - An ink has to cover every earlier ink, and not just the one before it. Covering isn't passed
@@ -82,8 +83,9 @@
   otherwise the first entry that doesn't belong. Names go in order of their characters' codes, so
   `.hidden` is before `10.png`, which is before `2.png`, `Z` and `a`.
 - A plan.txt's table runs from its headings to its total, so notes that I add around it don't name
-  guides. A guide's name has to be just as it was saved: in a plan of ten stages, 01-rojo.png
+  guides. A guide's name has to be spelled as it was saved: in a plan of ten stages, 01-rojo.png
   belongs, and 1-rojo.png and 01-Rojo.png don't.
+- If a folder has a guide twice, with its accent stored in two ways, both belong and both are removed.
 - An `--out` whose last name is `.` or `..`, with or without a slash after it, is refused as already
   there if it names a folder, even an empty one. So is a link to a folder. `--replace` changes neither.
 - A run that's killed as it saves may leave a hidden .partial-tree-of-FOLDER, which the next save to

@@ -111,6 +111,9 @@ ordinary file: plan.txt, repaired.png, changes.png, or the guide of a stage in t
 Some of the pictures may be missing. **They're known by name alone, so marks that you added to a guide
 are lost.** So are notes in plan.txt, and anything that you save there just as the folder is swapped.
 
+One byte-order mark at the start of plan.txt is ignored. An accented letter is the same however it's
+stored, in a guide's name or in the table, but case and the accents themselves count.
+
 Any other folder that has something in it, even a hidden file, is left as it was. The command exits
 with 3, and names what's wrong. It also exits with 3 if the picture that you're planning is in the
 folder, so to plan repaired.png into its own folder, copy it out first. A picture may come through
@@ -185,8 +188,9 @@ The numbers are those of the rules in NOTES.md.
 - **The working folder (18).** A save only goes through if the system has said that its folder isn't
   the one that you're working in. (folder.stet)
 - **Knowing an earlier plan.** A folder is judged by the rule under "Planning again". Whatever its
-  plan.txt says, it only passes if everything else in it is an ordinary .png file. Reading the folder,
-  and which guides its table names, are only tested. (contents.stet)
+  plan.txt says, it only passes if everything else in it is an ordinary .png file. How its accents
+  are stored makes no difference (19). Reading the folder, and which guides its table names, are only
+  tested. (contents.stet)
 - **Refusals (10).** When a picture, a list of inks or a search is refused, no folder has been
   saved and no table printed. (main.stet)
 - **Repairs (12).** Trimming only changes pixels that were fragile at some stage of your picture's

@@ -20,23 +20,29 @@ pub data Contents { entries: List<Entry>, plan_text: Text? }
 // Why a folder isn't an earlier plan.
 pub type Flaw = no_plan | wrong_plan | stray(name: Text)
 
+// Some editors start a file with a byte-order mark, and some store ñ as an n and a tilde.
+fn Contents.visible_text(self) -> Text? { unicode.nfc(try @plan_text).trim_prefix("\u{feff}") }
+
+fn Entry.visible_name(self) -> Text { unicode.nfc(@name) }
+
 pub spec fn Contents.is_earlier_plan(self) -> Bool {
-  @plan_text is some(text)
+  @visible_text() is some(text)
     and text.starts_with("A block of")
     and every entry in @entries { belongs(entry, text) }
 }
 
 spec fn belongs(entry: Entry, plan_text: Str) -> Bool {
   entry.is_file
-    and (entry.name is "plan.txt" | "repaired.png" | "changes.png"
-      or guides_in(plan_text).has(entry.name))
+    and (entry.visible_name() is "plan.txt" | "repaired.png" | "changes.png"
+      or guides_in(plan_text).has(entry.visible_name()))
 }
 
 pub fn Contents.flaw(self) -> Flaw? {
   claim (result is none) == @is_earlier_plan()
   claim (result == :no_plan) == (@plan_text is none)
-  claim (result == :wrong_plan) == (@plan_text is some(text) and not text.starts_with("A block of"))
-  claim if result is some(:stray(name)) and @plan_text is some(text) {
+  claim (result == :wrong_plan)
+    == (@visible_text() is some(text) and not text.starts_with("A block of"))
+  claim if result is some(:stray(name)) and @visible_text() is some(text) {
     (any entry in @entries { entry.name == name and not belongs(entry, text) })
       and every entry in @entries { belongs(entry, text) or name <= entry.name }
   }
@@ -44,16 +50,17 @@ pub fn Contents.flaw(self) -> Flaw? {
   // Whatever a plan.txt says, it can't cost the artist a folder, or any other file but a picture.
   claim if result is none {
     every entry in @entries {
-      entry.is_file and (entry.name == "plan.txt" or entry.name.ends_with(".png"))
+      entry.is_file
+        and (entry.visible_name() == "plan.txt" or entry.visible_name().ends_with(".png"))
     }
   }
 
-  text = @plan_text else return :no_plan
+  text = @visible_text() else return :no_plan
   if not text.starts_with(opening) { return :wrong_plan }
 
   var names = guides_in(text)
   for name in [plan_name, repaired_name, changes_name] { names.push(name) }
-  strays = @entries.filter(entry => not (entry.is_file and names.has(entry.name)))
+  strays = @entries.filter(entry => not (entry.is_file and names.has(entry.visible_name())))
   first = try strays.min_by(entry => entry.name)
   :stray(first.name)
 }
