@@ -63,6 +63,20 @@ pub fn InkSet.difference(self, other: InkSet) -> InkSet {
   InkSet { words }
 }
 
+pub fn InkSet.intersection(self, other: InkSet) -> InkSet {
+  claim every ink: Ink { result.has(ink) == (@has(ink) and other.has(ink)) }
+
+  @difference(@difference(other))
+}
+
+pub fn InkSet.union(self, other: InkSet) -> InkSet {
+  claim every ink: Ink { result.has(ink) == (@has(ink) or other.has(ink)) }
+
+  var words = @words
+  for at in 0..4 { words[at] |= other.words[at] }
+  InkSet { words }
+}
+
 pub fn InkSet.lowest(self) -> Ink? {
   claim if result is some(found) {
     @has(found)
@@ -90,6 +104,19 @@ pub fn InkSet.list(self) -> List<Ink> {
   }
 
   inks
+}
+
+pub proof fn the_same_inks_make_the_same_set(one: InkSet, other: InkSet) {
+  claim if (every ink: Ink { one.has(ink) == other.has(ink) }) { one == other }
+
+  prove every at in 0..4 {
+    if one.words[at] != other.words[at] {
+      any ink: Ink { one.has(ink) != other.has(ink) }
+    }
+  } by {
+    first = Ink(64 * at + (one.words[at] ^ other.words[at]).trailing_zeros())
+    prove one.has(first) != other.has(first)
+  }
 }
 
 fn bit_of(ink: Ink) -> u64 { u64(1) << (ink & 63) }

@@ -8,6 +8,7 @@ import ./band { column_count }
 import ./block as blocks { Block }
 import ./gauge { Gauge }
 import ./ink_set { Ink, InkSet }
+import ./lattice as lattices { Lattice, total_within }
 import ./layers { Quad }
 import ./near as nears { Near, sturdy_count }
 import ./order { Scores }
@@ -22,6 +23,7 @@ pub spec fn are_true(scores: Scores, picture: Picture, ridge: Side) -> Bool {
   every inks, score in scores { score == Block { picture, inks }.fragile_count(ridge) }
 }
 
+// Unless there are only a few `sets`, they have to be the reachable sets of some rules.
 pub fn score_sets(picture: Picture, sets: [InkSet], ridge: Side) -> Scores {
   claim are_true(result, picture, ridge) and every set in sets { result.has(set) }
 
@@ -65,34 +67,45 @@ fn count_wide(picture: Picture, sets: [InkSet], ridge: Side) -> List<Int> {
 
 // Sturdy pixels are added up in two ways. `by_set` has a count for each of the sets. `gains` is
 // indexed by a bit for each ink, and has what those inks add by all being raised, beyond what their
-// smaller subsets add. So a set also gets the gain of each of its subsets.
+// smaller subsets add. So a set also gets the gain of each of its subsets. If there's a lattice,
+// `gains` is indexed by its sets instead.
 type Tally { by_set: List<Int>, gains: List<Int> }
 
-spec fn Tally.count(self, at: Int, set: InkSet) -> Int {
-  (@by_set.get(at) else 0) + sum_within(@gains, set.low_bits())
+spec fn Tally.count(self, at: Int, set: InkSet, lattice: Lattice?) -> Int {
+  (@by_set.get(at) else 0) + gain_of(set, @gains, lattice)
 }
 
-fn Tally.new(ink_count: Int, set_count: Size) -> Tally {
+spec fn gain_of(set: InkSet, gains: [Int], lattice: Lattice?) -> Int {
+  known = lattice else return sum_within(gains, set.low_bits())
+  total_within(gains, known.sets, set)
+}
+
+spec fn is_for(lattice: Lattice?, sets: [InkSet]) -> Bool {
+  if lattice is some(known) { known.sets == sets } else { true }
+}
+
+fn Tally.new(ink_count: Int, set_count: Size, lattice: Lattice?) -> Tally {
   claim result.by_set.size == set_count
   claim every at: Int {
-    every set: InkSet { result.count(at, set) == 0 }
+    every set: InkSet { result.count(at, set, lattice) == 0 }
   }
 
-  // With many inks and strict rules, there are too many subsets to list.
-  has_gains = ink_count <= max(12, set_count.bit_width() + 1)
   Tally {
     by_set: List.filled(set_count, 0),
-    gains: List.filled(if has_gains { 1 << ink_count } else { 0 }, 0),
+    gains: List.filled(if lattice is none { 1 << ink_count } else { set_count }, 0),
   }
 }
 
-fn Tally.add(edit self, other: Tally) {
+fn Tally.add(edit self, other: Tally, lattice: Lattice?) {
   claim every at: Int {
     every set: InkSet {
-      @count(at, set) == (old self).count(at, set) + other.count(at, set)
+      @count(at, set, lattice) == (old self).count(at, set, lattice) + other.count(at, set, lattice)
     }
   } by {
     subsets.sums_add(old @gains, other.gains, @gains, set.low_bits())
+    if lattice is some(known) {
+      lattices.totals_add(old @gains, other.gains, @gains, known.sets, set)
+    }
   }
 
   add_each(edit @by_set, other.by_set)
@@ -106,11 +119,22 @@ fn add_each(edit sums: [Int], added: [Int]) {
   for at, number in added { sums[at] += number }
 }
 
-fn Tally.counts(take self, sets: [InkSet]) -> List<Int> {
+fn Tally.counts(take self, sets: [InkSet], lattice: Lattice?) -> List<Int> {
   require @by_set.size == sets.size
-  claim every at, set in sets { result.get(at) == (old self).count(at, set) }
+  proved require is_for(lattice, sets)
+  claim every at, set in sets { result.get(at) == (old self).count(at, set, lattice) }
 
-  if @gains.is_empty() { return @by_set }
+  if @gains.all(gain => gain == 0) {
+    prove every set in sets { gain_of(set, @gains, lattice) == 0 }
+    return @by_set
+  }
+
+  if lattice is some(known) {
+    known.add_up(edit @gains)
+    add_each(edit @by_set, @gains)
+    return @by_set
+  }
+
   subsets.add_up(edit @gains)
   List.filled_by(sets.size, at => @by_set[at] + @gains[sets[at].low_bits()])
 }
@@ -121,19 +145,22 @@ fn count_sturdy(picture: Picture, sets: [InkSet], ridge: SquareSize, parts: [Par
     result.get(at) == sturdy_in(picture, set, ridge, 0, picture.bands.size)
   }
 
-  tallies = parallel.map(parts, part => Tally.of_part(picture, part, sets, ridge))
-  var whole = Tally(picture.ink_count(), sets.size)
+  // With many inks and strict rules, there are too many subsets to list.
+  is_sparse = picture.ink_count() > max(12, sets.size.bit_width() + 1)
+  lattice = if is_sparse { Lattice.of(sets, picture.ink_count()) } else { none }
+  tallies = parallel.map(parts, part => Tally.of_part(picture, part, sets, lattice, ridge))
+  var whole = Tally(picture.ink_count(), sets.size, lattice)
   for done, tally in tallies {
     spec end = if done == 0 { 0 } else { parts[done - 1].end }
 
     invariant every at, set in sets {
-      whole.count(at, set) == sturdy_in(picture, set, ridge, 0, end)
+      whole.count(at, set, lattice) == sturdy_in(picture, set, ridge, 0, end)
     }
 
-    whole.add(tally)
+    whole.add(tally, lattice)
   }
 
-  whole.counts(sets)
+  whole.counts(sets, lattice)
 }
 
 type Scratch {
@@ -143,29 +170,36 @@ type Scratch {
   places: List<u64> = [],
 }
 
-simd fn Tally.of_part(picture: Picture, part: Part, sets: [InkSet], ridge: SquareSize) -> Tally {
+simd fn Tally.of_part(
+  picture: Picture,
+  part: Part,
+  sets: [InkSet],
+  lattice: Lattice?,
+  ridge: SquareSize,
+) -> Tally {
+  proved require is_for(lattice, sets)
   claim every at, set in sets {
-    result.count(at, set) == sturdy_in(picture, set, ridge, part.start, part.end)
+    result.count(at, set, lattice) == sturdy_in(picture, set, ridge, part.start, part.end)
   }
 
   simd512.enable()
-  var tally = Tally(picture.ink_count(), sets.size)
+  var tally = Tally(picture.ink_count(), sets.size, lattice)
   var gauge = Gauge.above(picture, part.start, ridge), scratch = Scratch {}
   for band in part.start..part.end {
     invariant identical(gauge.picture, picture) and gauge.ridge == ridge and gauge.band == band - 1
     invariant every at, set in sets {
-      tally.count(at, set) == sturdy_in(picture, set, ridge, part.start, band)
+      tally.count(at, set, lattice) == sturdy_in(picture, set, ridge, part.start, band)
     }
 
     gauge.advance(picture)
     for column in 0..column_count(picture.shape) {
       invariant every at, inks in sets {
-        tally.count(at, inks)
+        tally.count(at, inks, lattice)
           == sturdy_in(picture, inks, ridge, part.start, band)
             + Block { picture, inks }.sturdy_in_tiles(ridge, band, column)
       }
 
-      tally.add_tile(gauge, column, sets, edit scratch)
+      tally.add_tile(gauge, column, sets, lattice, edit scratch)
     }
   }
 
@@ -177,29 +211,40 @@ inline fn Tally.add_tile(
   gauge: Gauge,
   column: Size,
   sets: [InkSet],
+  lattice: Lattice?,
   edit scratch: Scratch,
 ) {
-  proved require gauge.has_tile(column)
+  proved require gauge.has_tile(column), is_for(lattice, sets)
   claim every at, set in sets {
-    @count(at, set) == (old self).count(at, set) + sturdy_count(gauge, column, set)
+    @count(at, set, lattice)
+      == (old self).count(at, set, lattice) + sturdy_count(gauge, column, set)
   }
 
   scratch.near.move_to(gauge, column)
   near = scratch.near
-  if @gains.is_empty() or 1 << near.inks.size > 4 * sets.size {
+
+  // Counting a subset costs about as much as looking at 16 sets, and under strict rules, that look
+  // shows that most subsets needn't be counted.
+  most_subsets = if lattice is none { 4 * sets.size } else { sets.size / 16 }
+  if near.inks.size >= most_subsets.bit_width() {
     return count_each_set(near, gauge, column, sets, edit @by_set, edit scratch.carved)
   }
 
   near.count_each_subset(gauge, column, edit scratch.counts, edit scratch.carved)
   spec counts = scratch.counts
   subsets.take_apart(edit scratch.counts)
-  subsets.add_spread(edit @gains, scratch.counts, near.inks, edit scratch.places)
-  prove every set: InkSet {
-    sum_within(@gains, set.low_bits())
-      == sum_within(old @gains, set.low_bits()) + sturdy_count(gauge, column, set)
+  if lattice is some(known) {
+    known.add_spread(edit @gains, scratch.counts, near.inks)
+  } else {
+    subsets.add_spread(edit @gains, scratch.counts, near.inks, edit scratch.places)
+  }
+
+  prove every set in sets {
+    gain_of(set, @gains, lattice)
+      == gain_of(set, old @gains, lattice) + sturdy_count(gauge, column, set)
   } by {
     subset = nears.subset_of(near.inks, set)
-    prove subsets.picks(subset, near.inks, set.low_bits())
+    prove lattice is not none or subsets.picks(subset, near.inks, set.low_bits())
     prove near.is_count(counts[subset], gauge, column, subset)
       and sum_within(scratch.counts, subset) == counts[subset]
   }

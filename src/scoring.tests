@@ -1,3 +1,5 @@
+import random
+import ./covering { Rules }
 import ./plain_pictures { Patches, Sketch, drawn, paper, random_sketch }
 import ./plain_planes { plane_of }
 import ./plain_ridges
@@ -78,6 +80,33 @@ test "many inks, with rules that leave only a few sets" (seed: u32, ridge: Ridge
   sketch = random_sketch(Shape { width: 130, height: 70 }, each(12, 13, 255), seed)
   sets = List.filled_by(4, at => InkSet.first(sketch.ink_count >> at))
   expect score_sets(sketch.picture(), sets, ridge) == scores_from_planes(sketch, sets, ridge)
+}
+
+// Each ink covers those before it in a shuffled order, and most of the next few.
+fn strict_rules(ink_count: Size, seed: u32) -> Rules {
+  var rng = random.new(seed), inks = InkSet.first(ink_count).list()
+  rng.shuffle(edit inks)
+  var covered_by = List.filled(ink_count, InkSet.empty())
+  for at, ink in inks {
+    covered_by[ink] = InkSet.of(inks[..at].last_items(6).filter(_ => rng.below(8) > 0) + inks[at..])
+  }
+
+  Rules { covered_by }
+}
+
+test "many inks, with any strict rules" (seed: u32, ridge: Ridge) {
+  ink_count = each(16, 70)
+  var sketch = random_sketch(Shape { width: 130, height: 20 }, 4, seed), rng = random.new(seed)
+  used = List.filled_by(4, _ => Ink(rng.below(ink_count)))
+  sketch.ink_count = ink_count
+  sketch.pixels = sketch.pixels.map(pixel => used.get(pixel) else paper)
+  sets = strict_rules(ink_count, seed).reachable_sets()
+  scores = score_sets(sketch.picture(), sets, ridge)
+
+  // Only the inks that are used make a difference.
+  kept = sets.map(set => InkSet.of(used.filter(ink => set.has(ink))))
+  expected = scores_from_planes(sketch, Set.of(kept).keys(), ridge)
+  expect sets.map(set => scores[set]) == kept.map(set => expected[set])
 }
 
 test "an ink with two places in the palette supports itself" {

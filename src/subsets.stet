@@ -7,7 +7,7 @@ pub inline fn has_member(subset: u64, member: Int) -> Bool {
   0 <= member < 64 and (subset >> member) & 1 == 1
 }
 
-spec fn is_subset(part: u64, whole: u64) -> Bool { part & whole == part }
+pub spec fn is_subset(part: u64, whole: u64) -> Bool { part & whole == part }
 
 // The sum of the numbers at every subset of `whole`.
 pub spec fn sum_within(numbers: [Int], whole: u64) -> Int {
