@@ -30,8 +30,6 @@ pub fn Lattice.of(sets: [InkSet], ink_count: Size) -> Lattice {
   inks = InkSet.first(ink_count)
   var places = Map<InkSet, Size>()
   for at, set in sets {
-    invariant are_places(places, sets[..at]) and every done in sets[..at] { is_within(done, inks) }
-
     if places.has(set) { panic("a set is listed twice") }
     if not set.difference(inks).is_empty() { panic("a set has an unknown ink") }
     places[set] = at
@@ -73,13 +71,6 @@ pub fn Lattice.add_spread(self, edit numbers: [Int], added: [Int], inks: [Ink]) 
             == total_within(old numbers, @sets, set) + sum_within(added[..subset], part)
         }
       }
-    }
-
-    prove every part: u64 {
-      sum_within(added[..subset + 1], part)
-        == sum_within(added[..subset], part) + if is_subset(u64(subset), part) { number } else { 0 }
-    } by {
-      unfold sum_within(added[..subset + 1], part)
     }
 
     if number == 0 { continue }
@@ -132,10 +123,12 @@ pub fn Lattice.add_up(self, edit numbers: [Int]) {
   }
 
   for done, ink in inks {
-    invariant every other: Ink { not waiting.has(other) or inks[done..].has(other) }
+    // So far, a set has the numbers of those that only lack inks which have had their pass.
     invariant every at, set in @sets {
       numbers[at] == total_close(old numbers, @sets, set, waiting)
     }
+
+    invariant every other: Ink { not waiting.has(other) or inks[done..].has(other) }
 
     @add_neighbors(edit numbers, ink, waiting, proof_only(old numbers))
     waiting = waiting.without(ink)

@@ -124,10 +124,7 @@ fn Tally.counts(take self, sets: [InkSet], lattice: Lattice?) -> List<Int> {
   proved require is_for(lattice, sets)
   claim every at, set in sets { result.get(at) == (old self).count(at, set, lattice) }
 
-  if @gains.all(gain => gain == 0) {
-    prove every set in sets { gain_of(set, @gains, lattice) == 0 }
-    return @by_set
-  }
+  if @gains.all(gain => gain == 0) { return @by_set }
 
   if lattice is some(known) {
     known.add_up(edit @gains)
@@ -187,6 +184,8 @@ simd fn Tally.of_part(
   var gauge = Gauge.above(picture, part.start, ridge), scratch = Scratch {}
   for band in part.start..part.end {
     invariant identical(gauge.picture, picture) and gauge.ridge == ridge and gauge.band == band - 1
+
+    // The tally has the bands above this one.
     invariant every at, set in sets {
       tally.count(at, set, lattice) == sturdy_in(picture, set, ridge, part.start, band)
     }

@@ -65,7 +65,6 @@ proof fn only_the_whole(lattice: Lattice, numbers: [Int], at: Size) {
   only_the_whole(lattice, numbers[..last], at)
   (part, whole) = (lattice.sets[last], lattice.sets[at])
   ink_set.the_same_inks_make_the_same_set(part, whole)
-  prove is_close(part, whole, InkSet.first(lattice.held_back.size)) == (part == whole)
 }
 
 proof fn one_more_ink(numbers: [Int], sets: [InkSet], whole: InkSet, waiting: InkSet, ink: Ink) {
