@@ -21,6 +21,8 @@ Build it with `stet build`, which writes tmp/main. Then:
            total                         1,351
 
 **The picture** is an indexed PNG, drawn as the print should look. Transparent pixels are bare paper.
+An animated PNG is planned from its still picture, even if that isn't one of its frames.
+
 It's refused if its Exif orientation is 2 to 8, since your viewer may flip or turn it: save it the
 right way up, without the tag. Only the Exif chunk (eXIf) is looked at, and not an orientation in XMP
 or another text chunk.
@@ -59,7 +61,7 @@ its sharing has to be set again.
 
 It exits with 1 if no order obeys the rules, however many inks there are, and names the inks that
 conflict. It exits with 2 for bad input or a search that's too large, and with 3 if it can't write
-its output.
+its output. If it's the table that can't be printed, the guides have already been saved.
 
 **The search's limit** is 1,048,576 sets of inks, which is what 20 inks in any order give. It counts
 each different set that can be left to print along a legal order, with the full set and the empty
@@ -109,7 +111,7 @@ with just what a new one would have got. As with an empty folder, its sharing ha
 A folder holds an earlier plan if its plan.txt begins with `A block of`, and everything in it is an
 ordinary file: plan.txt, repaired.png, changes.png, or the guide of a stage in that plan.txt's table.
 Some of the pictures may be missing. **They're known by name alone, so marks that you added to a guide
-are lost.** So are notes in plan.txt, and anything that you save there just as the folder is swapped.
+are lost.** So are notes in plan.txt.
 
 One byte-order mark at the start of plan.txt is ignored. An accented letter is the same however it's
 stored, in a guide's name or in the table, but case and the accents themselves count.
@@ -121,6 +123,15 @@ any pipe, such as `<(…)`.
 
 The folder that you're working in is never replaced, even if it's empty. The command exits with 3, and
 tells you to run it from outside.
+
+Replacing has these limits:
+
+- **A picture that's piped from the old folder isn't protected,** and is removed with it.
+- **A file that's added during a replacement can be lost.** That risk lasts while the new guides are
+  flushed, which takes seconds on a slow disk.
+- A folder that's another user's, or shared with another group, can't be replaced.
+- On a disk that can't swap folders, such as a memory stick, a killed replacement can later bring back
+  the older plan.
 
 ## Speed
 
@@ -134,10 +145,21 @@ with AVX-512. Without AVX-512 it takes about half as long again.
 | 4,800 by 7,200 | 65 | 0.9 s | 42 MB |
 
 The picture is kept in tiles of 64 by 64 pixels, and each tile only scores the few inks that are
-near it. So the time mostly depends on how many edges there are, and 15 free inks take only about
-twice as long as ten. Beyond that, each free ink doubles the time and the memory, however small the
-picture is: 20 take up to 2 s and 150 MB. A search that's over the limit is refused in 3 or 4 s at
-worst, with 256 inks.
+near it. So the time mostly depends on how many edges there are, and that poster in 15 free inks takes
+only about twice as long as in ten. Beyond that, each free ink doubles the time and the memory, however
+small the picture is: 20 take about 2 s and 230 to 300 MB, so long as only a few meet at any place.
+Strict inks cost little, so 19 free and 5 strict take about 1 s. With 256 inks, a search that's near
+the limit can take 5 s, and one that's over it is refused in 3 or 4 s at worst.
+
+**Inks that lie close together cost far more,** since each free ink that's near a tile doubles that
+tile's time. These are for a weave of 12-pixel squares, 4,800 by 7,200, with `--ridge 12`. Pixel (x, y)
+has ink `(x // 12 + 5 * (y // 12)) % N`, so every ink is near every tile.
+
+| Free inks | Time | Memory |
+|-|-|-|
+| 10 | 0.4 s | 30 MB |
+| 15 | 14 s | 50 MB |
+| 20 | 5 to 8 minutes | 500 MB |
 
 A ridge of over 64 is scored another way, in which every free ink doubles the time. A picture of
 fewer than 64 rows costs about as much as one of 64.
@@ -183,8 +205,7 @@ The numbers are those of the rules in NOTES.md.
   from the plan that was chosen, for the ridge that you asked for. (main.stet, folder.stet)
 - **Replacing (parts of 14 and 16).** That call is only asked to replace a folder that has something
   in it if you gave `--replace`, the folder held an earlier plan when it was read, and your picture's
-  path doesn't lead into it. **A picture that you pipe from the folder isn't protected.** (main.stet,
-  folder.stet)
+  path doesn't lead into it. (main.stet, folder.stet)
 - **The working folder (18).** A save only goes through if the system has said that its folder isn't
   the one that you're working in. (folder.stet)
 - **Knowing an earlier plan.** A folder is judged by the rule under "Planning again". Whatever its
@@ -220,7 +241,8 @@ the command ends, or that it never panics.
 - Reading the list of inks, and what its `covers` means. Leaving out the inks that aren't used, and
   that no good picture is refused.
 - Which order wins a tie, against trying every order, and the inks that are named if there's none.
-- That a search which is too large is refused within seconds (test/many_inks.py).
+- That a search which is too large is refused within seconds (test/many_inks.py), and that strict
+  inks don't slow one down (test/strict_inks.py).
 - Compressing a guide's lines, and its PNG's size, colors and resolution.
 - That each guide is written, under its own stage's name, and the table's text, with its `carve` and
   `print` columns. A test follows the folder as an artist would, and compares the print with the
@@ -235,4 +257,6 @@ the command ends, or that it never panics.
 - That an earlier plan does get replaced, by a new folder's files, byte for byte (15). Telling links,
   pipes and folders from ordinary files (test/replace.py), which guides a plan.txt's table names, and
   that a file which is added while the guides are being written is kept.
+- That a picture from any pipe replaces a plan, and that other refusals come before the working
+  folder's (test/replace.py).
 - Which spellings of `--out` are refused (test/output_folders.py).
