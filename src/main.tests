@@ -95,6 +95,33 @@ test "bad input is refused, and the file is named" with scenarios {
   })
 }
 
+test "a mistake in the list is refused before one in the picture" with scenarios {
+  notepad = "\u{feff}# Tintas\r\n\r\npaper #FFFFFF\r\npaper #f6efdd\r\n"
+    + "ink negro #000000 covers rojo\r\nink rojo #ff0000\r\n"
+  cases: List<(Str, Str)> = [
+    (notepad, "p.png: it isn't a PNG file"),
+    ("paper #00000A\nink negro #00000a\n", "inks:2: #00000a is listed twice"),
+    ("ink rojo #ff0000\nink negro #000000 covers Rojo\n", "inks:2: no ink is named \"Rojo\""),
+    ("# Tintas\n\nink rojo #f00\n", "inks:3: expected a color such as #c8372d, but found \"#f00\""),
+  ]
+  with_tool(() => {
+    write_file("p.png", "not a picture\n")
+    for (inks, message) in cases {
+      write_file("inks", inks)
+      expect run_command("p.png inks --ridge 2") == refusal(2, message)
+    }
+  })
+}
+
+test "a bad ridge is refused before the picture is read" with scenarios {
+  with_tool(() => {
+    write_file("p.png", "not a picture\n")
+    write_file("inks", "ink rojo #ff0000\nink negro #000000 covers all\n")
+    result = run_command("p.png inks --ridge 0")
+    expect result.exit_code == 2 and result.stdout == "" and result.stderr.contains("--ridge")
+  })
+}
+
 test "the ridge has to be given, and be at least one pixel" with scenarios {
   with_tool(() => {
     for option in ["", " -r 0", " -r 1.5"] {
@@ -428,6 +455,29 @@ test "the repaired picture may get another order" with scenarios {
     expect run_command("in.png inks -r 2").stdout.contains("1  negro")
     expect run_command("in.png inks -r 2 --repair thicken").stdout.lines()[3..5]
       == ["    1  rojo       6      8        0", "    2  negro      4      4        0"]
+  })
+}
+
+// The two orders tie, so negro would go first if the repair let every ink cover all.
+test "a repair keeps the covering rules" with scenarios {
+  method = each(Method.all)
+  expected = """
+    A block of 4 by 2 pixels, on which a ridge of 2 holds.
+
+    stage  ink    carve  print  fragile
+        1  rojo       0      8        0
+        2  negro      4      4        0
+           total                      0
+
+    {method.title} changed 0 of 8 pixels.
+
+    """
+  halves = drawn(["0011", "0011"])
+  with_tool(() => {
+    write_file("in.png", encode(halves.shape, 8, [0x000000, 0xff0000], none, halves.pixels))
+    write_file("inks", "ink negro #000000 covers rojo\nink rojo #ff0000\n")
+    expect run_command("in.png inks --ridge 2 --repair {method.name}")
+      == CommandResult { stdout: expected }
   })
 }
 

@@ -72,6 +72,12 @@ for name, start, ink in itertools.product(["añil", "an\u0303il"], ["", "\ufeff"
     (G / "plan.txt").write_text(start + text.replace("añil", ink))
     expect_replaced()
 
+# A guide that's there twice, with its accent stored both ways, is removed twice.
+set_up()
+shutil.copy(G / "3-añil.png", G / "3-an\u0303il.png")
+assert {"3-añil.png", "3-an\u0303il.png"} < set(contents(G))
+expect_replaced()
+
 for name in ["3-anil.png", "3-Añil.png"]:
     set_up()
     (G / "3-añil.png").rename(G / name)

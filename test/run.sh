@@ -28,6 +28,12 @@ test -s guides/4-añil.png
 expect_exit 3 "$PROGRAM" "$example/maguey.png" inks --ridge 4 --out guides
 expect_text err "it's already there"
 
+# The guides are saved even if the table can't be printed.
+expect_exit 3 sh -c '"$@" > /dev/full' sh "$PROGRAM" "$example/maguey.png" inks --ridge 4 --out new
+expect_text err 'the output is incomplete'
+test "$(ls -A new | wc -l)" -eq 6
+diff -r guides new
+
 expect_exit 0 "$PROGRAM" "$example/maguey.png" inks --ridge 4 --repair thicken
 test "$(tail -n 1 out)" = 'Thickening changed 748 of 388,800 pixels.'
 expect_exit 0 "$PROGRAM" "$example/maguey.png" inks --ridge 4 --repair trim
