@@ -1,5 +1,6 @@
 import random
 import ./covering { Rules }
+import ./ink_set { Ink }
 import ./plain_pictures { Patches, Sketch, drawn, paper, random_sketch }
 import ./plain_planes { plane_of }
 import ./plain_ridges
