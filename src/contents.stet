@@ -1,15 +1,9 @@
-// What a plan's folder has in it, and whether a folder that's already there has only that.
+// Reads a folder that's already there, and judges whether it has just an earlier plan in it.
+import file_trees
+import io
 import unicode
-import ./plan { headings, opening }
-
-pub const plan_name = "plan.txt"
-pub const repaired_name = "repaired.png"
-pub const changes_name = "changes.png"
-
-// The numbers are padded so that the files sort in the order of printing.
-pub fn guide_name(stage: Int, last_stage: Int, ink: Str) -> Text {
-  "{stage.zero_pad("{last_stage}".size)}-{ink}.png"
-}
+import ./plan { headings, opening, total_label }
+import ./plan_files { changes_name, guide_name, plan_name, repaired_name }
 
 // A link isn't a file, wherever it leads.
 pub data Entry { name: Text, is_file: Bool }
@@ -19,6 +13,29 @@ pub data Contents { entries: List<Entry>, plan_text: Text? }
 
 // Why a folder isn't an earlier plan.
 pub type Flaw = no_plan | wrong_plan | stray(name: Text)
+
+// Returns none unless it's a folder that has something in it. A link to one doesn't count.
+pub fn Contents.read(path: Path) -> Contents? {
+  // Unlike a stat, a walk refuses a link even if its path ends in a slash.
+  file_trees.walk(path, _ => :stop) catch io.Error { reason: :not_folder | :missing, .. } {
+    return none
+  }
+
+  // If another run replaces it meanwhile, what's read is a folder that's being removed.
+  folder = io.Folder.open_to_read(path)
+  inode = folder.stat()?.inode
+  found = contents_of(folder) catch io.Error { reason: :missing, .. } { fail io.error(path, :busy) }
+  if io.stat(path)?.inode != inode { fail io.error(path, :busy) }
+
+  if found.entries.is_empty() { none } else { found }
+}
+
+fn contents_of(folder: io.Folder) -> Contents {
+  entries =
+    folder.list().map(entry => Entry { name: entry.name, is_file: entry.stat.kind == :file })
+  has_plan = entries.has(Entry { name: plan_name, is_file: true })
+  Contents { entries, plan_text: if has_plan { folder.read(plan_name).utf8_lossy() } else { none } }
+}
 
 // Some editors start a file with a byte-order mark, and some store ñ as an n and a tilde.
 fn Contents.visible_text(self) -> Text? { unicode.nfc(try @plan_text).trim_prefix("\u{feff}") }
@@ -90,7 +107,7 @@ fn guides_in(plan_text: Str) -> List<Text> {
     words = line.words().list()
     if not is_in_table {
       is_in_table = words.join(" ") == headings.join(" ")
-    } else if words.first() == "total" {
+    } else if words.first() == total_label {
       break
     } else if parse_row(words) is some(row) {
       rows.push(row)

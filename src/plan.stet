@@ -74,6 +74,7 @@ pub fn Plan.is_sturdy(self) -> Bool {
 // A saved plan is known by these, so folders that are already saved depend on their spelling.
 pub const opening = "A block of"
 pub const headings: List<Text> = ["stage", "ink", "carve", "print", "fragile"]
+pub const total_label = "total"
 
 data Counts { carved: Int, printed: Int, fragile: Int }
 
@@ -90,7 +91,7 @@ pub fn Plan.summary(self) -> Text {
     ])
   }
 
-  rows.push(["", "total", "", "", counts.sum(stage => stage.fragile).with_commas()])
+  rows.push(["", total_label, "", "", counts.sum(stage => stage.fragile).with_commas()])
   shape = @design.picture.shape
   title = "{opening} {shape.width} by {shape.height} pixels, on which a ridge of {@ridge} holds."
   "{title}\n\n{unicode.format_table(rows, [:right, :left, :right, :right, :right])}"
