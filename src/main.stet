@@ -1,13 +1,12 @@
 // linocut PICTURE INKS --ridge PIXELS [--repair thicken|trim] [--out FOLDER [--replace]]
 import cli
-import error
 import file_trees
 import io
 import system
-import ./contents { Flaw }
+import ./contents { Contents, Flaw }
 import ./covering { NoOrder, TooManySets }
 import ./design { Design, Mismatch }
-import ./folder { Consent, HoldsPicture, IsWorkingFolder }
+import ./folder { Consent, Refusal }
 import ./ink_list { InkList, color_text }
 import ./plan { Plan, opening }
 import ./png/decode
@@ -40,8 +39,6 @@ table Cause    | exit_code: u8 {
 
 data Failure { cause: Cause, message: Text }
 
-const already_there = "it's already there. Name a new folder, so that two plans can't get mixed up"
-
 // Nothing is written except into a new folder that appears whole or not at all.
 claim never uses files except [
   files.read,
@@ -56,7 +53,8 @@ claim before file_trees.save_tree_with(_, options, _) { options.durable }
 // hold an earlier plan, and the artist's picture isn't in it.
 claim before file_trees.save_tree_with(to, saving, _) {
   if saving.replace_target {
-    last folder.may_replace(to, _) returned true
+    last Contents.read(to) returned some(found)
+      and found.is_earlier_plan()
       and any cli.read<Options>(_, _, _, _, _) returned options {
         options.replace
           and (io.is_within(options.picture.path(), to) returned false
@@ -159,34 +157,15 @@ fn repair_if_asked(options: Options, plan: Plan, list: InkList) -> Repair? fails
 
 fn save_guides(options: Options, out: cli.File, plan: Plan, summary: Str, repair: Repair?)
     fails Failure {
-  is_there = is_dotted_folder(out) catch e { fail unsaved(out, "couldn't save the guides: {e}") }
-  if is_there { fail unsaved(out, already_there) }
-
   consent = if options.replace { Consent { picture: options.picture.path() } } else { none }
-  folder.save(out.path(), plan, summary, repair, consent) catch e {
-    fail unsaved(out, match e {
-      Flaw(flaw) => "it isn't an earlier plan, since {describe_flaw(flaw)}"
-      HoldsPicture(_) => "replacing it would remove your picture. Copy that out of the folder first"
-      IsWorkingFolder(_) => "you're working in this folder, so run it from outside"
-      error.Error { code: "exists", .. } => already_there
-      error.Error(failure) => "couldn't save the guides: {failure}"
+  folder.save(out, plan, summary, repair, consent) catch e {
+    reason = match e {
+      Refusal(refusal) => describe_refusal(refusal)
       io.Error(failure) => "couldn't check what's in it: {failure.unquoted()}"
-    })
+    }
+
+    fail Failure { cause: :write_failed, message: "{out.text()}: {reason}" }
   }
-}
-
-// Whether its last name is . or .., and it's a folder. A new one can't take its place.
-fn is_dotted_folder(out: cli.File) -> Bool {
-  last_name = out.text().split('/').filter(name => not name.is_empty()).last() else return false
-  if last_name is not "." | ".." { return false }
-
-  // A folder that we may not look at is still there. The limits deny link/.., for one.
-  stat = io.stat(out.path()) catch io.Error { reason: :denied, .. } { return true }
-  stat?.kind == :folder
-}
-
-fn unsaved(out: cli.File, reason: Str) -> Failure {
-  Failure { cause: :write_failed, message: "{out.text()}: {reason}" }
 }
 
 fn bad_input(message: Str) -> Failure { Failure { cause: :bad_input, message } }
@@ -198,6 +177,16 @@ fn describe_mismatch(mismatch: Mismatch) -> Text {
     :half_transparent(rgb) =>
       "{color_text(rgb)} is partly transparent, so it's neither ink nor paper"
     :no_ink => "it's all paper, so there's nothing to print"
+  }
+}
+
+fn describe_refusal(refusal: Refusal) -> Text {
+  match refusal {
+    :already_there => "it's already there. Name a new folder, so that two plans can't get mixed up"
+    :not_a_plan(flaw) => "it isn't an earlier plan, since {describe_flaw(flaw)}"
+    :holds_picture => "replacing it would remove your picture. Copy that out of the folder first"
+    :working_folder => "you're working in this folder, so run it from outside"
+    :unsaved(reason) => "couldn't save the guides: {reason}"
   }
 }
 
