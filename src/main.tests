@@ -5,27 +5,43 @@ import server/scenarios {
   remove_file, run_command, start_command, write_file,
 }
 import sim
+import ./ink_set { Ink }
 import ./plain_orders { Sample }
 import ./plain_pictures { Sketch, drawn, plain_fragile, random_sketch }
 import ./plain_repairs { plain_thicken, plain_trim, speckled }
 import ./png/chunks { Chunk }
 import ./png/plain_decode { Indexed, decode }
 import ./png/plain_encode { encode, join }
+import ./png/plain_exif { with_orientation }
 import ./shape { Shape }
 
-// Ink n has the color n, and paper has the color 255.
+// The colors of a sketch's inks, of which the first two are rojo and negro.
+const ink_colors: [u32] = [0xff0000, 0x000000, 0x00ff00, 0x0000ff, 0xffff00]
+const cream = 0xf6efdd
+
+fn color_of(pixel: u8) -> u32 { ink_colors.get(pixel) else cream }
+
 fn png_of(sketch: Sketch) -> List<u8> {
-  encode(sketch.shape, 8, List.filled_by(256, at => u32(at)), none, sketch.pixels)
+  encode(sketch.shape, 8, List.filled_by(256, at => color_of(u8(at))), none, sketch.pixels)
 }
 
-// A red line beside a field of blue. The line would be fragile if it were left to the last.
-const line_and_field: [Str] = [".0011.", ".0001.", ".0001."]
+const free_inks = "paper #f6efdd\nink rojo #ff0000 covers negro\nink negro #000000 covers rojo"
+const red_then_black = "paper #f6efdd\nink rojo #ff0000\nink negro #000000 covers all"
+const no_order = "paper #f6efdd\nink rojo #ff0000\nink negro #000000"
 
-const free_inks = """
-  paper #0000ff
-  ink blue #000000 covers red
-  ink red #000001 covers blue
-  """
+// Lists these inks, each named by its number. `covered` gives the names that follow its "covers".
+fn numbered_inks(inks: [Ink], covered: fn(Ink) -> List<Text>) -> Text {
+  lines = inks.map(ink => {
+    names = covered(ink)
+    covers = if names.is_empty() { "" } else { " covers {names.join(" ")}" }
+    "ink {ink} #{color_of(ink).hex(6)}{covers}"
+  })
+
+  "paper #f6efdd\n{lines.join("\n")}"
+}
+
+// A black line beside a field of red. The line would be fragile if it were left to the last.
+const line_and_field: [Str] = [".0011.", ".0001.", ".0001."]
 
 fn with_tool(scene: fn()) {
   scenarios.run(main, autostart: false, files: [("inks", free_inks)], () => {
@@ -43,8 +59,8 @@ test "a thin line is printed while its neighbor still supports it" with scenario
     A block of 6 by 3 pixels, on which a ridge of 2 holds.
 
     stage  ink    carve  print  fragile
-        1  red        6     12        0
-        2  blue       4      8        0
+        1  negro      6     12        0
+        2  rojo       4      8        0
            total                      0
 
     """
@@ -58,38 +74,38 @@ test "the covering rules come before the ridges" with scenarios {
     A block of 6 by 3 pixels, on which a ridge of 2 holds.
 
     stage  ink    carve  print  fragile
-        1  blue       6     12        0
-        2  red        8      4        4
+        1  rojo       6     12        0
+        2  negro      8      4        4
            total                      4
 
     """
   with_tool(() => {
-    write_file("inks", free_inks.replace(" covers red", ""))
+    write_file("inks", free_inks.replace(" covers negro", ""))
     expect run_command("in.png inks -r 2") == CommandResult { stdout: expected }
   })
 }
 
 test "rules that allow no order are explained" with scenarios {
   with_tool(() => {
-    write_file("inks", "paper #0000ff\nink blue #000000\nink red #000001")
+    write_file("inks", no_order)
     expect run_command("in.png inks -r 2") == refusal(
       1,
-      "no order obeys the covering rules: red can't cover blue, and blue can't cover red",
+      "no order obeys the covering rules: negro can't cover rojo, and rojo can't cover negro",
     )
   })
 }
 
 test "bad input is refused, and the file is named" with scenarios {
   with_tool(() => {
-    write_file("short", "ink blue #000000")
-    write_file("wrong", "\nink blue #000000 covers green")
+    write_file("short", "ink rojo #ff0000")
+    write_file("wrong", "\nink rojo #ff0000 covers green")
     write_file("blank.png", png_of(drawn([".."])))
     expect run_command("x.png inks -r 2") == refusal(2, "x.png: no such file or folder")
     expect run_command("in.png x -r 2") == refusal(2, "x: no such file or folder")
     expect run_command("inks inks -r 2") == refusal(2, "inks: it isn't a PNG file")
     expect run_command("in.png wrong -r 2") == refusal(2, "wrong:2: no ink is named \"green\"")
     expect run_command("in.png short -r 2")
-      == refusal(2, "in.png: no ink or paper is listed for #000001, #0000ff")
+      == refusal(2, "in.png: no ink or paper is listed for #000000, #f6efdd")
     expect run_command("blank.png inks -r 2")
       == refusal(2, "blank.png: it's all paper, so there's nothing to print")
   })
@@ -139,7 +155,7 @@ test "a reader that goes away ends the tool with 141" with scenarios {
   })
 }
 
-fn guide_at(path: Str) -> Indexed {
+fn png_at(path: Str) -> Indexed {
   decode(read_file_bytes(path) else panic("{path} is missing"))
 }
 
@@ -150,16 +166,16 @@ test "the folder has the plan, and a mirrored guide for each stage" with scenari
     expect read_file("guides/plan.txt") is some(text)
       and text.starts_with(result.stdout)
       and text.contains("orange  carve this away now")
-    expect guide_at("guides/1-red.png").pixels == drawn(["122221", "122221", "122221"]).pixels
-    expect guide_at("guides/2-blue.png").pixels == drawn(["011220", "012220", "012220"]).pixels
+    expect png_at("guides/1-negro.png").pixels == drawn(["122221", "122221", "122221"]).pixels
+    expect png_at("guides/2-rojo.png").pixels == drawn(["011220", "012220", "012220"]).pixels
   })
 }
 
-// The README's colors.
-const white = 0xffffff
-const orange = 0xffa542
-const black = 0x26262b
-const blue = 0x1f7cff
+// A guide's colors, as README.md gives them.
+const gone_white = 0xffffff
+const carve_orange = 0xffa542
+const raised_black = 0x26262b
+const fragile_blue = 0x1f7cff
 
 test "the legend says what each color means" with scenarios {
   with_tool(() => {
@@ -180,7 +196,7 @@ test "the legend says what each color means" with scenarios {
 
 // Returns a guide's colors, flipped as they would be by printing.
 fn colors_on_paper(path: Str, shape: Shape) -> List<u32> {
-  image = guide_at(path)
+  image = png_at(path)
   if image.shape != shape { panic("{path} has the wrong size") }
   image.pixels.chunks(shape.width)
     .list()
@@ -197,13 +213,13 @@ test "following the folder, as an artist would, gives the picture" (
   shape = Shape { width: 1 + width % 140, height: 1 + height % 140 }
   var sketch = random_sketch(shape, 4, seed), rng = random.new(seed)
   sketch.pixels[rng.below(sketch.pixels.size)] = 0  // One that's all paper would be refused.
-  var lines = sketch.inks().map(ink => "ink {ink} #00000{ink} covers all")
-  rng.shuffle(edit lines)
+  var listed = sketch.inks()
+  rng.shuffle(edit listed)
   ridge = 1 + rng.below(6)
 
   with_tool(() => {
     write_file("in.png", png_of(sketch))
-    write_file("inks", "paper #0000ff\n{lines.join("\n")}")
+    write_file("inks", numbered_inks(listed, _ => ["all"]))
     table = run_command("in.png inks -r {ridge} -o guides").stdout.replace(",", "")
     rows = table.lines()
     var raised = List.filled(sketch.pixels.size, true), total = 0
@@ -213,12 +229,12 @@ test "following the folder, as an artist would, gives the picture" (
           .map(word => word.to_int() else panic("it isn't a number"))
         else panic("a stage has five columns")
       colors = colors_on_paper("guides/{stage}-{ink}.png", shape)
-      expect stage == at + 1 and colors.map(color => color != white) == raised
-      raised = colors.map(color => color == black or color == blue)
-      expect colors.map(color => color == blue) == plain_fragile(shape, raised, ridge)
-      expect carved == colors.count(color => color == orange)
+      expect stage == at + 1 and colors.map(color => color != gone_white) == raised
+      raised = colors.map(color => color == raised_black or color == fragile_blue)
+      expect colors.map(color => color == fragile_blue) == plain_fragile(shape, raised, ridge)
+      expect carved == colors.count(color => color == carve_orange)
       expect printed == raised.count(is_raised => is_raised)
-      expect fragile == colors.count(color => color == blue)
+      expect fragile == colors.count(color => color == fragile_blue)
       total += fragile
       for pixel, is_raised in raised {
         if is_raised { sheet[pixel] = u8(ink) }
@@ -240,17 +256,16 @@ test "the table has the first of the best orders that the written rules allow" (
 
   // Ink 4 is listed too, though the picture doesn't use it.
   listed = List.filled_by(5, ink => u8(ink))
-  lines = listed.map(top => {
-    under = listed.filter(bottom => rules.allows(top, bottom)).map(bottom => "{bottom}")
-    covers = if under.is_empty() { "" } else { "covers {under.join(" ")}" }
-    "ink {top} #00000{top} {covers}"
-  })
+  list = numbered_inks(
+    listed,
+    top => listed.filter(bottom => rules.allows(top, bottom)).map(bottom => "{bottom}"),
+  )
 
   best = rules.legal_orders()
     .min_by(inks => List.filled_by(4, at => sketch.plain_score(inks[at..], 3)).sum())
   with_tool(() => {
     write_file("in.png", png_of(sketch))
-    write_file("inks", "paper #0000ff\n{lines.join("\n")}")
+    write_file("inks", list)
     result = run_command("in.png inks -r 3")
     if best is some(inks) {
       expect result.stdout.lines()[3..].map(row => "{row.words().list()[1]}")[..4]
@@ -265,9 +280,9 @@ test "the table has the first of the best orders that the written rules allow" (
 test "a guide has its picture's size on paper" with scenarios {
   resolution: [u8] = [0, 0, 0x2e, 0x23, 0, 0, 0x2e, 0x23, 1]
   with_tool(() => {
-    write_file("in.png", encode(drawn(["0"]).shape, 8, [0], resolution, [0]))
+    write_file("in.png", encode(drawn(["0"]).shape, 8, [color_of(0)], resolution, [0]))
     expect run_command("in.png inks -r 1 -o guides").exit_code == 0
-    expect guide_at("guides/1-blue.png").resolution == resolution
+    expect png_at("guides/1-rojo.png").resolution == resolution
   })
 }
 
@@ -279,7 +294,7 @@ test "without --replace, an earlier plan is never replaced or added to" with sce
       3,
       "guides: it's already there. Name a new folder, so that two plans can't get mixed up",
     )
-    expect read_file("guides/plan.txt") == first_plan and read_file("guides/1-blue.png") is none
+    expect read_file("guides/plan.txt") == first_plan and read_file("guides/1-rojo.png") is none
   })
 }
 
@@ -291,17 +306,7 @@ test "two runs at once don't mix their plans" with scenarios {
   with_tool(() => check_concurrent("in.png inks -r 2 -o guides", "in.png inks -r 1 -o guides"))
 }
 
-// Exif data that has just an orientation, in each byte order.
-fn big_endian_exif(orientation: u8) -> List<u8> {
-  concat(["MM\0*", [0, 0, 0, 8, 0, 1, 0x01, 0x12, 0, 3, 0, 0, 0, 1, 0, orientation], [0; 6]])
-}
-
-fn little_endian_exif(orientation: u8) -> List<u8> {
-  concat(["II*\0", [8, 0, 0, 0, 1, 0, 0x12, 0x01, 3, 0, 1, 0, 0, 0, orientation, 0], [0; 6]])
-}
-
 const red_and_black: [Str] = ["001", "0.."]
-const red_then_black = "paper #0000ff\nink rojo #000000\nink negro #000001 covers all"
 
 // Its pixels are its third chunk.
 fn tagged_png(at: Size, exif: [u8]) -> List<u8> {
@@ -314,7 +319,10 @@ fn tagged_png(at: Size, exif: [u8]) -> List<u8> {
 test "a picture that a viewer would flip or turn is refused" with scenarios {
   with_tool(() => {
     write_file("inks", red_then_black)
-    for file in [tagged_png(2, big_endian_exif(2)), tagged_png(3, little_endian_exif(6))] {
+    for file in [
+      tagged_png(2, with_orientation(2)),
+      tagged_png(3, with_orientation(6, is_big_endian: false)),
+    ] {
       write_file("in.png", file)
       expect run_command("in.png inks -r 1 --out g") == refusal(
         2,
@@ -328,10 +336,10 @@ test "a picture that a viewer would flip or turn is refused" with scenarios {
 test "a picture whose orientation is 1, out of range or cut off is planned as it's stored"
     with scenarios {
   exif = each(
-    big_endian_exif(1),
-    big_endian_exif(0),
-    little_endian_exif(9),
-    copy big_endian_exif(2)[..5],
+    with_orientation(1),
+    with_orientation(0),
+    with_orientation(9, is_big_endian: false),
+    copy with_orientation(2)[..5],
   )
   with_tool(() => {
     write_file("inks", red_then_black)
@@ -352,7 +360,7 @@ const metre: u8 = 1
 fn level_line_png(across: u32, down: u32, unit: u8) -> List<u8> {
   resolution = concat([across.be_bytes(), down.be_bytes(), [unit]])
   pixels: List<u8> = List.filled_by(48 * 36, at => if 12 <= at / 48 < 24 { 0 } else { 1 })
-  encode(Shape { width: 48, height: 36 }, 8, [0, 255], resolution, pixels)
+  encode(Shape { width: 48, height: 36 }, 8, [color_of(0), cream], resolution, pixels)
 }
 
 test "a picture whose pixels are over 1% from square is refused" with scenarios {
@@ -382,14 +390,14 @@ test "a picture is planned if its pixels are within 1% of square, or its resolut
   with_tool(() => {
     write_file("in.png", file)
     result = run_command("in.png inks --ridge 12 --out new")
-    expect result.exit_code == 0 and result.stdout.contains("1  blue   1,152    576        0\n")
+    expect result.exit_code == 0 and result.stdout.contains("1  rojo   1,152    576        0\n")
   })
 }
 
 test "an ink can be named kua'a, and is written with a curly apostrophe" with scenarios {
   with_tool(() => {
     write_file("in.png", png_of(drawn(red_and_black)))
-    write_file("inks", "paper #0000ff\nink kua'a #000000\nink negro #000001 covers kua’a")
+    write_file("inks", "paper #f6efdd\nink kua'a #ff0000\nink negro #000000 covers kua’a")
     expect run_command("in.png inks -r 1 --out g").stdout == """
       A block of 3 by 2 pixels, on which a ridge of 1 holds.
 
@@ -399,7 +407,7 @@ test "an ink can be named kua'a, and is written with a curly apostrophe" with sc
              total                      0
 
       """
-    expect guide_at("g/1-kua’a.png").pixels == drawn(["222", "112"]).pixels
+    expect png_at("g/1-kua’a.png").pixels == drawn(["222", "112"]).pixels
   })
 }
 
@@ -451,7 +459,7 @@ test "a repair prints the repaired picture's table, and then what changed" with 
 
 test "the repaired picture may get another order" with scenarios {
   with_picture(["..1.00.", "..1.00."], () => {
-    write_file("inks", red_then_black.replace("#000000", "#000000 covers all"))
+    write_file("inks", red_then_black.replace("#ff0000", "#ff0000 covers all"))
     expect run_command("in.png inks -r 2").stdout.contains("1  negro")
     expect run_command("in.png inks -r 2 --repair thicken").stdout.lines()[3..5]
       == ["    1  rojo       6      8        0", "    2  negro      4      4        0"]
@@ -472,9 +480,7 @@ test "a repair keeps the covering rules" with scenarios {
     {method.title} changed 0 of 8 pixels.
 
     """
-  halves = drawn(["0011", "0011"])
-  with_tool(() => {
-    write_file("in.png", encode(halves.shape, 8, [0x000000, 0xff0000], none, halves.pixels))
+  with_picture(["1100", "1100"], () => {
     write_file("inks", "ink negro #000000 covers rojo\nink rojo #ff0000\n")
     expect run_command("in.png inks --ridge 2 --repair {method.name}")
       == CommandResult { stdout: expected }
@@ -494,7 +500,7 @@ test "a repair that's refused prints no plan and writes nothing" with scenarios 
 
 test "the picture's own refusals come before a repair's" with scenarios {
   with_picture(red_and_black, () => {
-    write_file("inks", red_then_black.replace(" covers all", ""))
+    write_file("inks", no_order)
     expect run_command("in.png inks -r 9 --repair trim").exit_code == 1
 
     write_file("p.png", "not a picture\n")
@@ -523,12 +529,14 @@ test "a repair needs a ridge, and one of the two methods" with scenarios {
   })
 }
 
+// The colors of changes.png, as README.md gives them.
 const magenta = 0xff00ff
 const gray = 0xcccccc
+const white = 0xffffff
 
 // Returns each pixel's color as it's stored, or none if it's transparent.
 fn colors_at(path: Str) -> List<u32?> {
-  image = guide_at(path)
+  image = png_at(path)
   image.pixels.map(index => if image.palette[index].alpha == 0 {
     none
   } else {
@@ -539,7 +547,9 @@ fn colors_at(path: Str) -> List<u32?> {
 test "a repair's folder shows the print and the changes, and explains them" with scenarios {
   with_picture(["1100.", "11011"], () => {
     summary = run_command("in.png inks -r 2 --repair trim -o g").stdout
-    expect colors_at("g/repaired.png") == [1, 1, 0, 0, 255, 1, 1, 0, 0, 255]
+    (red, black) = (color_of(0), color_of(1))
+    expect colors_at("g/repaired.png")
+      == [black, black, red, red, cream, black, black, red, red, cream]
     expect colors_at("g/changes.png")
       == [gray, gray, gray, gray, white, gray, gray, gray, magenta, magenta]
     expect summary.ends_with("\n\nTrimming changed 2 of 10 pixels.\n")
@@ -581,7 +591,7 @@ test "with no change, both pictures are still saved at the same size, and unlist
     expect run_command("in.png inks -r 1 --repair {each("thicken", "trim")} -o g").exit_code == 0
     expect colors_at("g/repaired.png") == [none, white]
       and colors_at("g/changes.png") == [white, gray]
-    for name in ["repaired", "changes"] { expect guide_at("g/{name}.png").resolution == resolution }
+    for name in ["repaired", "changes"] { expect png_at("g/{name}.png").resolution == resolution }
   })
 }
 
@@ -605,10 +615,9 @@ test "a repair follows the rules, and its picture gives the same plan and needs 
 
   // This square holds, so that some ink is left.
   for y in 0..ridge { sketch.pixels.chunk(y, sketch.shape.width)[..ridge].fill(0) }
-  lines = sketch.inks().map(ink => "ink {ink} #00000{ink} covers all")
   with_tool(() => {
     write_file("in.png", png_of(sketch))
-    write_file("inks", "paper #0000ff\n{lines.join("\n")}")
+    write_file("inks", numbered_inks(sketch.inks(), _ => ["all"]))
     order = order_in(run_command("in.png inks -r {ridge}").stdout)
     expected = match method {
       :thicken => plain_thicken(sketch, order, ridge).pixels
@@ -619,7 +628,7 @@ test "a repair follows the rules, and its picture gives the same plan and needs 
     (print, changes) = (colors_at("g/repaired.png"), colors_at("g/changes.png"))
     for at, pixel in expected {
       unchanged: u32 = if pixel == plain_pictures.paper { white } else { gray }
-      expect print[at] == u32(pixel)
+      expect print[at] == color_of(pixel)
       expect changes[at] == if pixel == sketch.pixels[at] { unchanged } else { magenta }
     }
 
@@ -628,7 +637,7 @@ test "a repair follows the rules, and its picture gives the same plan and needs 
     expect report.starts_with("{table}\n{method.title} changed {count} of ")
     expect table.words().last() == "0" and read_file_bytes("again/repaired.png") is none
     for at, ink in order_in(table) {
-      expect guide_at("g/{at + 1}-{ink}.png") == guide_at("again/{at + 1}-{ink}.png")
+      expect png_at("g/{at + 1}-{ink}.png") == png_at("again/{at + 1}-{ink}.png")
     }
 
     for second in Method.all {
@@ -654,7 +663,7 @@ fn files_in(path: Str) -> Map<Text, List<u8>> {
   found
 }
 
-// g starts with plan.txt, 1-red.png, 2-blue.png, repaired.png and changes.png.
+// g starts with plan.txt, 1-negro.png, 2-rojo.png, repaired.png and changes.png.
 fn with_earlier_plan(scene: fn()) {
   with_tool(() => {
     _ = run_command("in.png inks -r 2 --repair trim -o g")
@@ -663,7 +672,7 @@ fn with_earlier_plan(scene: fn()) {
   })
 }
 
-// This gives plan.txt, 1-blue.png and 2-red.png.
+// This gives plan.txt, 1-rojo.png and 2-negro.png.
 const plan_again = "in.png inks -r 1 -o g --replace"
 
 test "any plan can replace any other, and leaves just what a new folder gets" with scenarios {
@@ -680,8 +689,8 @@ test "any plan can replace any other, and leaves just what a new folder gets" wi
 test "an earlier plan's pictures may be missing or marked, and its plan.txt added to"
     with scenarios {
   with_earlier_plan(() => {
-    remove_file("g/2-blue.png")
-    write_file("g/1-red.png", "my marks")
+    remove_file("g/2-rojo.png")
+    write_file("g/1-negro.png", "my marks")
     write_file("g/plan.txt", concat([files_in("g")["plan.txt"], "Buy a", [0xf1], "il"]))
     expect run_command(plan_again) == run_command("in.png inks -r 1 -o new")
     expect files_in("g") == files_in("new")
@@ -703,8 +712,8 @@ test "a folder that isn't an earlier plan is left as it was" with scenarios {
   cases: List<(Str, Str?, Str)> = [
     ("notes.txt", "Buy ink", "notes.txt doesn't belong in it"),
     (".hidden", "", ".hidden doesn't belong in it"),
-    ("1-blue.png", "", "1-blue.png doesn't belong in it"),  // Only the new plan has this guide.
-    ("scans/1-red.png", "", "scans doesn't belong in it"),
+    ("1-rojo.png", "", "1-rojo.png doesn't belong in it"),  // Only the new plan has this guide.
+    ("scans/1-negro.png", "", "scans doesn't belong in it"),
     ("plan.txt", "Buy ink", "its plan.txt doesn't begin with \"A block of\""),
     ("plan.txt", none, "it has no ordinary file named plan.txt"),
   ]
@@ -733,7 +742,7 @@ test "bad input and no order come before the folder, and leave it as it was" wit
     write_file("other/notes.txt", "Buy ink\n")
     write_file("p.png", "not a picture\n")
     write_file("wrong", "ink negro #000000 covers verde\n")
-    write_file("strict", red_then_black.replace(" covers all", ""))
+    write_file("strict", no_order)
     before = files_in(out)
     options = "--ridge 2{each("", " --repair thicken")} --out {out} --replace"
     expect run_command("p.png inks {options}") == refusal(2, "p.png: it isn't a PNG file")
@@ -845,7 +854,7 @@ test "a file that's added while the new guides are being written is kept" with s
       remove_file("g/notes.txt")
       expect files_in("g") == before and files_in(".partial-tree-of-g").is_empty()
       has_last_guide =
-        unfinished is some(files) and files.any((name, _) => name.ends_with("2-red.png"))
+        unfinished is some(files) and files.any((name, _) => name.ends_with("2-negro.png"))
     }
   })
 }

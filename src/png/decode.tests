@@ -1,5 +1,5 @@
 import ./plain_encode { join }
-import ./plain_exif { Exif }
+import ./plain_exif { Exif, with_orientation }
 
 // The samples come from another encoder. Their lines use each filter in turn, and their pixels are
 // split between two chunks.
@@ -158,7 +158,7 @@ test "either number of a resolution may be up to 1% above the other, in any unit
 
 test "the pixels' shape is checked after the orientation, and before they're read" {
   file = with_resolution(1, 2, 0)
-  turned = concat(["MM\0*", [0, 0, 0, 8, 0, 1, 0x01, 0x12, 0, 3, 0, 0, 0, 1, 0, 6]])
+  turned = with_orientation(6)
   var all = chunks.split(file)
   expect decode(join(all + [Chunk { kind: "eXIf", body: turned }])) fails :turned
 

@@ -12,7 +12,7 @@ pub table Format | code: Int | size: Int {
 }
 
 type Few = Int where 0 <= it <= 3
-type Value = Int where 0 <= it <= 10
+pub type Value = Int where 0 <= it <= 10
 
 // It has `count` copies of its value. If it's `too_large`, the top bit of each is set.
 pub data Field { format: Format = :short, count: Few = 1, value: Value, too_large: Bool = false }
@@ -34,6 +34,22 @@ pub data Exif {
 pub data Written { bytes: List<u8>, turns_from: Int? }
 
 const orientation_tag = 0x0112
+
+// Data that has just an orientation, as a camera would write it.
+pub fn with_orientation(value: Value, is_big_endian: Bool = true) -> List<u8> {
+  exif = Exif {
+    is_big_endian,
+    has_jpeg_prefix: false,
+    gap: 0,
+    before: none,
+    orientation: Field { value },
+    repeated: none,
+    after: none,
+    thumbnail: none,
+  }
+
+  exif.write().bytes
+}
 
 pub fn Exif.write(self) -> Written {
   own = present([
