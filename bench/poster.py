@@ -7,9 +7,11 @@ many dots to the inch.
 """
 import math
 import random
-import struct
 import sys
-import zlib
+from pathlib import Path
+
+sys.path.append(str(Path(__file__).resolve().parent.parent / "test"))
+from inputs import write_png
 
 WIDTH, HEIGHT, INKS, SHAPES = 9600, 14400, 10, 700
 PAPER = INKS
@@ -82,23 +84,14 @@ def draw(scale, seed):
     return canvas.rows
 
 
-def chunk(kind, body):
-    return struct.pack(">I", len(body)) + kind + body + struct.pack(">I", zlib.crc32(kind + body))
-
-
 def save(path, rows):
     """Saves it as libpng would: with no filter, at zlib's usual level, in chunks of 8 KB."""
-    stream = zlib.compress(b"\0" + b"\0".join(rows))
-    with open(path, "wb") as file:
-        file.write(b"\x89PNG\r\n\x1a\n")
-        file.write(chunk(b"IHDR", struct.pack(">IIBBBBB", len(rows[0]), len(rows), 8, 3, 0, 0, 0)))
-        file.write(chunk(b"PLTE", b"".join(color_of(index) for index in range(INKS + 1))))
-        file.writelines(chunk(b"IDAT", stream[at:at + 8192]) for at in range(0, len(stream), 8192))
-        file.write(chunk(b"IEND", b""))
+    write_png(path, rows, map(color_of, range(INKS + 1)), chunk_size=8192)
 
 
 def color_of(index):
-    return bytes(255 if index == PAPER else index * step % 256 for step in (25, 97, 167))
+    channels = (255 if index == PAPER else index * step % 256 for step in (25, 97, 167))
+    return int.from_bytes(bytes(channels), "big")
 
 
 if __name__ == "__main__":
@@ -106,5 +99,5 @@ if __name__ == "__main__":
     save(f"{folder}/600.png", draw(1, seed))
     save(f"{folder}/300.png", draw(0.5, seed))
     with open(f"{folder}/inks.txt", "w") as file:
-        file.write(f"paper #{color_of(PAPER).hex()}\n")
-        file.writelines(f"ink ink{ink} #{color_of(ink).hex()} covers all\n" for ink in range(INKS))
+        file.write(f"paper #{color_of(PAPER):06x}\n")
+        file.writelines(f"ink ink{ink} #{color_of(ink):06x} covers all\n" for ink in range(INKS))

@@ -10,6 +10,8 @@ import sys
 import zlib
 from pathlib import Path
 
+from inputs import body_of
+
 EXPECTED = [
     ("600.png", 24, 0x2da9bd7a),
     ("300.png", 6, 0xf63709bc),
@@ -21,15 +23,7 @@ EXPECTED = [
 def contents(path):
     """Returns a guide's lines, however they're compressed, or all of any other file."""
     data = path.read_bytes()
-    if path.suffix != ".png":
-        return data
-    bodies, at = [], 8
-    while at < len(data):
-        end = at + 8 + int.from_bytes(data[at:at + 4], "big")
-        if data[at + 4:at + 8] == b"IDAT":
-            bodies.append(data[at + 8:end])
-        at = end + 4
-    return zlib.decompress(b"".join(bodies))
+    return zlib.decompress(body_of(b"IDAT", data)) if path.suffix == ".png" else data
 
 
 subprocess.run([sys.executable, Path(__file__).parent.parent / "bench/poster.py", "."], check=True)

@@ -1,15 +1,11 @@
 #!/usr/bin/env python3
 """Gives the built program rows of many inks, on each side of its limit of 1,048,576 sets."""
 import os
-import struct
 import subprocess
 import tempfile
-import zlib
 from pathlib import Path
 
-
-def chunk(kind, body):
-    return struct.pack(">I", len(body)) + kind + body + struct.pack(">I", zlib.crc32(kind + body))
+from inputs import families, free, write_inks, write_png
 
 
 def run(covers, used=None, seconds=60):
@@ -19,15 +15,8 @@ def run(covers, used=None, seconds=60):
 
 def run_on(rows, covers, options, seconds=60, again=False):
     folder = Path(tempfile.mkdtemp(dir="."))
-    (folder / "row.png").write_bytes(
-        b"\x89PNG\r\n\x1a\n"
-        + chunk(b"IHDR", struct.pack(">IIBBBBB", len(rows[0]), len(rows), 8, 3, 0, 0, 0))
-        + chunk(b"PLTE", b"".join(bytes([0, 0, ink]) for ink in range(max(map(max, rows)) + 1)))
-        + chunk(b"IDAT", zlib.compress(b"".join(bytes([0, *row]) for row in rows)))
-        + chunk(b"IEND", b""))
-    (folder / "inks.txt").write_text("".join(
-        f"ink {ink} #{ink:06x} {'covers' if under else ''} {' '.join(map(str, under))}\n"
-        for ink, under in enumerate(covers)))
+    write_png(folder / "row.png", rows, range(max(map(max, rows)) + 1))
+    write_inks(folder / "inks.txt", covers)
     command = [os.path.abspath(os.environ["PROGRAM"]), "row.png", "inks.txt", *options, "--out=g"]
     result = subprocess.run(command, cwd=folder, capture_output=True, text=True, timeout=seconds)
     if result.returncode != 0:
@@ -50,15 +39,6 @@ def expect_too_many(covers, used=None, seconds=10):
     assert result.returncode == 2, f"{len(covers)} inks gave exit code {result.returncode}"
     for words in ["too many", f" {used or len(covers)} inks", "fewer inks", "stricter covering rules"]:
         assert words in result.stderr, result.stderr
-
-
-def free(count):
-    return [["all"]] * count
-
-
-def families(*sizes):
-    """Each ink covers its own family and the earlier ones."""
-    return [range(sum(sizes[:at + 1])) for at, size in enumerate(sizes) for _ in range(size)]
 
 
 expect_listed_order(free(20))

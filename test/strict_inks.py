@@ -2,42 +2,30 @@
 """Times the built program on full-size pictures, under rules that leave fewer sets than 20 free inks."""
 import os
 import random
-import struct
 import subprocess
-import zlib
-from pathlib import Path
+
+from inputs import write_inks, write_png
 
 WIDTH, HEIGHT = 9600, 14400
 
 
-def chunk(kind, body):
-    return struct.pack(">I", len(body)) + kind + body + struct.pack(">I", zlib.crc32(kind + body))
-
-
 def bars(count):
-    return bytes([0, *(x * count // WIDTH for x in range(WIDTH))]) * HEIGHT
+    return [bytes(x * count // WIDTH for x in range(WIDTH))] * HEIGHT
 
 
 def patchwork(count):
     """Few inks meet at any place, but they're seldom the same ones."""
     rng = random.Random(count)
-    rows = ([ink for ink in rng.choices(range(count), k=WIDTH // 100) for _ in range(100)]
+    rows = (bytes(ink for ink in rng.choices(range(count), k=WIDTH // 100) for _ in range(100))
             for _ in range(HEIGHT // 100))
-    return b"".join(bytes([0, *row]) * 100 for row in rows)
+    return [row for row in rows for _ in range(100)]
 
 
 def seconds_for(covers, draw):
     """`covers[n]` lists the inks that ink n covers. It returns processor time, as other scripts are running."""
     count = len(covers)
-    Path("in.png").write_bytes(
-        b"\x89PNG\r\n\x1a\n"
-        + chunk(b"IHDR", struct.pack(">IIBBBBB", WIDTH, HEIGHT, 8, 3, 0, 0, 0))
-        + chunk(b"PLTE", b"".join(bytes([0, 0, ink]) for ink in range(count)))
-        + chunk(b"IDAT", zlib.compress(draw(count), 1))
-        + chunk(b"IEND", b""))
-    Path("inks.txt").write_text("".join(
-        f"ink {ink} #{ink:06x} {'covers' if under else ''} {' '.join(map(str, under))}\n"
-        for ink, under in enumerate(covers)))
+    write_png("in.png", draw(count), range(count), level=1)
+    write_inks("inks.txt", covers)
 
     start = os.times().children_user
     command = [os.environ["PROGRAM"], "in.png", "inks.txt", "--ridge=24"]

@@ -12,6 +12,8 @@ import subprocess
 import time
 import zlib
 
+from inputs import body_of, write_png
+
 WIDTH, HEIGHT, INKS, RIDGE = 4800, 7200, 10, 12
 PAPER = INKS
 GONE, CARVE, KEEP, FRAGILE = range(4)
@@ -34,17 +36,8 @@ def rows_of(data, size):
     return [data[at:at + size] for at in range(0, len(data), size)]
 
 
-def chunk(kind, body):
-    return struct.pack(">I", len(body)) + kind + body + struct.pack(">I", zlib.crc32(kind + body))
-
-
 def write_inputs(picture):
-    with open("poster.png", "wb") as file:
-        file.write(b"\x89PNG\r\n\x1a\n")
-        file.write(chunk(b"IHDR", struct.pack(">IIBBBBB", WIDTH, HEIGHT, 8, 3, 0, 0, 0)))
-        file.write(chunk(b"PLTE", b"".join(bytes([0, 0, color]) for color in range(INKS + 1))))
-        file.write(chunk(b"IDAT", zlib.compress(b"\0" + b"\0".join(rows_of(picture, WIDTH)))))
-        file.write(chunk(b"IEND", b""))
+    write_png("poster.png", rows_of(picture, WIDTH), range(INKS + 1))
     with open("inks.txt", "w") as file:
         file.write(f"paper #{PAPER:06x}\n")
         file.writelines(f"ink ink{ink} #{ink:06x} covers all\n" for ink in range(INKS))
@@ -55,14 +48,7 @@ def read_png(path, depth):
     with open(path, "rb") as file:
         data = file.read()
     assert struct.unpack(">IIBB", data[16:26]) == (WIDTH, HEIGHT, depth, 3)
-    palette, stream, at = b"", b"", 8
-    while at < len(data):
-        end = at + 8 + int.from_bytes(data[at:at + 4], "big")
-        kind, body = data[at + 4:at + 8], data[at + 8:end]
-        assert data[at:end + 4] == chunk(kind, body)
-        palette += body if kind == b"PLTE" else b""
-        stream += body if kind == b"IDAT" else b""
-        at = end + 4
+    palette, stream = body_of(b"PLTE", data), body_of(b"IDAT", data)
 
     # Each line is added to the one above, a byte at a time, with no carry between bytes.
     size = WIDTH * depth // 8
