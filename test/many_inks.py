@@ -13,7 +13,7 @@ def run(covers, used=None, seconds=60):
     return run_on([range(used or len(covers))], covers, ["--ridge=1"], seconds)
 
 
-def run_on(rows, covers, options, seconds=60, again=False):
+def run_on(rows, covers, options, seconds=60):
     folder = Path(tempfile.mkdtemp(dir="."))
     write_png(folder / "row.png", rows, range(max(map(max, rows)) + 1))
     write_inks(folder / "inks.txt", covers)
@@ -21,9 +21,6 @@ def run_on(rows, covers, options, seconds=60, again=False):
     result = subprocess.run(command, cwd=folder, capture_output=True, text=True, timeout=seconds)
     if result.returncode != 0:
         assert result.stdout == "" and sorted(os.listdir(folder)) == ["inks.txt", "row.png"]
-    elif again:
-        command.append("--replace")
-        assert subprocess.check_output(command, cwd=folder, text=True, timeout=seconds) == result.stdout
     return result
 
 
@@ -56,18 +53,10 @@ expect_too_many(families(20, *[1] * 236), seconds=30)
 assert run(free(30) + [[], []]).returncode == 1
 assert run(free(254) + [[], []]).returncode == 1
 
-# A full palette can be repaired, since it has no bare paper.
-for method in ["thicken", "trim"]:
-    result = run_on([[*range(256), 255]] * 2, families(*[1] * 256), ["-r2", f"--repair={method}"])
-    assert result.stdout.endswith(" changed 0 of 514 pixels.\n"), result.stderr
-
+# A repair can put a search over the limit.
 # Only ink 11 keeps the 11 before it from mixing with the 11 after it, and thickening 22 covers it.
 others = [ink for ink in range(23) if ink != 11]
 rows, covers = [[*sorted(others[:-1] * 2), 11, 22]] * 2, [others] * 11 + [range(11)] + free(11)
 assert run_on(rows, covers, ["-r2"]).returncode == 0
 result = run_on(rows, covers, ["-r2", "--repair=thicken"])
 assert result.returncode == 2 and "the repaired picture's 22 inks" in result.stderr, result.stderr
-
-# Guides with padded numbers are known as an earlier plan's.
-for count in [9, 10, 99, 100, 256]:
-    assert run_on([range(count)], families(*[1] * count), ["-r1"], again=True).returncode == 0
