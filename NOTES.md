@@ -66,8 +66,7 @@
   Bare paper that only takes another paper color in repaired.png doesn't count.
 - Losing an ink can free those that had to go before it and after it, so a repaired picture's search
   can be too large when my own picture's wasn't.
-- Bare paper only counts towards a repair's 256 colors if some is bare, so a picture of 256 inks can
-  be repaired.
+- A picture of 256 inks can be repaired.
 
 ### Folders
 - These are refused with exit code 3, with or without `--replace`:
@@ -87,5 +86,5 @@
 
 ### Which refusal comes first
 - The order is the command line (such as `--replace` without `--out`, which exits with 2), the list
-  of inks, the picture, its search, the repair and then the folder. A repair's own order is "too
-  small", "nothing to print" and "256 colors". Of the folder's, "run it from outside" is the last.
+  of inks, the picture, its search, the repair and then the folder. A repair's "too small" comes
+  before its "nothing to print". Of the folder's, "run it from outside" is the last.

@@ -99,7 +99,7 @@ you cut, look at the two pictures that `--out` adds to the folder. They aren't m
 - **changes.png** has changed pixels in magenta, other ink in gray and other bare paper in white.
 
 It exits with 2 if the ridge exceeds the block's width or height, if trimming leaves no ink, or if the
-repaired picture needs over 256 colors or too large a search.
+repaired picture needs too large a search.
 
 ## Planning again
 
@@ -251,7 +251,7 @@ the command ends, or that it never panics.
   a time. The count of changes, the inks that are lost, changes.png and the color of bare paper.
 - Writing repaired.png, and that planning it gives the same table and guides, and repairing it changes
   nothing (13). test/ten_inks.py prints each repair of its poster from the guides, and times it.
-- The refusals of a repair that leaves no ink or too many colors, and that your file is unchanged (14).
+- The refusals of a repair that leaves no ink, and that your file is unchanged (14).
 - That the folder appears, or is replaced, whole or not at all, even with a power cut, a failing disk
   or a second run at the same time.
 - That an earlier plan does get replaced, by a new folder's files, byte for byte (15). Telling links,

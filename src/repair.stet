@@ -24,7 +24,6 @@ pub table Method | title: Str {
 pub table Refusal | message: Str {
   too_small       | "it's too small to repair, since the ridge exceeds its width or height"
   no_ink          | "trimming leaves no ink, so there's nothing to print"
-  too_many_colors | "the repaired picture needs over 256 colors, counting bare paper as one"
 }
 
 // How the picture of the changes shows a pixel. A shade's position is its index in the palette.
@@ -146,13 +145,11 @@ fn colors_by_height(plan: Plan, list: InkList) -> List<Color> {
   [paper_color(list)] + plan.inks.map(ink => Color { rgb: plan.design.colors[ink] })
 }
 
-// Its palette has just the colors that are used, so there's room for 256 inks if no paper is bare.
-fn print_of(relief: Relief, colors: [Color]) -> Raster fails Refusal {
-  claim succeeds or fails :too_many_colors
-  claim if succeeds {
-    result.shape == relief.shape and every at, height in relief.heights {
-      height < colors.size and result.palette.get(result.pixels[at]) == colors[height]
-    }
+// Its palette has just the colors that are used, so they always fit. A picture of 256 inks has no
+// paper, and a repair can't bare any, since the whole block is sturdy at its first stage.
+fn print_of(relief: Relief, colors: [Color]) -> Raster {
+  claim result.shape == relief.shape and every at, height in relief.heights {
+    height < colors.size and result.palette.get(result.pixels[at]) == colors[height]
   }
 
   var palette = List<Color>(), indexes: List<u8?> = List.filled(colors.size, none)
@@ -163,7 +160,7 @@ fn print_of(relief: Relief, colors: [Color]) -> Raster fails Refusal {
     }
 
     pixels[at] = indexes[height] else {
-      index = u8.of(palette.size) else fail Refusal.too_many_colors
+      index = u8.of(palette.size) else panic("a repair bared paper in a picture of 256 inks")
       palette.push(colors[height])
       indexes[height] = index
       index

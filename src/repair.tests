@@ -76,8 +76,4 @@ test "a print has room for 256 colors, and paper only counts if some is bare" {
   }
 
   expect print_of(fitting, colors).palette == colors[lowest..lowest + 256]
-  expect print_of(
-    Relief { shape: Shape { width: 257, height: 1 }, heights },
-    colors,
-  ) fails :too_many_colors
 }

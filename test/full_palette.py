@@ -5,9 +5,18 @@ import subprocess
 
 from inputs import families, write_inks, write_png
 
-write_png("row.png", [[*range(256), 255]] * 2, range(256))
+
+def repair(row, method):
+    write_png("row.png", [row] * 2, range(256))
+    command = [os.environ["PROGRAM"], "row.png", "inks.txt", "-r2", f"--repair={method}", "-og", "--replace"]
+    return subprocess.check_output(command, text=True, timeout=60)
+
+
 write_inks("inks.txt", families(*[1] * 256))
-for method in ["thicken", "trim"]:
-    command = [os.environ["PROGRAM"], "row.png", "inks.txt", "-r2", f"--repair={method}", f"--out={method}"]
-    report = subprocess.check_output(command, text=True, timeout=60)
+for method, lost in [("thicken", 254), ("trim", 255)]:
+    report = repair([*range(256), 255], method)
     assert report.endswith(" changed 0 of 514 pixels.\n"), report
+
+    # Here the last ink is too thin. It's repaired with an ink, and no paper is bared.
+    report = repair(range(256), method)
+    assert report.endswith(f" changed 2 of 512 pixels.\nNo longer printed: {lost}.\n"), report
