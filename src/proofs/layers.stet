@@ -247,33 +247,6 @@ pub proof fn touching_shows(
   unfold four.touches(size, pixel.x, pixel.y)
 }
 
-pub proof fn sparing_shows(
-  quads: [Quad],
-  top: Layers,
-  bottom: Layers,
-  band: Int,
-  column: Int,
-  size: SquareSize,
-  x: Int,
-  y: Int,
-  is_clear: fn(Int, Int) -> Bool,
-) {
-  spec (left, upper) = (tile_size * column - tile_size, tile_size * band - tile_size)
-  spec (right, lower) = (tile_size * column + x, tile_size * band + y)
-
-  require 0 <= x < tile_size, -1 <= y < tile_size
-  require every row in tile_size - size..2 * tile_size {
-    every at in tile_size + 1 - size..2 * tile_size {
-      any_has(quads, top, bottom, at, row) != is_clear(left + at, upper + row)
-    }
-  }
-
-  claim all_spare(quads, top, bottom, size, tile_size + x, tile_size + y)
-    == any row in lower + 1 - size..lower + 1 {
-      any at in right + 1 - size..right + 1 { is_clear(at, row) }
-    }
-}
-
 pub proof fn a_full_quad_spares_nothing(
   quad: Quad,
   top: Layers,

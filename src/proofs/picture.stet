@@ -23,11 +23,6 @@ proof fn packing_keeps_each_pixel(picture: Picture, pixels: [Ink], x: Int, y: In
   unfold picture.paint_at(margin(shape) + x, y)
 }
 
-pub proof fn each_band_has_its_tiles(picture: Picture, number: Size) {
-  require number < picture.bands.size
-  claim picture.has_tiles(number, picture.bands[number].tiles())
-}
-
 pub proof fn a_used_ink_has_an_area(picture: Picture, x: Int, y: Int) {
   spec paint = picture.paint_at(x, y)
   claim paint == paper or (paint <= picture.ink_count() and picture.areas[paint - 1] > 0)
