@@ -3,94 +3,48 @@
 //
 // A raised pixel is sturdy if it's part of a raised square whose side is the thinnest ridge that
 // holds, and otherwise it's fragile. In image processing, the sturdy pixels are called an opening.
-import ./plain_pictures { Patches, Sketch, drawn, plain_fragile, random_sketch }
+import ./plain_pictures { Patches, Sketch, drawn, plain_fragile }
 import ./plain_planes { Plane, plane_of, row_words, unpack }
 import ./shape { Shape, Side }
 
-// Keeps its two buffers from one block to the next, since the search scores thousands of them.
-pub type Gauge { row_bits: Int, ridge: Side, pub readonly sturdy: Plane = [], next: Plane = [] }
-
-pub fn Gauge.new(shape: Shape, ridge: Side) -> Gauge {
-  Gauge { row_bits: 64 * row_words(shape), ridge }
-}
-
-// Sets `sturdy` to the sturdy pixels of `raised`, which is any run of whole rows. Whatever lies
-// above and below it counts as carved away.
-pub fn Gauge.measure(edit self, raised: [u64]) {
-  @sturdy.clear()
-  @sturdy.extend(raised)
-  @next.grow_to(raised.size, 0)
-  @next.truncate(raised.size)
+pub fn fragile(shape: Shape, raised: [u64], ridge: Side) -> Plane {
+  distances = [1, 64 * row_words(shape)].flat_map(stride => steps(ridge).map(step => step * stride))
 
   // Shrink each raised square to its top left pixel, and then grow those pixels back into squares.
-  for stride in [1, @row_bits] {
-    each_step(@ridge, step => {
-      shrink(@sturdy, edit @next, step * stride)
-      swap(edit @sturdy, edit @next)
-    })
-  }
-
-  for stride in [1, @row_bits] {
-    each_step(@ridge, step => {
-      grow(@sturdy, edit @next, step * stride)
-      swap(edit @sturdy, edit @next)
-    })
-  }
-}
-
-pub fn fragile(shape: Shape, raised: [u64], ridge: Side) -> Plane {
-  var gauge = Gauge.new(shape, ridge)
-  gauge.measure(raised)
-  List.filled_by(raised.size, at => raised[at] & ~gauge.sturdy[at])
+  var sturdy = copy raised
+  for distance in distances { sturdy = shrunk(sturdy, distance) }
+  for distance in distances { sturdy = grown(sturdy, distance) }
+  List.filled_by(raised.size, at => raised[at] & ~sturdy[at])
 }
 
 // Each step can double the run that a bit stands for, so a ridge of 12 takes steps of 1, 2, 4
 // and 4.
-inline fn each_step(ridge: Side, visit: fn(Int)) {
-  var run = 1
+fn steps(ridge: Side) -> List<Int> {
+  var taken = List<Int>(), run = 1
   while run < ridge {
     step = min(run, ridge - run)
-    visit(step)
+    taken.push(step)
     run += step
   }
+
+  taken
 }
 
-// Sets `to` to `from & (from >> distance)`, taking each plane as one long number.
-fn shrink(from: [u64], edit to: [u64], distance: Int) {
-  require to.size == from.size, distance >= 0
-
-  ahead = from[min(distance / 64, from.size)..]
-  bits = distance % 64
-  to[ahead.size..].fill(0)
-  if bits == 0 {
-    for at in 0..ahead.size { to[at] = from[at] & ahead[at] }
-  } else if not ahead.is_empty() {
-    last = ahead.size - 1
-    for at in 0..last {
-      to[at] = from[at] & ((ahead[at] >> bits) | (ahead[at + 1] <<% (64 - bits)))
-    }
-
-    to[last] = from[last] & (ahead[last] >> bits)
-  }
+// Returns `plane & (plane >> distance)`, taking the plane as one long number.
+fn shrunk(plane: [u64], distance: Int) -> Plane {
+  List.filled_by(plane.size, at => plane[at] & word_from(plane, 64 * at + distance))
 }
 
-// Sets `to` to `from | (from << distance)`, taking each plane as one long number.
-fn grow(from: [u64], edit to: [u64], distance: Int) {
-  require to.size == from.size, distance >= 0
+// Returns `plane | (plane << distance)`.
+fn grown(plane: [u64], distance: Int) -> Plane {
+  List.filled_by(plane.size, at => plane[at] | word_from(plane, 64 * at - distance))
+}
 
-  skipped = min(distance / 64, from.size)
-  bits = distance % 64
-  to[..skipped].copy_from(from[..skipped])
-  own = from[skipped..]
-  edit out = to[skipped..]
-  if bits == 0 {
-    for at in 0..own.size { out[at] = own[at] | from[at] }
-  } else if not own.is_empty() {
-    out[0] = own[0] | (from[0] <<% bits)
-    for at in 1..own.size {
-      out[at] = own[at] | (from[at] <<% bits) | (from[at - 1] >> (64 - bits))
-    }
-  }
+// The 64 bits that start at this one. Whatever lies beyond the plane counts as carved away.
+fn word_from(plane: [u64], bit: Int) -> u64 {
+  (at, shift) = (bit.floor_div(64), bit.floor_mod(64))
+  (low, high) = (plane.get(at) else 0, plane.get(at + 1) else 0)
+  if shift == 0 { low } else { (low >> shift) | (high <<% (64 - shift)) }
 }
 
 type Ridge = Int where 1 <= it <= 9
@@ -136,14 +90,4 @@ test "it agrees on ridges that are wider than a word" {
   pixels[2 * shape.width + ridge + 1] = plain_pictures.paper
   pixels[5 * shape.width + ridge + 11] = plain_pictures.paper
   expect matches_model(Sketch { shape, ink_count: 1, pixels }, ridge)
-}
-
-test "a gauge keeps nothing from the block before" {
-  shape = Shape { width: 70, height: 12 }
-  raised = plane_of(random_sketch(shape, 3, 1), [0, 1])
-  var used = Gauge.new(shape, 3), unused = Gauge.new(shape, 3)
-  used.measure(List.filled(each(4, 100), u64.max_value()))
-  used.measure(raised)
-  unused.measure(raised)
-  expect used.sturdy == unused.sturdy
 }
