@@ -6,10 +6,10 @@ import ./plan { headings, opening, total_label }
 import ./plan_files { changes_name, guide_name, plan_name, repaired_name }
 
 // A link isn't a file, wherever it leads.
-pub data Entry { name: Text, is_file: Bool }
+pub data FolderEntry { name: Text, is_file: Bool }
 
 // `plan_text` is none unless plan.txt is there, and is a file.
-pub data Contents { entries: List<Entry>, plan_text: Text? }
+pub data Contents { entries: List<FolderEntry>, plan_text: Text? }
 
 // Why a folder isn't an earlier plan.
 pub type Flaw = no_plan | wrong_plan | stray(name: Text)
@@ -32,15 +32,15 @@ pub fn Contents.read(path: Path) -> Contents? {
 
 fn contents_of(folder: io.Folder) -> Contents {
   entries =
-    folder.list().map(entry => Entry { name: entry.name, is_file: entry.stat.kind == :file })
-  has_plan = entries.has(Entry { name: plan_name, is_file: true })
+    folder.list().map(entry => FolderEntry { name: entry.name, is_file: entry.stat.kind == :file })
+  has_plan = entries.has(FolderEntry { name: plan_name, is_file: true })
   Contents { entries, plan_text: if has_plan { folder.read(plan_name).utf8_lossy() } else { none } }
 }
 
 // Some editors start a file with a byte-order mark, and some store ñ as an n and a tilde.
 fn Contents.visible_text(self) -> Text? { unicode.nfc(try @plan_text).trim_prefix("\u{feff}") }
 
-fn Entry.visible_name(self) -> Text { unicode.nfc(@name) }
+fn FolderEntry.visible_name(self) -> Text { unicode.nfc(@name) }
 
 pub spec fn Contents.is_earlier_plan(self) -> Bool {
   @visible_text() is some(text)
@@ -48,7 +48,7 @@ pub spec fn Contents.is_earlier_plan(self) -> Bool {
     and every entry in @entries { belongs(entry, text) }
 }
 
-spec fn belongs(entry: Entry, plan_text: Str) -> Bool {
+spec fn belongs(entry: FolderEntry, plan_text: Str) -> Bool {
   entry.is_file
     and (entry.visible_name() is "plan.txt" | "repaired.png" | "changes.png"
       or guides_in(plan_text).has(entry.visible_name()))

@@ -11,7 +11,7 @@ const two_stages = """
 // A name that ends in a slash is a folder's.
 fn flaw_of(names: Str, plan_text: Str = two_stages) -> Flaw? {
   entries = "plan.txt {names}".words()
-    .map(name => Entry { name: name.trim_suffix("/"), is_file: not name.ends_with("/") })
+    .map(name => FolderEntry { name: name.trim_suffix("/"), is_file: not name.ends_with("/") })
   Contents { entries, plan_text }.flaw()
 }
 
@@ -21,7 +21,7 @@ test "an earlier plan may lack any of its pictures" {
 }
 
 test "a plan.txt that's missing or wrong comes before any other flaw" {
-  expect Contents { entries: [Entry { name: "a", is_file: true }], plan_text: none }.flaw()
+  expect Contents { entries: [FolderEntry { name: "a", is_file: true }], plan_text: none }.flaw()
     == :no_plan
   expect flaw_of("a", each("", "Buy ink", "A block o", "a block of", " {two_stages}"))
     == :wrong_plan

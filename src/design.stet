@@ -1,6 +1,6 @@
 // Matches a picture's colors with the artist's inks.
 import ./covering { Rules }
-import ./ink_list { Entry, InkList }
+import ./ink_list { ListedInk, InkList }
 import ./ink_set { Ink, InkSet }
 import ./picture as pictures { Picture }
 import ./png/decode { Color, Indexed }
@@ -23,7 +23,7 @@ pub type Mismatch = unlisted(List<u32>) | half_transparent(u32) | no_ink
 
 pub fn Design.of(take image: Indexed, list: InkList) -> Design fails Mismatch {
   claim if succeeds {
-    any inks: List<Entry> { result.follows(old image, list, inks) }
+    any inks: List<ListedInk> { result.follows(old image, list, inks) }
   }
 
   claim if succeeds {
@@ -76,7 +76,7 @@ pub spec fn Design.has_color(self, x: Int, y: Int, color: Color, list: InkList) 
 
 // Whether its inks are these of the listed ones, with their names, colors and covering rules, and
 // each pixel has the ink of its color.
-spec fn Design.follows(self, image: Indexed, list: InkList, inks: [Entry]) -> Bool {
+spec fn Design.follows(self, image: Indexed, list: InkList, inks: [ListedInk]) -> Bool {
   @picture.shape == image.picture.shape
     and inks.size == @names.size
     and (every at, ink in inks {
@@ -105,7 +105,7 @@ spec fn has_its_color(
   paint: Paint,
   drawn: Paint,
   palette: [Color],
-  inks: [Entry],
+  inks: [ListedInk],
   list: InkList,
 ) -> Bool {
   if drawn == paper { return paint == paper }
@@ -130,7 +130,7 @@ fn used_colors(image: Indexed, list: InkList) -> List<Color> {
   colors
 }
 
-fn paint_for(color: Color, inks: [Entry], list: InkList) -> Paint {
+fn paint_for(color: Color, inks: [ListedInk], list: InkList) -> Paint {
   claim result <= inks.size
   claim if is_paper(color, list) {
     result == paper
@@ -145,7 +145,7 @@ fn paint_for(color: Color, inks: [Entry], list: InkList) -> Paint {
 fn is_paper(color: Color, list: InkList) -> Bool { color.alpha == 0 or list.paper.has(color.rgb) }
 
 // Returns the listed inks that print these colors.
-fn inks_for(colors: [Color], list: InkList) -> List<Entry> {
+fn inks_for(colors: [Color], list: InkList) -> List<ListedInk> {
   claim if succeeds {
     every ink in result { list.inks.has(ink) }
   }
@@ -167,6 +167,6 @@ fn inks_for(colors: [Color], list: InkList) -> List<Entry> {
   list.inks.filter(ink => needed.has(ink.rgb))
 }
 
-fn inks_over(bottom: Entry, inks: [Entry]) -> InkSet {
+fn inks_over(bottom: ListedInk, inks: [ListedInk]) -> InkSet {
   InkSet.of(InkSet.first(inks.size).list().filter(top => inks[top].can_cover(bottom)))
 }

@@ -7,16 +7,16 @@
 //     ink black  #1a1a1a covers all
 import unicode
 
-pub data Entry { name: Text, rgb: u32, covers: List<Text>, line_number: Int }
+pub data ListedInk { name: Text, rgb: u32, covers: List<Text>, line_number: Int }
 
 // No two inks have the same name, and no color is given twice.
-pub type InkList { pub readonly inks: List<Entry> = [], pub readonly paper: List<u32> = [] }
+pub type InkList { pub readonly inks: List<ListedInk> = [], pub readonly paper: List<u32> = [] }
 
 pub data Mistake { line_number: Int, message: Text }
 
 const every_ink = "all"
 
-pub fn Entry.can_cover(self, other: Entry) -> Bool {
+pub fn ListedInk.can_cover(self, other: ListedInk) -> Bool {
   @covers.has(every_ink) or @covers.has(other.name)
 }
 
@@ -48,7 +48,7 @@ pub fn color_text(rgb: u32) -> Text { "#{rgb.hex(6)}" }
 fn InkList.add_line(edit self, words: [Str], line_number: Int) {
   match words {
     ["paper", color] => @paper.push(@new_color(color, line_number))
-    ["ink", name, color] | ["ink", name, color, "covers", _, ..] => @inks.push(Entry {
+    ["ink", name, color] | ["ink", name, color, "covers", _, ..] => @inks.push(ListedInk {
       name: @new_name(curled(name), line_number),
       rgb: @new_color(color, line_number),
       covers: if words.size > 3 { words[4..].map(word => curled(word)) } else { [] },

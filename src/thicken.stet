@@ -24,9 +24,9 @@ pub fn thicken(
   rows = max(strip_size.ceil_div(width), 12 * ridge)
   var next = copy relief.heights
   for at in reverse 0..stage_count {
-    stage = Stage { width, ridge, height: Height(at + 1) }
+    pass = Pass { width, ridge, height: Height(at + 1) }
     next.parallel_chunks(rows * width, (start, edit strip) => {
-      stage.thicken_strip(relief.heights, start, edit strip)
+      pass.thicken_strip(relief.heights, start, edit strip)
     })
 
     swap(edit relief.heights, edit next)
@@ -40,11 +40,11 @@ spec fn are_lifted(before: [Height], after: [Height], limit: Int) -> Bool {
     and every at, height in before { height <= after[at] <= max(Int(height), limit) }
 }
 
-// A pixel is raised at this stage if it has at least this height.
-data Stage { width: Side, ridge: Side, height: Height }
+// The thickening of one stage, at which a pixel is raised if it has at least this height.
+data Pass { width: Side, ridge: Side, height: Height }
 
 // Sets `strip` to what the heights from `start` on become.
-simd fn Stage.thicken_strip(self, heights: [Height], start: Size, edit strip: [Height]) {
+simd fn Pass.thicken_strip(self, heights: [Height], start: Size, edit strip: [Height]) {
   claim every at, height in strip {
     heights.get(start + at) is some(was) and was <= height <= max(was, @height)
   }
@@ -59,7 +59,7 @@ simd fn Stage.thicken_strip(self, heights: [Height], start: Size, edit strip: [H
 }
 
 // Returns the pixels of the squares that are picked, taking these rows as the whole block.
-simd fn Stage.picked_pixels(self, heights: [Height]) -> List<Bool> {
+simd fn Pass.picked_pixels(self, heights: [Height]) -> List<Bool> {
   simd512.enable()
   place_bits = heights.size.bit_width()
   var ranks = @rank_squares(heights, place_bits)
@@ -80,8 +80,8 @@ simd fn Stage.picked_pixels(self, heights: [Height]) -> List<Bool> {
 
 // A rank's high bits count its square's raised pixels. Its low bits count back from the last pixel,
 // so ties go to the topmost and then the leftmost. It's 0 if the square isn't wholly on the block.
-inline fn Stage.rank_squares(self, heights: [Height], place_bits: Int) -> List<Int> {
-  Stage { width, ridge, height } = self
+inline fn Pass.rank_squares(self, heights: [Height], place_bits: Int) -> List<Int> {
+  Pass { width, ridge, height } = self
   var ranks = List.filled(heights.size, 0), in_column = List.filled(width, 0)
   for y in 0..heights.size / width {
     for x, pixel in heights.chunk(y, width) { in_column[x] += Int(pixel >= height) }
@@ -104,7 +104,7 @@ inline fn Stage.rank_squares(self, heights: [Height], place_bits: Int) -> List<I
 
 // Gives each pixel the highest value of the squares that contain it. Each step can double how far
 // they've spread, so a ridge of 12 takes steps of 1, 2, 4 and 4.
-inline fn Stage.spread<T: Ordered + Plain>(self, edit values: [T]) {
+inline fn Pass.spread<T: Ordered + Plain>(self, edit values: [T]) {
   for stride in [1, @width] {
     var run = 1
     while run < @ridge {

@@ -1,7 +1,7 @@
 // Reads a zlib stream as tokens, each of which is a literal byte or a match with earlier bytes.
 import cursor/low_bits
 import ./adler { Adler }
-import ./huffman { Decoder, Entry, meaning }
+import ./huffman { Code, Decoder, meaning }
 import ./zlib { Corrupt, max_match }
 
 // The low half is how many bytes it stands for. If that's 1, the high half is the byte itself, and
@@ -17,15 +17,15 @@ inline fn token_of(length: u16, source: u16) -> Token { (u32(source) <<% 16) | u
 // A block's first kind of code gives a match's length, or this plus a literal or the block's end.
 const literal = 1024
 
-const symbol_meanings: List<Entry> = List.filled_by(
+const symbol_meanings: List<Code> = List.filled_by(
   zlib.first_length_symbol,
   symbol => meaning(literal + symbol),
 ) + zlib.lengths.map(range => meaning(range.base, range.extra_bits))
 
-const distance_meanings: List<Entry> =
+const distance_meanings: List<Code> =
   zlib.distances.map(range => meaning(range.base, range.extra_bits))
 
-const size_meanings: List<Entry> = List.filled_by(19, symbol => meaning(symbol))
+const size_meanings: List<Code> = List.filled_by(19, symbol => meaning(symbol))
 
 type Codes { symbols: Decoder, distances: Decoder }
 
@@ -111,9 +111,9 @@ fn Input.unsigned(edit self, size: Int) -> Int {
 
 fn Input.number(edit self, decoder: Decoder) -> Int {
   bits = low_bits.peek_at(@stream, @position)
-  entry = decoder.find(bits)
-  @skip(entry.size)
-  number = entry.number(bits)
+  code = decoder.find(bits)
+  @skip(code.size)
+  number = code.number(bits)
   if number == huffman.invalid { fail Corrupt {} }
   number
 }
@@ -203,11 +203,11 @@ simd fn read_usual_tokens(
     number = symbol.number(bits)
     bits >>= symbol.size
     if number <= max_match {
-      entry = codes.distances.find_short(bits)
-      distance = entry.number(bits)
+      code = codes.distances.find_short(bits)
+      distance = code.number(bits)
       if distance > zlib.max_distance { break }
-      bits >>= entry.size
-      position = position + symbol.size + entry.size
+      bits >>= code.size
+      position = position + symbol.size + code.size
       tokens.push(token_of(u16(number), u16(distance)))
       left -= number
     } else if literal <= number < literal + zlib.end_of_block {
