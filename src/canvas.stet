@@ -4,9 +4,9 @@ part proofs/canvas
 import cpu/simd512
 import ./band as bands { Band, column_count, on_block }
 import ./block as blocks
-import ./changes as changing { Changes, Lines }
+import ./band_deltas { BandDeltas, Lines }
 import ./drawing as drawings { Drawing }
-import ./found
+import ./tile_deltas
 import ./marks as marking { Marks }
 import ./picture as pictures { Picture }
 import ./shape { Shape, Side }
@@ -81,13 +81,13 @@ fn Canvas.tiles_before(self, column: Size) -> u32 {
 }
 
 // Whether every guide has the tiles to the right of `column`, and those before `end` have it too.
-pub spec fn Canvas.has_drawn(self, changes: Changes, column: Int, end: Int) -> Bool {
-  changes.line_size == drawings.line_size(@shape)
-    and changes.wanted.size == @guide_count()
+pub spec fn Canvas.has_drawn(self, deltas: BandDeltas, column: Int, end: Int) -> Bool {
+  deltas.line_size == drawings.line_size(@shape)
+    and deltas.wanted.size == @guide_count()
     and every at in 0..@guide_count() {
-      changes.wanted[at] == @drawing(at).band(@band)
+      deltas.wanted[at] == @drawing(at).band(@band)
         and Size.of(column_count(@shape) - 1 - column + Int(at < end)) is some(tiles)
-        and changes.has_reached(at, tiles)
+        and deltas.has_reached(at, tiles)
     }
 }
 
@@ -109,12 +109,12 @@ pub simd fn Canvas.add_tile(
   at: Size,
   end: Size,
   sturdy: Covered,
-  edit changes: Changes,
+  edit deltas: BandDeltas,
 ) {
-  proved require @has_tile(column), at < end <= @guide_count(), @has_drawn(changes, column, at)
+  proved require @has_tile(column), at < end <= @guide_count(), @has_drawn(deltas, column, at)
   proved require @drawing(at).block().has_sturdy(@ridge, @band, column, sturdy)
   proved require every other in at + 1..end { @look_alike(column, at, Size(other)) }
-  claim @has_drawn(changes, column, end)
+  claim @has_drawn(deltas, column, end)
 
   simd512.enable()
   stage = @stages.at(at, @tiles.tile(column), on_block(@shape, @band, column))
@@ -132,7 +132,7 @@ pub simd fn Canvas.add_tile(
 
   proof all_the_marks_are_right(self, column, at, marks)
   prove every other in at..end {
-    changes.wanted[other].has_tile(@tiles_before(column), found.differences_in(marks))
+    deltas.wanted[other].has_tile(@tiles_before(column), tile_deltas.differences_in(marks))
   } by {
     guides_share_their_marks(self, column, at, Size(other), marks)
     drawings.marks_make_a_tile_of_the_lines(
@@ -144,7 +144,7 @@ pub simd fn Canvas.add_tile(
     )
   }
 
-  changes.add(marks, @tiles_before(column), at, end)
+  deltas.add(marks, @tiles_before(column), at, end)
 }
 
 // Returns the high and low bits of the marks in the row above a tile.

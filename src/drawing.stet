@@ -3,8 +3,8 @@ part proofs/drawing
 
 import ./band { column_count, margin }
 import ./block as blocks { Block }
-import ./changes { LineSize, Lines }
-import ./found { differences_in }
+import ./band_deltas { LineSize, Lines }
+import ./tile_deltas { differences_in }
 import ./marks as marking { Marks, byte_of, row_bytes, tile_bytes }
 import ./picture as pictures { Picture }
 import ./png/sparse { up_filter }

@@ -9,7 +9,7 @@ import cpu/simd512
 import ./band as bands { column_count, rows_in }
 import ./block as blocks { Block }
 import ./canvas as canvases { Canvas }
-import ./changes as changing { Changes }
+import ./band_deltas { BandDeltas }
 import ./drawing as drawings { Drawing, Mark, line_size }
 import ./gauge as gauges { Gauge }
 import ./layers { Quad }
@@ -119,7 +119,7 @@ simd fn draw_part(picture: Picture, stages: Stages, ridge: SquareSize, part: Par
     writers.start_band(canvas)
     for column in reverse 0..column_count(picture.shape) {
       gauge.find_near(column, edit near)
-      draw_tile(canvas, gauge, column, near, carvings, edit carved, edit writers.changes)
+      draw_tile(canvas, gauge, column, near, carvings, edit carved, edit writers.deltas)
     }
 
     writers.end_band(canvas, proof_only(part.start))
@@ -137,34 +137,34 @@ inline fn draw_tile(
   near: [Quad],
   carvings: Carvings,
   edit carved: List<Quad>,
-  edit changes: Changes,
+  edit deltas: BandDeltas,
 ) {
   spec scene = Scene { canvas, gauge, column, near, carvings }
-  proved require scene.is_set(), canvas.has_drawn(changes, column, 0)
-  claim canvas.has_drawn(changes, column, canvas.guide_count())
+  proved require scene.is_set(), canvas.has_drawn(deltas, column, 0)
+  claim canvas.has_drawn(deltas, column, canvas.guide_count())
 
   if near.size == 1 and canvas.band > 0 and rows_in(canvas.shape, canvas.band) == tile_size {
-    proof one_paint_is_flat(scene, changes)
+    proof one_paint_is_flat(scene, deltas)
     return
   }
 
   var at = next_carving(near, carvings, 0) else panic("no paint is near a tile")
-  proof uncarved_tiles_are_flat(scene, changes, at)
+  proof uncarved_tiles_are_flat(scene, deltas, at)
   while at < canvas.guide_count() {
     // The guides before this stage already have the tile.
-    invariant at <= canvas.guide_count() and canvas.has_drawn(changes, column, at)
+    invariant at <= canvas.guide_count() and canvas.has_drawn(deltas, column, at)
 
     next = next_carving(near, carvings, at + 1) else {
       proof nothing_is_left_to_be_sturdy(scene, at)
-      canvas.add_tile(column, at, at + 1, nothing_covered, edit changes)
-      proof bare_tiles_are_flat(scene, changes, Size(at + 1))
+      canvas.add_tile(column, at, at + 1, nothing_covered, edit deltas)
+      proof bare_tiles_are_flat(scene, deltas, Size(at + 1))
       return
     }
 
     list_carved(near, carvings, at, edit carved)
     sturdy = gauge.sturdy(carved)
     proof stages_share_their_carving(scene, carved, at, at, next)
-    canvas.add_tile(column, at, at + 1, sturdy, edit changes)
+    canvas.add_tile(column, at, at + 1, sturdy, edit deltas)
     if at + 1 < next {
       prove every other in at + 1..next {
         canvas.drawing(other).block().has_sturdy(canvas.ridge, canvas.band, column, sturdy)
@@ -178,7 +178,7 @@ inline fn draw_tile(
         stages_share_their_look(scene, sturdy, Size(at + 1), Size(other), next)
       }
 
-      canvas.add_tile(column, at + 1, next, sturdy, edit changes)
+      canvas.add_tile(column, at + 1, next, sturdy, edit deltas)
     }
 
     at = next
@@ -239,10 +239,10 @@ fn Wide.draw_part(self, part: Part) -> List<Strip> {
     canvas.advance(picture)
     writers.start_band(canvas)
     for column in reverse 0..column_count(picture.shape) {
-      invariant canvas.has_drawn(writers.changes, column - 1, 0)
+      invariant canvas.has_drawn(writers.deltas, column - 1, 0)
 
       for at, pixels in sturdy {
-        canvas.add_tile(column, at, at + 1, pixels.in_tile(band, column), edit writers.changes)
+        canvas.add_tile(column, at, at + 1, pixels.in_tile(band, column), edit writers.deltas)
       }
     }
 
@@ -252,11 +252,11 @@ fn Wide.draw_part(self, part: Part) -> List<Strip> {
   writers.finish()
 }
 
-// A strip of each guide, and the changes of the band that's being drawn.
-type Writers { strips: List<StripWriter>, changes: Changes }
+// A strip of each guide, and the deltas of the band that's being drawn.
+type Writers { strips: List<StripWriter>, deltas: BandDeltas }
 
 spec fn Writers.have_written(self, canvas: Canvas, start: Int, end: Int) -> Bool {
-  @changes.line_size == line_size(canvas.shape)
+  @deltas.line_size == line_size(canvas.shape)
     and @strips.size == canvas.guide_count()
     and every at, strip in @strips { strip.lines == lines_of(canvas.drawing(at), start, end) }
 }
@@ -266,28 +266,28 @@ fn Writers.new(canvas: Canvas) -> Writers {
 
   Writers {
     strips: List.filled(canvas.guide_count(), StripWriter()),
-    changes: Changes(line_size(canvas.shape)),
+    deltas: BandDeltas(line_size(canvas.shape)),
   }
 }
 
 fn Writers.start_band(edit self, canvas: Canvas) {
-  proved require @changes.line_size == line_size(canvas.shape)
-  claim canvas.has_drawn(@changes, column_count(canvas.shape) - 1, 0)
+  proved require @deltas.line_size == line_size(canvas.shape)
+  claim canvas.has_drawn(@deltas, column_count(canvas.shape) - 1, 0)
 
   count = canvas.guide_count()
-  @changes.start_band(
+  @deltas.start_band(
     count,
     proof_only(range_list(0, count).map(at => canvas.drawing(at).band(canvas.band))),
   )
 }
 
 fn Writers.end_band(edit self, canvas: Canvas, start: ProofOnly<Size>) {
-  proved require canvas.has_advanced(), canvas.has_drawn(@changes, -1, 0)
+  proved require canvas.has_advanced(), canvas.has_drawn(@deltas, -1, 0)
   proved require start <= canvas.band, @have_written(canvas, start, canvas.band)
   claim @have_written(canvas, start, canvas.band + 1)
 
   rows = rows_in(canvas.shape, canvas.band)
-  prove every at, lines in @changes.wanted {
+  prove every at, lines in @deltas.wanted {
     lines.are_whole()
       and lines_of(canvas.drawing(at), start, canvas.band) + lines.first(rows)
         == lines_of(canvas.drawing(at), start, canvas.band + 1)
@@ -296,7 +296,7 @@ fn Writers.end_band(edit self, canvas: Canvas, start: ProofOnly<Size>) {
     bands_join(canvas.drawing(at), start, canvas.band, canvas.band + 1)
   }
 
-  @changes.write(rows, proof_only(column_count(canvas.shape)), edit @strips)
+  @deltas.write(rows, proof_only(column_count(canvas.shape)), edit @strips)
 }
 
 fn Writers.finish(take self) -> List<Strip> {

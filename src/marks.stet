@@ -49,7 +49,7 @@ pub spec fn byte_of(a: Int, b: Int, c: Int, d: Int) -> u8 {
   u8.of(64 * a + 16 * b + 4 * c + d) else 0
 }
 
-pub inline fn Marks.has_changes(self) -> Bool {
+pub inline fn Marks.has_deltas(self) -> Bool {
   claim result or every at in 0..tile_bytes { @difference(at) == 0 }
 
   var changed: u64 = 0

@@ -2,7 +2,7 @@
 import parallel
 import ../shape { Shape }
 import ./decode { Color }
-import ./sparse { Change, Strip, StripWriter, change_at, changes_in, up_filter }
+import ./sparse { Delta, Strip, StripWriter, delta_at, deltas_in, up_filter }
 
 // `pixels` has an index of `palette` for each pixel, in rows from the top.
 pub data Raster { shape: Shape, palette: List<Color>, pixels: List<u8> }
@@ -38,12 +38,12 @@ fn Raster.lines(self, top: Int, bottom: Int) -> List<u8> {
 }
 
 fn compress(lines: [u8]) -> Strip {
-  var changes = List<Change>()
+  var deltas = List<Delta>()
   for place, byte in lines {
-    if byte != 0 { changes.push(change_at(place, byte)) }
+    if byte != 0 { deltas.push(delta_at(place, byte)) }
   }
 
   var writer = StripWriter(), scratch = List<u8>()
-  writer.add(lines.size, changes, proof_only(lines), edit scratch)
+  writer.add(lines.size, deltas, proof_only(lines), edit scratch)
   writer.finish()
 }

@@ -10,18 +10,18 @@ import ./sparse_codes { Bits, block_start, for_byte, for_zeros, joined, max_zero
 
 // A byte that isn't zero, plus 256 times its place in some lines. Each line is `up_filter`, and
 // then each byte of a row less the one above it.
-pub type Change = Int where 0 <= it < 1 << 44
+pub type Delta = Int where 0 <= it < 1 << 44
 
-pub inline fn change_at(place: Int, byte: u8) -> Change { 256 * place + byte }
+pub inline fn delta_at(place: Int, byte: u8) -> Delta { 256 * place + byte }
 
-// The changes that stand for the bytes up to `end`.
-pub spec fn changes_in(bytes: [u8], end: Int) -> List<Int> {
+// The deltas that stand for the bytes up to `end`.
+pub spec fn deltas_in(bytes: [u8], end: Int) -> List<Int> {
   opaque
 
   claim if end <= 0 { result.is_empty() }
 
   if end <= 0 { return [] }
-  (earlier, byte) = (changes_in(bytes, end - 1), bytes.get(end - 1) else 0)
+  (earlier, byte) = (deltas_in(bytes, end - 1), bytes.get(end - 1) else 0)
   if byte == 0 { earlier } else { earlier + [256 * (end - 1) + byte] }
 }
 
@@ -59,52 +59,52 @@ pub fn StripWriter.new() -> StripWriter {
   }
 }
 
-// Adds the first `size` bytes of `lines`. That their changes are compressed rightly is only tested.
+// Adds the first `size` bytes of `lines`. That their deltas are compressed rightly is only tested.
 pub fn StripWriter.add(
   edit self,
   size: Int,
-  changes: [Change],
+  deltas: [Delta],
   lines: ProofOnly<List<u8>>,
   edit scratch: List<u8>,
 ) {
-  proved require 0 <= size <= lines.size, changes == changes_in(lines, size)
+  proved require 0 <= size <= lines.size, deltas == deltas_in(lines, size)
   claim @lines == old @lines + lines[..size]
 
   @lines = proof_only(@lines + lines[..size])
-  scratch.grow_to(8 * (changes.size + size / max_zeros + 2), 0)
-  var at = write_changes(changes, edit scratch, edit @waiting)
-  written = changes.last().map(change => (change >> 8) + 1) else 0
+  scratch.grow_to(8 * (deltas.size + size / max_zeros + 2), 0)
+  var at = write_deltas(deltas, edit scratch, edit @waiting)
+  written = deltas.last().map(delta => (delta >> 8) + 1) else 0
   zeros = zero_bits(size - written, edit scratch, edit at, edit @waiting)
   write(zeros, edit scratch, edit at, edit @waiting)
 
   @pieces.push(data_chunks(scratch[..at]))
-  @sum = @sum.then(sum_of(size, changes))
+  @sum = @sum.then(sum_of(size, deltas))
 }
 
 // Returns how many bytes it filled.
-simd fn write_changes(changes: [Change], edit out: [u8], edit waiting: Waiting) -> Size {
+simd fn write_deltas(deltas: [Delta], edit out: [u8], edit waiting: Waiting) -> Size {
   var next = 0, at: Size = 0, bits = waiting
-  for change in changes {
-    zeros = zero_bits((change >> 8) - next, edit out, edit at, edit bits)
-    write(joined(zeros, for_byte[change & 255]), edit out, edit at, edit bits)
-    next = (change >> 8) + 1
+  for delta in deltas {
+    zeros = zero_bits((delta >> 8) - next, edit out, edit at, edit bits)
+    write(joined(zeros, for_byte[delta & 255]), edit out, edit at, edit bits)
+    next = (delta >> 8) + 1
   }
 
   waiting = bits
   at
 }
 
-simd fn sum_of(size: Int, changes: [Change]) -> Adler {
+simd fn sum_of(size: Int, deltas: [Delta]) -> Adler {
   simd512.enable()
   var total = 0, weighted = 0
-  for batch in changes.chunks(1 << 16) {
-    // These can't wrap, since a change adds less than 1 << 44 to each. The bytes' own sum is found
+  for batch in deltas.chunks(1 << 16) {
+    // These can't wrap, since a delta adds less than 1 << 44 to each. The bytes' own sum is found
     // from the first two, because the compiler's vector code for that is slow.
     var whole = 0, places = 0, moment = 0
-    for change in batch {
-      whole = whole +% change
-      places = places +% (change >> 8)
-      moment = moment +% (change & 255) * (change >> 8)
+    for delta in batch {
+      whole = whole +% delta
+      places = places +% (delta >> 8)
+      moment = moment +% (delta & 255) * (delta >> 8)
     }
 
     bytes = whole - 256 * places

@@ -6,20 +6,15 @@ import ./plain_inflate
 fn strip_of(lines: [u8], row_size: Int) -> Strip {
   var writer = StripWriter(), scratch = List<u8>()
   for pair in lines.chunks(2 * (row_size + 1)) {
-    changes = List.filled_by(pair.size, at => change_at(at, pair[at]))
-    writer.add(
-      pair.size,
-      changes.filter(change => change & 255 != 0),
-      proof_only(pair),
-      edit scratch,
-    )
+    deltas = List.filled_by(pair.size, at => delta_at(at, pair[at]))
+    writer.add(pair.size, deltas.filter(delta => delta & 255 != 0), proof_only(pair), edit scratch)
   }
 
   writer.finish()
 }
 
-// Writes packed rows by their changes, starting a strip every `strip_rows`.
-fn from_changes(shape: Shape, rows: [u8], strip_rows: Int, resolution: [u8]?) -> List<u8> {
+// Writes packed rows by their deltas, starting a strip every `strip_rows`.
+fn from_deltas(shape: Shape, rows: [u8], strip_rows: Int, resolution: [u8]?) -> List<u8> {
   row_size = shape.width.ceil_div(4)
   lines = plain_encode.filtered(rows, row_size)
   strips = lines.chunks(strip_rows * (row_size + 1)).map(strip => strip_of(strip, row_size))
@@ -39,7 +34,7 @@ test "it holds the same picture as the plain writer's file" (seed: u32, resoluti
     0
   })
 
-  expect decode(from_changes(shape, rows, 1 + rng.below(5), resolution))
+  expect decode(from_deltas(shape, rows, 1 + rng.below(5), resolution))
     == decode(encode(shape, 2, [5, 6, 7, 8], resolution, rows))
 }
 
@@ -50,7 +45,7 @@ test "every byte, after every run of zeros" {
     row.push(u8(1 + zeros % 255))
   }
 
-  file = from_changes(Shape { width: 4 * row.size, height: 1 }, row, 1, none)
+  file = from_deltas(Shape { width: 4 * row.size, height: 1 }, row, 1, none)
   stream = chunks.join_bodies(file, "IDAT")
   expect plain_inflate.inflate(stream, 1 + row.size) == concat([[up_filter], row])
 }

@@ -100,20 +100,20 @@ proof fn guides_share_their_marks(
 
 pub proof fn flat_tiles_are_skipped(
   canvas: Canvas,
-  changes: Changes,
+  deltas: BandDeltas,
   column: Size,
   first: Size,
   end: Size,
 ) {
   require canvas.has_tile(column),
     first <= end <= canvas.guide_count(),
-    canvas.has_drawn(changes, column, first)
+    canvas.has_drawn(deltas, column, first)
   require every at in first..end { canvas.drawing(at).is_flat(canvas.band, column) }
-  claim canvas.has_drawn(changes, column, end)
+  claim canvas.has_drawn(deltas, column, end)
 
   tiles = canvas.tiles_before(column)
-  prove every at in first..end { changes.has_reached(at, Size(tiles + 1)) } by {
-    drawings.a_flat_tile_has_no_changes(canvas.drawing(at), canvas.band, column, tiles)
-    changing.a_flat_tile_can_be_skipped(changes, at, tiles)
+  prove every at in first..end { deltas.has_reached(at, Size(tiles + 1)) } by {
+    drawings.a_flat_tile_has_no_deltas(canvas.drawing(at), canvas.band, column, tiles)
+    band_deltas.a_flat_tile_can_be_skipped(deltas, at, tiles)
   }
 }

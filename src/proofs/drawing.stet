@@ -111,7 +111,7 @@ pub proof fn marks_make_a_tile_of_the_lines(
     column + tiles_before + 1 == column_count(drawing.picture.shape)
   claim drawing.band(band).has_tile(tiles_before, differences_in(marks))
 
-  first = changes.first_place(tiles_before)
+  first = band_deltas.first_place(tiles_before)
   prove every at in 0..tile_bytes {
     marks.difference(at) == drawing.band(band).byte(at / row_bytes, first + at % row_bytes)
   } by {
@@ -121,7 +121,7 @@ pub proof fn marks_make_a_tile_of_the_lines(
   }
 }
 
-pub proof fn a_flat_tile_has_no_changes(
+pub proof fn a_flat_tile_has_no_deltas(
   drawing: Drawing,
   band: Int,
   column: Int,
@@ -131,7 +131,7 @@ pub proof fn a_flat_tile_has_no_changes(
     column + tiles_before + 1 == column_count(drawing.picture.shape)
   claim drawing.band(band).are_flat(tiles_before, Size(tiles_before + 1))
 
-  first = changes.first_place(tiles_before)
+  first = band_deltas.first_place(tiles_before)
   prove every y in 0..tile_size {
     every place in first..first + row_bytes { drawing.band(band).byte(y, place) == 0 }
   } by {

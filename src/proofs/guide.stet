@@ -54,15 +54,15 @@ proof fn each_paint_is_listed(scene: Scene, x: Int, y: Int) {
   )
 }
 
-proof fn one_paint_is_flat(scene: Scene, changes: Changes) {
+proof fn one_paint_is_flat(scene: Scene, deltas: BandDeltas) {
   spec (canvas, column) = (scene.canvas, scene.column)
 
-  require scene.is_set(), canvas.has_drawn(changes, column, 0)
+  require scene.is_set(), canvas.has_drawn(deltas, column, 0)
   require scene.near.size == 1,
     canvas.band > 0,
     tile_size * (canvas.band + 1) <= canvas.shape.height
 
-  claim canvas.has_drawn(changes, column, canvas.guide_count())
+  claim canvas.has_drawn(deltas, column, canvas.guide_count())
 
   (left, top) = (tile_size * column, tile_size * canvas.band)
   prove every at in 0..canvas.guide_count() { canvas.drawing(at).is_flat(canvas.band, column) } by {
@@ -75,7 +75,7 @@ proof fn one_paint_is_flat(scene: Scene, changes: Changes) {
     }
   }
 
-  canvases.flat_tiles_are_skipped(canvas, changes, column, 0, canvas.guide_count())
+  canvases.flat_tiles_are_skipped(canvas, deltas, column, 0, canvas.guide_count())
 }
 
 proof fn a_lone_paints_mark(scene: Scene, at: Size, x: Int, y: Int) {
@@ -107,15 +107,15 @@ proof fn uncarved_pixels_are_kept(scene: Scene, at: Size, x: Int, y: Int) {
   )
 }
 
-proof fn uncarved_tiles_are_flat(scene: Scene, changes: Changes, end: Size) {
+proof fn uncarved_tiles_are_flat(scene: Scene, deltas: BandDeltas, end: Size) {
   spec (canvas, column) = (scene.canvas, scene.column)
 
   require scene.is_set(),
-    canvas.has_drawn(changes, column, 0),
+    canvas.has_drawn(deltas, column, 0),
     end <= canvas.guide_count(),
     scene.is_quiet(0, end)
 
-  claim canvas.has_drawn(changes, column, end)
+  claim canvas.has_drawn(deltas, column, end)
 
   (left, top) = (tile_size * column, tile_size * canvas.band)
   prove every at in 0..end { canvas.drawing(at).is_flat(canvas.band, column) } by {
@@ -126,18 +126,16 @@ proof fn uncarved_tiles_are_flat(scene: Scene, changes: Changes, end: Size) {
     }
   }
 
-  canvases.flat_tiles_are_skipped(canvas, changes, column, 0, end)
+  canvases.flat_tiles_are_skipped(canvas, deltas, column, 0, end)
 }
 
-proof fn bare_tiles_are_flat(scene: Scene, changes: Changes, start: Size) {
+proof fn bare_tiles_are_flat(scene: Scene, deltas: BandDeltas, start: Size) {
   spec (canvas, column) = (scene.canvas, scene.column)
 
-  require scene.is_set(),
-    canvas.has_drawn(changes, column, start),
-    0 < start <= canvas.guide_count()
+  require scene.is_set(), canvas.has_drawn(deltas, column, start), 0 < start <= canvas.guide_count()
   require every quad in scene.near { scene.carvings[quad.paint] < start }
 
-  claim canvas.has_drawn(changes, column, canvas.guide_count())
+  claim canvas.has_drawn(deltas, column, canvas.guide_count())
 
   (left, top) = (tile_size * column, tile_size * canvas.band)
   prove every at in start..canvas.guide_count() {
@@ -150,7 +148,7 @@ proof fn bare_tiles_are_flat(scene: Scene, changes: Changes, start: Size) {
     }
   }
 
-  canvases.flat_tiles_are_skipped(canvas, changes, column, start, canvas.guide_count())
+  canvases.flat_tiles_are_skipped(canvas, deltas, column, start, canvas.guide_count())
 }
 
 proof fn nothing_is_left_to_be_sturdy(scene: Scene, at: Size) {

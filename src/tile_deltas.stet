@@ -1,14 +1,14 @@
-// Lists the bytes of each tile that differ from those above them.
-part proofs/found
+// Lists each tile's deltas, which are the bytes that differ from those above them.
+part proofs/tile_deltas
 
 import masks
 import cpu/filters
 import ./marks { FourRows, Marks, differences_of, row_bytes, tile_bytes }
-import ./png/sparse { changes_in }
+import ./png/sparse { deltas_in }
 import ./tile { bits_below, tile_size }
 
-// The first `count` of each list are the changes, each with its row and place in its own tile.
-pub type Found {
+// The first `count` of each list are the deltas, each with its row and place in its own tile.
+pub type TileDeltas {
   pub readonly count: Size = 0,
   pub readonly rows: List<u8> = [],
   pub readonly places: List<u8> = [],
@@ -16,45 +16,45 @@ pub type Found {
 }
   claim @count <= @rows.size and @count <= @places.size and @count <= @differences.size
 
-pub fn Found.new() -> Found { Found {} }
+pub fn TileDeltas.new() -> TileDeltas { TileDeltas {} }
 
-pub fn Found.clear(edit self) { @count = 0 }
+pub fn TileDeltas.clear(edit self) { @count = 0 }
 
-pub spec data Entries { rows: List<u8>, places: List<u8>, differences: List<u8> }
+pub spec data DeltaList { rows: List<u8>, places: List<u8>, differences: List<u8> }
 
-pub spec fn Found.entries(self, start: Int, end: Int) -> Entries {
+pub spec fn TileDeltas.entries(self, start: Int, end: Int) -> DeltaList {
   require 0 <= start <= end <= @count
 
-  Entries {
+  DeltaList {
     rows: @rows[start..end],
     places: @places[start..end],
     differences: @differences[start..end],
   }
 }
 
-pub spec fn changes_before(bytes: [u8], end: Int) -> Int { changes_in(bytes, end).size }
+pub spec fn deltas_before(bytes: [u8], end: Int) -> Int { deltas_in(bytes, end).size }
 
 // Whether these are just the bytes up to `end` that aren't zero, in order.
-pub spec fn Entries.are_from(self, bytes: [u8], end: Int) -> Bool {
+pub spec fn DeltaList.are_from(self, bytes: [u8], end: Int) -> Bool {
   opaque
-  @rows.size == changes_before(bytes, end) and every at in 0..end { @have(bytes, at) }
+  @rows.size == deltas_before(bytes, end) and every at in 0..end { @have(bytes, at) }
 }
 
-pub spec fn Entries.have(self, bytes: [u8], at: Int) -> Bool {
+pub spec fn DeltaList.have(self, bytes: [u8], at: Int) -> Bool {
   opaque
-  (byte, entry) = (bytes.get(at) else 0, changes_before(bytes, at))
+  (byte, entry) = (bytes.get(at) else 0, deltas_before(bytes, at))
   byte == 0
     or (@differences.get(entry) == byte
       and @rows.get(entry) == at / row_bytes
       and @places.get(entry) == at % row_bytes)
 }
 
-pub spec fn Found.has_tile(self, start: Size, end: Size, bytes: [u8]) -> Bool {
+pub spec fn TileDeltas.has_tile(self, start: Size, end: Size, bytes: [u8]) -> Bool {
   opaque
   start <= end <= @count and @entries(start, end).are_from(bytes, tile_bytes)
 }
 
-pub spec fn Found.extends(self, earlier: Found) -> Bool {
+pub spec fn TileDeltas.extends(self, earlier: TileDeltas) -> Bool {
   earlier.count <= @count and @entries(0, earlier.count) == earlier.entries(0, earlier.count)
 }
 
@@ -66,8 +66,8 @@ pub spec fn differences_in(marks: Marks) -> List<u8> {
   range_list(0, tile_bytes).map(at => marks.difference(at))
 }
 
-// Returns how many changes each of the tile's rows has.
-pub inline fn Found.add(edit self, marks: Marks) -> [u32; tile_size] {
+// Returns how many deltas each of the tile's rows has.
+pub inline fn TileDeltas.add(edit self, marks: Marks) -> [u32; tile_size] {
   spec bytes = differences_in(marks)
   claim @extends(old self) and are_row_counts(result, bytes)
   claim @has_tile(old @count, @count, bytes)
@@ -80,7 +80,7 @@ pub inline fn Found.add(edit self, marks: Marks) -> [u32; tile_size] {
 
   (start, end) = (@count, @count + tile_bytes + 64)
   var changed = [u8(0); tile_bytes / 8]
-  added = list_changes(
+  added = list_deltas(
     marks,
     edit @rows[start..end],
     edit @places[start..end],
@@ -94,23 +94,23 @@ pub inline fn Found.add(edit self, marks: Marks) -> [u32; tile_size] {
     row_counts[y] = u32(u32(changed.load_le16(2 * y)).count_ones())
   }
 
-  prove every y in 0..tile_size { row_counts[y] == changes_in_row(bytes, y) } by {
+  prove every y in 0..tile_size { row_counts[y] == deltas_in_row(bytes, y) } by {
     a_rows_mask_counts_it(bytes, changed.load_le16(2 * y), y)
   }
 
   row_counts
 }
 
-pub spec fn changes_in_row(bytes: [u8], y: Int) -> Int {
-  changes_before(bytes, row_bytes * y + row_bytes) - changes_before(bytes, row_bytes * y)
+pub spec fn deltas_in_row(bytes: [u8], y: Int) -> Int {
+  deltas_before(bytes, row_bytes * y + row_bytes) - deltas_before(bytes, row_bytes * y)
 }
 
 pub spec fn are_row_counts(counts: [u32; tile_size], bytes: [u8]) -> Bool {
-  every y in 0..tile_size { counts[y] == changes_in_row(bytes, y) }
+  every y in 0..tile_size { counts[y] == deltas_in_row(bytes, y) }
 }
 
 // `all_changed` gets a bit for each byte.
-inline fn list_changes(
+inline fn list_deltas(
   marks: Marks,
   edit rows: [u8],
   edit places: [u8],
@@ -148,7 +148,7 @@ inline fn list_changes(
       proof four_more_rows(
         before,
         first_entries(rows, places, differences, count),
-        Entries { rows: row, places: place, differences: difference },
+        DeltaList { rows: row, places: place, differences: difference },
         changed,
         bytes,
         top,

@@ -1,11 +1,11 @@
-// Gathers the bytes of a band's guides that differ from those above them, a tile at a time, and
-// then writes them a row at a time.
-part proofs/changes
+// Gathers the deltas of a band's guides a tile at a time, and then writes them a row at a time. A
+// delta is a byte that differs from the one above it, and a guide's PNG is made from just those.
+part proofs/band_deltas
 
 import cpu/simd512
-import ./found as finding { Entries, Found, changes_before, changes_in_row }
+import ./tile_deltas { DeltaList, TileDeltas, deltas_before, deltas_in_row }
 import ./marks { Marks, row_bytes, tile_bytes }
-import ./png/sparse { Change, StripWriter, change_at, changes_in, up_filter }
+import ./png/sparse { Delta, StripWriter, delta_at, deltas_in, up_filter }
 import ./tile { Offset, tile_size }
 
 // The widest guide has half as many bytes in a line.
@@ -30,7 +30,7 @@ pub spec fn Lines.has_tile(self, tiles_before: Size, bytes: [u8]) -> Bool {
   }
 }
 
-// Whether the tiles from `start` up to `end` have no changes.
+// Whether the tiles from `start` up to `end` have no deltas.
 pub spec fn Lines.are_flat(self, start: Size, end: Size) -> Bool {
   opaque
   start <= end and every y in 0..tile_size {
@@ -38,37 +38,37 @@ pub spec fn Lines.are_flat(self, start: Size, end: Size) -> Bool {
   }
 }
 
-// One tile's changes are from `start` up to `end`.
+// One tile's deltas are from `start` up to `end`.
 type Span { start: Size, end: Size, tiles_before: u32, bytes: ProofOnly<List<u8>> }
 
-// A guide's tiles that have changes, and how many those come to in each row.
+// A guide's tiles that have deltas, and how many those come to in each row.
 type Pending { spans: List<Span> = [], row_counts: [u32; tile_size] = [0; tile_size] }
 
 // Several guides often show a tile in the same way, and then they share its span. The last two
 // lists are scratch space.
-pub type Changes {
+pub type BandDeltas {
   pub readonly line_size: LineSize,
   pub readonly wanted: ProofOnly<List<Lines>> = proof_only([]),
   guides: List<Pending> = [],
-  found: Found = Found(),
-  sorted: List<Change> = [],
+  listed: TileDeltas = TileDeltas(),
+  sorted: List<Delta> = [],
   compressed: List<u8> = [],
 }
   claim @wanted.size == @guides.size and every lines in @wanted { lines.size == @line_size }
-  claim every at, guide in @guides { guide.follows(@wanted[at], @found) }
+  claim every at, guide in @guides { guide.follows(@wanted[at], @listed) }
 
-pub fn Changes.new(line_size: LineSize) -> Changes { Changes { line_size } }
+pub fn BandDeltas.new(line_size: LineSize) -> BandDeltas { BandDeltas { line_size } }
 
-// Whether a guide has all the changes in this many of its tiles, from the left, and no others.
-pub spec fn Changes.has_reached(self, guide: Int, tiles: Size) -> Bool {
+// Whether a guide has all the deltas in this many of its tiles, from the left, and no others.
+pub spec fn BandDeltas.has_reached(self, guide: Int, tiles: Size) -> Bool {
   0 <= guide < @guides.size and @wanted[guide].are_flat(@guides[guide].end(), tiles)
 }
 
-pub fn Changes.start_band(edit self, guide_count: Size, wanted: ProofOnly<List<Lines>>) {
+pub fn BandDeltas.start_band(edit self, guide_count: Size, wanted: ProofOnly<List<Lines>>) {
   proved require wanted.size == guide_count, every lines in wanted { lines.size == @line_size }
   claim @wanted == wanted and every guide in 0..guide_count { @has_reached(guide, 0) }
 
-  @found.clear()
+  @listed.clear()
   @wanted = wanted
   @guides.grow_to(guide_count, Pending {})
   @guides.truncate(guide_count)
@@ -79,9 +79,9 @@ pub fn Changes.start_band(edit self, guide_count: Size, wanted: ProofOnly<List<L
 }
 
 // Adds the next tile to each guide from `first` up to `end`. It has `tiles_before` to its left in a
-// guide, and those that haven't been added have no changes.
-pub simd fn Changes.add(edit self, marks: Marks, tiles_before: u32, first: Size, end: Size) {
-  spec bytes = finding.differences_in(marks)
+// guide, and those that haven't been added have no deltas.
+pub simd fn BandDeltas.add(edit self, marks: Marks, tiles_before: u32, first: Size, end: Size) {
+  spec bytes = tile_deltas.differences_in(marks)
   proved require every guide in first..end {
     @has_reached(guide, tiles_before) and @wanted[guide].has_tile(tiles_before, bytes)
   }
@@ -90,7 +90,7 @@ pub simd fn Changes.add(edit self, marks: Marks, tiles_before: u32, first: Size,
   claim @leaves_the_others(old self, first, end)
 
   simd512.enable()
-  if not marks.has_changes() {
+  if not marks.has_deltas() {
     prove every guide in first..end { @has_reached(guide, Size(tiles_before + 1)) } by {
       a_tile_of_zeros_is_flat(@wanted[guide], @guides[guide].end(), tiles_before, bytes)
     }
@@ -98,25 +98,25 @@ pub simd fn Changes.add(edit self, marks: Marks, tiles_before: u32, first: Size,
     return
   }
 
-  start = @found.count
-  row_counts = @found.add(marks)
-  prove every at, guide in @guides { guide.follows(@wanted[at], @found) }
+  start = @listed.count
+  row_counts = @listed.add(marks)
+  prove every at, guide in @guides { guide.follows(@wanted[at], @listed) }
 
-  span = Span { start, end: @found.count, tiles_before, bytes: proof_only(bytes) }
+  span = Span { start, end: @listed.count, tiles_before, bytes: proof_only(bytes) }
   for next in first..end {
     invariant every at, guide in @guides {
-      guide.follows(@wanted[at], @found)
+      guide.follows(@wanted[at], @listed)
         and guide.end()
           == if first <= at < next { tiles_before + 1 } else { (old @guides)[at].end() }
     }
 
     spec before = @guides[next]
     @guides[next].add(span, row_counts)
-    proof one_more_span(before, @guides[next], span, row_counts, @wanted[next], @found)
+    proof one_more_span(before, @guides[next], span, row_counts, @wanted[next], @listed)
   }
 }
 
-pub spec fn Changes.leaves_the_others(self, before: Changes, first: Int, end: Int) -> Bool {
+pub spec fn BandDeltas.leaves_the_others(self, before: BandDeltas, first: Int, end: Int) -> Bool {
   @wanted == before.wanted
     and @line_size == before.line_size
     and every at, guide in @guides { first <= at < end or guide.end() == before.guides[at].end() }
@@ -128,14 +128,14 @@ inline fn Pending.add(edit self, span: Span, row_counts: [u32; tile_size]) {
 
   @spans.push(span)
 
-  // These can't wrap, since a row has no more changes than bytes.
+  // These can't wrap, since a row has no more deltas than bytes.
   var totals = @row_counts
   for y in 0..tile_size { totals[y] = totals[y] +% row_counts[y] }
   @row_counts = totals
 }
 
 // Adds this many rows to each guide's writer, once all of its `tiles` have been added.
-pub fn Changes.write(
+pub fn BandDeltas.write(
   edit self,
   row_count: Int,
   tiles: ProofOnly<Size>,
@@ -158,7 +158,7 @@ pub fn Changes.write(
 
     spec lines = @wanted[at]
     proof all_are_pending(@guides[at], lines, tiles)
-    ends = @guides[at].sort(@found, @line_size, proof_only(lines), edit @sorted)
+    ends = @guides[at].sort(@listed, @line_size, proof_only(lines), edit @sorted)
     proof the_first_rows_are_sorted(lines, @sorted, ends, row_count)
     writer.add(
       row_count * @line_size,
@@ -178,15 +178,15 @@ pub spec fn Lines.first(self, count: Int) -> List<u8> {
   @bytes.first_items(max(count * @size, 0))
 }
 
-// Where each row's changes end, in a list that's sorted by row.
+// Where each row's deltas end, in a list that's sorted by row.
 type Ends = [Int; tile_size]
 
 inline fn Pending.sort(
   self,
-  listed: Found,
+  listed: TileDeltas,
   line_size: LineSize,
   lines: ProofOnly<Lines>,
-  edit sorted: List<Change>,
+  edit sorted: List<Delta>,
 ) -> Ends {
   proved require lines.size == line_size,
     lines.are_whole(),
@@ -220,7 +220,7 @@ inline fn start_lines(
   row_counts: [u32; tile_size],
   line_size: LineSize,
   lines: ProofOnly<Lines>,
-  edit sorted: List<Change>,
+  edit sorted: List<Delta>,
 ) -> Ends {
   proved require lines.size == line_size, lines.are_whole()
   proved require every y in 0..tile_size {
@@ -243,7 +243,7 @@ inline fn start_lines(
   for y in 0..tile_size {
     invariant every done in 0..y { lines.has_right(sorted, lines.position(done, 0)) }
 
-    sorted[ends[y] - 1] = change_at(y * line_size, up_filter)
+    sorted[ends[y] - 1] = delta_at(y * line_size, up_filter)
   }
 
   ends
@@ -257,9 +257,9 @@ inline fn add_to_rows(
   first: Int,
   lines: ProofOnly<Lines>,
   edit ends: Ends,
-  edit sorted: [Change],
+  edit sorted: [Delta],
 ) {
-  spec entries = Entries { rows, places, differences }
+  spec entries = DeltaList { rows, places, differences }
   proved require lines.size == line_size, lines.are_right(sorted, ends)
   proved require every at in 0..rows.size { lines.has_entry(entries, at, first, ends) }
   claim lines.are_right(sorted, ends)
@@ -270,7 +270,7 @@ inline fn add_to_rows(
   for at, row in rows {
     invariant every y in 0..tile_size { ends[y] == (old ends)[y] + entries_in_row(rows, y, at) }
 
-    sorted[ends[row]] = change_at(Int(row) * line_size + first + places[at], differences[at])
+    sorted[ends[row]] = delta_at(Int(row) * line_size + first + places[at], differences[at])
     ends[row] += 1
   }
 }

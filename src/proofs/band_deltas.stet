@@ -1,30 +1,30 @@
-// Why sorting the tiles' changes by row gives the changes of the whole lines.
-part of changes
+// Why sorting the tiles' deltas by row gives the deltas of the whole lines.
+part of band_deltas
 
-spec fn Lines.changes(self) -> List<Int> { changes_in(@bytes, tile_size * @size) }
+spec fn Lines.deltas(self) -> List<Int> { deltas_in(@bytes, tile_size * @size) }
 
-// How many changes come before a place in a line.
+// How many deltas come before a place in a line.
 spec fn Lines.position(self, y: Int, place: Int) -> Int {
   opaque
-  changes_before(@bytes, y * @size + min(place, @size))
+  deltas_before(@bytes, y * @size + min(place, @size))
 }
 
 spec fn Lines.end_by(self, tiles: Size) -> Bool {
   every y in 0..tile_size { @position(y, first_place(tiles)) == @position(y, @size) }
 }
 
-spec fn Lines.has_right(self, sorted: [Change], at: Int) -> Bool {
-  0 <= at < sorted.size and @changes().get(at) == sorted[at]
+spec fn Lines.has_right(self, sorted: [Delta], at: Int) -> Bool {
+  0 <= at < sorted.size and @deltas().get(at) == sorted[at]
 }
 
-spec fn Lines.are_right(self, sorted: [Change], ends: Ends) -> Bool {
+spec fn Lines.are_right(self, sorted: [Delta], ends: Ends) -> Bool {
   every y in 0..tile_size {
     every at in @position(y, 0)..ends[y] { @has_right(sorted, at) }
   }
 }
 
-// Whether each line's changes are where they belong, up to this place in the line.
-spec fn Lines.are_sorted(self, sorted: [Change], ends: Ends, place: Int) -> Bool {
+// Whether each line's deltas are where they belong, up to this place in the line.
+spec fn Lines.are_sorted(self, sorted: [Delta], ends: Ends, place: Int) -> Bool {
   @are_right(sorted, ends) and every y in 0..tile_size { ends[y] == @position(y, place) }
 }
 
@@ -37,13 +37,13 @@ spec fn entries_in_row(rows: [u8], y: Int, end: Int) -> Int {
 }
 
 // Whether an entry belongs where sorting will put it.
-spec fn Lines.has_entry(self, entries: Entries, at: Int, first: Int, ends: Ends) -> Bool {
+spec fn Lines.has_entry(self, entries: DeltaList, at: Int, first: Int, ends: Ends) -> Bool {
   opaque
   entries.rows.get(at) is some(y)
     and entries.places.get(at) is some(place)
     and entries.differences.get(at) is some(byte)
     and y < tile_size
-    and @changes().get(ends[y] + entries_in_row(entries.rows, y, at))
+    and @deltas().get(ends[y] + entries_in_row(entries.rows, y, at))
       == 256 * (Int(y) * @size + first + place) + byte
 }
 
@@ -54,13 +54,13 @@ spec fn Pending.end_of(self, count: Int) -> Size {
 
 spec fn Pending.end(self) -> Size { @end_of(@spans.size) }
 
-spec fn Span.follows(self, tiles: Size, lines: Lines, listed: Found) -> Bool {
+spec fn Span.follows(self, tiles: Size, lines: Lines, listed: TileDeltas) -> Bool {
   lines.are_flat(tiles, @tiles_before)
     and lines.has_tile(@tiles_before, @bytes)
     and listed.has_tile(@start, @end, @bytes)
 }
 
-spec fn Pending.follows(self, lines: Lines, listed: Found) -> Bool {
+spec fn Pending.follows(self, lines: Lines, listed: TileDeltas) -> Bool {
   opaque
   (every at, span in @spans { span.follows(@end_of(at), lines, listed) })
     and every y in 0..tile_size {
@@ -68,13 +68,13 @@ spec fn Pending.follows(self, lines: Lines, listed: Found) -> Bool {
     }
 }
 
-proof fn earlier_changes_come_first(bytes: [u8], start: Int, end: Int) {
+proof fn earlier_deltas_come_first(bytes: [u8], start: Int, end: Int) {
   require 0 <= start <= end
   decreases end
-  claim changes_in(bytes, start).is_prefix_of(changes_in(bytes, end))
-  claim changes_before(bytes, end) <= changes_before(bytes, start) + end - start
+  claim deltas_in(bytes, start).is_prefix_of(deltas_in(bytes, end))
+  claim deltas_before(bytes, end) <= deltas_before(bytes, start) + end - start
 
-  if start < end { earlier_changes_come_first(bytes, start, end - 1) }
+  if start < end { earlier_deltas_come_first(bytes, start, end - 1) }
 }
 
 proof fn one_more_byte(lines: Lines, y: Offset, place: Int) {
@@ -83,7 +83,7 @@ proof fn one_more_byte(lines: Lines, y: Offset, place: Int) {
   require place >= 0
 
   claim lines.position(y, place + 1) == lines.position(y, place) + Int(byte != 0)
-  claim byte == 0 or lines.changes().get(lines.position(y, place)) == 256 * at + byte
+  claim byte == 0 or lines.deltas().get(lines.position(y, place)) == 256 * at + byte
 }
 
 proof fn lines_start_with_their_filters(lines: Lines) {
@@ -92,7 +92,7 @@ proof fn lines_start_with_their_filters(lines: Lines) {
   claim every y in 0..tile_size {
     lines.position(y, 1) == lines.position(y, 0) + 1
       and lines.position(y + 1, 0) == lines.position(y, lines.size)
-      and lines.changes().get(lines.position(y, 0)) == 256 * (y * lines.size) + up_filter
+      and lines.deltas().get(lines.position(y, 0)) == 256 * (y * lines.size) + up_filter
   } by {
     one_more_byte(lines, y, 0)
   }
@@ -113,9 +113,9 @@ proof fn zeros_add_nothing(lines: Lines, y: Offset, start: Int, end: Int) {
   if start < end { zeros_add_nothing(lines, y, start, end - 1) }
 }
 
-pub proof fn a_flat_tile_can_be_skipped(changes: Changes, guide: Int, tiles: u32) {
-  require changes.has_reached(guide, tiles), changes.wanted[guide].are_flat(tiles, Size(tiles + 1))
-  claim changes.has_reached(guide, Size(tiles + 1))
+pub proof fn a_flat_tile_can_be_skipped(deltas: BandDeltas, guide: Int, tiles: u32) {
+  require deltas.has_reached(guide, tiles), deltas.wanted[guide].are_flat(tiles, Size(tiles + 1))
+  claim deltas.has_reached(guide, Size(tiles + 1))
 }
 
 proof fn a_tile_of_zeros_is_flat(lines: Lines, start: Size, tiles: u32, bytes: [u8]) {
@@ -144,7 +144,7 @@ proof fn a_tiles_row_is_in_its_line(lines: Lines, tiles: Size, bytes: [u8], y: O
   decreases end
 
   claim lines.position(y, first + end) - lines.position(y, first)
-    == changes_before(bytes, row_bytes * y + end) - changes_before(bytes, row_bytes * y)
+    == deltas_before(bytes, row_bytes * y + end) - deltas_before(bytes, row_bytes * y)
 
   if end > 0 { a_tiles_row_is_in_its_line(lines, tiles, bytes, y, end - 1) }
 }
@@ -155,11 +155,11 @@ proof fn one_more_span(
   span: Span,
   counts: [u32; tile_size],
   lines: Lines,
-  listed: Found,
+  listed: TileDeltas,
 ) {
   require guide.follows(lines, listed),
     span.follows(guide.end(), lines, listed),
-    finding.are_row_counts(counts, span.bytes)
+    tile_deltas.are_row_counts(counts, span.bytes)
   require identical(longer.spans, guide.spans + [span])
   require every y in 0..tile_size { longer.row_counts[y] == guide.row_counts[y] +% counts[y] }
   claim longer.follows(lines, listed) and longer.end() == span.tiles_before + 1
@@ -170,15 +170,15 @@ proof fn one_more_span(
   } by {
     flat_tiles_add_nothing(lines, guide.end(), span.tiles_before, y)
     a_tiles_row_is_in_its_line(lines, span.tiles_before, span.bytes, y, row_bytes)
-    a_line_has_no_more_changes_than_bytes(lines, y, end)
+    a_line_has_no_more_deltas_than_bytes(lines, y, end)
   }
 }
 
-proof fn a_line_has_no_more_changes_than_bytes(lines: Lines, y: Offset, place: Int) {
+proof fn a_line_has_no_more_deltas_than_bytes(lines: Lines, y: Offset, place: Int) {
   require place >= 1
   claim lines.position(y, place) - lines.position(y, 1) <= lines.size
 
-  earlier_changes_come_first(
+  earlier_deltas_come_first(
     lines.bytes,
     y * lines.size + 1,
     y * lines.size + min(place, lines.size),
@@ -197,7 +197,7 @@ proof fn all_are_pending(guide: Pending, lines: Lines, tiles: Size) {
 }
 
 proof fn entries_are_counted_by_row(
-  entries: Entries,
+  entries: DeltaList,
   bytes: [u8],
   lines: Lines,
   tiles: Size,
@@ -209,7 +209,7 @@ proof fn entries_are_counted_by_row(
   require entries.are_from(bytes, tile_bytes), lines.has_tile(tiles, bytes), 0 <= end <= tile_bytes
   decreases end
 
-  claim lines.position(y, first) + entries_in_row(entries.rows, y, changes_before(bytes, end))
+  claim lines.position(y, first) + entries_in_row(entries.rows, y, deltas_before(bytes, end))
     == lines.position(y, first + bytes_in_row(y, end))
 
   if end == 0 { return }
@@ -218,7 +218,7 @@ proof fn entries_are_counted_by_row(
 }
 
 proof fn entries_belong(
-  entries: Entries,
+  entries: DeltaList,
   bytes: [u8],
   lines: Lines,
   tiles: Size,
@@ -231,9 +231,7 @@ proof fn entries_belong(
   require every y in 0..tile_size { ends[y] == lines.position(y, first) }
   decreases end
 
-  claim every entry in 0..changes_before(bytes, end) {
-    lines.has_entry(entries, entry, first, ends)
-  }
+  claim every entry in 0..deltas_before(bytes, end) { lines.has_entry(entries, entry, first, ends) }
 
   if end == 0 { return }
   at = end - 1
@@ -242,7 +240,13 @@ proof fn entries_belong(
   one_more_byte(lines, at / row_bytes, first + at % row_bytes)
 }
 
-proof fn a_span_has_its_places(span: Span, tiles: Size, lines: Lines, listed: Found, ends: Ends) {
+proof fn a_span_has_its_places(
+  span: Span,
+  tiles: Size,
+  lines: Lines,
+  listed: TileDeltas,
+  ends: Ends,
+) {
   spec first = first_place(span.tiles_before)
 
   require span.follows(tiles, lines, listed),
@@ -275,7 +279,7 @@ proof fn a_span_has_its_places(span: Span, tiles: Size, lines: Lines, listed: Fo
   entries_belong(entries, span.bytes, lines, span.tiles_before, ends, tile_bytes)
 }
 
-proof fn the_first_rows_are_right(lines: Lines, sorted: [Change], ends: Ends, count: Int) {
+proof fn the_first_rows_are_right(lines: Lines, sorted: [Delta], ends: Ends, count: Int) {
   require lines.are_whole(), lines.are_sorted(sorted, ends, lines.size), 0 <= count <= tile_size
   decreases count
   claim every at in 0..lines.position(count, 0) { lines.has_right(sorted, at) }
@@ -283,15 +287,15 @@ proof fn the_first_rows_are_right(lines: Lines, sorted: [Change], ends: Ends, co
   if count > 0 { the_first_rows_are_right(lines, sorted, ends, count - 1) }
 }
 
-proof fn the_first_rows_are_sorted(lines: Lines, sorted: [Change], ends: Ends, count: Int) {
+proof fn the_first_rows_are_sorted(lines: Lines, sorted: [Delta], ends: Ends, count: Int) {
   spec size = count * lines.size
 
   require lines.are_whole(), lines.are_sorted(sorted, ends, lines.size), 1 <= count <= tile_size
 
   claim 0 <= size <= lines.bytes.size and lines.first(count) == lines.bytes[..size]
   claim 0 <= ends[count - 1] <= sorted.size
-    and sorted[..ends[count - 1]] == changes_in(lines.bytes, size)
+    and sorted[..ends[count - 1]] == deltas_in(lines.bytes, size)
 
   the_first_rows_are_right(lines, sorted, ends, count)
-  earlier_changes_come_first(lines.bytes, size, tile_size * lines.size)
+  earlier_deltas_come_first(lines.bytes, size, tile_size * lines.size)
 }

@@ -1,10 +1,10 @@
 // Why the masks pick out just the bytes that changed.
-part of found
+part of tile_deltas
 
-spec fn first_entries(rows: [u8], places: [u8], differences: [u8], count: Size) -> Entries {
+spec fn first_entries(rows: [u8], places: [u8], differences: [u8], count: Size) -> DeltaList {
   require count <= min(rows.size, min(places.size, differences.size))
 
-  Entries { rows: rows[..count], places: places[..count], differences: differences[..count] }
+  DeltaList { rows: rows[..count], places: places[..count], differences: differences[..count] }
 }
 
 spec fn has_appended(longer: [u8], list: [u8], values: [u8], mask: u64) -> Bool {
@@ -25,19 +25,19 @@ spec fn are_masks(all_changed: [u8; tile_bytes / 8], bytes: [u8], rows: Int) -> 
   }
 }
 
-proof fn a_mask_counts_changes(mask: u64, bytes: [u8], start: Size, size: Int, end: Int) {
+proof fn a_mask_counts_deltas(mask: u64, bytes: [u8], start: Size, size: Int, end: Int) {
   require is_mask(mask, bytes, start, size), 0 <= end <= size
   decreases end
-  claim changes_before(bytes, start + end) == changes_before(bytes, start) + bits_below(mask, end)
+  claim deltas_before(bytes, start + end) == deltas_before(bytes, start) + bits_below(mask, end)
 
-  if end > 0 { a_mask_counts_changes(mask, bytes, start, size, end - 1) }
+  if end > 0 { a_mask_counts_deltas(mask, bytes, start, size, end - 1) }
 }
 
 proof fn a_rows_mask_counts_it(bytes: [u8], mask: u16, y: tile.Offset) {
   require is_mask(mask, bytes, row_bytes * y, row_bytes)
-  claim u32(mask).count_ones() == changes_in_row(bytes, y)
+  claim u32(mask).count_ones() == deltas_in_row(bytes, y)
 
-  a_mask_counts_changes(mask, bytes, row_bytes * y, row_bytes, row_bytes)
+  a_mask_counts_deltas(mask, bytes, row_bytes * y, row_bytes, row_bytes)
 }
 
 proof fn four_rows_differ(
@@ -56,9 +56,9 @@ proof fn four_rows_differ(
 }
 
 proof fn four_more_rows(
-  before: Entries,
-  after: Entries,
-  next: Entries,
+  before: DeltaList,
+  after: DeltaList,
+  next: DeltaList,
   mask: u64,
   bytes: [u8],
   top: tile.Offset,
@@ -80,11 +80,11 @@ proof fn four_more_rows(
 
   claim after.are_from(bytes, start + 64)
 
-  a_mask_counts_changes(mask, bytes, start, 64, 64)
+  a_mask_counts_deltas(mask, bytes, start, 64, 64)
   counting_all_the_bits(mask)
 
   prove every at in start..start + 64 { after.have(bytes, at) } by {
-    a_mask_counts_changes(mask, bytes, start, 64, at - start)
+    a_mask_counts_deltas(mask, bytes, start, 64, at - start)
     prove has_bit(mask, at - start) == ((bytes.get(at) else 0) != 0)
   }
 }
