@@ -223,7 +223,7 @@ The numbers are those of the rules in NOTES.md.
   unchanged. (repair.stet, main.stet)
 
 block.stet and drawing.stet say what a fragile pixel and a guide are, so read those first. The lemmas
-are in src/proofs/. The proofs take the claims of Stet's own libraries as given, and don't show that
+are in each folder's proofs/. The proofs take the claims of Stet's own libraries as given, and don't show that
 the command ends, or that it never panics.
 
 ## What's checked as it runs
@@ -260,3 +260,22 @@ the command ends, or that it never panics.
 - That a picture from any pipe replaces a plan, and that other refusals come before the working
   folder's (test/replace.py).
 - Which spellings of `--out` are refused (test/output_folders.py).
+
+## The code
+
+src/main.stet is the command, and each folder beside it has one job.
+
+| Folder | Its job | Start with |
+|-|-|-|
+| png | Reads and writes PNG files | decode.stet |
+| picture | Packs the picture into tiles of bit planes | picture.stet |
+| planning | Reads the inks, and chooses their order | plan.stet |
+| scoring | Counts the fragile pixels of each set of inks | block.stet, which defines them |
+| guides | Draws the guides | drawing.stet, which defines them |
+| repair | Thickens and trims | repair.stet |
+| saving | Saves a folder, or refuses to | folder.stet |
+| end_to_end | Tests the whole command on a simulated machine | planning.tests |
+
+A folder's lemmas are in its proofs/, and the slow models that tests compare with are its
+plain_*.tests. The scripts in test/ try the built program, and those in bench/ time it. To check a
+change, run `stet prove --thorough` and `stet test --thorough --scripts`.

@@ -3,15 +3,15 @@ import cli
 import file_trees
 import io
 import system
-import ./contents { Contents, Flaw }
-import ./covering { NoOrder, TooManySets }
-import ./design { Design, Mismatch }
-import ./folder { Consent, Refusal }
-import ./ink_list { InkList, color_text }
-import ./plan { Plan, opening }
+import ./picture/shape { Side }
+import ./planning/covering { NoOrder, TooManySets }
+import ./planning/design { Design, Mismatch }
+import ./planning/ink_list { InkList, color_text }
+import ./planning/plan { Plan, opening }
 import ./png/decode
-import ./repair as repairs { Method, Repair }
-import ./shape { Side }
+import ./repair/repair as repairs { Method, Repair }
+import ./saving/contents { Contents, Flaw }
+import ./saving/folder { Consent, Refusal }
 
 // Plans a reduction linocut: the order of the inks, and what to carve away before each.
 data Options {

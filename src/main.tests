@@ -1,7 +1,7 @@
 // Runs the real main on a simulated machine, for the tests in end_to_end/.
 import server/scenarios { write_file }
 import ./end_to_end/inputs { free_inks, line_and_field, png_of, red_then_black }
-import ./plain_pictures { drawn }
+import ./picture/plain_pictures { drawn }
 
 // The machine starts with a picture, in.png, and a list, inks, whose two inks can go in either
 // order.

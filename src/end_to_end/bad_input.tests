@@ -1,11 +1,11 @@
 // Which command lines, lists of inks and pictures are refused, and in what order.
 import server/scenarios { main_host, read_file, read_file_bytes, run_command, write_file }
 import ../main { with_tool }
-import ../plain_pictures { drawn }
+import ../picture/plain_pictures { drawn }
+import ../picture/shape { Shape }
 import ../png/chunks { Chunk }
 import ../png/plain_encode { encode, join }
 import ../png/plain_exif { with_orientation }
-import ../shape { Shape }
 import ./inputs { color_of, cream, png_of, red_and_black, red_then_black }
 import ./outputs { files_in, refusal }
 

@@ -1,6 +1,6 @@
 // The pictures and lists of inks that the end-to-end tests give the command.
-import ../ink_set { Ink }
-import ../plain_pictures { Sketch }
+import ../picture/ink_set { Ink }
+import ../picture/plain_pictures { Sketch }
 import ../png/plain_encode { encode }
 
 // The colors of a sketch's inks, of which the first two are rojo and negro.

@@ -4,9 +4,9 @@ import server/scenarios {
   check_all_or_nothing, check_concurrent, read_file, run_command, write_file,
 }
 import ../main { with_tool }
-import ../plain_pictures { drawn, plain_fragile, random_sketch }
+import ../picture/plain_pictures { drawn, plain_fragile, random_sketch }
+import ../picture/shape { Shape }
 import ../png/plain_encode { encode }
-import ../shape { Shape }
 import ./inputs { color_of, numbered_inks, png_of }
 import ./outputs { png_at, refusal }
 

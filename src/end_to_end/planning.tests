@@ -1,9 +1,9 @@
 // The order that's chosen, and the table that's printed.
 import server/scenarios { CommandResult, run_command, start_command, write_file }
 import ../main { with_tool }
-import ../plain_orders { Sample }
-import ../plain_pictures { drawn, random_sketch }
-import ../shape { Shape }
+import ../picture/plain_pictures { drawn, random_sketch }
+import ../picture/shape { Shape }
+import ../planning/plain_orders { Sample }
 import ./inputs { free_inks, no_order, numbered_inks, png_of, red_and_black }
 import ./outputs { png_at, refusal }
 

@@ -3,12 +3,12 @@ import server/scenarios {
   CommandResult, check_all_or_nothing, read_file, read_file_bytes, run_command, write_file,
 }
 import ../main { with_picture, with_tool }
-import ../plain_pictures
-import ../plain_repairs { plain_thicken, plain_trim, speckled }
+import ../picture/plain_pictures
+import ../picture/shape { Shape }
 import ../png/chunks { Chunk }
 import ../png/plain_encode { encode, join }
-import ../repair { Method }
-import ../shape { Shape }
+import ../repair/plain_repairs { plain_thicken, plain_trim, speckled }
+import ../repair/repair { Method }
 import ./inputs { color_of, cream, no_order, numbered_inks, png_of, red_and_black, red_then_black }
 import ./outputs { png_at, refusal }
 

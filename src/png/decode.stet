@@ -1,6 +1,6 @@
 // Reads an indexed PNG, at any bit depth, whether or not it's interlaced.
-import ../picture { Picture }
-import ../shape { Shape, Side }
+import ../picture/picture { Picture }
+import ../picture/shape { Shape, Side }
 import ./chunks { Chunk, Depth, Problem }
 import ./exif
 import ./interlaced

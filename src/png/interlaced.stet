@@ -1,6 +1,6 @@
 // Reads an interlaced PNG's pixels. No row is complete until late in the file, so they're all kept.
-import ../picture { Picture }
-import ../shape { Shape }
+import ../picture/picture { Picture }
+import ../picture/shape { Shape }
 import ./chunks { Depth }
 import ./inflate { inflate }
 import ./lines { line_size, unfilter, widen }

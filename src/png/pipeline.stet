@@ -5,10 +5,10 @@
 // tiles. The first two have to take the batches in order, but any number can be packed at once.
 // Expanding twice is quicker than passing the pixels from one core's cache to another's.
 import parallel
-import ../band { Band, PackedBand, band_count, rows_in }
-import ../picture { Part, Picture }
-import ../shape { Shape }
-import ../tile { tile_size }
+import ../picture/band { Band, PackedBand, band_count, rows_in }
+import ../picture/picture { Part, Picture }
+import ../picture/shape { Shape }
+import ../picture/tile { tile_size }
 import ./adler { Adler }
 import ./chunks { Depth }
 import ./lines { line_size, unfilter, widen }

@@ -1,5 +1,5 @@
 // A plain reader of indexed PNG files, which returns a byte for each pixel.
-import ../shape { Shape, Side }
+import ../picture/shape { Shape, Side }
 import ./chunks { Chunk, Depth, Problem }
 import ./decode as fast { Color }
 import ./plain_inflate

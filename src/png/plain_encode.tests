@@ -1,6 +1,6 @@
 // A plain writer of indexed PNG files, at any depth.
-import ../plain_pictures { Patches }
-import ../shape { Shape }
+import ../picture/plain_pictures { Patches }
+import ../picture/shape { Shape }
 import ./chunks { Chunk, Depth }
 import ./decode as fast { Color }
 import ./plain_decode { Indexed, decode }

@@ -1,7 +1,7 @@
 // Generated lines of a PNG, and what the plain reader makes of them.
 import random { Rng }
-import ../picture { Picture }
-import ../shape { Shape }
+import ../picture/picture { Picture }
+import ../picture/shape { Shape }
 import ./chunks { Chunk, Depth }
 import ./lines { line_size }
 import ./plain_decode

@@ -1,6 +1,6 @@
 // A picture with a byte for each pixel, which can be written as an indexed PNG.
 import parallel
-import ../shape { Shape }
+import ../picture/shape { Shape }
 import ./decode { Color }
 import ./sparse { Delta, Strip, StripWriter, delta_at, deltas_in, up_filter }
 

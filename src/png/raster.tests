@@ -1,4 +1,4 @@
-import ../plain_pictures { Patches }
+import ../picture/plain_pictures { Patches }
 import ./plain_decode { Indexed, decode }
 
 fn file_of(raster: Raster, resolution: [u8]?, strip_size: Int) -> List<u8> {

@@ -2,7 +2,7 @@
 //
 // It's written in strips of rows, which don't refer to each other, so any core can write any strip.
 import cpu/simd512
-import ../shape { Shape }
+import ../picture/shape { Shape }
 import ./adler { Adler }
 import ./chunks { Chunk, Depth }
 import ./decode { Color }
