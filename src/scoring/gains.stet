@@ -73,12 +73,13 @@ pub EverySubset is Layout {
   fn size(self) -> Size { 1 << @ink_count }
 
   fn add(self, edit gains: [Int], added: [Int]) {
-    add_each(edit gains, added)
-    prove every set: InkSet {
+    claim every set: InkSet {
       @total(gains, set) == @total(old gains, set) + @total(added, set)
     } by {
       subsets.sums_add(old gains, added, gains, set.low_bits())
     }
+
+    add_each(edit gains, added)
   }
 
   inline fn add_spread(self, edit gains: [Int], added: [Int], inks: [Ink], edit places: List<u64>) {
@@ -110,12 +111,13 @@ pub ReachableSets is Layout {
   fn size(self) -> Size { @lattice.sets.size }
 
   fn add(self, edit gains: [Int], added: [Int]) {
-    add_each(edit gains, added)
-    prove every set: InkSet {
+    claim every set: InkSet {
       @total(gains, set) == @total(old gains, set) + @total(added, set)
     } by {
       lattices.totals_add(old gains, added, gains, @lattice.sets, set)
     }
+
+    add_each(edit gains, added)
   }
 
   fn add_spread(self, edit gains: [Int], added: [Int], inks: [Ink], edit _places: List<u64>) {
