@@ -49,7 +49,6 @@ pub simd fn Squeezed.of(planes: [Plane], edit scratch: List<u32>) -> Squeezed {
       mixed = masks.bitmask_x16(k => halves[k] != 0) & ~full
       count = append_mixed(halves, mixed, edit scratch, count)
       summaries[at][eight] = Summary { mixed, full }
-      prove is_kept(plane, eight, summaries[at][eight], scratch[kept.size..count])
 
       proof one_more_is_kept(planes, earlier, summaries, kept, scratch[..count], starts, at, eight)
       spec starts = starts + [Size(count)]

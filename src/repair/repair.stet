@@ -88,8 +88,6 @@ pub fn Repair.of(plan: Plan, list: InkList, method: Method) -> Repair fails Refu
   print = print_of(repaired, colors)
   prove every y in 0..shape.height {
     every x in 0..shape.width { print.color_at(x, y) == colors.get(repaired.height_at(x, y)) }
-  } by {
-    prove 0 <= y * shape.width + x < repaired.heights.size
   }
 
   design = design_of(print, plan.design.resolution, list)

@@ -116,7 +116,6 @@ pub inline fn Gauge.find_near(self, column: Size, edit quads: List<Quad>) {
   }
 
   find_quads(@blocked_above, @blocked, column - 1, edit quads)
-  prove every quad in quads { @has_quad(column, quad) }
 }
 
 // It may be true of a paint that has no pixels there.

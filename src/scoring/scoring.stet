@@ -92,7 +92,6 @@ fn tally_parts<L: Layout>(
   for done, tally in by_part {
     spec end = if done == 0 { 0 } else { parts[done - 1].end }
 
-    invariant identical(whole.layout, layout)
     invariant every at, set in layout.sets() {
       whole.count(at, set) == sturdy_in(picture, set, ridge, 0, end)
     }
@@ -119,7 +118,6 @@ simd fn tally_part<L: Layout>(
   var gauge = Gauge.above(picture, part.start, ridge), scratch = Scratch()
   for band in part.start..part.end {
     invariant identical(gauge.picture, picture) and gauge.ridge == ridge and gauge.band == band - 1
-    invariant identical(tally.layout, layout)
 
     // The tally has the bands above this one.
     invariant every at, set in layout.sets() {
@@ -128,7 +126,6 @@ simd fn tally_part<L: Layout>(
 
     gauge.advance(picture)
     for column in 0..column_count(picture.shape) {
-      invariant identical(tally.layout, layout)
       invariant every at, inks in layout.sets() {
         tally.count(at, inks)
           == sturdy_in(picture, inks, ridge, part.start, band)

@@ -101,6 +101,7 @@ pub inline fn add_spread(edit numbers: [Int], added: [Int], members: [u8], edit 
 
   list_places(members, edit places)
   for at, number in added {
+    // Each sum has gained those of the numbers so far that are within it.
     invariant every whole: u64 {
       every part: u64 {
         if picks(part, members, whole) {
@@ -118,13 +119,6 @@ pub inline fn add_spread(edit numbers: [Int], added: [Int], members: [u8], edit 
     } by {
       one_number_changes(before, numbers, places[at], whole)
     }
-
-    prove every part: u64 {
-      sum_within(added[..at + 1], part)
-        == sum_within(added[..at], part) + if is_subset(u64(at), part) { number } else { 0 }
-    } by {
-      unfold sum_within(added[..at + 1], part)
-    }
   }
 }
 
@@ -138,8 +132,6 @@ inline fn list_places(members: [u8], edit places: List<u64>) {
 
     (bit, count) = (u64(1) << member, places.size)
     for subset in 0..count {
-      invariant places.size == count + subset and are_places(places, members)
-
       proof one_more_place(places, members, at, subset)
       places.push(places[subset] | bit)
     }

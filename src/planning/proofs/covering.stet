@@ -68,7 +68,6 @@ proof fn an_order_can_turn_off(rules: Rules, inks: InkSet, order: [Ink], set: In
     an_ink_can_be_left_out(rules, inks, order, ink)
     left_after(rules, inks, ink, set.without(ink))
   } else {
-    one_ink_at_a_time(rules, inks, order)
     an_order_can_turn_off(rules, inks.without(order[0]), order[1..], set, ink)
     left_after(rules, inks, order[0], set.without(ink))  // This puts the first ink back in front.
   }

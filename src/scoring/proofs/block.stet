@@ -51,11 +51,6 @@ pub proof fn more_inks_are_sturdier(
 
   claim 0 <= block.sturdy_in_tile(ridge, band, column) <= fuller.sturdy_in_tile(ridge, band, column)
 
-  prove every pixel: Pixel {
-    (x, y) = (tile_size * column + pixel.x, tile_size * band + pixel.y)
-    if block.is_sturdy(ridge, x, y) { fuller.is_sturdy(ridge, x, y) }
-  }
-
   tile.counts_compare(
     all_pixels(),
     pixel => block.is_sturdy(ridge, tile_size * column + pixel.x, tile_size * band + pixel.y),

@@ -273,5 +273,4 @@ pub proof fn a_quad_that_doesnt_matter_spares_all(
   claim all_spare([quad], top, bottom, size, x, y)
 
   nothing_else_is_in_reach(top, bottom, column, paper, x, y)
-  unfold any_has([quad], top, bottom, x, y)
 }

@@ -66,7 +66,6 @@ proof fn every_subset_is_close(numbers: [Int], whole: u64, bit: u64) {
 
   if numbers.size > 0 {
     every_subset_is_close(numbers[..numbers.size - 1], whole, bit)
-    prove is_close(u64(numbers.size - 1), whole, bit) == is_subset(u64(numbers.size - 1), whole)
   }
 }
 

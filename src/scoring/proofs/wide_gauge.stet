@@ -118,7 +118,6 @@ proof fn carving_is_the_first_pass(block: Block, tiles: [tile.Tile], band: Layer
 
   claim pass.is_in(band, at)
 
-  layers.the_ends_are_bare(band)
   prove every column in -1..band.columns + 1 {
     every pixel: Pixel {
       is_set(band.plane_at(column, paper), pixel)
