@@ -1,14 +1,13 @@
 # linocut
 
-Plans a reduction linocut, in which one block prints every color and more of it is carved away
-before each ink. Give it a picture, the inks that can cover each other, and the thinnest ridge that
-will hold. It picks the order that leaves the fewest fragile pixels, and draws a mirrored carving
+This command plans a reduction linocut, in which one block prints every color and more of it is
+carved away before each ink. You give it a picture, a list of inks and the thinnest ridge that will
+hold. It picks the order of inks that leaves the fewest fragile pixels, and draws a mirrored carving
 guide for each printing.
 
-## Running it
+## Planning a print
 
-Build it with `stet build`, which writes tmp/main. Then:
-
+    $ stet build
     $ tmp/main example/maguey.png example/inks.txt --ridge 4 --out tmp/guides
     A block of 720 by 540 pixels, on which a ridge of 4 holds.
 
@@ -21,15 +20,7 @@ Build it with `stet build`, which writes tmp/main. Then:
            total                         1,351
 
 **The picture** is an indexed PNG, drawn as the print should look. Transparent pixels are bare paper.
-An animated PNG is planned from its still picture, even if that isn't one of its frames.
-
-It's refused if its Exif orientation is 2 to 8, since your viewer may flip or turn it: save it the
-right way up, without the tag. Only the Exif chunk (eXIf) is looked at, and not an orientation in XMP
-or another text chunk.
-
-Next, it's refused if its pixels aren't square, since a ridge would then be thinner one way than the
-other. That's when one number of its resolution (pHYs) is over 1% above the other, whatever the unit.
-If it has no resolution, or either number is 0, its pixels are taken to be square.
+It has to have square pixels, and no Exif tag that flips or turns it.
 
 **The list of inks** names each of the picture's colors, and says what each ink can cover. An ink
 lands on every ink that was printed before it, so it has to cover them all.
@@ -42,15 +33,12 @@ lands on every ink that was printed before it, so it has to cover them all.
     ink añil     #27417d covers amarillo grana verde
     ink negro    #1c1a1c covers all
 
-A name may have letters, digits, apostrophes, `-` and `_`. `kua'a` and `kua’a` are the same ink.
-
-**`--ridge`** is in pixels: at 300 dpi, 1 mm is about 12. A raised pixel is fragile unless it's part
-of a raised square of that size.
+**`--ridge`** is in pixels, and at 300 dpi, 1 mm is about 12. A raised pixel is fragile unless it's
+part of a raised square of that size.
 
 **`--out`** names a new or empty folder, which gets plan.txt and a guide for each stage, such as
-2-grana.png. Without it, the plan is only printed. A guide shows the block as you face it, and has
-the picture's resolution, so it prints at the same size. An empty folder is replaced by a new one, so
-its sharing has to be set again.
+2-grana.png. Without it, the plan is only printed. A guide shows the block as you face it, and prints
+at the same size as your picture.
 
 | In a guide | Means |
 |-|-|
@@ -59,21 +47,16 @@ its sharing has to be set again.
 | Black | Leave raised |
 | Blue | Leave raised, and take care: it's fragile |
 
-It exits with 1 if no order obeys the rules, however many inks there are, and names the inks that
-conflict. It exits with 2 for bad input or a search that's too large, and with 3 if it can't write
-its output. If it's the table that can't be printed, the guides have already been saved.
+The command exits with 1 if no order obeys your covering rules, and names the inks that conflict. It
+exits with 2 if it refuses your input, and with 3 if it refuses the folder or can't write its output.
 
-**The search's limit** is 1,048,576 sets of inks, which is what 20 inks in any order give. It counts
-each different set that can be left to print along a legal order, with the full set and the empty
-one, and only the inks that the picture uses. So stricter rules allow more inks: three families of
-ten, in which each ink covers its own family and the earlier ones, have just 3,070 sets.
+## Repairing and planning again
 
-## Repairing
+Even the best order can leave fragile pixels. `--repair thicken` widens them, and `--repair trim`
+clears them away. Either one plans the repaired picture, and leaves your own file alone. `--replace`
+lets the new plan take the place of an earlier one, but never of a folder that has anything else in it.
 
-Even the best order can leave fragile pixels. `--repair` redraws them, and plans the repaired picture
-instead. Your own file is never altered.
-
-    $ tmp/main example/maguey.png example/inks.txt --ridge 4 --repair thicken --out tmp/repair
+    $ tmp/main example/maguey.png example/inks.txt --ridge 4 --repair thicken --out tmp/guides --replace
     A block of 720 by 540 pixels, on which a ridge of 4 holds.
 
     stage  ink         carve    print  fragile
@@ -86,180 +69,93 @@ instead. Your own file is never altered.
 
     Thickening changed 748 of 388,800 pixels.
 
-- `thicken` keeps your lines. Around each fragile pixel, it raises the square that already has the
-  most raised pixels. **Thickening can close narrow gaps.**
-- `trim` clears specks and whiskers. Each fragile pixel takes the ink of the stage before, or becomes
-  bare paper. **Trimming can remove whole lines.**
+The folder also gets repaired.png, which is the print, and changes.png, which has the changed pixels
+in magenta, other ink in gray and other paper in white. They aren't mirrored, so don't carve from them.
 
-The order may change, and any ink that has no pixels left is named as no longer printed. So before
-you cut, look at the two pictures that `--out` adds to the folder. They aren't mirrored.
+## Limits to know about
 
-- **repaired.png** is the print. Bare paper has the first listed paper color, or is transparent if
-  none is listed.
-- **changes.png** has changed pixels in magenta, other ink in gray and other bare paper in white.
+**These could cost you a block.**
 
-It exits with 2 if the ridge exceeds the block's width or height, if trimming leaves no ink, or if the
-repaired picture needs too large a search.
+- Thickening can close narrow gaps, and trimming can remove whole lines. A repair may also change the
+  order or lose an ink, so look at its two pictures before you cut.
+- An orientation in XMP or another text chunk isn't noticed, though your viewer may obey it.
+- An animated PNG is planned from its still picture, even if that isn't one of its frames.
 
-## Planning again
+**These could cost you a file, when you use `--replace`.**
 
-`--replace` lets `--out` name the folder of an earlier plan. The old files go, and the folder ends up
-with just what a new one would have got. As with an empty folder, its sharing has to be set again.
+- The old files are known by name alone, so marks on a guide and notes in plan.txt are lost.
+- A picture in the folder stops the replacement if you name it, but is removed if you pipe it in.
+- A file that's added to the folder in the last seconds of a replacement can be lost.
+- On a disk that can't swap folders, such as a memory stick, a replacement that's killed can later
+  bring back the older plan.
+- The folder is a new one, as it is when an empty one is filled, so you have to share it again.
 
-    $ tmp/main example/maguey.png example/inks.txt --ridge 6 --out tmp/guides --replace
+**These could cost you a long wait.** An ink is *free* if it can go anywhere in the order.
 
-A folder holds an earlier plan if its plan.txt begins with `A block of`, and everything in it is an
-ordinary file: plan.txt, repaired.png, changes.png, or the guide of a stage in that plan.txt's table.
-Some of the pictures may be missing. **They're known by name alone, so marks that you added to a guide
-are lost.** So are notes in plan.txt.
+- Beyond 15 free inks, each one doubles the time and the memory. A search that's larger than that of
+  20 is refused within seconds, but stricter covering rules allow many more inks.
+- Where inks lie close together, as in a fine weave, or the ridge is over 64, every free ink
+  doubles the time.
+- A repair keeps about seven bytes for each pixel, or twice that to thicken for a very wide ridge.
 
-One byte-order mark at the start of plan.txt is ignored. An accented letter is the same however it's
-stored, in a guide's name or in the table, but case and the accents themselves count.
+These times are for four cores with AVX-512, and they're about half as long again without it.
+bench/poster.py draws the poster.
 
-Any other folder that has something in it, even a hidden file, is left as it was. The command exits
-with 3, and names what's wrong. It also exits with 3 if the picture that you're planning is in the
-folder, so to plan repaired.png into its own folder, copy it out first. A picture may come through
-any pipe, such as `<(…)`.
+| Picture | Pixels | Free inks | Ridge | Time | Memory |
+|-|-|-|-|-|-|
+| A poster | 9,600 by 14,400 | 10 | 24 | 65 ms | 26 MB |
+| The same, thickened | 9,600 by 14,400 | 10 | 24 | 4 s | 940 MB |
+| A poster | 4,800 by 7,200 | 10 | 65 | 0.9 s | 42 MB |
+| Few inks at any place | 9,600 by 14,400 | 20 | 24 | 2 s | 300 MB |
+| A weave of 12-pixel squares | 4,800 by 7,200 | 10 | 12 | 0.4 s | 30 MB |
+| The same weave | 4,800 by 7,200 | 15 | 12 | 14 s | 50 MB |
+| The same weave | 4,800 by 7,200 | 20 | 12 | 5 to 8 minutes | 500 MB |
 
-The folder that you're working in is never replaced, even if it's empty. The command exits with 3, and
-tells you to run it from outside.
-
-Replacing has these limits:
-
-- **A picture that's piped from the old folder isn't protected,** and is removed with it.
-- **A file that's added during a replacement can be lost.** That risk lasts while the new guides are
-  flushed, which takes seconds on a slow disk.
-- A folder that's another user's, or shared with another group, can't be replaced.
-- On a disk that can't swap folders, such as a memory stick, a killed replacement can later bring back
-  the older plan.
-
-## Speed
-
-These are for a poster in ten inks that can go in any order, with its guides saved, on four cores
-with AVX-512. Without AVX-512 it takes about half as long again.
-
-| Pixels | Ridge | Time | Memory |
-|-|-|-|-|
-| 9,600 by 14,400 | 24 | 65 ms | 26 MB |
-| 4,800 by 7,200 | 6 to 18 | 32 ms | 15 MB |
-| 4,800 by 7,200 | 65 | 0.9 s | 42 MB |
-
-The picture is kept in tiles of 64 by 64 pixels, and each tile only scores the few inks that are
-near it. So the time mostly depends on how many edges there are, and that poster in 15 free inks takes
-only about twice as long as in ten. Beyond that, each free ink doubles the time and the memory, however
-small the picture is: 20 take about 2 s and 230 to 300 MB, so long as only a few meet at any place.
-Strict inks cost little, so 19 free and 5 strict take about 1 s. With 256 inks, a search that's near
-the limit can take 5 s, and one that's over it is refused in 3 or 4 s at worst.
-
-**Inks that lie close together cost far more,** since each free ink that's near a tile doubles that
-tile's time. These are for a weave of 12-pixel squares, 4,800 by 7,200, with `--ridge 12`. Pixel (x, y)
-has ink `(x // 12 + 5 * (y // 12)) % N`, so every ink is near every tile.
-
-| Free inks | Time | Memory |
-|-|-|-|
-| 10 | 0.4 s | 30 MB |
-| 15 | 14 s | 50 MB |
-| 20 | 5 to 8 minutes | 500 MB |
-
-A ridge of over 64 is scored another way, in which every free ink doubles the time. A picture of
-fewer than 64 rows costs about as much as one of 64.
-
-A repair plans twice, and keeps about seven bytes for each pixel, or twice that to thicken for a very
-wide ridge.
-
-| Pixels | Ridge | Thicken | Trim | Memory |
-|-|-|-|-|-|
-| 4,800 by 7,200, with 4 million fragile | 12 | 0.8 s | 0.4 s | 250 MB |
-| 9,600 by 14,400 | 24 | 4 s | 0.6 s | 940 MB |
-| 4,800 by 7,200 | 4,800 | 6 s | refused in 2 s | 480 MB |
-
-bench/poster.py draws those posters, and bench/compare.py times builds on them. The one with 4 million
-fragile pixels is test/ten_inks.py's.
+With 256 inks, a search that's near the limit can take 5 s, however small the picture is.
 
 ## What's proved
 
-These hold for every input on which the code returns an answer, at any ridge. They run from the
-picture's pixels, once they're read from its PNG, to each guide's lines, before they're compressed.
-The numbers are those of the rules in NOTES.md.
+These hold for every input on which the code returns an answer. They run from the picture's pixels,
+once they're read, to each guide's lines, before they're compressed. The numbers are those of the
+rules in NOTES.md, which also has the fine print.
 
-- **The picture.** Each pixel gets a listed ink of exactly its color, or is bare if its color is
-  paper. Nothing beyond the block's edges gets ink. (band.stet, picture.stet, design.stet)
-- **Square pixels (17).** A picture is never read if its resolution is over 1% from square, and no
-  other is refused for that. Splitting the file into its chunks is only tested. (png/decode.stet)
-- **Carving (1).** A guide never shows a pixel as carved, now or earlier, if its own ink or a later
-  one needs it. The first guide starts from the whole block, and each of the others from just what
-  the one before it left raised. (drawing.stet)
-- **Printing (2).** Printing what each guide leaves raised, in the plan's order, gives every pixel
-  the picture's ink, and leaves the paper bare. (plan.stet, stages.stet)
-- **The order (3, 4).** It has each of the picture's inks once, and each can cover all those before
-  it. No other such order has fewer fragile pixels, added up over its stages. You're only told that
-  there's no such order when there is none. (plan.stet)
-- **The limit (9).** A search is refused as too large exactly when legal orders pass through more
-  than 1,048,576 sets. (covering.stet, plan.stet)
-- **Fragile pixels (5).** A pixel is counted for the table, and marked in a guide, exactly when it's
-  raised and isn't part of a raised square of the ridge's size. (block.stet, plan.stet)
-- **Mirroring (6).** Each guide shows every pixel as it is at that stage, with left and right
-  swapped. (drawing.stet, guide.stet)
-- **Saving (part of 7).** Files are only written through one call to Stet's library, which is asked
-  to save the folder whole or not at all, even in a power cut. The saved guides and table are made
-  from the plan that was chosen, for the ridge that you asked for. (main.stet, folder.stet)
-- **Replacing (parts of 14 and 16).** That call is only asked to replace a folder that has something
-  in it if you gave `--replace`, the folder held an earlier plan when it was read, and your picture's
-  path doesn't lead into it. (main.stet, folder.stet)
-- **The working folder (18).** A save only goes through if the system has said that its folder isn't
-  the one that you're working in. (folder.stet)
-- **Knowing an earlier plan.** A folder is judged by the rule under "Planning again". Whatever its
-  plan.txt says, it only passes if everything else in it is an ordinary .png file. How its accents
-  are stored makes no difference (19). Reading the folder, and which guides its table names, are only
-  tested. (contents.stet)
-- **Refusals (10).** When a picture, a list of inks or a search is refused, no folder has been
-  saved and no table printed. (main.stet)
-- **Repairs (12).** Trimming only changes pixels that were fragile at some stage of your picture's
-  order. Thickening leaves each inked pixel with its own ink or a later one, but that it stays near
-  the fragile pixels is only tested. A repair is refused as too small exactly when the ridge exceeds
-  the width or height. (relief.stet, thicken.stet, repair.stet)
-- **A repair's plan (part of 11).** The plan that's saved with a repair prints the repaired picture's
-  colors. It has to obey your covering rules too, but it isn't proved that the repair hands them on
-  unchanged. (repair.stet, main.stet)
+- **The picture (17).** Each pixel gets the listed ink of its color, or is bare if that's paper. No
+  picture is read if its resolution is over 1% from square, and no other is refused for that.
+- **Carving and printing (1, 2, 6).** No guide carves away a pixel that a later ink needs. Each is
+  mirrored, and starts from what the one before it left. Printing them in order gives the picture.
+- **The order (3, 4, 9).** It has each ink once, obeys the covering rules, and has the fewest fragile
+  pixels of any that does. You're only told that there's no order when there is none, and a search is
+  refused as too large exactly when it's over the limit of 1,048,576 sets of inks.
+- **Fragile pixels (5).** A pixel is counted, and marked in a guide, exactly when it's fragile.
+- **Saving (10, 18 and part of 7).** Files are only written by one call to Stet's library, which is
+  asked to save the folder whole or not at all. They're made from the plan that was chosen. That call
+  never succeeds on your working folder, and refused input saves nothing and prints no table.
+- **Replacing (19 and parts of 14 and 16).** That call is only asked to replace a full folder if you
+  gave `--replace`, it held an earlier plan when it was read, and your picture's path doesn't lead
+  into it. Such a folder has only plan.txt and ordinary .png files, and how its accents are stored
+  makes no difference.
+- **Repairs (12 and part of 11).** Trimming only changes pixels that were fragile, and thickening
+  leaves each inked pixel with its own ink or a later one. The plan that's saved prints the repaired
+  picture. A repair is refused as too small exactly when the ridge exceeds the width or height.
 
-block.stet and drawing.stet say what a fragile pixel and a guide are, so read those first. The lemmas
-are in each folder's proofs/. The proofs take the claims of Stet's own libraries as given, and don't show that
-the command ends, or that it never panics.
-
-## What's checked as it runs
-
-- That the PNG reader hands over each band of the picture once, and in order.
-- That every set of inks that a legal order passes through was listed and scored.
-- That a repaired plan has no fragile pixel (11), before it's printed or saved.
+The proofs take the claims of Stet's own libraries as given, and don't show that the command ends or
+never panics. Some things are checked on every run instead: that the picture is read whole and in
+order, that every set of inks which the search needs was scored, and that a repair fits in 256 colors
+and leaves no fragile pixel (11).
 
 ## What's only tested
 
-- Reading the PNG, against a plain reader, as far as the rows that it passes on to be packed, and
-  which files are refused as damaged.
-- That a picture is refused just if its Exif orientation flips or turns it (8), on generated Exif
-  data that's cut off at every byte.
-- Reading the list of inks, and what its `covers` means. Leaving out the inks that aren't used, and
-  that no good picture is refused.
-- Which order wins a tie, against trying every order, and the inks that are named if there's none.
-- That a search which is too large is refused within seconds (test/many_inks.py), and that strict
-  inks don't slow one down (test/strict_inks.py).
-- Compressing a guide's lines, and its PNG's size, colors and resolution.
-- That each guide is written, under its own stage's name, and the table's text, with its `carve` and
-  `print` columns. A test follows the folder as an artist would, and compares the print with the
-  picture. test/ten_inks.py does that for a full-size poster, with its own PNG reader.
-- Which squares thickening picks, and which ink each repaired pixel gets, against repairing a pixel at
-  a time. The count of changes, the inks that are lost, changes.png and the color of bare paper.
-- Writing repaired.png, and that planning it gives the same table and guides, and repairing it changes
-  nothing (13). test/ten_inks.py prints each repair of its poster from the guides, and times it.
-- The refusals of a repair that leaves no ink, and that your file is unchanged (14).
-- That the folder appears, or is replaced, whole or not at all, even with a power cut, a failing disk
-  or a second run at the same time.
-- That an earlier plan does get replaced, by a new folder's files, byte for byte (15). Telling links,
-  pipes and folders from ordinary files (test/replace.py), which guides a plan.txt's table names, and
-  that a file which is added while the guides are being written is kept.
-- That a picture from any pipe replaces a plan, and that other refusals come before the working
-  folder's (test/replace.py).
-- Which spellings of `--out` are refused (test/output_folders.py).
+- Reading is only tested. That covers the PNG and its Exif orientation (8), the list of inks and what
+  `covers` means, leaving out unused inks, and that no good picture is refused.
+- So is writing: the table's text and its `carve` and `print` columns, and each picture's name,
+  compression, size, colors and resolution. Tests carve and print from the saved guides, as you would.
+- Tests check which order wins a tie, which inks are named if there's no order, and the speed.
+- For a repair, they check which pixels change and to what, and the report and the two pictures. They
+  also check that it keeps your covering rules, is refused if it leaves no ink, needs no second repair
+  (13) and leaves your file unchanged (14).
+- For a folder, they check that it's saved whole or not at all (7), even with a power cut, a failing
+  disk or a second run. They also check how an old folder is read, which guides its table names, that
+  an earlier plan does get replaced, byte for byte (15), and the other refusals and their order.
 
 ## The code
 
